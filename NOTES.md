@@ -1,0 +1,41 @@
+# Notes
+
+## Open questions
+The brief is silent on these. Each line says what the app does today.
+
+- **Is reaching the end of a passage just as it closes in time?** No. She has to be through before.
+- **May a route count on a passage that opens while she walks?** No. Every passage on it is open when it's planned, so she never waits at a shutter. If there's no route, she's told when there will be one.
+- **May staff rename a shopkeeper's storefront?** Yes, since a wrong name misleads visitors, and exits and toilets have no shopkeeper.
+- **Do closing times differ by the day of the week?** No. They're the same every day, and staff shut a passage by hand for anything else.
+- **Are there one-way passages?** No. Each can be walked both ways, in the same time.
+
+## Rules that always hold
+Who may see and do what:
+- **A visitor** never signs in. She sees the storefronts and gets directions, and can change nothing.
+- **A shopkeeper** can change only their own storefronts, and only the name, the kind and what it looks like. They can't add, remove or move one, or hand it to someone else.
+- **Only staff** can change passages, junctions and the mall's settings. They also add, move and remove storefronts, say who keeps each, and invite shopkeepers.
+- **An admin** is staff who can also give roles.
+- Only staff can see who keeps a storefront, or another person's name or email address.
+
+Routes:
+- A step-free route never includes stairs, even after replanning.
+- No route uses a passage that is closed, or that will close before she gets through it.
+- She gets the quickest route that keeps those rules, and is told there's none only if there's none.
+- She is shown one sign at a time, and it's the one seen from the end where she stands.
+
+The map:
+- A passage joins two different junctions that exist, and a storefront stands at one that exists.
+- No two passages from a junction have the same sign, or she might take the stairs for the lift.
+- No two storefronts have the same name, or she might be guided from the wrong one.
+
+## Other rules that a user would notice
+- The route is planned again at each junction, and every few seconds while she waits. If her sign changes, she's told, and can still say that she followed the earlier one.
+- If her phone loses the connection, a sign is taken off the screen once it's too late to follow it.
+- Her choices of step-free and extra time stay on, on her device and in the walk's address, until she turns them off.
+- "Extra time" allows half as long again for each passage, rounded up to a whole minute.
+- Opening hours go by the mall's time zone, which staff have to choose before they can enter any. They may run past midnight.
+- If a change of the clocks skips or repeats a closing time, the earlier of the two possible moments counts.
+- Names and signs are compared without regard to case or spacing.
+- A junction can't be removed while it has passages or storefronts.
+- Nobody joins by themselves. Withdrawing an invitation leaves that person's storefronts with no shopkeeper.
+- The sample mall can be loaded only while the map is empty.
