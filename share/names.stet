@@ -1,0 +1,12 @@
+// The words that people type and visitors read. A form shows the message that follows each `where`.
+import unicode
+
+pub type Name = Text
+  where not unicode.trim(it).is_empty() and it.char_count() <= 60,
+    "Enter a name of up to 60 characters."
+
+// Two names that have the same key would look alike to a visitor.
+pub fn key_of(name: Str) -> Text { unicode.name_key(name.words().list().join(" ")) }
+
+expect key_of(" Exit  4 ") == key_of("exit 4")
+expect key_of("Exit 4") != key_of("Exit 14")

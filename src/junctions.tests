@@ -1,0 +1,40 @@
+import server/scenarios { TestClient, anonymous }
+import ./account { joined, signed_in }
+import ./main { play }
+
+with scenarios
+
+pub fn add_junction(staff: TestClient, name: Name) -> Text {
+  staff.send(Server.junctions.add(named(name)))
+}
+
+fn named(name: Name) -> JunctionDetails { JunctionDetails { name, across: 10, down: 10 } }
+
+test "staff add, rename and remove junctions, which are listed by name" {
+  play(() => {
+    staff = signed_in("admin")
+    (_, gate) = (add_junction(staff, "Plaza"), add_junction(staff, "West Gate"))
+    _ = staff.send(Server.junctions.update(gate, Edit.of(named("West Gate"), named("Gate"))))
+    listed = staff.send(Server.junctions.list())
+    expect listed.map(it => Text(it.details.name)) == ["Gate", "Plaza"]
+
+    staff.send(Server.junctions.remove(Seen.of(listed[0])))
+    expect staff.send(Server.junctions.list()) == [listed[1]]
+  })
+}
+
+test "two junctions can't have the same name, however it's spelled" {
+  play(() => {
+    staff = signed_in("admin")
+    _ = add_junction(staff, "West Gate")
+    expect add_junction(staff, " west  GATE") fails e
+      and e.message == "Another junction has that name."
+  })
+}
+
+test "neither a shopkeeper nor a visitor can add a junction" {
+  play(() => {
+    expect add_junction(joined("ann"), "Gate") fails e and e.kind is :forbidden
+    expect add_junction(anonymous(), "Gate") fails e and e.kind is :signed_out
+  })
+}
