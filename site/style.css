@@ -15,3 +15,4 @@
 .sign-in-again > .row { order: -1 }
 .sign-in-again::backdrop { background: var(--background) }
 fieldset[name=code] { display: contents }
+.field { display: grid; gap: 0.375rem }

@@ -12,6 +12,8 @@ test "each route keeps users apart" with scenarios {
   access_test.run(play, set_up_users, [
     :shared("/_calls/account/join"),
     :shared("/_calls/reset/*"),
+    :shared("/_calls/mall/name"),
+    :shared("/_calls/mall/time_now"),
   ])
 }
 
@@ -46,7 +48,11 @@ fn set_up_users(name: Str) -> Customer {
   Customer {
     people: [user],
     staff: [copy admin, copy clerk],  // They may see every user's data.
-    staff_only: ["/_calls/people/*", "/_calls/junctions/*"],
+    staff_only: [
+      "/_calls/people/*",
+      "/_calls/junctions/*",
+      "/_calls/mall/* except /_calls/mall/name /_calls/mall/time_now",
+    ],
     refused: [(signed_out, "/_calls/account/my_name"), (clerk, only_for_admins)],
     leavers: [(leaver, admin.new_call(Server.people.set_disabled(leaver_id, true)))],
   }

@@ -10,6 +10,9 @@ import ./roles { Role }
 pub type UserName = Text
   where not it.is_blank() and it.char_count() <= 100, "Enter a name of up to 100 characters."
 
+// `time_zone` is a name such as Asia/Tokyo.
+pub data Mall { name: Name = "Sign by Sign Underground", time_zone: Text? = none }
+
 // A place where passages meet.
 pub data Junction { name: Name, across: Across, down: Down }
 
@@ -21,6 +24,7 @@ pub JunctionIndexes is store.Indexes<Text, Junction> {
 
 // Each table is keyed by id. The map is on show in the mall, so only people's names are private.
 pub type State {
+  pub mall: Mall = Mall {},
   pub names: store.Table<Text, Private<UserName>> = store.Table(),
   pub junctions: store.Table<Text, Junction, store.InMemory, JunctionIndexes> = store.Table(),
 }
@@ -46,11 +50,14 @@ pub State is saved_state.Stored {
   // This runs after every change, and nothing is saved if a rule is broken. Each `proved require`
   // has the prover show that no mutation can break its rule.
   fn rules(before: State, after: State, edit tx: saved_state.Tx) {
-    State { names, junctions } = after  // A new table won't compile until it's listed here.
+    State { mall, names, junctions } = after  // A new table won't compile until it's listed here.
     is_staff = tx.role >= Role.staff.rank()
 
     only_own_name = names.all_changes(before.names, (member_id, _, _) => member_id == tx.user_id)
     tx.guard_rule("only staff can set someone else's name", is_staff or only_own_name)
+
+    kept_settings = tx.keeps_rule("only staff can change settings", is_staff or mall == before.mall)
+    proved require kept_settings
 
     same_junctions = junctions.all_changes(before.junctions, (_, _, _) => false)
     kept_junctions = tx.keeps_rule("only staff can change junctions", is_staff or same_junctions)

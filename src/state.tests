@@ -4,9 +4,9 @@
 fn junction(name: Name) -> Junction { Junction { name, across: 0, down: 0 } }
 
 fn small_mall() -> State {
-  var mall = State {}
-  mall.junctions.insert("gate", junction("Gate"))
-  mall
+  var db = State {}
+  db.junctions.insert("gate", junction("Gate"))
+  db
 }
 
 // Returns whether the rules let this person make this edit to the small mall.
@@ -27,12 +27,16 @@ fn is_only_for_staff(make_edit: fn(edit State)) -> Bool {
 
 test "only staff can set someone else's name" {
   name = Private<UserName>("bo", "Bo")
-  expect is_allowed("bo", :shopkeeper, mall => mall.names.put("bo", name))
-  expect is_only_for_staff(mall => mall.names.put("bo", name))
+  expect is_allowed("bo", :shopkeeper, db => db.names.put("bo", name))
+  expect is_only_for_staff(db => db.names.put("bo", name))
 }
 
 test "only staff can change junctions" {
-  expect is_only_for_staff(mall => mall.junctions.put("new", junction("New")))
-  expect is_only_for_staff(mall => mall.junctions.put("gate", junction("West Gate")))
-  expect is_only_for_staff(mall => mall.junctions.remove("gate"))
+  expect is_only_for_staff(db => db.junctions.put("new", junction("New")))
+  expect is_only_for_staff(db => db.junctions.put("gate", junction("West Gate")))
+  expect is_only_for_staff(db => db.junctions.remove("gate"))
+}
+
+test "only staff can change settings" {
+  expect is_only_for_staff(db => db.mall.time_zone = "Asia/Tokyo")
 }

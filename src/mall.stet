@@ -1,0 +1,41 @@
+// The mall's name and time zone.
+import calls { Edit }
+import time { TimeOfDay }
+import tzdata
+import server/backend { Now, Staff }
+import ../share/names { Name }
+import ./mall_clock { MallClock }
+import ./state { State }
+
+pub data Settings { name: Name, time_zone: Text? }
+
+export query name(db: State) -> Text by anyone { db.mall.name }
+
+// What the mall's clocks show, to the minute.
+export query time_now(db: State, now: Now) -> TimeOfDay by anyone {
+  TimeOfDay { ..clock(db, now).time_at(now), second: 0, ms: 0 }
+}
+
+export query settings(_: Staff, db: State) -> Settings { settings_of(db) }
+
+export query time_zones(_: Staff, _db: State) -> List<Text> { tzdata.names() }
+
+export mutation update(_: Staff, edit db: State, change: Edit<Settings>) -> Settings {
+  chosen = change.over(settings_of(db))
+  db.mall = state.Mall { name: chosen.name, time_zone: known_zone(chosen.time_zone else "") }
+  chosen
+}
+
+pub fn clock(db: State, now: Moment) -> MallClock { MallClock(db.mall.time_zone, now) }
+
+pub fn known_zone(zone_name: Str) -> Text {
+  if tzdata.load(zone_name) is none {
+    fail calls.invalid("Choose a time zone from the list.", field: "time_zone")
+  }
+
+  zone_name
+}
+
+fn settings_of(db: State) -> Settings {
+  Settings { name: db.mall.name, time_zone: db.mall.time_zone }
+}

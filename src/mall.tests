@@ -1,0 +1,35 @@
+import test_tabs { css }
+import server/scenarios { TestClient, anonymous }
+import ./account { joined, signed_in }
+import ./main { play }
+
+with scenarios
+
+pub fn set_zone(staff: TestClient, time_zone: Text?) {
+  saved = staff.send(Server.mall.settings())
+  _ = staff.send(Server.mall.update(Edit.of(saved, Settings { ..saved, time_zone })))
+}
+
+test "staff name the mall and choose its time zone" with test_tabs {
+  play(() => {
+    tab = signed_in("admin").open_tab("/settings")
+    tab.type("Mall's name", "Low Street")
+    tab.type("Time zone", "new y")
+    tab.click("America/New York")
+    tab.click("Save")
+    expect tab.has_text(css("form"), "should now show 04:00.")
+    expect anonymous().send(Server.mall.name()) == "Low Street"
+  })
+}
+
+test "a zone has to be a real one, and only staff can choose it" {
+  play(() => {
+    staff = signed_in("admin")
+    expect set_zone(staff, each(some("Mars/Olympus"), none)) fails e
+      and e.message == "Choose a time zone from the list."
+
+    saved = staff.send(Server.mall.settings())
+    change = Edit.of(saved, Settings { ..saved, time_zone: "UTC" })
+    expect joined("ann").send(Server.mall.update(change)) fails e and e.kind is :forbidden
+  })
+}
