@@ -5,6 +5,10 @@ pub type Name = Text
   where not unicode.trim(it).is_empty() and it.char_count() <= 60,
     "Enter a name of up to 60 characters."
 
+pub type Sign = Text
+  where not unicode.trim(it).is_empty() and it.char_count() <= 80,
+    "Enter what the sign says, in up to 80 characters."
+
 // Two names that have the same key would look alike to a visitor.
 pub fn key_of(name: Str) -> Text { unicode.name_key(name.words().list().join(" ")) }
 

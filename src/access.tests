@@ -51,6 +51,7 @@ fn set_up_users(name: Str) -> Customer {
     staff_only: [
       "/_calls/people/*",
       "/_calls/junctions/*",
+      "/_calls/passages/*",
       "/_calls/mall/* except /_calls/mall/name /_calls/mall/time_now",
     ],
     refused: [(signed_out, "/_calls/account/my_name"), (clerk, only_for_admins)],

@@ -34,6 +34,10 @@ export mutation remove(_: Staff, edit db: State, seen: Seen<Junction>) {
   id = seen.value.id
   junction = db.junctions.get(id) else return
   seen.check_unchanged(Junction { id, details: details_of(junction) })
+  if db.passages.count_by(it => it.junction, id) > 0 {
+    fail calls.invalid("Remove this junction's passages first.")
+  }
+
   db.junctions.remove(id)
 }
 

@@ -4,7 +4,8 @@ import server/private_rows { Private }
 import server/saved_state
 import server/store
 import ../share/grid { Across, Down }
-import ../share/names { Name, key_of }
+import ../share/hours { Hours }
+import ../share/names { Name, Sign, key_of }
 import ./roles { Role }
 
 pub type UserName = Text
@@ -22,11 +23,39 @@ pub JunctionIndexes is store.Indexes<Text, Junction> {
   fn add_keys(edit self, _id: Text, junction: Junction) { @name.add_unique(key_of(junction.name)) }
 }
 
+pub type Minutes = Int where 1 <= it <= 60, "Enter a whole number of minutes, from 1 to 60."
+
+// `sign` is the one that someone at this junction sees over the passage.
+pub data End { junction_id: Text, sign: Sign }
+
+pub data Passage {
+  first: End,
+  second: End,
+  minutes: Minutes,
+  has_stairs: Bool,
+  hours: Hours?,          // It's none if the passage never closes.
+  is_shut: Bool = false,  // Staff have closed it until further notice.
+  revision: Int = 0,
+} where first.junction_id != second.junction_id
+
+pub data PassageIndexes { junction: store.Index<Text>, sign: store.Index<(Text, Text)> }
+
+pub PassageIndexes is store.Indexes<Text, Passage> {
+  fn add_keys(edit self, _id: Text, passage: Passage) {
+    Passage { first, second, .. } = passage
+    @junction.add(first.junction_id)
+    @junction.add(second.junction_id)
+    @sign.add_unique((first.junction_id, key_of(first.sign)))
+    @sign.add_unique((second.junction_id, key_of(second.sign)))
+  }
+}
+
 // Each table is keyed by id. The map is on show in the mall, so only people's names are private.
 pub type State {
   pub mall: Mall = Mall {},
   pub names: store.Table<Text, Private<UserName>> = store.Table(),
   pub junctions: store.Table<Text, Junction, store.InMemory, JunctionIndexes> = store.Table(),
+  pub passages: store.Table<Text, Passage, store.InMemory, PassageIndexes> = store.Table(),
 }
 
 pub State is store.Tables
@@ -50,7 +79,8 @@ pub State is saved_state.Stored {
   // This runs after every change, and nothing is saved if a rule is broken. Each `proved require`
   // has the prover show that no mutation can break its rule.
   fn rules(before: State, after: State, edit tx: saved_state.Tx) {
-    State { mall, names, junctions } = after  // A new table won't compile until it's listed here.
+    // A new table won't compile until it's listed here.
+    State { mall, names, junctions, passages } = after
     is_staff = tx.role >= Role.staff.rank()
 
     only_own_name = names.all_changes(before.names, (member_id, _, _) => member_id == tx.user_id)
@@ -62,5 +92,29 @@ pub State is saved_state.Stored {
     same_junctions = junctions.all_changes(before.junctions, (_, _, _) => false)
     kept_junctions = tx.keeps_rule("only staff can change junctions", is_staff or same_junctions)
     proved require kept_junctions
+
+    same_passages = passages.all_changes(before.passages, (_, _, _) => false)
+    kept_passages = tx.keeps_rule("only staff can change passages", is_staff or same_passages)
+    proved require kept_passages
+  }
+
+  // These are also tested on all the rows that a new release starts with.
+  fn invariants(before: State, after: State, edit checks: saved_state.Checks) {
+    State { junctions, passages, .. } = after
+
+    ends_exist = passages.all_new_values(
+      before.passages,
+      passage => (passage.first.junction_id, passage.second.junction_id),
+      ((first_id, second_id)) => junctions.has(first_id) and junctions.has(second_id),
+    )
+    kept_ends = checks.keeps_rule("a passage's junctions exist", ends_exist)
+    proved require kept_ends
+
+    only_unused = junctions.all_changes(before.junctions, (id, _, _) => {
+      junctions.has(id) or passages.count_by(it => it.junction, id) == 0
+    })
+
+    kept_used = checks.keeps_rule("a junction that's in use isn't removed", only_unused)
+    proved require kept_used
   }
 }

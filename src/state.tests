@@ -3,9 +3,21 @@
 
 fn junction(name: Name) -> Junction { Junction { name, across: 0, down: 0 } }
 
+fn passage(first_id: Str, second_id: Str) -> Passage {
+  Passage {
+    first: End { junction_id: first_id, sign: "To {second_id}" },
+    second: End { junction_id: second_id, sign: "To {first_id}" },
+    minutes: 2,
+    has_stairs: true,
+    hours: none,
+  }
+}
+
+// A passage joins the gate to the plaza, and the yard is unused.
 fn small_mall() -> State {
   var db = State {}
-  db.junctions.insert("gate", junction("Gate"))
+  for id in ["gate", "plaza", "yard"] { db.junctions.insert(id, junction(id)) }
+  db.passages.insert("steps", passage("gate", "plaza"))
   db
 }
 
@@ -34,9 +46,21 @@ test "only staff can set someone else's name" {
 test "only staff can change junctions" {
   expect is_only_for_staff(db => db.junctions.put("new", junction("New")))
   expect is_only_for_staff(db => db.junctions.put("gate", junction("West Gate")))
-  expect is_only_for_staff(db => db.junctions.remove("gate"))
+  expect is_only_for_staff(db => db.junctions.remove("yard"))
 }
 
 test "only staff can change settings" {
   expect is_only_for_staff(db => db.mall.time_zone = "Asia/Tokyo")
+}
+
+test "only staff can change passages" {
+  expect is_only_for_staff(db => db.passages.put("new", passage("gate", "yard")))
+  expect is_only_for_staff(db => _ = db.passages.update("steps", it => it.has_stairs = false))
+  expect is_only_for_staff(db => db.passages.remove("steps"))
+}
+
+test "a passage's junctions exist" {
+  expect not is_allowed("sam", :staff, db => db.passages.put("new", passage("gate", "gone")))
+  expect not is_allowed("sam", :staff, db => db.passages.put("new", passage("gone", "gate")))
+  expect not is_allowed("sam", :staff, db => db.junctions.remove(each("gate", "plaza")))
 }
