@@ -9,6 +9,9 @@ pub type Sign = Text
   where not unicode.trim(it).is_empty() and it.char_count() <= 80,
     "Enter what the sign says, in up to 80 characters."
 
+// What helps a visitor spot a storefront, such as "Red awning".
+pub type Looks = Text where it.char_count() <= 80, "Keep this to 80 characters."
+
 // Two names that have the same key would look alike to a visitor.
 pub fn key_of(name: Str) -> Text { unicode.name_key(name.words().list().join(" ")) }
 

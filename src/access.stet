@@ -1,9 +1,10 @@
 // Who may see and do what. An export that takes `Staff` has already refused everyone else, so this
 // has the decisions that depend on whose row it is.
+import calls
 import server/backend { User }
 import server/private_rows
 import ./roles { Role }
-import ./state { State }
+import ./state { State, Storefront }
 
 pub fn is_staff(user: User) -> Bool { user.role >= Role.staff.rank() }
 
@@ -14,4 +15,23 @@ pub fn name_of(db: State, user: User, person_id: Str) -> Text? {
   if person_id != user.id and not is_staff(user) { return none }
   stored = try db.names.get(person_id)
   Text(try stored.read(private_rows.read_as(person_id)))
+}
+
+// The storefronts that the user keeps, with their ids.
+pub fn own_storefronts(db: State, user: User) -> List<(Text, Storefront)> {
+  db.storefronts.all_with_key(it => it.keeper, user.id).to_list()
+}
+
+pub fn storefront_to_edit(db: State, user: User, id: Str) -> Storefront {
+  // The rules would hold if everyone were refused, so this says exactly who isn't.
+  claim succeeds
+    == (db.storefronts.row(id) is some(row)
+      and (row.keeper_id == user.id or user.role >= Role.staff.rank()))
+
+  saved = db.storefronts.get(id) else fail calls.not_found("That storefront has been removed.")
+  if saved.keeper_id != user.id and not is_staff(user) {
+    fail calls.forbidden("You can change only your own storefronts.")
+  }
+
+  saved
 }

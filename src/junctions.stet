@@ -38,6 +38,10 @@ export mutation remove(_: Staff, edit db: State, seen: Seen<Junction>) {
     fail calls.invalid("Remove this junction's passages first.")
   }
 
+  if db.storefronts.count_by(it => it.junction, id) > 0 {
+    fail calls.invalid("Move or remove this junction's storefronts first.")
+  }
+
   db.junctions.remove(id)
 }
 

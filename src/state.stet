@@ -5,7 +5,8 @@ import server/saved_state
 import server/store
 import ../share/grid { Across, Down }
 import ../share/hours { Hours }
-import ../share/names { Name, Sign, key_of }
+import ../share/kinds { Kind }
+import ../share/names { Looks, Name, Sign, key_of }
 import ./roles { Role }
 
 pub type UserName = Text
@@ -50,12 +51,29 @@ pub PassageIndexes is store.Indexes<Text, Passage> {
   }
 }
 
+pub data Storefront { name: Name, looks: Looks, kind: Kind, junction_id: Text, keeper_id: Text? }
+
+pub data StorefrontIndexes {
+  name: store.Index<Text>,
+  junction: store.Index<Text>,
+  keeper: store.Index<Text>,
+}
+
+pub StorefrontIndexes is store.Indexes<Text, Storefront> {
+  fn add_keys(edit self, _id: Text, storefront: Storefront) {
+    @name.add_unique(key_of(storefront.name))
+    @junction.add(storefront.junction_id)
+    if storefront.keeper_id is some(keeper_id) { @keeper.add(keeper_id) }
+  }
+}
+
 // Each table is keyed by id. The map is on show in the mall, so only people's names are private.
 pub type State {
   pub mall: Mall = Mall {},
   pub names: store.Table<Text, Private<UserName>> = store.Table(),
   pub junctions: store.Table<Text, Junction, store.InMemory, JunctionIndexes> = store.Table(),
   pub passages: store.Table<Text, Passage, store.InMemory, PassageIndexes> = store.Table(),
+  pub storefronts: store.Table<Text, Storefront, store.InMemory, StorefrontIndexes> = store.Table(),
 }
 
 pub State is store.Tables
@@ -80,7 +98,7 @@ pub State is saved_state.Stored {
   // has the prover show that no mutation can break its rule.
   fn rules(before: State, after: State, edit tx: saved_state.Tx) {
     // A new table won't compile until it's listed here.
-    State { mall, names, junctions, passages } = after
+    State { mall, names, junctions, passages, storefronts } = after
     is_staff = tx.role >= Role.staff.rank()
 
     only_own_name = names.all_changes(before.names, (member_id, _, _) => member_id == tx.user_id)
@@ -96,11 +114,23 @@ pub State is saved_state.Stored {
     same_passages = passages.all_changes(before.passages, (_, _, _) => false)
     kept_passages = tx.keeps_rule("only staff can change passages", is_staff or same_passages)
     proved require kept_passages
+
+    only_own_fronts = storefronts.all_changes(before.storefronts, (_, old_row, new_row) => {
+      (some(earlier), some(later)) = (old_row, new_row) else return false
+      earlier.keeper_id == tx.user_id
+        and later == Storefront { ..earlier, name: later.name, looks: later.looks }
+    })
+
+    kept_fronts = tx.keeps_rule(
+      "shopkeepers can change only the name and looks of their own storefronts",
+      is_staff or only_own_fronts,
+    )
+    proved require kept_fronts
   }
 
   // These are also tested on all the rows that a new release starts with.
   fn invariants(before: State, after: State, edit checks: saved_state.Checks) {
-    State { junctions, passages, .. } = after
+    State { junctions, passages, storefronts, .. } = after
 
     ends_exist = passages.all_new_values(
       before.passages,
@@ -110,8 +140,18 @@ pub State is saved_state.Stored {
     kept_ends = checks.keeps_rule("a passage's junctions exist", ends_exist)
     proved require kept_ends
 
+    places_exist = storefronts.all_new_values(
+      before.storefronts,
+      storefront => storefront.junction_id,
+      id => junctions.has(id),
+    )
+    kept_places = checks.keeps_rule("a storefront's junction exists", places_exist)
+    proved require kept_places
+
     only_unused = junctions.all_changes(before.junctions, (id, _, _) => {
-      junctions.has(id) or passages.count_by(it => it.junction, id) == 0
+      junctions.has(id)
+        or (passages.count_by(it => it.junction, id) == 0
+          and storefronts.count_by(it => it.junction, id) == 0)
     })
 
     kept_used = checks.keeps_rule("a junction that's in use isn't removed", only_unused)

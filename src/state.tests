@@ -13,11 +13,18 @@ fn passage(first_id: Str, second_id: Str) -> Passage {
   }
 }
 
-// A passage joins the gate to the plaza, and the yard is unused.
+fn shop(name: Name, keeper_id: Text?) -> Storefront {
+  Storefront { name, looks: "", kind: :shop, junction_id: "arcade", keeper_id }
+}
+
+// A passage joins the gate to the plaza, the shops are in the arcade, and the yard is unused.
 fn small_mall() -> State {
   var db = State {}
-  for id in ["gate", "plaza", "yard"] { db.junctions.insert(id, junction(id)) }
+  for id in ["gate", "plaza", "arcade", "yard"] { db.junctions.insert(id, junction(id)) }
   db.passages.insert("steps", passage("gate", "plaza"))
+  db.storefronts.insert("anns", shop("Bakery", "ann"))
+  db.storefronts.insert("bos", shop("Books", "bo"))
+  db.storefronts.insert("unkept", shop("Lockers", none))
   db
 }
 
@@ -63,4 +70,26 @@ test "a passage's junctions exist" {
   expect not is_allowed("sam", :staff, db => db.passages.put("new", passage("gate", "gone")))
   expect not is_allowed("sam", :staff, db => db.passages.put("new", passage("gone", "gate")))
   expect not is_allowed("sam", :staff, db => db.junctions.remove(each("gate", "plaza")))
+}
+
+test "shopkeepers can change only the name and looks of their own storefronts" {
+  own = Storefront { ..shop("Crumbs", "ann"), looks: "Red awning" }
+  expect is_allowed("ann", :shopkeeper, db => db.storefronts.put("anns", own))
+  expect is_only_for_staff(db => db.storefronts.put("bos", shop("Crumbs", "bo")))
+  expect is_only_for_staff(db => db.storefronts.put("unkept", shop("Crumbs", none)))
+  expect is_only_for_staff(db => db.storefronts.put(each("bos", "unkept", "new"), own))
+  expect is_only_for_staff(db => db.storefronts.remove("anns"))
+
+  overreach = each(
+    Storefront { ..own, junction_id: "gate" },
+    Storefront { ..own, keeper_id: "bo" },
+    Storefront { ..own, kind: :exit },
+  )
+  expect is_only_for_staff(db => db.storefronts.put("anns", overreach))
+}
+
+test "a storefront's junction exists" {
+  nowhere = Storefront { ..shop("Crumbs", none), junction_id: "gone" }
+  expect not is_allowed("sam", :staff, db => db.storefronts.put("new", nowhere))
+  expect not is_allowed("sam", :staff, db => db.junctions.remove("arcade"))
 }
