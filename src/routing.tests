@@ -1,0 +1,149 @@
+import time { TimeOfDay }
+import ../share/hours { Hours, open_between }
+import ./mall_clock { utc }
+import ./state { End }
+
+const no_needs = Needs { is_step_free: false, has_extra_time: false }
+
+fn join(edit db: State, first: Str, second: Str, minutes: Minutes, hours: Hours? = none) -> Text {
+  id = "{db.passages.size()}"
+  passage = Passage {
+    first: End { junction_id: first, sign: id },
+    second: End { junction_id: second, sign: id },
+    minutes,
+    has_stairs: false,
+    hours,
+  }
+
+  db.passages.insert(id, passage)
+  id
+}
+
+fn clock_at(of_day: Str) -> MallClock { MallClock("UTC", utc("2027-03-01T{of_day}")) }
+
+// It's 3 minutes from a to b, until 23:00, and then 5 to c, until 22:00.
+fn corridor() -> State {
+  var db = State {}
+  _ = join(edit db, "a", "b", 3, hours: open_between("05:00", "23:00"))
+  _ = join(edit db, "c", "b", 5, hours: open_between("07:30", "22:00"))
+  db
+}
+
+test "extra time is half as long again, and counts toward closing times" {
+  slow = Needs { ..no_needs, has_extra_time: true }
+  expect routes_from(corridor(), "a", slow, clock_at("21:46"))["c"].minutes == 5 + 8
+  expect not routes_from(corridor(), "a", slow, clock_at("21:47")).has("c")
+  expect routes_from(corridor(), "a", no_needs, clock_at("21:47"))["c"].minutes == 8
+}
+
+test "the time to spare is that of the tightest passage" {
+  clock = clock_at("21:40")
+  routes = routes_from(corridor(), "a", no_needs, clock)
+  expect time_to_spare(routes["c"], clock.now) == 12m
+  expect time_to_spare(routes["b"], clock.now) == 77m
+  expect time_to_spare(routes["a"], clock.now) is none
+}
+
+test "the next chance is when the whole route is open" {
+  expect next_chance(corridor(), "a", "c", no_needs, clock_at("23:30")) == utc("2027-03-02T07:30")
+  expect next_chance(corridor(), "a", "b", no_needs, clock_at("04:00")) == utc("2027-03-01T05:00")
+  expect next_chance(corridor(), "a", "island", no_needs, clock_at("04:00")) is none
+}
+
+// ## Against a plain model, which tries every walk and looks at the clock each minute
+
+type Spot = Int where 0 <= it <= 4
+type Short = Int where 1 <= it <= 6
+
+// The hours are in minutes after 23:50, so that they fall on both sides of midnight.
+type Soon = Int where 0 <= it <= 30
+
+data Drawn {
+  ends: (Spot, Spot),
+  minutes: Short,
+  has_stairs: Bool,
+  is_shut: Bool,
+  open: (Soon, Soon)?,
+}
+
+fn is_open_throughout(drawn: Drawn, first_minute: Int, last_minute: Int) -> Bool {
+  (opens, closes) = drawn.open else return true
+  for minute in first_minute..=last_minute {
+    is_open = if opens <= closes {
+      opens <= minute < closes
+    } else {
+      not (closes <= minute < opens)
+    }
+
+    if not is_open { return false }
+  }
+
+  true
+}
+
+// The earliest minute at which she can be at `goal`, having set off at `left` and not retraced
+// her steps.
+fn earliest(mall: [Drawn], path: [Int], goal: Int, needs: Needs, left: Int, now: Int) -> Int? {
+  here = path[path.size - 1]
+  if here == goal { return now }
+  var arrivals = List<Int>()
+  for drawn in mall {
+    (first, second) = drawn.ends
+    there = if first == here { second } else if second == here { first } else { continue }
+    if path.has(there) or drawn.is_shut or (needs.is_step_free and drawn.has_stairs) { continue }
+    through =
+      now + drawn.minutes + (if needs.has_extra_time { drawn.minutes.ceil_div(2) } else { 0 })
+    if not is_open_throughout(drawn, left, through) { continue }
+    if earliest(mall, path + [Int(there)], goal, needs, left, through) is some(at) {
+      arrivals.push(at)
+    }
+  }
+
+  arrivals.min()
+}
+
+fn saved(mall: [Drawn], base: Moment) -> State {
+  var db = State {}
+  for drawn in mall {
+    (first, second) = drawn.ends
+    if first == second { continue }
+    hours = drawn.open.map(((opens, closes)) => Hours {
+      opens: time.time_of_day(base + 1m * opens),
+      closes: time.time_of_day(base + 1m * closes),
+    })
+
+    id = join(edit db, "{first}", "{second}", drawn.minutes, hours: hours)
+    _ = db.passages.update(id, passage => {
+      passage.has_stairs = drawn.has_stairs
+      passage.is_shut = drawn.is_shut
+    })
+  }
+
+  db
+}
+
+test "routes take as long as the model's quickest walks" (
+  mall: [Drawn; 10],
+  needs: Needs,
+  left: Soon,
+) {
+  base = utc("2027-03-01T23:50")
+  routes = routes_from(saved(mall, base), "0", needs, MallClock("UTC", base + 1m * left))
+  for goal in 0..=4 {
+    expect routes.get("{goal}").map(it => left + it.minutes)
+      == earliest(mall, [0], goal, needs, left, left)
+  }
+}
+
+test "a mall of 900 junctions is crossed from either corner" {
+  var db = State {}
+  for row in 0..30 {
+    for column in 0..30 {
+      if row < 29 { _ = join(edit db, "{row},{column}", "{row + 1},{column}", 2) }
+      if column < 29 { _ = join(edit db, "{row},{column}", "{row},{column + 1}", 1) }
+    }
+  }
+
+  (start, goal) = each(("0,0", "29,29"), ("29,29", "0,0"))
+  expect routes_from(db, start, no_needs, clock_at("12:00"))[goal].minutes == 87
+}
