@@ -53,6 +53,7 @@ fn set_up_users(name: Str) -> Customer {
     staff_only: [
       "/_calls/people/*",
       "/_calls/junctions/*",
+      "/_calls/sample/*",
       "/_calls/storefronts/* except /_calls/storefronts/mine /_calls/storefronts/update_front",
       "/_calls/passages/*",
       "/_calls/mall/* except /_calls/mall/name /_calls/mall/time_now",

@@ -8,6 +8,7 @@ import ./mall
 import ./passages
 import ./people
 import ./reset
+import ./sample
 import ./state { database }
 import ./storefronts
 
@@ -26,6 +27,7 @@ pub fn add(edit router: backend.Router) {
   passages.add_routes(edit router)
   people.add_routes(edit router)
   reset.add_routes(edit router)
+  sample.add_routes(edit router)
   storefronts.add_routes(edit router)
   backend.add_sign_out(edit router, database)
   router.background(() => account_mail.send_codes(database))
