@@ -13,6 +13,7 @@ test "each route keeps users apart" with scenarios {
   access_test.run(play, set_up_users, [
     :shared("/_calls/account/join"),
     :shared("/_calls/reset/*"),
+    :shared("/_calls/guide/*"),
     :shared("/_calls/mall/name"),
     :shared("/_calls/mall/time_now"),
   ])

@@ -20,18 +20,18 @@ pub data Route { legs: List<Leg>, minutes: Int }
 
 // Each leg begins where the last one ended, has no stairs if she asked for none, and is still open
 // when she reaches its far end.
-pub spec fn is_walkable(walk: [Leg], legs: [Leg], trip: Trip) -> Bool {
+spec fn is_walkable(walk: [Leg], legs: [Leg], trip: Trip) -> Bool {
   every i, leg in walk {
     legs.has(leg)
-      and leg.from == end_of(walk[..i], trip)
+      and leg.from == stop_after(walk[..i], trip.start)
       and not (trip.is_step_free and leg.has_stairs)
       and (leg.closes_at is not some(closing)
         or trip.leaves_at.ms() + 60_000 * length_of(walk[..i + 1]) < closing.ms())
   }
 }
 
-pub spec fn end_of(walk: [Leg], trip: Trip) -> Str {
-  if walk.size == 0 { trip.start } else { walk[walk.size - 1].to }
+pub spec fn stop_after(walk: [Leg], start: Str) -> Str {
+  if walk.size == 0 { start } else { walk[walk.size - 1].to }
 }
 
 pub spec fn length_of(walk: [Leg]) -> Int { walk.sum(leg => Int(leg.minutes)) }
@@ -46,7 +46,7 @@ pub fn quickest_routes(legs: [Leg], trip: Trip) -> Map<Text, Route> {
   claim every junction, route in result { leads_to(junction, route, legs, trip) }
   claim every walk: List<Leg> {
     if is_walkable(walk, legs, trip) {
-      result.get(end_of(walk, trip)) is some(route) and route.minutes <= length_of(walk)
+      result.get(stop_after(walk, trip.start)) is some(route) and route.minutes <= length_of(walk)
     }
   }
 
@@ -60,7 +60,7 @@ pub fn quickest_routes(legs: [Leg], trip: Trip) -> Map<Text, Route> {
 
   prove every walk: List<Leg> {
     if is_walkable(walk, legs, trip) {
-      best.get(end_of(walk, trip)) is some(route) and route.minutes <= length_of(walk)
+      best.get(stop_after(walk, trip.start)) is some(route) and route.minutes <= length_of(walk)
     }
   } by {
     nothing_is_quicker(best, walk, legs, trip)
@@ -104,9 +104,9 @@ fn may_take(leg: Leg, trip: Trip, minutes: Int) -> Bool {
 
 // ## The proof
 
-pub spec fn leads_to(junction: Str, route: Route, legs: [Leg], trip: Trip) -> Bool {
+spec fn leads_to(junction: Str, route: Route, legs: [Leg], trip: Trip) -> Bool {
   is_walkable(route.legs, legs, trip)
-    and end_of(route.legs, trip) == junction
+    and stop_after(route.legs, trip.start) == junction
     and route.minutes == length_of(route.legs)
 }
 
@@ -133,7 +133,7 @@ proof fn nothing_is_quicker(best: Map<Text, Route>, walk: [Leg], legs: [Leg], tr
   require is_sound(best, legs, trip)
   require every leg in legs { is_no_help(leg, best, trip) }
   claim if is_walkable(walk, legs, trip) {
-    best.get(end_of(walk, trip)) is some(route) and route.minutes <= length_of(walk)
+    best.get(stop_after(walk, trip.start)) is some(route) and route.minutes <= length_of(walk)
   }
 
   if walk.size > 0 { nothing_is_quicker(best, walk[..walk.size - 1], legs, trip) }

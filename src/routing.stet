@@ -1,7 +1,7 @@
 // Plans a visitor's routes from the passages that staff have saved.
 import ../share/needs { Needs }
 import ./mall_clock { MallClock }
-import ./planner { Leg, LegMinutes, Route, Trip, length_of }
+import ./planner { Leg, LegMinutes, Route, Trip, length_of, stop_after }
 import ./state { Minutes, Passage, State }
 
 // The quickest route to each junction that she can reach from `start`, if she leaves now.
@@ -21,11 +21,25 @@ pub fn routes_from(db: State, start: Str, needs: Needs, clock: MallClock) -> Map
     }
   }
 
+  // A route is one unbroken walk along them, from her junction to the one that it's filed under.
+  claim every goal, route in result {
+    stop_after(route.legs, start) == goal and every i, leg in route.legs {
+      leg.from == stop_after(route.legs[..i], start)
+        and db.passages.row(leg.passage_id) is some(passage)
+        and joins(passage, leg)
+    }
+  }
+
   trip = Trip { start, leaves_at: clock.now, is_step_free: needs.is_step_free }
   planner.quickest_routes(legs_of(db, needs, clock), trip)
 }
 
-spec fn stays_open(passage: Passage, clock: MallClock, minutes: Int) -> Bool {
+spec fn joins(passage: Passage, leg: Leg) -> Bool {
+  (first, second) = (passage.first.junction_id, passage.second.junction_id)
+  (leg.from == first and leg.to == second) or (leg.from == second and leg.to == first)
+}
+
+pub spec fn stays_open(passage: Passage, clock: MallClock, minutes: Int) -> Bool {
   not passage.is_shut
     and (passage.hours is not some(open)
       or clock.now.ms() + 60_000 * minutes < clock.closing(open).ms())

@@ -1,0 +1,143 @@
+// What a visitor asks, without signing in. Nothing is saved about her. Her page says where she is
+// and what she needs with each question, and each answer is planned afresh from there and then.
+import time { TimeOfDay }
+import server/backend { Now }
+import ../share/kinds { Kind }
+import ../share/needs { Needs }
+import ./junctions
+import ./mall
+import ./mall_clock { MallClock }
+import ./planner { Route }
+import ./routing
+import ./state { End, Passage, State }
+
+// A storefront as a visitor sees it, which leaves out who keeps it.
+pub data Place { key id: Text, name: Text, looks: Text, kind: Kind, junction_id: Text }
+
+export query places(db: State) -> List<Place> by anyone {
+  db.storefronts.all_by(it => it.name).map(row => {
+    state.Storefront { name, looks, kind, junction_id, .. } = row.value()
+    Place { id: row.key(), name, looks, kind, junction_id }
+  })
+}
+
+// How many minutes it takes to reach each junction that she can, by its id.
+export query minutes_from(
+  db: State,
+  now: Now,
+  here: Text,
+  needs: Needs,
+) -> Map<Text, Int> by anyone {
+  var minutes = Map<Text, Int>()
+  for junction_id, route in routing.routes_from(db, here, needs, mall.clock(db, now)) {
+    minutes[junction_id] = route.minutes
+  }
+
+  minutes
+}
+
+pub type Directions =
+  | follow(Step)
+  | arrived
+  | no_route(NoRoute)
+  | unknown_start  // Staff have removed the junction where she was.
+  | unknown_destination
+
+// The next sign, and a summary of the rest of the route.
+pub data Step {
+  passage_id: Text,
+  sign: Text,
+  minutes: Int,
+  has_stairs: Bool,
+  next_id: Text,
+  next_name: Text,
+  signs_left: Int,
+  minutes_left: Int,
+  has_stairs_later: Bool,
+  deadline: Deadline?,
+}
+
+// When it will be too late to set off. The page counts `seconds_left` down by itself, since the
+// phone's clock may be wrong and its connection may drop.
+pub data Deadline { at: TimeOfDay, seconds_left: Int }
+
+pub data NoRoute { opens_at: TimeOfDay?, is_open_with_stairs: Bool, nearest_exit_id: Text? }
+
+export query directions(
+  db: State,
+  now: Now,
+  here: Text,
+  destination_id: Text,
+  needs: Needs,
+) -> Directions by anyone {
+  directions_at(db, mall.clock(db, now), here, destination_id, needs)
+}
+
+fn directions_at(
+  db: State,
+  clock: MallClock,
+  here: Str,
+  destination_id: Str,
+  needs: Needs,
+) -> Directions {
+  // The sign that she's sent is over a passage that's safe for her, at the end where she stands.
+  claim if succeeds and result is :follow(step) {
+    db.passages.row(step.passage_id) is some(passage)
+      and not (needs.is_step_free and passage.has_stairs)
+      and routing.stays_open(passage, clock, step.minutes)
+      and step.minutes >= passage.minutes
+      and (points_along(step, here, passage.first, passage.second)
+        or points_along(step, here, passage.second, passage.first))
+  }
+
+  destination = db.storefronts.get(destination_id) else return :unknown_destination
+  if not db.junctions.has(here) { return :unknown_start }
+  if here == destination.junction_id { return :arrived }
+
+  routes = routing.routes_from(db, here, needs, clock)
+  if routes.get(destination.junction_id) is some(route) {
+    return :follow(first_step(db, route, clock))
+  }
+
+  goal = destination.junction_id
+  with_stairs = Needs { ..needs, is_step_free: false }
+  :no_route(NoRoute {
+    opens_at: routing.next_chance(db, here, goal, needs, clock).map(it => clock.time_at(it)),
+    is_open_with_stairs: routing.routes_from(db, here, with_stairs, clock).has(goal),
+    nearest_exit_id: nearest_exit(db, routes),
+  })
+}
+
+spec fn points_along(step: Step, here: Str, near: End, far: End) -> Bool {
+  near.junction_id == here and near.sign == step.sign and far.junction_id == step.next_id
+}
+
+fn first_step(db: State, route: Route, clock: MallClock) -> Step {
+  leg = route.legs[0]
+  passage = db.passages.get(leg.passage_id) else panic("a leg is made from a passage")
+  Step {
+    passage_id: leg.passage_id,
+    sign: sign_from(leg.from, passage),
+    minutes: leg.minutes,
+    has_stairs: leg.has_stairs,
+    next_id: leg.to,
+    next_name: junctions.find(db, leg.to).name,
+    signs_left: route.legs.size,
+    minutes_left: route.minutes,
+    has_stairs_later: route.legs[1..].any(later => later.has_stairs),
+    deadline: routing.time_to_spare(route, clock.now).map(spare => Deadline {
+      at: clock.time_at(clock.now + spare),
+      seconds_left: spare.ms() / 1000,
+    }),
+  }
+}
+
+fn sign_from(junction_id: Str, passage: Passage) -> Text {
+  if passage.first.junction_id == junction_id { passage.first.sign } else { passage.second.sign }
+}
+
+fn nearest_exit(db: State, routes: Map<Text, Route>) -> Text? {
+  all_storefronts = db.storefronts.all().to_list()
+  exits = all_storefronts.filter(((_, it)) => it.kind is :exit and routes.has(it.junction_id))
+  (try exits.min_by(((_, it)) => routes[it.junction_id].minutes)).0
+}
