@@ -3,6 +3,9 @@
 /* The yellow of an underground exit sign, on charcoal. */
 @palette { color: #f5b800; gray: cool; buttons: ink }
 
+:root { --sign: #171b22; --sign-yellow: #ffcc1f }
+
+.big { min-height: 3.5rem; height: auto; font-size: 1.0625rem; white-space: normal }
 .error-page { display: grid; justify-items: center; gap: 1.5rem; padding: 12vh 1rem 2rem; text-align: center }
 .error-page form { text-align: start }
 .form-card { max-width: 30rem }

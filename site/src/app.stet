@@ -7,6 +7,7 @@ import ./map_screen
 import ./people_screen
 import ./reset_screens
 import ./settings_screen
+import ./start_screens
 import ./sign_in { SignInForm }
 
 const config = site.Config {}

@@ -1,0 +1,22 @@
+.visitor { display: flex; flex-direction: column; min-height: 100dvh }
+
+header { background: var(--sign); border-bottom: 4px solid var(--sign-yellow) }
+
+header a {
+  display: flex; align-items: center; gap: 0.625rem;
+  max-width: 34rem; margin-inline: auto; padding: 0.625rem 1rem;
+  color: white; font-weight: 650; text-decoration: none;
+}
+
+.logo {
+  display: grid; place-items: center; flex: none; width: 1.875rem; height: 1.875rem;
+  border-radius: 0.4rem; background: var(--sign-yellow); color: var(--sign);
+}
+
+main {
+  display: flex; flex: 1; flex-direction: column; gap: 1rem;
+  width: 100%; max-width: 34rem; margin-inline: auto; padding: 1.25rem 1rem;
+}
+
+footer { padding: 1rem; font-size: 0.875rem; text-align: center }
+footer a { color: var(--muted-foreground) }

@@ -1,0 +1,16 @@
+// The frame round the visitor's screens, which are laid out for a phone in one hand.
+import icons { Icon }
+import ../../src/mall
+import ./layout { Layout }
+
+pub view VisitorLayout(children: view()) in Layout {
+  live mall_name = await Server.mall.name()
+
+  <div class="visitor">
+    <header>
+      <a href="/"><span class="logo"><Icon name={icons.signpost}/></span>{@mall_name}</a>
+    </header>
+    <main>children()</main>
+    <footer><a href="/office">"Staff and shopkeepers"</a></footer>
+  </div>
+}

@@ -1,0 +1,49 @@
+// A visitor uses the page in the sample mall. Each figure was worked out by hand from sample.stet.
+import test_tabs { BrowserTab, css, open_tab }
+import server/scenarios
+import ./main { play }
+import ./sample { open_sample }
+
+with scenarios, test_tabs
+
+pub fn pick(tab: BrowserTab, name: Str) { tab.click(css("[role=option] strong", text: name)) }
+
+fn offered(tab: BrowserTab) -> List<Text> { tab.texts(css("[role=option] strong")) }
+
+test "a new server says that its guide isn't ready" {
+  play(() => expect open_tab("/").is_visible("The guide isn't ready yet"))
+}
+
+test "she finds a storefront by its name, or by what it looks like" {
+  play(() => {
+    _ = open_sample()
+    tab = open_tab("/")
+    expect offered(tab).size == 22
+    tab.type("Storefront near you", "CRUMB")
+    expect offered(tab) == ["Crumb Bakery"]
+    tab.type("Storefront near you", "lanterns red")
+    expect offered(tab) == ["Ramen Tanuki"]
+    tab.type("Storefront near you", "zebra")
+    expect tab.is_visible("Nothing matches. Try fewer letters, or another storefront.")
+  })
+}
+
+test "destinations of one kind are listed nearest first, with minutes that follow her needs" {
+  play(() => {
+    _ = open_sample()
+    tab = open_tab("/")
+    pick(tab, "Petal & Stem")
+    tab.click("Toilets")
+    expect offered(tab) == ["Plaza Toilets", "Foyer Toilets"]
+    expect tab.texts(css(".distance")) == ["Right here", "3 min"]
+    tab.click("Step-free")
+    expect tab.texts(css(".distance")) == ["Right here", "6 min"]
+    tab.click("Extra time")
+    expect tab.texts(css(".distance")) == ["Right here", "9 min"]
+
+    // Before 11:00, the only way into Lantern Alley is by its stairs.
+    tab.click("Food")
+    tab.type("Destination", "ramen")
+    expect tab.texts(css(".distance")) == ["No route now"]
+  })
+}
