@@ -8,6 +8,7 @@ import ./people_screen
 import ./reset_screens
 import ./settings_screen
 import ./start_screens
+import ./walk_screen
 import ./sign_in { SignInForm }
 
 const config = site.Config {}

@@ -1,0 +1,88 @@
+// What a visitor at one junction should do next.
+import icons { Icon }
+import ../../share/hours { clock_text }
+import ../../share/needs { Needs }
+import ../../src/guide { NoRoute, Place, Step }
+import ./instruction { Instruction }
+import ./place_picker { PlaceLabel }
+import ./route_needs { walk_address }
+
+pub view Guidance(places: [Place], destination: Place, here: Str, needs: Needs) {
+  // This isn't awaited, so that an answer for other needs is never left on the screen.
+  live directions = Server.guide.directions(here, destination.id, needs)
+  live step = if @directions is some(:follow(next)) { some(next) } else { none }
+  var latest: Step? = none
+  var replaced: Step? = none
+
+  // She may be halfway along a passage when her sign changes, so the one before is kept.
+  task notice_change {
+    restart on @step
+
+    if @latest is some(shown) and shown.passage_id != @step?.passage_id { @replaced = shown }
+    if @replaced?.passage_id == @step?.passage_id { @replaced = none }
+    @latest = @step
+  }
+
+  <p class="heading-for">"To " <strong>{destination.name}</strong></p>
+  if @replaced is some(earlier) {
+    <div class="alert warning changed" role="alert">
+      <p>
+        <strong>"Your directions have changed."</strong>
+        " Had you already followed “{earlier.sign}”?"
+      </p>
+      <a href={walk_address(destination.id, earlier.next_id, needs)}>
+        "Yes, and I've reached {earlier.next_name}"
+      </a>
+    </div>
+  }
+  <div class="stack" aria-live="polite">
+    match @directions {
+      some(:follow(next)) => {
+        <Instruction step={next} places={places} destination={destination} needs={needs}/>
+      }
+      some(:arrived) => <Arrival destination={destination}/>
+      some(:no_route(why)) => <NoWay why={why} places={places} here={here} needs={needs}/>
+      some(:unknown_start | :unknown_destination) => {
+        <h1>"The map has changed"</h1>
+        <p>"Tell us what you can see, and we'll find you again."</p>
+      }
+      none => <p class="waiting">{@directions.failure?.message else "Finding your next sign…"}</p>
+    }
+  </div>
+  <a class="button big" href={walk_address(destination.id, here, needs, is_lost: true)}>
+    <Icon name={icons.compass}/>
+    "I'm lost"
+  </a>
+}
+
+view Arrival(destination: Place) {
+  <div class="outcome card">
+    <span class="tick"><Icon name={icons.check}/></span>
+    <h1>"You've arrived"</h1>
+    <p class="muted">"Look around for"</p>
+    <PlaceLabel place={destination}/>
+  </div>
+  <a class="button primary big" href="/from/{destination.id}">"Go somewhere else from here"</a>
+}
+
+view NoWay(why: NoRoute, places: [Place], here: Str, needs: Needs) {
+  <div class="outcome card">
+    <span class="barrier"><Icon name={icons.construction}/></span>
+    <h1>
+      if needs.is_step_free { "No step-free route right now" } else { "No route right now" }
+    </h1>
+    <p class="reason">
+      if why.is_open_with_stairs { "The only way that's open has stairs. " }
+      if why.opens_at is some(opening) {
+        "There'll be a route for you at {clock_text(opening)}."
+      } else {
+        "Please ask the mall's staff for help."
+      }
+    </p>
+  </div>
+  if places.first_where(place => place.id == why.nearest_exit_id) is some(exit) {
+    <a class="button primary big" href={walk_address(exit.id, here, needs)}>
+      "Take me to {exit.name} instead"
+    </a>
+  }
+}

@@ -1,0 +1,78 @@
+// One instruction: the sign to follow, and what she'll see at the other end.
+import icons { Icon }
+import ../../share/hours { clock_text }
+import ../../share/needs { Needs }
+import ../../src/guide { Place, Step }
+import ./place_picker { PlaceLabel }
+import ./route_needs { walk_address }
+
+const most_landmarks = 2
+const most_dots = 12
+const warn_within_seconds = 1800
+
+pub view Instruction(step: Step, places: [Place], destination: Place, needs: Needs) {
+  var is_expired = false
+
+  // A new answer comes every few seconds, and restarts this. So it only runs out if they stop.
+  task expire {
+    restart on step
+
+    @is_expired = false
+    deadline = step.deadline else return
+    expiry = Clock.now() + 1s * deadline.seconds_left
+    while Clock.now() < expiry { await sleep(1s) }
+    @is_expired = true
+  }
+
+  if @is_expired {
+    <div class="card stack expired">
+      <h1>"Checking the way…"</h1>
+      <p>
+        "A passage on your route is about to close. New directions will show once you have a signal."
+      </p>
+    </div>
+    return
+  }
+
+  <Progress step={step}/>
+  <h1 class="sign">
+    <small>"Follow the sign"</small>
+    <span>{step.sign}</span>
+  </h1>
+  if step.deadline is some(deadline) and deadline.seconds_left <= warn_within_seconds {
+    <p class="alert warning deadline">
+      "Set off before {clock_text(deadline.at)}. A passage on this route closes soon."
+    </p>
+  }
+  <div class="card stack next">
+    <p class="row">
+      <span class="walk">"Walk {step.minutes} min to " <strong>{step.next_name}</strong></span>
+      if step.has_stairs { <span class="badge warning">"Stairs"</span> }
+    </p>
+    for place in landmarks(places, step.next_id, destination) { <PlaceLabel place={place}/> }
+  </div>
+  <a class="button primary big" href={walk_address(destination.id, step.next_id, needs)}>
+    "I've reached {step.next_name}"
+    <Icon name={icons.arrow_right}/>
+  </a>
+}
+
+// The storefronts to look out for at a junction, with her destination first if it's there.
+fn landmarks(places: [Place], junction_id: Str, destination: Place) -> List<Place> {
+  var there = places.filter(place => place.junction_id == junction_id)
+  there.sort_by(place => place.id != destination.id)
+  there.truncate(most_landmarks)
+  there
+}
+
+view Progress(step: Step) {
+  <div class="progress">
+    <div class="line" aria-hidden="true">
+      for stop in 0..=min(step.signs_left, most_dots) key stop { <i></i> }
+    </div>
+    <p>
+      "{step.signs_left.with_noun("sign", "signs")} to go · {step.minutes_left} min"
+      if step.has_stairs_later { " · stairs later" }
+    </p>
+  </div>
+}

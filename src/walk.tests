@@ -1,0 +1,172 @@
+// A visitor walks through the sample mall. Each figure was worked out by hand from sample.stet.
+import calls { Edit, Seen }
+import test_tabs { BrowserTab, css, open_tab }
+import server/scenarios { becomes_true, wait }
+import ./guide { passage_signed, place, shut, wait_until }
+import ./main { play }
+import ./passages { PassageDetails }
+import ./sample { open_sample }
+import ./storefronts
+import ./visitor { pick }
+
+with scenarios, test_tabs
+
+fn set_off(seen: Str, destination: Str, is_step_free: Bool = false) -> BrowserTab {
+  tab = open_tab("/")
+  pick(tab, seen)
+  if is_step_free { tab.click("Step-free") }
+  pick(tab, destination)
+  tab
+}
+
+// All the signs on the screen, of which there should never be more than one.
+fn signs(tab: BrowserTab) -> List<Text> { tab.texts(css(".sign span")) }
+
+fn progress(tab: BrowserTab) -> List<Text> { tab.texts(css(".progress p")) }
+
+test "she follows one sign at a time until she arrives" {
+  play(() => {
+    _ = open_sample()
+    tab = set_off("Minute Hand Coffee", "Starlight Cinema")
+    expect signs(tab) == ["Fountain · Exits 2–4"]
+    expect progress(tab) == ["3 signs to go · 5 min · stairs later"]
+    expect tab.texts(css(".walk")) == ["Walk 2 min to Fountain Plaza"]
+    expect tab.texts(css(".next .place strong")) == ["Exit 2 · Bus Terminal", "Petal & Stem"]
+    expect not tab.is_visible("Stairs")
+
+    tab.click("I've reached Fountain Plaza")
+    expect signs(tab) == ["Garden Steps to B2"] and tab.is_visible("Stairs")
+    tab.click("I've reached Sunken Garden")
+    expect signs(tab) == ["Cinema"] and progress(tab) == ["1 sign to go · 2 min"]
+    expect tab.texts(css(".next .place strong")) == ["Starlight Cinema", "Foyer Toilets"]
+    tab.click("I've reached Cinema Foyer")
+    expect tab.is_visible("You've arrived") and signs(tab).is_empty()
+  })
+}
+
+test "her route is still step-free after she gets lost, reloads, or sends it to another phone" {
+  play(() => {
+    _ = open_sample()
+    tab = set_off("Mole Books", "Starlight Cinema", is_step_free: true)
+    tab.click("I'm lost")
+    pick(tab, "Petal & Stem")
+    expect signs(tab) == ["Atrium & Lifts"] and progress(tab) == ["3 signs to go · 6 min"]
+    tab.reload()
+    expect signs(tab) == ["Atrium & Lifts"]
+
+    friend = open_tab(tab.address(), browser: "friend's")
+    expect signs(friend) == ["Atrium & Lifts"]
+    friend.visit("/from/{place("Petal & Stem").id}")
+    expect friend.is_checked("Step-free")
+  })
+}
+
+test "step-free holds on Back to a sign from before she asked, until she turns it off" {
+  play(() => {
+    _ = open_sample()
+    tab = set_off("Petal & Stem", "Starlight Cinema")
+    tab.click("I've reached Sunken Garden")
+    tab.click("Step-free")
+    tab.back()
+    expect signs(tab) == ["Atrium & Lifts"]
+    tab.click("Step-free")
+    expect signs(tab) == ["Garden Steps to B2"]
+  })
+}
+
+test "step-free holds on a phone that can't store anything" {
+  play(() => {
+    _ = open_sample()
+    tab = open_tab("/")
+    tab.set_storage_full(true)
+    pick(tab, "Mole Books")
+    tab.click("Step-free")
+    pick(tab, "Starlight Cinema")
+    tab.click("I'm lost")
+    tab.reload()
+    pick(tab, "Petal & Stem")
+    expect signs(tab) == ["Atrium & Lifts"]
+  })
+}
+
+test "asking for step-free with no signal takes the stairs off the screen" {
+  play(() => {
+    _ = open_sample()
+    tab = set_off("Petal & Stem", "Starlight Cinema")
+    tab.set_network(:offline)
+    tab.click("Step-free")
+    expect signs(tab).is_empty()
+    wait(1m)
+    tab.set_network(:ok)
+    expect becomes_true(30s, () => signs(tab) == ["Atrium & Lifts"])
+  })
+}
+
+test "her sign changes when staff find stairs on her route, and she can say that she'd gone" {
+  play(() => {
+    staff = open_sample()
+    tab = set_off("Petal & Stem", "Starlight Cinema", is_step_free: true)
+    lift = passage_signed(staff, "Lift to B2 Cinema")
+    with_stairs = PassageDetails { ..lift.details, has_stairs: true }
+    _ = staff.send(Server.passages.update(lift.id, Edit.of(lift.details, with_stairs)))
+    expect becomes_true(3s, () => signs(tab) == ["Food Market"])
+    expect tab.has_text(css(".changed"), "Had you already followed “Atrium & Lifts”?")
+
+    wait(1s)
+    tab.click("Yes, and I've reached Atrium")
+    expect signs(tab) == ["Fountain Plaza"] and tab.count(css(".changed")) == 0
+  })
+}
+
+test "if she waits too long, she's sent round a passage that's about to close" {
+  play(() => {
+    _ = open_sample()
+    wait_until("20:56")
+    tab = set_off("Minute Hand Coffee", "Thread & Needle")
+    expect signs(tab) == ["East Gallery"]
+    expect tab.is_visible("Set off before 20:57. A passage on this route closes soon.")
+    wait(63s)
+    expect signs(tab) == ["Fountain · Exits 2–4"]
+    expect tab.count(css(".deadline")) == 0
+  })
+}
+
+test "with no signal, a sign is taken down once it's too late to follow it" {
+  play(() => {
+    _ = open_sample()
+    wait_until("20:55")
+    tab = set_off("Minute Hand Coffee", "Thread & Needle")
+    tab.set_network(:offline)
+    wait(110s)
+    expect signs(tab) == ["East Gallery"]
+    wait(11s)
+    expect signs(tab).is_empty() and tab.is_visible("Checking the way…")
+    tab.set_network(:ok)
+    expect becomes_true(30s, () => signs(tab) == ["Fountain · Exits 2–4"])
+  })
+}
+
+test "with no route, she's told why and until when, and is offered the nearest exit" {
+  play(() => {
+    staff = open_sample()
+    tab = set_off("Crumb Bakery", "Ramen Tanuki", is_step_free: true)
+    expect tab.texts(css(".reason"))
+      == ["The only way that's open has stairs. There'll be a route for you at 11:00."]
+    shut(staff, "Lantern Alley Eats")
+    expect becomes_true(3s, () => tab.has_text(css(".reason"), "Please ask the mall's staff"))
+
+    wait(1s)
+    tab.click("Take me to Exit 2 · Bus Terminal instead")
+    expect signs(tab) == ["Fountain Plaza"] and tab.is_checked("Step-free")
+  })
+}
+
+test "she's told if her destination is removed while she walks" {
+  play(() => {
+    staff = open_sample()
+    tab = set_off("Mole Books", "Toy Burrow")
+    toys = staff.send(Server.storefronts.list()).last() else panic("the sample has some")
+    staff.send(Server.storefronts.remove(Seen.of(toys)))
+    expect becomes_true(3s, () => tab.is_visible("That storefront is no longer on the map"))
+  })
+}
