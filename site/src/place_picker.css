@@ -7,8 +7,8 @@
   padding: 0.5rem; cursor: pointer;
 }
 
-.kinds { display: flex; flex-wrap: wrap; gap: 0.375rem }
-.kinds button { border-radius: 2rem }
+.kinds { display: flex; gap: 0.25rem; margin: -0.25rem; padding: 0.25rem; overflow-x: auto }
+.kinds button { flex: 1 0 auto; min-height: 2.25rem; padding-inline: 0.5rem; border-radius: 2rem }
 .kinds button[aria-pressed=true] { background: var(--foreground); color: var(--background) }
 
 .distance { flex: none; color: var(--muted-foreground); font-variant-numeric: tabular-nums }

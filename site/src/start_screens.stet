@@ -1,5 +1,4 @@
 // A visitor says what she can see, and then where she wants to go.
-import calls
 import router
 import ../../src/guide
 import ./place_picker { PlaceLabel, PlacePicker }
@@ -38,6 +37,7 @@ view DestinationScreen(
 
   <title>"Where to?"</title>
   if @start is some(start) {
+    <p class="muted">"You're by"</p>
     <div class="card start">
       <PlaceLabel place={start}/>
       <a href="/" aria-label="Change where you are">"Change"</a>

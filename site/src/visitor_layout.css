@@ -18,5 +18,8 @@ main {
   width: 100%; max-width: 34rem; margin-inline: auto; padding: 1.25rem 1rem;
 }
 
+main :global(:is(h1, p, .stack)) { margin-block: 0 }
+main :global(hgroup p) { margin-top: 0.25rem }
+
 footer { padding: 1rem; font-size: 0.875rem; text-align: center }
 footer a { color: var(--muted-foreground) }
