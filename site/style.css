@@ -19,3 +19,6 @@
 .sign-in-again::backdrop { background: var(--background) }
 fieldset[name=code] { display: contents }
 .field { display: grid; gap: 0.375rem }
+.pair { display: grid; grid-template-columns: 1fr 1fr; align-items: start; gap: 0.75rem }
+
+.office > header { background: var(--sign); border-bottom: 4px solid var(--sign-yellow); color: white }

@@ -1,10 +1,7 @@
 // Scenes run the real main on a simulated network, disk and clock.
 import server/scenarios
-
-// These are here so that stet eval has them.
-import ./account { joined, signed_in }
-import ./sample { open_sample }
-import ./visitor { pick }
+import ./account { joined, signed_in }  // so that stet eval has them
+import ./sample { open_sample }  // and this
 
 // Starts the server and runs a scene.
 pub fn play(scene: fn()) {

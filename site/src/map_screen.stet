@@ -1,13 +1,20 @@
-// The staff's map of the mall.
+// The panel beside the map while nothing is selected.
+import locale
 import ../../src/junctions
-import ./office_layout { OfficeLayout }
+import ../../src/sample
+import ./map_layout { MapLayout }
 
-view MapScreen() at "/map" in OfficeLayout {
+view MapOverview() at "/map" in MapLayout {
   live all_junctions = await Server.junctions.list()
 
-  <title>"Map"</title>
-  <h1>"Map"</h1>
-  <ul class="list">
-    for junction in @all_junctions { <li>{junction.details.name}</li> }
-  </ul>
+  if @all_junctions.is_empty() {
+    <h2>"Start your map"</h2>
+    <p>"Add the junctions first, then the passages between them, and then the storefronts."</p>
+    <a class="button primary" href="/map/new-junction">"Add the first junction"</a>
+    <button on.click={await Server.sample.load(locale.zone_name() else "UTC")}>
+      "Load a sample mall"
+    </button>
+  } else {
+    <p class="muted">"Choose a junction or a passage to change it."</p>
+  }
 }

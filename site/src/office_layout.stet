@@ -10,7 +10,7 @@ pub view OfficeLayout(children: view()) in Layout {
   live is_staff = await Server.account.is_staff()
 
   <div class="shell office">
-    <header>
+    <header class="dark">
       <a class="brand" href="/"><Icon name={icons.signpost}/>"Sign by Sign"</a>
       <nav>
         if @is_staff {
