@@ -22,3 +22,5 @@ fieldset[name=code] { display: contents }
 .pair { display: grid; grid-template-columns: 1fr 1fr; align-items: start; gap: 0.75rem }
 
 .office > header { background: var(--sign); border-bottom: 4px solid var(--sign-yellow); color: white }
+.cell-title { color: inherit; font-weight: 600 }
+.cell-detail { display: block; color: var(--muted-foreground); font-weight: 400 }

@@ -1,7 +1,11 @@
 // Staff use the map.
-import test_tabs { BrowserTab, css }
-import server/scenarios
+import calls { Edit }
+import test_tabs { BrowserTab, css, in_row }
+import server/scenarios { becomes_true, wait }
+import ../share/hours { open_between }
+import ./passages { PassageDetails }
 import ./account { joined, signed_in }
+import ./guide { passage_signed }
 import ./main { play }
 import ./sample { open_sample }
 
@@ -48,5 +52,91 @@ test "a shopkeeper isn't shown the staff's map" {
     _ = open_sample()
     tab = joined("ann").open_tab("/map")
     expect tab.count(css(".junction")) == 0 and tab.is_visible("Go to the visitors' guide")
+  })
+}
+
+// ## Passages
+
+fn fill_in_shortcut(tab: BrowserTab) {
+  tab.type("From", "Clock Hall")
+  tab.type("Sign seen from Clock Hall", "Shortcut")
+  tab.type("To", "Atrium")
+  tab.type("Sign seen from Atrium", "To the clock")
+  tab.type("Walking minutes", "7")
+}
+
+test "staff enter a passage, with a sign for each end, its stairs and its hours" {
+  play(() => {
+    staff = open_sample()
+    tab = staff.open_tab("/map/new-passage")
+    fill_in_shortcut(tab)
+    tab.click("Has stairs or an escalator")
+    tab.click("Closes every day")
+    tab.type("Opens at", "10:00")
+    tab.type("Closes at", "01:30")
+    tab.type("Sign seen from Atrium", "fountain plaza")
+    tab.click("Add to the map")
+    expect tab.has_text(css(".field-error"), "Another passage from that junction has this sign.")
+
+    tab.type("Sign seen from Atrium", "To the clock")
+    tab.click("Add to the map")
+    expect tab.is_visible("Clock Hall – Atrium")
+      and tab.texts(css("aside .status")) == ["Closed now"]
+    saved = passage_signed(staff, "Shortcut").details
+    expect (saved.second.sign, saved.minutes, saved.has_stairs) == ("To the clock", 7, true)
+    expect saved.hours == open_between("10:00", "01:30")
+
+    tab.click("Closes every day")
+    tab.click("Save")
+    expect passage_signed(staff, "Shortcut").details.hours is none
+    tab.click("Remove")
+    tab.click("Remove passage")
+    expect tab.count(css(".passage")) == 16
+  })
+}
+
+test "a passage is added once, whatever the network does" {
+  play(() => {
+    staff = open_sample()
+    tab = staff.open_tab("/map/new-passage")
+    fill_in_shortcut(tab)
+    tab.set_network(each(:lost_request(1), :lost_reply(1)))
+    tab.click("Add to the map")
+    expect becomes_true(20s, () => tab.is_visible("Clock Hall – Atrium"))
+    expect staff.send(Server.passages.list()).size == 17
+  })
+}
+
+test "a form that was already open doesn't erase the stairs that a colleague has entered" {
+  play(() => {
+    staff = open_sample()
+    lift = passage_signed(staff, "Lift to B2 Cinema")
+    tab = staff.open_tab("/map/passages/{lift.id}")
+    tab.type("Walking minutes", "5")
+    with_stairs = PassageDetails { ..lift.details, has_stairs: true }
+    _ = staff.send(Server.passages.update(lift.id, Edit.of(lift.details, with_stairs)))
+    wait(2s)
+    tab.click("Save")  // This press is stopped, to show the colleague's change.
+    tab.click("Save")
+    expect passage_signed(staff, "Lift to B2 Cinema").details
+      == PassageDetails { ..with_stairs, minutes: 5 }
+  })
+}
+
+test "the table lists each passage's details, and shuts and reopens one" {
+  play(() => {
+    tab = open_sample().open_tab("/passages")
+    expect tab.count(css("tbody tr")) == 16
+    tab.type(css("input[type=search]"), "eats")
+    wait(1s)
+    expect tab.texts(css(".cell-title")) == ["West Arcade – Lantern Alley"]
+    expect tab.texts(css(".cell-detail")) == ["“Lantern Alley Eats”, and back “West Arcade”"]
+    expect tab.texts(css("tbody td"))[1..]
+      == ["2", "Step-free", "11:00–23:30", "Closed now", "Shut"]
+    tab.click("Shut")
+    expect tab.texts(css("tbody .status")) == ["Shut by staff"]
+    wait(1s)
+    tab.click("Reopen")
+    expect tab.texts(css("tbody .status")) == ["Closed now"]
   })
 }

@@ -5,6 +5,8 @@ import ./layout { Layout }
 import ./account_screen
 import ./junction_panels
 import ./map_screen
+import ./passage_panels
+import ./passages_screen
 import ./people_screen
 import ./reset_screens
 import ./settings_screen

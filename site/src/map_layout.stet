@@ -26,6 +26,7 @@ pub view MapLayout(children: view()) in OfficeLayout {
   <header>
     <hgroup><h1>"Map"</h1><p>"It's {clock_text(@now)} in the mall."</p></hgroup>
     <a class="button" href="/map/new-junction"><Icon name={icons.plus}/>"Add junction"</a>
+    <a class="button" href="/map/new-passage"><Icon name={icons.plus}/>"Add passage"</a>
   </header>
   <div class="workspace">
     <div class="drawing">

@@ -15,6 +15,9 @@ pub view OfficeLayout(children: view()) in Layout {
       <nav>
         if @is_staff {
           <a href="/map" aria-current={current("map")}><Icon name={icons.map}/>"Map"</a>
+          <a href="/passages" aria-current={current("passages")}>
+            <Icon name={icons.route}/>"Passages"
+          </a>
           <a href="/people" aria-current={current("people")}><Icon name={icons.users}/>"People"</a>
           <a href="/settings" aria-current={current("settings")}>
             <Icon name={icons.settings}/>"Settings"

@@ -1,4 +1,5 @@
 // Whether a passage can be walked at the moment, for the staff's screens.
+import calls
 import time { TimeOfDay }
 import ../../src/passages { Passage }
 
@@ -14,3 +15,11 @@ pub fn status_of(passage: Passage, now: TimeOfDay) -> Status {
 }
 
 pub view StatusBadge(status: Status) { <span class="status {status.tone}">{status.label}</span> }
+
+pub view ShutButton(passage: Passage, ...button) {
+  live decision = calls.deciding_on(passage)
+
+  <button ... on.click={await Server.passages.set_shut(@decision.seen, not passage.is_shut)}>
+    if passage.is_shut { "Reopen" } else { "Shut" }
+  </button>
+}

@@ -1,0 +1,121 @@
+// The panels beside the map that add a passage and edit one.
+import calls
+import editing { Draft }
+import router
+import widgets/dialog
+import widgets/toasts
+import ../../src/junctions { Junction }
+import ../../src/mall
+import ../../src/passages { EndDetails, Passage, PassageDetails }
+import ./junction_select { JunctionSelect, junction_name }
+import ./layout { Field }
+import ./map_layout { MapLayout, PanelHeading }
+import ./passage_status { ShutButton, StatusBadge, status_of }
+
+view NewPassage(from: Text? = none) at "/map/new-passage" in MapLayout {
+  live all_junctions = await Server.junctions.list()
+  var draft = Draft<PassageDetails>.blank().preset((edit new) => {
+    if from is some(junction_id) { new.first.junction_id.set(junction_id) }
+  })
+
+  <PanelHeading title="New passage"/>
+  <form
+    edits={edit @draft}
+    key={from else ""}
+    on.submit={
+      id = await Server.passages.add(form)
+      form.reset()
+      router.push("/map/passages/{id}")
+    }
+  >
+    <PassageFields draft={edit @draft} all_junctions={@all_junctions}/>
+    <footer><button class="primary">"Add to the map"</button></footer>
+  </form>
+}
+
+view PassagePanel(id: Text) at "/map/passages/{id}" in MapLayout {
+  live all_junctions = await Server.junctions.list()
+  live all_passages = await Server.passages.list()
+  live now = await Server.mall.time_now()
+
+  if @all_passages.first_where(it => it.id == id) is some(passage) {
+    first = junction_name(@all_junctions, passage.details.first.junction_id)
+    second = junction_name(@all_junctions, passage.details.second.junction_id)
+    <PanelHeading title="{first} – {second}"/>
+    <div class="row">
+      <StatusBadge status={status_of(passage, @now)}/>
+      <ShutButton key={id} passage={passage} class="small end"/>
+    </div>
+    <PassageEditor key={id} passage={passage} all_junctions={@all_junctions}/>
+  } else {
+    <PanelHeading title="That passage has been removed"/>
+  }
+}
+
+view PassageEditor(passage: Passage, all_junctions: [Junction]) {
+  var draft = Draft.of(passage.details)
+  live decision = calls.deciding_on(passage)
+
+  <form
+    edits={edit @draft}
+    key={passage.id}
+    on.submit={
+      await Server.passages.update(passage.id, form)
+      toasts.show("The passage is saved.", kind: :success)
+    }
+  >
+    <PassageFields draft={edit @draft} all_junctions={all_junctions}/>
+    <footer>
+      <button class="primary">"Save"</button>
+      <button
+        type="button"
+        class="ghost danger end"
+        on.click={
+          is_sure = await dialog.confirm(
+            "Remove this passage?",
+            detail: "If it will open again, shut it instead.",
+            accept: "Remove passage",
+            is_destructive: true,
+          )
+
+          if is_sure {
+            await Server.passages.remove(@decision.seen)
+            router.push("/map")
+          }
+        }
+      >
+        "Remove"
+      </button>
+    </footer>
+  </form>
+}
+
+view PassageFields(edit draft: Draft<PassageDetails>, all_junctions: [Junction]) {
+  <EndFields label="From" end={edit @draft.first} all_junctions={all_junctions}/>
+  <EndFields label="To" end={edit @draft.second} all_junctions={all_junctions}/>
+  <Field label="Walking minutes" type="number" value={edit @draft.minutes} required/>
+  <label>
+    <input type="checkbox" checked={edit @draft.has_stairs}/> "Has stairs or an escalator"
+  </label>
+  <label><input type="checkbox" checked={edit @draft.hours}/> "Closes every day"</label>
+  if @draft.hours.is_on() {
+    <div class="pair">
+      <Field label="Opens at" type="time" value={edit @draft.hours.opens} required/>
+      <Field label="Closes at" type="time" value={edit @draft.hours.closes} required/>
+    </div>
+  }
+}
+
+view EndFields(label: Str, edit end: Draft<EndDetails>, all_junctions: [Junction]) {
+  live name = all_junctions.first_where(it => it.id == @end.junction_id.text())?.details.name
+
+  <div class="stack passage-end">
+    <JunctionSelect label={label} chosen={edit @end.junction_id} all_junctions={all_junctions}/>
+    <Field
+      label="Sign seen from {@name else "there"}"
+      value={edit @end.sign}
+      required
+      autocomplete="off"
+    />
+  </div>
+}
