@@ -11,6 +11,7 @@ import ./people_screen
 import ./reset_screens
 import ./settings_screen
 import ./start_screens
+import ./storefronts_screen
 import ./walk_screen
 import ./sign_in { SignInForm }
 

@@ -18,6 +18,9 @@ pub view OfficeLayout(children: view()) in Layout {
           <a href="/passages" aria-current={current("passages")}>
             <Icon name={icons.route}/>"Passages"
           </a>
+          <a href="/storefronts" aria-current={current("storefronts")}>
+            <Icon name={icons.store}/>"Storefronts"
+          </a>
           <a href="/people" aria-current={current("people")}><Icon name={icons.users}/>"People"</a>
           <a href="/settings" aria-current={current("settings")}>
             <Icon name={icons.settings}/>"Settings"
