@@ -10,6 +10,7 @@ import ./passages_screen
 import ./people_screen
 import ./reset_screens
 import ./settings_screen
+import ./shopkeeper_screen
 import ./start_screens
 import ./storefronts_screen
 import ./walk_screen

@@ -25,6 +25,11 @@ pub view OfficeLayout(children: view()) in Layout {
           <a href="/settings" aria-current={current("settings")}>
             <Icon name={icons.settings}/>"Settings"
           </a>
+        } else {
+          <a href="/my-storefronts" aria-current={current("my-storefronts")}>
+            <Icon name={icons.store}/>"My storefronts"
+          </a>
+          <a href="/"><Icon name={icons.compass}/>"Visitors' guide"</a>
         }
       </nav>
       <div class="row">
@@ -48,6 +53,6 @@ view Office() at "/office" in OfficeLayout {
   live is_staff = await Server.account.is_staff()
 
   task go_on {
-    router.replace(if @is_staff { "/map" } else { "/account" })
+    router.replace(if @is_staff { "/map" } else { "/my-storefronts" })
   }
 }
