@@ -1,13 +1,14 @@
 // Staff use the map.
-import calls { Edit }
+import calls { Edit, Seen }
 import test_tabs { BrowserTab, css, in_row }
 import server/scenarios { becomes_true, wait }
 import ../share/hours { open_between }
 import ./passages { PassageDetails }
 import ./account { joined, signed_in }
-import ./guide { passage_signed }
+import ./guide { passage_signed, place, shut }
 import ./main { play }
 import ./sample { open_sample }
+import ./storefronts
 
 with scenarios, test_tabs
 
@@ -138,5 +139,48 @@ test "the table lists each passage's details, and shuts and reopens one" {
     wait(1s)
     tab.click("Reopen")
     expect tab.texts(css("tbody .status")) == ["Closed now"]
+  })
+}
+
+// ## What's at a junction, and what needs attention
+
+test "a junction lists the signs seen from it, and starts a passage or a storefront there" {
+  play(() => {
+    tab = open_sample().open_tab("/map")
+    tab.click(css(".junction text", text: "Lantern Alley"))
+    expect tab.texts(css(".signs a")) == ["West Arcade", "Down to Market"]
+    expect tab.texts(css(".signs small"))
+      == ["2 min to West Arcade", "2 min to Market Corner, by stairs"]
+
+    tab.click("Add a storefront here")
+    tab.type("Name on the storefront", "Acorn Cafe")
+    tab.click("Add")
+    expect tab.texts(css(".storefronts li")) == ["Acorn Cafe", "Dumpling House", "Ramen Tanuki"]
+    expect place("Acorn Cafe").junction_id == place("Ramen Tanuki").junction_id
+
+    tab.click("Add a passage from here")
+    expect tab.is_visible("Sign seen from Lantern Alley")
+  })
+}
+
+test "staff are warned of junctions that are cut off, need stairs, or have no storefront" {
+  play(() => {
+    staff = open_sample()
+    tab = staff.open_tab("/map")
+    expect tab.texts(css(".counts dd")) == ["12", "16", "22"]
+    expect tab.has_text(css("aside"), "Every junction has a storefront")
+
+    shut(staff, "East Gallery")
+    shut(staff, "Shops & Clock Hall")
+    tea_room =
+      staff.send(Server.storefronts.list()).first_where(it => it.details.name == "Fern Tea Room")
+    staff.send(Server.storefronts.remove(Seen.of(tea_room else panic("the sample has it"))))
+    wait(2s)
+    expect tab.texts(css(".findings a")) == ["Station Gate", "East Gallery", "Sunken Garden"]
+    expect tab.texts(css(".findings small")) == [
+      "Cut off from the rest of the mall.",
+      "Can be reached only by stairs.",
+      "Has no storefront for a lost visitor to pick.",
+    ]
   })
 }

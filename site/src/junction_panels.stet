@@ -5,6 +5,7 @@ import router
 import widgets/dialog
 import widgets/toasts
 import ../../src/junctions { Junction, JunctionDetails }
+import ./junction_contents { SignsHere, StorefrontsHere }
 import ./layout { Field }
 import ./map_layout { MapLayout, PanelHeading }
 
@@ -32,6 +33,8 @@ view JunctionPanel(id: Text) at "/map/junctions/{id}" in MapLayout {
   if @all_junctions.first_where(it => it.id == id) is some(junction) {
     <PanelHeading title={junction.details.name}/>
     <JunctionEditor key={id} junction={junction}/>
+    <SignsHere junction_id={id} all_junctions={@all_junctions}/>
+    <StorefrontsHere junction_id={id}/>
   } else {
     <PanelHeading title="That junction has been removed"/>
   }
