@@ -24,3 +24,5 @@ fieldset[name=code] { display: contents }
 .office > header { background: var(--sign); border-bottom: 4px solid var(--sign-yellow); color: white }
 .cell-title { color: inherit; font-weight: 600 }
 .cell-detail { display: block; color: var(--muted-foreground); font-weight: 400 }
+.office .brand > svg { background: var(--sign-yellow); color: var(--sign) }
+.field input { width: 100% }

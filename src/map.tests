@@ -133,8 +133,8 @@ test "the table lists each passage's details, and shuts and reopens one" {
     expect tab.texts(css(".cell-title")) == ["West Arcade – Lantern Alley"]
     expect tab.texts(css(".cell-detail")) == ["“Lantern Alley Eats”, and back “West Arcade”"]
     expect tab.texts(css("tbody td"))[1..]
-      == ["2", "Step-free", "11:00–23:30", "Closed now", "Shut"]
-    tab.click("Shut")
+      == ["2", "Step-free", "11:00–23:30", "Closed now", "Shut now"]
+    tab.click("Shut now")
     expect tab.texts(css("tbody .status")) == ["Shut by staff"]
     wait(1s)
     tab.click("Reopen")

@@ -6,7 +6,7 @@ import ./guide { passage_signed, place, shut, wait_until }
 import ./main { play }
 import ./passages { PassageDetails }
 import ./sample { open_sample }
-import ./storefronts
+import ./storefronts { Front }
 import ./visitor { pick }
 
 with scenarios, test_tabs
@@ -168,5 +168,42 @@ test "she's told if her destination is removed while she walks" {
     toys = staff.send(Server.storefronts.list()).last() else panic("the sample has some")
     staff.send(Server.storefronts.remove(Seen.of(toys)))
     expect becomes_true(3s, () => tab.is_visible("That storefront is no longer on the map"))
+  })
+}
+
+test "a double tap doesn't skip a sign" {
+  play(() => {
+    _ = open_sample()
+    tab = set_off("Platform News", "Starlight Cinema")
+    tab.double_click("I've reached Clock Hall")
+    expect signs(tab) == ["Fountain · Exits 2–4"]
+  })
+}
+
+test "the longest names and signs fit a small phone" {
+  play(() => {
+    staff = open_sample()
+    gallery = passage_signed(staff, "East Gallery")
+    var wordy = copy gallery.details
+    wordy.first.sign = "W".repeat(80)
+    _ = staff.send(Server.passages.update(gallery.id, Edit.of(gallery.details, wordy)))
+    needle = place("Thread & Needle")
+    old_front = Front { name: needle.name, looks: needle.looks }
+    long_front = Front { name: "W".repeat(60), looks: "W".repeat(80) }
+    _ = staff.send(Server.storefronts.update_front(needle.id, Edit.of(old_front, long_front)))
+
+    tab = open_tab("/")
+    tab.resize(320, 640)
+    for name in ["Information Desk", long_front.name] {
+      expect not tab.overflows_horizontally(css("html"))
+      pick(tab, name)
+    }
+
+    for label in ["I'm lost", "I've found my sign after all", "I've reached East Gallery"] {
+      expect not tab.overflows_horizontally(css("html"))
+      tab.click(label)
+    }
+
+    expect not tab.overflows_horizontally(css("html"))
   })
 }

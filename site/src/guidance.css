@@ -1,4 +1,4 @@
-.heading-for { color: var(--muted-foreground); font-size: 1.0625rem; overflow-wrap: anywhere }
+.heading-for { color: var(--muted-foreground); font-size: 1.0625rem }
 .heading-for strong { color: var(--foreground) }
 
 .changed { display: grid; gap: 0.375rem }

@@ -2,18 +2,18 @@
 .sign {
   display: grid; align-content: center; gap: 0.5rem; min-height: 9.5rem; padding: 1.25rem 1.5rem;
   border-radius: 0.75rem; border-inline-start: 0.75rem solid var(--sign-yellow);
-  background: var(--sign); box-shadow: 0 0.5rem 1.25rem #0003, 0 0 0 1px #fff2;
+  outline: none; background: var(--sign); box-shadow: 0 0.5rem 1.25rem #0003, 0 0 0 1px #fff2;
 }
 
 .sign small { color: #d5d9e0; font-size: 1rem; font-weight: 500; letter-spacing: 0 }
 
 .sign span {
   color: var(--sign-yellow); font-size: clamp(1.875rem, 9vw, 2.625rem); font-weight: 750;
-  line-height: 1.1; overflow-wrap: anywhere;
+  line-height: 1.1;
 }
 
 .next { --gap: 0.625rem; padding: 0.875rem 1rem }
-.walk { font-size: 1.125rem; overflow-wrap: anywhere }
+.walk { font-size: 1.125rem }
 .expired { align-content: center; min-height: 14rem; text-align: center }
 
 .progress { display: flex; align-items: center; gap: 1rem }

@@ -35,7 +35,9 @@ pub view Instruction(step: Step, places: [Place], destination: Place, needs: Nee
   }
 
   <Progress step={step}/>
-  <h1 class="sign">
+
+  // Taking the focus has a screen reader say each new sign.
+  <h1 class="sign" tabindex="-1" autofocus>
     <small>"Follow the sign"</small>
     <span>{step.sign}</span>
   </h1>

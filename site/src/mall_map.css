@@ -1,5 +1,9 @@
 .frame { border: 1px solid var(--border); border-radius: var(--radius); overflow: hidden }
 .mall-map { display: block; width: 100% }
+
+/* On a phone, the zoom buttons would cover a corner of the map. */
+@media (max-width: 40rem) { .mall-map { padding-bottom: 2.5rem; background: var(--card) } }
+
 .floor { fill: var(--card) }
 .pin { fill: var(--sign-yellow); stroke: var(--foreground); stroke-width: 0.4; stroke-dasharray: 0.8 0.6; pointer-events: none }
 

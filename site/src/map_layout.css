@@ -7,3 +7,5 @@
 
 .panel-heading { display: flex; align-items: center; justify-content: space-between; gap: 0.5rem }
 .panel-heading h2 { margin: 0; overflow-wrap: anywhere }
+aside :global(.list) { margin-block: -0.75rem -0.5rem }
+aside :global(.list:empty) { display: none }

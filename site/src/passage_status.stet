@@ -20,6 +20,6 @@ pub view ShutButton(passage: Passage, ...button) {
   live decision = calls.deciding_on(passage)
 
   <button ... on.click={await Server.passages.set_shut(@decision.seen, not passage.is_shut)}>
-    if passage.is_shut { "Reopen" } else { "Shut" }
+    if passage.is_shut { "Reopen" } else { "Shut now" }
   </button>
 }

@@ -69,6 +69,6 @@ fn row_for(storefront: Storefront, all_junctions: [Junction], everyone: [Person]
     looks: details.looks,
     kind: details.kind.label,
     junction: junction_name(all_junctions, details.junction_id),
-    keeper: everyone.first_where(person => person.id == details.keeper_id)?.name else "",
+    keeper: everyone.first_where(person => person.id == details.keeper_id)?.name else "Nobody",
   }
 }

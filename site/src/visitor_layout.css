@@ -14,9 +14,11 @@ header a {
 }
 
 main {
-  display: flex; flex: 1; flex-direction: column; gap: 1rem;
-  width: 100%; max-width: 34rem; margin-inline: auto; padding: 1.25rem 1rem;
+  flex: 1; width: 100%; max-width: 34rem; margin-inline: auto; padding: 1.25rem 1rem;
+  overflow-wrap: anywhere;
 }
+
+main > div { display: flex; flex-direction: column; gap: 1rem }
 
 main :global(:is(h1, p, .stack)) { margin-block: 0 }
 main :global(hgroup p) { margin-top: 0.25rem }

@@ -10,7 +10,13 @@ pub view VisitorLayout(children: view()) in Layout {
     <header>
       <a href="/"><span class="logo"><Icon name={icons.signpost}/></span>{@mall_name}</a>
     </header>
-    <main>children()</main>
+    // The second half of a double tap would land on the next screen, and could skip a sign or turn
+    // off step-free.
+    <main>
+      <div role="presentation" on.click={if event.click_count > 1 { event.prevent_default() }}>
+        children()
+      </div>
+    </main>
     <footer><a href="/office">"Staff and shopkeepers"</a></footer>
   </div>
 }
