@@ -14,7 +14,7 @@ Who may see and do what:
 - **A visitor** never signs in. She sees the storefronts and gets directions, and can change nothing.
 - **A shopkeeper** can change only their own storefronts, and only the name and what it looks like. They can't add, remove or move one, list it as an exit, or hand it to someone else.
 - **Only staff** can change passages, junctions and the mall's settings. They also add, move and remove storefronts, say who keeps each, and invite shopkeepers.
-- **An admin** is staff who can also give roles.
+- **An admin** is staff who can also give roles, and empty the whole map.
 - Only staff can see who keeps a storefront, or another person's name or email address.
 
 Routes:

@@ -1,10 +1,11 @@
-// The mall's name and time zone.
+// The mall as a whole: its name, its time zone, and starting its map again.
 import calls { Edit }
 import time { TimeOfDay }
 import tzdata
 import server/backend { Now, Staff }
-import ../share/names { Name }
+import ../share/names { Name, key_of }
 import ./mall_clock { MallClock }
+import ./roles
 import ./state { State }
 
 pub data Settings { name: Name, time_zone: Text? }
@@ -24,6 +25,18 @@ export mutation update(_: Staff, edit db: State, change: Edit<Settings>) -> Sett
   chosen = change.over(settings_of(db))
   db.mall = state.Mall { name: chosen.name, time_zone: known_zone(chosen.time_zone else "") }
   chosen
+}
+
+// For an admin who has finished with the sample. Typing the mall's name shows that they mean it.
+export mutation empty_map(staff: Staff, edit db: State, mall_name: Text) {
+  roles.check_at_least(staff.role, :admin)
+  if key_of(mall_name) != key_of(db.mall.name) {
+    fail calls.invalid("That isn't the mall's name.", field: "mall_name")
+  }
+
+  db.storefronts.clear()
+  db.passages.clear()
+  db.junctions.clear()
 }
 
 pub fn clock(db: State, now: Moment) -> MallClock { MallClock(db.mall.time_zone, now) }

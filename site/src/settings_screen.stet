@@ -1,9 +1,11 @@
 // Staff set the mall's name, and the time zone that its closing times go by.
 import editing { Draft }
+import router
 import text_search
 import widgets/combobox { Option }
 import widgets/toasts
 import ../../share/hours { clock_text }
+import ../../src/account
 import ../../src/mall
 import ./layout { Field }
 import ./office_layout { OfficeLayout }
@@ -12,6 +14,7 @@ view SettingsScreen() at "/settings" in OfficeLayout {
   live settings = await Server.mall.settings()
   live zones = await Server.mall.time_zones()
   live time_now = await Server.mall.time_now()
+  live is_admin = await Server.account.is_admin()
   var draft = Draft.of(@settings)
   var typed = ""
   live matches =
@@ -48,6 +51,25 @@ view SettingsScreen() at "/settings" in OfficeLayout {
       </small>
     </div>
     <footer><button class="primary">"Save"</button></footer>
+  </form>
+  if @is_admin { <EmptyMapForm mall_name={@settings.name}/> }
+}
+
+view EmptyMapForm(mall_name: Str) {
+  <form
+    class="card form-card"
+    data-never-store=""
+    on.submit={
+      await Server.mall.empty_map(form)
+      router.push("/map")
+    }
+  >
+    <hgroup>
+      <h2>"Start again"</h2>
+      <p>"This removes every junction, passage and storefront, and can't be undone."</p>
+    </hgroup>
+    <Field label="Type “{mall_name}” to confirm" name="mall_name" required autocomplete="off"/>
+    <footer><button class="danger">"Empty the map"</button></footer>
   </form>
 }
 
