@@ -1,10 +1,16 @@
+import calls { Edit }
 import server/access_test { Customer }
-import server/scenarios { anonymous }
+import server/scenarios { TestClient, anonymous }
 import server/two_worlds
+import ../share/hours { open_between }
 import ./account { joined, signed_in }
+import ./junctions { add_junction, named }
 import ./main { play }
+import ./mall { Settings, set_zone }
+import ./passages { PassageDetails, between }
 import ./people { invited }
-import ./storefronts { add_shop }
+import ./storefronts { StorefrontDetails, add_shop }
+import ./sample
 
 // This fails if a user can see or change what's another's, or use what's only for staff. It finds
 // each export by itself. What's meant for everyone is listed as `:shared`.
@@ -31,7 +37,39 @@ test "only staff can tell what a member's email address is" with scenarios {
       () => admin.post_call(Server.people.invite("Ann", "ann@example.com", :shopkeeper)),
       () => admin.post_call(Server.people.invite("Ann", "amy@example.com", :shopkeeper)),
     )
+    for outsider in [bo, anonymous()] { try_staff_edits(outsider) }
   })
+}
+
+test "only staff can tell who keeps a storefront" with scenarios {
+  set_time_limit(5m)
+  two_worlds.run(play, worlds => {
+    (admin, (bo, _), (_, ann_id)) = (signed_in("admin"), invited("bo"), invited("ann"))
+    id = add_shop(admin, "Bakery", none)
+    unkept = copy admin.send(Server.storefronts.list())[0].details
+    kept = StorefrontDetails { ..unkept, keeper_id: ann_id }
+    _ = worlds.secretly(
+      owner: admin,
+      outsiders: [bo, anonymous()],
+      () => admin.post_call(Server.storefronts.update(id, Edit.of(unkept, kept))),
+    )
+    for outsider in [bo, anonymous()] { try_staff_edits(outsider) }
+  })
+}
+
+// two_worlds can't make up the arguments for these by itself.
+fn try_staff_edits(outsider: TestClient) {
+  (junction, passage) = (named("Gate"), between("a", "b"))
+  settings = Settings { name: "Mall", time_zone: "UTC" }
+  replies = [
+    outsider.post_call(Server.junctions.update("a", Edit.of(junction, junction))),
+    outsider.post_call(Server.mall.update(Edit.of(settings, settings))),
+    outsider.post_call(Server.passages.add(passage)),
+    outsider.post_call(Server.passages.update("a", Edit.of(passage, passage))),
+    outsider.post_call(Server.sample.load("UTC")),
+  ]
+
+  expect replies.all(reply => reply.status() is 401 | 403)
 }
 
 // List what a lower role may use after `except`, so that a route that's added later is refused too.
@@ -48,6 +86,13 @@ fn set_up_users(name: Str) -> Customer {
   expect signed_out.post("/_calls/sign_out", "").status() == 204
   ((clerk, _), (leaver, leaver_id)) =
     (invited("clerk-{name}", :staff), invited("left-{name}", :staff))
+  set_zone(admin, "UTC")
+  passage = between(add_junction(admin, "{name} gate"), add_junction(admin, "{name} plaza"))
+  _ = admin.send(Server.passages.add(PassageDetails {
+    ..passage,
+    hours: open_between("06:00", "22:00"),
+  }))
+
   Customer {
     people: [user],
     staff: [copy admin, copy clerk],  // They may see every user's data.

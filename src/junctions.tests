@@ -8,7 +8,7 @@ pub fn add_junction(staff: TestClient, name: Name) -> Text {
   staff.send(Server.junctions.add(named(name)))
 }
 
-fn named(name: Name) -> JunctionDetails { JunctionDetails { name, across: 10, down: 10 } }
+pub fn named(name: Name) -> JunctionDetails { JunctionDetails { name, across: 10, down: 10 } }
 
 test "staff add, rename and remove junctions, which are listed by name" {
   play(() => {

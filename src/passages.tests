@@ -8,7 +8,7 @@ import ./mall { set_zone }
 
 with scenarios
 
-fn between(first_id: Str, second_id: Str) -> PassageDetails {
+pub fn between(first_id: Str, second_id: Str) -> PassageDetails {
   PassageDetails {
     first: EndDetails { junction_id: first_id, sign: "East" },
     second: EndDetails { junction_id: second_id, sign: "West" },
