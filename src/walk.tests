@@ -207,3 +207,15 @@ test "the longest names and signs fit a small phone" {
     expect not tab.overflows_horizontally(css("html"))
   })
 }
+
+test "a shopkeeper's link asks what she can see, and her extra time goes into the address" {
+  play(() => {
+    _ = open_sample()
+    tab = open_tab("/to/{place("Toy Burrow").id}")
+    tab.click("Extra time")
+    pick(tab, "Platform News")
+    expect progress(tab) == ["3 signs to go · 11 min"]
+    expect tab.texts(css(".walk")) == ["Walk 5 min to Clock Hall"]
+    expect progress(open_tab(tab.address(), browser: "friend's")) == ["3 signs to go · 11 min"]
+  })
+}
