@@ -1,6 +1,6 @@
 // Draws the junctions and passages. Each is a link to its own panel.
 import time { TimeOfDay }
-import extra/zoomable { Zoomable }
+import extra/zoomable { Zoom, Zoomable }
 import ../../share/grid { Across, Down }
 import ../../src/junctions { Junction }
 import ../../src/passages { Passage }
@@ -23,9 +23,17 @@ pub view MallMap(
   on.point: Spot,
 ) {
   live by_id = Map.of(all_junctions, junction => (junction.id, junction))
+  var zoom = Zoom()
 
-  <Zoomable label="Map of the mall" class="frame">
-    <svg class="mall-map" viewBox="{-margin} {-margin} {full_width} {full_height}">
+  // Marks and names grow more slowly than the map, so zooming in pulls a crowded corner apart.
+  live mark_size = 1.0 / @zoom.scale.sqrt()
+
+  <Zoomable label="Map of the mall" class="frame" zoom={edit @zoom}>
+    <svg
+      class="mall-map"
+      style.--mark="{@mark_size}px"
+      viewBox="{-margin} {-margin} {full_width} {full_height}"
+    >
       <rect
         class="floor"
         role="presentation"
@@ -84,7 +92,7 @@ view JunctionDot(junction: Junction, is_selected: Bool) {
   <g class="junction" class.selected={is_selected}>
     <a href="/map/junctions/{junction.id}">
       <circle cx={@details.across} cy={@details.down} r="1.5"/>
-      <text x={@details.across} y={F64(@details.down) - 2.8}>{@details.name}</text>
+      <text x={@details.across} y={@details.down} dy="-1.35em">{@details.name}</text>
     </a>
   </g>
 }
@@ -110,7 +118,7 @@ view PassageLine(
       <polyline class="halo" points={@points}/>
       <polyline class="way" points={@points}/>
       <circle cx={@middle.0} cy={@middle.1} r="1.6"/>
-      <text x={@middle.0} y={@middle.1 + 0.65}>{passage.details.minutes}</text>
+      <text x={@middle.0} y={@middle.1} dy="0.36em">{passage.details.minutes}</text>
     </a>
   </g>
 }
