@@ -146,6 +146,64 @@ test "with no signal, a sign is taken down once it's too late to follow it" {
   })
 }
 
+test "a sign that came slowly is still taken down in time" {
+  play(() => {
+    _ = open_sample()
+    wait_until("20:56")
+    tab = open_tab("/")
+    pick(tab, "Minute Hand Coffee")
+    tab.set_network(:late_reply(8s), only: "directions")
+    pick(tab, "Thread & Needle")
+    tab.set_network(:offline)
+    wait_until("20:56:55")
+    expect signs(tab) == ["East Gallery"]
+    wait_until("20:57")
+    expect signs(tab).is_empty()
+  })
+}
+
+test "a slow update to her sign doesn't put off taking it down" {
+  play(() => {
+    _ = open_sample()
+    wait_until("20:56")
+    tab = set_off("Minute Hand Coffee", "Thread & Needle")
+    wait(4s)
+    tab.set_network(:late_reply(5s), only: "/_calls/live")
+    wait(2s)
+    tab.set_network(:lost_request(1000), only: "/_calls/")  // The line dies with no warning.
+    wait_until("20:56:55")
+    expect signs(tab) == ["East Gallery"]
+    wait_until("20:57")
+    expect signs(tab).is_empty()
+  })
+}
+
+test "with no signal, neither Back nor waking her phone brings back a sign that has run out" {
+  play(() => {
+    _ = open_sample()
+    wait_until("20:56")
+    tab = set_off("Minute Hand Coffee", "Thread & Needle")
+    link = each(some("I'm lost"), some("I've reached East Gallery"), none)
+    if link is some(label) { tab.click(label) } else { tab.hide() }
+    tab.set_network(:offline)
+    wait_until("20:57")
+    if link is none { tab.show() } else { tab.back() }
+    expect tab.is_visible("I'm lost") and signs(tab).is_empty()
+  })
+}
+
+test "with a signal, her sign is back within seconds of waking her phone" {
+  play(() => {
+    _ = open_sample()
+    wait_until("20:50")
+    tab = set_off("Minute Hand Coffee", "Thread & Needle")
+    tab.hide()
+    wait_until("20:56")
+    tab.show()
+    expect becomes_true(3s, () => signs(tab) == ["East Gallery"])
+  })
+}
+
 test "with no route, she's told why and until when, and is offered the nearest exit" {
   play(() => {
     staff = open_sample()

@@ -11,6 +11,7 @@ pub view Guidance(places: [Place], destination: Place, here: Str, needs: Needs) 
   // This isn't awaited, so that an answer for other needs is never left on the screen.
   live directions = Server.guide.directions(here, destination.id, needs)
   live step = if @directions is some(:follow(next)) { some(next) } else { none }
+  var first_asked_at = Clock.now()
   var latest: Step? = none
   var replaced: Step? = none
 
@@ -38,7 +39,7 @@ pub view Guidance(places: [Place], destination: Place, here: Str, needs: Needs) 
   <div class="stack" aria-live="polite">
     match @directions {
       some(:follow(next)) => {
-        <Instruction step={next} places={places} destination={destination} needs={needs}/>
+        <Instruction step={next} first_asked_at={@first_asked_at} places={places} destination={destination} needs={needs}/>
       }
       some(:arrived) => <Arrival destination={destination}/>
       some(:no_route(why)) => <NoWay why={why} places={places} here={here} needs={needs}/>
