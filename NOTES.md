@@ -34,7 +34,7 @@ The map:
 - Her choices of step-free and extra time stay on, on her device and in the walk's address, until she turns them off.
 - "Extra time" allows half as long again for each passage, rounded up to a whole minute.
 - Opening hours go by the mall's time zone, which staff have to choose before they can enter any. They may run past midnight.
-- If a change of the clocks skips or repeats a closing time, the earlier of the two possible moments counts.
+- If a change of the clocks skips or repeats a closing time, the earlier of the two possible moments counts. A passage is never open while the clocks show a time outside its hours, so one that opens in a repeated hour closes again as they go back.
 - Names and signs are compared without regard to case or spacing.
 - A junction can't be removed while it has passages or storefronts.
 - Nobody joins by themselves. Withdrawing an invitation leaves that person's storefronts with no shopkeeper.

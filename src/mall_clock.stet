@@ -15,13 +15,27 @@ pub fn MallClock.new(zone_name: Str?, now: Moment) -> MallClock {
 
 pub fn MallClock.time_at(self, moment: Moment) -> TimeOfDay { @time_zone.to_local(moment).time }
 
-// When a passage with these hours closes. That's no later than now if it's closed already.
+// When a passage with these hours closes. That's now if it's closed already.
 pub fn MallClock.closing(self, open: Hours) -> Moment {
-  ms_left = open.ms_left(@time_at(@now))
-  if ms_left == 0 { return @now }
+  var from = @now
+  loop {
+    closing = @closing_by_clocks_at(from, open)
+    change = @time_zone.next_change(from) else return closing
+    if closing < change { return closing }
+
+    // The clocks change first, and may then show a time at which it's closed.
+    from = change
+  }
+}
+
+// When it closes, if the clocks run on from what they show at `from`.
+fn MallClock.closing_by_clocks_at(self, from: Moment, open: Hours) -> Moment {
+  ms_left = open.ms_left(@time_at(from))
+  if ms_left == 0 { return from }
 
   // Nobody can say which of two moments the shutter will go by, so this takes the earlier.
-  @moments_after(ms_left).0
+  earliest = MallClock { ..self, now: from }.moments_after(ms_left).0
+  max(from, min(earliest, Moment.from_ms(from.ms() + ms_left)))
 }
 
 // The next moment at which a passage with these hours opens.

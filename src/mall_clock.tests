@@ -26,3 +26,78 @@ test "when the clocks go back, a passage closes the first time that they show it
   expect after.closing(late) <= after.now
   expect before.closing(open_between("06:00", "02:30")) == utc("2027-11-07T07:30")
 }
+
+test "a passage that opens in the repeated hour closes again as the clocks go back" {
+  // It's 01:50 in Toronto, and in ten minutes it will be 01:00.
+  toronto = MallClock("America/Toronto", utc("2027-11-07T05:50"))
+  expect toronto.closing(open_between("01:30", "22:00")) == utc("2027-11-07T06:00")
+}
+
+// ## Against a plain model, around each change of the clocks anywhere in the world
+
+const day = 24 * 60
+const reach = 180  // How many minutes before and after a change are tried.
+
+// `before` and `after` are the minutes by which the zone is ahead of UTC.
+data Change { time_zone: Zone, at: Moment, before: Int, after: Int }
+
+// Zones that change at the same moment and in the same way are only listed once.
+fn changes_in_a_year() -> List<Change> {
+  var changes = Map<(Moment, Int, Int), Change>()
+  for name in tzdata.names() {
+    time_zone = tzdata.load(name) else panic("it's listed")
+    var since = utc("2027-01-01T00:00")
+    while time_zone.next_change(since) is some(at) and at < utc("2028-01-01T00:00") {
+      before = time_zone.offset_at(since).seconds / 60
+      after = time_zone.offset_at(at).seconds / 60
+      changes[(at, before, after)] = Change { time_zone, at, before, after }
+      since = at
+    }
+  }
+
+  changes.values()
+}
+
+// `minute` counts from the change. The hours count from what the old clocks show as they change.
+fn Change.is_open(self, opens: Int, closes: Int, minute: Int) -> Bool {
+  shift = @after - @before
+  shown = if minute < 0 { minute } else { minute + shift }
+  is_in_hours = (shown - opens).floor_mod(day) < (closes - opens).floor_mod(day)
+  closed_by_new_clocks = minute < 0 and 0 <= closes <= minute + shift
+  closed_by_old_clocks = minute >= 0 and shown < closes < 0
+  is_in_hours and not closed_by_new_clocks and not closed_by_old_clocks
+}
+
+fn Change.hours(self, opens: Int, closes: Int) -> Hours {
+  shown = time.time_of_day(@at + 1m * @before)
+  Hours { opens: shown.plus(1m * opens), closes: shown.plus(1m * closes) }
+}
+
+// Times that a change skips or repeats, those at its edges, and those well clear of it.
+const near_a_change = [-600, -120, -60, -45, -30, -15, 0, 15, 30, 45, 60, 120, 600]
+
+test "in every zone, a passage closes when the model says, whenever that's asked" {
+  set_time_limit(2m)
+  changes = changes_in_a_year()
+  expect changes.any(it => it.after - it.before == 30)    // Lord Howe Island
+  expect changes.any(it => it.after - it.before == -120)  // Troll
+
+  for change in changes {
+    for opens in near_a_change {
+      for closes in near_a_change { check_closing(change, opens, closes) }
+    }
+  }
+}
+
+fn check_closing(change: Change, opens: Int, closes: Int) {
+  open = change.hours(opens, closes)
+  var closed_at = reach
+  while change.is_open(opens, closes, closed_at) { closed_at += 15 }
+
+  for step in 0..=2 * reach / 15 {
+    minute = reach - 15 * step
+    if not change.is_open(opens, closes, minute) { closed_at = minute }
+    clock = MallClock { time_zone: change.time_zone, now: change.at + 1m * minute }
+    expect clock.closing(open) == change.at + 1m * closed_at
+  }
+}
