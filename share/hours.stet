@@ -1,7 +1,7 @@
 // When a passage is open, as the mall's clocks show it.
 import time { TimeOfDay }
 
-const ms_in_a_day = 86_400_000
+pub const ms_in_a_day = 86_400_000
 
 // They're the same every day. If `closes` is the earlier of the two, it's after midnight.
 pub data Hours { opens: TimeOfDay, closes: TimeOfDay }
@@ -18,7 +18,7 @@ pub fn Hours.ms_left(self, now: TimeOfDay) -> Int {
 }
 
 // `ms` counts from today's midnight, and may be in tomorrow.
-spec fn is_open(hours: Hours, ms: Int) -> Bool {
+pub spec fn is_open(hours: Hours, ms: Int) -> Bool {
   (opens, closes) = (hours.opens.ms_since_midnight(), hours.closes.ms_since_midnight())
   clock = if ms < ms_in_a_day { ms } else { ms - ms_in_a_day }
   if opens <= closes { opens <= clock < closes } else { clock >= opens or clock < closes }

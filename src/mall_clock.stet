@@ -2,8 +2,8 @@
 // night that the clocks change.
 import time { TimeOfDay }
 import tzdata
-import zone { Zone }
-import ../share/hours { Hours }
+import zone { LocalTime, Zone }
+import ../share/hours { Hours, ms_in_a_day }
 
 pub data MallClock { time_zone: Zone, now: Moment }
 
@@ -13,12 +13,64 @@ pub fn MallClock.new(zone_name: Str?, now: Moment) -> MallClock {
   MallClock { time_zone: tzdata.load(name) else panic("a zone is checked as it's saved"), now }
 }
 
-pub fn MallClock.time_at(self, moment: Moment) -> TimeOfDay { @time_zone.to_local(moment).time }
+// ## When a passage is open
+// The claims go by these, which use only the saved hours and the zone, and none of the code below.
+
+// What the mall's clocks show, counted in milliseconds from when they'd show the start of 1970.
+pub spec fn shown_at(time_zone: Zone, moment: Moment) -> Int {
+  moment.ms() + 1000 * time_zone.offset_at(moment).seconds
+}
+
+pub spec fn is_in_hours(open: Hours, time_zone: Zone, moment: Moment) -> Bool {
+  hours.is_open(open, shown_at(time_zone, moment).floor_mod(ms_in_a_day))
+}
+
+// If a change of the clocks skips or repeats the coming closing time, it has two possible moments.
+// Nobody can say which the shutter will go by, so the passage is closed from the earlier.
+pub spec fn is_open_at(open: Hours, time_zone: Zone, moment: Moment) -> Bool {
+  is_in_hours(open, time_zone, moment) and every wall: LocalTime {
+    if wall.time == open.closes and 0 < ms_of(wall) - shown_at(time_zone, moment) < ms_in_a_day {
+      moment < earlier_moment(time_zone, wall)
+    }
+  }
+}
+
+spec fn ms_of(wall: LocalTime) -> Int { wall.date.at(wall.time).ms() }
+
+spec fn earlier_moment(time_zone: Zone, wall: LocalTime) -> Moment {
+  opaque
+  match time_zone.to_moment(wall) {
+    :unique(earlier) | :ambiguous(earlier, _) | :skipped(earlier, _) => earlier
+  }
+}
+
+// ## Working it out
+
+pub fn MallClock.time_at(self, moment: Moment) -> TimeOfDay {
+  claim result.ms_since_midnight() == shown_at(@time_zone, moment).floor_mod(ms_in_a_day)
+
+  TimeOfDay.from_ms_since_midnight(@ms_shown(moment))
+}
+
+fn MallClock.ms_shown(self, moment: Moment) -> Int {
+  moment.ms() + 1000 * @time_zone.offset_at(moment).seconds
+}
 
 // When a passage with these hours closes. That's now if it's closed already.
 pub fn MallClock.closing(self, open: Hours) -> Moment {
+  // It's the first moment from now on at which the passage isn't open.
+  claim result >= @now and not is_open_at(open, @time_zone, result)
+  claim every moment: Moment {
+    if @now <= moment < result { is_open_at(open, @time_zone, moment) }
+  }
+
   var from = @now
   loop {
+    invariant from >= @now
+    invariant every moment: Moment {
+      if @now <= moment < from { is_open_at(open, @time_zone, moment) }
+    }
+
     closing = @closing_by_clocks_at(from, open)
     change = @time_zone.next_change(from) else return closing
     if closing < change { return closing }
@@ -30,12 +82,36 @@ pub fn MallClock.closing(self, open: Hours) -> Moment {
 
 // When it closes, if the clocks run on from what they show at `from`.
 fn MallClock.closing_by_clocks_at(self, from: Moment, open: Hours) -> Moment {
+  claim result >= from
+  claim every moment: Moment {
+    if from <= moment <= result and @time_zone.offset_at(moment) == @time_zone.offset_at(from) {
+      is_open_at(open, @time_zone, moment) == (moment < result)
+    }
+  }
+
   ms_left = open.ms_left(@time_at(from))
   if ms_left == 0 { return from }
 
-  // Nobody can say which of two moments the shutter will go by, so this takes the earlier.
-  earliest = MallClock { ..self, now: from }.moments_after(ms_left).0
+  wall = LocalTime { date: date_of(@ms_shown(from) + ms_left), time: open.closes }
+  prove ms_of(wall) == shown_at(@time_zone, from) + ms_left
+  prove every other: LocalTime {
+    if other.time == wall.time and (ms_of(other) - ms_of(wall)).abs() < ms_in_a_day {
+      other == wall
+    }
+  }
+
+  earliest = match @time_zone.to_moment(wall) {
+    :unique(moment) | :ambiguous(moment, _) | :skipped(moment, _) => moment
+  }
+
+  prove earliest == earlier_moment(@time_zone, wall)
   max(from, min(earliest, Moment.from_ms(from.ms() + ms_left)))
+}
+
+fn date_of(ms_shown: Int) -> time.Date {
+  require time.min_millis <= ms_shown <= time.max_millis
+
+  time.date(Moment.from_ms(ms_shown))
 }
 
 // The next moment at which a passage with these hours opens.
