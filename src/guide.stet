@@ -9,6 +9,7 @@ import ./mall
 import ./mall_clock { MallClock }
 import ./planner { Route }
 import ./routing
+import ./safe_walks
 import ./state { End, Passage, State }
 
 // A storefront as a visitor sees it, which leaves out who keeps it.
@@ -84,7 +85,7 @@ fn directions_at(
   claim if succeeds and result is :follow(step) {
     db.passages.row(step.passage_id) is some(passage)
       and not (needs.is_step_free and passage.has_stairs)
-      and routing.stays_open(passage, clock, step.minutes)
+      and safe_walks.stays_open(passage, clock, step.minutes)
       and step.minutes >= passage.minutes
       and (points_along(step, here, passage.first, passage.second)
         or points_along(step, here, passage.second, passage.first))

@@ -26,7 +26,7 @@ spec fn is_walkable(walk: [Leg], legs: [Leg], trip: Trip) -> Bool {
       and leg.from == stop_after(walk[..i], trip.start)
       and not (trip.is_step_free and leg.has_stairs)
       and (leg.closes_at is not some(closing)
-        or trip.leaves_at.ms() + 60_000 * length_of(walk[..i + 1]) < closing.ms())
+        or trip.leaves_at.micros() + 60_000_000 * length_of(walk[..i + 1]) < closing.micros())
   }
 }
 
@@ -99,7 +99,7 @@ fn improve(edit best: Map<Text, Route>, legs: [Leg], trip: Trip) -> Bool {
 fn may_take(leg: Leg, trip: Trip, minutes: Int) -> Bool {
   if trip.is_step_free and leg.has_stairs { return false }
   closing = leg.closes_at else return true
-  i128(minutes) * 60_000 < closing.ms() - trip.leaves_at.ms()
+  i128(minutes) * 60_000_000 < closing.micros() - trip.leaves_at.micros()
 }
 
 // ## The proof

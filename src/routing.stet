@@ -2,11 +2,19 @@
 import ../share/needs { Needs }
 import ./mall_clock { MallClock }
 import ./planner { Leg, LegMinutes, Route, Trip, length_of, stop_after }
+import ./safe_walks { is_along, is_safe, stays_open }
 import ./state { Minutes, Passage, State }
 
 // The quickest route to each junction that she can reach from `start`, if she leaves now.
 pub fn routes_from(db: State, start: Str, needs: Needs, clock: MallClock) -> Map<Text, Route> {
-  // These two are the brief's rules, said of the saved passages and not of the planner's copies.
+  // A route is one unbroken, safe walk from her junction to the one that it's filed under.
+  claim every goal, route in result {
+    is_safe(route.legs, db, start, needs, clock)
+      and stop_after(route.legs, start) == goal
+      and route.minutes == length_of(route.legs)
+  }
+
+  // These two are the harms that the brief rules out. They don't rest on what `is_safe` says.
   claim if needs.is_step_free {
     every _, route in result {
       every leg in route.legs { db.passages.row(leg.passage_id)?.has_stairs == false }
@@ -16,17 +24,8 @@ pub fn routes_from(db: State, start: Str, needs: Needs, clock: MallClock) -> Map
   claim every _, route in result {
     every i, leg in route.legs {
       db.passages.row(leg.passage_id) is some(passage)
-        and leg.minutes >= passage.minutes
-        and stays_open(passage, clock, length_of(route.legs[..i + 1]))
-    }
-  }
-
-  // A route is one unbroken walk along them, from her junction to the one that it's filed under.
-  claim every goal, route in result {
-    stop_after(route.legs, start) == goal and every i, leg in route.legs {
-      leg.from == stop_after(route.legs[..i], start)
-        and db.passages.row(leg.passage_id) is some(passage)
-        and joins(passage, leg)
+        and 2 * leg.minutes >= passage.minutes * (if needs.has_extra_time { 3 } else { 2 })
+        and not closes_within(passage, clock, length_of(route.legs[..i + 1]))
     }
   }
 
@@ -34,15 +33,13 @@ pub fn routes_from(db: State, start: Str, needs: Needs, clock: MallClock) -> Map
   planner.quickest_routes(legs_of(db, needs, clock), trip)
 }
 
-spec fn joins(passage: Passage, leg: Leg) -> Bool {
-  (first, second) = (passage.first.junction_id, passage.second.junction_id)
-  (leg.from == first and leg.to == second) or (leg.from == second and leg.to == first)
-}
-
-pub spec fn stays_open(passage: Passage, clock: MallClock, minutes: Int) -> Bool {
-  not passage.is_shut
-    and (passage.hours is not some(open)
-      or clock.now.ms() + 60_000 * minutes < clock.closing(open).ms())
+// Whether staff have shut it, or the clocks leave its hours before that many minutes have passed.
+spec fn closes_within(passage: Passage, clock: MallClock, minutes: Int) -> Bool {
+  passage.is_shut
+    or (passage.hours is some(open) and any moment: Moment {
+      clock.now.micros() <= moment.micros() <= clock.now.micros() + 60_000_000 * minutes
+        and not mall_clock.is_in_hours(open, clock.time_zone, moment)
+    })
 }
 
 // Each passage that isn't shut, in both directions.

@@ -1,0 +1,37 @@
+// What a visitor may be asked to walk, said of the saved passages. The claims in routing.stet and
+// guide.stet go by these definitions, which never run, and which call none of the code they judge.
+import zone { Zone }
+import ../share/needs { Needs }
+import ./mall_clock { MallClock, is_open_at }
+import ./planner { Leg, length_of, stop_after }
+import ./state { Passage, State }
+
+// Whether she may take this walk from `start`, if she sets off at the clock's moment. A leg's
+// `closes_at` is only the planner's note, so this doesn't look at it.
+pub spec fn is_safe(walk: [Leg], db: State, start: Str, needs: Needs, clock: MallClock) -> Bool {
+  every i, leg in walk {
+    leg.from == stop_after(walk[..i], start)
+      and db.passages.row(leg.passage_id) is some(passage)
+      and is_along(leg, passage, needs)
+      and not (needs.is_step_free and passage.has_stairs)
+      and stays_open(passage, clock, length_of(walk[..i + 1]))
+  }
+}
+
+// Whether the leg is this passage, from either end, at her pace.
+pub spec fn is_along(leg: Leg, passage: Passage, needs: Needs) -> Bool {
+  (first, second) = (passage.first.junction_id, passage.second.junction_id)
+  extra = if needs.has_extra_time { Int(passage.minutes).ceil_div(2) } else { 0 }
+  ((leg.from == first and leg.to == second) or (leg.from == second and leg.to == first))
+    and leg.minutes == passage.minutes + extra
+    and leg.has_stairs == passage.has_stairs
+}
+
+// Whether it's open at every moment from now until that many minutes are up, including the last.
+pub spec fn stays_open(passage: Passage, clock: MallClock, minutes: Int) -> Bool {
+  not passage.is_shut and (passage.hours is not some(open) or every moment: Moment {
+    if 0 <= moment.micros() - clock.now.micros() <= 60_000_000 * minutes {
+      is_open_at(open, clock.time_zone, moment)
+    }
+  })
+}
