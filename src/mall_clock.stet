@@ -35,6 +35,13 @@ pub spec fn is_open_at(open: Hours, time_zone: Zone, moment: Moment) -> Bool {
   }
 }
 
+// Whether this is the first moment from now on at which the passage isn't open.
+pub spec fn is_closing(closing: Moment, open: Hours, clock: MallClock) -> Bool {
+  closing >= clock.now and not is_open_at(open, clock.time_zone, closing) and every moment: Moment {
+    if clock.now <= moment < closing { is_open_at(open, clock.time_zone, moment) }
+  }
+}
+
 spec fn ms_of(wall: LocalTime) -> Int { wall.date.at(wall.time).ms() }
 
 spec fn earlier_moment(time_zone: Zone, wall: LocalTime) -> Moment {
@@ -58,11 +65,7 @@ fn MallClock.ms_shown(self, moment: Moment) -> Int {
 
 // When a passage with these hours closes. That's now if it's closed already.
 pub fn MallClock.closing(self, open: Hours) -> Moment {
-  // It's the first moment from now on at which the passage isn't open.
-  claim result >= @now and not is_open_at(open, @time_zone, result)
-  claim every moment: Moment {
-    if @now <= moment < result { is_open_at(open, @time_zone, moment) }
-  }
+  claim is_closing(result, open, self)
 
   var from = @now
   loop {

@@ -20,7 +20,7 @@ pub data Route { legs: List<Leg>, minutes: Int }
 
 // Each leg begins where the last one ended, has no stairs if she asked for none, and is still open
 // when she reaches its far end.
-spec fn is_walkable(walk: [Leg], legs: [Leg], trip: Trip) -> Bool {
+pub spec fn is_walkable(walk: [Leg], legs: [Leg], trip: Trip) -> Bool {
   every i, leg in walk {
     legs.has(leg)
       and leg.from == stop_after(walk[..i], trip.start)

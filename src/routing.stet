@@ -14,6 +14,13 @@ pub fn routes_from(db: State, start: Str, needs: Needs, clock: MallClock) -> Map
       and route.minutes == length_of(route.legs)
   }
 
+  // Wherever a safe walk leads, she has a route that's at least as quick.
+  claim every walk: List<Leg> {
+    if is_safe(walk, db, start, needs, clock) {
+      result.get(stop_after(walk, start)) is some(route) and route.minutes <= length_of(walk)
+    }
+  }
+
   // These two are the harms that the brief rules out. They don't rest on what `is_safe` says.
   claim if needs.is_step_free {
     every _, route in result {
@@ -30,7 +37,17 @@ pub fn routes_from(db: State, start: Str, needs: Needs, clock: MallClock) -> Map
   }
 
   trip = Trip { start, leaves_at: clock.now, is_step_free: needs.is_step_free }
-  planner.quickest_routes(legs_of(db, needs, clock), trip)
+  legs = legs_of(db, needs, clock)
+  routes = planner.quickest_routes(legs, trip)
+  prove every walk: List<Leg> {
+    if is_safe(walk, db, start, needs, clock) {
+      routes.get(stop_after(walk, start)) is some(route) and route.minutes <= length_of(walk)
+    }
+  } by {
+    planner_may_take(walk, legs, db, trip, needs, clock)
+  }
+
+  routes
 }
 
 // Whether staff have shut it, or the clocks leave its hours before that many minutes have passed.
@@ -44,7 +61,22 @@ spec fn closes_within(passage: Passage, clock: MallClock, minutes: Int) -> Bool 
 
 // Each passage that isn't shut, in both directions.
 fn legs_of(db: State, needs: Needs, clock: MallClock) -> List<Leg> {
-  db.passages.all().to_list().flat_map(((id, passage)) => both_ways(id, passage, needs, clock))
+  claim are_copies(result, db, needs, clock)
+
+  rows = db.passages.all().to_list()
+  var legs = List<Leg>()
+  for i, (id, passage) in rows {
+    invariant every leg in legs { is_saved(leg, db, needs) and is_timed(leg, db, clock) }
+    invariant every (done_id, done) in rows[..i] {
+      done.is_shut
+        or (has_leg(legs, done_id, done.first.junction_id)
+          and has_leg(legs, done_id, done.second.junction_id))
+    }
+
+    legs.append(both_ways(id, passage, needs, clock))
+  }
+
+  legs
 }
 
 fn both_ways(id: Str, passage: Passage, needs: Needs, clock: MallClock) -> List<Leg> {
@@ -89,4 +121,59 @@ pub fn next_chance(db: State, start: Str, goal: Str, needs: Needs, clock: MallCl
 
   openings.sort()
   openings.first_where(now => routes_from(db, start, needs, MallClock { ..clock, now }).has(goal))
+}
+
+// ## The proof
+
+// Whether the planner's legs are true to the saved passages, and leave none out.
+spec fn are_copies(legs: [Leg], db: State, needs: Needs, clock: MallClock) -> Bool {
+  (every leg in legs { is_saved(leg, db, needs) and is_timed(leg, db, clock) }) and every leg: Leg {
+    if is_saved(leg, db, needs) { has_leg(legs, leg.passage_id, leg.from) }
+  }
+}
+
+spec fn is_saved(leg: Leg, db: State, needs: Needs) -> Bool {
+  db.passages.row(leg.passage_id) is some(passage)
+    and not passage.is_shut
+    and is_along(leg, passage, needs)
+}
+
+spec fn is_timed(leg: Leg, db: State, clock: MallClock) -> Bool {
+  open = db.passages.row(leg.passage_id)?.hours else return leg.closes_at is none
+  leg.closes_at is some(closing) and mall_clock.is_closing(closing, open, clock)
+}
+
+spec fn has_leg(legs: [Leg], passage_id: Str, from: Str) -> Bool {
+  any leg in legs { leg.passage_id == passage_id and leg.from == from }
+}
+
+spec fn is_same_way(leg: Leg, other: Leg) -> Bool {
+  leg.passage_id == other.passage_id and leg.from == other.from
+}
+
+spec fn copies_of(walk: [Leg], legs: [Leg]) -> [Leg] {
+  walk.map(leg => legs.first_where(other => is_same_way(leg, other)) else leg)
+}
+
+// The planner is free to choose any safe walk.
+proof fn planner_may_take(
+  walk: [Leg],
+  legs: [Leg],
+  db: State,
+  trip: Trip,
+  needs: Needs,
+  clock: MallClock,
+) {
+  require are_copies(legs, db, needs, clock) and is_safe(walk, db, trip.start, needs, clock)
+  require trip.leaves_at == clock.now and trip.is_step_free == needs.is_step_free
+
+  spec copies = copies_of(walk, legs)
+  claim planner.is_walkable(copies, legs, trip)
+  claim stop_after(copies, trip.start) == stop_after(walk, trip.start)
+  claim length_of(copies) == length_of(walk)
+
+  prove every leg in walk { is_saved(leg, db, needs) }
+  prove every i, leg in walk { legs.has(copies[i]) and is_same_way(leg, copies[i]) }
+  prove every i, leg in walk { copies[i].to == leg.to and copies[i].minutes == leg.minutes }
+  prove every i in 0..=walk.size { length_of(copies[..i]) == length_of(walk[..i]) }
 }
