@@ -7,9 +7,9 @@ import ../share/needs { Needs }
 import ./junctions
 import ./mall
 import ./mall_clock { MallClock }
-import ./planner { Route }
+import ./planner { Leg, Route, length_of }
 import ./routing
-import ./safe_walks
+import ./safe_walks { Outset }
 import ./state { End, Passage, State }
 
 // A storefront as a visitor sees it, which leaves out who keeps it.
@@ -81,6 +81,10 @@ fn directions_at(
   destination_id: Str,
   needs: Needs,
 ) -> Directions {
+  claim if succeeds {
+    is_right(result, Outset { db, start: here, needs, clock }, destination_id)
+  }
+
   // The sign that she's sent is over a passage that's safe for her, at the end where she stands.
   claim if succeeds and result is :follow(step) {
     db.passages.row(step.passage_id) is some(passage)
@@ -97,7 +101,9 @@ fn directions_at(
 
   routes = routing.routes_from(db, here, needs, clock)
   if routes.get(destination.junction_id) is some(route) {
-    return :follow(first_step(db, route, clock))
+    return :follow(
+      first_step(db, route, clock, proof_only(Outset { db, start: here, needs, clock }))
+    )
   }
 
   goal = destination.junction_id
@@ -113,7 +119,14 @@ spec fn points_along(step: Step, here: Str, near: End, far: End) -> Bool {
   near.junction_id == here and near.sign == step.sign and far.junction_id == step.next_id
 }
 
-fn first_step(db: State, route: Route, clock: MallClock) -> Step {
+fn first_step(db: State, route: Route, clock: MallClock, outset: ProofOnly<Outset>) -> Step {
+  proved require identical(outset.db, db) and identical(outset.clock, clock)
+  proved require outset.is_safe(route.legs) and route.minutes == length_of(route.legs)
+  proved require every leg in route.legs { routing.is_timed(leg, db, clock) }
+  claim if succeeds { begins(result, route.legs, outset) }
+
+  spare = routing.time_to_spare(route, clock.now)
+  proof routing.least_slack_is_deadline(spare, route.legs, outset)
   leg = route.legs[0]
   passage = db.passages.get(leg.passage_id) else panic("a leg is made from a passage")
   Step {
@@ -126,9 +139,9 @@ fn first_step(db: State, route: Route, clock: MallClock) -> Step {
     signs_left: route.legs.size,
     minutes_left: route.minutes,
     has_stairs_later: route.legs[1..].any(later => later.has_stairs),
-    deadline: routing.time_to_spare(route, clock.now).map(spare => Deadline {
-      at: clock.time_at(clock.now + spare),
-      seconds_left: spare.ms() / 1000,
+    deadline: spare.map(it => Deadline {
+      at: clock.time_at(clock.now + it),
+      seconds_left: it.ms() / 1000,
     }),
   }
 }
@@ -141,4 +154,47 @@ fn nearest_exit(db: State, routes: Map<Text, Route>) -> Text? {
   all_storefronts = db.storefronts.all().to_list()
   exits = all_storefronts.filter(((_, it)) => it.kind is :exit and routes.has(it.junction_id))
   (try exits.min_by(((_, it)) => routes[it.junction_id].minutes)).0
+}
+
+// ## What the right directions are
+
+spec fn is_right(directions: Directions, outset: Outset, destination_id: Str) -> Bool {
+  destination =
+    outset.db.storefronts.row(destination_id) else return directions is :unknown_destination
+  if outset.db.junctions.row(outset.start) is none { return directions is :unknown_start }
+  goal = destination.junction_id
+  if outset.start == goal { return directions is :arrived }
+
+  match directions {
+    :follow(step) => outset.takes_at_least(step.minutes_left, goal)
+      and any walk: List<Leg> { outset.is_way_to(goal, walk) and begins(step, walk, outset) }
+    :no_route(_) => not outset.can_reach(goal)
+    else => false
+  }
+}
+
+// Whether the step is this walk's first, and all that it says of the rest is true.
+spec fn begins(step: Step, walk: [Leg], outset: Outset) -> Bool {
+  leg = walk.first() else return false
+  passage = outset.db.passages.row(leg.passage_id) else return false
+  step.passage_id == leg.passage_id
+    and (points_along(step, outset.start, passage.first, passage.second)
+      or points_along(step, outset.start, passage.second, passage.first))
+    and outset.db.junctions.row(step.next_id)?.name == step.next_name
+    and step.minutes == leg.minutes
+    and step.has_stairs == passage.has_stairs
+    and step.signs_left == walk.size
+    and step.minutes_left == length_of(walk)
+    and step.has_stairs_later == (any later in walk[1..] { later.has_stairs })
+    and is_true_deadline(step.deadline, walk, outset)
+}
+
+// The seconds are rounded down, so the page's count never outlasts the deadline.
+spec fn is_true_deadline(told: Deadline?, walk: [Leg], outset: Outset) -> Bool {
+  deadline = told else return outset.is_deadline(none, walk)
+  any moment: Moment {
+    outset.is_deadline(moment, walk)
+      and mall_clock.shows(outset.clock.time_zone, moment, deadline.at)
+      and deadline.seconds_left == (moment.micros() - outset.clock.now.micros()) / 1_000_000
+  }
 }

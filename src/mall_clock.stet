@@ -21,6 +21,10 @@ pub spec fn shown_at(time_zone: Zone, moment: Moment) -> Int {
   moment.ms() + 1000 * time_zone.offset_at(moment).seconds
 }
 
+pub spec fn shows(time_zone: Zone, moment: Moment, of_day: TimeOfDay) -> Bool {
+  of_day.ms_since_midnight() == shown_at(time_zone, moment).floor_mod(ms_in_a_day)
+}
+
 pub spec fn is_in_hours(open: Hours, time_zone: Zone, moment: Moment) -> Bool {
   hours.is_open(open, shown_at(time_zone, moment).floor_mod(ms_in_a_day))
 }
@@ -54,7 +58,7 @@ spec fn earlier_moment(time_zone: Zone, wall: LocalTime) -> Moment {
 // ## Working it out
 
 pub fn MallClock.time_at(self, moment: Moment) -> TimeOfDay {
-  claim result.ms_since_midnight() == shown_at(@time_zone, moment).floor_mod(ms_in_a_day)
+  claim shows(@time_zone, moment, result)
 
   TimeOfDay.from_ms_since_midnight(@ms_shown(moment))
 }

@@ -2,21 +2,23 @@
 import ../share/needs { Needs }
 import ./mall_clock { MallClock }
 import ./planner { Leg, LegMinutes, Route, Trip, length_of, stop_after }
-import ./safe_walks { is_along, is_safe, stays_open }
+import ./safe_walks { Outset, is_along }
 import ./state { Minutes, Passage, State }
 
 // The quickest route to each junction that she can reach from `start`, if she leaves now.
 pub fn routes_from(db: State, start: Str, needs: Needs, clock: MallClock) -> Map<Text, Route> {
+  spec outset = Outset { db, start, needs, clock }
+
   // A route is one unbroken, safe walk from her junction to the one that it's filed under.
   claim every goal, route in result {
-    is_safe(route.legs, db, start, needs, clock)
-      and stop_after(route.legs, start) == goal
+    outset.is_way_to(goal, route.legs)
       and route.minutes == length_of(route.legs)
+      and every leg in route.legs { is_timed(leg, db, clock) }
   }
 
   // Wherever a safe walk leads, she has a route that's at least as quick.
   claim every walk: List<Leg> {
-    if is_safe(walk, db, start, needs, clock) {
+    if outset.is_safe(walk) {
       result.get(stop_after(walk, start)) is some(route) and route.minutes <= length_of(walk)
     }
   }
@@ -40,11 +42,11 @@ pub fn routes_from(db: State, start: Str, needs: Needs, clock: MallClock) -> Map
   legs = legs_of(db, needs, clock)
   routes = planner.quickest_routes(legs, trip)
   prove every walk: List<Leg> {
-    if is_safe(walk, db, start, needs, clock) {
+    if outset.is_safe(walk) {
       routes.get(stop_after(walk, start)) is some(route) and route.minutes <= length_of(walk)
     }
   } by {
-    planner_may_take(walk, legs, db, trip, needs, clock)
+    planner_may_take(walk, outset, legs, trip)
   }
 
   routes
@@ -101,8 +103,27 @@ fn at_her_pace(minutes: Minutes, needs: Needs) -> LegMinutes {
 // How long she can wait before she sets off, and still be through each passage before it closes.
 // It's none if nothing on the route closes.
 pub fn time_to_spare(route: Route, now: Moment) -> Duration? {
+  proved require every i, leg in route.legs {
+    leg.closes_at is not some(closing) or slack(route.legs, i, now, closing) > 0
+  }
+
+  claim is_least_slack(result, route.legs, now)
+
   var through_at = now, spare = List<Duration>()
-  for leg in route.legs {
+  for i, leg in route.legs {
+    invariant through_at.micros()
+      == min(1 << 59, now.micros() + 60_000_000 * length_of(route.legs[..i]))
+    invariant every j, done in route.legs[..i] {
+      done.closes_at is not some(closing)
+        or any it in spare { it.micros() == slack(route.legs, j, now, closing) }
+    }
+
+    invariant every it in spare {
+      any j, done in route.legs {
+        done.closes_at is some(closing) and it.micros() == slack(route.legs, j, now, closing)
+      }
+    }
+
     through_at += 1m * leg.minutes
     if leg.closes_at is some(closing) { spare.push(closing - through_at) }
   }
@@ -138,7 +159,7 @@ spec fn is_saved(leg: Leg, db: State, needs: Needs) -> Bool {
     and is_along(leg, passage, needs)
 }
 
-spec fn is_timed(leg: Leg, db: State, clock: MallClock) -> Bool {
+pub spec fn is_timed(leg: Leg, db: State, clock: MallClock) -> Bool {
   open = db.passages.row(leg.passage_id)?.hours else return leg.closes_at is none
   leg.closes_at is some(closing) and mall_clock.is_closing(closing, open, clock)
 }
@@ -156,24 +177,41 @@ spec fn copies_of(walk: [Leg], legs: [Leg]) -> [Leg] {
 }
 
 // The planner is free to choose any safe walk.
-proof fn planner_may_take(
-  walk: [Leg],
-  legs: [Leg],
-  db: State,
-  trip: Trip,
-  needs: Needs,
-  clock: MallClock,
-) {
-  require are_copies(legs, db, needs, clock) and is_safe(walk, db, trip.start, needs, clock)
-  require trip.leaves_at == clock.now and trip.is_step_free == needs.is_step_free
+proof fn planner_may_take(walk: [Leg], outset: Outset, legs: [Leg], trip: Trip) {
+  require outset.is_safe(walk) and are_copies(legs, outset.db, outset.needs, outset.clock)
+  require trip.start == outset.start and trip.leaves_at == outset.clock.now
+  require trip.is_step_free == outset.needs.is_step_free
 
   spec copies = copies_of(walk, legs)
   claim planner.is_walkable(copies, legs, trip)
   claim stop_after(copies, trip.start) == stop_after(walk, trip.start)
   claim length_of(copies) == length_of(walk)
 
-  prove every leg in walk { is_saved(leg, db, needs) }
+  prove every leg in walk { is_saved(leg, outset.db, outset.needs) }
   prove every i, leg in walk { legs.has(copies[i]) and is_same_way(leg, copies[i]) }
   prove every i, leg in walk { copies[i].to == leg.to and copies[i].minutes == leg.minutes }
   prove every i in 0..=walk.size { length_of(copies[..i]) == length_of(walk[..i]) }
+}
+
+// The microseconds between her getting through the leg at `index` and its closing.
+spec fn slack(walk: [Leg], index: Int, now: Moment, closing: Moment) -> Int {
+  require 0 <= index < walk.size
+
+  closing.micros() - now.micros() - 60_000_000 * length_of(walk[..index + 1])
+}
+
+spec fn is_least_slack(spare: Duration?, walk: [Leg], now: Moment) -> Bool {
+  least = spare else return every leg in walk { leg.closes_at is none }
+  (every i, leg in walk {
+    leg.closes_at is not some(closing) or least.micros() <= slack(walk, i, now, closing)
+  })
+    and any i, leg in walk {
+      leg.closes_at is some(closing) and least.micros() == slack(walk, i, now, closing)
+    }
+}
+
+pub proof fn least_slack_is_deadline(spare: Duration?, walk: [Leg], outset: Outset) {
+  require outset.is_safe(walk) and is_least_slack(spare, walk, outset.clock.now)
+  require every leg in walk { is_timed(leg, outset.db, outset.clock) }
+  claim outset.is_deadline(spare.map(it => outset.clock.now + it), walk)
 }

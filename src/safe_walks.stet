@@ -6,15 +6,22 @@ import ./mall_clock { MallClock, is_open_at }
 import ./planner { Leg, length_of, stop_after }
 import ./state { Passage, State }
 
-// Whether she may take this walk from `start`, if she sets off at the clock's moment. A leg's
-// `closes_at` is only the planner's note, so this doesn't look at it.
-pub spec fn is_safe(walk: [Leg], db: State, start: Str, needs: Needs, clock: MallClock) -> Bool {
+// A visitor who is about to set off from the junction `start`, at the clock's moment.
+pub spec data Outset { db: State, start: Str, needs: Needs, clock: MallClock }
+
+// The same visitor, if she waits where she is until `now`.
+pub spec fn Outset.at(self, now: Moment) -> Outset {
+  Outset { ..self, clock: MallClock { ..@clock, now } }
+}
+
+// A leg's `closes_at` is only the planner's note, so this doesn't look at it.
+pub spec fn Outset.is_safe(self, walk: [Leg]) -> Bool {
   every i, leg in walk {
-    leg.from == stop_after(walk[..i], start)
-      and db.passages.row(leg.passage_id) is some(passage)
-      and is_along(leg, passage, needs)
-      and not (needs.is_step_free and passage.has_stairs)
-      and stays_open(passage, clock, length_of(walk[..i + 1]))
+    leg.from == stop_after(walk[..i], @start)
+      and @db.passages.row(leg.passage_id) is some(passage)
+      and is_along(leg, passage, @needs)
+      and not (@needs.is_step_free and passage.has_stairs)
+      and stays_open(passage, @clock, length_of(walk[..i + 1]))
   }
 }
 
@@ -34,4 +41,29 @@ pub spec fn stays_open(passage: Passage, clock: MallClock, minutes: Int) -> Bool
       is_open_at(open, clock.time_zone, moment)
     }
   })
+}
+
+pub spec fn Outset.is_way_to(self, goal: Str, walk: [Leg]) -> Bool {
+  @is_safe(walk) and stop_after(walk, @start) == goal
+}
+
+pub spec fn Outset.can_reach(self, goal: Str) -> Bool {
+  any walk: List<Leg> { @is_way_to(goal, walk) }
+}
+
+// Whether every safe walk to `goal` takes at least this long.
+pub spec fn Outset.takes_at_least(self, minutes: Int, goal: Str) -> Bool {
+  every walk: List<Leg> {
+    if @is_way_to(goal, walk) { length_of(walk) >= minutes }
+  }
+}
+
+// Whether the walk is safe if she sets off at any moment before `deadline`, and isn't at that one.
+// With no deadline, she may wait for ever.
+pub spec fn Outset.is_deadline(self, deadline: Moment?, walk: [Leg]) -> Bool {
+  (deadline is not some(too_late) or too_late > @clock.now) and every moment: Moment {
+    if moment >= @clock.now and (deadline is not some(last) or moment <= last) {
+      @at(moment).is_safe(walk) == (deadline != moment)
+    }
+  }
 }
