@@ -4,7 +4,7 @@
 The brief is silent on these. Each line says what the app does today.
 
 - **Is reaching the end of a passage just as it closes in time?** No. She has to be through before.
-- **May a route count on a passage that opens while she walks?** No. Every passage on it is open when it's planned, so she never waits at a shutter. If there's no route, she's told when there will be one.
+- **May a route count on a passage that opens while she walks?** No. Every passage on it is open when it's planned, so she never waits at a shutter. If there's no route, she's told when there will be one, if that's within a day.
 - **May staff rename a shopkeeper's storefront?** Yes, since a wrong name misleads visitors, and exits and toilets have no shopkeeper.
 - **Do closing times differ by the day of the week?** No. They're the same every day, and staff shut a passage by hand for anything else.
 - **Are there one-way passages?** No. Each can be walked both ways, in the same time.
@@ -34,7 +34,7 @@ The map:
 - Her choices of step-free and extra time stay on, on her device and in the walk's address, until she turns them off.
 - "Extra time" allows half as long again for each passage, rounded up to a whole minute.
 - Opening hours go by the mall's time zone, which staff have to choose before they can enter any. They may run past midnight.
-- If a change of the clocks skips or repeats a closing time, the earlier of the two possible moments counts. A passage is never open while the clocks show a time outside its hours, so one that opens in a repeated hour closes again as they go back.
+- If a change of the clocks skips or repeats a closing time, the earlier of the two possible moments counts. A passage is never open while the clocks show a time outside its hours, so one that opens in a repeated hour closes again as they go back. One whose opening time is skipped is open as soon as the clocks have jumped.
 - Names and signs are compared without regard to case or spacing.
 - A junction can't be removed while it has passages or storefronts.
 - Nobody joins by themselves. Withdrawing an invitation leaves that person's storefronts with no shopkeeper.

@@ -110,7 +110,7 @@ fn directions_at(
   with_stairs = Needs { ..needs, is_step_free: false }
   :no_route(NoRoute {
     opens_at: routing.next_chance(db, here, goal, needs, clock).map(it => clock.time_at(it)),
-    is_open_with_stairs: routing.routes_from(db, here, with_stairs, clock).has(goal),
+    is_open_with_stairs: routing.has_route(db, here, goal, with_stairs, clock),
     nearest_exit_id: nearest_exit(db, routes),
   })
 }
@@ -168,7 +168,7 @@ spec fn is_right(directions: Directions, outset: Outset, destination_id: Str) ->
   match directions {
     :follow(step) => outset.takes_at_least(step.minutes_left, goal)
       and any walk: List<Leg> { outset.is_way_to(goal, walk) and begins(step, walk, outset) }
-    :no_route(_) => not outset.can_reach(goal)
+    :no_route(why) => not outset.can_reach(goal) and is_true_opening(why.opens_at, outset, goal)
     else => false
   }
 }
@@ -196,5 +196,13 @@ spec fn is_true_deadline(told: Deadline?, walk: [Leg], outset: Outset) -> Bool {
     outset.is_deadline(moment, walk)
       and mall_clock.shows(outset.clock.time_zone, moment, deadline.at)
       and deadline.seconds_left == (moment.micros() - outset.clock.now.micros()) / 1_000_000
+  }
+}
+
+spec fn is_true_opening(told: TimeOfDay?, outset: Outset, goal: Str) -> Bool {
+  opens_at = told else return outset.is_next_chance(none, goal)
+  any moment: Moment {
+    outset.is_next_chance(moment, goal)
+      and mall_clock.shows(outset.clock.time_zone, moment, opens_at)
   }
 }

@@ -46,6 +46,26 @@ pub spec fn is_closing(closing: Moment, open: Hours, clock: MallClock) -> Bool {
   }
 }
 
+// Whether it's never closed at one moment and open at a later one, from now until `end`.
+pub spec fn never_opens_before(end: Moment, open: Hours, clock: MallClock) -> Bool {
+  every earlier: Moment {
+    every later: Moment {
+      if clock.now <= earlier <= later < end and is_open_at(open, clock.time_zone, later) {
+        is_open_at(open, clock.time_zone, earlier)
+      }
+    }
+  }
+}
+
+// Whether the moment comes before the clocks have gone all the way round from what they show now.
+pub spec fn is_in_coming_day(moment: Moment, clock: MallClock) -> Bool {
+  every until: Moment {
+    if clock.now <= until <= moment {
+      shown_at(clock.time_zone, until) < shown_at(clock.time_zone, clock.now) + ms_in_a_day
+    }
+  }
+}
+
 spec fn ms_of(wall: LocalTime) -> Int { wall.date.at(wall.time).ms() }
 
 spec fn earlier_moment(time_zone: Zone, wall: LocalTime) -> Moment {
@@ -121,17 +141,55 @@ fn date_of(ms_shown: Int) -> time.Date {
   time.date(Moment.from_ms(ms_shown))
 }
 
-// The next moment at which a passage with these hours opens.
+// The next moment at which a passage with these hours may open, which is its opening time or a
+// change of the clocks.
 pub fn MallClock.opening(self, open: Hours) -> Moment {
-  @moments_after(hours.ms_between(@time_at(@now), open.opens)).1
+  claim result > @now and never_opens_before(result, open, self)
+
+  // If it has just opened, that's a whole day away.
+  ms_to_go = ms_in_a_day - hours.ms_between(open.opens, @time_at(@now))
+  by_clocks = Moment.from_ms(@now.ms() + ms_to_go)
+  opening = min(by_clocks, @time_zone.next_change(@now) else by_clocks)
+
+  spec opened = shown_at(@time_zone, @now) + ms_to_go - ms_in_a_day
+  prove opened.floor_mod(ms_in_a_day) == open.opens.ms_since_midnight()
+  prove every earlier: Moment {
+    every later: Moment {
+      if @now <= earlier <= later < opening and is_open_at(open, @time_zone, later) {
+        is_open_at(open, @time_zone, earlier)
+      }
+    }
+  } by {
+    open_since(opened, open, @time_zone, earlier, later)
+  }
+
+  opening
 }
 
-// The earliest and the latest moment at which the clocks may be said to have advanced this far.
-// They only differ for a time that a change of the clocks skips or repeats.
-fn MallClock.moments_after(self, ms: Int) -> (Moment, Moment) {
-  wall = @time_zone.to_local(@now).plus(Duration.from_ms(ms)) else return (@now, @now)
-  match @time_zone.to_moment(wall) {
-    :unique(moment) => (moment, moment)
-    :ambiguous(earlier, later) | :skipped(earlier, later) => (earlier, later)
+// Whether the clocks will have gone all the way round by then.
+pub fn MallClock.is_a_day_before(self, moment: Moment) -> Bool {
+  @ms_shown(moment) - @ms_shown(@now) >= ms_in_a_day
+}
+
+// ## The proof
+
+// A passage that's open has been since the clocks showed its opening time, if they haven't changed.
+proof fn open_since(opened: Int, open: Hours, time_zone: Zone, earlier: Moment, later: Moment) {
+  spec (first, second) = (shown_at(time_zone, earlier), shown_at(time_zone, later))
+
+  require opened.floor_mod(ms_in_a_day) == open.opens.ms_since_midnight()
+  require earlier <= later and opened <= first <= second < opened + ms_in_a_day
+  require is_open_at(open, time_zone, later)
+
+  claim is_open_at(open, time_zone, earlier)
+
+  spec length =
+    (open.closes.ms_since_midnight() - open.opens.ms_since_midnight()).floor_mod(ms_in_a_day)
+  prove second < opened + length
+  prove is_in_hours(open, time_zone, earlier)
+  prove every wall: LocalTime {
+    if wall.time == open.closes and 0 < ms_of(wall) - first < ms_in_a_day {
+      ms_of(wall) == opened + length
+    }
   }
 }

@@ -131,17 +131,43 @@ pub fn time_to_spare(route: Route, now: Moment) -> Duration? {
   spare.min()
 }
 
-// The first moment in the coming day at which a passage's opening gives her a route to `goal`.
+// The first moment in the coming day at which she has a route to `goal`, given that she has none
+// now.
 pub fn next_chance(db: State, start: Str, goal: Str, needs: Needs, clock: MallClock) -> Moment? {
+  spec outset = Outset { db, start, needs, clock }
+  proved require not outset.can_reach(goal)
+  claim outset.is_next_chance(result, goal)
+
   all_hours = db.passages.all().values().filter_map(passage => passage.hours)
-  var openings = List<Moment>()
-  for open in all_hours {
-    opening = clock.opening(open)
-    if opening > clock.now and not openings.has(opening) { openings.push(opening) }
+  prove every id: Text {
+    db.passages.row(id)?.hours is not some(open) or all_hours.has(open)
   }
 
-  openings.sort()
-  openings.first_where(now => routes_from(db, start, needs, MallClock { ..clock, now }).has(goal))
+  // Only a passage's opening can give her a route, so this goes from each opening to the next.
+  var later = copy clock
+  loop {
+    invariant identical(later.time_zone, clock.time_zone) and later.now >= clock.now
+    invariant outset.is_stuck_until(later.now, goal) and not outset.at(later.now).can_reach(goal)
+
+    opening = all_hours.map(open => later.opening(open)).min()
+    prove every moment: Moment {
+      if moment >= later.now and (opening is not some(end) or moment < end) {
+        not outset.at(moment).can_reach(goal)
+      }
+    } by {
+      waiting_is_no_help(outset.at(later.now), moment, goal)
+    }
+
+    later.now = try opening
+    if clock.is_a_day_before(later.now) { return none }
+    if has_route(db, start, goal, needs, later) { return later.now }
+  }
+}
+
+pub fn has_route(db: State, start: Str, goal: Str, needs: Needs, clock: MallClock) -> Bool {
+  claim result == Outset { db, start, needs, clock }.can_reach(goal)
+
+  routes_from(db, start, needs, clock).has(goal)
 }
 
 // ## The proof
@@ -214,4 +240,20 @@ pub proof fn least_slack_is_deadline(spare: Duration?, walk: [Leg], outset: Outs
   require outset.is_safe(walk) and is_least_slack(spare, walk, outset.clock.now)
   require every leg in walk { is_timed(leg, outset.db, outset.clock) }
   claim outset.is_deadline(spare.map(it => outset.clock.now + it), walk)
+}
+
+// If no passage opens while she waits, she can't reach anywhere that she couldn't before.
+proof fn waiting_is_no_help(outset: Outset, moment: Moment, goal: Str) {
+  require moment >= outset.clock.now
+  require every id: Text {
+    outset.db.passages.row(id)?.hours is not some(open) or any end: Moment {
+      moment < end and mall_clock.never_opens_before(end, open, outset.clock)
+    }
+  }
+
+  claim if outset.at(moment).can_reach(goal) { outset.can_reach(goal) }
+
+  prove every walk: List<Leg> {
+    if outset.at(moment).is_safe(walk) { outset.is_safe(walk) }
+  }
 }

@@ -50,6 +50,20 @@ test "the next chance is when the whole route is open" {
   expect next_chance(corridor(), "a", "island", no_needs, clock_at("04:00")) is none
 }
 
+test "the next chance is right on the nights that the clocks change" {
+  var db = State {}
+  _ = join(edit db, "a", "b", 3, hours: open_between("02:30", "22:00"))
+  _ = join(edit db, "a", "c", 3, hours: open_between("07:00", "07:10"))
+
+  // It's 01:50 in Toronto, and in ten minutes it will be 03:00.
+  spring = MallClock("America/Toronto", utc("2027-03-14T06:50"))
+  expect next_chance(db, "a", "b", no_needs, spring) == utc("2027-03-14T07:00")
+
+  // It's 07:08, and there are nearly 25 hours until the clocks next show 07:00.
+  autumn = MallClock("America/Toronto", utc("2027-11-06T11:08"))
+  expect next_chance(db, "a", "c", no_needs, autumn) == utc("2027-11-07T12:00")
+}
+
 // ## Against a plain model, which tries every walk and looks at the clock each minute
 
 type Spot = Int where 0 <= it <= 4

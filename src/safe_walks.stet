@@ -1,8 +1,9 @@
 // What a visitor may be asked to walk, said of the saved passages. The claims in routing.stet and
 // guide.stet go by these definitions, which never run, and which call none of the code they judge.
 import zone { Zone }
+import ../share/hours { ms_in_a_day }
 import ../share/needs { Needs }
-import ./mall_clock { MallClock, is_open_at }
+import ./mall_clock { MallClock, is_in_coming_day, is_open_at, shown_at }
 import ./planner { Leg, length_of, stop_after }
 import ./state { Passage, State }
 
@@ -65,5 +66,24 @@ pub spec fn Outset.is_deadline(self, deadline: Moment?, walk: [Leg]) -> Bool {
     if moment >= @clock.now and (deadline is not some(last) or moment <= last) {
       @at(moment).is_safe(walk) == (deadline != moment)
     }
+  }
+}
+
+// Whether `chance` is the first moment at which she could set off for `goal`, and comes within the
+// day. With no chance, there's no such moment in the coming day.
+pub spec fn Outset.is_next_chance(self, chance: Moment?, goal: Str) -> Bool {
+  first = chance else return every moment: Moment {
+    if moment >= @clock.now and is_in_coming_day(moment, @clock) { not @at(moment).can_reach(goal) }
+  }
+
+  first > @clock.now
+    and shown_at(@clock.time_zone, first) < shown_at(@clock.time_zone, @clock.now) + ms_in_a_day
+    and @at(first).can_reach(goal)
+    and @is_stuck_until(first, goal)
+}
+
+pub spec fn Outset.is_stuck_until(self, end: Moment, goal: Str) -> Bool {
+  every moment: Moment {
+    if @clock.now <= moment < end { not @at(moment).can_reach(goal) }
   }
 }
