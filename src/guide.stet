@@ -1,6 +1,7 @@
 // What a visitor asks, without signing in. Nothing is saved about her. Her page says where she is
 // and what she needs with each question, and each answer is planned afresh from there and then.
 import time { TimeOfDay }
+import tzdata
 import server/backend { Now }
 import ../share/kinds { Kind }
 import ../share/needs { Needs }
@@ -29,11 +30,22 @@ export query minutes_from(
   here: Text,
   needs: Needs,
 ) -> Map<Text, Int> by anyone {
-  var minutes = Map<Text, Int>()
-  for junction_id, route in routing.routes_from(db, here, needs, mall.clock(db, now)) {
-    minutes[junction_id] = route.minutes
+  claim succeeds and any clock: MallClock {
+    is_mall_clock(clock, db, now)
+      and are_least_minutes(result, Outset { db, start: here, needs, clock })
   }
 
+  minutes_at(db, mall.clock(db, now), here, needs)
+}
+
+fn minutes_at(db: State, clock: MallClock, here: Str, needs: Needs) -> Map<Text, Int> {
+  claim are_least_minutes(result, Outset { db, start: here, needs, clock })
+
+  routes = routing.routes_from(db, here, needs, clock)
+  var minutes = Map<Text, Int>()
+  for junction_id, route in routes { minutes[junction_id] = route.minutes }
+
+  prove every goal: Text { minutes.get(goal) == routes.get(goal)?.minutes }
   minutes
 }
 
@@ -71,6 +83,15 @@ export query directions(
   destination_id: Text,
   needs: Needs,
 ) -> Directions by anyone {
+  // State.invariants keeps every passage's junctions on the map, so she always gets an answer.
+  claim if has_all_junctions(db) { succeeds }
+  claim if succeeds {
+    any clock: MallClock {
+      is_mall_clock(clock, db, now)
+        and is_right(result, Outset { db, start: here, needs, clock }, destination_id)
+    }
+  }
+
   directions_at(db, mall.clock(db, now), here, destination_id, needs)
 }
 
@@ -84,6 +105,8 @@ fn directions_at(
   claim if succeeds {
     is_right(result, Outset { db, start: here, needs, clock }, destination_id)
   }
+
+  claim if has_all_junctions(db) { succeeds }
 
   // The sign that she's sent is over a passage that's safe for her, at the end where she stands.
   claim if succeeds and result is :follow(step) {
@@ -99,11 +122,10 @@ fn directions_at(
   if not db.junctions.has(here) { return :unknown_start }
   if here == destination.junction_id { return :arrived }
 
+  spec outset = Outset { db, start: here, needs, clock }
   routes = routing.routes_from(db, here, needs, clock)
   if routes.get(destination.junction_id) is some(route) {
-    return :follow(
-      first_step(db, route, clock, proof_only(Outset { db, start: here, needs, clock }))
-    )
+    return :follow(first_step(db, route, clock, proof_only(outset)))
   }
 
   goal = destination.junction_id
@@ -111,7 +133,7 @@ fn directions_at(
   :no_route(NoRoute {
     opens_at: routing.next_chance(db, here, goal, needs, clock).map(it => clock.time_at(it)),
     is_open_with_stairs: routing.has_route(db, here, goal, with_stairs, clock),
-    nearest_exit_id: nearest_exit(db, routes),
+    nearest_exit_id: nearest_exit(db, routes, proof_only(outset)),
   })
 }
 
@@ -123,6 +145,7 @@ fn first_step(db: State, route: Route, clock: MallClock, outset: ProofOnly<Outse
   proved require identical(outset.db, db) and identical(outset.clock, clock)
   proved require outset.is_safe(route.legs) and route.minutes == length_of(route.legs)
   proved require every leg in route.legs { routing.is_timed(leg, db, clock) }
+  claim if has_all_junctions(db) { succeeds }
   claim if succeeds { begins(result, route.legs, outset) }
 
   spare = routing.time_to_spare(route, clock.now)
@@ -150,10 +173,27 @@ fn sign_from(junction_id: Str, passage: Passage) -> Text {
   if passage.first.junction_id == junction_id { passage.first.sign } else { passage.second.sign }
 }
 
-fn nearest_exit(db: State, routes: Map<Text, Route>) -> Text? {
+fn nearest_exit(db: State, routes: Map<Text, Route>, outset: ProofOnly<Outset>) -> Text? {
+  proved require identical(outset.db, db) and outset.are_quickest(routes)
+  claim is_nearest_exit(result, outset)
+
   all_storefronts = db.storefronts.all().to_list()
   exits = all_storefronts.filter(((_, it)) => it.kind is :exit and routes.has(it.junction_id))
-  (try exits.min_by(((_, it)) => routes[it.junction_id].minutes)).0
+  prove every key: Text {
+    if db.storefronts.row(key) is some(it) and it.kind is :exit and routes.has(it.junction_id) {
+      exits.has((key, it))
+    }
+  }
+
+  (id, nearest) = try exits.min_by(((_, it)) => routes[it.junction_id].minutes)
+  spec route = routes[nearest.junction_id]
+  prove exit_at(db, id) == nearest.junction_id and outset.is_way_to(nearest.junction_id, route.legs)
+  prove every (_, it) in exits { route.minutes <= routes[it.junction_id].minutes }
+  prove every other_id: Text {
+    if exit_at(db, other_id) is some(other) { outset.takes_at_least(length_of(route.legs), other) }
+  }
+
+  id
 }
 
 // ## What the right directions are
@@ -168,7 +208,10 @@ spec fn is_right(directions: Directions, outset: Outset, destination_id: Str) ->
   match directions {
     :follow(step) => outset.takes_at_least(step.minutes_left, goal)
       and any walk: List<Leg> { outset.is_way_to(goal, walk) and begins(step, walk, outset) }
-    :no_route(why) => not outset.can_reach(goal) and is_true_opening(why.opens_at, outset, goal)
+    :no_route(why) => not outset.can_reach(goal)
+      and is_true_opening(why.opens_at, outset, goal)
+      and why.is_open_with_stairs == outset.with_stairs().can_reach(goal)
+      and is_nearest_exit(why.nearest_exit_id, outset)
     else => false
   }
 }
@@ -204,5 +247,47 @@ spec fn is_true_opening(told: TimeOfDay?, outset: Outset, goal: Str) -> Bool {
   any moment: Moment {
     outset.is_next_chance(moment, goal)
       and mall_clock.shows(outset.clock.time_zone, moment, opens_at)
+  }
+}
+
+spec fn is_nearest_exit(told: Text?, outset: Outset) -> Bool {
+  exit_id = told else return every id: Text {
+    if exit_at(outset.db, id) is some(junction_id) { not outset.can_reach(junction_id) }
+  }
+
+  nearest = exit_at(outset.db, exit_id) else return false
+  any walk: List<Leg> {
+    outset.is_way_to(nearest, walk) and every id: Text {
+      if exit_at(outset.db, id) is some(other) { outset.takes_at_least(length_of(walk), other) }
+    }
+  }
+}
+
+// The junction where this storefront stands, if it's an exit.
+spec fn exit_at(db: State, id: Str) -> Text? {
+  storefront = try db.storefronts.row(id)
+  if storefront.kind is :exit { storefront.junction_id } else { none }
+}
+
+// Whether the clock is the mall's own, and shows this moment.
+spec fn is_mall_clock(clock: MallClock, db: State, now: Moment) -> Bool {
+  clock.now == now and identical(tzdata.load(db.mall.time_zone else "UTC"), some(clock.time_zone))
+}
+
+spec fn are_least_minutes(told: Map<Text, Int>, outset: Outset) -> Bool {
+  every goal: Text {
+    if told.get(goal) is some(minutes) {
+      outset.takes_at_least(minutes, goal)
+        and any walk: List<Leg> { outset.is_way_to(goal, walk) and length_of(walk) == minutes }
+    } else {
+      not outset.can_reach(goal)
+    }
+  }
+}
+
+spec fn has_all_junctions(db: State) -> Bool {
+  every (_, passage) in db.passages.entries() {
+    db.junctions.row(passage.first.junction_id) is not none
+      and db.junctions.row(passage.second.junction_id) is not none
   }
 }

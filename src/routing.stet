@@ -8,19 +8,9 @@ import ./state { Minutes, Passage, State }
 // The quickest route to each junction that she can reach from `start`, if she leaves now.
 pub fn routes_from(db: State, start: Str, needs: Needs, clock: MallClock) -> Map<Text, Route> {
   spec outset = Outset { db, start, needs, clock }
-
-  // A route is one unbroken, safe walk from her junction to the one that it's filed under.
-  claim every goal, route in result {
-    outset.is_way_to(goal, route.legs)
-      and route.minutes == length_of(route.legs)
-      and every leg in route.legs { is_timed(leg, db, clock) }
-  }
-
-  // Wherever a safe walk leads, she has a route that's at least as quick.
-  claim every walk: List<Leg> {
-    if outset.is_safe(walk) {
-      result.get(stop_after(walk, start)) is some(route) and route.minutes <= length_of(walk)
-    }
+  claim outset.are_quickest(result)
+  claim every _, route in result {
+    every leg in route.legs { is_timed(leg, db, clock) }
   }
 
   // These two are the harms that the brief rules out. They don't rest on what `is_safe` says.

@@ -4,7 +4,7 @@ import zone { Zone }
 import ../share/hours { ms_in_a_day }
 import ../share/needs { Needs }
 import ./mall_clock { MallClock, is_in_coming_day, is_open_at, shown_at }
-import ./planner { Leg, length_of, stop_after }
+import ./planner { Leg, Route, length_of, stop_after }
 import ./state { Passage, State }
 
 // A visitor who is about to set off from the junction `start`, at the clock's moment.
@@ -13,6 +13,11 @@ pub spec data Outset { db: State, start: Str, needs: Needs, clock: MallClock }
 // The same visitor, if she waits where she is until `now`.
 pub spec fn Outset.at(self, now: Moment) -> Outset {
   Outset { ..self, clock: MallClock { ..@clock, now } }
+}
+
+// The same visitor, if she didn't mind stairs.
+pub spec fn Outset.with_stairs(self) -> Outset {
+  Outset { ..self, needs: Needs { ..@needs, is_step_free: false } }
 }
 
 // A leg's `closes_at` is only the planner's note, so this doesn't look at it.
@@ -56,6 +61,18 @@ pub spec fn Outset.can_reach(self, goal: Str) -> Bool {
 pub spec fn Outset.takes_at_least(self, minutes: Int, goal: Str) -> Bool {
   every walk: List<Leg> {
     if @is_way_to(goal, walk) { length_of(walk) >= minutes }
+  }
+}
+
+// Each route is a safe walk to the junction that it's filed under. Wherever any safe walk leads,
+// there's a route that's at least as quick.
+pub spec fn Outset.are_quickest(self, routes: Map<Text, Route>) -> Bool {
+  (every goal, route in routes {
+    @is_way_to(goal, route.legs) and route.minutes == length_of(route.legs)
+  }) and every walk: List<Leg> {
+    if @is_safe(walk) {
+      routes.get(stop_after(walk, @start)) is some(route) and route.minutes <= length_of(walk)
+    }
   }
 }
 
