@@ -1,17 +1,20 @@
 // What a visitor asks, without signing in. Nothing is saved about her. Her page says where she is
 // and what she needs with each question, and each answer is planned afresh from there and then.
 import time { TimeOfDay }
-import tzdata
 import server/backend { Now }
 import ../share/kinds { Kind }
 import ../share/needs { Needs }
 import ./junctions
 import ./mall
 import ./mall_clock { MallClock }
-import ./planner { Leg, Route, length_of }
+import ./planner { Route, length_of }
+import ./right_directions {
+  are_least_minutes, begins, exit_at, has_all_junctions, is_mall_clock, is_nearest_exit, is_right,
+  points_along,
+}
 import ./routing
 import ./safe_walks { Outset }
-import ./state { End, Passage, State }
+import ./state { Passage, State }
 
 // A storefront as a visitor sees it, which leaves out who keeps it.
 pub data Place { key id: Text, name: Text, looks: Text, kind: Kind, junction_id: Text }
@@ -137,10 +140,6 @@ fn directions_at(
   })
 }
 
-spec fn points_along(step: Step, here: Str, near: End, far: End) -> Bool {
-  near.junction_id == here and near.sign == step.sign and far.junction_id == step.next_id
-}
-
 fn first_step(db: State, route: Route, clock: MallClock, outset: ProofOnly<Outset>) -> Step {
   proved require identical(outset.db, db) and identical(outset.clock, clock)
   proved require outset.is_safe(route.legs) and route.minutes == length_of(route.legs)
@@ -194,100 +193,4 @@ fn nearest_exit(db: State, routes: Map<Text, Route>, outset: ProofOnly<Outset>) 
   }
 
   id
-}
-
-// ## What the right directions are
-
-spec fn is_right(directions: Directions, outset: Outset, destination_id: Str) -> Bool {
-  destination =
-    outset.db.storefronts.row(destination_id) else return directions is :unknown_destination
-  if outset.db.junctions.row(outset.start) is none { return directions is :unknown_start }
-  goal = destination.junction_id
-  if outset.start == goal { return directions is :arrived }
-
-  match directions {
-    :follow(step) => outset.takes_at_least(step.minutes_left, goal)
-      and any walk: List<Leg> { outset.is_way_to(goal, walk) and begins(step, walk, outset) }
-    :no_route(why) => not outset.can_reach(goal)
-      and is_true_opening(why.opens_at, outset, goal)
-      and why.is_open_with_stairs == outset.with_stairs().can_reach(goal)
-      and is_nearest_exit(why.nearest_exit_id, outset)
-    else => false
-  }
-}
-
-// Whether the step is this walk's first, and all that it says of the rest is true.
-spec fn begins(step: Step, walk: [Leg], outset: Outset) -> Bool {
-  leg = walk.first() else return false
-  passage = outset.db.passages.row(leg.passage_id) else return false
-  step.passage_id == leg.passage_id
-    and (points_along(step, outset.start, passage.first, passage.second)
-      or points_along(step, outset.start, passage.second, passage.first))
-    and outset.db.junctions.row(step.next_id)?.name == step.next_name
-    and step.minutes == leg.minutes
-    and step.has_stairs == passage.has_stairs
-    and step.signs_left == walk.size
-    and step.minutes_left == length_of(walk)
-    and step.has_stairs_later == (any later in walk[1..] { later.has_stairs })
-    and is_true_deadline(step.deadline, walk, outset)
-}
-
-// The seconds are rounded down, so the page's count never outlasts the deadline.
-spec fn is_true_deadline(told: Deadline?, walk: [Leg], outset: Outset) -> Bool {
-  deadline = told else return outset.is_deadline(none, walk)
-  any moment: Moment {
-    outset.is_deadline(moment, walk)
-      and mall_clock.shows(outset.clock.time_zone, moment, deadline.at)
-      and deadline.seconds_left == (moment.micros() - outset.clock.now.micros()) / 1_000_000
-  }
-}
-
-spec fn is_true_opening(told: TimeOfDay?, outset: Outset, goal: Str) -> Bool {
-  opens_at = told else return outset.is_next_chance(none, goal)
-  any moment: Moment {
-    outset.is_next_chance(moment, goal)
-      and mall_clock.shows(outset.clock.time_zone, moment, opens_at)
-  }
-}
-
-spec fn is_nearest_exit(told: Text?, outset: Outset) -> Bool {
-  exit_id = told else return every id: Text {
-    if exit_at(outset.db, id) is some(junction_id) { not outset.can_reach(junction_id) }
-  }
-
-  nearest = exit_at(outset.db, exit_id) else return false
-  any walk: List<Leg> {
-    outset.is_way_to(nearest, walk) and every id: Text {
-      if exit_at(outset.db, id) is some(other) { outset.takes_at_least(length_of(walk), other) }
-    }
-  }
-}
-
-// The junction where this storefront stands, if it's an exit.
-spec fn exit_at(db: State, id: Str) -> Text? {
-  storefront = try db.storefronts.row(id)
-  if storefront.kind is :exit { storefront.junction_id } else { none }
-}
-
-// Whether the clock is the mall's own, and shows this moment.
-spec fn is_mall_clock(clock: MallClock, db: State, now: Moment) -> Bool {
-  clock.now == now and identical(tzdata.load(db.mall.time_zone else "UTC"), some(clock.time_zone))
-}
-
-spec fn are_least_minutes(told: Map<Text, Int>, outset: Outset) -> Bool {
-  every goal: Text {
-    if told.get(goal) is some(minutes) {
-      outset.takes_at_least(minutes, goal)
-        and any walk: List<Leg> { outset.is_way_to(goal, walk) and length_of(walk) == minutes }
-    } else {
-      not outset.can_reach(goal)
-    }
-  }
-}
-
-spec fn has_all_junctions(db: State) -> Bool {
-  every (_, passage) in db.passages.entries() {
-    db.junctions.row(passage.first.junction_id) is not none
-      and db.junctions.row(passage.second.junction_id) is not none
-  }
 }

@@ -1,0 +1,110 @@
+// What it means for an answer to a visitor to be right. The claims in guide.stet go by these
+// definitions, which never run, and which call none of the code they judge.
+import time { TimeOfDay }
+import tzdata
+import ./guide { Deadline, Directions, Step }
+import ./mall_clock { MallClock }
+import ./planner { Leg, length_of }
+import ./safe_walks { Outset }
+import ./state { End, State }
+
+// Whether all of this answer is true, for a visitor who wants that storefront.
+pub spec fn is_right(directions: Directions, outset: Outset, destination_id: Str) -> Bool {
+  destination =
+    outset.db.storefronts.row(destination_id) else return directions is :unknown_destination
+  if outset.db.junctions.row(outset.start) is none { return directions is :unknown_start }
+  goal = destination.junction_id
+  if outset.start == goal { return directions is :arrived }
+
+  match directions {
+    :follow(step) => outset.takes_at_least(step.minutes_left, goal)
+      and any walk: List<Leg> { outset.is_way_to(goal, walk) and begins(step, walk, outset) }
+    :no_route(why) => not outset.can_reach(goal)
+      and is_true_opening(why.opens_at, outset, goal)
+      and why.is_open_with_stairs == outset.with_stairs().can_reach(goal)
+      and is_nearest_exit(why.nearest_exit_id, outset)
+    else => false
+  }
+}
+
+// Whether the step is this walk's first, and all that it says of the rest is true.
+pub spec fn begins(step: Step, walk: [Leg], outset: Outset) -> Bool {
+  leg = walk.first() else return false
+  passage = outset.db.passages.row(leg.passage_id) else return false
+  step.passage_id == leg.passage_id
+    and (points_along(step, outset.start, passage.first, passage.second)
+      or points_along(step, outset.start, passage.second, passage.first))
+    and outset.db.junctions.row(step.next_id)?.name == step.next_name
+    and step.minutes == leg.minutes
+    and step.has_stairs == passage.has_stairs
+    and step.signs_left == walk.size
+    and step.minutes_left == length_of(walk)
+    and step.has_stairs_later == (any later in walk[1..] { later.has_stairs })
+    and is_true_deadline(step.deadline, walk, outset)
+}
+
+pub spec fn points_along(step: Step, here: Str, near: End, far: End) -> Bool {
+  near.junction_id == here and near.sign == step.sign and far.junction_id == step.next_id
+}
+
+// The seconds are rounded down, so the page's count never outlasts the deadline.
+spec fn is_true_deadline(told: Deadline?, walk: [Leg], outset: Outset) -> Bool {
+  deadline = told else return outset.is_deadline(none, walk)
+  any moment: Moment {
+    outset.is_deadline(moment, walk)
+      and mall_clock.shows(outset.clock.time_zone, moment, deadline.at)
+      and deadline.seconds_left == (moment.micros() - outset.clock.now.micros()) / 1_000_000
+  }
+}
+
+spec fn is_true_opening(told: TimeOfDay?, outset: Outset, goal: Str) -> Bool {
+  opens_at = told else return outset.is_next_chance(none, goal)
+  any moment: Moment {
+    outset.is_next_chance(moment, goal)
+      and mall_clock.shows(outset.clock.time_zone, moment, opens_at)
+  }
+}
+
+// Whether it's an exit that she can reach as soon as any other. With none, she can't reach any.
+pub spec fn is_nearest_exit(told: Text?, outset: Outset) -> Bool {
+  exit_id = told else return every id: Text {
+    if exit_at(outset.db, id) is some(junction_id) { not outset.can_reach(junction_id) }
+  }
+
+  nearest = exit_at(outset.db, exit_id) else return false
+  any walk: List<Leg> {
+    outset.is_way_to(nearest, walk) and every id: Text {
+      if exit_at(outset.db, id) is some(other) { outset.takes_at_least(length_of(walk), other) }
+    }
+  }
+}
+
+// The junction where this storefront stands, if it's an exit.
+pub spec fn exit_at(db: State, id: Str) -> Text? {
+  storefront = try db.storefronts.row(id)
+  if storefront.kind is :exit { storefront.junction_id } else { none }
+}
+
+// Whether the clock is the mall's own, and shows this moment.
+pub spec fn is_mall_clock(clock: MallClock, db: State, now: Moment) -> Bool {
+  clock.now == now and identical(tzdata.load(db.mall.time_zone else "UTC"), some(clock.time_zone))
+}
+
+// Whether it has just the junctions that she can reach, each with its quickest walk's minutes.
+pub spec fn are_least_minutes(told: Map<Text, Int>, outset: Outset) -> Bool {
+  every goal: Text {
+    if told.get(goal) is some(minutes) {
+      outset.takes_at_least(minutes, goal)
+        and any walk: List<Leg> { outset.is_way_to(goal, walk) and length_of(walk) == minutes }
+    } else {
+      not outset.can_reach(goal)
+    }
+  }
+}
+
+pub spec fn has_all_junctions(db: State) -> Bool {
+  every (_, passage) in db.passages.entries() {
+    db.junctions.row(passage.first.junction_id) is not none
+      and db.junctions.row(passage.second.junction_id) is not none
+  }
+}
