@@ -108,3 +108,55 @@ pub spec fn has_all_junctions(db: State) -> Bool {
       and db.junctions.row(passage.second.junction_id) is not none
   }
 }
+
+// ## What right directions mean for her
+
+// She's never stranded on the way, or sent round in circles. Say that she follows a sign at once,
+// or while its seconds last, and is no slower than it allows. Unless staff change the map, her next
+// answer is then that she has arrived, or a sign that leaves her less far to go.
+pub proof fn each_sign_gets_her_closer(
+  outset: Outset,
+  destination_id: Str,
+  step: Step,
+  sets_off: Moment,
+  arrives: Moment,
+  next: Directions,
+) {
+  spec waited = sets_off.micros() - outset.clock.now.micros()
+  spec there = Outset { ..outset.at(arrives), start: step.next_id }
+
+  require is_right(:follow(step), outset, destination_id) and is_right(next, there, destination_id)
+  require waited >= 0
+  require waited == 0
+    or step.deadline is not some(deadline)
+    or waited < 1_000_000 * deadline.seconds_left
+  require 0 <= arrives.micros() - sets_off.micros() <= 60_000_000 * step.minutes
+
+  claim step.minutes >= 1
+  claim next is :arrived
+    or (next is :follow(then) and then.minutes_left <= step.minutes_left - step.minutes)
+
+  spec goal = outset.db.storefronts.row(destination_id)?.junction_id else ""
+  prove every walk: List<Leg> {
+    if outset.is_way_to(goal, walk) and begins(step, walk, outset) {
+      any rest: List<Leg> {
+        there.is_way_to(goal, rest) and length_of(rest) == step.minutes_left - step.minutes
+      }
+    }
+  } by {
+    prove outset.at(sets_off).is_safe(walk)
+    rest_is_safe(outset.at(sets_off), walk, arrives)
+    prove there.is_way_to(goal, walk[1..])
+      and length_of(walk[1..]) == step.minutes_left - step.minutes
+  }
+}
+
+proof fn rest_is_safe(outset: Outset, walk: [Leg], arrives: Moment) {
+  require walk.size > 0 and outset.is_safe(walk)
+  require 0 <= arrives.micros() - outset.clock.now.micros() <= 60_000_000 * walk[0].minutes
+  claim Outset { ..outset.at(arrives), start: walk[0].to }.is_safe(walk[1..])
+
+  prove every i in 1..=walk.size {
+    length_of(walk[..i]) == walk[0].minutes + length_of(walk[1..][..i - 1])
+  }
+}
