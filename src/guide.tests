@@ -5,7 +5,9 @@ import server/scenarios { TestClient, anonymous, kill, start, wait }
 import ../share/hours { clock, ms_between }
 import ./main { play }
 import ./mall { set_zone }
+import ./mall_clock { utc }
 import ./passages
+import ./routing { Drawn, Soon, Spot, is_open_throughout }
 import ./sample { open_sample }
 
 with scenarios
@@ -112,4 +114,133 @@ test "a visitor is told if her place or her destination isn't on the map" {
     expect anonymous().send(Server.guide.directions(books.junction_id, "gone", any_way))
       is :unknown_destination
   })
+}
+
+// ## Against a plain model, which lists every way and tries setting off at each minute
+
+// Each of its passages is a position in the list that was drawn, with her minutes at its far end.
+data Way { passages: List<(Int, Int)> = [], minutes: Int = 0 }
+
+// Every way on from the end of `path` to `goal` that doesn't retrace her steps, whatever the time.
+fn ways(drawn: [Drawn], path: [Int], goal: Int, needs: Needs, so_far: Way = Way {}) -> List<Way> {
+  here = path[path.size - 1]
+  if here == goal { return [so_far] }
+  var found = List<Way>()
+  for i, passage in drawn {
+    (first, second) = passage.ends
+    there = if first == here { second } else if second == here { first } else { continue }
+    if path.has(there) or passage.is_shut or (needs.is_step_free and passage.has_stairs) {
+      continue
+    }
+
+    extra = if needs.has_extra_time { passage.minutes - passage.minutes / 2 } else { 0 }
+    minutes = so_far.minutes + passage.minutes + extra
+    longer = Way { passages: so_far.passages + [(i, minutes)], minutes }
+    found.append(ways(drawn, path + [Int(there)], goal, needs, longer))
+  }
+
+  found
+}
+
+fn Way.is_open(self, drawn: [Drawn], left: Int) -> Bool {
+  @passages.all(((i, through)) => is_open_throughout(drawn[i], left, left + through))
+}
+
+fn least_minutes(drawn: [Drawn], goal: Int, needs: Needs, left: Int) -> Int? {
+  ways(drawn, [0], goal, needs).filter(it => it.is_open(drawn, left)).map(it => it.minutes).min()
+}
+
+fn first_minute(left: Int, is_wanted: fn(Int) -> Bool) -> Int? {
+  for minute in left..left + 24 * 60 {
+    if is_wanted(minute) { return minute }
+  }
+
+  none
+}
+
+// The drawn minutes count from 23:50 by the mall's clocks, which are nine hours ahead of UTC.
+fn moment_at(minute: Int) -> Moment { utc("2027-03-01T14:50") + 1m * minute }
+fn shown_at(minute: Int) -> TimeOfDay { clock("23:50").plus(1m * minute) }
+
+// Each junction has one storefront, with the same id.
+fn drawn_mall(drawn: [Drawn], exits: [Spot]) -> State {
+  var db = routing.saved(drawn, utc("2027-03-01T23:50"))
+  db.mall.time_zone = "Asia/Tokyo"
+  for spot in 0..=4 {
+    id = "{spot}"
+    db.junctions.insert(id, state.Junction { name: "Junction {id}", across: 0, down: 0 })
+    kind: Kind = if exits.any(it => it == spot) { :exit } else { :shop }
+    storefront = state.Storefront { name: id, looks: "", kind, junction_id: id, keeper_id: none }
+    db.storefronts.insert(id, storefront)
+  }
+
+  db
+}
+
+// The step that would begin this way, from junction 0.
+fn Way.step(self, drawn: [Drawn], left: Int) -> Step {
+  (first, minutes) = @passages[0]
+  next = drawn[first].ends.0 + drawn[first].ends.1
+  too_late = first_minute(left, minute => not @is_open(drawn, minute))
+  Step {
+    passage_id: "{first}",
+    sign: "{first} from 0",
+    minutes,
+    has_stairs: drawn[first].has_stairs,
+    next_id: "{next}",
+    next_name: "Junction {next}",
+    signs_left: @passages.size,
+    minutes_left: @minutes,
+    has_stairs_later: @passages[1..].any(((i, _)) => drawn[i].has_stairs),
+    deadline: too_late.map(it => Deadline { at: shown_at(it), seconds_left: 60 * (it - left) }),
+  }
+}
+
+test "all that she's told is what the model says" (
+  passages: [Drawn; 10],
+  exits: [Spot; 2],
+  needs: Needs,
+  left: Soon,
+) {
+  set_time_limit(2m)
+  drawn = passages.filter(it => it.ends.0 != it.ends.1)
+  db = drawn_mall(drawn, exits)
+  for goal in 1..=4 {
+    all_ways = ways(drawn, [0], goal, needs)
+    told = directions_at(db, mall.clock(db, moment_at(left)), "0", "{goal}", needs)
+    if least_minutes(drawn, goal, needs, left) is some(least) {
+      quickest = all_ways.filter(it => it.minutes == least and it.is_open(drawn, left))
+      expect told is :follow(step) and quickest.map(it => it.step(drawn, left)).has(step)
+      continue
+    }
+
+    opening = first_minute(left, minute => all_ways.any(it => it.is_open(drawn, minute)))
+    with_stairs = least_minutes(drawn, goal, Needs { ..needs, is_step_free: false }, left)
+    to_exits = exits.filter_map(exit => ("{exit}", try least_minutes(drawn, exit, needs, left)))
+    nearest = to_exits.filter(it => it.1 == to_exits.map(other => other.1).min()).map(it => it.0)
+    :no_route(why) = told else panic("the model has no route")
+    expect why.opens_at == opening.map(shown_at)
+    expect why.is_open_with_stairs == (with_stairs is not none)
+    expect if why.nearest_exit_id is some(id) { nearest.has(id) } else { nearest.is_empty() }
+  }
+}
+
+test "she arrives when she was told, if she keeps to the signs as the time passes" (
+  passages: [Drawn; 10],
+  goal: Spot,
+  needs: Needs,
+  left: Soon,
+) {
+  drawn = passages.filter(it => it.ends.0 != it.ends.1)
+  db = drawn_mall(drawn, [])
+  var here = "0", now = Int(left)
+  while directions_at(db, mall.clock(db, moment_at(now)), here, "{goal}", needs) is :follow(step) {
+    passage = drawn[step.passage_id.to_int() else panic("an id is a position")]
+    expect is_open_throughout(passage, now, now + step.minutes)
+    expect not passage.is_shut and not (needs.is_step_free and passage.has_stairs)
+    expect now - left + step.minutes_left == least_minutes(drawn, goal, needs, left)
+    (here, now) = (step.next_id, now + step.minutes)
+  }
+
+  expect (here == "{goal}") == (least_minutes(drawn, goal, needs, left) is not none)
 }

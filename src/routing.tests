@@ -8,8 +8,8 @@ const no_needs = Needs { is_step_free: false, has_extra_time: false }
 fn join(edit db: State, first: Str, second: Str, minutes: Minutes, hours: Hours? = none) -> Text {
   id = "{db.passages.size()}"
   passage = Passage {
-    first: End { junction_id: first, sign: id },
-    second: End { junction_id: second, sign: id },
+    first: End { junction_id: first, sign: "{id} from {first}" },
+    second: End { junction_id: second, sign: "{id} from {second}" },
     minutes,
     has_stairs: false,
     hours,
@@ -66,13 +66,13 @@ test "the next chance is right on the nights that the clocks change" {
 
 // ## Against a plain model, which tries every walk and looks at the clock each minute
 
-type Spot = Int where 0 <= it <= 4
-type Short = Int where 1 <= it <= 6
+pub type Spot = Int where 0 <= it <= 4
+pub type Short = Int where 1 <= it <= 6
 
 // The hours are in minutes after 23:50, so that they fall on both sides of midnight.
-type Soon = Int where 0 <= it <= 30
+pub type Soon = Int where 0 <= it <= 30
 
-data Drawn {
+pub data Drawn {
   ends: (Spot, Spot),
   minutes: Short,
   has_stairs: Bool,
@@ -80,9 +80,10 @@ data Drawn {
   open: (Soon, Soon)?,
 }
 
-fn is_open_throughout(drawn: Drawn, first_minute: Int, last_minute: Int) -> Bool {
+pub fn is_open_throughout(drawn: Drawn, first_minute: Int, last_minute: Int) -> Bool {
   (opens, closes) = drawn.open else return true
-  for minute in first_minute..=last_minute {
+  for elapsed in first_minute..=last_minute {
+    minute = elapsed % (24 * 60)
     is_open = if opens <= closes {
       opens <= minute < closes
     } else {
@@ -116,7 +117,7 @@ fn earliest(mall: [Drawn], path: [Int], goal: Int, needs: Needs, left: Int, now:
   arrivals.min()
 }
 
-fn saved(mall: [Drawn], base: Moment) -> State {
+pub fn saved(mall: [Drawn], base: Moment) -> State {
   var db = State {}
   for drawn in mall {
     (first, second) = drawn.ends
