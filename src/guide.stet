@@ -186,8 +186,6 @@ fn nearest_exit(db: State, routes: Map<Text, Route>, outset: ProofOnly<Outset>) 
 
   (id, nearest) = try exits.min_by(((_, it)) => routes[it.junction_id].minutes)
   spec route = routes[nearest.junction_id]
-  prove exit_at(db, id) == nearest.junction_id and outset.is_way_to(nearest.junction_id, route.legs)
-  prove every (_, it) in exits { route.minutes <= routes[it.junction_id].minutes }
   prove every other_id: Text {
     if exit_at(db, other_id) is some(other) { outset.takes_at_least(length_of(route.legs), other) }
   }

@@ -152,7 +152,6 @@ pub fn MallClock.opening(self, open: Hours) -> Moment {
   opening = min(by_clocks, @time_zone.next_change(@now) else by_clocks)
 
   spec opened = shown_at(@time_zone, @now) + ms_to_go - ms_in_a_day
-  prove opened.floor_mod(ms_in_a_day) == open.opens.ms_since_midnight()
   prove every earlier: Moment {
     every later: Moment {
       if @now <= earlier <= later < opening and is_open_at(open, @time_zone, later) {
@@ -186,7 +185,6 @@ proof fn open_since(opened: Int, open: Hours, time_zone: Zone, earlier: Moment, 
   spec length =
     (open.closes.ms_since_midnight() - open.opens.ms_since_midnight()).floor_mod(ms_in_a_day)
   prove second < opened + length
-  prove is_in_hours(open, time_zone, earlier)
   prove every wall: LocalTime {
     if wall.time == open.closes and 0 < ms_of(wall) - first < ms_in_a_day {
       ms_of(wall) == opened + length

@@ -144,7 +144,6 @@ pub proof fn each_sign_gets_her_closer(
       }
     }
   } by {
-    prove outset.at(sets_off).is_safe(walk)
     rest_is_safe(outset.at(sets_off), walk, arrives)
     prove there.is_way_to(goal, walk[1..])
       and length_of(walk[1..]) == step.minutes_left - step.minutes
@@ -155,8 +154,4 @@ proof fn rest_is_safe(outset: Outset, walk: [Leg], arrives: Moment) {
   require walk.size > 0 and outset.is_safe(walk)
   require 0 <= arrives.micros() - outset.clock.now.micros() <= 60_000_000 * walk[0].minutes
   claim Outset { ..outset.at(arrives), start: walk[0].to }.is_safe(walk[1..])
-
-  prove every i in 1..=walk.size {
-    length_of(walk[..i]) == walk[0].minutes + length_of(walk[1..][..i - 1])
-  }
 }

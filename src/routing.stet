@@ -203,10 +203,8 @@ proof fn planner_may_take(walk: [Leg], outset: Outset, legs: [Leg], trip: Trip) 
   claim stop_after(copies, trip.start) == stop_after(walk, trip.start)
   claim length_of(copies) == length_of(walk)
 
-  prove every leg in walk { is_saved(leg, outset.db, outset.needs) }
   prove every i, leg in walk { legs.has(copies[i]) and is_same_way(leg, copies[i]) }
   prove every i, leg in walk { copies[i].to == leg.to and copies[i].minutes == leg.minutes }
-  prove every i in 0..=walk.size { length_of(copies[..i]) == length_of(walk[..i]) }
 }
 
 // The microseconds between her getting through the leg at `index` and its closing.

@@ -1,6 +1,5 @@
 // What a visitor may be asked to walk, said of the saved passages. The claims in routing.stet and
 // guide.stet go by these definitions, which never run, and which call none of the code they judge.
-import zone { Zone }
 import ../share/hours { ms_in_a_day }
 import ../share/needs { Needs }
 import ./mall_clock { MallClock, is_in_coming_day, is_open_at, shown_at }
