@@ -22,6 +22,7 @@ Routes:
 - No route uses a passage that is closed, or that will close before she gets through it.
 - She gets the quickest route that keeps those rules, and is told there's none only if there's none.
 - She is shown one sign at a time, and it's the one seen from the end where she stands.
+- If she sets off before the time that she's given, and keeps her pace, she's through every passage before it closes.
 
 The map:
 - A passage joins two different junctions that exist, and a storefront stands at one that exists.

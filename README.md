@@ -21,25 +21,37 @@ For every mutation (src/state.stet):
 - Anyone else can change only the name and looks of a storefront that they keep.
 - A passage or a storefront is only ever put at junctions that exist, and a junction that's in use isn't removed.
 
-For every map, starting point and time (src/routing.stet and src/guide.stet):
-- A route that's asked for as step-free has no passage with stairs. Replanning is the same call, so this covers it.
-- A route has no passage that's shut, and she'd be through each one before it closes, counting the walk to it. How long a passage has left by the mall's clocks is proved too (share/hours.stet), but turning that into a moment in the mall's time zone is only tested.
-- A route is one unbroken walk, and the sign that she's sent is the one at her end of a passage that keeps those two rules.
-- Of the passages that it's given, the planner finds the quickest such route, and finds one whenever there is one (src/planner.stet). That it's given every passage that isn't shut is only tested.
+For every map, time zone, starting point and moment, of what the server sends a visitor (src/guide.stet):
+- **Her sign** is the one at her end of the first passage of a safe walk to her destination, and no safe walk over the saved passages is quicker. The minutes, the count of signs and the warnings of stairs are that walk's. Replanning is the same call, so this covers it.
+- **A safe walk** (src/safe_walks.stet) is unbroken, has no stairs if she asked for step-free, and has no passage that's shut. Each passage is open from when she sets off until she's through it, at her pace, which includes any extra time.
+- **A passage is open** (src/mall_clock.stet) while the mall's clocks show a time within its saved hours, even on a night when they change. If they skip or repeat its closing time, it closes at the earlier moment.
+- **The time to set off by** is exact. The walk is safe at every moment before it and not at that one, and the seconds that she's sent never run past it. If she's sent none, the walk is safe whenever she leaves.
+- **She's never stranded or sent in circles** (src/right_directions.stet). If she sets off in time and keeps her pace, and neither the map nor her needs change, her next answer is "arrived" or a sign with fewer minutes to go.
+- **"Arrived"** is said only at her destination's junction, and **"no route"** only if no safe walk leads there. She's then told the first time in the coming day at which there'll be one, whether there's one with stairs, and the exit that she can reach soonest. Each is left out only if there's none.
+- **The minutes to each junction,** which are shown beside the destinations, are those of the quickest safe walk.
+- She isn't refused an answer, so long as every passage's junctions exist, which is the rule above.
 
-A person's saved name can be read only for them or for staff (src/access.stet). The proofs take the word of Stet's store for how it keeps rows.
+A person's saved name can be read only for them or for staff (src/access.stet).
+
+The proofs stop at the server's answer, and cover the calls that return: that planning always ends, and never panics, is only tested. They take the word of Stet's store for how it keeps rows, and of its libraries for each zone's changes of the clocks. That list is built in, so the app has to be rebuilt if the mall's country changes its rules.
+
+## What's checked on every change
+- Only staff can set someone else's name (src/state.stet).
+- Names and signs are unique, by the store's indexes.
 
 ## What's only tested
-- Everything on the page, including that step-free stays on through "I'm lost", a reload, Back and a shared link, and that a sign is taken down when it's too late to follow it with no signal.
-- That the sign she's sent is the first of the route to her destination, the time to set off by, when a route will next open, the nearest exit, and the warnings on the staff's map.
-- That names and signs are unique, which the store's indexes also check on every change.
+- Everything on the page, including that it shows what it was sent, and that step-free stays on through "I'm lost", a reload, Back and a shared link.
+- That with no signal a sign is taken down in time, even if it came slowly, and doesn't return on Back or when the phone wakes.
+- The warnings on the staff's map, and that staff's and shopkeepers' valid changes are saved as they were entered.
 - That only staff can see email addresses, or who keeps a storefront, and that only an admin can empty the map.
 - Stale screens, people acting at once, lost replies and restarts.
 
-Routes are also compared with a slow model that tries every walk, on generated malls. Planning took 15 ms in a mall of 900 junctions, and it's repeated every two seconds for each visitor whose screen is on. It hasn't been tried with a crowd. A visitor needs a connection to get each next sign.
+A claim can be wrong too, so whole directions are also compared with a slow model that tries every walk, on generated malls. Closing times are compared with another around each of 2027's changes of the clocks, in every zone.
+
+Planning took 15 ms in a mall of 900 junctions, and it's repeated every two seconds for each visitor whose screen is on. It hasn't been tried with a crowd. A visitor needs a connection to get each next sign, and to hear that staff have shut a passage.
 
 ## Where things are
-- src/ is the server. Start with state.stet, for the data and its rules, and then guide.stet, routing.stet and planner.stet. visitor.tests, walk.tests, map.tests and office.tests use the page as each kind of person would.
+- src/ is the server. Start with state.stet, for the data and its rules, and then guide.stet, routing.stet and planner.stet. safe_walks.stet and right_directions.stet define what their claims mean. visitor.tests, walk.tests, map.tests and office.tests use the page as each kind of person would.
 - site/src/ is the page, which starts in app.stet. share/ has what both sides use.
 
 The page uses Stet's look, data_table, zoomable, combobox, dialog, toasts and icons. It leaves out extra/panes, since the panel beside the map has to go under it on a phone and gains nothing from resizing. Junctions and shopkeepers are chosen in plain selects and not combobox.SelectField, since those lists are short enough for a phone's own picker.
