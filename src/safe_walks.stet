@@ -41,11 +41,12 @@ pub spec fn is_along(leg: Leg, passage: Passage, needs: Needs) -> Bool {
 
 // Whether it's open at every moment from now until that many minutes are up, including the last.
 pub spec fn stays_open(passage: Passage, clock: MallClock, minutes: Int) -> Bool {
-  not passage.is_shut and (passage.hours is not some(open) or every moment: Moment {
-    if 0 <= moment.micros() - clock.now.micros() <= 60_000_000 * minutes {
-      is_open_at(open, clock.time_zone, moment)
-    }
-  })
+  not passage.is_shut
+    and (passage.hours is not some(open) or every moment: Moment {
+      if 0 <= moment.micros() - clock.now.micros() <= 60_000_000 * minutes {
+        is_open_at(open, clock.time_zone, moment)
+      }
+    })
 }
 
 pub spec fn Outset.is_way_to(self, goal: Str, walk: [Leg]) -> Bool {
@@ -68,11 +69,12 @@ pub spec fn Outset.takes_at_least(self, minutes: Int, goal: Str) -> Bool {
 pub spec fn Outset.are_quickest(self, routes: Map<Text, Route>) -> Bool {
   (every goal, route in routes {
     @is_way_to(goal, route.legs) and route.minutes == length_of(route.legs)
-  }) and every walk: List<Leg> {
-    if @is_safe(walk) {
-      routes.get(stop_after(walk, @start)) is some(route) and route.minutes <= length_of(walk)
+  })
+    and every walk: List<Leg> {
+      if @is_safe(walk) {
+        routes.get(stop_after(walk, @start)) is some(route) and route.minutes <= length_of(walk)
+      }
     }
-  }
 }
 
 // Whether the walk is safe if she sets off at any moment before `deadline`, and isn't at that one.

@@ -39,7 +39,13 @@ pub view Guidance(places: [Place], destination: Place, here: Str, needs: Needs) 
   <div class="stack" aria-live="polite">
     match @directions {
       some(:follow(next)) => {
-        <Instruction step={next} first_asked_at={@first_asked_at} places={places} destination={destination} needs={needs}/>
+        <Instruction
+          step={next}
+          first_asked_at={@first_asked_at}
+          places={places}
+          destination={destination}
+          needs={needs}
+        />
       }
       some(:arrived) => <Arrival destination={destination}/>
       some(:no_route(why)) => <NoWay why={why} places={places} here={here} needs={needs}/>
