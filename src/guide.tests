@@ -146,8 +146,8 @@ fn Way.is_open(self, drawn: [Drawn], left: Int) -> Bool {
   @passages.all(((i, through)) => is_open_throughout(drawn[i], left, left + through))
 }
 
-fn least_minutes(drawn: [Drawn], goal: Int, needs: Needs, left: Int) -> Int? {
-  ways(drawn, [0], goal, needs).filter(it => it.is_open(drawn, left)).map(it => it.minutes).min()
+fn least_minutes(drawn: [Drawn], goal: Int, needs: Needs, left: Int, from: Int = 0) -> Int? {
+  ways(drawn, [from], goal, needs).filter(it => it.is_open(drawn, left)).map(it => it.minutes).min()
 }
 
 fn first_minute(left: Int, is_wanted: fn(Int) -> Bool) -> Int? {
@@ -225,22 +225,43 @@ test "all that she's told is what the model says" (
   }
 }
 
-test "she arrives when she was told, if she keeps to the signs as the time passes" (
+// Follows the signs from junction 0 as the time passes, and returns the minute at which she
+// arrives.
+fn follow_signs(drawn: [Drawn], goal: Int, needs: Needs, left: Int) -> Int? {
+  db = drawn_mall(drawn, [])
+  var here = 0, now = left, promised = Int.max_value()
+  loop {
+    told = directions_at(db, mall.clock(db, moment_at(now)), "{here}", "{goal}", needs)
+    :follow(step) = told else return if told is :arrived { some(now) } else { none }
+    passage = drawn[step.passage_id.to_int() else panic("an id is a position")]
+    expect is_open_throughout(passage, now, now + step.minutes)
+    expect not passage.is_shut and not (needs.is_step_free and passage.has_stairs)
+    expect step.minutes_left == least_minutes(drawn, goal, needs, now, from: here)
+    expect now + step.minutes_left <= promised
+
+    promised = now + step.minutes_left
+    here = step.next_id.to_int() else panic("an id is a number")
+    now += step.minutes
+    if here == goal { expect now == promised }
+  }
+}
+
+test "if she keeps to the signs, she arrives no later than she was told" (
   passages: [Drawn; 10],
   goal: Spot,
   needs: Needs,
   left: Soon,
 ) {
   drawn = passages.filter(it => it.ends.0 != it.ends.1)
-  db = drawn_mall(drawn, [])
-  var here = "0", now = Int(left)
-  while directions_at(db, mall.clock(db, moment_at(now)), here, "{goal}", needs) is :follow(step) {
-    passage = drawn[step.passage_id.to_int() else panic("an id is a position")]
-    expect is_open_throughout(passage, now, now + step.minutes)
-    expect not passage.is_shut and not (needs.is_step_free and passage.has_stairs)
-    expect now - left + step.minutes_left == least_minutes(drawn, goal, needs, left)
-    (here, now) = (step.next_id, now + step.minutes)
-  }
+  arrival = follow_signs(drawn, goal, needs, left)
+  expect (arrival is none) == (least_minutes(drawn, goal, needs, left) is none)
+}
 
-  expect (here == "{goal}") == (least_minutes(drawn, goal, needs, left) is not none)
+test "she arrives early if a shortcut opens while she walks" {
+  hall = Drawn { ends: (0, 1), minutes: 1, has_stairs: false, is_shut: false, open: none }
+  long_way = Drawn { ..hall, ends: (1, 2), minutes: 2 }
+  shortcut = Drawn { ..hall, ends: (1, 2), open: (1, 30) }
+  drawn = [hall, long_way, shortcut]
+  expect least_minutes(drawn, 2, any_way, 0) == 3
+  expect follow_signs(drawn, 2, any_way, 0) == 2
 }
