@@ -14,13 +14,14 @@ const data = mkdtempSync(join(tmpdir(), "first-screens-"));
 const env = { ...process.env, DATA: data, ADMIN_EMAIL: email, ADMIN_PASSWORD: password };
 const server = spawn(PROGRAM, { env, stdio: "ignore", timeout: 60_000 });
 const stopped = new Promise((resolve) => server.on("exit", resolve));
+const randomId = /\w{8}(-\w{4}){3}-\w{12}/g;  // Each drawing of a list gets a new one.
 let cookie = "";
 
 async function call(name, args = {}) {
   const headers = { "content-type": "application/json", origin: site, cookie };
   const body = JSON.stringify(args);
   const reply = await fetch(`${site}/_calls/${name}`, { method: "POST", headers, body });
-  assert.equal(reply.status, 200, name);
+  if (!reply.ok) assert.fail(`${name}: ${await reply.text()}`);
   cookie ||= reply.headers.getSetCookie()[0].split(";")[0];
   return reply.json();
 }
@@ -28,7 +29,7 @@ async function call(name, args = {}) {
 async function documentAt(address) {
   const reply = await fetch(site + address);
   assert.equal(reply.status, 200, address);
-  return reply.text();
+  return (await reply.text()).replaceAll(randomId, "");
 }
 
 try {
@@ -46,6 +47,31 @@ try {
   // This way never closes, so the time of day doesn't matter.
   const walk = `/to/${cinema.id}?here=${flowers.junction_id}`;
   assert(!(await documentAt(walk)).includes("Garden Steps"), "a sign came in the document");
+
+  // So no visitor's document may depend on which passages are open, or on the mall's clocks.
+  const addresses = ["/", ...places.flatMap((place) => [
+    `/from/${place.id}`,
+    `/to/${place.id}`,
+    `/to/${place.id}?here=${flowers.junction_id}`,
+    `/to/${place.id}?here=${flowers.junction_id}&step_free=true&extra_time=true`,
+    `/to/${place.id}?here=${flowers.junction_id}&lost=true`,
+  ])];
+  const before = new Map();
+  for (const address of addresses) before.set(address, await documentAt(address));
+
+  const settings = await call("mall/settings");
+  const elsewhere = { ...settings, time_zone: "Asia/Tokyo" };
+  await call("mall/update", { change: { was: settings, now: elsewhere } });
+  for (const passage of await call("passages/list")) {
+    await call("passages/set_shut", { seen: passage, is_shut: true });
+  }
+
+  const stale = [];
+  for (const address of addresses) {
+    if (before.get(address) !== await documentAt(address)) stale.push(address);
+  }
+
+  assert.equal(stale.length, 0, `${stale.length} documents can go out of date, such as ${stale[0]}`);
 } finally {
   server.kill();
   await stopped;
