@@ -41,7 +41,7 @@ The proofs stop at the server's answer, and cover the calls that return: that pl
 
 ## What's only tested
 - Everything on the page, including that it shows what it was sent, and that step-free stays on through "I'm lost", a reload, Back and a shared link.
-- That with no signal a sign is taken down in time, even if it came slowly, and doesn't return on Back or when the phone wakes.
+- That with no signal a sign is taken down in time, even if it came slowly, and doesn't return on Back or when the phone wakes. None is shown before the page's script has come to take it down (test/first_screens.mjs).
 - The warnings on the staff's map, and that staff's and shopkeepers' valid changes are saved as they were entered.
 - That only staff can see email addresses, or who keeps a storefront, and that only an admin can empty the map.
 - Stale screens, people acting at once, lost replies and restarts.

@@ -20,6 +20,15 @@ import ./state { database }
 // Only access.name_of can look at a person's saved name.
 claim never uses private_rows.read_as except [access.name_of]
 
+// The queries whose answers may be drawn into a document. Nothing can take those down until the
+// page's script has come, so don't list one that depends on the time or on the passages.
+const drawn_queries: [http.DrawnQuery] = [
+  "/_calls/account",
+  "/_calls/guide/places",
+  "/_calls/mall/name",
+  "/_calls/storefronts/mine",
+]
+
 fn main() {
   system.private_file_modes()  // so that this machine's other users can't read what it saves
   host = settings.host("HOST") else "127.0.0.1"
@@ -44,7 +53,7 @@ fn main() {
         router => {
           routes.add(edit router)
 
-          router.public_page("GET /*", page)
+          router.public_page("GET /*", page, drawn_queries: drawn_queries)
           router.health("/healthz", () => true)
         },
         order: compression.Gzipped(),
