@@ -89,6 +89,48 @@ test "step-free holds on a phone that can't store anything" {
   })
 }
 
+test "a link that she shares after Back is step-free, as her own screen is" {
+  play(() => {
+    _ = open_sample()
+    tab = set_off("Petal & Stem", "Starlight Cinema")
+    tab.click("I've reached Sunken Garden")
+    tab.click("Step-free")
+    tab.back()
+    expect signs(open_tab(tab.address(), browser: "friend's")) == ["Atrium & Lifts"]
+  })
+}
+
+test "step-free lasts into her next walk and through a reload, if her phone can't store it" {
+  play(() => {
+    _ = open_sample()
+    tab = open_tab("/")
+    tab.set_storage_full(true)
+    pick(tab, "Crumb Bakery")
+    tab.click("Step-free")
+    pick(tab, "Petal & Stem")
+    tab.click("I've reached Fountain Plaza")
+    tab.click("Go somewhere else from here")
+    tab.reload()
+    pick(tab, "Starlight Cinema")
+    expect signs(tab) == ["Atrium & Lifts"]
+  })
+}
+
+test "step-free lasts into her next walk, if it was Back that turned it on" {
+  play(() => {
+    _ = open_sample()
+    tab = set_off("Crumb Bakery", "Petal & Stem", is_step_free: true)
+    tab.click("I've reached Fountain Plaza")
+    tab.click("Step-free")
+    tab.back()
+    expect tab.is_checked("Step-free")
+    tab.click("I've reached Fountain Plaza")
+    tab.click("Go somewhere else from here")
+    pick(tab, "Starlight Cinema")
+    expect signs(tab) == ["Atrium & Lifts"]
+  })
+}
+
 test "asking for step-free with no signal takes the stairs off the screen" {
   play(() => {
     _ = open_sample()
