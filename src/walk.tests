@@ -319,3 +319,67 @@ test "a shopkeeper's link asks what she can see, and her extra time goes into th
     expect progress(open_tab(tab.address(), browser: "friend's")) == ["3 signs to go · 11 min"]
   })
 }
+
+// ## Her needs, whatever she presses
+
+type Move = go_on | get_lost | go_home | back | reload | switch_step_free | switch_extra_time
+
+const switches: [Str] = ["Step-free", "Extra time"]
+
+// It's none on the one screen that has no switches.
+fn switched_on(tab: BrowserTab) -> List<Str>? {
+  if tab.count(css(".needs")) == 0 { return none }
+  switches.filter(label => tab.is_checked(label))
+}
+
+fn go_on(tab: BrowserTab) {
+  if tab.count(css("a.primary")) > 0 { return tab.click(css("a.primary")) }
+  pick(
+    tab,
+    if tab.is_visible("Change") and tab.has_text(css(".start"), "Crumb Bakery") {
+      "Petal & Stem"
+    } else {
+      "Crumb Bakery"
+    },
+  )
+}
+
+test "only she turns a need off, and her address always has those that she's shown" (
+  moves: [Move; 12],
+  can_store: Bool,
+) {
+  set_time_limit(2m)
+  play(() => {
+    _ = open_sample()
+    tab = open_tab("/")
+    tab.set_storage_full(not can_store)
+    go_on(tab)
+    var wanted = List<Str>()
+    for i, move in moves {
+      wait(1s)
+      is_home = tab.address() == "/"
+      match move {
+        :go_on => go_on(tab)
+        :get_lost => if tab.is_visible("I'm lost") { tab.click("I'm lost") }
+        :go_home => tab.click("Central Underground")
+        :back => if not is_home { tab.back() }
+        :reload => if can_store or not is_home { tab.reload() }  // Nothing else could keep them.
+        :switch_step_free | :switch_extra_time => if not is_home {
+          label = switches[if move is :switch_step_free { 0 } else { 1 }]
+          wanted = switches.filter(it => wanted.has(it) != (it == label))
+          tab.click(label)
+          expect switched_on(tab) == wanted
+        }
+      }
+
+      // Back may turn a need on again, since it returns to an address that had it.
+      shown = switched_on(tab) else continue
+      expect if move is :back { wanted.all(it => shown.has(it)) } else { shown == wanted }
+      wanted = shown
+
+      friend = open_tab(tab.address(), browser: "friend {i}")
+      expect switched_on(friend) == shown
+      friend.close()
+    }
+  })
+}
