@@ -131,6 +131,20 @@ test "step-free lasts into her next walk, if it was Back that turned it on" {
   })
 }
 
+test "step-free reaches her other tab's address, and that tab doesn't stop her turning it off" {
+  play(() => {
+    _ = open_sample()
+    tab = set_off("Petal & Stem", "Starlight Cinema")
+    other = open_tab(tab.address())
+    tab.click("Step-free")
+    wait(1s)
+    expect signs(open_tab(other.address(), browser: "friend's")) == ["Atrium & Lifts"]
+    tab.click("Step-free")
+    wait(5s)
+    expect signs(tab) == ["Garden Steps to B2"] and signs(other) == ["Atrium & Lifts"]
+  })
+}
+
 test "asking for step-free with no signal takes the stairs off the screen" {
   play(() => {
     _ = open_sample()
@@ -355,7 +369,7 @@ test "only she turns a need off, and her address always has those that she's sho
     tab.set_storage_full(not can_store)
     go_on(tab)
     var wanted = List<Str>()
-    for i, move in moves {
+    for move in moves {
       wait(1s)
       is_home = tab.address() == "/"
       match move {
@@ -376,10 +390,8 @@ test "only she turns a need off, and her address always has those that she's sho
       shown = switched_on(tab) else continue
       expect if move is :back { wanted.all(it => shown.has(it)) } else { shown == wanted }
       wanted = shown
-
-      friend = open_tab(tab.address(), browser: "friend {i}")
-      expect switched_on(friend) == shown
-      friend.close()
+      expect tab.address().contains("step_free=true") == shown.has("Step-free")
+      expect tab.address().contains("extra_time=true") == shown.has("Extra time")
     }
   })
 }

@@ -31,9 +31,13 @@ pub view NeedsSwitches(edit step_free: Bool, edit extra_time: Bool) {
     (@step_free, @extra_time) = (is_step_free, has_extra_time)
   }
 
-  // A need that came in a link is remembered too, so that her next walk has it.
-  task remember {
-    if @step_free or @extra_time { choose(@needs.is_step_free, @needs.has_extra_time) }
+  // A link, Back or another tab can leave a need in just one of the two places. It's copied to the
+  // other, so that both her next walk and a link that she shares have it.
+  task keep_in_both {
+    restart on @needs, @step_free, @extra_time
+
+    Needs { is_step_free, has_extra_time } = @needs
+    if is_step_free or has_extra_time { choose(is_step_free, has_extra_time) }
   }
 
   <div class="needs">
