@@ -174,6 +174,21 @@ test "her sign changes when staff find stairs on her route, and she can say that
   })
 }
 
+test "if her sign changes twice while she walks, she can still say that she followed the first" {
+  play(() => {
+    staff = open_sample()
+    tab = set_off("Minute Hand Coffee", "Crumb Bakery")
+    shut(staff, "Fountain · Exits 2–4")
+    expect becomes_true(3s, () => signs(tab) == ["West Arcade"])
+    shut(staff, "West Arcade")
+    expect becomes_true(3s, () => signs(tab) == ["East Gallery"])
+
+    wait(1s)
+    tab.click("Yes, and I've reached Fountain Plaza")
+    expect signs(tab) == ["Food Market"]
+  })
+}
+
 test "if she waits too long, she's sent round a passage that's about to close" {
   play(() => {
     _ = open_sample()
