@@ -189,6 +189,30 @@ test "if her sign changes twice while she walks, she can still say that she foll
   })
 }
 
+test "whichever sign she followed of those that she was shown, she can say where it led" {
+  ways = [
+    ("Fountain · Exits 2–4", "Fountain Plaza"),
+    ("West Arcade", "West Arcade"),
+    ("East Gallery", "East Gallery"),
+  ]
+  to_shut_or_reopen = [each(0..3), each(0..3), each(0..3)]
+  play(() => {
+    staff = open_sample()
+    tab = set_off("Minute Hand Coffee", "Crumb Bakery")
+    var seen = signs(tab)
+    for i in to_shut_or_reopen {
+      passage = passage_signed(staff, ways[i].0)
+      staff.send(Server.passages.set_shut(Seen.of(passage), not passage.is_shut))
+      wait(3s)
+      current = signs(tab)
+      seen.extend(current)
+      earlier = ways.filter(((sign, _)) => seen.has(sign) and not current.has(sign))
+      expect tab.texts(css(".changed a")).sorted()
+        == earlier.map(((_, junction)) => "Yes, and I've reached {junction}").sorted()
+    }
+  })
+}
+
 test "if she waits too long, she's sent round a passage that's about to close" {
   play(() => {
     _ = open_sample()
