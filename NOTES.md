@@ -30,7 +30,7 @@ The map:
 - No two storefronts have the same name, or she might be guided from the wrong one.
 
 ## Other rules that a user would notice
-- The route is planned again at each junction, and every few seconds while she waits. If her sign changes, she's told, and can still say that she followed the earlier one.
+- The route is planned again at each junction, and every few seconds while she waits. If her sign changes, she's told, and can still say that she followed any earlier one from that junction. Those are forgotten if she reloads, changes her needs or says that she's lost.
 - If her phone loses the connection, a sign is taken off the screen by the time it's too late to follow it. That may be a few seconds early, since an answer is taken to be as old as it could be.
 - Her choices of step-free and extra time stay on, on her device and in the walk's address, until she turns them off.
 - "Extra time" allows half as long again for each passage, rounded up to a whole minute.

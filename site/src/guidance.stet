@@ -12,28 +12,29 @@ pub view Guidance(places: [Place], destination: Place, here: Str, needs: Needs) 
   live directions = Server.guide.directions(here, destination.id, needs)
   live step = if @directions is some(:follow(next)) { some(next) } else { none }
   var first_asked_at = Clock.now()
-  var latest: Step? = none
-  var replaced: Step? = none
+  var shown: List<Step> = []
+  live replaced = @shown.filter(it => it.passage_id != @step?.passage_id)
 
-  // She may be halfway along a passage when her sign changes, so the one before is kept.
-  task notice_change {
+  // She may be halfway along a passage when her sign changes, and it may change again before she's
+  // through, so each one that she's shown here is kept.
+  task keep_sign {
     restart on @step
 
-    if @latest is some(shown) and shown.passage_id != @step?.passage_id { @replaced = shown }
-    if @replaced?.passage_id == @step?.passage_id { @replaced = none }
-    @latest = @step
+    latest = @step else return
+    @shown.retain(it => it.passage_id != latest.passage_id)
+    @shown.push(latest)
   }
 
   <p class="heading-for">"To " <strong>{destination.name}</strong></p>
-  if @replaced is some(earlier) {
+  if not @replaced.is_empty() {
     <div class="alert warning changed" role="alert">
-      <p>
-        <strong>"Your directions have changed."</strong>
-        " Had you already followed “{earlier.sign}”?"
-      </p>
-      <a href={walk_address(destination.id, earlier.next_id, needs)}>
-        "Yes, and I've reached {earlier.next_name}"
-      </a>
+      <strong>"Your directions have changed."</strong>
+      for earlier in @replaced key earlier.passage_id {
+        <p>"Had you already followed “{earlier.sign}”?"</p>
+        <a href={walk_address(destination.id, earlier.next_id, needs)}>
+          "Yes, and I've reached {earlier.next_name}"
+        </a>
+      }
     </div>
   }
   <div class="stack" aria-live="polite">
