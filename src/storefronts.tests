@@ -79,6 +79,16 @@ test "of two shopkeepers who take the same name at once, only one gets it" {
   })
 }
 
+test "a character that can't be seen doesn't let a shopkeeper take another storefront's name" {
+  play(() => {
+    (staff, (ann, ann_id)) = (signed_in("admin"), invited("ann"))
+    (bakery, _) = (add_shop(staff, "Bakery", ann_id), add_shop(staff, "Exit 4", none))
+    unseen = each("\u{2063}", "\u{202C}", "\u{FE0F}", "\u{3164}", "\u{2800}", "\u{7F}")
+    expect ann.send(renaming(bakery, "Bakery", "Exit 4{unseen}")) fails e
+      and e.message.starts_with("Another storefront has that name.")
+  })
+}
+
 test "a storefront needs a junction and a shopkeeper that exist" {
   play(() => {
     staff = signed_in("admin")
