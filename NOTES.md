@@ -36,7 +36,7 @@ The map:
 - "Extra time" allows half as long again for each passage, rounded up to a whole minute.
 - Opening hours go by the mall's time zone, which staff have to choose before they can enter any. They may run past midnight.
 - If a change of the clocks skips or repeats a closing time, the earlier of the two possible moments counts. A passage is never open while the clocks show a time outside its hours, so one that opens in a repeated hour closes again as they go back. One whose opening time is skipped is open as soon as the clocks have jumped.
-- Names and signs are compared without regard to case or spacing.
+- Names and signs are compared without regard to case, spacing or characters that can't be seen.
 - A junction can't be removed while it has passages or storefronts.
 - Nobody joins by themselves. Withdrawing an invitation leaves that person's storefronts with no shopkeeper.
 - The sample mall can be loaded only while the map is empty.

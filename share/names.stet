@@ -2,10 +2,10 @@
 import unicode
 
 pub type Name = Text
-  where not key_of(it).is_empty() and it.char_count() <= 60, "Enter a name of up to 60 characters."
+  where not folded(it).is_empty() and it.char_count() <= 60, "Enter a name of up to 60 characters."
 
 pub type Sign = Text
-  where not key_of(it).is_empty() and it.char_count() <= 80,
+  where not folded(it).is_empty() and it.char_count() <= 80,
     "Enter what the sign says, in up to 80 characters."
 
 // What helps a visitor spot a storefront, such as "Red awning".
@@ -13,6 +13,24 @@ pub type Looks = Text where it.char_count() <= 80, "Keep this to 80 characters."
 
 // Two names that have the same key would look alike to a visitor.
 pub fn key_of(name: Str) -> Text {
+  var visible = ""
+  for letter in name.chars {
+    if not is_invisible(letter) { visible.push_char(letter) }
+  }
+
+  folded(visible)
+}
+
+// Unicode counts the braille pattern with no dots as a symbol.
+fn is_invisible(letter: Char) -> Bool {
+  unicode.is_default_ignorable(letter)
+    or unicode.category(letter) is :control
+    or letter == '\u{2800}'
+}
+
+// The name without its spacing or case. Saved names were checked by this, so if it dropped more,
+// some might not load.
+fn folded(name: Str) -> Text {
   var visible = ""
   for letter in name.chars {
     if not letter.is_space() and not is_zero_width(letter) { visible.push_char(letter) }
@@ -25,4 +43,5 @@ fn is_zero_width(letter: Char) -> Bool { Int(letter) is 0xAD | 0x200B..=0x200F |
 
 expect key_of(" Exit  4 ") == key_of("exit 4")
 expect key_of("Exit\u{3000}4\u{200B}") == key_of("exit 4")
+expect key_of("Cafe \u{2615}\u{FE0F}") == key_of("\u{202A}Cafe \u{2615}\u{202C}")
 expect key_of("Exit 4") != key_of("Exit 14")
