@@ -3,6 +3,10 @@
 ## Open questions
 The brief is silent on these. Each line says what the app does today.
 
+- **Should she be warned if she won't be able to get out again?** She isn't. In the sample, a step-free visitor who sets off at 20:56 is led to Thread & Needle, where the only step-free way out closes a minute after she arrives. She's then told that there'll be a route at 07:00. The alternative is to warn her, or to refuse such a walk.
+- **Can an exit have stairs or a closing time of its own?** No. She's led to its junction, even if she asked for step-free, so staff have to draw any stairs or shutter as a passage before it.
+- **Should a sign stay up with no signal?** It does, until its time to set off by, if it has one. The page says that it's out of date, which can take 40 seconds, but she isn't told if staff shut the passage or find stairs on it. Taking it down sooner would leave her with no sign wherever the signal is poor.
+- **Should staff approve a shopkeeper's new name?** They don't. Only a name that's already in use is refused, so a shop can call itself "Exit 5", copy another's name in look-alike letters, or use one that shows as blank.
 - **Is reaching the end of a passage just as it closes in time?** No. She has to be through before.
 - **May a route count on a passage that opens while she walks?** No. Every passage on it is open when it's planned, so she never waits at a shutter. If there's no route, she's told when there will be one, if that's within a day.
 - **May staff rename a shopkeeper's storefront?** Yes, since a wrong name misleads visitors, and exits and toilets have no shopkeeper.
@@ -32,11 +36,11 @@ The map:
 ## Other rules that a user would notice
 - The route is planned again at each junction, and every few seconds while she waits. If her sign changes, she's told, and can still say that she followed any earlier one from that junction. Those are forgotten if she reloads, changes her needs or says that she's lost.
 - If her phone loses the connection, a sign is taken off the screen by the time it's too late to follow it. That may be a few seconds early, since an answer is taken to be as old as it could be.
-- Her choices of step-free and extra time stay on, on her device and in the walk's address, until she turns them off.
+- Her choices of step-free and extra time stay on, on her device and in the walk's address, until she turns them off. Going Back to an address that has one turns it on again.
 - "Extra time" allows half as long again for each passage, rounded up to a whole minute.
 - Opening hours go by the mall's time zone, which staff have to choose before they can enter any. They may run past midnight.
 - If a change of the clocks skips or repeats a closing time, the earlier of the two possible moments counts. A passage is never open while the clocks show a time outside its hours, so one that opens in a repeated hour closes again as they go back. One whose opening time is skipped is open as soon as the clocks have jumped.
 - Names and signs are compared without regard to case, spacing or characters that can't be seen.
 - A junction can't be removed while it has passages or storefronts.
 - Nobody joins by themselves. Withdrawing an invitation leaves that person's storefronts with no shopkeeper.
-- The sample mall can be loaded only while the map is empty.
+- The sample mall can be loaded only while the map is empty. If no time zone has been chosen, it takes that of the staff's device, which stays after the map is emptied.

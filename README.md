@@ -26,8 +26,8 @@ For every map, time zone, starting point and moment, of what the server sends a 
 - **A safe walk** (src/safe_walks.stet) is unbroken, has no stairs if she asked for step-free, and has no passage that's shut. Each passage is open from when she sets off until she's through it, at her pace, which includes any extra time.
 - **A passage is open** (src/mall_clock.stet) while the mall's clocks show a time within its saved hours, even on a night when they change. If they skip or repeat its closing time, it closes at the earlier moment.
 - **The time to set off by** is exact. The walk is safe at every moment before it and not at that one, and the seconds that she's sent never run past it. If she's sent none, the walk is safe whenever she leaves.
-- **She's never stranded or sent in circles** (src/right_directions.stet). If she sets off in time and keeps her pace, and neither the map nor her needs change, her next answer is "arrived" or a sign with fewer minutes to go.
-- **"Arrived"** is said only at her destination's junction, and **"no route"** only if no safe walk leads there. She's then told the first time in the coming day at which there'll be one, whether there's one with stairs, and the exit that she can reach soonest. Each is left out only if there's none.
+- **She's never stranded on the way, or sent in circles** (src/right_directions.stet). If she sets off in time and keeps her pace, and neither the map nor her needs change, her next answer is "arrived" or a sign with fewer minutes to go. There may be no way out again once she has arrived.
+- **"Arrived"** is said only at her destination's junction, and **"no route"** only if no safe walk leads there. She's then told the first time in the coming day at which there'll be one, whether there's one with stairs, and the exit whose junction she can reach soonest. Each is left out only if there's none.
 - **The minutes to each junction,** which are shown beside the destinations, are those of the quickest safe walk.
 - She isn't refused an answer, so long as every passage's junctions exist, which is the rule above.
 
@@ -40,6 +40,7 @@ The proofs stop at the server's answer, and cover the calls that return: that pl
 - Names and signs are unique, by the store's indexes.
 
 ## What's only tested
+- That the storefront she picks is turned into the right junction. The proofs begin at a junction.
 - Everything on the page, including that it shows what it was sent, and that step-free stays on through "I'm lost", a reload, Back and a shared link.
 - That with no signal a sign is taken down in time, even if it came slowly, and doesn't return on Back or when the phone wakes. None is shown before the page's script has come to take it down (test/first_screens.mjs).
 - The warnings on the staff's map, and that staff's and shopkeepers' valid changes are saved as they were entered.
@@ -48,7 +49,7 @@ The proofs stop at the server's answer, and cover the calls that return: that pl
 
 A claim can be wrong too, so whole directions are also compared with a slow model that tries every walk, on generated malls. Closing times are compared with another around each of 2027's changes of the clocks, in every zone.
 
-Planning took 15 ms in a mall of 900 junctions, and it's repeated every two seconds for each visitor whose screen is on. It hasn't been tried with a crowd. A visitor needs a connection to get each next sign, and to hear that staff have shut a passage.
+Planning is repeated every two seconds for each visitor whose screen is on. In a mall of 900 junctions it took about 10 ms, or 160 ms if there was no route and passages opened at 48 different times. On four cores, the server kept up with 200 simulated visitors there, and with 800 from one address in the sample mall. A visitor needs a connection to get each next sign, and to hear that staff have shut a passage.
 
 ## Where things are
 - src/ is the server. Start with state.stet, for the data and its rules, and then guide.stet, routing.stet and planner.stet. safe_walks.stet and right_directions.stet define what their claims mean. visitor.tests, walk.tests, map.tests and office.tests use the page as each kind of person would.
