@@ -1,17 +1,7 @@
 # Notes
 
 ## Open questions
-The brief is silent on these. Each line says what the app does today.
-
-- **Should she be warned if she won't be able to get out again?** She isn't. In the sample, a step-free visitor who sets off at 20:56 is led to Thread & Needle, where the only step-free way out closes a minute after she arrives. She's then told that there'll be a route at 07:00. The alternative is to warn her, or to refuse such a walk.
-- **Can an exit have stairs or a closing time of its own?** No. She's led to its junction, even if she asked for step-free, so staff have to draw any stairs or shutter as a passage before it.
-- **Should a sign stay up with no signal?** It does, until its time to set off by, if it has one. The page says that it's out of date, which can take 40 seconds, but she isn't told if staff shut the passage or find stairs on it. Taking it down sooner would leave her with no sign wherever the signal is poor.
-- **Should staff approve a shopkeeper's new name?** They don't. Only a name that's already in use is refused, so a shop can call itself "Exit 5", copy another's name in look-alike letters, or use one that shows as blank.
-- **Is reaching the end of a passage just as it closes in time?** No. She has to be through before.
-- **May a route count on a passage that opens while she walks?** No. Every passage on it is open when it's planned, so she never waits at a shutter. If there's no route, she's told when there will be one, if that's within a day.
-- **May staff rename a shopkeeper's storefront?** Yes, since a wrong name misleads visitors, and exits and toilets have no shopkeeper.
-- **Do closing times differ by the day of the week?** No. They're the same every day, and staff shut a passage by hand for anything else.
-- **Are there one-way passages?** No. Each can be walked both ways, in the same time.
+None.
 
 ## Rules that always hold
 Who may see and do what:
@@ -28,6 +18,15 @@ Routes:
 - She is shown one sign at a time, and it's the one seen from the end where she stands.
 - If she sets off before the time that she's given, and keeps her pace, she's through every passage before it closes.
 
+Getting out again:
+- She has a **way out** of a junction at a given moment if, asking then with her needs, she'd get a route to some exit or station. One at that same junction counts, and so does a passage that will have opened by then.
+- Her **arrival** is now plus her route's minutes, or now if she's there.
+- Directions to a place where she'd have no way out, on arrival or up to an hour after, always carry a warning, and no others do. It says that she won't be able to get out, or else the time to leave before.
+- That time is exact. She has a way out at every moment from her arrival until then, and none at that one.
+- A warning never changes which route she gets, since she may work there.
+- If she's told "no route" and has no way out from where she stands, she's told that too, and to ask the mall's staff for help, even when a later route is given.
+- A map with no exit and no station gives none of these warnings.
+
 The map:
 - A passage joins two different junctions that exist, and a storefront stands at one that exists.
 - No two passages from a junction have the same sign, or she might take the stairs for the lift.
@@ -35,7 +34,13 @@ The map:
 
 ## Other rules that a user would notice
 - The route is planned again at each junction, and every few seconds while she waits. If her sign changes, she's told, and can still say that she followed any earlier one from that junction. Those are forgotten if she reloads, changes her needs or says that she's lost.
-- If her phone loses the connection, a sign is taken off the screen by the time it's too late to follow it. That may be a few seconds early, since an answer is taken to be as old as it could be.
+- If her phone loses the connection, a sign is taken off the screen by the time it's too late to follow it. That may be a few seconds early, since an answer is taken to be as old as it could be. Until then it stays up, even if staff shut its passage, and the page says that it's out of date, which can take 40 seconds.
+- The warning about getting out names her destination, and is above the button that takes her on, with every sign and on "You've arrived". With no signal it stays up for as long as they do.
+- The exit that she's offered with "no route" is never a station, though a station counts as a way out.
+- She has to be through a passage before it closes, and not just as it does.
+- Every passage on a route is open when it's planned, so she never waits at a shutter. If there's no route, she's told when there will be one, if that's within a day.
+- Each passage can be walked both ways, in the same time. Its hours are the same every day, and staff shut it by hand for anything else.
+- Staff may rename any storefront, since a wrong name misleads visitors, and exits and toilets have no shopkeeper.
 - Her choices of step-free and extra time stay on, on her device and in the walk's address, until she turns them off. Going Back to an address that has one turns it on again.
 - "Extra time" allows half as long again for each passage, rounded up to a whole minute.
 - Opening hours go by the mall's time zone, which staff have to choose before they can enter any. They may run past midnight.
