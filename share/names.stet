@@ -11,6 +11,20 @@ pub type Sign = Text
 // What helps a visitor spot a storefront, such as "Red awning".
 pub type Looks = Text where it.char_count() <= 80, "Keep this to 80 characters."
 
+pub fn shows_something(name: Str) -> Bool {
+  for letter in name.chars {
+    if not (letter.is_space() or is_invisible(letter) or is_placeholder(letter)) { return true }
+  }
+
+  false
+}
+
+// These are drawn as nothing too, though Unicode doesn't call them ignorable. They're the marks for
+// annotations and objects, the hieroglyphs' joiners and blanks, and the Khitan and musical fillers.
+fn is_placeholder(letter: Char) -> Bool {
+  Int(letter) is 0xFFF9..=0xFFFC | 0x13430..=0x13442 | 0x16FE4 | 0x1D159
+}
+
 // Two names that have the same key would look alike to a visitor.
 pub fn key_of(name: Str) -> Text {
   var visible = ""
@@ -45,3 +59,6 @@ expect key_of(" Exit  4 ") == key_of("exit 4")
 expect key_of("Exit\u{3000}4\u{200B}") == key_of("exit 4")
 expect key_of("Cafe \u{2615}\u{FE0F}") == key_of("\u{202A}Cafe \u{2615}\u{202C}")
 expect key_of("Exit 4") != key_of("Exit 14")
+
+expect shows_something(each("📚", "\u{2615}\u{FE0F}", "出口", ".", "\u{2801}", "\u{3164}4\u{0}"))
+expect not shows_something(each("", "\u{3000}\u{FE0F}\u{E0041}", "\u{FFFC}", "\u{1D159}"))

@@ -6,7 +6,7 @@ import server/store
 import ../share/grid { Across, Down }
 import ../share/hours { Hours }
 import ../share/kinds { Kind }
-import ../share/names { Looks, Name, Sign, key_of }
+import ../share/names { Looks, Name, Sign, key_of, shows_something }
 import ./roles { Role }
 
 pub type UserName = Text
@@ -126,6 +126,15 @@ pub State is saved_state.Stored {
       is_staff or only_own_fronts,
     )
     proved require kept_fronts
+
+    // This isn't an invariant, since a map that was saved with such a name still has to open.
+    new_names_show = (mall.name == before.mall.name or shows_something(mall.name))
+      and junctions.all_new_values(before.junctions, it => it.name, it => shows_something(it))
+      and storefronts.all_new_values(before.storefronts, it => it.name, it => shows_something(it))
+      and passages.all_new_values(before.passages, it => it.first.sign, it => shows_something(it))
+      and passages.all_new_values(before.passages, it => it.second.sign, it => shows_something(it))
+    kept_names = tx.keeps_rule("a new name or sign shows something", new_names_show)
+    proved require kept_names
   }
 
   // These are also tested on all the rows that a new release starts with.

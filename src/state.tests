@@ -93,3 +93,20 @@ test "a storefront's junction exists" {
   expect not is_allowed("sam", :staff, db => db.storefronts.put("new", nowhere))
   expect not is_allowed("sam", :staff, db => db.junctions.remove("arcade"))
 }
+
+test "a new name or sign shows something" {
+  (name, shows) = each(("\u{3164}", false), ("\u{3164}Quay", true))
+  expect is_allowed("sam", :staff, db => db.mall.name = name) == shows
+  expect is_allowed("sam", :staff, db => db.junctions.put("new", junction(name))) == shows
+  expect is_allowed("sam", :staff, db => db.storefronts.put("anns", shop(name, "ann"))) == shows
+  expect is_allowed(
+    "sam",
+    :staff,
+    db => _ = db.passages.update("steps", it => it.first.sign = name),
+  ) == shows
+  expect is_allowed(
+    "sam",
+    :staff,
+    db => _ = db.passages.update("steps", it => it.second.sign = name),
+  ) == shows
+}
