@@ -31,6 +31,7 @@ The map:
 - A passage joins two different junctions that exist, and a storefront stands at one that exists.
 - No two passages from a junction have the same sign, or she might take the stairs for the lift.
 - No two storefronts have the same name, or she might be guided from the wrong one.
+- No name or sign that shows nothing can be newly saved. It gets the message that an empty one does, and so does a person's name.
 
 ## Other rules that a user would notice
 - The route is planned again at each junction, and every few seconds while she waits. If her sign changes, she's told, and can still say that she followed any earlier one from that junction. Those are forgotten if she reloads, changes her needs or says that she's lost.
@@ -46,6 +47,7 @@ The map:
 - Opening hours go by the mall's time zone, which staff have to choose before they can enter any. They may run past midnight.
 - If a change of the clocks skips or repeats a closing time, the earlier of the two possible moments counts. A passage is never open while the clocks show a time outside its hours, so one that opens in a repeated hour closes again as they go back. One whose opening time is skipped is open as soon as the clocks have jumped.
 - Names and signs are compared without regard to case, spacing or characters that can't be seen.
+- A map that was saved with a blank name or sign still opens. That can be renamed, and until it is, it doesn't stop any other change.
 - A junction can't be removed while it has passages or storefronts.
 - Nobody joins by themselves. Withdrawing an invitation leaves that person's storefronts with no shopkeeper.
 - The sample mall can be loaded only while the map is empty. If no time zone has been chosen, it takes that of the staff's device, which stays after the map is emptied.

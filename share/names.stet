@@ -11,6 +11,7 @@ pub type Sign = Text
 // What helps a visitor spot a storefront, such as "Red awning".
 pub type Looks = Text where it.char_count() <= 80, "Keep this to 80 characters."
 
+// A Name or a Sign may fail this, if it was saved before src/blank_names.stet tested for it.
 pub fn shows_something(name: Str) -> Bool {
   for letter in name.chars {
     if not (letter.is_space() or is_invisible(letter) or is_placeholder(letter)) { return true }

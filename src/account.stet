@@ -3,12 +3,15 @@ import calls
 import server/backend { Password, Session, User }
 import server/private_rows { Private }
 import ../share/joining { anyone_may_join }
+import ../share/names { shows_something }
 import ./access
 import ./account_mail
 import ./roles { Role }
 import ./state { database, State }
 
+// This is for a name that's being entered. One that's already saved needn't show anything.
 pub type UserName = state.UserName
+  where shows_something(it), "Enter a name of up to 100 characters."
 
 export query my_name(user: User, db: State) -> Text { access.name_of(db, user, user.id) else "" }
 

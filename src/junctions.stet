@@ -3,6 +3,7 @@ import calls { Edit, Seen }
 import server/backend { Staff, Tx }
 import ../share/grid { Across, Down }
 import ../share/names { Name, key_of }
+import ./blank_names
 import ./state { State }
 
 pub data JunctionDetails { name: Name, across: Across, down: Down }
@@ -55,6 +56,7 @@ fn details_of(junction: state.Junction) -> JunctionDetails {
 
 fn save(edit db: State, id: Str, details: JunctionDetails) {
   JunctionDetails { name, across, down } = details
+  blank_names.check_name(name, db.junctions.get(id)?.name)
   if db.junctions.find(it => it.name, key_of(name)) is some((other_id, _)) and other_id != id {
     fail calls.invalid("Another junction has that name.", field: "name")
   }

@@ -4,6 +4,7 @@ import time { TimeOfDay }
 import tzdata
 import server/backend { Now, Staff }
 import ../share/names { Name, key_of }
+import ./blank_names
 import ./mall_clock { MallClock }
 import ./roles
 import ./state { State }
@@ -23,6 +24,7 @@ export query time_zones(_: Staff, _db: State) -> List<Text> { tzdata.names() }
 
 export mutation update(_: Staff, edit db: State, change: Edit<Settings>) -> Settings {
   chosen = change.over(settings_of(db))
+  blank_names.check_name(chosen.name, db.mall.name)
   db.mall = state.Mall { name: chosen.name, time_zone: known_zone(chosen.time_zone else "") }
   chosen
 }

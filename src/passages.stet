@@ -3,6 +3,7 @@ import calls { Edit, Seen }
 import server/backend { Staff, Tx }
 import ../share/hours { Hours }
 import ../share/names { Sign, key_of }
+import ./blank_names
 import ./state { Minutes, State }
 
 // `sign` is the one that someone at this junction sees over the passage.
@@ -76,6 +77,10 @@ fn shown(id: Str, saved: state.Passage) -> Passage {
 
 // Returns the row to save for the passage with this id, or says what's wrong with the details.
 fn checked(db: State, id: Str, details: PassageDetails) -> state.Passage {
+  saved = db.passages.get(id)
+  blank_names.check_sign(details.first.sign, saved?.first.sign, "first.sign")
+  blank_names.check_sign(details.second.sign, saved?.second.sign, "second.sign")
+
   first = checked_end(db, id, details.first, "first")
   second = checked_end(db, id, details.second, "second")
   if first.junction_id == second.junction_id {

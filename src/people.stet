@@ -25,7 +25,7 @@ pub fn add_first_admin() {
     database,
     Role.admin.rank(),
     (draft, admin) => {
-      draft.state.names.insert(admin.id, Private<UserName>(admin.id, "Admin"))
+      draft.state.names.insert(admin.id, Private<state.UserName>(admin.id, "Admin"))
     },
   )
 }

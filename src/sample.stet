@@ -5,6 +5,7 @@ import server/backend { Staff, Tx }
 import ../share/grid { Across, Down }
 import ../share/hours { Hours }
 import ../share/kinds { Kind }
+import ./blank_names
 import ./mall
 import ./state { End, Junction, Minutes, Passage, State, Storefront }
 
@@ -19,14 +20,23 @@ export mutation load(_: Staff, edit db: State, edit tx: Tx, time_zone: Text) {
   }
 
   ids = Place.all.map(_ => tx.new_id())
-  for place in Place.all {
+  for i, place in Place.all {
+    invariant every done in 0..i { db.junctions.row(ids[done]) is not none }
+
+    blank_names.check_name(place.title, none)
     junction = Junction { name: place.title, across: place.across, down: place.down }
-    db.junctions.insert(ids[Int(place)], junction)
+    db.junctions.insert(ids[i], junction)
   }
 
-  for link in links { db.passages.insert(tx.new_id(), link.passage(ids)) }
+  for link in links {
+    passage = link.passage(ids)
+    blank_names.check_sign(passage.first.sign, none, "first.sign")
+    blank_names.check_sign(passage.second.sign, none, "second.sign")
+    db.passages.insert(tx.new_id(), passage)
+  }
 
   for (place, kind, name, looks) in storefronts {
+    blank_names.check_name(name, none)
     junction_id = ids[Int(place)]
     db.storefronts.insert(tx.new_id(), Storefront {
       name,

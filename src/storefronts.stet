@@ -4,6 +4,7 @@ import server/backend { Staff, Tx, User }
 import ../share/kinds { Kind }
 import ../share/names { Looks, Name, key_of }
 import ./access
+import ./blank_names
 import ./junctions
 import ./state { State }
 
@@ -26,6 +27,7 @@ export query mine(user: User, db: State) -> List<OwnStorefront> {
 export mutation update_front(user: User, edit db: State, id: Text, change: Edit<Front>) -> Front {
   saved = access.storefront_to_edit(db, user, id)
   front = change.over(front_of(saved))
+  blank_names.check_name(front.name, saved.name)
   check_name_is_free(db, id, front.name)
   db.storefronts.put(id, state.Storefront { ..saved, name: front.name, looks: front.looks })
   front
@@ -97,6 +99,7 @@ fn shown(id: Str, saved: state.Storefront) -> Storefront {
 
 fn save(edit db: State, id: Str, details: StorefrontDetails) {
   StorefrontDetails { name, looks, kind, junction_id, keeper_id } = details
+  blank_names.check_name(name, db.storefronts.get(id)?.name)
   check_name_is_free(db, id, name)
   if not db.junctions.has(junction_id) {
     fail calls.invalid("That junction has been removed.", field: "junction_id")
