@@ -2,7 +2,11 @@
 
 A walking guide for an underground mall. A visitor picks a storefront that she can see and a destination, and follows one sign at a time. If she gets lost, she picks another storefront and goes on from there. She needs no account, and can ask for a step-free route or for extra time.
 
-Staff draw the junctions and passages on a map, shut a passage that can't be used, and are warned of places that are cut off or need stairs. Shopkeepers keep their own storefronts' names up to date. NOTES.md has the rules, and the questions that the brief left open.
+Staff draw the junctions and passages on a map, shut a passage that can't be used, and are warned of places that are cut off or need stairs. Shopkeepers keep their own storefronts' names up to date. NOTES.md has the rules.
+
+Staff should know of two limits:
+- **An exit or a station has no stairs or hours of its own.** Any stairs or shutter before it must be drawn as a passage. Otherwise it counts as step-free and always open.
+- **Staff don't approve names.** One that's in use or shows nothing is refused, but a shop can still call itself "Exit 5", or copy another's name in look-alike letters. Staff can rename it.
 
 ## Starting it
 It's written in Stet, and needs Node 22.15 or later to develop.

@@ -7,3 +7,6 @@ pub table Kind | label: Str | plural: Str {
   station      | "Station"  | "Stations"
   exit         | "Exit"     | "Exits"
 }
+
+// Whether a visitor can leave the mall by it.
+pub fn Kind.leads_out(self) -> Bool { self is :exit | :station }

@@ -37,6 +37,24 @@ test "staff add a storefront for a shopkeeper, move it, and remove it" {
   })
 }
 
+test "staff who enter an exit or a station are told to draw its stairs or shutter as a passage" {
+  play(() => {
+    tab = open_sample().open_tab("/storefronts")
+    advice = "Any stairs or shutter before it must be drawn as a passage."
+    tab.click("Edit Central Station")
+    expect tab.has_text(css("dialog"), advice)
+    tab.click("Cancel")
+
+    tab.click("Add storefront")
+    for (kind, is_told) in [
+      ("Shop", false), ("Exit", true), ("Toilets", false), ("Station", true),
+    ] {
+      tab.type("Kind", kind)
+      expect tab.has_text(css("dialog"), advice) == is_told
+    }
+  })
+}
+
 test "a shopkeeper signs in and renames their storefront, and a visitor sees the new name" {
   play(() => {
     (staff, (_, ann_id)) = (open_sample(), invited("ann"))

@@ -98,6 +98,12 @@ view StorefrontFields(edit draft: Draft<StorefrontDetails>) {
       all_junctions={all_junctions}
     />
   </div>
+  if Kind.from_name(@draft.kind.text()) is some(chosen) and chosen.leads_out() {
+    <p class="alert" role="status">
+      "An exit or a station has no stairs or hours of its own. "
+      "Any stairs or shutter before it must be drawn as a passage."
+    </p>
+  }
   <div>
     <label>
       "Shopkeeper"
