@@ -77,7 +77,12 @@ pub data Step {
 // phone's clock may be wrong and its connection may drop.
 pub data Deadline { at: TimeOfDay, seconds_left: Int }
 
-pub data NoRoute { opens_at: TimeOfDay?, is_open_with_stairs: Bool, nearest_exit_id: Text? }
+pub data NoRoute {
+  opens_at: TimeOfDay?,
+  is_open_with_stairs: Bool,
+  nearest_exit_id: Text?,
+  is_shut_in: Bool,
+}
 
 export query directions(
   db: State,
@@ -133,11 +138,18 @@ fn directions_at(
 
   goal = destination.junction_id
   with_stairs = Needs { ..needs, is_step_free: false }
+  doors = doors_of(db)
   :no_route(NoRoute {
     opens_at: routing.next_chance(db, here, goal, needs, clock).map(it => clock.time_at(it)),
     is_open_with_stairs: routing.has_route(db, here, goal, with_stairs, clock),
     nearest_exit_id: nearest_exit(db, routes, proof_only(outset)),
+    is_shut_in: not doors.is_empty() and not doors.any(door => routes.has(door)),
   })
+}
+
+// The junctions that have an exit or a station.
+fn doors_of(db: State) -> List<Text> {
+  db.storefronts.all().values().filter(it => it.kind.leads_out()).map(it => it.junction_id)
 }
 
 fn first_step(db: State, route: Route, clock: MallClock, outset: ProofOnly<Outset>) -> Step {

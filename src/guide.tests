@@ -74,8 +74,12 @@ test "a step-free route takes the lift, then the ramp if that's shut, and never 
 
     shut(staff, "Ramp to Exit 4")
     nearest_exit_id = place("Exit 2 · Bus Terminal").id
-    expect ask("Petal & Stem", "Starlight Cinema", step_free)
-      == :no_route(NoRoute { opens_at: none, is_open_with_stairs: true, nearest_exit_id })
+    expect ask("Petal & Stem", "Starlight Cinema", step_free) == :no_route(NoRoute {
+      opens_at: none,
+      is_open_with_stairs: true,
+      nearest_exit_id,
+      is_shut_in: false,
+    })
   })
 }
 
@@ -163,13 +167,20 @@ fn moment_at(minute: Int) -> Moment { utc("2027-03-01T14:50") + 1m * minute }
 fn shown_at(minute: Int) -> TimeOfDay { clock("23:50").plus(1m * minute) }
 
 // Each junction has one storefront, with the same id.
-fn drawn_mall(drawn: [Drawn], exits: [Spot]) -> State {
+fn drawn_mall(drawn: [Drawn], exits: [Spot], station: Spot? = none) -> State {
   var db = routing.saved(drawn, utc("2027-03-01T23:50"))
   db.mall.time_zone = "Asia/Tokyo"
   for spot in 0..=4 {
     id = "{spot}"
     db.junctions.insert(id, state.Junction { name: "Junction {id}", across: 0, down: 0 })
-    kind: Kind = if exits.any(it => it == spot) { :exit } else { :shop }
+    kind: Kind = if exits.any(it => it == spot) {
+      :exit
+    } else if station == spot {
+      :station
+    } else {
+      :shop
+    }
+
     storefront = state.Storefront { name: id, looks: "", kind, junction_id: id, keeper_id: none }
     db.storefronts.insert(id, storefront)
   }
@@ -199,12 +210,13 @@ fn Way.step(self, drawn: [Drawn], left: Int) -> Step {
 test "all that she's told is what the model says" (
   passages: [Drawn; 10],
   exits: [Spot; 2],
+  station: Spot?,
   needs: Needs,
   left: Soon,
 ) {
   set_time_limit(2m)
   drawn = passages.filter(it => it.ends.0 != it.ends.1)
-  db = drawn_mall(drawn, exits)
+  db = drawn_mall(drawn, exits, station: station)
   for goal in 1..=4 {
     all_ways = ways(drawn, [0], goal, needs)
     told = directions_at(db, mall.clock(db, moment_at(left)), "0", "{goal}", needs)
@@ -222,6 +234,8 @@ test "all that she's told is what the model says" (
     expect why.opens_at == opening.map(shown_at)
     expect why.is_open_with_stairs == (with_stairs is not none)
     expect if why.nearest_exit_id is some(id) { nearest.has(id) } else { nearest.is_empty() }
+    has_train = station is some(spot) and least_minutes(drawn, spot, needs, left) is not none
+    expect why.is_shut_in == (nearest.is_empty() and not has_train)
   }
 }
 

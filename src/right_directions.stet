@@ -23,6 +23,7 @@ pub spec fn is_right(directions: Directions, outset: Outset, destination_id: Str
       and is_true_opening(why.opens_at, outset, goal)
       and why.is_open_with_stairs == outset.with_stairs().can_reach(goal)
       and is_nearest_exit(why.nearest_exit_id, outset)
+      and why.is_shut_in == is_shut_in(outset)
     else => false
   }
 }
@@ -83,6 +84,22 @@ pub spec fn is_nearest_exit(told: Text?, outset: Outset) -> Bool {
 pub spec fn exit_at(db: State, id: Str) -> Text? {
   storefront = try db.storefronts.row(id)
   if storefront.kind is :exit { storefront.junction_id } else { none }
+}
+
+// Whether an exit or a station stands at this junction.
+pub spec fn is_door(db: State, junction_id: Str) -> Bool {
+  any id: Text {
+    db.storefronts.row(id) is some(it) and it.junction_id == junction_id and it.kind is :exit | :station
+  }
+}
+
+pub spec fn has_way_out(outset: Outset) -> Bool {
+  any door: Text { is_door(outset.db, door) and outset.can_reach(door) }
+}
+
+// A map with no exit and no station doesn't say how anyone leaves, so nobody counts as shut in.
+pub spec fn is_shut_in(outset: Outset) -> Bool {
+  not has_way_out(outset) and any door: Text { is_door(outset.db, door) }
 }
 
 // Whether the clock is the mall's own, and shows this moment.

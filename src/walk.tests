@@ -11,7 +11,7 @@ import ./visitor { pick }
 
 with scenarios, test_tabs
 
-fn set_off(seen: Str, destination: Str, is_step_free: Bool = false) -> BrowserTab {
+pub fn set_off(seen: Str, destination: Str, is_step_free: Bool = false) -> BrowserTab {
   tab = open_tab("/")
   pick(tab, seen)
   if is_step_free { tab.click("Step-free") }
@@ -20,7 +20,7 @@ fn set_off(seen: Str, destination: Str, is_step_free: Bool = false) -> BrowserTa
 }
 
 // All the signs on the screen, of which there should never be more than one.
-fn signs(tab: BrowserTab) -> List<Text> { tab.texts(css(".sign span")) }
+pub fn signs(tab: BrowserTab) -> List<Text> { tab.texts(css(".sign span")) }
 
 fn progress(tab: BrowserTab) -> List<Text> { tab.texts(css(".progress p")) }
 

@@ -6,6 +6,7 @@ import ../../src/guide { NoRoute, Place, Step }
 import ./instruction { Instruction }
 import ./place_picker { PlaceLabel }
 import ./route_needs { walk_address }
+import ./shut_in { ShutInHere }
 
 pub view Guidance(places: [Place], destination: Place, here: Str, needs: Needs) {
   // This isn't awaited, so that an answer for other needs is never left on the screen.
@@ -83,11 +84,12 @@ view NoWay(why: NoRoute, places: [Place], here: Str, needs: Needs) {
       if why.is_open_with_stairs { "The only way that's open has stairs. " }
       if why.opens_at is some(opening) {
         "There'll be a route for you at {clock_text(opening)}."
-      } else {
+      } else if not why.is_shut_in {
         "Please ask the mall's staff for help."
       }
     </p>
   </div>
+  if why.is_shut_in { <ShutInHere needs={needs}/> }
   if places.first_where(place => place.id == why.nearest_exit_id) is some(exit) {
     <a class="button primary big" href={walk_address(exit.id, here, needs)}>
       "Take me to {exit.name} instead"
