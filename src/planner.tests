@@ -1,7 +1,7 @@
-const noon = Moment.from_ms(43_200_000)
+pub const noon = Moment.from_ms(43_200_000)
 
 // `closes_in` counts from noon, when each of these trips begins.
-fn leg(
+pub fn leg(
   from: Str,
   to: Str,
   minutes: LegMinutes,

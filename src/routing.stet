@@ -1,5 +1,6 @@
 // Plans a visitor's routes from the passages that staff have saved.
 import ../share/needs { Needs }
+import ./last_chance
 import ./mall_clock { MallClock }
 import ./planner { Leg, LegMinutes, Route, Trip, length_of, stop_after }
 import ./safe_walks { Outset, is_along }
@@ -152,6 +153,27 @@ pub fn next_chance(db: State, start: Str, goal: Str, needs: Needs, clock: MallCl
     if clock.is_a_day_before(later.now) { return none }
     if has_route(db, start, goal, needs, later) { return later.now }
   }
+}
+
+// The first moment from now to `until` at which she'd get a route to none of the goals.
+pub fn first_cut_off(
+  db: State,
+  start: Str,
+  goals: [Text],
+  needs: Needs,
+  clock: MallClock,
+  until: Moment,
+) -> Moment? {
+  // By the time that the passages which are open have stopped serving, others may have opened.
+  var later = copy clock
+  while later.now <= until {
+    trip = Trip { start, leaves_at: later.now, is_step_free: needs.is_step_free }
+    too_late = try last_chance.too_late_at(legs_of(db, needs, later), goals, trip)
+    if too_late == later.now { return too_late }
+    later.now = too_late
+  }
+
+  none
 }
 
 pub fn has_route(db: State, start: Str, goal: Str, needs: Needs, clock: MallClock) -> Bool {

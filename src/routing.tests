@@ -64,6 +64,25 @@ test "the next chance is right on the nights that the clocks change" {
   expect next_chance(db, "a", "c", no_needs, autumn) == utc("2027-11-07T12:00")
 }
 
+test "she isn't cut off if another way opens by the moment that the first stops serving" {
+  (opens, cut_off) = each(("22:57", none), ("22:57:01", some(clock_at("22:57").now)))
+  var db = corridor()
+  _ = join(edit db, "a", "b", 9, hours: open_between(opens, "04:00"))
+  expect first_cut_off(db, "a", ["b"], no_needs, clock_at("22:30"), clock_at("23:30").now)
+    == cut_off
+}
+
+test "she's cut off by a closing time that the clocks skip" {
+  var db = State {}
+  _ = join(edit db, "a", "b", 3, hours: open_between("05:00", "02:45"))
+  _ = join(edit db, "a", "c", 3, hours: open_between("05:00", "03:10"))
+
+  // It's 01:30 in Toronto, and in half an hour it will be 03:00.
+  spring = MallClock("America/Toronto", utc("2027-03-14T06:30"))
+  expect first_cut_off(db, "a", ["b"], no_needs, spring, spring.now + 1h) == spring.now + 12m
+  expect first_cut_off(db, "a", ["c"], no_needs, spring, spring.now + 1h) == spring.now + 37m
+}
+
 // ## Against a plain model, which tries every walk and looks at the clock each minute
 
 pub type Spot = Int where 0 <= it <= 4
@@ -147,6 +166,31 @@ test "routes take as long as the model's quickest walks" (
   for goal in 0..=4 {
     expect routes.get("{goal}").map(it => left + it.minutes)
       == earliest(mall, [0], goal, needs, left, left)
+  }
+}
+
+test "she's cut off at the first minute when the model has no walk to any goal" (
+  mall: [Drawn; 10],
+  goals: [Spot; 2],
+  needs: Needs,
+  left: Soon,
+  patience: Soon,
+) {
+  base = utc("2027-03-01T23:50")
+  (db, clock) = (saved(mall, base), MallClock("UTC", base + 1m * left))
+  for start in 0..=4 {
+    expected = List.filled_by(patience + 1, i => left + i).first_where(minute => {
+      goals.all(goal => earliest(mall, [start], goal, needs, minute, minute) is none)
+    })
+
+    expect first_cut_off(
+      db,
+      "{start}",
+      goals.map(it => "{it}"),
+      needs,
+      clock,
+      clock.now + 1m * patience,
+    ) == expected.map(minute => base + 1m * minute)
   }
 }
 
