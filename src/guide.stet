@@ -54,7 +54,7 @@ fn minutes_at(db: State, clock: MallClock, here: Str, needs: Needs) -> Map<Text,
 
 pub type Directions =
   | follow(Step)
-  | arrived
+  | arrived(Warning?)
   | no_route(NoRoute)
   | unknown_start  // Staff have removed the junction where she was.
   | unknown_destination
@@ -71,11 +71,17 @@ pub data Step {
   minutes_left: Int,
   has_stairs_later: Bool,
   deadline: Deadline?,
+  warning: Warning?,
 }
 
 // When it will be too late to set off. The page counts `seconds_left` down by itself, since the
 // phone's clock may be wrong and its connection may drop.
 pub data Deadline { at: TimeOfDay, seconds_left: Int }
+
+// Her destination will have no way out when she arrives, or from some time soon after.
+pub type Warning = no_way_out | leave_before(TimeOfDay)
+
+const warn_within = 1h
 
 pub data NoRoute {
   opens_at: TimeOfDay?,
@@ -128,15 +134,17 @@ fn directions_at(
 
   destination = db.storefronts.get(destination_id) else return :unknown_destination
   if not db.junctions.has(here) { return :unknown_start }
-  if here == destination.junction_id { return :arrived }
+  goal = destination.junction_id
+  if here == goal { return :arrived(warning_at(db, goal, needs, clock)) }
 
   spec outset = Outset { db, start: here, needs, clock }
   routes = routing.routes_from(db, here, needs, clock)
-  if routes.get(destination.junction_id) is some(route) {
-    return :follow(first_step(db, route, clock, proof_only(outset)))
+  if routes.get(goal) is some(route) {
+    arrival = MallClock { ..clock, now: clock.now + 1m * route.minutes }
+    warning = warning_at(db, goal, needs, arrival)
+    return :follow(first_step(db, route, clock, warning, proof_only(outset)))
   }
 
-  goal = destination.junction_id
   with_stairs = Needs { ..needs, is_step_free: false }
   doors = doors_of(db)
   :no_route(NoRoute {
@@ -147,12 +155,25 @@ fn directions_at(
   })
 }
 
+fn warning_at(db: State, goal: Str, needs: Needs, arrival: MallClock) -> Warning? {
+  doors = doors_of(db)
+  if doors.is_empty() { return none }
+  cut_off = try routing.first_cut_off(db, goal, doors, needs, arrival, arrival.now + warn_within)
+  if cut_off == arrival.now { :no_way_out } else { :leave_before(arrival.time_at(cut_off)) }
+}
+
 // The junctions that have an exit or a station.
 fn doors_of(db: State) -> List<Text> {
   db.storefronts.all().values().filter(it => it.kind.leads_out()).map(it => it.junction_id)
 }
 
-fn first_step(db: State, route: Route, clock: MallClock, outset: ProofOnly<Outset>) -> Step {
+fn first_step(
+  db: State,
+  route: Route,
+  clock: MallClock,
+  warning: Warning?,
+  outset: ProofOnly<Outset>,
+) -> Step {
   proved require identical(outset.db, db) and identical(outset.clock, clock)
   proved require outset.is_safe(route.legs) and route.minutes == length_of(route.legs)
   proved require every leg in route.legs { routing.is_timed(leg, db, clock) }
@@ -177,6 +198,7 @@ fn first_step(db: State, route: Route, clock: MallClock, outset: ProofOnly<Outse
       at: clock.time_at(clock.now + it),
       seconds_left: it.ms() / 1000,
     }),
+    warning,
   }
 }
 

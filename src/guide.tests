@@ -59,7 +59,7 @@ test "each sign is the one seen from her end, there and back, and after a restar
     start([])
     expect signs("Starlight Cinema", "Platform News", any_way)
       == ["Sunken Garden", "Up to Fountain Plaza", "Clock Hall & Trains", "Trains"]
-    expect ask("Crumb Bakery", "Daily Mart", any_way) is :arrived
+    expect ask("Crumb Bakery", "Daily Mart", any_way) == :arrived(none)
   })
 }
 
@@ -107,6 +107,27 @@ test "closing times go by the mall's clocks, and not the server's" {
     expect ask("Mole Books", "Ramen Tanuki", step_free) is :no_route(_)  // It opens at 11:00.
     set_zone(staff, "Asia/Tokyo")
     expect signs("Mole Books", "Ramen Tanuki", step_free) == ["Lantern Alley Eats"]
+  })
+}
+
+test "she's warned if there's no way out when she arrives, or won't be within the hour" {
+  play(() => {
+    _ = open_sample()
+    in_time = Warning.leave_before(clock("20:57"))
+    cases: List<(Str, Warning?)> = [
+      ("19:53", none),
+      ("19:53:59", none),
+      ("19:54", in_time),
+      ("20:53", in_time),
+      ("20:53:59", in_time),
+      ("20:54", :no_way_out),
+      ("20:55", :no_way_out),
+    ]
+    for (of_day, warning) in cases {
+      wait_until(of_day)
+      expect ask("Information Desk", "Thread & Needle", step_free) is :follow(step)
+        and (step.sign, step.warning) == ("East Gallery", warning)
+    }
   })
 }
 
@@ -188,8 +209,16 @@ fn drawn_mall(drawn: [Drawn], exits: [Spot], station: Spot? = none) -> State {
   db
 }
 
+// What she'd find by asking for each of the doors at each minute, from her arrival at `goal`.
+fn warning_for(drawn: [Drawn], doors: [Spot], goal: Int, needs: Needs, arrival: Int) -> Warning? {
+  ways_out = doors.flat_map(door => ways(drawn, [goal], door, needs))
+  shut_in = try first_minute(arrival, minute => not ways_out.any(it => it.is_open(drawn, minute)))
+  if shut_in == arrival { return :no_way_out }
+  if shut_in - arrival <= 60 { :leave_before(shown_at(shut_in)) } else { none }
+}
+
 // The step that would begin this way, from junction 0.
-fn Way.step(self, drawn: [Drawn], left: Int) -> Step {
+fn Way.step(self, drawn: [Drawn], left: Int, warning: Warning?) -> Step {
   (first, minutes) = @passages[0]
   next = drawn[first].ends.0 + drawn[first].ends.1
   too_late = first_minute(left, minute => not @is_open(drawn, minute))
@@ -204,6 +233,7 @@ fn Way.step(self, drawn: [Drawn], left: Int) -> Step {
     minutes_left: @minutes,
     has_stairs_later: @passages[1..].any(((i, _)) => drawn[i].has_stairs),
     deadline: too_late.map(it => Deadline { at: shown_at(it), seconds_left: 60 * (it - left) }),
+    warning,
   }
 }
 
@@ -217,12 +247,17 @@ test "all that she's told is what the model says" (
   set_time_limit(2m)
   drawn = passages.filter(it => it.ends.0 != it.ends.1)
   db = drawn_mall(drawn, exits, station: station)
+  var doors: List<Spot> = [exits[0], exits[1]]
+  if station is some(gate) { doors.push(gate) }
+  expect directions_at(db, mall.clock(db, moment_at(left)), "0", "0", needs)
+    == :arrived(warning_for(drawn, doors, 0, needs, left))
   for goal in 1..=4 {
     all_ways = ways(drawn, [0], goal, needs)
     told = directions_at(db, mall.clock(db, moment_at(left)), "0", "{goal}", needs)
     if least_minutes(drawn, goal, needs, left) is some(least) {
       quickest = all_ways.filter(it => it.minutes == least and it.is_open(drawn, left))
-      expect told is :follow(step) and quickest.map(it => it.step(drawn, left)).has(step)
+      warning = warning_for(drawn, doors, goal, needs, left + least)
+      expect told is :follow(step) and quickest.map(it => it.step(drawn, left, warning)).has(step)
       continue
     }
 
@@ -246,7 +281,7 @@ fn follow_signs(drawn: [Drawn], goal: Int, needs: Needs, left: Int) -> Int? {
   var here = 0, now = left, promised = Int.max_value()
   loop {
     told = directions_at(db, mall.clock(db, moment_at(now)), "{here}", "{goal}", needs)
-    :follow(step) = told else return if told is :arrived { some(now) } else { none }
+    :follow(step) = told else return if told is :arrived(_) { some(now) } else { none }
     passage = drawn[step.passage_id.to_int() else panic("an id is a position")]
     expect is_open_throughout(passage, now, now + step.minutes)
     expect not passage.is_shut and not (needs.is_step_free and passage.has_stairs)
@@ -278,4 +313,12 @@ test "she arrives early if a shortcut opens while she walks" {
   drawn = [hall, long_way, shortcut]
   expect least_minutes(drawn, 2, any_way, 0) == 3
   expect follow_signs(drawn, 2, any_way, 0) == 2
+}
+
+test "exactly an hour after her arrival counts as within the hour" {
+  gate = Drawn { ends: (0, 1), minutes: 2, has_stairs: false, is_shut: false, open: (30, 2) }
+  db = drawn_mall([gate], [1])
+  (sooner, warning) = each<(Duration, Warning?)>((0s, :leave_before(shown_at(0))), (1us, none))
+  now = moment_at(-60) - sooner
+  expect directions_at(db, mall.clock(db, now), "0", "0", any_way) == :arrived(warning)
 }

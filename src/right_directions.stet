@@ -14,7 +14,7 @@ pub spec fn is_right(directions: Directions, outset: Outset, destination_id: Str
     outset.db.storefronts.row(destination_id) else return directions is :unknown_destination
   if outset.db.junctions.row(outset.start) is none { return directions is :unknown_start }
   goal = destination.junction_id
-  if outset.start == goal { return directions is :arrived }
+  if outset.start == goal { return directions is :arrived(_) }
 
   match directions {
     :follow(step) => outset.takes_at_least(step.minutes_left, goal)
@@ -150,7 +150,7 @@ pub proof fn each_sign_gets_her_closer(
   require 0 <= arrives.micros() - sets_off.micros() <= 60_000_000 * step.minutes
 
   claim step.minutes >= 1
-  claim next is :arrived
+  claim next is :arrived(_)
     or (next is :follow(then) and then.minutes_left <= step.minutes_left - step.minutes)
 
   spec goal = outset.db.storefronts.row(destination_id)?.junction_id else ""

@@ -49,7 +49,7 @@ pub view Guidance(places: [Place], destination: Place, here: Str, needs: Needs) 
           needs={needs}
         />
       }
-      some(:arrived) => <Arrival destination={destination}/>
+      some(:arrived(_)) => <Arrival destination={destination}/>
       some(:no_route(why)) => <NoWay why={why} places={places} here={here} needs={needs}/>
       some(:unknown_start | :unknown_destination) => {
         <h1>"The map has changed"</h1>
