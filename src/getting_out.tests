@@ -1,13 +1,16 @@
 // A visitor in the sample mall is told when she has no way out. Each time was worked out by hand.
 import calls { Seen }
 import test_tabs { BrowserTab, css }
-import server/scenarios { TestClient, becomes_true }
+import server/scenarios { TestClient, becomes_true, wait }
+import ../share/hours { open_between }
 import ../share/kinds { Kind }
-import ./guide { shut, wait_until }
+import ./guide { place, shut, wait_until }
 import ./main { play }
+import ./passages { PassageDetails, between }
 import ./sample { open_sample }
 import ./storefronts
-import ./walk { set_off }
+import ./visitor { pick }
+import ./walk { set_off, signs }
 
 with scenarios, test_tabs
 
@@ -24,6 +27,124 @@ fn remove_all(staff: TestClient, kinds: [Kind]) {
 const no_way_out =
   "You have no way out from here. There's no step-free route to any exit or station. "
     + "Please ask the mall's staff for help."
+
+const cant_get_out = "You won't be able to get out from Thread & Needle."
+
+fn leave_before(of_day: Str, name: Str = "Thread & Needle") -> Text {
+  "Leave {name} before {of_day}, or you'll be shut in."
+}
+
+fn headlines(tab: BrowserTab) -> List<Text> { tab.texts(css(".shut-in strong")) }
+
+// The gallery closes at 21:00 and takes 3 minutes, and the only other way out has stairs.
+fn set_off_for_gallery(of_day: Str) -> BrowserTab {
+  wait_until(of_day)
+  set_off("Information Desk", "Thread & Needle", is_step_free: true)
+}
+
+test "she's told when to leave her destination, and the time follows her needs" {
+  play(() => {
+    _ = open_sample()
+    tab = set_off_for_gallery("20:30")
+    expect signs(tab) == ["East Gallery"] and headlines(tab) == [leave_before("20:57")]
+    expect tab.texts(css(".shut-in ~ a.primary")) == ["I've reached East Gallery"]
+    tab.click("Extra time")
+    expect headlines(tab) == [leave_before("20:55")]
+    tab.click("Step-free")
+    expect signs(tab) == ["East Gallery"] and warnings(tab).is_empty()
+  })
+}
+
+test "the warning follows the clock, and she keeps her sign even if she couldn't get out" {
+  play(() => {
+    _ = open_sample()
+    tab = set_off_for_gallery("19:53")
+    expect signs(tab) == ["East Gallery"] and warnings(tab).is_empty()
+    wait_until("19:54:03")
+    expect headlines(tab) == [leave_before("20:57")]
+
+    tab.hide()
+    wait_until("20:53")
+    tab.show()
+    wait(3s)
+    expect headlines(tab) == [leave_before("20:57")]
+    wait_until("20:54:03")
+    expect headlines(tab) == [cant_get_out]
+    wait_until("20:55")
+    expect signs(tab) == ["East Gallery"] and headlines(tab) == [cant_get_out]
+    expect tab.is_visible("Set off before 20:57. A passage on this route closes soon.")
+  })
+}
+
+test "she's still warned once she has arrived, and is told when it's too late" {
+  play(() => {
+    _ = open_sample()
+    tab = set_off_for_gallery("20:30")
+    wait_until("20:33")
+    tab.click("I've reached East Gallery")
+    expect tab.is_visible("You've arrived") and headlines(tab) == [leave_before("20:57")]
+    expect tab.texts(css(".shut-in ~ a.primary")) == ["Go somewhere else from here"]
+    wait_until("20:58")
+    expect tab.is_visible("You've arrived") and headlines(tab) == [cant_get_out]
+  })
+}
+
+test "the warning comes with every sign of the walk" {
+  play(() => {
+    _ = open_sample()
+    wait_until("23:00")
+    tab = set_off("Central Station", "Ramen Tanuki", is_step_free: true)
+    for junction in ["Clock Hall", "West Arcade", "Lantern Alley"] {
+      expect headlines(tab) == [leave_before("23:28", name: "Ramen Tanuki")]
+      tab.click("I've reached {junction}")
+    }
+  })
+}
+
+test "a station is a way out of its own junction, though its passage closes" {
+  play(() => {
+    _ = open_sample()
+    wait_until("00:10")
+    tab = set_off("Information Desk", "Central Station", is_step_free: true)
+    expect signs(tab) == ["Trains"] and warnings(tab).is_empty()
+  })
+}
+
+test "she's warned when staff shut her other way out, and her sign stays the same" {
+  play(() => {
+    staff = open_sample()
+    wait_until("22:30")
+    tab = set_off("Exit 3 · Museum", "Starlight Cinema", is_step_free: true)
+    expect signs(tab) == ["Lift to B2 Cinema"] and warnings(tab).is_empty()
+    shut(staff, "Garden & Cinema")
+    expect becomes_true(3s, () => not warnings(tab).is_empty())
+    expect headlines(tab) == [leave_before("22:58", name: "Starlight Cinema")]
+    expect signs(tab) == ["Lift to B2 Cinema"] and tab.count(css(".changed")) == 0
+  })
+}
+
+test "a passage that will open is a way out, unless she'd be shut in before it does" {
+  play(() => {
+    (opens, expected) = each<(Str, List<Text>)>(("20:50", []), ("21:05", [leave_before("20:57")]))
+    staff = open_sample()
+    ramp = between(place("Thread & Needle").junction_id, place("Toy Burrow").junction_id)
+    hours = open_between(opens, "23:00")
+    _ = staff.send(Server.passages.add(PassageDetails { ..ramp, minutes: 2, hours }))
+    tab = set_off_for_gallery("20:30")
+    expect signs(tab) == ["East Gallery"] and headlines(tab) == expected
+  })
+}
+
+test "with no signal, the warning stays up with her sign, or with “You've arrived”" {
+  play(() => {
+    _ = open_sample()
+    tab = set_off_for_gallery("20:50")
+    if each(false, true) { tab.click("I've reached East Gallery") }
+    tab.set_network(:offline)
+    wait_until("20:56:30")
+    expect headlines(tab) == [leave_before("20:57")]
+  })
+}
 
 test "with no route and no way out, she's told to ask for help, even if there's a route later" {
   play(() => {
@@ -52,8 +173,14 @@ test "a station is a way out, though it isn't offered as an exit" {
 test "a map with no exit and no station gives no warnings" {
   play(() => {
     remove_all(open_sample(), [:exit, :station])
+    tab = set_off_for_gallery(each("20:30", "20:55"))
+    expect signs(tab) == ["East Gallery"] and warnings(tab).is_empty()
+    tab.click("I've reached East Gallery")
+    expect tab.is_visible("You've arrived") and warnings(tab).is_empty()
+
     wait_until("21:02")
-    tab = set_off("Thread & Needle", "Information Desk", is_step_free: true)
+    tab.click("Go somewhere else from here")
+    pick(tab, "Information Desk")
     expect tab.is_visible("No step-free route right now") and warnings(tab).is_empty()
   })
 }

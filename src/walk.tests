@@ -345,6 +345,10 @@ test "the longest names and signs fit a small phone" {
     long_front = Front { name: "W".repeat(60), looks: "W".repeat(80) }
     _ = staff.send(Server.storefronts.update_front(needle.id, Edit.of(old_front, long_front)))
 
+    // She's then warned about getting out, which repeats the name.
+    shut(staff, "Down to Atrium")
+    wait_until("20:30")
+
     tab = open_tab("/")
     tab.resize(320, 640)
     for name in ["Information Desk", long_front.name] {
@@ -357,7 +361,7 @@ test "the longest names and signs fit a small phone" {
       tab.click(label)
     }
 
-    expect not tab.overflows_horizontally(css("html"))
+    expect tab.count(css(".shut-in")) == 1 and not tab.overflows_horizontally(css("html"))
   })
 }
 

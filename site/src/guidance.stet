@@ -2,11 +2,11 @@
 import icons { Icon }
 import ../../share/hours { clock_text }
 import ../../share/needs { Needs }
-import ../../src/guide { NoRoute, Place, Step }
+import ../../src/guide { NoRoute, Place, Step, Warning }
 import ./instruction { Instruction }
 import ./place_picker { PlaceLabel }
 import ./route_needs { walk_address }
-import ./shut_in { ShutInHere }
+import ./shut_in { ShutInHere, ShutInWarning }
 
 pub view Guidance(places: [Place], destination: Place, here: Str, needs: Needs) {
   // This isn't awaited, so that an answer for other needs is never left on the screen.
@@ -49,7 +49,9 @@ pub view Guidance(places: [Place], destination: Place, here: Str, needs: Needs) 
           needs={needs}
         />
       }
-      some(:arrived(_)) => <Arrival destination={destination}/>
+      some(:arrived(warning)) => {
+        <Arrival destination={destination} warning={warning} needs={needs}/>
+      }
       some(:no_route(why)) => <NoWay why={why} places={places} here={here} needs={needs}/>
       some(:unknown_start | :unknown_destination) => {
         <h1>"The map has changed"</h1>
@@ -64,13 +66,14 @@ pub view Guidance(places: [Place], destination: Place, here: Str, needs: Needs) 
   </a>
 }
 
-view Arrival(destination: Place) {
+view Arrival(destination: Place, warning: Warning?, needs: Needs) {
   <div class="outcome card">
     <span class="tick"><Icon name={icons.check}/></span>
     <h1>"You've arrived"</h1>
     <p class="muted">"Look around for"</p>
     <PlaceLabel place={destination}/>
   </div>
+  <ShutInWarning warning={warning} destination={destination} needs={needs}/>
   <a class="button primary big" href="/from/{destination.id}">"Go somewhere else from here"</a>
 }
 

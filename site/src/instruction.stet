@@ -5,6 +5,7 @@ import ../../share/needs { Needs }
 import ../../src/guide { Place, Step }
 import ./place_picker { PlaceLabel }
 import ./route_needs { walk_address }
+import ./shut_in { ShutInWarning }
 
 const most_landmarks = 2
 const most_dots = 12
@@ -53,6 +54,7 @@ pub view Instruction(
     <small>"Follow the sign"</small>
     <span>{step.sign}</span>
   </h1>
+  <ShutInWarning warning={step.warning} destination={destination} needs={needs}/>
   if step.deadline is some(deadline) and deadline.seconds_left <= warn_within_seconds {
     <p class="alert warning deadline">
       "Set off before {clock_text(deadline.at)}. A passage on this route closes soon."
