@@ -10,7 +10,7 @@ import ./mall_clock { MallClock }
 import ./planner { Route, length_of }
 import ./right_directions {
   are_least_minutes, begins, exit_at, has_all_junctions, is_mall_clock, is_nearest_exit, is_right,
-  points_along,
+  is_door, is_true_warning, points_along,
 }
 import ./routing
 import ./safe_walks { Outset }
@@ -156,6 +156,8 @@ fn directions_at(
 }
 
 fn warning_at(db: State, goal: Str, needs: Needs, arrival: MallClock) -> Warning? {
+  claim is_true_warning(result, Outset { db, start: goal, needs, clock: arrival })
+
   doors = doors_of(db)
   if doors.is_empty() { return none }
   cut_off = try routing.first_cut_off(db, goal, doors, needs, arrival, arrival.now + warn_within)
@@ -164,6 +166,9 @@ fn warning_at(db: State, goal: Str, needs: Needs, arrival: MallClock) -> Warning
 
 // The junctions that have an exit or a station.
 fn doors_of(db: State) -> List<Text> {
+  claim every junction_id: Text { result.has(junction_id) == is_door(db, junction_id) }
+  claim result.is_empty() or is_door(db, result[0])
+
   db.storefronts.all().values().filter(it => it.kind.leads_out()).map(it => it.junction_id)
 }
 
@@ -178,7 +183,9 @@ fn first_step(
   proved require outset.is_safe(route.legs) and route.minutes == length_of(route.legs)
   proved require every leg in route.legs { routing.is_timed(leg, db, clock) }
   claim if has_all_junctions(db) { succeeds }
-  claim if succeeds { begins(result, route.legs, outset) }
+  claim if succeeds {
+    begins(result, route.legs, outset) and result.warning == warning
+  }
 
   spare = routing.time_to_spare(route, clock.now)
   proof routing.least_slack_is_deadline(spare, route.legs, outset)

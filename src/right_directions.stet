@@ -2,7 +2,7 @@
 // definitions, which never run, and which call none of the code they judge.
 import time { TimeOfDay }
 import tzdata
-import ./guide { Deadline, Directions, Step }
+import ./guide { Deadline, Directions, Step, Warning }
 import ./mall_clock { MallClock }
 import ./planner { Leg, length_of }
 import ./safe_walks { Outset }
@@ -14,11 +14,14 @@ pub spec fn is_right(directions: Directions, outset: Outset, destination_id: Str
     outset.db.storefronts.row(destination_id) else return directions is :unknown_destination
   if outset.db.junctions.row(outset.start) is none { return directions is :unknown_start }
   goal = destination.junction_id
-  if outset.start == goal { return directions is :arrived(_) }
+  if outset.start == goal {
+    return directions is :arrived(warning) and is_true_warning(warning, outset)
+  }
 
   match directions {
     :follow(step) => outset.takes_at_least(step.minutes_left, goal)
       and any walk: List<Leg> { outset.is_way_to(goal, walk) and begins(step, walk, outset) }
+      and is_true_warning(step.warning, outset.arriving(goal, step.minutes_left))
     :no_route(why) => not outset.can_reach(goal)
       and is_true_opening(why.opens_at, outset, goal)
       and why.is_open_with_stairs == outset.with_stairs().can_reach(goal)
@@ -89,7 +92,9 @@ pub spec fn exit_at(db: State, id: Str) -> Text? {
 // Whether an exit or a station stands at this junction.
 pub spec fn is_door(db: State, junction_id: Str) -> Bool {
   any id: Text {
-    db.storefronts.row(id) is some(it) and it.junction_id == junction_id and it.kind is :exit | :station
+    db.storefronts.row(id) is some(it)
+      and it.junction_id == junction_id
+      and it.kind is :exit | :station
   }
 }
 
@@ -100,6 +105,30 @@ pub spec fn has_way_out(outset: Outset) -> Bool {
 // A map with no exit and no station doesn't say how anyone leaves, so nobody counts as shut in.
 pub spec fn is_shut_in(outset: Outset) -> Bool {
   not has_way_out(outset) and any door: Text { is_door(outset.db, door) }
+}
+
+// Whether she's warned just if she'd be shut in on arrival, or up to an hour after it, and is told
+// the first moment at which she would be.
+pub spec fn is_true_warning(told: Warning?, arrival: Outset) -> Bool {
+  match told {
+    none => every moment: Moment {
+      if is_within_an_hour(moment, arrival) { not is_shut_in(arrival.at(moment)) }
+    }
+    some(:no_way_out) => is_shut_in(arrival)
+    some(:leave_before(at)) => any first: Moment {
+      first > arrival.clock.now
+        and is_within_an_hour(first, arrival)
+        and mall_clock.shows(arrival.clock.time_zone, first, at)
+        and is_shut_in(arrival.at(first))
+        and every moment: Moment {
+          if arrival.clock.now <= moment < first { has_way_out(arrival.at(moment)) }
+        }
+    }
+  }
+}
+
+spec fn is_within_an_hour(moment: Moment, arrival: Outset) -> Bool {
+  0 <= moment.micros() - arrival.clock.now.micros() <= 3_600_000_000
 }
 
 // Whether the clock is the mall's own, and shows this moment.
@@ -165,6 +194,42 @@ pub proof fn each_sign_gets_her_closer(
     prove there.is_way_to(goal, walk[1..])
       and length_of(walk[1..]) == step.minutes_left - step.minutes
   }
+}
+
+// She's never shut in without a word. Say that she's sent somewhere with no warning, in a mall that
+// has an exit or a station, and stays for up to an hour. Unless staff change the map, there's then
+// one that she can ask for, and be led to.
+pub proof fn no_warning_means_she_can_leave(
+  outset: Outset,
+  destination_id: Str,
+  step: Step,
+  leaves: Moment,
+) {
+  spec goal = outset.db.storefronts.row(destination_id)?.junction_id else ""
+  spec arrives = outset.clock.now + 1m * step.minutes_left
+  spec there = Outset { ..outset.at(leaves), start: goal }
+
+  require is_right(:follow(step), outset, destination_id) and step.warning is none
+  require any id: Text {
+    outset.db.storefronts.row(id)?.kind is some(:exit | :station)
+  }
+
+  require outset.db.junctions.row(goal) is not none
+  require arrives <= leaves <= arrives + 1h
+
+  claim any id: Text {
+    outset.db.storefronts.row(id)?.kind is some(:exit | :station) and every told: Directions {
+      if is_right(told, there, id) { told is :follow(_) | :arrived(_) }
+    }
+  }
+
+  prove every id: Text {
+    if outset.db.storefronts.row(id) is some(it) and it.kind is :exit | :station {
+      is_door(outset.db, it.junction_id)
+    }
+  }
+
+  prove has_way_out(there)
 }
 
 proof fn rest_is_safe(outset: Outset, walk: [Leg], arrives: Moment) {

@@ -1,6 +1,6 @@
 // Plans a visitor's routes from the passages that staff have saved.
 import ../share/needs { Needs }
-import ./last_chance
+import ./last_chance { leads_to_any }
 import ./mall_clock { MallClock }
 import ./planner { Leg, LegMinutes, Route, Trip, length_of, stop_after }
 import ./safe_walks { Outset, is_along }
@@ -164,11 +164,29 @@ pub fn first_cut_off(
   clock: MallClock,
   until: Moment,
 ) -> Moment? {
+  spec outset = Outset { db, start, needs, clock }
+  claim if result is some(first) {
+    clock.now <= first <= until and not outset.at(first).can_reach_any(goals)
+  }
+
+  claim every moment: Moment {
+    if clock.now <= moment <= until and (result is not some(first) or moment < first) {
+      outset.at(moment).can_reach_any(goals)
+    }
+  }
+
   // By the time that the passages which are open have stopped serving, others may have opened.
   var later = copy clock
   while later.now <= until {
+    invariant identical(later.time_zone, clock.time_zone) and later.now >= clock.now
+    invariant every moment: Moment {
+      if clock.now <= moment < later.now { outset.at(moment).can_reach_any(goals) }
+    }
+
     trip = Trip { start, leaves_at: later.now, is_step_free: needs.is_step_free }
-    too_late = try last_chance.too_late_at(legs_of(db, needs, later), goals, trip)
+    legs = legs_of(db, needs, later)
+    proof legs_tell_the_truth(outset.at(later.now), goals, legs, trip)
+    too_late = try last_chance.too_late_at(legs, goals, trip)
     if too_late == later.now { return too_late }
     later.now = too_late
   }
@@ -227,6 +245,37 @@ proof fn planner_may_take(walk: [Leg], outset: Outset, legs: [Leg], trip: Trip) 
 
   prove every i, leg in walk { legs.has(copies[i]) and is_same_way(leg, copies[i]) }
   prove every i, leg in walk { copies[i].to == leg.to and copies[i].minutes == leg.minutes }
+}
+
+// The legs lead to a goal now if she can reach one, and she can whenever they still do.
+proof fn legs_tell_the_truth(outset: Outset, goals: [Text], legs: [Leg], trip: Trip) {
+  require are_copies(legs, outset.db, outset.needs, outset.clock)
+  require trip.start == outset.start and trip.leaves_at == outset.clock.now
+  require trip.is_step_free == outset.needs.is_step_free
+
+  claim if outset.can_reach_any(goals) { leads_to_any(goals, legs, trip) }
+  claim every moment: Moment {
+    if moment >= trip.leaves_at and leads_to_any(goals, legs, Trip { ..trip, leaves_at: moment }) {
+      outset.at(moment).can_reach_any(goals)
+    }
+  }
+
+  prove every walk: List<Leg> {
+    if outset.is_safe(walk) and goals.has(stop_after(walk, trip.start)) {
+      leads_to_any(goals, legs, trip)
+    }
+  } by {
+    planner_may_take(walk, outset, legs, trip)
+  }
+
+  prove every moment: Moment {
+    every walk: List<Leg> {
+      if moment >= trip.leaves_at
+          and planner.is_walkable(walk, legs, Trip { ..trip, leaves_at: moment }) {
+        outset.at(moment).is_safe(walk)
+      }
+    }
+  }
 }
 
 // The microseconds between her getting through the leg at `index` and its closing.

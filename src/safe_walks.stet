@@ -14,6 +14,11 @@ pub spec fn Outset.at(self, now: Moment) -> Outset {
   Outset { ..self, clock: MallClock { ..@clock, now } }
 }
 
+// The same visitor, once she has walked for that many minutes to `goal`.
+pub spec fn Outset.arriving(self, goal: Str, minutes: Int) -> Outset {
+  Outset { ..@at(@clock.now + 1m * minutes), start: goal }
+}
+
 // The same visitor, if she didn't mind stairs.
 pub spec fn Outset.with_stairs(self) -> Outset {
   Outset { ..self, needs: Needs { ..@needs, is_step_free: false } }
@@ -55,6 +60,10 @@ pub spec fn Outset.is_way_to(self, goal: Str, walk: [Leg]) -> Bool {
 
 pub spec fn Outset.can_reach(self, goal: Str) -> Bool {
   any walk: List<Leg> { @is_way_to(goal, walk) }
+}
+
+pub spec fn Outset.can_reach_any(self, goals: [Text]) -> Bool {
+  any goal in goals { @can_reach(goal) }
 }
 
 // Whether every safe walk to `goal` takes at least this long.

@@ -32,7 +32,9 @@ pub view ShutInHere(needs: Needs) {
   </Notice>
 }
 
-fn route_noun(needs: Needs) -> Str { if needs.is_step_free { "step-free route" } else { "route" } }
+fn route_noun(needs: Needs) -> Str {
+  if needs.is_step_free { "step-free route" } else { "route" }
+}
 
 view Notice(children: view()) {
   <div class="alert danger shut-in"><Icon name={icons.door_closed}/><p>children()</p></div>
