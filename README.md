@@ -1,6 +1,6 @@
 # Sign by Sign Underground
 
-A walking guide for an underground mall. A visitor picks a storefront that she can see and a destination, and follows one sign at a time. If she gets lost, she picks another storefront and goes on from there. She needs no account, and can ask for a step-free route or for extra time.
+A walking guide for an underground mall. A visitor picks a storefront that she can see and a destination, and follows one sign at a time. If she gets lost, she picks another storefront and goes on from there. She needs no account, and can ask for a step-free route or for extra time. If she'd have no way out of her destination, on arrival or within the hour after, she's warned before she sets off.
 
 Staff draw the junctions and passages on a map, shut a passage that can't be used, and are warned of places that are cut off or need stairs. Shopkeepers keep their own storefronts' names up to date. NOTES.md has the rules.
 
@@ -24,14 +24,16 @@ For every mutation (src/state.stet):
 - Only staff can change passages, junctions and the mall's settings.
 - Anyone else can change only the name and looks of a storefront that they keep.
 - A passage or a storefront is only ever put at junctions that exist, and a junction that's in use isn't removed.
+- No storefront, junction, sign or mall is newly given a name that shows nothing. Which characters show nothing is only tested.
 
 For every map, time zone, starting point and moment, of what the server sends a visitor (src/guide.stet):
 - **Her sign** is the one at her end of the first passage of a safe walk to her destination, and no safe walk over the saved passages is quicker. The minutes, the count of signs and the warnings of stairs are that walk's. Replanning is the same call, so this covers it.
 - **A safe walk** (src/safe_walks.stet) is unbroken, has no stairs if she asked for step-free, and has no passage that's shut. Each passage is open from when she sets off until she's through it, at her pace, which includes any extra time.
 - **A passage is open** (src/mall_clock.stet) while the mall's clocks show a time within its saved hours, even on a night when they change. If they skip or repeat its closing time, it closes at the earlier moment.
 - **The time to set off by** is exact. The walk is safe at every moment before it and not at that one, and the seconds that she's sent never run past it. If she's sent none, the walk is safe whenever she leaves.
-- **She's never stranded on the way, or sent in circles** (src/right_directions.stet). If she sets off in time and keeps her pace, and neither the map nor her needs change, her next answer is "arrived" or a sign with fewer minutes to go. There may be no way out again once she has arrived.
-- **"Arrived"** is said only at her destination's junction, and **"no route"** only if no safe walk leads there. She's then told the first time in the coming day at which there'll be one, whether there's one with stairs, and the exit whose junction she can reach soonest. Each is left out only if there's none.
+- **She's never stranded on the way, or sent in circles** (src/right_directions.stet). If she sets off in time and keeps her pace, and neither the map nor her needs change, her next answer is "arrived" or a sign with fewer minutes to go.
+- **She's warned if she'd be shut in** (src/right_directions.stet). A way out is a safe walk to an exit or a station. Each sign, and "arrived", has a warning just if her destination has none when she arrives, or at some moment up to an hour later. A time to leave before is exact: she has a way out at every moment from her arrival until then, and none at that one. Warned or not, she gets the quickest walk. A map with no exit and no station gives no warnings.
+- **"Arrived"** is said only at her destination's junction, and **"no route"** only if no safe walk leads there. She's then told the first time in the coming day at which there'll be one, whether there's one with stairs, and the exit whose junction she can reach soonest. Each is left out only if there's none. She's told that she has no way out just if that's so, on a map that has an exit or a station.
 - **The minutes to each junction,** which are shown beside the destinations, are those of the quickest safe walk.
 - She isn't refused an answer, so long as every passage's junctions exist, which is the rule above.
 
@@ -47,16 +49,17 @@ The proofs stop at the server's answer, and cover the calls that return: that pl
 - That the storefront she picks is turned into the right junction. The proofs begin at a junction.
 - Everything on the page, including that it shows what it was sent, and that step-free stays on through "I'm lost", a reload, Back and a shared link.
 - That with no signal a sign is taken down in time, even if it came slowly, and doesn't return on Back or when the phone wakes. None is shown before the page's script has come to take it down (test/first_screens.mjs).
+- That a person's name has to show something too, and that a storefront which was saved with a blank name can be renamed.
 - The warnings on the staff's map, and that staff's and shopkeepers' valid changes are saved as they were entered.
 - That only staff can see email addresses, or who keeps a storefront, and that only an admin can empty the map.
 - Stale screens, people acting at once, lost replies and restarts.
 
 A claim can be wrong too, so whole directions are also compared with a slow model that tries every walk, on generated malls. Closing times are compared with another around each of 2027's changes of the clocks, in every zone.
 
-Planning is repeated every two seconds for each visitor whose screen is on. In a mall of 900 junctions it took about 10 ms, or 160 ms if there was no route and passages opened at 48 different times. On four cores, the server kept up with 200 simulated visitors there, and with 800 from one address in the sample mall. A visitor needs a connection to get each next sign, and to hear that staff have shut a passage.
+Planning is repeated every two seconds for each visitor whose screen is on. In a mall of 900 junctions it took about 10 ms, or 160 ms if there was no route and passages opened at 48 different times. Looking for a way out adds about 3 ms, or 50 ms if each minute of the hour has a different one (test/large_mall.mjs). Before that was added, on four cores, the server kept up with 200 simulated visitors there, and with 800 from one address in the sample mall. A visitor needs a connection to get each next sign, and to hear that staff have shut a passage.
 
 ## Where things are
-- src/ is the server. Start with state.stet, for the data and its rules, and then guide.stet, routing.stet and planner.stet. safe_walks.stet and right_directions.stet define what their claims mean. visitor.tests, walk.tests, map.tests and office.tests use the page as each kind of person would.
+- src/ is the server. Start with state.stet, for the data and its rules, and then guide.stet, routing.stet, planner.stet and last_chance.stet. safe_walks.stet and right_directions.stet define what their claims mean. visitor.tests, walk.tests, getting_out.tests, map.tests and office.tests use the page as each kind of person would.
 - site/src/ is the page, which starts in app.stet. share/ has what both sides use.
 
 The page uses Stet's look, data_table, zoomable, combobox, dialog, toasts and icons. It leaves out extra/panes, since the panel beside the map has to go under it on a phone and gains nothing from resizing. Junctions and shopkeepers are chosen in plain selects and not combobox.SelectField, since those lists are short enough for a phone's own picker.
