@@ -7,16 +7,27 @@ None.
 Who may see and do what:
 - **A visitor** never signs in. She sees the storefronts and gets directions, and can change nothing.
 - **A shopkeeper** can change only their own storefronts, and only the name and what it looks like. They can't add, remove or move one, list it as an exit, or hand it to someone else.
-- **Only staff** can change passages, junctions and the mall's settings. They also add, move and remove storefronts, say who keeps each, and invite shopkeepers.
+- **Only staff** can change passages, their hours, closures, junctions and the mall's settings. They also add, move and remove storefronts, say who keeps each, and invite shopkeepers.
 - **An admin** is staff who can also give roles, and empty the whole map.
-- Only staff can see who keeps a storefront, or another person's name or email address.
+- Only staff can see a closure's reason, who keeps a storefront, or another person's name or email address.
 
 Routes:
 - A step-free route never includes stairs, even after replanning.
-- No route uses a passage that is closed, or that will close before she gets through it.
+- No route uses a passage that's shut by hand, outside its hours or under a closure, at any moment from when she sets off until she's through it.
 - She gets the quickest route that keeps those rules, and is told there's none only if there's none.
 - She is shown one sign at a time, and it's the one seen from the end where she stands.
 - If she sets off before the time that she's given, and keeps her pace, she's through every passage before it closes.
+- With "no route", she's told her first route that comes before this time next week, by the mall's clocks.
+- The times that she's told, to set off by, to leave before and of the next route, are exact.
+
+The calendar:
+- Each day of a passage's week is closed, open from midnight to midnight, or has an opening and a closing time. At least one day is open.
+- Hours that run past midnight belong to the day on which they open, even if the next is closed. Hours that touch or overlap run together, with no closing between.
+- A **closure** has one or more passages that exist, a start, a later end, and a reason of up to 80 characters that shows something. It can be saved only once a time zone is chosen, and only if it ends after now.
+- Its passages are closed from its start until its end, whatever their hours. Closures may overlap, and one whose start has passed applies at once.
+- Its times are dates and minutes on the mall's clocks, and read the same if the time zone is changed. If a change of the clocks skips or repeats its start, the earlier possible moment counts, and for its end, the later.
+- "Reopen" undoes only "Shut now", and a closure's end never undoes that.
+- Removing a passage takes it out of its closures, and a closure that's left with none goes.
 
 Getting out again:
 - She has a **way out** of a junction at a given moment if, asking then with her needs, she'd get a route to some exit or station. One at that same junction counts, and so does a passage that will have opened by then.
@@ -39,13 +50,19 @@ The map:
 - The warning about getting out names her destination, and is above the button that takes her on, with every sign and on "You've arrived". With no signal it stays up for as long as they do.
 - The exit that she's offered with "no route" is never a station, though a station counts as a way out.
 - She has to be through a passage before it closes, and not just as it does.
-- Every passage on a route is open when it's planned, so she never waits at a shutter. If there's no route, she's told when there will be one, if that's within a day.
-- Each passage can be walked both ways, in the same time. Its hours are the same every day, and staff shut it by hand for anything else.
+- Every passage on a route is open when it's planned, so she never waits at a shutter.
+- Her next route is "at 16:00" if it's today, "tomorrow at 07:00", or else "on Monday 8 March at 07:00", by the mall's date.
+- Each passage can be walked both ways, in the same time.
+- The same hours every day take one entry. No hours may open and close at the same time.
+- Staff have a list of current and coming closures, earliest start first, and can edit or cancel any.
+- A closure's end has to read later than its start, even in an hour that the clocks repeat.
+- The staff's map and table tell apart a passage that's shut by hand, under a closure, or outside its hours. If it's more than one, they show the first of those. Its panel shows its week and its closures.
+- Before saving a closure, staff see which junctions it would newly leave with no way to any exit or station, and which others with no step-free one. They can still save it. This ignores hours, and counts as closed the passages that are shut by hand or in any other closure that overlaps it in time. A closure that has ended doesn't count, and "newly" compares with not having this one at all, even when it's being edited.
 - Staff may rename any storefront, since a wrong name misleads visitors, and exits and toilets have no shopkeeper.
 - Her choices of step-free and extra time stay on, on her device and in the walk's address, until she turns them off. Going Back to an address that has one turns it on again.
 - "Extra time" allows half as long again for each passage, rounded up to a whole minute.
-- Opening hours go by the mall's time zone, which staff have to choose before they can enter any. They may run past midnight.
-- If a change of the clocks skips or repeats a closing time, the earlier of the two possible moments counts. A passage is never open while the clocks show a time outside its hours, so one that opens in a repeated hour closes again as they go back. One whose opening time is skipped is open as soon as the clocks have jumped.
+- Opening hours go by the mall's time zone, which staff have to choose before they can enter any.
+- If a change of the clocks skips or repeats the closing time of a passage's hours, the earlier of the two possible moments counts. A passage is never open while the clocks show a time outside its hours, so one that opens in a repeated hour closes again as they go back. One whose opening time is skipped is open as soon as the clocks have jumped.
 - Names and signs are compared without regard to case, spacing or characters that can't be seen.
 - A map that was saved with a blank name or sign still opens. That can be renamed, and until it is, it doesn't stop any other change.
 - A junction can't be removed while it has passages or storefronts.
