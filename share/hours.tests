@@ -18,3 +18,59 @@ test "hours may run past midnight" {
   expect late.ms_left(clock(each("00:30", "04:59"))) == 0
   expect late.label() == "05:00–00:30"
 }
+
+pub fn daily(opens: Str, closes: Str) -> Week { :every_day(open_between(opens, closes)) }
+
+pub fn day(opens: Str, closes: Str) -> Day { :open(open_between(opens, closes)) }
+
+// A week whose five weekdays are alike.
+pub fn week_of(weekdays: Day, saturday: Day, sunday: Day) -> Week {
+  :by_day(Days { ..Days.all_alike(weekdays), saturday, sunday })
+}
+
+// 1 March 2027 is a Monday.
+fn march(date: Int, of_day: Str) -> Int {
+  (time.Date.of(2027, 3, date) else panic("not a date")).at(clock(of_day)).ms()
+}
+
+test "each weekday goes by its own hours" {
+  week = Week.by_day(Days {
+    monday: day("01:00", "11:00"),
+    tuesday: day("02:00", "12:00"),
+    wednesday: day("03:00", "13:00"),
+    thursday: day("04:00", "14:00"),
+    friday: day("05:00", "15:00"),
+    saturday: day("06:00", "16:00"),
+    sunday: day("07:00", "17:00"),
+  })
+
+  date = each(1..=7)
+  expect week.next_opening(march(date, "00:00")) == march(date, "0{date}:00")
+  expect week.next_closing(march(date, "10:00")) == march(date, "1{date}:00")
+}
+
+test "hours past midnight belong to the day on which they open" {
+  week = week_of(day("05:00", "00:30"), day("05:00", "00:30"), :closed)
+  expect week.next_closing(march(7, "00:10")) == march(7, "00:30")
+  expect week.next_closing(march(8, "00:10")) == march(8, "00:10")
+  expect week.next_opening(march(6, "05:00")) == march(8, "05:00")
+}
+
+test "hours that touch or overlap run together" {
+  week = week_of(day("05:00", "00:30"), :all_day, day("00:00", "02:00"))
+  expect week.next_closing(march(5, "05:00")) == march(7, "02:00")
+
+  inside = week_of(:closed, day("20:00", "06:00"), day("01:00", "02:00"))
+  expect inside.next_closing(march(7, "01:30")) == march(7, "06:00")
+
+  unbroken = week_of(:all_day, day("00:00", "23:00"), :all_day)
+  expect unbroken.next_closing(march(7, "00:00")) == march(13, "23:00")
+  expect week_of(:all_day, :all_day, :all_day).next_closing(march(3, "12:00")) is none
+}
+
+test "days in a row that have the same hours are written together" {
+  expect week_of(day("07:00", "21:00"), day("07:00", "21:00"), :closed).label()
+    == "Mon–Sat 07:00–21:00, Sun closed"
+  expect week_of(:closed, :all_day, day("10:00", "01:00")).label()
+    == "Mon–Fri closed, Sat all day, Sun 10:00–01:00"
+}
