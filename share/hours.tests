@@ -4,21 +4,6 @@ pub fn open_between(opens: Str, closes: Str) -> Hours {
   Hours { opens: clock(opens), closes: clock(closes) }
 }
 
-test "a passage is open from its opening time until just before its closing time" {
-  day = open_between("06:00", "22:00")
-  expect day.ms_left(clock("06:00")) == 16h.ms()
-  expect day.ms_left(clock("21:59:59")) == 1000
-  expect day.ms_left(clock(each("22:00", "23:59", "00:00", "05:59:59"))) == 0
-}
-
-test "hours may run past midnight" {
-  late = open_between("05:00", "00:30")
-  expect late.ms_left(clock("23:50")) == 40m.ms()
-  expect late.ms_left(clock("00:10")) == 20m.ms()
-  expect late.ms_left(clock(each("00:30", "04:59"))) == 0
-  expect late.label() == "05:00–00:30"
-}
-
 pub fn daily(opens: Str, closes: Str) -> Week { :every_day(open_between(opens, closes)) }
 
 pub fn day(opens: Str, closes: Str) -> Day { :open(open_between(opens, closes)) }
@@ -31,6 +16,21 @@ pub fn week_of(weekdays: Day, saturday: Day, sunday: Day) -> Week {
 // 1 March 2027 is a Monday.
 fn march(date: Int, of_day: Str) -> Int {
   (time.Date.of(2027, 3, date) else panic("not a date")).at(clock(of_day)).ms()
+}
+
+test "a passage is open from its opening time until just before its closing time" {
+  week = daily("06:00", "22:00")
+  expect week.next_closing(march(1, each("06:00", "21:59:59"))) == march(1, "22:00")
+  closed = march(1, each("22:00", "23:59", "00:00", "05:59:59"))
+  expect week.next_closing(closed) == closed
+}
+
+test "hours may run past midnight" {
+  late = daily("05:00", "00:30")
+  expect late.next_closing(each(march(1, "23:50"), march(2, "00:10"))) == march(2, "00:30")
+  closed = march(2, each("00:30", "04:59"))
+  expect late.next_closing(closed) == closed
+  expect late.label() == "05:00–00:30"
 }
 
 test "each weekday goes by its own hours" {

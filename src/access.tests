@@ -2,7 +2,7 @@ import calls { Edit }
 import server/access_test { Customer }
 import server/scenarios { TestClient, anonymous }
 import server/two_worlds
-import ../share/hours { open_between }
+import ../share/hours { daily }
 import ./account { joined, signed_in }
 import ./junctions { add_junction, named }
 import ./main { play }
@@ -88,10 +88,7 @@ fn set_up_users(name: Str) -> Customer {
     (invited("clerk-{name}", :staff), invited("left-{name}", :staff))
   set_zone(admin, "UTC")
   passage = between(add_junction(admin, "{name} gate"), add_junction(admin, "{name} plaza"))
-  _ = admin.send(Server.passages.add(PassageDetails {
-    ..passage,
-    hours: open_between("06:00", "22:00"),
-  }))
+  _ = admin.send(Server.passages.add(PassageDetails { ..passage, hours: daily("06:00", "22:00") }))
 
   Customer {
     people: [user],

@@ -2,7 +2,7 @@
 import calls { Seen }
 import test_tabs { BrowserTab, css }
 import server/scenarios { TestClient, becomes_true, wait }
-import ../share/hours { open_between }
+import ../share/hours { daily }
 import ../share/kinds { Kind }
 import ./guide { place, shut, wait_until }
 import ./main { play }
@@ -128,7 +128,7 @@ test "a passage that will open is a way out, unless she'd be shut in before it d
     (opens, expected) = each<(Str, List<Text>)>(("20:50", []), ("21:05", [leave_before("20:57")]))
     staff = open_sample()
     ramp = between(place("Thread & Needle").junction_id, place("Toy Burrow").junction_id)
-    hours = open_between(opens, "23:00")
+    hours = daily(opens, "23:00")
     _ = staff.send(Server.passages.add(PassageDetails { ..ramp, minutes: 2, hours }))
     tab = set_off_for_gallery("20:30")
     expect signs(tab) == ["East Gallery"] and headlines(tab) == expected

@@ -3,7 +3,7 @@
 import time { TimeOfDay }
 import tzdata
 import zone { LocalTime, Zone }
-import ../share/hours { Hours, ms_in_a_day }
+import ../share/hours { Week, ms_in_a_day }
 
 pub data MallClock { time_zone: Zone, now: Moment }
 
@@ -25,33 +25,36 @@ pub spec fn shows(time_zone: Zone, moment: Moment, of_day: TimeOfDay) -> Bool {
   of_day.ms_since_midnight() == shown_at(time_zone, moment).floor_mod(ms_in_a_day)
 }
 
-pub spec fn is_in_hours(open: Hours, time_zone: Zone, moment: Moment) -> Bool {
-  hours.is_open(open, shown_at(time_zone, moment).floor_mod(ms_in_a_day))
+pub spec fn is_in_hours(week: Week, time_zone: Zone, moment: Moment) -> Bool {
+  week.is_open(shown_at(time_zone, moment))
 }
 
 // If a change of the clocks skips or repeats the coming closing time, it has two possible moments.
 // Nobody can say which the shutter will go by, so the passage is closed from the earlier.
-pub spec fn is_open_at(open: Hours, time_zone: Zone, moment: Moment) -> Bool {
-  is_in_hours(open, time_zone, moment) and every wall: LocalTime {
-    if wall.time == open.closes and 0 < ms_of(wall) - shown_at(time_zone, moment) < ms_in_a_day {
+pub spec fn is_open_at(week: Week, time_zone: Zone, moment: Moment) -> Bool {
+  is_in_hours(week, time_zone, moment) and every wall: LocalTime {
+    if week.is_next_closing(ms_of(wall), shown_at(time_zone, moment)) {
       moment < earlier_moment(time_zone, wall)
     }
   }
 }
 
-// Whether this is the first moment from now on at which the passage isn't open.
-pub spec fn is_closing(closing: Moment, open: Hours, clock: MallClock) -> Bool {
-  closing >= clock.now and not is_open_at(open, clock.time_zone, closing) and every moment: Moment {
-    if clock.now <= moment < closing { is_open_at(open, clock.time_zone, moment) }
+// Whether this is the first moment from now on at which the passage isn't open. With none, it
+// always will be.
+pub spec fn is_closing(closing: Moment?, week: Week, clock: MallClock) -> Bool {
+  (closing is not some(first) or first >= clock.now) and every moment: Moment {
+    if moment >= clock.now and (closing is not some(first) or moment <= first) {
+      is_open_at(week, clock.time_zone, moment) == (closing != moment)
+    }
   }
 }
 
 // Whether it's never closed at one moment and open at a later one, from now until `end`.
-pub spec fn never_opens_before(end: Moment, open: Hours, clock: MallClock) -> Bool {
+pub spec fn never_opens_before(end: Moment, week: Week, clock: MallClock) -> Bool {
   every earlier: Moment {
     every later: Moment {
-      if clock.now <= earlier <= later < end and is_open_at(open, clock.time_zone, later) {
-        is_open_at(open, clock.time_zone, earlier)
+      if clock.now <= earlier <= later < end and is_open_at(week, clock.time_zone, later) {
+        is_open_at(week, clock.time_zone, earlier)
       }
     }
   }
@@ -83,22 +86,23 @@ pub fn MallClock.time_at(self, moment: Moment) -> TimeOfDay {
   TimeOfDay.from_ms_since_midnight(@ms_shown(moment))
 }
 
-fn MallClock.ms_shown(self, moment: Moment) -> Int {
+pub fn MallClock.ms_shown(self, moment: Moment) -> Int {
   moment.ms() + 1000 * @time_zone.offset_at(moment).seconds
 }
 
-// When a passage with these hours closes. That's now if it's closed already.
-pub fn MallClock.closing(self, open: Hours) -> Moment {
-  claim is_closing(result, open, self)
+// When a passage with these hours closes. That's now if it's closed already, and none if it
+// never closes.
+pub fn MallClock.closing(self, week: Week) -> Moment? {
+  claim is_closing(result, week, self)
 
   var from = @now
   loop {
     invariant from >= @now
     invariant every moment: Moment {
-      if @now <= moment < from { is_open_at(open, @time_zone, moment) }
+      if @now <= moment < from { is_open_at(week, @time_zone, moment) }
     }
 
-    closing = @closing_by_clocks_at(from, open)
+    closing = try @closing_by_clocks_at(from, week)
     change = @time_zone.next_change(from) else return closing
     if closing < change { return closing }
 
@@ -108,86 +112,49 @@ pub fn MallClock.closing(self, open: Hours) -> Moment {
 }
 
 // When it closes, if the clocks run on from what they show at `from`.
-fn MallClock.closing_by_clocks_at(self, from: Moment, open: Hours) -> Moment {
-  claim result >= from
+fn MallClock.closing_by_clocks_at(self, from: Moment, week: Week) -> Moment? {
+  claim result is not some(closing) or closing >= from
   claim every moment: Moment {
-    if from <= moment <= result and @time_zone.offset_at(moment) == @time_zone.offset_at(from) {
-      is_open_at(open, @time_zone, moment) == (moment < result)
+    if result is not some(closing) {
+      is_open_at(week, @time_zone, moment)
+    } else if from <= moment <= closing
+        and @time_zone.offset_at(moment) == @time_zone.offset_at(from) {
+      is_open_at(week, @time_zone, moment) == (moment < closing)
     }
   }
 
-  ms_left = open.ms_left(@time_at(from))
-  if ms_left == 0 { return from }
+  shown = @ms_shown(from)
+  closes = try week.next_closing(shown)
+  if closes == shown { return from }
 
-  wall = LocalTime { date: date_of(@ms_shown(from) + ms_left), time: open.closes }
-  prove ms_of(wall) == shown_at(@time_zone, from) + ms_left
-  prove every other: LocalTime {
-    if other.time == wall.time and (ms_of(other) - ms_of(wall)).abs() < ms_in_a_day {
-      other == wall
-    }
-  }
-
+  wall = wall_at(closes)
   earliest = match @time_zone.to_moment(wall) {
     :unique(moment) | :ambiguous(moment, _) | :skipped(moment, _) => moment
   }
 
   prove earliest == earlier_moment(@time_zone, wall)
-  max(from, min(earliest, Moment.from_ms(from.ms() + ms_left)))
+  max(from, min(earliest, Moment.from_ms(from.ms() + closes - shown)))
 }
 
-fn date_of(ms_shown: Int) -> time.Date {
+fn wall_at(ms_shown: Int) -> LocalTime {
   require time.min_millis <= ms_shown <= time.max_millis
+  claim ms_of(result) == ms_shown
 
-  time.date(Moment.from_ms(ms_shown))
+  date = time.date(Moment.from_ms(ms_shown))
+  LocalTime { date, time: TimeOfDay.from_ms_since_midnight(ms_shown) }
 }
 
 // The next moment at which a passage with these hours may open, which is its opening time or a
 // change of the clocks.
-pub fn MallClock.opening(self, open: Hours) -> Moment {
-  claim result > @now and never_opens_before(result, open, self)
+pub fn MallClock.opening(self, week: Week) -> Moment {
+  claim result > @now and never_opens_before(result, week, self)
 
-  // If it has just opened, that's a whole day away.
-  ms_to_go = ms_in_a_day - hours.ms_between(open.opens, @time_at(@now))
-  by_clocks = Moment.from_ms(@now.ms() + ms_to_go)
-  opening = min(by_clocks, @time_zone.next_change(@now) else by_clocks)
-
-  spec opened = shown_at(@time_zone, @now) + ms_to_go - ms_in_a_day
-  prove every earlier: Moment {
-    every later: Moment {
-      if @now <= earlier <= later < opening and is_open_at(open, @time_zone, later) {
-        is_open_at(open, @time_zone, earlier)
-      }
-    }
-  } by {
-    open_since(opened, open, @time_zone, earlier, later)
-  }
-
-  opening
+  shown = @ms_shown(@now)
+  by_clocks = Moment.from_ms(@now.ms() + week.next_opening(shown) - shown)
+  min(by_clocks, @time_zone.next_change(@now) else by_clocks)
 }
 
 // Whether the clocks will have gone all the way round by then.
 pub fn MallClock.is_a_day_before(self, moment: Moment) -> Bool {
   @ms_shown(moment) - @ms_shown(@now) >= ms_in_a_day
-}
-
-// ## The proof
-
-// A passage that's open has been since the clocks showed its opening time, if they haven't changed.
-proof fn open_since(opened: Int, open: Hours, time_zone: Zone, earlier: Moment, later: Moment) {
-  spec (first, second) = (shown_at(time_zone, earlier), shown_at(time_zone, later))
-
-  require opened.floor_mod(ms_in_a_day) == open.opens.ms_since_midnight()
-  require earlier <= later and opened <= first <= second < opened + ms_in_a_day
-  require is_open_at(open, time_zone, later)
-
-  claim is_open_at(open, time_zone, earlier)
-
-  spec length =
-    (open.closes.ms_since_midnight() - open.opens.ms_since_midnight()).floor_mod(ms_in_a_day)
-  prove second < opened + length
-  prove every wall: LocalTime {
-    if wall.time == open.closes and 0 < ms_of(wall) - first < ms_in_a_day {
-      ms_of(wall) == opened + length
-    }
-  }
 }

@@ -1,41 +1,56 @@
-import ../share/hours { open_between }
+import ../share/hours { Hours, daily, day, week_of }
 
 pub fn utc(text: Str) -> Moment { time.parse("{text}:00Z") else panic("not a moment") }
 
 test "closing and opening times go by the mall's zone" {
   tokyo = MallClock("Asia/Tokyo", utc("2027-03-01T12:30"))  // It's 21:30 there.
-  expect tokyo.closing(open_between("06:00", "22:00")) == utc("2027-03-01T13:00")
-  expect tokyo.closing(open_between("06:00", "00:30")) == utc("2027-03-01T15:30")
-  expect tokyo.closing(open_between("06:00", "21:00")) == tokyo.now
-  expect tokyo.opening(open_between("06:00", "21:00")) == utc("2027-03-01T21:00")
+  expect tokyo.closing(daily("06:00", "22:00")) == utc("2027-03-01T13:00")
+  expect tokyo.closing(daily("06:00", "00:30")) == utc("2027-03-01T15:30")
+  expect tokyo.closing(daily("06:00", "21:00")) == tokyo.now
+  expect tokyo.opening(daily("06:00", "21:00")) == utc("2027-03-01T21:00")
 }
 
 test "when the clocks go forward, a closing time comes an hour sooner" {
   // It's 01:50 in Toronto, and in ten minutes it will be 03:00.
   toronto = MallClock("America/Toronto", utc("2027-03-14T06:50"))
-  expect toronto.closing(open_between("06:00", "03:05")) == utc("2027-03-14T07:05")
-  expect toronto.closing(open_between("06:00", "02:30")) <= toronto.now
+  expect toronto.closing(daily("06:00", "03:05")) == utc("2027-03-14T07:05")
+  expect toronto.closing(daily("06:00", "02:30")) == toronto.now
 }
 
 test "when the clocks go back, a passage closes the first time that they show its closing time" {
   // These are both 01:10 in Toronto.
   before = MallClock("America/Toronto", utc("2027-11-07T05:10"))
   after = MallClock("America/Toronto", utc("2027-11-07T06:10"))
-  late = open_between("06:00", "01:30")
+  late = daily("06:00", "01:30")
   expect before.closing(late) == utc("2027-11-07T05:30")
-  expect after.closing(late) <= after.now
-  expect before.closing(open_between("06:00", "02:30")) == utc("2027-11-07T07:30")
+  expect after.closing(late) == after.now
+  expect before.closing(daily("06:00", "02:30")) == utc("2027-11-07T07:30")
 }
 
 test "a passage that opens in the repeated hour closes again as the clocks go back" {
   // It's 01:50 in Toronto, and in ten minutes it will be 01:00.
   toronto = MallClock("America/Toronto", utc("2027-11-07T05:50"))
-  expect toronto.closing(open_between("01:30", "22:00")) == utc("2027-11-07T06:00")
+  expect toronto.closing(daily("01:30", "22:00")) == utc("2027-11-07T06:00")
+}
+
+test "the weekday is the one in the mall" {
+  tokyo = MallClock("Asia/Tokyo", utc("2027-03-06T16:00"))  // It's 01:00 on Sunday there.
+  expect tokyo.closing(week_of(:closed, :all_day, :closed)) == tokyo.now
+  expect tokyo.closing(week_of(:closed, :closed, :all_day)) == utc("2027-03-07T15:00")
+}
+
+test "hours that touch at a time which the clocks skip or repeat have no closing there" {
+  (now, joint, closing) = each(
+    ("2027-03-14T04:00", "02:30", "2027-03-14T13:00"),
+    ("2027-11-07T03:00", "01:30", "2027-11-07T14:00"),
+  )
+  week = week_of(:closed, day("10:00", joint), day(joint, "09:00"))
+  expect MallClock("America/Toronto", utc(now)).closing(week) == utc(closing)
 }
 
 // ## Against a plain model, around each change of the clocks anywhere in the world
 
-const day = 24 * 60
+const whole_day = 24 * 60
 const reach = 180  // How many minutes before and after a change are tried.
 
 // `before` and `after` are the minutes by which the zone is ahead of UTC.
@@ -62,15 +77,15 @@ fn changes_in_a_year() -> List<Change> {
 fn Change.is_open(self, opens: Int, closes: Int, minute: Int) -> Bool {
   shift = @after - @before
   shown = if minute < 0 { minute } else { minute + shift }
-  is_in_hours = (shown - opens).floor_mod(day) < (closes - opens).floor_mod(day)
+  is_in_hours = (shown - opens).floor_mod(whole_day) < (closes - opens).floor_mod(whole_day)
   closed_by_new_clocks = minute < 0 and 0 <= closes <= minute + shift
   closed_by_old_clocks = minute >= 0 and shown < closes < 0
   is_in_hours and not closed_by_new_clocks and not closed_by_old_clocks
 }
 
-fn Change.hours(self, opens: Int, closes: Int) -> Hours {
+fn Change.hours(self, opens: Int, closes: Int) -> Week {
   shown = time.time_of_day(@at + 1m * @before)
-  Hours { opens: shown.plus(1m * opens), closes: shown.plus(1m * closes) }
+  :every_day(Hours { opens: shown.plus(1m * opens), closes: shown.plus(1m * closes) })
 }
 
 // Times that a change skips or repeats, those at its edges, and those well clear of it.

@@ -2,7 +2,7 @@
 import calls { Edit, Seen }
 import test_tabs { BrowserTab, css, in_row }
 import server/scenarios { becomes_true, wait }
-import ../share/hours { open_between }
+import ../share/hours { daily }
 import ./passages { PassageDetails }
 import ./account { joined, signed_in }
 import ./guide { passage_signed, place, shut }
@@ -72,7 +72,7 @@ test "staff enter a passage, with a sign for each end, its stairs and its hours"
     tab = staff.open_tab("/map/new-passage")
     fill_in_shortcut(tab)
     tab.click("Has stairs or an escalator")
-    tab.click("Closes every day")
+    tab.click("The same every day")
     tab.type("Opens at", "10:00")
     tab.type("Closes at", "01:30")
     tab.type("Sign seen from Atrium", "fountain plaza")
@@ -85,11 +85,11 @@ test "staff enter a passage, with a sign for each end, its stairs and its hours"
       and tab.texts(css("aside .status")) == ["Closed now"]
     saved = passage_signed(staff, "Shortcut").details
     expect (saved.second.sign, saved.minutes, saved.has_stairs) == ("To the clock", 7, true)
-    expect saved.hours == open_between("10:00", "01:30")
+    expect saved.hours == daily("10:00", "01:30")
 
-    tab.click("Closes every day")
+    tab.click("Always open")
     tab.click("Save")
-    expect passage_signed(staff, "Shortcut").details.hours is none
+    expect passage_signed(staff, "Shortcut").details.hours is :always_open
     tab.click("Remove")
     tab.click("Remove passage")
     expect tab.count(css(".passage")) == 16

@@ -1,9 +1,10 @@
 // Staff enter the passages between junctions, and shut one that can't be used.
 import calls { Edit, Seen }
-import server/backend { Staff, Tx }
-import ../share/hours { Hours }
+import server/backend { Now, Staff, Tx }
+import ../share/hours { Hours, Week, weekday_names }
 import ../share/names { Sign, key_of }
 import ./blank_names
+import ./mall
 import ./state { Minutes, State }
 
 // `sign` is the one that someone at this junction sees over the passage.
@@ -14,13 +15,27 @@ pub data PassageDetails {
   second: EndDetails,
   minutes: Minutes,
   has_stairs: Bool,
-  hours: Hours?,
+  hours: Week,
 }
 
 pub data Passage { key id: Text, details: PassageDetails, is_shut: Bool, revision: Int }
 
 export query list(_: Staff, db: State) -> List<Passage> {
   db.passages.all().map(row => shown(row.key(), row.value()))
+}
+
+// Why the mall's calendar has a passage closed.
+pub type Closed = outside_hours
+
+// The passages that the calendar has closed at the moment, by id.
+export query closed_now(_: Staff, db: State, now: Now) -> Map<Text, Closed> {
+  clock = mall.clock(db, now)
+  var closed = Map<Text, Closed>()
+  for row in db.passages.all() {
+    if clock.closing(row.value().hours) == clock.now { closed[row.key()] = :outside_hours }
+  }
+
+  closed
 }
 
 export mutation add(_: Staff, edit db: State, edit tx: Tx, details: PassageDetails) -> Text {
@@ -87,7 +102,7 @@ fn checked(db: State, id: Str, details: PassageDetails) -> state.Passage {
     fail calls.invalid("Choose two different junctions.", field: "second.junction_id")
   }
 
-  if details.hours is some(open) { check_hours(db, open) }
+  check_week(db, details.hours)
 
   PassageDetails { minutes, has_stairs, .. } = details
   state.Passage { first, second, minutes, has_stairs, hours: details.hours }
@@ -109,12 +124,30 @@ fn checked_end(db: State, passage_id: Str, end: EndDetails, field: Str) -> state
   state.End { junction_id: end.junction_id, sign: end.sign }
 }
 
-fn check_hours(db: State, open: Hours) {
-  if db.mall.time_zone is none {
-    fail calls.invalid("Choose the mall's time zone in Settings first.", field: "hours.closes")
+fn check_week(db: State, week: Week) {
+  if week is not :always_open and db.mall.time_zone is none {
+    fail calls.invalid("Choose the mall's time zone in Settings first.", field: "hours")
   }
 
+  match week {
+    :always_open => {}
+    :every_day(open) => check_hours(open, "hours.every_day")
+    :by_day(days) => {
+      if days.in_order().all(day => day is :closed) {
+        fail calls.invalid("Open it on at least one day, or shut it instead.", field: "hours")
+      }
+
+      for i, day in days.in_order() {
+        if day is :open(open) {
+          check_hours(open, "hours.by_day.{weekday_names[i].lower_ascii()}.open")
+        }
+      }
+    }
+  }
+}
+
+fn check_hours(open: Hours, field: Str) {
   if open.opens == open.closes {
-    fail calls.invalid("It can't open and close at the same time.", field: "hours.closes")
+    fail calls.invalid("It can't open and close at the same time.", field: "{field}.closes")
   }
 }

@@ -1,6 +1,6 @@
 import tasks
 import server/scenarios { TestClient, anonymous, kill, start }
-import ../share/hours { open_between }
+import ../share/hours { daily }
 import ./account { joined, signed_in }
 import ./junctions { add_junction }
 import ./main { play }
@@ -14,7 +14,7 @@ pub fn between(first_id: Str, second_id: Str) -> PassageDetails {
     second: EndDetails { junction_id: second_id, sign: "West" },
     minutes: 3,
     has_stairs: false,
-    hours: none,
+    hours: :always_open,
   }
 }
 
@@ -36,7 +36,7 @@ test "a passage keeps its details through an edit and a restart, and stays shut"
     set_zone(staff, "UTC")
     id = staff.send(Server.passages.add(details))
     staff.send(Server.passages.set_shut(Seen.of(only_passage(staff)), true))
-    edited = PassageDetails { ..details, has_stairs: true, hours: open_between("06:00", "22:00") }
+    edited = PassageDetails { ..details, has_stairs: true, hours: daily("06:00", "22:00") }
     _ = staff.send(Server.passages.update(id, Edit.of(details, edited)))
     kill()
     start([])
@@ -53,7 +53,7 @@ test "each mistake in a passage is explained" {
     expect staff.send(Server.passages.add(between(gate, "gone"))) fails e
       and e.message == "That junction has been removed."
 
-    no_time = PassageDetails { ..details, hours: open_between("06:00", "06:00") }
+    no_time = PassageDetails { ..details, hours: daily("06:00", "06:00") }
     expect staff.send(Server.passages.add(no_time)) fails e
       and e.message == "Choose the mall's time zone in Settings first."
     set_zone(staff, "UTC")

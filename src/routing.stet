@@ -45,11 +45,10 @@ pub fn routes_from(db: State, start: Str, needs: Needs, clock: MallClock) -> Map
 
 // Whether staff have shut it, or the clocks leave its hours before that many minutes have passed.
 spec fn closes_within(passage: Passage, clock: MallClock, minutes: Int) -> Bool {
-  passage.is_shut
-    or (passage.hours is some(open) and any moment: Moment {
-      clock.now.micros() <= moment.micros() <= clock.now.micros() + 60_000_000 * minutes
-        and not mall_clock.is_in_hours(open, clock.time_zone, moment)
-    })
+  passage.is_shut or any moment: Moment {
+    clock.now.micros() <= moment.micros() <= clock.now.micros() + 60_000_000 * minutes
+      and not mall_clock.is_in_hours(passage.hours, clock.time_zone, moment)
+  }
 }
 
 // Each passage that isn't shut, in both directions.
@@ -80,7 +79,7 @@ fn both_ways(id: Str, passage: Passage, needs: Needs, clock: MallClock) -> List<
     to: passage.second.junction_id,
     minutes: at_her_pace(passage.minutes, needs),
     has_stairs: passage.has_stairs,
-    closes_at: passage.hours.map(open => clock.closing(open)),
+    closes_at: clock.closing(passage.hours),
   }
 
   back = Leg { ..out, from: out.to, to: out.from }
@@ -129,7 +128,7 @@ pub fn next_chance(db: State, start: Str, goal: Str, needs: Needs, clock: MallCl
   proved require not outset.can_reach(goal)
   claim outset.is_next_chance(result, goal)
 
-  all_hours = db.passages.all().values().filter_map(passage => passage.hours)
+  all_hours = db.passages.all().values().map(passage => passage.hours)
   prove every id: Text {
     db.passages.row(id)?.hours is not some(open) or all_hours.has(open)
   }
@@ -216,8 +215,8 @@ spec fn is_saved(leg: Leg, db: State, needs: Needs) -> Bool {
 }
 
 pub spec fn is_timed(leg: Leg, db: State, clock: MallClock) -> Bool {
-  open = db.passages.row(leg.passage_id)?.hours else return leg.closes_at is none
-  leg.closes_at is some(closing) and mall_clock.is_closing(closing, open, clock)
+  db.passages.row(leg.passage_id) is some(passage)
+    and mall_clock.is_closing(leg.closes_at, passage.hours, clock)
 }
 
 spec fn has_leg(legs: [Leg], passage_id: Str, from: Str) -> Bool {

@@ -1,11 +1,17 @@
 import time { TimeOfDay }
-import ../share/hours { Hours, open_between }
+import ../share/hours { Hours, Week, daily }
 import ./mall_clock { utc }
 import ./state { End }
 
 const no_needs = Needs { is_step_free: false, has_extra_time: false }
 
-fn join(edit db: State, first: Str, second: Str, minutes: Minutes, hours: Hours? = none) -> Text {
+fn join(
+  edit db: State,
+  first: Str,
+  second: Str,
+  minutes: Minutes,
+  hours: Week = :always_open,
+) -> Text {
   id = "{db.passages.size()}"
   passage = Passage {
     first: End { junction_id: first, sign: "{id} from {first}" },
@@ -24,8 +30,8 @@ fn clock_at(of_day: Str) -> MallClock { MallClock("UTC", utc("2027-03-01T{of_day
 // It's 3 minutes from a to b, until 23:00, and then 5 to c, until 22:00.
 fn corridor() -> State {
   var db = State {}
-  _ = join(edit db, "a", "b", 3, hours: open_between("05:00", "23:00"))
-  _ = join(edit db, "c", "b", 5, hours: open_between("07:30", "22:00"))
+  _ = join(edit db, "a", "b", 3, hours: daily("05:00", "23:00"))
+  _ = join(edit db, "c", "b", 5, hours: daily("07:30", "22:00"))
   db
 }
 
@@ -52,8 +58,8 @@ test "the next chance is when the whole route is open" {
 
 test "the next chance is right on the nights that the clocks change" {
   var db = State {}
-  _ = join(edit db, "a", "b", 3, hours: open_between("02:30", "22:00"))
-  _ = join(edit db, "a", "c", 3, hours: open_between("07:00", "07:10"))
+  _ = join(edit db, "a", "b", 3, hours: daily("02:30", "22:00"))
+  _ = join(edit db, "a", "c", 3, hours: daily("07:00", "07:10"))
 
   // It's 01:50 in Toronto, and in ten minutes it will be 03:00.
   spring = MallClock("America/Toronto", utc("2027-03-14T06:50"))
@@ -67,15 +73,15 @@ test "the next chance is right on the nights that the clocks change" {
 test "she isn't cut off if another way opens by the moment that the first stops serving" {
   (opens, cut_off) = each(("22:57", none), ("22:57:01", some(clock_at("22:57").now)))
   var db = corridor()
-  _ = join(edit db, "a", "b", 9, hours: open_between(opens, "04:00"))
+  _ = join(edit db, "a", "b", 9, hours: daily(opens, "04:00"))
   expect first_cut_off(db, "a", ["b"], no_needs, clock_at("22:30"), clock_at("23:30").now)
     == cut_off
 }
 
 test "she's cut off by a closing time that the clocks skip" {
   var db = State {}
-  _ = join(edit db, "a", "b", 3, hours: open_between("05:00", "02:45"))
-  _ = join(edit db, "a", "c", 3, hours: open_between("05:00", "03:10"))
+  _ = join(edit db, "a", "b", 3, hours: daily("05:00", "02:45"))
+  _ = join(edit db, "a", "c", 3, hours: daily("05:00", "03:10"))
 
   // It's 01:30 in Toronto, and in half an hour it will be 03:00.
   spring = MallClock("America/Toronto", utc("2027-03-14T06:30"))
@@ -141,10 +147,13 @@ pub fn saved(mall: [Drawn], base: Moment) -> State {
   for drawn in mall {
     (first, second) = drawn.ends
     if first == second { continue }
-    hours = drawn.open.map(((opens, closes)) => Hours {
-      opens: time.time_of_day(base + 1m * opens),
-      closes: time.time_of_day(base + 1m * closes),
-    })
+    var hours = Week.always_open
+    if drawn.open is some((opens, closes)) {
+      hours = :every_day(Hours {
+        opens: time.time_of_day(base + 1m * opens),
+        closes: time.time_of_day(base + 1m * closes),
+      })
+    }
 
     id = join(edit db, "{first}", "{second}", drawn.minutes, hours: hours)
     _ = db.passages.update(id, passage => {

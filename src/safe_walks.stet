@@ -46,12 +46,11 @@ pub spec fn is_along(leg: Leg, passage: Passage, needs: Needs) -> Bool {
 
 // Whether it's open at every moment from now until that many minutes are up, including the last.
 pub spec fn stays_open(passage: Passage, clock: MallClock, minutes: Int) -> Bool {
-  not passage.is_shut
-    and (passage.hours is not some(open) or every moment: Moment {
-      if 0 <= moment.micros() - clock.now.micros() <= 60_000_000 * minutes {
-        is_open_at(open, clock.time_zone, moment)
-      }
-    })
+  not passage.is_shut and every moment: Moment {
+    if 0 <= moment.micros() - clock.now.micros() <= 60_000_000 * minutes {
+      is_open_at(passage.hours, clock.time_zone, moment)
+    }
+  }
 }
 
 pub spec fn Outset.is_way_to(self, goal: Str, walk: [Leg]) -> Bool {

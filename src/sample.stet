@@ -3,7 +3,7 @@ import calls
 import time { TimeOfDay }
 import server/backend { Staff, Tx }
 import ../share/grid { Across, Down }
-import ../share/hours { Hours }
+import ../share/hours { Hours, Week }
 import ../share/kinds { Kind }
 import ./blank_names
 import ./mall
@@ -88,8 +88,13 @@ fn Link.passage(self, junction_ids: [Text]) -> Passage {
     second: End { junction_id: junction_ids[Int(@second.0)], sign: @second.1 },
     minutes: @minutes,
     has_stairs: @has_stairs,
-    hours: @open.map(((opens, closes)) => Hours { opens: read(opens), closes: read(closes) }),
+    hours: @week(),
   }
+}
+
+fn Link.week(self) -> Week {
+  (opens, closes) = @open else return :always_open
+  :every_day(Hours { opens: read(opens), closes: read(closes) })
 }
 
 fn read(of_day: Str) -> TimeOfDay {

@@ -4,7 +4,7 @@ import server/private_rows { Private }
 import server/saved_state
 import server/store
 import ../share/grid { Across, Down }
-import ../share/hours { Hours }
+import ../share/hours { Hours, Week }
 import ../share/kinds { Kind }
 import ../share/names { Looks, Name, Sign, key_of, shows_something }
 import ./roles { Role }
@@ -34,10 +34,33 @@ pub data Passage {
   second: End,
   minutes: Minutes,
   has_stairs: Bool,
-  hours: Hours?,          // It's none if the passage never closes.
+  hours: Week,
   is_shut: Bool = false,  // Staff have closed it until further notice.
   revision: Int = 0,
 } where first.junction_id != second.junction_id
+
+pub Passage is store.Row {
+  version = 2
+
+  fn upgrade(take old: PassageV1) -> Passage {
+    PassageV1 { first, second, minutes, has_stairs, hours, is_shut, revision } = take old
+    week: Week = if hours is some(daily) { :every_day(daily) } else { :always_open }
+    Passage { first, second, minutes, has_stairs, hours: week, is_shut, revision }
+  }
+}
+
+// A passage as it was saved when its hours were the same every day, or none if it never closed.
+data PassageV1 {
+  first: End,
+  second: End,
+  minutes: Minutes,
+  has_stairs: Bool,
+  hours: Hours?,
+  is_shut: Bool = false,
+  revision: Int = 0,
+} where first.junction_id != second.junction_id
+
+pub PassageV1 is store.Row
 
 pub data PassageIndexes { junction: store.Index<Text>, sign: store.Index<(Text, Text)> }
 

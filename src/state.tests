@@ -1,5 +1,6 @@
 // These tests break each rule on purpose. The mutations never do, so nothing else would notice if a
 // rule were weakened or removed.
+import ../share/hours { daily, open_between }
 
 fn junction(name: Name) -> Junction { Junction { name, across: 0, down: 0 } }
 
@@ -9,7 +10,7 @@ fn passage(first_id: Str, second_id: Str) -> Passage {
     second: End { junction_id: second_id, sign: "To {first_id}" },
     minutes: 2,
     has_stairs: true,
-    hours: none,
+    hours: :always_open,
   }
 }
 
@@ -63,6 +64,10 @@ test "only staff can change settings" {
 test "only staff can change passages" {
   expect is_only_for_staff(db => db.passages.put("new", passage("gate", "yard")))
   expect is_only_for_staff(db => _ = db.passages.update("steps", it => it.has_stairs = false))
+  expect is_only_for_staff(db => {
+    _ = db.passages.update("steps", it => it.hours = daily("06:00", "22:00"))
+  })
+
   expect is_only_for_staff(db => db.passages.remove("steps"))
 }
 
@@ -109,4 +114,15 @@ test "a new name or sign shows something" {
     :staff,
     db => _ = db.passages.update("steps", it => it.second.sign = name),
   ) == shows
+}
+
+test "a passage that was saved before it could have a week keeps its hours" {
+  (hours, week) = each<(Hours?, Week)>(
+    (none, :always_open),
+    (open_between("05:00", "00:30"), daily("05:00", "00:30")),
+  )
+  kept = Passage { ..passage("gate", "plaza"), hours: week, is_shut: true, revision: 7 }
+  Passage { first, second, minutes, has_stairs, is_shut, revision, .. } = kept
+  expect Passage.upgrade(PassageV1 { first, second, minutes, has_stairs, hours, is_shut, revision })
+    == kept
 }

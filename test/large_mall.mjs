@@ -22,7 +22,7 @@ function addPassage(first, second, opens = -60, closes = 600) {
     second: { junction_id: second, sign },
     minutes: 1,
     has_stairs: false,
-    hours: { opens: clockAt(opens), closes: clockAt(closes) },
+    hours: { every_day: { opens: clockAt(opens), closes: clockAt(closes) } },
   };
   return call("passages/add", { details });
 }

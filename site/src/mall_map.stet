@@ -1,9 +1,8 @@
 // Draws the junctions and passages. Each is a link to its own panel.
-import time { TimeOfDay }
 import extra/zoomable { Zoom, Zoomable }
 import ../../share/grid { Across, Down }
 import ../../src/junctions { Junction }
-import ../../src/passages { Passage }
+import ../../src/passages { Closed, Passage }
 import ./passage_status { Status, status_of }
 
 pub data Spot { across: Across, down: Down }
@@ -17,7 +16,7 @@ const full_height = grid.height + 2 * margin
 pub view MallMap(
   all_junctions: [Junction],
   all_passages: [Passage],
-  now: TimeOfDay,
+  closed: Map<Text, Closed>,
   selected_id: Str,
   pin: Spot?,
   on.point: Spot,
@@ -50,7 +49,7 @@ pub view MallMap(
           passage={passage}
           ends={(first, second)}
           twins_before={all_passages[..i].count(other => has_same_ends(other, passage))}
-          status={status_of(passage, now)}
+          status={status_of(passage, closed)}
           is_selected={passage.id == selected_id}
         />
       }

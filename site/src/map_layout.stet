@@ -14,6 +14,7 @@ pub var pin: Spot? = none
 pub view MapLayout(children: view()) in OfficeLayout {
   live all_junctions = await Server.junctions.list()
   live all_passages = await Server.passages.list()
+  live closed = await Server.passages.closed_now()
   live now = await Server.mall.time_now()
 
   task clear_pin {
@@ -33,7 +34,7 @@ pub view MapLayout(children: view()) in OfficeLayout {
       <MallMap
         all_junctions={@all_junctions}
         all_passages={@all_passages}
-        now={@now}
+        closed={@closed}
         selected_id={router.segments().last() else ""}
         pin={@pin}
         on.point={if is_placing_junction() { @pin = value }}

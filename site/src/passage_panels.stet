@@ -5,16 +5,17 @@ import router
 import widgets/dialog
 import widgets/toasts
 import ../../src/junctions { Junction }
-import ../../src/mall
 import ../../src/passages { EndDetails, Passage, PassageDetails }
 import ./junction_select { JunctionSelect, junction_name }
 import ./layout { Field }
 import ./map_layout { MapLayout, PanelHeading }
 import ./passage_status { ShutButton, StatusBadge, status_of }
+import ./week_fields { WeekFields }
 
 view NewPassage(from: Text? = none) at "/map/new-passage" in MapLayout {
   live all_junctions = await Server.junctions.list()
   var draft = Draft<PassageDetails>.blank().preset((edit new) => {
+    new.hours.set(:always_open)
     if from is some(junction_id) { new.first.junction_id.set(junction_id) }
   })
 
@@ -36,14 +37,14 @@ view NewPassage(from: Text? = none) at "/map/new-passage" in MapLayout {
 view PassagePanel(id: Text) at "/map/passages/{id}" in MapLayout {
   live all_junctions = await Server.junctions.list()
   live all_passages = await Server.passages.list()
-  live now = await Server.mall.time_now()
+  live closed = await Server.passages.closed_now()
 
   if @all_passages.first_where(it => it.id == id) is some(passage) {
     first = junction_name(@all_junctions, passage.details.first.junction_id)
     second = junction_name(@all_junctions, passage.details.second.junction_id)
     <PanelHeading title="{first} – {second}"/>
     <div class="row">
-      <StatusBadge status={status_of(passage, @now)}/>
+      <StatusBadge status={status_of(passage, @closed)}/>
       <ShutButton key={id} passage={passage} class="small end"/>
     </div>
     <PassageEditor key={id} passage={passage} all_junctions={@all_junctions}/>
@@ -97,13 +98,7 @@ view PassageFields(edit draft: Draft<PassageDetails>, all_junctions: [Junction])
   <label>
     <input type="checkbox" checked={edit @draft.has_stairs}/> "Has stairs or an escalator"
   </label>
-  <label><input type="checkbox" checked={edit @draft.hours}/> "Closes every day"</label>
-  if @draft.hours.is_on() {
-    <div class="pair">
-      <Field label="Opens at" type="time" value={edit @draft.hours.opens} required/>
-      <Field label="Closes at" type="time" value={edit @draft.hours.closes} required/>
-    </div>
-  }
+  <WeekFields week={edit @draft.hours}/>
 }
 
 view EndFields(label: Str, edit end: Draft<EndDetails>, all_junctions: [Junction]) {

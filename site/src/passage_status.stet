@@ -1,7 +1,6 @@
 // Whether a passage can be walked at the moment, for the staff's screens.
 import calls
-import time { TimeOfDay }
-import ../../src/passages { Passage }
+import ../../src/passages { Closed, Passage }
 
 pub table Status | label: Str      | tone: Literal {
   open           | "Open"          | "success"
@@ -9,9 +8,12 @@ pub table Status | label: Str      | tone: Literal {
   shut           | "Shut by staff" | "danger"
 }
 
-pub fn status_of(passage: Passage, now: TimeOfDay) -> Status {
+pub fn status_of(passage: Passage, closed: Map<Text, Closed>) -> Status {
   if passage.is_shut { return :shut }
-  if passage.details.hours is some(hours) and hours.ms_left(now) == 0 { :closed } else { :open }
+  match closed.get(passage.id) {
+    some(:outside_hours) => :closed
+    none => :open
+  }
 }
 
 pub view StatusBadge(status: Status) { <span class="status {status.tone}">{status.label}</span> }

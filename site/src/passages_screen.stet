@@ -1,11 +1,9 @@
 // All the passages in a table, where staff can shut one quickly.
 import fields
 import icons { Icon }
-import time { TimeOfDay }
 import extra/data_table { DataTable }
 import ../../src/junctions { Junction }
-import ../../src/mall
-import ../../src/passages { Passage }
+import ../../src/passages { Closed, Passage }
 import ./junction_select { junction_name }
 import ./office_layout { OfficeLayout }
 import ./passage_status { ShutButton, StatusBadge, status_of }
@@ -25,8 +23,8 @@ Row is fields.Fields
 view PassagesScreen() at "/passages" in OfficeLayout {
   live all_junctions = await Server.junctions.list()
   live all_passages = await Server.passages.list()
-  live now = await Server.mall.time_now()
-  live rows = @all_passages.map(passage => row_for(passage, @all_junctions, @now))
+  live closed = await Server.passages.closed_now()
+  live rows = @all_passages.map(passage => row_for(passage, @all_junctions, @closed))
   live columns = [
     data_table.column("between", "Between", also_shows: ["signs"]),
     data_table.column("minutes", "Minutes"),
@@ -53,7 +51,7 @@ view PassagesScreen() at "/passages" in OfficeLayout {
           <a class="cell-title" href="/map/passages/{row.id}">{row.between}</a>
           <small class="cell-detail">{row.signs}</small>
         }
-        "status" => <StatusBadge status={status_of(passage, @now)}/>
+        "status" => <StatusBadge status={status_of(passage, @closed)}/>
         "actions" => <ShutButton key={row.id} passage={passage} class="small"/>
         else => "{@table.cell_text(row, field)}"
       }
@@ -61,7 +59,7 @@ view PassagesScreen() at "/passages" in OfficeLayout {
   </DataTable>
 }
 
-fn row_for(passage: Passage, all_junctions: [Junction], now: TimeOfDay) -> Row {
+fn row_for(passage: Passage, all_junctions: [Junction], closed: Map<Text, Closed>) -> Row {
   details = passage.details
   first = junction_name(all_junctions, details.first.junction_id)
   second = junction_name(all_junctions, details.second.junction_id)
@@ -71,7 +69,7 @@ fn row_for(passage: Passage, all_junctions: [Junction], now: TimeOfDay) -> Row {
     signs: "“{details.first.sign}”, and back “{details.second.sign}”",
     minutes: details.minutes,
     access: if details.has_stairs { "Stairs" } else { "Step-free" },
-    hours: details.hours?.label() else "Always open",
-    status: status_of(passage, now).label,
+    hours: details.hours.label(),
+    status: status_of(passage, closed).label,
   }
 }
