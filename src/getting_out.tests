@@ -30,11 +30,11 @@ const no_way_out =
 
 const cant_get_out = "You won't be able to get out from Thread & Needle."
 
-fn leave_before(of_day: Str, name: Str = "Thread & Needle") -> Text {
+pub fn leave_before(of_day: Str, name: Str = "Thread & Needle") -> Text {
   "Leave {name} before {of_day}, or you'll be shut in."
 }
 
-fn headlines(tab: BrowserTab) -> List<Text> { tab.texts(css(".shut-in strong")) }
+pub fn headlines(tab: BrowserTab) -> List<Text> { tab.texts(css(".shut-in strong")) }
 
 // The gallery closes at 21:00 and takes 3 minutes, and the only other way out has stairs.
 fn set_off_for_gallery(of_day: Str) -> BrowserTab {

@@ -25,6 +25,13 @@ pub fn wait_until(of_day: Str) {
   wait(Duration.from_ms(ms_between(time.time_of_day(Clock.now()), clock(of_day))))
 }
 
+// Waits until a moment of 2027 such as "03-06T17:30", unless the scene is already in that minute.
+pub fn wait_for(date_and_time: Str) {
+  moment = utc("2027-{date_and_time}")
+  expect Clock.now() < moment + 1m
+  if Clock.now() < moment { wait(moment - Clock.now()) }
+}
+
 pub fn passage_signed(staff: TestClient, sign: Str) -> passages.Passage {
   all_passages = staff.send(Server.passages.list())
   all_passages.first_where(it => it.details.first.sign == sign) else panic("no such sign")

@@ -1,0 +1,145 @@
+// Staff give passages in the sample mall different hours on each day, and a visitor is guided by
+// them. Each time was worked out by hand. A scene starts on Monday 1 March 2027.
+import calls { Edit }
+import test_tabs { BrowserTab, css, open_tab }
+import server/scenarios { TestClient }
+import ../share/hours { Week, daily, day, week_of }
+import ./getting_out { headlines, leave_before }
+import ./guide { passage_signed, place, wait_for }
+import ./main { play }
+import ./passages { PassageDetails }
+import ./sample { open_sample }
+import ./walk { signs }
+
+with scenarios, test_tabs
+
+fn set_week(staff: TestClient, sign: Str, hours: Week) {
+  passage = passage_signed(staff, sign)
+  edited = PassageDetails { ..passage.details, hours }
+  _ = staff.send(Server.passages.update(passage.id, Edit.of(passage.details, edited)))
+}
+
+fn open_panel(staff: TestClient, sign: Str) -> BrowserTab {
+  staff.open_tab("/map/passages/{passage_signed(staff, sign).id}")
+}
+
+const gallery_hours = day("07:00", "21:00")
+const station_hours = day("05:00", "00:30")
+
+test "staff change one day of a passage's week, and the others keep their hours" {
+  play(() => {
+    staff = open_sample()
+    tab = open_panel(staff, "East Gallery")
+    tab.click("Different by day")
+    tab.type("Sunday opens at", "10:00")
+    tab.type("Sunday closes at", "10:00")
+    tab.click("Save")
+    expect tab.texts(css(".day .field-error")) == ["It can't open and close at the same time."]
+    expect tab.is_focused("Sunday closes at")
+
+    tab.type("Sunday closes at", "18:00")
+    tab.type("Saturday", "Open all day")
+    tab.click("Save")
+    expect passage_signed(staff, "East Gallery").details.hours
+      == week_of(gallery_hours, :all_day, day("10:00", "18:00"))
+
+    tab.reload()
+    expect tab.value("Monday opens at") == "07:00" and tab.value("Sunday closes at") == "18:00"
+    tab.click("Passages")
+    expect tab.is_visible("Mon–Fri 07:00–21:00, Sat all day, Sun 10:00–18:00")
+  })
+}
+
+test "a week of seven closed days is refused" {
+  play(() => {
+    staff = open_sample()
+    tab = open_panel(staff, "East Gallery")
+    tab.click("Different by day")
+    for name in hours.weekday_names { tab.type(name, "Closed") }
+    tab.click("Save")
+    expect tab.texts(css(".field-error")) == ["Open it on at least one day, or shut it instead."]
+    expect passage_signed(staff, "East Gallery").details.hours == daily("07:00", "21:00")
+  })
+}
+
+test "the staff's map goes by the weekday" {
+  play(() => {
+    staff = open_sample()
+    set_week(staff, "East Gallery", week_of(:closed, gallery_hours, gallery_hours))
+    for (when, status) in [("03-01T09:00", "Closed now"), ("03-06T09:00", "Open")] {
+      wait_for(when)
+      tab = open_panel(staff, "East Gallery")
+      expect tab.texts(css("aside .status")) == [status]
+      tab.close()
+    }
+  })
+}
+
+// Opens her page at that time, and closes it afterwards so that it isn't kept up to date for days.
+pub fn ask_at(date_and_time: Str, seen: Str, destination: Str, look: fn(BrowserTab)) {
+  wait_for(date_and_time)
+  address = "/to/{place(destination).id}?here={place(seen).junction_id}&step_free=true"
+  tab = open_tab(address, browser: "visitor's")
+  look(tab)
+  tab.close()
+}
+
+pub fn gallery_walk_at(date_and_time: Str, look: fn(BrowserTab)) {
+  ask_at(date_and_time, "Information Desk", "Thread & Needle", look)
+}
+
+fn station_walk_at(date_and_time: Str, look: fn(BrowserTab)) {
+  ask_at(date_and_time, "Information Desk", "Central Station", look)
+}
+
+pub fn must_set_off_before(tab: BrowserTab, of_day: Str) -> Bool {
+  tab.is_visible("Set off before {of_day}. A passage on this route closes soon.")
+}
+
+pub fn has_route_next(tab: BrowserTab, when: Str) -> Bool {
+  tab.has_text(css(".reason"), "There'll be a route for you {when}.")
+}
+
+test "she's warned of an early closing on Sunday, and not on Saturday" {
+  play(() => {
+    set_week(
+      open_sample(),
+      "East Gallery",
+      week_of(gallery_hours, gallery_hours, day("10:00", "18:00")),
+    )
+    gallery_walk_at("03-06T17:30", tab => {
+      expect signs(tab) == ["East Gallery"] and headlines(tab).is_empty()
+    })
+
+    gallery_walk_at("03-07T17:30", tab => {
+      expect signs(tab) == ["East Gallery"] and headlines(tab) == [leave_before("17:57")]
+    })
+  })
+}
+
+test "Saturday's hours run into a Sunday that's closed, and Sunday has none to run into Monday" {
+  play(() => {
+    set_week(open_sample(), "Shops & Clock Hall", week_of(station_hours, station_hours, :closed))
+    station_walk_at("03-07T00:10", tab => {
+      expect signs(tab) == ["Trains"] and must_set_off_before(tab, "00:27")
+    })
+
+    station_walk_at("03-08T00:10", tab => expect has_route_next(tab, "at 05:00"))
+  })
+}
+
+test "she's led through hours that touch or overlap, with no closing between" {
+  play(() => {
+    week = week_of(station_hours, :all_day, day("00:00", "02:00"))
+    set_week(open_sample(), "Shops & Clock Hall", week)
+    for late in ["03-06T00:29", "03-06T23:59"] {
+      station_walk_at(late, tab => {
+        expect signs(tab) == ["Trains"] and tab.count(css(".deadline")) == 0
+      })
+    }
+
+    station_walk_at("03-07T01:30", tab => {
+      expect signs(tab) == ["Trains"] and must_set_off_before(tab, "01:57")
+    })
+  })
+}
