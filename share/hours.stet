@@ -1,5 +1,5 @@
 // When a passage is open, as the mall's clocks show it.
-import time { TimeOfDay }
+import time { Date, TimeOfDay }
 
 pub const ms_in_a_day = 86_400_000
 pub const ms_in_a_week = 7 * ms_in_a_day
@@ -165,6 +165,11 @@ fn Week.on(self, weekday: Int) -> Day {
 }
 
 // ## In words
+
+// Such as "Monday 8 March".
+pub fn date_text(date: Date) -> Text {
+  "{weekday_names[date.weekday() - 1]} {date.day} {time.month_names[date.month - 1]}"
+}
 
 // Days in a row that have the same hours are given together.
 pub fn Week.label(self) -> Text {

@@ -152,7 +152,7 @@ test "with no route and no way out, she's told to ask for help, even if there's 
     wait_until("21:02")
     tab = set_off("Thread & Needle", "Central Station", is_step_free: true)
     expect tab.is_visible("No step-free route right now")
-    expect tab.has_text(css(".reason"), "There'll be a route for you at 07:00.")
+    expect tab.has_text(css(".reason"), "There'll be a route for you tomorrow at 07:00.")
     expect warnings(tab) == [no_way_out]
 
     shut(staff, "East Gallery")

@@ -1,6 +1,6 @@
 // What a visitor asks, without signing in. Nothing is saved about her. Her page says where she is
 // and what she needs with each question, and each answer is planned afresh from there and then.
-import time { TimeOfDay }
+import time { Date, TimeOfDay }
 import server/backend { Now }
 import ../share/kinds { Kind }
 import ../share/needs { Needs }
@@ -83,8 +83,11 @@ pub type Warning = no_way_out | leave_before(TimeOfDay)
 
 const warn_within = 1h
 
+// When she'll next have a route. `today` is the mall's date, which her phone's may not be.
+pub data Opening { date: Date, at: TimeOfDay, today: Date }
+
 pub data NoRoute {
-  opens_at: TimeOfDay?,
+  opening: Opening?,
   is_open_with_stairs: Bool,
   nearest_exit_id: Text?,
   is_shut_in: Bool,
@@ -148,7 +151,11 @@ fn directions_at(
   with_stairs = Needs { ..needs, is_step_free: false }
   doors = doors_of(db)
   :no_route(NoRoute {
-    opens_at: routing.next_chance(db, here, goal, needs, clock).map(it => clock.time_at(it)),
+    opening: routing.next_chance(db, here, goal, needs, clock).map(it => Opening {
+      date: clock.date_at(it),
+      at: clock.time_at(it),
+      today: clock.date_at(clock.now),
+    }),
     is_open_with_stairs: routing.has_route(db, here, goal, with_stairs, clock),
     nearest_exit_id: nearest_exit(db, routes, proof_only(outset)),
     is_shut_in: not doors.is_empty() and not doors.any(door => routes.has(door)),

@@ -82,7 +82,7 @@ test "a step-free route takes the lift, then the ramp if that's shut, and never 
     shut(staff, "Ramp to Exit 4")
     nearest_exit_id = place("Exit 2 · Bus Terminal").id
     expect ask("Petal & Stem", "Starlight Cinema", step_free) == :no_route(NoRoute {
-      opens_at: none,
+      opening: none,
       is_open_with_stairs: true,
       nearest_exit_id,
       is_shut_in: false,
@@ -104,7 +104,7 @@ test "a passage is left out once she couldn't be through it by closing time" {
     :follow(detour) = ask("Platform News", "Thread & Needle", any_way) else panic("there's a way")
     expect (detour.signs_left, detour.minutes_left, detour.has_stairs_later) == (4, 8, true)
     expect ask("Platform News", "Thread & Needle", step_free) is :no_route(why)
-      and why.opens_at == clock("07:00")
+      and why.opening?.at == clock("07:00")
   })
 }
 
@@ -193,6 +193,7 @@ fn first_minute(left: Int, is_wanted: fn(Int) -> Bool) -> Int? {
 // The drawn minutes count from 23:50 by the mall's clocks, which are nine hours ahead of UTC.
 fn moment_at(minute: Int) -> Moment { utc("2027-03-01T14:50") + 1m * minute }
 fn shown_at(minute: Int) -> TimeOfDay { clock("23:50").plus(1m * minute) }
+fn date_at(minute: Int) -> Date { time.date(utc("2027-03-01T23:50") + 1m * minute) }
 
 // Each junction has one storefront, with the same id.
 fn drawn_mall(drawn: [Drawn], exits: [Spot], station: Spot? = none) -> State {
@@ -273,7 +274,8 @@ test "all that she's told is what the model says" (
     to_exits = exits.filter_map(exit => ("{exit}", try least_minutes(drawn, exit, needs, left)))
     nearest = to_exits.filter(it => it.1 == to_exits.map(other => other.1).min()).map(it => it.0)
     :no_route(why) = told else panic("the model has no route")
-    expect why.opens_at == opening.map(shown_at)
+    expect why.opening
+      == opening.map(it => Opening { date: date_at(it), at: shown_at(it), today: date_at(left) })
     expect why.is_open_with_stairs == (with_stairs is not none)
     expect if why.nearest_exit_id is some(id) { nearest.has(id) } else { nearest.is_empty() }
     has_train = station is some(spot) and least_minutes(drawn, spot, needs, left) is not none

@@ -1,9 +1,9 @@
 // Turns the times on the mall's clocks into moments, so that a walk is timed rightly even on the
 // night that the clocks change.
-import time { TimeOfDay }
+import time { Date, TimeOfDay }
 import tzdata
 import zone { LocalTime, Zone }
-import ../share/hours { Week, ms_in_a_day }
+import ../share/hours { Week, ms_in_a_day, ms_in_a_week }
 
 pub data MallClock { time_zone: Zone, now: Moment }
 
@@ -23,6 +23,10 @@ pub spec fn shown_at(time_zone: Zone, moment: Moment) -> Int {
 
 pub spec fn shows(time_zone: Zone, moment: Moment, of_day: TimeOfDay) -> Bool {
   of_day.ms_since_midnight() == shown_at(time_zone, moment).floor_mod(ms_in_a_day)
+}
+
+pub spec fn shows_date(time_zone: Zone, moment: Moment, date: Date) -> Bool {
+  time.epoch_day(date) == shown_at(time_zone, moment).floor_div(ms_in_a_day)
 }
 
 pub spec fn is_in_hours(week: Week, time_zone: Zone, moment: Moment) -> Bool {
@@ -60,11 +64,11 @@ pub spec fn never_opens_before(end: Moment, week: Week, clock: MallClock) -> Boo
   }
 }
 
-// Whether the moment comes before the clocks have gone all the way round from what they show now.
-pub spec fn is_in_coming_day(moment: Moment, clock: MallClock) -> Bool {
+// Whether the moment comes before the clocks show this time next week.
+pub spec fn is_in_coming_week(moment: Moment, clock: MallClock) -> Bool {
   every until: Moment {
     if clock.now <= until <= moment {
-      shown_at(clock.time_zone, until) < shown_at(clock.time_zone, clock.now) + ms_in_a_day
+      shown_at(clock.time_zone, until) < shown_at(clock.time_zone, clock.now) + ms_in_a_week
     }
   }
 }
@@ -86,7 +90,13 @@ pub fn MallClock.time_at(self, moment: Moment) -> TimeOfDay {
   TimeOfDay.from_ms_since_midnight(@ms_shown(moment))
 }
 
-pub fn MallClock.ms_shown(self, moment: Moment) -> Int {
+pub fn MallClock.date_at(self, moment: Moment) -> Date {
+  claim shows_date(@time_zone, moment, result)
+
+  wall_at(@ms_shown(moment)).date
+}
+
+fn MallClock.ms_shown(self, moment: Moment) -> Int {
   moment.ms() + 1000 * @time_zone.offset_at(moment).seconds
 }
 
@@ -154,7 +164,7 @@ pub fn MallClock.opening(self, week: Week) -> Moment {
   min(by_clocks, @time_zone.next_change(@now) else by_clocks)
 }
 
-// Whether the clocks will have gone all the way round by then.
-pub fn MallClock.is_a_day_before(self, moment: Moment) -> Bool {
-  @ms_shown(moment) - @ms_shown(@now) >= ms_in_a_day
+// Whether the clocks will show this time next week by then.
+pub fn MallClock.is_a_week_before(self, moment: Moment) -> Bool {
+  @ms_shown(moment) - @ms_shown(@now) >= ms_in_a_week
 }

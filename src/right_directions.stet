@@ -1,8 +1,7 @@
 // What it means for an answer to a visitor to be right. The claims in guide.stet go by these
 // definitions, which never run, and which call none of the code they judge.
-import time { TimeOfDay }
 import tzdata
-import ./guide { Deadline, Directions, Step, Warning }
+import ./guide { Deadline, Directions, Opening, Step, Warning }
 import ./mall_clock { MallClock }
 import ./planner { Leg, length_of }
 import ./safe_walks { Outset }
@@ -23,7 +22,7 @@ pub spec fn is_right(directions: Directions, outset: Outset, destination_id: Str
       and any walk: List<Leg> { outset.is_way_to(goal, walk) and begins(step, walk, outset) }
       and is_true_warning(step.warning, outset.arriving(goal, step.minutes_left))
     :no_route(why) => not outset.can_reach(goal)
-      and is_true_opening(why.opens_at, outset, goal)
+      and is_true_opening(why.opening, outset, goal)
       and why.is_open_with_stairs == outset.with_stairs().can_reach(goal)
       and is_nearest_exit(why.nearest_exit_id, outset)
       and why.is_shut_in == is_shut_in(outset)
@@ -61,11 +60,13 @@ spec fn is_true_deadline(told: Deadline?, walk: [Leg], outset: Outset) -> Bool {
   }
 }
 
-spec fn is_true_opening(told: TimeOfDay?, outset: Outset, goal: Str) -> Bool {
-  opens_at = told else return outset.is_next_chance(none, goal)
+spec fn is_true_opening(told: Opening?, outset: Outset, goal: Str) -> Bool {
+  opening = told else return outset.is_next_chance(none, goal)
   any moment: Moment {
     outset.is_next_chance(moment, goal)
-      and mall_clock.shows(outset.clock.time_zone, moment, opens_at)
+      and mall_clock.shows(outset.clock.time_zone, moment, opening.at)
+      and mall_clock.shows_date(outset.clock.time_zone, moment, opening.date)
+      and mall_clock.shows_date(outset.clock.time_zone, outset.clock.now, opening.today)
   }
 }
 

@@ -121,7 +121,7 @@ pub fn time_to_spare(route: Route, now: Moment) -> Duration? {
   spare.min()
 }
 
-// The first moment in the coming day at which she has a route to `goal`, given that she has none
+// The first moment in the coming week at which she has a route to `goal`, given that she has none
 // now.
 pub fn next_chance(db: State, start: Str, goal: Str, needs: Needs, clock: MallClock) -> Moment? {
   spec outset = Outset { db, start, needs, clock }
@@ -149,7 +149,7 @@ pub fn next_chance(db: State, start: Str, goal: Str, needs: Needs, clock: MallCl
     }
 
     later.now = try opening
-    if clock.is_a_day_before(later.now) { return none }
+    if clock.is_a_week_before(later.now) { return none }
     if has_route(db, start, goal, needs, later) { return later.now }
   }
 }

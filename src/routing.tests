@@ -1,5 +1,5 @@
 import time { TimeOfDay }
-import ../share/hours { Hours, Week, daily }
+import ../share/hours { Hours, Week, daily, day, week_of }
 import ./mall_clock { utc }
 import ./state { End }
 
@@ -68,6 +68,15 @@ test "the next chance is right on the nights that the clocks change" {
   // It's 07:08, and there are nearly 25 hours until the clocks next show 07:00.
   autumn = MallClock("America/Toronto", utc("2027-11-06T11:08"))
   expect next_chance(db, "a", "c", no_needs, autumn) == utc("2027-11-07T12:00")
+}
+
+test "the next chance may be nearly a week away, though the clocks change meanwhile" {
+  var db = State {}
+  _ = join(edit db, "a", "b", 3, hours: week_of(:closed, day("07:00", "07:10"), :closed))
+
+  // It's 07:08 on Saturday in Toronto, and there are over 168 hours until it's 07:00 on the next.
+  autumn = MallClock("America/Toronto", utc("2027-11-06T11:08"))
+  expect next_chance(db, "a", "b", no_needs, autumn) == utc("2027-11-13T12:00")
 }
 
 test "she isn't cut off if another way opens by the moment that the first stops serving" {

@@ -1,8 +1,8 @@
 // What a visitor may be asked to walk, said of the saved passages. The claims in routing.stet and
 // guide.stet go by these definitions, which never run, and which call none of the code they judge.
-import ../share/hours { ms_in_a_day }
+import ../share/hours { ms_in_a_week }
 import ../share/needs { Needs }
-import ./mall_clock { MallClock, is_in_coming_day, is_open_at, shown_at }
+import ./mall_clock { MallClock, is_in_coming_week, is_open_at, shown_at }
 import ./planner { Leg, Route, length_of, stop_after }
 import ./state { Passage, State }
 
@@ -96,14 +96,16 @@ pub spec fn Outset.is_deadline(self, deadline: Moment?, walk: [Leg]) -> Bool {
 }
 
 // Whether `chance` is the first moment at which she could set off for `goal`, and comes within the
-// day. With no chance, there's no such moment in the coming day.
+// week. With no chance, there's no such moment in the coming week.
 pub spec fn Outset.is_next_chance(self, chance: Moment?, goal: Str) -> Bool {
   first = chance else return every moment: Moment {
-    if moment >= @clock.now and is_in_coming_day(moment, @clock) { not @at(moment).can_reach(goal) }
+    if moment >= @clock.now and is_in_coming_week(moment, @clock) {
+      not @at(moment).can_reach(goal)
+    }
   }
 
   first > @clock.now
-    and shown_at(@clock.time_zone, first) < shown_at(@clock.time_zone, @clock.now) + ms_in_a_day
+    and shown_at(@clock.time_zone, first) < shown_at(@clock.time_zone, @clock.now) + ms_in_a_week
     and @at(first).can_reach(goal)
     and @is_stuck_until(first, goal)
 }

@@ -7,6 +7,7 @@ import ../share/hours { Week, daily, day, week_of }
 import ./getting_out { headlines, leave_before }
 import ./guide { passage_signed, place, wait_for }
 import ./main { play }
+import ./mall { set_zone }
 import ./passages { PassageDetails }
 import ./sample { open_sample }
 import ./walk { signs }
@@ -111,9 +112,29 @@ test "she's warned of an early closing on Sunday, and not on Saturday" {
       expect signs(tab) == ["East Gallery"] and headlines(tab).is_empty()
     })
 
+    gallery_walk_at("03-06T21:00", tab => expect has_route_next(tab, "tomorrow at 10:00"))
     gallery_walk_at("03-07T17:30", tab => {
       expect signs(tab) == ["East Gallery"] and headlines(tab) == [leave_before("17:57")]
     })
+
+    gallery_walk_at("03-07T17:57", tab => expect has_route_next(tab, "tomorrow at 07:00"))
+  })
+}
+
+test "if her next route is after tomorrow, she's told its date" {
+  play(() => {
+    set_week(open_sample(), "East Gallery", week_of(gallery_hours, gallery_hours, :closed))
+    gallery_walk_at("03-06T21:00", tab => {
+      expect has_route_next(tab, "on Monday 8 March at 07:00")
+    })
+  })
+}
+
+test "today and tomorrow go by the mall's date" {
+  play(() => {
+    set_zone(open_sample(), "Asia/Tokyo")
+    gallery_walk_at("03-01T14:59", tab => expect has_route_next(tab, "tomorrow at 07:00"))
+    gallery_walk_at("03-01T15:00", tab => expect has_route_next(tab, "at 07:00"))
   })
 }
 

@@ -1,8 +1,9 @@
 // What a visitor at one junction should do next.
 import icons { Icon }
-import ../../share/hours { clock_text }
+import time
+import ../../share/hours { clock_text, date_text }
 import ../../share/needs { Needs }
-import ../../src/guide { NoRoute, Place, Step, Warning }
+import ../../src/guide { NoRoute, Opening, Place, Step, Warning }
 import ./instruction { Instruction }
 import ./place_picker { PlaceLabel }
 import ./route_needs { walk_address }
@@ -85,8 +86,8 @@ view NoWay(why: NoRoute, places: [Place], here: Str, needs: Needs) {
     </h1>
     <p class="reason">
       if why.is_open_with_stairs { "The only way that's open has stairs. " }
-      if why.opens_at is some(opening) {
-        "There'll be a route for you at {clock_text(opening)}."
+      if why.opening is some(opening) {
+        "There'll be a route for you {when(opening)}."
       } else if not why.is_shut_in {
         "Please ask the mall's staff for help."
       }
@@ -97,5 +98,14 @@ view NoWay(why: NoRoute, places: [Place], here: Str, needs: Needs) {
     <a class="button primary big" href={walk_address(exit.id, here, needs)}>
       "Take me to {exit.name} instead"
     </a>
+  }
+}
+
+fn when(opening: Opening) -> Text {
+  at = "at {clock_text(opening.at)}"
+  match time.days_between(opening.today, opening.date) {
+    0 => at
+    1 => "tomorrow {at}"
+    else => "on {date_text(opening.date)} {at}"
   }
 }

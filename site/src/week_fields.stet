@@ -38,7 +38,9 @@ pub view WeekFields(edit week: Draft<Week>) {
     <DayFields name="Friday" day={edit @week.by_day.friday}/>
     <DayFields name="Saturday" day={edit @week.by_day.saturday}/>
     <DayFields name="Sunday" day={edit @week.by_day.sunday}/>
-    <small class="muted">"Hours that run past midnight belong to the day on which they open."</small>
+    <small class="muted">
+      "Hours that run past midnight belong to the day on which they open."
+    </small>
   }
 }
 
