@@ -11,6 +11,10 @@ pub type Sign = Text
 // What helps a visitor spot a storefront, such as "Red awning".
 pub type Looks = Text where it.char_count() <= 80, "Keep this to 80 characters."
 
+// Why staff have planned a closure.
+pub type Reason = Text
+  where shows_something(it) and it.char_count() <= 80, "Enter a reason of up to 80 characters."
+
 // A Name or a Sign may fail this, if it was saved before src/blank_names.stet tested for it.
 pub fn shows_something(name: Str) -> Bool {
   for letter in name.chars {

@@ -1,10 +1,11 @@
 // Who may see and do what. An export that takes `Staff` has already refused everyone else, so this
 // has the decisions that depend on whose row it is.
 import calls
-import server/backend { User }
+import server/backend { Staff, User }
 import server/private_rows
+import ../share/names { Reason }
 import ./roles { Role }
-import ./state { State, Storefront }
+import ./state { Closure, State, Storefront }
 
 pub fn is_staff(user: User) -> Bool { user.role >= Role.staff.rank() }
 
@@ -15,6 +16,12 @@ pub fn name_of(db: State, user: User, person_id: Str) -> Text? {
   if person_id != user.id and not is_staff(user) { return none }
   stored = try db.names.get(person_id)
   Text(try stored.read(private_rows.read_as(person_id)))
+}
+
+// Only an export that has refused everyone else has a Staff to pass.
+pub fn reason_of(_: Staff, closure: Closure) -> Reason {
+  reader = private_rows.read_as(closure.reason.owner)
+  closure.reason.read(reader) else panic("its owner can read it")
 }
 
 // The storefronts that the user keeps, with their ids.

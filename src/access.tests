@@ -4,13 +4,15 @@ import server/scenarios { TestClient, anonymous }
 import server/two_worlds
 import ../share/hours { daily }
 import ./account { joined, signed_in }
+import ./closures { ClosureDetails, closing, lift, plan }
+import ./guide { place, step_free }
 import ./junctions { add_junction, named }
 import ./main { play }
 import ./mall { Settings, set_zone }
 import ./passages { PassageDetails, between }
 import ./people { invited }
 import ./storefronts { StorefrontDetails, add_shop }
-import ./sample
+import ./sample { open_sample }
 
 // This fails if a user can see or change what's another's, or use what's only for staff. It finds
 // each export by itself. What's meant for everyone is listed as `:shared`.
@@ -57,11 +59,34 @@ test "only staff can tell who keeps a storefront" with scenarios {
   })
 }
 
+test "only staff can tell the reason for a closure" with scenarios {
+  set_time_limit(5m)
+  two_worlds.run(play, worlds => {
+    (admin, (bo, _)) = (open_sample(), invited("bo"))
+    saved = plan(admin, [lift], "08:00", "16:00")
+    reworded = Edit.of(saved.details, ClosureDetails { ..saved.details, reason: "A royal visit" })
+    _ = worlds.secretly(
+      owner: admin,
+      outsiders: [bo, anonymous()],
+      () => admin.post_call(Server.closures.update(saved.id, reworded)),
+    )
+    (here, cinema) = (place("Exit 3 · Museum").junction_id, place("Starlight Cinema").id)
+    for outsider in [bo, anonymous()] {
+      _ = outsider.send(Server.guide.minutes_from(here, step_free))
+      _ = outsider.send(Server.guide.directions(here, cinema, step_free))
+      try_staff_edits(outsider)
+    }
+  })
+}
+
 // two_worlds can't make up the arguments for these by itself.
 fn try_staff_edits(outsider: TestClient) {
   (junction, passage) = (named("Gate"), between("a", "b"))
   settings = Settings { name: "Mall", time_zone: "UTC" }
+  closure = closing(["a"], "14:00", "16:00")
   replies = [
+    outsider.post_call(Server.closures.add(closure)),
+    outsider.post_call(Server.closures.update("a", Edit.of(closure, closure))),
     outsider.post_call(Server.junctions.update("a", Edit.of(junction, junction))),
     outsider.post_call(Server.mall.update(Edit.of(settings, settings))),
     outsider.post_call(Server.passages.add(passage)),
@@ -88,7 +113,9 @@ fn set_up_users(name: Str) -> Customer {
     (invited("clerk-{name}", :staff), invited("left-{name}", :staff))
   set_zone(admin, "UTC")
   passage = between(add_junction(admin, "{name} gate"), add_junction(admin, "{name} plaza"))
-  _ = admin.send(Server.passages.add(PassageDetails { ..passage, hours: daily("06:00", "22:00") }))
+  passage_id =
+    admin.send(Server.passages.add(PassageDetails { ..passage, hours: daily("06:00", "22:00") }))
+  _ = admin.send(Server.closures.add(closing([passage_id], "14:00", "12-31T16:00")))
 
   Customer {
     people: [user],
@@ -99,6 +126,7 @@ fn set_up_users(name: Str) -> Customer {
       "/_calls/sample/*",
       "/_calls/storefronts/* except /_calls/storefronts/mine /_calls/storefronts/update_front",
       "/_calls/passages/*",
+      "/_calls/closures/*",
       "/_calls/mall/* except /_calls/mall/name /_calls/mall/time_now",
     ],
     refused: [(signed_out, "/_calls/account/my_name"), (clerk, only_for_admins)],

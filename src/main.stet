@@ -17,8 +17,8 @@ import ./people
 import ./routes
 import ./state { database }
 
-// Only access.name_of can look at a person's saved name.
-claim never uses private_rows.read_as except [access.name_of]
+// Only access.name_of can look at a person's saved name, and only access.reason_of at a reason.
+claim never uses private_rows.read_as except [access.name_of, access.reason_of]
 
 // The queries whose answers may be drawn into a document. Nothing can take those down until the
 // page's script has come, so don't list one that depends on the time or on the passages.

@@ -36,6 +36,7 @@ export mutation empty_map(staff: Staff, edit db: State, mall_name: Text) {
     fail calls.invalid("That isn't the mall's name.", field: "mall_name")
   }
 
+  db.closures.clear()
   db.storefronts.clear()
   db.passages.clear()
   db.junctions.clear()

@@ -75,14 +75,42 @@ pub spec fn is_in_coming_week(moment: Moment, clock: MallClock) -> Bool {
 
 spec fn ms_of(wall: LocalTime) -> Int { wall.date.at(wall.time).ms() }
 
-spec fn earlier_moment(time_zone: Zone, wall: LocalTime) -> Moment {
+pub spec fn earlier_moment(time_zone: Zone, wall: LocalTime) -> Moment {
   opaque
   match time_zone.to_moment(wall) {
     :unique(earlier) | :ambiguous(earlier, _) | :skipped(earlier, _) => earlier
   }
 }
 
+pub spec fn later_moment(time_zone: Zone, wall: LocalTime) -> Moment {
+  opaque
+  match time_zone.to_moment(wall) {
+    :unique(later) | :ambiguous(_, later) | :skipped(_, later) => later
+  }
+}
+
 // ## Working it out
+
+// It includes `from`, but not `until`.
+pub data Span { from: Moment, until: Moment }
+
+// The longest that a closure with these times could last, if the clocks skip or repeat them.
+pub fn MallClock.span(self, starts: LocalTime, ends: LocalTime) -> Span {
+  claim result.from == earlier_moment(@time_zone, starts)
+  claim result.until == later_moment(@time_zone, ends)
+
+  Span { from: @moments_of(starts).0, until: @moments_of(ends).1 }
+}
+
+// The earlier and the later moment that this may mean, which are usually the same.
+fn MallClock.moments_of(self, wall: LocalTime) -> (Moment, Moment) {
+  claim result == (earlier_moment(@time_zone, wall), later_moment(@time_zone, wall))
+
+  match @time_zone.to_moment(wall) {
+    :unique(only) => (only, only)
+    :ambiguous(earlier, later) | :skipped(earlier, later) => (earlier, later)
+  }
+}
 
 pub fn MallClock.time_at(self, moment: Moment) -> TimeOfDay {
   claim shows(@time_zone, moment, result)
@@ -137,12 +165,7 @@ fn MallClock.closing_by_clocks_at(self, from: Moment, week: Week) -> Moment? {
   closes = try week.next_closing(shown)
   if closes == shown { return from }
 
-  wall = wall_at(closes)
-  earliest = match @time_zone.to_moment(wall) {
-    :unique(moment) | :ambiguous(moment, _) | :skipped(moment, _) => moment
-  }
-
-  prove earliest == earlier_moment(@time_zone, wall)
+  (earliest, _) = @moments_of(wall_at(closes))
   max(from, min(earliest, Moment.from_ms(from.ms() + closes - shown)))
 }
 

@@ -4,6 +4,7 @@ import server/backend { Now, Staff, Tx }
 import ../share/hours { Hours, Week, weekday_names }
 import ../share/names { Sign, key_of }
 import ./blank_names
+import ./closures
 import ./mall
 import ./state { Minutes, State }
 
@@ -71,6 +72,7 @@ export mutation remove(_: Staff, edit db: State, seen: Seen<Passage>) {
   id = seen.value.id
   saved = db.passages.get(id) else return
   seen.check_unchanged(shown(id, saved))
+  closures.release(edit db, id)
   db.passages.remove(id)
 }
 

@@ -3,6 +3,7 @@ import server/backend
 import server/http
 import ./account
 import ./account_mail
+import ./closures
 import ./guide
 import ./junctions
 import ./mall
@@ -23,6 +24,7 @@ pub fn config() -> http.Config {
 // A file's add_routes serves its queries and mutations.
 pub fn add(edit router: backend.Router) {
   account.add_routes(edit router)
+  closures.add_routes(edit router)
   guide.add_routes(edit router)
   junctions.add_routes(edit router)
   mall.add_routes(edit router)

@@ -1,4 +1,5 @@
 // What the server saves, and the rules that every change has to follow.
+import zone { LocalTime }
 import server/members
 import server/private_rows { Private }
 import server/saved_state
@@ -6,7 +7,7 @@ import server/store
 import ../share/grid { Across, Down }
 import ../share/hours { Hours, Week }
 import ../share/kinds { Kind }
-import ../share/names { Looks, Name, Sign, key_of, shows_something }
+import ../share/names { Looks, Name, Reason, Sign, key_of, shows_something }
 import ./roles { Role }
 
 pub type UserName = Text
@@ -74,6 +75,20 @@ pub PassageIndexes is store.Indexes<Text, Passage> {
   }
 }
 
+pub type PassageIds = List<Text> where not it.is_empty(), "Choose at least one passage."
+
+// What the mall's clocks show, so it reads the same if their zone is changed.
+pub type DateAndMinute = LocalTime
+  where it.time.second == 0 and it.time.ms == 0, "Enter a date and a time, to the minute."
+
+// Its passages are closed from its start until its end, whatever their hours.
+pub data Closure {
+  passage_ids: PassageIds,
+  starts: DateAndMinute,
+  ends: DateAndMinute,
+  reason: Private<Reason>,
+}
+
 pub data Storefront { name: Name, looks: Looks, kind: Kind, junction_id: Text, keeper_id: Text? }
 
 pub data StorefrontIndexes {
@@ -90,13 +105,15 @@ pub StorefrontIndexes is store.Indexes<Text, Storefront> {
   }
 }
 
-// Each table is keyed by id. The map is on show in the mall, so only people's names are private.
+// Each table is keyed by id. The map is on show in the mall, so only people's names and the reasons
+// for closures are private.
 pub type State {
   pub mall: Mall = Mall {},
   pub names: store.Table<Text, Private<UserName>> = store.Table(),
   pub junctions: store.Table<Text, Junction, store.InMemory, JunctionIndexes> = store.Table(),
   pub passages: store.Table<Text, Passage, store.InMemory, PassageIndexes> = store.Table(),
   pub storefronts: store.Table<Text, Storefront, store.InMemory, StorefrontIndexes> = store.Table(),
+  pub closures: store.Table<Text, Closure> = store.Table(),
 }
 
 pub State is store.Tables
@@ -121,7 +138,7 @@ pub State is saved_state.Stored {
   // has the prover show that no mutation can break its rule.
   fn rules(before: State, after: State, edit tx: saved_state.Tx) {
     // A new table won't compile until it's listed here.
-    State { mall, names, junctions, passages, storefronts } = after
+    State { mall, names, junctions, passages, storefronts, closures } = after
     is_staff = tx.role >= Role.staff.rank()
 
     only_own_name = names.all_changes(before.names, (member_id, _, _) => member_id == tx.user_id)
@@ -137,6 +154,10 @@ pub State is saved_state.Stored {
     same_passages = passages.all_changes(before.passages, (_, _, _) => false)
     kept_passages = tx.keeps_rule("only staff can change passages", is_staff or same_passages)
     proved require kept_passages
+
+    same_closures = closures.all_changes(before.closures, (_, _, _) => false)
+    kept_closures = tx.keeps_rule("only staff can change closures", is_staff or same_closures)
+    proved require kept_closures
 
     only_own_fronts = storefronts.all_changes(before.storefronts, (_, old_row, new_row) => {
       (some(earlier), some(later)) = (old_row, new_row) else return false
@@ -162,7 +183,7 @@ pub State is saved_state.Stored {
 
   // These are also tested on all the rows that a new release starts with.
   fn invariants(before: State, after: State, edit checks: saved_state.Checks) {
-    State { junctions, passages, storefronts, .. } = after
+    State { junctions, passages, storefronts, closures, .. } = after
 
     ends_exist = passages.all_new_values(
       before.passages,
@@ -188,5 +209,18 @@ pub State is saved_state.Stored {
 
     kept_used = checks.keeps_rule("a junction that's in use isn't removed", only_unused)
     proved require kept_used
+
+    passages_exist = closures.all_new_values(
+      before.closures,
+      closure => closure.passage_ids,
+      ids => ids.all(id => passages.has(id)),
+    )
+    checks.guard_rule("a closure's passages exist", passages_exist)
+
+    none_left_behind = passages.all_changes(before.passages, (id, _, _) => {
+      passages.has(id) or not closures.all().values().any(it => it.passage_ids.has(id))
+    })
+
+    checks.guard_rule("a passage that's removed is taken out of its closures", none_left_behind)
   }
 }

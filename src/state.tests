@@ -1,6 +1,7 @@
 // These tests break each rule on purpose. The mutations never do, so nothing else would notice if a
 // rule were weakened or removed.
 import ../share/hours { daily, open_between }
+import ./closures { wall }
 
 fn junction(name: Name) -> Junction { Junction { name, across: 0, down: 0 } }
 
@@ -18,11 +19,25 @@ fn shop(name: Name, keeper_id: Text?) -> Storefront {
   Storefront { name, looks: "", kind: :shop, junction_id: "arcade", keeper_id }
 }
 
-// A passage joins the gate to the plaza, the shops are in the arcade, and the yard is unused.
+fn closure(passage_ids: PassageIds) -> Closure {
+  Closure {
+    passage_ids,
+    starts: wall("14:00"),
+    ends: wall("16:00"),
+    reason: Private("staff", "Works"),
+  }
+}
+
+// Steps and a lift join the gate to the plaza, and the lift has a closure. The shops are in the
+// arcade, and the yard is unused.
 fn small_mall() -> State {
   var db = State {}
   for id in ["gate", "plaza", "arcade", "yard"] { db.junctions.insert(id, junction(id)) }
   db.passages.insert("steps", passage("gate", "plaza"))
+  var lift = passage("gate", "plaza")
+  (lift.first.sign, lift.second.sign) = ("Lift", "Lift")
+  db.passages.insert("lift", lift)
+  db.closures.insert("works", closure(["lift"]))
   db.storefronts.insert("anns", shop("Bakery", "ann"))
   db.storefronts.insert("bos", shop("Books", "bo"))
   db.storefronts.insert("unkept", shop("Lockers", none))
@@ -69,6 +84,16 @@ test "only staff can change passages" {
   })
 
   expect is_only_for_staff(db => db.passages.remove("steps"))
+}
+
+test "only staff can change closures" {
+  expect is_only_for_staff(db => db.closures.put(each("new", "works"), closure(["steps"])))
+  expect is_only_for_staff(db => db.closures.remove("works"))
+}
+
+test "a closure's passages exist" {
+  expect not is_allowed("sam", :staff, db => db.closures.put("new", closure(["steps", "gone"])))
+  expect not is_allowed("sam", :staff, db => db.passages.remove("lift"))
 }
 
 test "a passage's junctions exist" {
