@@ -115,7 +115,9 @@ fn set_up_users(name: Str) -> Customer {
   passage = between(add_junction(admin, "{name} gate"), add_junction(admin, "{name} plaza"))
   passage_id =
     admin.send(Server.passages.add(PassageDetails { ..passage, hours: daily("06:00", "22:00") }))
-  _ = admin.send(Server.closures.add(closing([passage_id], "14:00", "12-31T16:00")))
+  other_id =
+    admin.send(Server.passages.add(between(passage.second.junction_id, passage.first.junction_id)))
+  _ = admin.send(Server.closures.add(closing([passage_id, other_id], "14:00", "12-31T16:00")))
 
   Customer {
     people: [user],

@@ -14,7 +14,7 @@ import ./walk { set_off, signs }
 
 with scenarios, test_tabs
 
-fn warnings(tab: BrowserTab) -> List<Text> { tab.texts(css(".shut-in")) }
+pub fn warnings(tab: BrowserTab) -> List<Text> { tab.texts(css(".shut-in")) }
 
 fn remove_all(staff: TestClient, kinds: [Kind]) {
   for storefront in staff.send(Server.storefronts.list()) {
@@ -24,7 +24,7 @@ fn remove_all(staff: TestClient, kinds: [Kind]) {
   }
 }
 
-const no_way_out =
+pub const no_way_out =
   "You have no way out from here. There's no step-free route to any exit or station. "
     + "Please ask the mall's staff for help."
 

@@ -129,7 +129,7 @@ fn directions_at(
   claim if succeeds and result is :follow(step) {
     db.passages.row(step.passage_id) is some(passage)
       and not (needs.is_step_free and passage.has_stairs)
-      and safe_walks.stays_open(passage, clock, step.minutes)
+      and safe_walks.stays_open(db, step.passage_id, clock, step.minutes)
       and step.minutes >= passage.minutes
       and (points_along(step, here, passage.first, passage.second)
         or points_along(step, here, passage.second, passage.first))

@@ -4,6 +4,7 @@ import server/backend { Now, Staff, Tx }
 import ../share/hours { Hours, Week, weekday_names }
 import ../share/names { Sign, key_of }
 import ./blank_names
+import ./calendar { Calendar }
 import ./closures
 import ./mall
 import ./state { Minutes, State }
@@ -26,14 +27,19 @@ export query list(_: Staff, db: State) -> List<Passage> {
 }
 
 // Why the mall's calendar has a passage closed.
-pub type Closed = outside_hours
+pub type Closed = under_closure | outside_hours
 
 // The passages that the calendar has closed at the moment, by id.
 export query closed_now(_: Staff, db: State, now: Now) -> Map<Text, Closed> {
   clock = mall.clock(db, now)
+  planned = Calendar(db, clock)
   var closed = Map<Text, Closed>()
   for row in db.passages.all() {
-    if clock.closing(row.value().hours) == clock.now { closed[row.key()] = :outside_hours }
+    if planned.has_closure(row.key(), clock.now) {
+      closed[row.key()] = :under_closure
+    } else if clock.closing(row.value().hours) == clock.now {
+      closed[row.key()] = :outside_hours
+    }
   }
 
   closed

@@ -1,10 +1,11 @@
 // Plans a visitor's routes from the passages that staff have saved.
 import ../share/needs { Needs }
+import ./calendar { Calendar }
 import ./last_chance { leads_to_any }
 import ./mall_clock { MallClock }
 import ./planner { Leg, LegMinutes, Route, Trip, length_of, stop_after }
 import ./safe_walks { Outset, is_along }
-import ./state { Minutes, Passage, State }
+import ./state { Closure, Minutes, Passage, State }
 
 // The quickest route to each junction that she can reach from `start`, if she leaves now.
 pub fn routes_from(db: State, start: Str, needs: Needs, clock: MallClock) -> Map<Text, Route> {
@@ -29,8 +30,19 @@ pub fn routes_from(db: State, start: Str, needs: Needs, clock: MallClock) -> Map
     }
   }
 
+  // And no leg is one of a closure's passages, if that begins by the time she's through and ends
+  // after she sets off.
+  claim every _, route in result {
+    every i, leg in route.legs {
+      every (_, closure) in db.closures.entries() {
+        not (closure.passage_ids.has(leg.passage_id)
+          and lasts_into(closure, clock, length_of(route.legs[..i + 1])))
+      }
+    }
+  }
+
   trip = Trip { start, leaves_at: clock.now, is_step_free: needs.is_step_free }
-  legs = legs_of(db, needs, clock)
+  legs = legs_of(db, Calendar(db, clock), needs, clock)
   routes = planner.quickest_routes(legs, trip)
   prove every walk: List<Leg> {
     if outset.is_safe(walk) {
@@ -51,8 +63,16 @@ spec fn closes_within(passage: Passage, clock: MallClock, minutes: Int) -> Bool 
   }
 }
 
+// Whether any of the closure's time falls from now until that many minutes have passed.
+spec fn lasts_into(closure: Closure, clock: MallClock, minutes: Int) -> Bool {
+  from = max(clock.now, mall_clock.earlier_moment(clock.time_zone, closure.starts))
+  from < mall_clock.later_moment(clock.time_zone, closure.ends)
+    and from.micros() <= clock.now.micros() + 60_000_000 * minutes
+}
+
 // Each passage that isn't shut, in both directions.
-fn legs_of(db: State, needs: Needs, clock: MallClock) -> List<Leg> {
+fn legs_of(db: State, planned: Calendar, needs: Needs, clock: MallClock) -> List<Leg> {
+  proved require planned.is_true_to(db, clock.time_zone)
   claim are_copies(result, db, needs, clock)
 
   rows = db.passages.all().to_list()
@@ -65,13 +85,13 @@ fn legs_of(db: State, needs: Needs, clock: MallClock) -> List<Leg> {
           and has_leg(legs, done_id, done.second.junction_id))
     }
 
-    legs.append(both_ways(id, passage, needs, clock))
+    legs.append(both_ways(id, passage, needs, planned.closing(id, passage.hours, clock)))
   }
 
   legs
 }
 
-fn both_ways(id: Str, passage: Passage, needs: Needs, clock: MallClock) -> List<Leg> {
+fn both_ways(id: Str, passage: Passage, needs: Needs, closes_at: Moment?) -> List<Leg> {
   if passage.is_shut { return [] }
   out = Leg {
     passage_id: id,
@@ -79,7 +99,7 @@ fn both_ways(id: Str, passage: Passage, needs: Needs, clock: MallClock) -> List<
     to: passage.second.junction_id,
     minutes: at_her_pace(passage.minutes, needs),
     has_stairs: passage.has_stairs,
-    closes_at: clock.closing(passage.hours),
+    closes_at,
   }
 
   back = Leg { ..out, from: out.to, to: out.from }
@@ -128,10 +148,8 @@ pub fn next_chance(db: State, start: Str, goal: Str, needs: Needs, clock: MallCl
   proved require not outset.can_reach(goal)
   claim outset.is_next_chance(result, goal)
 
-  all_hours = db.passages.all().values().map(passage => passage.hours)
-  prove every id: Text {
-    db.passages.row(id)?.hours is not some(open) or all_hours.has(open)
-  }
+  planned = Calendar(db, clock)
+  rows = db.passages.all().to_list()
 
   // Only a passage's opening can give her a route, so this goes from each opening to the next.
   var later = copy clock
@@ -139,7 +157,7 @@ pub fn next_chance(db: State, start: Str, goal: Str, needs: Needs, clock: MallCl
     invariant identical(later.time_zone, clock.time_zone) and later.now >= clock.now
     invariant outset.is_stuck_until(later.now, goal) and not outset.at(later.now).can_reach(goal)
 
-    opening = all_hours.map(open => later.opening(open)).min()
+    opening = rows.map(((id, passage)) => planned.opening(id, passage.hours, later)).min()
     prove every moment: Moment {
       if moment >= later.now and (opening is not some(end) or moment < end) {
         not outset.at(moment).can_reach(goal)
@@ -174,6 +192,8 @@ pub fn first_cut_off(
     }
   }
 
+  planned = Calendar(db, clock)
+
   // By the time that the passages which are open have stopped serving, others may have opened.
   var later = copy clock
   while later.now <= until {
@@ -183,7 +203,7 @@ pub fn first_cut_off(
     }
 
     trip = Trip { start, leaves_at: later.now, is_step_free: needs.is_step_free }
-    legs = legs_of(db, needs, later)
+    legs = legs_of(db, planned, needs, later)
     proof legs_tell_the_truth(outset.at(later.now), goals, legs, trip)
     too_late = try last_chance.too_late_at(legs, goals, trip)
     if too_late == later.now { return too_late }
@@ -215,8 +235,7 @@ spec fn is_saved(leg: Leg, db: State, needs: Needs) -> Bool {
 }
 
 pub spec fn is_timed(leg: Leg, db: State, clock: MallClock) -> Bool {
-  db.passages.row(leg.passage_id) is some(passage)
-    and mall_clock.is_closing(leg.closes_at, passage.hours, clock)
+  calendar.is_closing(leg.closes_at, db, leg.passage_id, clock)
 }
 
 spec fn has_leg(legs: [Leg], passage_id: Str, from: Str) -> Bool {
@@ -304,8 +323,8 @@ pub proof fn least_slack_is_deadline(spare: Duration?, walk: [Leg], outset: Outs
 proof fn waiting_is_no_help(outset: Outset, moment: Moment, goal: Str) {
   require moment >= outset.clock.now
   require every id: Text {
-    outset.db.passages.row(id)?.hours is not some(open) or any end: Moment {
-      moment < end and mall_clock.never_opens_before(end, open, outset.clock)
+    outset.db.passages.row(id) is none or any end: Moment {
+      moment < end and calendar.never_opens_before(end, outset.db, id, outset.clock)
     }
   }
 

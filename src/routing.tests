@@ -1,7 +1,8 @@
 import time { TimeOfDay }
+import server/private_rows { Private }
 import ../share/hours { Hours, Week, daily, day, week_of }
 import ./mall_clock { utc }
-import ./state { End }
+import ./state { DateAndMinute, End, PassageIds }
 
 const no_needs = Needs { is_step_free: false, has_extra_time: false }
 
@@ -23,6 +24,11 @@ fn join(
 
   db.passages.insert(id, passage)
   id
+}
+
+pub fn close(edit db: State, passage_ids: PassageIds, starts: DateAndMinute, ends: DateAndMinute) {
+  closure = Closure { passage_ids, starts, ends, reason: Private("staff", "Works") }
+  db.closures.insert("{db.closures.size()}", closure)
 }
 
 fn clock_at(of_day: Str) -> MallClock { MallClock("UTC", utc("2027-03-01T{of_day}")) }

@@ -2,7 +2,8 @@
 // guide.stet go by these definitions, which never run, and which call none of the code they judge.
 import ../share/hours { ms_in_a_week }
 import ../share/needs { Needs }
-import ./mall_clock { MallClock, is_in_coming_week, is_open_at, shown_at }
+import ./calendar { is_passable }
+import ./mall_clock { MallClock, is_in_coming_week, shown_at }
 import ./planner { Leg, Route, length_of, stop_after }
 import ./state { Passage, State }
 
@@ -31,7 +32,7 @@ pub spec fn Outset.is_safe(self, walk: [Leg]) -> Bool {
       and @db.passages.row(leg.passage_id) is some(passage)
       and is_along(leg, passage, @needs)
       and not (@needs.is_step_free and passage.has_stairs)
-      and stays_open(passage, @clock, length_of(walk[..i + 1]))
+      and stays_open(@db, leg.passage_id, @clock, length_of(walk[..i + 1]))
   }
 }
 
@@ -45,10 +46,10 @@ pub spec fn is_along(leg: Leg, passage: Passage, needs: Needs) -> Bool {
 }
 
 // Whether it's open at every moment from now until that many minutes are up, including the last.
-pub spec fn stays_open(passage: Passage, clock: MallClock, minutes: Int) -> Bool {
-  not passage.is_shut and every moment: Moment {
+pub spec fn stays_open(db: State, passage_id: Str, clock: MallClock, minutes: Int) -> Bool {
+  db.passages.row(passage_id)?.is_shut == false and every moment: Moment {
     if 0 <= moment.micros() - clock.now.micros() <= 60_000_000 * minutes {
-      is_open_at(passage.hours, clock.time_zone, moment)
+      is_passable(db, passage_id, clock.time_zone, moment)
     }
   }
 }

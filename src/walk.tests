@@ -22,7 +22,7 @@ pub fn set_off(seen: Str, destination: Str, is_step_free: Bool = false) -> Brows
 // All the signs on the screen, of which there should never be more than one.
 pub fn signs(tab: BrowserTab) -> List<Text> { tab.texts(css(".sign span")) }
 
-fn progress(tab: BrowserTab) -> List<Text> { tab.texts(css(".progress p")) }
+pub fn progress(tab: BrowserTab) -> List<Text> { tab.texts(css(".progress p")) }
 
 test "she follows one sign at a time until she arrives" {
   play(() => {

@@ -65,6 +65,7 @@ pub view MallMap(
     <li><i></i>"Step-free"</li>
     <li><i class="stairs"></i>"Stairs"</li>
     <li><i class="closed"></i>"Closed now"</li>
+    <li><i class="closure"></i>"Under a closure"</li>
     <li><i class="shut"></i>"Shut by staff"</li>
     <li>"Numbers are walking minutes."</li>
   </ul>

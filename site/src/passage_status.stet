@@ -2,16 +2,18 @@
 import calls
 import ../../src/passages { Closed, Passage }
 
-pub table Status | label: Str      | tone: Literal {
-  open           | "Open"          | "success"
-  closed         | "Closed now"    | "warning"
-  shut           | "Shut by staff" | "danger"
+pub table Status | label: Str        | tone: Literal {
+  open           | "Open"            | "success"
+  closed         | "Closed now"      | "warning"
+  closure        | "Under a closure" | "hue-4"
+  shut           | "Shut by staff"   | "danger"
 }
 
 pub fn status_of(passage: Passage, closed: Map<Text, Closed>) -> Status {
   if passage.is_shut { return :shut }
   match closed.get(passage.id) {
     some(:outside_hours) => :closed
+    some(:under_closure) => :closure
     none => :open
   }
 }
