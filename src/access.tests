@@ -2,7 +2,7 @@ import calls { Edit }
 import server/access_test { Customer }
 import server/scenarios { TestClient, anonymous }
 import server/two_worlds
-import ../share/hours { daily }
+import ../share/hours { daily, day, week_of }
 import ./account { joined, signed_in }
 import ./closures { ClosureDetails, closing, lift, plan }
 import ./guide { place, step_free }
@@ -115,8 +115,11 @@ fn set_up_users(name: Str) -> Customer {
   passage = between(add_junction(admin, "{name} gate"), add_junction(admin, "{name} plaza"))
   passage_id =
     admin.send(Server.passages.add(PassageDetails { ..passage, hours: daily("06:00", "22:00") }))
-  other_id =
-    admin.send(Server.passages.add(between(passage.second.junction_id, passage.first.junction_id)))
+  other_id = admin.send(Server.passages.add(PassageDetails {
+    ..between(passage.second.junction_id, passage.first.junction_id),
+    hours: week_of(day("06:00", "22:00"), :all_day, :closed),
+  }))
+
   _ = admin.send(Server.closures.add(closing([passage_id, other_id], "14:00", "12-31T16:00")))
 
   Customer {

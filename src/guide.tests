@@ -7,7 +7,7 @@ import ./main { play }
 import ./mall { set_zone }
 import ./mall_clock { utc }
 import ./passages
-import ./routing { Drawn, Soon, Spot, is_open_throughout }
+import ./routing { Drawn, Soon, Spot, is_open_throughout, whole_day }
 import ./sample { open_sample }
 
 with scenarios
@@ -182,8 +182,10 @@ fn least_minutes(drawn: [Drawn], goal: Int, needs: Needs, left: Int, from: Int =
   ways(drawn, [from], goal, needs).filter(it => it.is_open(drawn, left)).map(it => it.minutes).min()
 }
 
-fn first_minute(left: Int, is_wanted: fn(Int) -> Bool) -> Int? {
-  for minute in left..left + 24 * 60 {
+fn first_minute(left: Int, days: Int, is_wanted: fn(Int) -> Bool) -> Int? {
+  for minute in left..left + days * whole_day {
+    // Nothing opens or closes in the daytime, and no walk is long enough to reach from it.
+    if 130 < minute % whole_day < whole_day - 60 { continue }
     if is_wanted(minute) { return minute }
   }
 
@@ -220,7 +222,8 @@ fn drawn_mall(drawn: [Drawn], exits: [Spot], station: Spot? = none) -> State {
 // What she'd find by asking for each of the doors at each minute, from her arrival at `goal`.
 fn warning_for(drawn: [Drawn], doors: [Spot], goal: Int, needs: Needs, arrival: Int) -> Warning? {
   ways_out = doors.flat_map(door => ways(drawn, [goal], door, needs))
-  shut_in = try first_minute(arrival, minute => not ways_out.any(it => it.is_open(drawn, minute)))
+  shut_in =
+    try first_minute(arrival, 1, minute => not ways_out.any(it => it.is_open(drawn, minute)))
   if shut_in == arrival { return :no_way_out }
   if shut_in - arrival <= 60 { :leave_before(shown_at(shut_in)) } else { none }
 }
@@ -229,7 +232,7 @@ fn warning_for(drawn: [Drawn], doors: [Spot], goal: Int, needs: Needs, arrival: 
 fn Way.step(self, drawn: [Drawn], left: Int, warning: Warning?) -> Step {
   (first, minutes) = @passages[0]
   next = drawn[first].ends.0 + drawn[first].ends.1
-  too_late = first_minute(left, minute => not @is_open(drawn, minute))
+  too_late = first_minute(left, 9, minute => not @is_open(drawn, minute))
   Step {
     passage_id: "{first}",
     sign: "{first} from 0",
@@ -269,7 +272,7 @@ test "all that she's told is what the model says" (
       continue
     }
 
-    opening = first_minute(left, minute => all_ways.any(it => it.is_open(drawn, minute)))
+    opening = first_minute(left, 7, minute => all_ways.any(it => it.is_open(drawn, minute)))
     with_stairs = least_minutes(drawn, goal, Needs { ..needs, is_step_free: false }, left)
     to_exits = exits.filter_map(exit => ("{exit}", try least_minutes(drawn, exit, needs, left)))
     nearest = to_exits.filter(it => it.1 == to_exits.map(other => other.1).min()).map(it => it.0)

@@ -1,6 +1,7 @@
 import time { TimeOfDay }
+import zone { LocalTime }
 import server/private_rows { Private }
-import ../share/hours { Hours, Week, daily, day, week_of }
+import ../share/hours { Day, Days, Hours, Week, daily, day, week_of }
 import ./mall_clock { utc }
 import ./state { DateAndMinute, End, PassageIds }
 
@@ -109,8 +110,13 @@ test "she's cut off by a closing time that the clocks skip" {
 pub type Spot = Int where 0 <= it <= 4
 pub type Short = Int where 1 <= it <= 6
 
-// The hours are in minutes after 23:50, so that they fall on both sides of midnight.
+// Times are in minutes after 23:50 on a Monday, so that they fall on both sides of midnight.
 pub type Soon = Int where 0 <= it <= 30
+pub type DaysOn = Int where 0 <= it <= 8
+
+pub const whole_day = 24 * 60
+
+pub type DrawnDay = usual | closed | all_day | between(Soon, Soon)
 
 pub data Drawn {
   ends: (Spot, Spot),
@@ -118,22 +124,44 @@ pub data Drawn {
   has_stairs: Bool,
   is_shut: Bool,
   open: (Soon, Soon)?,
+  days: [DrawnDay; 7]? = none,
+  closure: (Soon, Soon)? = none,
+  long_closure: [(DaysOn, Soon); 2]? = none,
+}
+
+fn Drawn.day(self, weekday: Int) -> DrawnDay {
+  if @days is some(days) and days[weekday] is not :usual { return days[weekday] }
+  if @open is some((opens, closes)) { :between(opens, closes) } else { :all_day }
+}
+
+// The minutes at which each of its closures starts and ends.
+fn Drawn.closures(self) -> List<(Int, Int)> {
+  var found = List<(Int, Int)>()
+  if @closure is some((starts, ends)) { found.push((starts, ends)) }
+  if @long_closure is some([starts, ends]) {
+    found.push((starts.0 * whole_day + starts.1, ends.0 * whole_day + ends.1))
+  }
+
+  found.filter(((starts, ends)) => starts < ends)
+}
+
+// Whether the hours of that day include this minute. Monday is day 0.
+fn Drawn.is_in_hours_of(self, date: Int, minute: Int) -> Bool {
+  since_midnight = minute - 10 + (1 - date) * whole_day
+  :between(opens, closes) = @day(date.floor_mod(7))
+    else return @day(date.floor_mod(7)) is :all_day and 0 <= since_midnight < whole_day
+  0 <= since_midnight - (opens - 10).floor_mod(whole_day) < (closes - opens).floor_mod(whole_day)
 }
 
 pub fn is_open_throughout(drawn: Drawn, first_minute: Int, last_minute: Int) -> Bool {
-  (opens, closes) = drawn.open else return true
-  for elapsed in first_minute..=last_minute {
-    minute = elapsed % (24 * 60)
-    is_open = if opens <= closes {
-      opens <= minute < closes
-    } else {
-      not (closes <= minute < opens)
+  for minute in first_minute..=last_minute {
+    today = (minute - 10).floor_div(whole_day) + 1
+    if not (drawn.is_in_hours_of(today, minute) or drawn.is_in_hours_of(today - 1, minute)) {
+      return false
     }
-
-    if not is_open { return false }
   }
 
-  true
+  not drawn.closures().any(((starts, ends)) => starts <= last_minute and ends > first_minute)
 }
 
 // The earliest minute at which she can be at `goal`, having set off at `left` and not retraced
@@ -157,20 +185,48 @@ fn earliest(mall: [Drawn], path: [Int], goal: Int, needs: Needs, left: Int, now:
   arrivals.min()
 }
 
+fn wall_at(moment: Moment) -> DateAndMinute {
+  wall = LocalTime { date: time.date(moment), time: time.time_of_day(moment) }
+  DateAndMinute.of(wall) else panic("it's a whole minute")
+}
+
+fn Drawn.saved_day(self, weekday: Int, base: Moment) -> Day {
+  match @day(weekday) {
+    :between(opens, closes) => :open(Hours {
+      opens: time.time_of_day(base + 1m * opens),
+      closes: time.time_of_day(base + 1m * closes),
+    })
+    :closed => :closed
+    else => :all_day
+  }
+}
+
+fn Drawn.week(self, base: Moment) -> Week {
+  if @days is none {
+    return if @saved_day(0, base) is :open(daily) { :every_day(daily) } else { :always_open }
+  }
+
+  :by_day(Days {
+    monday: @saved_day(0, base),
+    tuesday: @saved_day(1, base),
+    wednesday: @saved_day(2, base),
+    thursday: @saved_day(3, base),
+    friday: @saved_day(4, base),
+    saturday: @saved_day(5, base),
+    sunday: @saved_day(6, base),
+  })
+}
+
 pub fn saved(mall: [Drawn], base: Moment) -> State {
   var db = State {}
   for drawn in mall {
     (first, second) = drawn.ends
     if first == second { continue }
-    var hours = Week.always_open
-    if drawn.open is some((opens, closes)) {
-      hours = :every_day(Hours {
-        opens: time.time_of_day(base + 1m * opens),
-        closes: time.time_of_day(base + 1m * closes),
-      })
+    id = join(edit db, "{first}", "{second}", drawn.minutes, hours: drawn.week(base))
+    for (starts, ends) in drawn.closures() {
+      close(edit db, [id], wall_at(base + 1m * starts), wall_at(base + 1m * ends))
     }
 
-    id = join(edit db, "{first}", "{second}", drawn.minutes, hours: hours)
     _ = db.passages.update(id, passage => {
       passage.has_stairs = drawn.has_stairs
       passage.is_shut = drawn.is_shut
