@@ -96,7 +96,7 @@ fn improve(edit best: Map<Text, Route>, legs: [Leg], trip: Trip) -> Bool {
 }
 
 // `minutes` is how far into the trip she'd reach the leg's far end.
-fn may_take(leg: Leg, trip: Trip, minutes: Int) -> Bool {
+pub fn may_take(leg: Leg, trip: Trip, minutes: Int) -> Bool {
   if trip.is_step_free and leg.has_stairs { return false }
   closing = leg.closes_at else return true
   i128(minutes) * 60_000_000 < closing.micros() - trip.leaves_at.micros()

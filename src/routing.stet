@@ -1,6 +1,7 @@
 // Plans a visitor's routes from the passages that staff have saved.
 import ../share/needs { Needs }
 import ./calendar { Calendar }
+import ./first_chance { Gate }
 import ./last_chance { leads_to_any }
 import ./mall_clock { MallClock }
 import ./planner { Leg, LegMinutes, Route, Trip, length_of, stop_after }
@@ -149,27 +150,33 @@ pub fn next_chance(db: State, start: Str, goal: Str, needs: Needs, clock: MallCl
   claim outset.is_next_chance(result, goal)
 
   planned = Calendar(db, clock)
-  rows = db.passages.all().to_list()
-
-  // Only a passage's opening can give her a route, so this goes from each opening to the next.
   var later = copy clock
-  loop {
+  while not clock.is_a_week_before(later.now) {
     invariant identical(later.time_zone, clock.time_zone) and later.now >= clock.now
-    invariant outset.is_stuck_until(later.now, goal) and not outset.at(later.now).can_reach(goal)
+    invariant outset.is_stuck_until(later.now, goal)
 
-    opening = rows.map(((id, passage)) => planned.opening(id, passage.hours, later)).min()
-    prove every moment: Moment {
-      if moment >= later.now and (opening is not some(end) or moment < end) {
-        not outset.at(moment).can_reach(goal)
-      }
-    } by {
-      waiting_is_no_help(outset.at(later.now), moment, goal)
-    }
+    trip = Trip { start, leaves_at: later.now, is_step_free: needs.is_step_free }
+    gates = gates_of(db, planned, needs, later)
+    end = try first_chance.blocked_until(goal, gates, trip)
+    if end == later.now and has_route(db, start, goal, needs, later) { return end }
 
-    later.now = try opening
-    if clock.is_a_week_before(later.now) { return none }
-    if has_route(db, start, goal, needs, later) { return later.now }
+    // By then, a passage that she needs may have closed again.
+    later.now = end
   }
+
+  none
+}
+
+fn gates_of(db: State, planned: Calendar, needs: Needs, clock: MallClock) -> List<Gate> {
+  var gates = List<Gate>()
+  for (id, passage) in db.passages.all().to_list() {
+    opens_at = planned.opening(id, passage.hours, clock)
+    for leg in take both_ways(id, passage, needs, planned.closing(id, passage.hours, clock)) {
+      gates.push(Gate { leg, opens_at })
+    }
+  }
+
+  gates
 }
 
 // The first moment from now to `until` at which she'd get a route to none of the goals.
@@ -317,20 +324,4 @@ pub proof fn least_slack_is_deadline(spare: Duration?, walk: [Leg], outset: Outs
   require outset.is_safe(walk) and is_least_slack(spare, walk, outset.clock.now)
   require every leg in walk { is_timed(leg, outset.db, outset.clock) }
   claim outset.is_deadline(spare.map(it => outset.clock.now + it), walk)
-}
-
-// If no passage opens while she waits, she can't reach anywhere that she couldn't before.
-proof fn waiting_is_no_help(outset: Outset, moment: Moment, goal: Str) {
-  require moment >= outset.clock.now
-  require every id: Text {
-    outset.db.passages.row(id) is none or any end: Moment {
-      moment < end and calendar.never_opens_before(end, outset.db, id, outset.clock)
-    }
-  }
-
-  claim if outset.at(moment).can_reach(goal) { outset.can_reach(goal) }
-
-  prove every walk: List<Leg> {
-    if outset.at(moment).is_safe(walk) { outset.is_safe(walk) }
-  }
 }

@@ -19,6 +19,59 @@ export async function call(name, args = {}) {
   return reply.json();
 }
 
+export async function setZone(time_zone) {
+  const settings = await call("mall/settings");
+  await call("mall/update", { change: { was: settings, now: { ...settings, time_zone } } });
+}
+
+export const addJunction = (name) => call("junctions/add", { details: { name, across: 0, down: 0 } });
+
+export function addStorefront(name, kind, junction_id) {
+  return call("storefronts/add", { details: { name, looks: "", kind, junction_id } });
+}
+
+let passageCount = 0;
+export function addPassage(first, second, hours) {
+  const sign = `Passage ${passageCount++}`;
+  const details = {
+    first: { junction_id: first, sign },
+    second: { junction_id: second, sign },
+    minutes: 1,
+    has_stairs: false,
+    hours,
+  };
+  return call("passages/add", { details });
+}
+
+// Returns the junctions' ids, by row and column. `nextHours` is called for each passage.
+export async function addGrid(side, nextHours) {
+  const grid = [];
+  for (let y = 0; y < side; y++) {
+    const row = await Promise.all(Array.from({ length: side }, (_, x) => addJunction(`${x},${y}`)));
+    await Promise.all(row.slice(1).map((id, x) => addPassage(row[x], id, nextHours())));
+    if (y > 0) await Promise.all(row.map((id, x) => addPassage(grid[y - 1][x], id, nextHours())));
+    grid.push(row);
+  }
+
+  return grid;
+}
+
+// Asks five times, and fails unless the quickest answer came within a second.
+export async function timed(what, ask) {
+  const times = [];
+  let answer;
+  for (let i = 0; i < 5; i++) {
+    const asked = performance.now();
+    answer = await ask();
+    times.push(performance.now() - asked);
+  }
+
+  const quickest = Math.round(Math.min(...times));
+  console.log(`${what} took ${quickest} ms`);
+  assert(quickest < 1000, `${what} should come within a second`);
+  return answer;
+}
+
 export async function withServer(script) {
   const data = mkdtempSync(join(tmpdir(), "sign-by-sign-"));
   const env = { ...process.env, DATA: data, ADMIN_EMAIL: email, ADMIN_PASSWORD: password };
