@@ -3,6 +3,7 @@ import calls { CallError }
 import site
 import ./layout { Layout }
 import ./account_screen
+import ./closures_screen
 import ./junction_panels
 import ./map_screen
 import ./passage_panels

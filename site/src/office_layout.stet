@@ -18,6 +18,9 @@ pub view OfficeLayout(children: view()) in Layout {
           <a href="/passages" aria-current={current("passages")}>
             <Icon name={icons.route}/>"Passages"
           </a>
+          <a href="/closures" aria-current={current("closures")}>
+            <Icon name={icons.calendar_x}/>"Closures"
+          </a>
           <a href="/storefronts" aria-current={current("storefronts")}>
             <Icon name={icons.store}/>"Storefronts"
           </a>

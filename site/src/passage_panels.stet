@@ -4,8 +4,11 @@ import editing { Draft }
 import router
 import widgets/dialog
 import widgets/toasts
+import ../../src/closures
 import ../../src/junctions { Junction }
 import ../../src/passages { EndDetails, Passage, PassageDetails }
+import ./closure_dialogs { EditClosure, NewClosure }
+import ./closure_labels { period_text }
 import ./junction_select { JunctionSelect, junction_name }
 import ./layout { Field }
 import ./map_layout { MapLayout, PanelHeading }
@@ -47,9 +50,35 @@ view PassagePanel(id: Text) at "/map/passages/{id}" in MapLayout {
       <StatusBadge status={status_of(passage, @closed)}/>
       <ShutButton key={id} passage={passage} class="small end"/>
     </div>
+    <PassageClosures key={id} passage_id={id}/>
     <PassageEditor key={id} passage={passage} all_junctions={@all_junctions}/>
   } else {
     <PanelHeading title="That passage has been removed"/>
+  }
+}
+
+view PassageClosures(passage_id: Str) {
+  live all_closures = Server.closures.list()
+  live own = (@all_closures else []).filter(it => it.details.passage_ids.has(passage_id))
+  var is_adding = false
+  var editing_id: Text? = none
+
+  <ul class="list closures" aria-label="Closures">
+    for closure in @own {
+      <li>
+        <div>
+          <button class="link" on.click={@editing_id = closure.id}>{closure.details.reason}</button>
+          <small>{period_text(closure.details)}</small>
+        </div>
+      </li>
+    }
+  </ul>
+  <button on.click={@is_adding = true}>"Plan a closure"</button>
+  if @is_adding {
+    <NewClosure passage_id={Text(passage_id)} on.close={@is_adding = false}/>
+  }
+  if @own.first_where(it => it.id == @editing_id) is some(closure) {
+    <EditClosure key={closure.id} closure={closure} on.close={@editing_id = none}/>
   }
 }
 

@@ -66,7 +66,7 @@ view EmptyMapForm(mall_name: Str) {
   >
     <hgroup>
       <h2>"Start again"</h2>
-      <p>"This removes every junction, passage and storefront, and can't be undone."</p>
+      <p>"This removes every junction, passage, closure and storefront, and can't be undone."</p>
     </hgroup>
     <Field label="Type “{mall_name}” to confirm" name="mall_name" required autocomplete="off"/>
     <footer><button class="danger">"Empty the map"</button></footer>
