@@ -5,6 +5,7 @@ import server/two_worlds
 import ../share/hours { daily, day, week_of }
 import ./account { joined, signed_in }
 import ./closures { ClosureDetails, closing, lift, plan }
+import ./cut_offs
 import ./guide { place, step_free }
 import ./junctions { add_junction, named }
 import ./main { play }
@@ -87,6 +88,7 @@ fn try_staff_edits(outsider: TestClient) {
   replies = [
     outsider.post_call(Server.closures.add(closure)),
     outsider.post_call(Server.closures.update("a", Edit.of(closure, closure))),
+    outsider.post_call(Server.cut_offs.by_closure("a", ["a"], closure.starts, closure.ends)),
     outsider.post_call(Server.junctions.update("a", Edit.of(junction, junction))),
     outsider.post_call(Server.mall.update(Edit.of(settings, settings))),
     outsider.post_call(Server.passages.add(passage)),
@@ -132,6 +134,7 @@ fn set_up_users(name: Str) -> Customer {
       "/_calls/storefronts/* except /_calls/storefronts/mine /_calls/storefronts/update_front",
       "/_calls/passages/*",
       "/_calls/closures/*",
+      "/_calls/cut_offs/*",
       "/_calls/mall/* except /_calls/mall/name /_calls/mall/time_now",
     ],
     refused: [(signed_out, "/_calls/account/my_name"), (clerk, only_for_admins)],

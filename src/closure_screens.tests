@@ -24,6 +24,8 @@ fn set_times(tab: BrowserTab, starts: Str, ends: Str) {
   tab.type("Ends", "2027-03-01T{ends}")
 }
 
+fn review(tab: BrowserTab) -> List<Text> { tab.texts(css(".cut-off p")) }
+
 fn periods(tab: BrowserTab) -> List<Text> { tab.texts(css(".cell-title")) }
 
 test "staff plan a closure, add a passage to it, and cancel it" {
@@ -34,6 +36,7 @@ test "staff plan a closure, add a passage to it, and cancel it" {
     tab.click("Plan a closure")
     choose(tab, lift)
     set_times(tab, "14:00", "16:00")
+    expect review(tab) == ["This cuts off no junction."]
     tab.type("Reason", "Lift inspection")
     tab.click("Save closure")
     expect tab.texts(css("tbody td"))
@@ -41,6 +44,8 @@ test "staff plan a closure, add a passage to it, and cancel it" {
 
     tab.click(css("tbody button"))
     choose(tab, "river garden")
+    expect review(tab)
+      == ["This would leave no step-free way out from: Cinema Foyer, Sunken Garden."]
     tab.click("Save closure")
     expect tab.is_visible("{lift_label}, {garden_label}")
     ids = [lift, garden].map(sign => passage_signed(staff, sign).id)
@@ -51,6 +56,30 @@ test "staff plan a closure, add a passage to it, and cancel it" {
     tab.click("Cancel closure")
     tab.click("Yes, cancel it")
     expect tab.is_visible("No closures are planned.") and tab.count(css("dialog")) == 0
+  })
+}
+
+test "a closure can't be saved until staff have been shown what it would cut off" {
+  play(() => {
+    staff = open_sample()
+    _ = plan(staff, [gallery], "14:00", "16:00")
+    tab = staff.open_tab("/closures")
+    tab.click("Plan a closure")
+    choose(tab, "Down to Atrium")
+    tab.type("Reason", "Works")
+    set_times(tab, "16:00", "17:00")
+    expect review(tab) == ["This cuts off no junction."]
+
+    tab.set_network(:offline)
+    tab.type("Starts", "2027-03-01T15:00")
+    expect review(tab) == ["Checking the ways out…"] and tab.is_disabled("Save closure")
+    tab.set_network(:ok)
+    expect becomes_true(
+      30s,
+      () => review(tab) == ["This would leave no way out from: East Gallery."],
+    )
+    tab.click("Save closure")
+    expect periods(tab).size == 2
   })
 }
 

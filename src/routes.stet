@@ -4,6 +4,7 @@ import server/http
 import ./account
 import ./account_mail
 import ./closures
+import ./cut_offs
 import ./guide
 import ./junctions
 import ./mall
@@ -25,6 +26,7 @@ pub fn config() -> http.Config {
 pub fn add(edit router: backend.Router) {
   account.add_routes(edit router)
   closures.add_routes(edit router)
+  cut_offs.add_routes(edit router)
   guide.add_routes(edit router)
   junctions.add_routes(edit router)
   mall.add_routes(edit router)

@@ -2,9 +2,11 @@
 import calls
 import editing { Draft }
 import text_search
+import zone { LocalTime }
 import widgets/combobox { Option }
 import widgets/dialog
 import ../../src/closures { Closure, ClosureDetails }
+import ../../src/cut_offs { CutOff }
 import ../../src/junctions
 import ../../src/passages
 import ./closure_labels { passage_labels, period_text }
@@ -27,10 +29,9 @@ pub view NewClosure(passage_id: Text? = none, on.close) {
       }
     >
       <ClosureFields draft={edit @draft}/>
-      <footer>
+      <ReviewAndSave closure_id={none} draft={@draft}>
         <button type="button" on.click={on.close()}>"Close"</button>
-        <button class="primary">"Save closure"</button>
-      </footer>
+      </ReviewAndSave>
     </form>
   </dialog.Dialog>
 }
@@ -50,7 +51,7 @@ pub view EditClosure(closure: Closure, on.close) {
       }
     >
       <ClosureFields draft={edit @draft}/>
-      <footer>
+      <ReviewAndSave closure_id={closure.id} draft={@draft}>
         <button
           type="button"
           class="ghost danger"
@@ -69,8 +70,7 @@ pub view EditClosure(closure: Closure, on.close) {
           "Cancel closure"
         </button>
         <button type="button" class="end" on.click={on.close()}>"Close"</button>
-        <button class="primary">"Save closure"</button>
-      </footer>
+      </ReviewAndSave>
     </form>
   </dialog.Dialog>
 }
@@ -119,4 +119,55 @@ view ClosureFields(edit draft: Draft<ClosureDetails>) {
   <small class="muted">
     "The times are those on the mall's clocks. Only staff see the reason."
   </small>
+}
+
+// The form's foot. Once its passages and times are in, it can't be saved until staff have been
+// shown what it would cut off. The children are its other buttons.
+view ReviewAndSave(closure_id: Text?, draft: Draft<ClosureDetails>, children: view()) {
+  match (draft.passage_ids.value(), draft.starts.value(), draft.ends.value()) {
+    (some(passage_ids), some(starts), some(ends)) => {
+      <Review closure_id={closure_id} passage_ids={passage_ids} starts={starts} ends={ends}>
+        children()
+      </Review>
+    }
+    else => <footer>children()<button class="primary">"Save closure"</button></footer>
+  }
+}
+
+view Review(
+  closure_id: Text?,
+  passage_ids: List<Text>,
+  starts: LocalTime,
+  ends: LocalTime,
+  children: view(),
+) {
+  live cut_off = Server.cut_offs.by_closure(closure_id, passage_ids, starts, ends)
+
+  <div class="stack cut-off" role="status">
+    if @cut_off is some(found) {
+      <CutOffJunctions cut_off={found}/>
+    } else {
+      <p class="muted">{@cut_off.failure?.message else "Checking the ways out…"}</p>
+    }
+  </div>
+  <footer>
+    children()
+    <button class="primary" disabled={@cut_off is none}>"Save closure"</button>
+  </footer>
+}
+
+view CutOffJunctions(cut_off: CutOff) {
+  CutOff { no_way_out, no_step_free_way_out } = cut_off
+
+  if not no_way_out.is_empty() {
+    <p class="alert danger">"This would leave no way out from: {no_way_out.join(", ")}."</p>
+  }
+  if not no_step_free_way_out.is_empty() {
+    <p class="alert warning">
+      "This would leave no step-free way out from: {no_step_free_way_out.join(", ")}."
+    </p>
+  }
+  if no_way_out.is_empty() and no_step_free_way_out.is_empty() {
+    <p class="alert success">"This cuts off no junction."</p>
+  }
 }
