@@ -24,5 +24,6 @@ fieldset[name=code] { display: contents }
 .office > header { background: var(--sign); border-bottom: 4px solid var(--sign-yellow); color: white }
 .cell-title { color: inherit; font-weight: 600 }
 .cell-detail { display: block; color: var(--muted-foreground); font-weight: 400 }
+.wraps { white-space: normal; overflow-wrap: anywhere }
 .office .brand > svg { background: var(--sign-yellow); color: var(--sign) }
 .field input { width: 100% }

@@ -15,7 +15,6 @@ const garden_label = "River Gate – Sunken Garden (“Garden & Cinema”)"
 
 fn choose(tab: BrowserTab, sign: Str) {
   tab.type("Passages to close", sign)
-  tab.press("down")
   tab.press("enter")
 }
 
@@ -133,6 +132,20 @@ test "a passage that's removed while a closure is being planned has to be taken 
     tab.press_in("Passages to close", "backspace")
     tab.click("Save closure")
     expect tab.is_visible(lift_label) and tab.count(css("dialog")) == 0
+  })
+}
+
+test "a closure of many passages, with the longest reason, fits the window" {
+  play(() => {
+    staff = open_sample()
+    ids = staff.send(Server.passages.list()).map(it => it.id)
+    details = ClosureDetails { ..closing(ids, "14:00", "09-29T16:00"), reason: "W".repeat(80) }
+    _ = staff.send(Server.closures.add(details))
+    tab = staff.open_tab("/closures")
+    expect not tab.overflows_horizontally(css(":has(> table)"))
+    tab.resize(360, 640)
+    tab.visit("/map/passages/{ids[0]}")
+    expect not tab.overflows_horizontally(css("aside"))
   })
 }
 

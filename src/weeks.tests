@@ -47,7 +47,7 @@ test "staff change one day of a passage's week, and the others keep their hours"
     tab.reload()
     expect tab.value("Monday opens at") == "07:00" and tab.value("Sunday closes at") == "18:00"
     tab.click("Passages")
-    expect tab.is_visible("Mon–Fri 07:00–21:00, Sat all day, Sun 10:00–18:00")
+    expect ["Mon–Fri 07:00–21:00", "Sat all day", "Sun 10:00–18:00"].all(it => tab.is_visible(it))
   })
 }
 

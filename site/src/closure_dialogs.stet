@@ -116,9 +116,7 @@ view ClosureFields(edit draft: Draft<ClosureDetails>) {
   <Field label="Starts" type="datetime-local" value={edit @draft.starts} required/>
   <Field label="Ends" type="datetime-local" value={edit @draft.ends} required/>
   <Field label="Reason" value={edit @draft.reason} required autocomplete="off"/>
-  <small class="muted">
-    "The times are those on the mall's clocks. Only staff see the reason."
-  </small>
+  <small class="muted">"Times go by the mall's clocks. Only staff see the reason."</small>
 }
 
 // The form's foot. Once its passages and times are in, it can't be saved until staff have been

@@ -21,8 +21,8 @@ view ClosuresScreen() at "/closures" in OfficeLayout {
 
   // The rows come with the earliest start first, which their text wouldn't sort into.
   live columns = [
-    data_table.column("period", "When", sortable: false),
-    data_table.column("reason", "Reason", sortable: false),
+    data_table.column("period", "When", sortable: false, width: 300),
+    data_table.column("reason", "Reason", sortable: false, width: 220),
     data_table.column("passages", "Passages", sortable: false),
     data_table.actions_column("Edit", width: 80),
   ]
@@ -44,7 +44,7 @@ view ClosuresScreen() at "/closures" in OfficeLayout {
   <DataTable table={@table} label="Closures" empty="No closures are planned.">
     view cell(row, field) {
       match field {
-        "period" => <span class="cell-title">{row.period}</span>
+        "period" => <span class="cell-title wraps">{row.period}</span>
         "actions" => {
           <button
             class="small"
@@ -54,7 +54,7 @@ view ClosuresScreen() at "/closures" in OfficeLayout {
             "Edit"
           </button>
         }
-        else => "{@table.cell_text(row, field)}"
+        else => <span class="wraps">{@table.cell_text(row, field)}</span>
       }
     }
   </DataTable>

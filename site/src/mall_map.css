@@ -23,7 +23,7 @@ text { fill: var(--foreground); font-weight: 600; text-anchor: middle }
 
 .passage, .legend i { --line: light-dark(#2563c9, #6ea3f7) }
 :is(.passage, i).closed { --line: light-dark(#a3abb8, #5b6370) }
-:is(.passage, i).closure { --line: light-dark(#c26a00, #f5a742) }
+:is(.passage, i).closure { --line: var(--foreground) }
 :is(.passage, i).shut { --line: light-dark(#d12d2d, #f87171) }
 
 polyline { fill: none; stroke-linejoin: round }

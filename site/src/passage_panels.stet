@@ -67,7 +67,9 @@ view PassageClosures(passage_id: Str) {
     for closure in @own {
       <li>
         <div>
-          <button class="link" on.click={@editing_id = closure.id}>{closure.details.reason}</button>
+          <button class="link wraps" on.click={@editing_id = closure.id}>
+            {closure.details.reason}
+          </button>
           <small>{period_text(closure.details)}</small>
         </div>
       </li>

@@ -5,7 +5,7 @@ import ../../src/passages { Closed, Passage }
 pub table Status | label: Str        | tone: Literal {
   open           | "Open"            | "success"
   closed         | "Closed now"      | "warning"
-  closure        | "Under a closure" | "hue-4"
+  closure        | "Under a closure" | ""
   shut           | "Shut by staff"   | "danger"
 }
 

@@ -51,6 +51,9 @@ view PassagesScreen() at "/passages" in OfficeLayout {
           <a class="cell-title" href="/map/passages/{row.id}">{row.between}</a>
           <small class="cell-detail">{row.signs}</small>
         }
+        "hours" => {
+          for i, days in row.hours.split_text(", ").list() key i { <div>{days}</div> }
+        }
         "status" => <StatusBadge status={status_of(passage, @closed)}/>
         "actions" => <ShutButton key={row.id} passage={passage} class="small"/>
         else => "{@table.cell_text(row, field)}"
