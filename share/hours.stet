@@ -116,11 +116,20 @@ pub fn Week.next_closing(self, ms: Int) -> Int? {
     until = @closes_after(today, until) else @closes_after(today - 1, until) else return until
   }
 
+  prove every it: Int { @is_open(it) } by {
+    repeats(self, it, ms + (it - ms).floor_mod(ms_in_a_week))
+  }
+
   none
 }
 
 // When that date's hours end, if they include `ms`.
 fn Week.closes_after(self, date: Int, ms: Int) -> Int? {
+  claim (result is none) == not covers(self, date, ms)
+  claim if result is some(end) {
+    end > ms and every it in ms..end { @is_open(it) }
+  }
+
   (opens, closes) = try @stretch_on(date)
   if opens <= ms < closes { closes } else { none }
 }
@@ -136,6 +145,8 @@ pub fn Week.next_opening(self, ms: Int) -> Int {
 
   today = ms.floor_div(ms_in_a_day)
   for date in today..=today + 7 {
+    invariant every earlier_date in today - 1..date { has_begun(self, earlier_date, ms) }
+
     if @stretch_on(date) is some((opens, _)) and opens > ms { return opens }
   }
 
@@ -144,6 +155,15 @@ pub fn Week.next_opening(self, ms: Int) -> Int {
 
 // The readings at which that date's hours begin and end.
 fn Week.stretch_on(self, date: Int) -> (Int, Int)? {
+  claim every ms: Int {
+    covers(self, date, ms) == (result is some((opens, closes)) and opens <= ms < closes)
+  }
+
+  claim if result is some((opens, closes)) {
+    opens.floor_div(ms_in_a_day) == date and closes <= opens + ms_in_a_day
+  }
+
+  prove hours_of(self, date) == @on((date + 3).floor_mod(7))
   midnight = date * ms_in_a_day
   match @on((date + 3).floor_mod(7)) {
     :closed => none
@@ -196,4 +216,25 @@ fn Day.label(self) -> Text {
     :all_day => "all day"
     :open(hours) => hours.label()
   }
+}
+
+// ## The proof
+
+// Whether that date's hours, if it has any, begin by `ms`.
+spec fn has_begun(week: Week, date: Int, ms: Int) -> Bool {
+  every later: Int {
+    if later >= ms and covers(week, date, later) {
+      every earlier in ms..later { covers(week, date, earlier) }
+    }
+  }
+}
+
+proof fn repeats(week: Week, ms: Int, other: Int) {
+  require (ms - other).floor_mod(ms_in_a_week) == 0
+  claim week.is_open(ms) == week.is_open(other)
+
+  spec (today, other_day) = (ms.floor_div(ms_in_a_day), other.floor_div(ms_in_a_day))
+  prove ms - today * ms_in_a_day == other - other_day * ms_in_a_day
+  prove today.floor_mod(7) == other_day.floor_mod(7)
+  prove (today - 1).floor_mod(7) == (other_day - 1).floor_mod(7)
 }

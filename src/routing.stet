@@ -6,7 +6,7 @@ import ./last_chance { leads_to_any }
 import ./mall_clock { MallClock }
 import ./planner { Leg, LegMinutes, Route, Trip, length_of, stop_after }
 import ./safe_walks { Outset, is_along }
-import ./state { Closure, Minutes, Passage, State }
+import ./state { Minutes, Passage, State }
 
 // The quickest route to each junction that she can reach from `start`, if she leaves now.
 pub fn routes_from(db: State, start: Str, needs: Needs, clock: MallClock) -> Map<Text, Route> {
@@ -35,10 +35,7 @@ pub fn routes_from(db: State, start: Str, needs: Needs, clock: MallClock) -> Map
   // after she sets off.
   claim every _, route in result {
     every i, leg in route.legs {
-      every (_, closure) in db.closures.entries() {
-        not (closure.passage_ids.has(leg.passage_id)
-          and lasts_into(closure, clock, length_of(route.legs[..i + 1])))
-      }
+      is_clear_of_closures(db, leg.passage_id, clock, length_of(route.legs[..i + 1]))
     }
   }
 
@@ -53,6 +50,14 @@ pub fn routes_from(db: State, start: Str, needs: Needs, clock: MallClock) -> Map
     planner_may_take(walk, outset, legs, trip)
   }
 
+  prove every _, route in routes {
+    every i, leg in route.legs {
+      is_clear_of_closures(db, leg.passage_id, clock, length_of(route.legs[..i + 1]))
+    }
+  } by {
+    open_means_no_closure(outset, route.legs)
+  }
+
   routes
 }
 
@@ -64,11 +69,14 @@ spec fn closes_within(passage: Passage, clock: MallClock, minutes: Int) -> Bool 
   }
 }
 
-// Whether any of the closure's time falls from now until that many minutes have passed.
-spec fn lasts_into(closure: Closure, clock: MallClock, minutes: Int) -> Bool {
-  from = max(clock.now, mall_clock.earlier_moment(clock.time_zone, closure.starts))
-  from < mall_clock.later_moment(clock.time_zone, closure.ends)
-    and from.micros() <= clock.now.micros() + 60_000_000 * minutes
+// Whether none of its closures has any time from now until that many minutes have passed.
+spec fn is_clear_of_closures(db: State, passage_id: Str, clock: MallClock, minutes: Int) -> Bool {
+  every (_, closure) in db.closures.entries() {
+    from = max(clock.now, mall_clock.earlier_moment(clock.time_zone, closure.starts))
+    not closure.passage_ids.has(passage_id)
+      or from >= mall_clock.later_moment(clock.time_zone, closure.ends)
+      or from.micros() > clock.now.micros() + 60_000_000 * minutes
+  }
 }
 
 // Each passage that isn't shut, in both directions.
@@ -157,6 +165,7 @@ pub fn next_chance(db: State, start: Str, goal: Str, needs: Needs, clock: MallCl
 
     trip = Trip { start, leaves_at: later.now, is_step_free: needs.is_step_free }
     gates = gates_of(db, planned, needs, later)
+    proof gates_are_hopeful(outset.at(later.now), goal, gates, trip)
     end = try first_chance.blocked_until(goal, gates, trip)
     if end == later.now and has_route(db, start, goal, needs, later) { return end }
 
@@ -168,12 +177,22 @@ pub fn next_chance(db: State, start: Str, goal: Str, needs: Needs, clock: MallCl
 }
 
 fn gates_of(db: State, planned: Calendar, needs: Needs, clock: MallClock) -> List<Gate> {
+  proved require planned.is_true_to(db, clock.time_zone)
+  claim are_gates(result, db, needs, clock)
+
+  rows = db.passages.all().to_list()
   var gates = List<Gate>()
-  for (id, passage) in db.passages.all().to_list() {
-    opens_at = planned.opening(id, passage.hours, clock)
-    for leg in take both_ways(id, passage, needs, planned.closing(id, passage.hours, clock)) {
-      gates.push(Gate { leg, opens_at })
+  for i, (id, passage) in rows {
+    invariant every gate in gates { is_gate(gate, db, needs, clock) }
+    invariant every (done_id, done) in rows[..i] {
+      done.is_shut
+        or (has_gate(gates, done_id, done.first.junction_id)
+          and has_gate(gates, done_id, done.second.junction_id))
     }
+
+    opens_at = planned.opening(id, passage.hours, clock)
+    legs = both_ways(id, passage, needs, planned.closing(id, passage.hours, clock))
+    gates.append(legs.map(leg => Gate { leg, opens_at }))
   }
 
   gates
@@ -257,6 +276,13 @@ spec fn copies_of(walk: [Leg], legs: [Leg]) -> [Leg] {
   walk.map(leg => legs.first_where(other => is_same_way(leg, other)) else leg)
 }
 
+proof fn open_means_no_closure(outset: Outset, walk: [Leg]) {
+  require outset.is_safe(walk)
+  claim every i, leg in walk {
+    is_clear_of_closures(outset.db, leg.passage_id, outset.clock, length_of(walk[..i + 1]))
+  }
+}
+
 // The planner is free to choose any safe walk.
 proof fn planner_may_take(walk: [Leg], outset: Outset, legs: [Leg], trip: Trip) {
   require outset.is_safe(walk) and are_copies(legs, outset.db, outset.needs, outset.clock)
@@ -324,4 +350,48 @@ pub proof fn least_slack_is_deadline(spare: Duration?, walk: [Leg], outset: Outs
   require outset.is_safe(walk) and is_least_slack(spare, walk, outset.clock.now)
   require every leg in walk { is_timed(leg, outset.db, outset.clock) }
   claim outset.is_deadline(spare.map(it => outset.clock.now + it), walk)
+}
+
+// Whether the gates are true to the saved passages, and leave none out.
+spec fn are_gates(gates: [Gate], db: State, needs: Needs, clock: MallClock) -> Bool {
+  (every gate in gates { is_gate(gate, db, needs, clock) }) and every leg: Leg {
+    if is_saved(leg, db, needs) { has_gate(gates, leg.passage_id, leg.from) }
+  }
+}
+
+// Once it has closed, it stays so until `opens_at`.
+spec fn is_gate(gate: Gate, db: State, needs: Needs, clock: MallClock) -> Bool {
+  is_saved(gate.leg, db, needs)
+    and gate.opens_at > clock.now
+    and (gate.leg.closes_at is not some(closing)
+      or (closing >= clock.now and every moment: Moment {
+        if moment == closing or closing < moment < gate.opens_at {
+          not calendar.is_passable(db, gate.leg.passage_id, clock.time_zone, moment)
+        }
+      }))
+}
+
+spec fn has_gate(gates: [Gate], passage_id: Str, from: Str) -> Bool {
+  any gate in gates { gate.leg.passage_id == passage_id and gate.leg.from == from }
+}
+
+// Whenever the gates would block her, even at their best, she has no route.
+proof fn gates_are_hopeful(outset: Outset, goal: Str, gates: [Gate], trip: Trip) {
+  require are_gates(gates, outset.db, outset.needs, outset.clock)
+  require trip.start == outset.start and trip.leaves_at == outset.clock.now
+  require trip.is_step_free == outset.needs.is_step_free
+
+  claim every moment: Moment {
+    if moment >= trip.leaves_at and first_chance.is_blocked(goal, gates, trip, moment) {
+      not outset.at(moment).can_reach(goal)
+    }
+  }
+
+  prove every moment: Moment {
+    every walk: List<Leg> {
+      if moment >= trip.leaves_at and outset.at(moment).is_safe(walk) {
+        first_chance.may_serve(walk, gates, trip, moment)
+      }
+    }
+  }
 }

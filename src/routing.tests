@@ -3,7 +3,7 @@ import zone { LocalTime }
 import server/private_rows { Private }
 import ../share/hours { Day, Days, Hours, Week, daily, day, week_of }
 import ./mall_clock { utc }
-import ./state { DateAndMinute, End, PassageIds }
+import ./state { Closure, DateAndMinute, End, PassageIds }
 
 const no_needs = Needs { is_step_free: false, has_extra_time: false }
 
