@@ -12,6 +12,7 @@ with scenarios, test_tabs
 
 const lift_label = "Lift Lobby – Cinema Foyer (“Lift to B2 Cinema”)"
 const garden_label = "River Gate – Sunken Garden (“Garden & Cinema”)"
+const all_clear = "This cuts off no junction that isn't cut off already."
 
 fn choose(tab: BrowserTab, sign: Str) {
   tab.type("Passages to close", sign)
@@ -35,7 +36,7 @@ test "staff plan a closure, add a passage to it, and cancel it" {
     tab.click("Plan a closure")
     choose(tab, lift)
     set_times(tab, "14:00", "16:00")
-    expect review(tab) == ["This cuts off no junction."]
+    expect review(tab) == [all_clear]
     tab.type("Reason", "Lift inspection")
     tab.click("Save closure")
     expect tab.texts(css("tbody td"))
@@ -67,7 +68,7 @@ test "a closure can't be saved until staff have been shown what it would cut off
     choose(tab, "Down to Atrium")
     tab.type("Reason", "Works")
     set_times(tab, "16:00", "17:00")
-    expect review(tab) == ["This cuts off no junction."]
+    expect review(tab) == [all_clear]
 
     tab.set_network(:offline)
     tab.type("Starts", "2027-03-01T15:00")

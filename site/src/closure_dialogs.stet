@@ -166,6 +166,6 @@ view CutOffJunctions(cut_off: CutOff) {
     </p>
   }
   if no_way_out.is_empty() and no_step_free_way_out.is_empty() {
-    <p class="alert success">"This cuts off no junction."</p>
+    <p class="alert success">"This cuts off no junction that isn't cut off already."</p>
   }
 }
