@@ -1,6 +1,7 @@
 // A visitor in the sample mall is guided round planned closures. Each time was worked out by hand.
 import calls { Seen }
 import test_tabs { BrowserTab, css }
+import time
 import server/scenarios { anonymous, becomes_true, kill, start }
 import ./closures { gallery, garden, lift, plan }
 import ./getting_out { headlines, leave_before, no_way_out, warnings }
@@ -124,6 +125,26 @@ test "she's told of her next route only if it's before this time next week" {
         expect tab.texts(css(".reason")) == ["The only way that's open has stairs. {told}"]
       })
     }
+  })
+}
+
+test "a closure may have the earliest and the latest dates that there are" {
+  play(() => {
+    staff = open_sample()
+    for (sign, first_day) in [(lift, (9999, 12, 31)), (gallery, (0, 1, 1))] {
+      var details = closures.closing([passage_signed(staff, sign).id], "00:00", "23:59")
+      details.starts.date = time.Date.of(first_day.0, first_day.1, first_day.2) else panic("valid")
+      details.ends.date = time.Date.of(9999, 12, 31) else panic("valid")
+      _ = staff.send(Server.closures.add(details))
+    }
+
+    weeks.set_week(staff, lift, :always_open)
+    cinema_walk_at("09:00", tab => expect signs(tab) == [lift] and tab.count(css(".deadline")) == 0)
+    gallery_walk_at(
+      "03-01T09:00",
+      tab => expect tab.has_text(css(".reason"), "ask the mall's staff"),
+    )
+    expect staff.open_tab("/closures").count(css("tbody tr")) == 2
   })
 }
 

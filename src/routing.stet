@@ -169,7 +169,7 @@ pub fn next_chance(db: State, start: Str, goal: Str, needs: Needs, clock: MallCl
     end = try first_chance.blocked_until(goal, gates, trip)
     if end == later.now and has_route(db, start, goal, needs, later) { return end }
 
-    // By then, a passage that she needs may have closed again.
+    // By then another passage that she needs may have closed, so this looks again.
     later.now = end
   }
 

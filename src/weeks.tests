@@ -14,7 +14,7 @@ import ./walk { signs }
 
 with scenarios, test_tabs
 
-fn set_week(staff: TestClient, sign: Str, hours: Week) {
+pub fn set_week(staff: TestClient, sign: Str, hours: Week) {
   passage = passage_signed(staff, sign)
   edited = PassageDetails { ..passage.details, hours }
   _ = staff.send(Server.passages.update(passage.id, Edit.of(passage.details, edited)))
