@@ -1,7 +1,7 @@
 # Notes
 
 ## Open questions
-None.
+- **Should staff also be told of a junction that a closure keeps cut off for longer?** Another closure that overlaps counts as closed throughout. So if one cuts off the cinema from 14:00 to 16:00, a second that does so from 15:00 to 22:00 names no junction. That's the rule as it was given. Visitors are still warned.
 
 ## Rules that always hold
 Who may see and do what:
@@ -57,7 +57,7 @@ The map:
 - Staff have a list of current and coming closures, earliest start first, and can edit or cancel any.
 - A closure's end has to read later than its start, even in an hour that the clocks repeat.
 - The staff's map and table tell apart a passage that's shut by hand, under a closure, or outside its hours. If it's more than one, they show the first of those. Its panel shows its week and its closures.
-- Before saving a closure, staff see which junctions it would newly leave with no way to any exit or station, and which others with no step-free one. They can still save it. This ignores hours, and counts as closed the passages that are shut by hand or in any other closure that overlaps it in time. A closure that has ended doesn't count, and "newly" compares with not having this one at all, even when it's being edited.
+- Before saving a closure, staff see which junctions it would newly leave with no way to any exit or station, and which others with no step-free one. They can still save it, once that has been shown. This ignores hours, and counts as closed the passages that are shut by hand or in any other closure that overlaps it in time. A closure that has ended doesn't count, and "newly" compares with not having this one at all, even when it's being edited.
 - Staff may rename any storefront, since a wrong name misleads visitors, and exits and toilets have no shopkeeper.
 - Her choices of step-free and extra time stay on, on her device and in the walk's address, until she turns them off. Going Back to an address that has one turns it on again.
 - "Extra time" allows half as long again for each passage, rounded up to a whole minute.

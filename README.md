@@ -2,7 +2,7 @@
 
 A walking guide for an underground mall. A visitor picks a storefront that she can see and a destination, and follows one sign at a time. If she gets lost, she picks another storefront and goes on from there. She needs no account, and can ask for a step-free route or for extra time. If she'd have no way out of her destination, on arrival or within the hour after, she's warned before she sets off.
 
-Staff draw the junctions and passages on a map, shut a passage that can't be used, and are warned of places that are cut off or need stairs. Shopkeepers keep their own storefronts' names up to date. NOTES.md has the rules.
+Staff draw the junctions and passages on a map, give each passage its hours for each weekday, plan closures for holidays and works, and shut a passage that can't be used. They're warned of places that are cut off or need stairs, and of those that a closure would leave with no way out. Shopkeepers keep their own storefronts' names up to date. NOTES.md has the rules.
 
 Staff should know of two limits:
 - **An exit or a station has no stairs or hours of its own.** Any stairs or shutter before it must be drawn as a passage. Otherwise it counts as step-free and always open.
@@ -21,7 +21,7 @@ Open http://127.0.0.1:8081/office and sign in. Choose the time zone in Settings 
 
 ## What's proved
 For every mutation (src/state.stet):
-- Only staff can change passages, junctions and the mall's settings.
+- Only staff can change passages and their hours, closures, junctions and the mall's settings.
 - Anyone else can change only the name and looks of a storefront that they keep.
 - A passage or a storefront is only ever put at junctions that exist, and a junction that's in use isn't removed.
 - No storefront, junction, sign or mall is newly given a name that shows nothing. Which characters show nothing is only tested.
@@ -29,37 +29,42 @@ For every mutation (src/state.stet):
 For every map, time zone, starting point and moment, of what the server sends a visitor (src/guide.stet):
 - **Her sign** is the one at her end of the first passage of a safe walk to her destination, and no safe walk over the saved passages is quicker. The minutes, the count of signs and the warnings of stairs are that walk's. Replanning is the same call, so this covers it.
 - **A safe walk** (src/safe_walks.stet) is unbroken, has no stairs if she asked for step-free, and has no passage that's shut. Each passage is open from when she sets off until she's through it, at her pace, which includes any extra time.
-- **A passage is open** (src/mall_clock.stet) while the mall's clocks show a time within its saved hours, even on a night when they change. If they skip or repeat its closing time, it closes at the earlier moment.
+- **A passage is open** (src/calendar.stet) while it's within its hours and under no closure.
+  - Its hours (share/hours.stet, src/mall_clock.stet) go by the weekday and the time that the mall's clocks show, even on a night when they change. Those that run past midnight belong to the day on which they open, and those that touch or overlap run together. If the clocks skip or repeat its closing time, it closes at the earlier moment.
+  - A closure lasts from the earlier moment that its start could mean until the later one that its end could.
 - **The time to set off by** is exact. The walk is safe at every moment before it and not at that one, and the seconds that she's sent never run past it. If she's sent none, the walk is safe whenever she leaves.
 - **She's never stranded on the way, or sent in circles** (src/right_directions.stet). If she sets off in time and keeps her pace, and neither the map nor her needs change, her next answer is "arrived" or a sign with fewer minutes to go.
 - **She's warned if she'd be shut in** (src/right_directions.stet). A way out is a safe walk to an exit or a station. Each sign, and "arrived", has a warning just if her destination has none when she arrives, or at some moment up to an hour later. A time to leave before is exact: she has a way out at every moment from her arrival until then, and none at that one. Warned or not, she gets the quickest walk. A map with no exit and no station gives no warnings.
-- **"Arrived"** is said only at her destination's junction, and **"no route"** only if no safe walk leads there. She's then told the first time in the coming day at which there'll be one, whether there's one with stairs, and the exit whose junction she can reach soonest. Each is left out only if there's none. She's told that she has no way out just if that's so, on a map that has an exit or a station.
+- **"Arrived"** is said only at her destination's junction, and **"no route"** only if no safe walk leads there. She's then told the first date and time at which there'll be one, if that's before the clocks first show this time next week. She's also told whether there's one with stairs, and the exit whose junction she can reach soonest. Each is left out only if there's none. She's told that she has no way out just if that's so, on a map that has an exit or a station.
 - **The minutes to each junction,** which are shown beside the destinations, are those of the quickest safe walk.
 - She isn't refused an answer, so long as every passage's junctions exist, which is the rule above.
 
-A person's saved name can be read only for them or for staff (src/access.stet).
+A person's saved name can be read only for them or for staff, and a closure's saved reason only by a call that's for staff (src/access.stet).
 
 The proofs stop at the server's answer, and cover the calls that return: that planning always ends, and never panics, is only tested. They take the word of Stet's store for how it keeps rows, and of its libraries for each zone's changes of the clocks. That list is built in, so the app has to be rebuilt if the mall's country changes its rules.
 
 ## What's checked on every change
 - Only staff can set someone else's name (src/state.stet).
+- A closure has at least one passage, all of which exist, and a reason of up to 80 characters that shows something (src/state.stet).
 - Names and signs are unique, by the store's indexes.
 
 ## What's only tested
 - That the storefront she picks is turned into the right junction. The proofs begin at a junction.
-- Everything on the page, including that it shows what it was sent, and that step-free stays on through "I'm lost", a reload, Back and a shared link.
+- Everything on the page, including that it shows what it was sent, that it says "tomorrow" or a date when it should, and that step-free stays on through "I'm lost", a reload, Back and a shared link.
 - That with no signal a sign is taken down in time, even if it came slowly, and doesn't return on Back or when the phone wakes. None is shown before the page's script has come to take it down (test/first_screens.mjs).
 - That a person's name has to show something too, and that a storefront which was saved with a blank name can be renamed.
 - The warnings on the staff's map, and that staff's and shopkeepers' valid changes are saved as they were entered.
-- That only staff can see email addresses, or who keeps a storefront, and that only an admin can empty the map.
+- Which junctions a closure would cut off, which weeks and times are refused, and the staff's list of closures.
+- That a passage which was saved before there were weeks keeps its hours.
+- That only staff can see email addresses, closures, or who keeps a storefront, and that only an admin can empty the map.
 - Stale screens, people acting at once, lost replies and restarts.
 
-A claim can be wrong too, so whole directions are also compared with a slow model that tries every walk, on generated malls. Closing times are compared with another around each of 2027's changes of the clocks, in every zone.
+A claim can be wrong too, so whole directions are also compared with a slow model that tries every walk, on generated malls with weeks and closures. Closing times are compared with another around each of 2027's changes of the clocks, in every zone.
 
-Planning is repeated every two seconds for each visitor whose screen is on. In a mall of 900 junctions it took about 10 ms, or 160 ms if there was no route and passages opened at 48 different times. Looking for a way out adds about 3 ms, or 50 ms if each minute of the hour has a different one (test/large_mall.mjs). Before that was added, on four cores, the server kept up with 200 simulated visitors there, and with 800 from one address in the sample mall. A visitor needs a connection to get each next sign, and to hear that staff have shut a passage.
+Planning is repeated every two seconds for each visitor whose screen is on. In a mall of 900 junctions and 100 closures, where some passage opens at every minute of the week, a sign took under 10 ms and "no route" about 20 ms. That was about 100 ms if all the closures blocked her in turn (test/large_calendar.mjs), or 200 ms if each also had every passage. A sign takes about 55 ms if each minute of the hour has a different way out (test/large_mall.mjs). Before there were warnings or a calendar, on four cores, the server kept up with 200 simulated visitors in a mall of that size, and with 800 from one address in the sample mall. A visitor needs a connection to get each next sign, and to hear that staff have shut a passage.
 
 ## Where things are
-- src/ is the server. Start with state.stet, for the data and its rules, and then guide.stet, routing.stet, planner.stet and last_chance.stet. safe_walks.stet and right_directions.stet define what their claims mean. visitor.tests, walk.tests, getting_out.tests, map.tests and office.tests use the page as each kind of person would.
+- src/ is the server. Start with state.stet, for the data and its rules, and then guide.stet, routing.stet, calendar.stet, planner.stet, first_chance.stet and last_chance.stet. safe_walks.stet and right_directions.stet define what their claims mean. visitor.tests, walk.tests, getting_out.tests, weeks.tests, calendar.tests, map.tests, closure_screens.tests and office.tests use the page as each kind of person would.
 - site/src/ is the page, which starts in app.stet. share/ has what both sides use.
 
 The page uses Stet's look, data_table, zoomable, combobox, dialog, toasts and icons. It leaves out extra/panes, since the panel beside the map has to go under it on a phone and gains nothing from resizing. Junctions and shopkeepers are chosen in plain selects and not combobox.SelectField, since those lists are short enough for a phone's own picker.
@@ -68,6 +73,6 @@ The page uses Stet's look, data_table, zoomable, combobox, dialog, toasts and ic
 For a hosting service, run `stet release --verify --target x86_64-linux-gnu` and then `stet deploy docker`, which adds a Dockerfile and out/backup. Ship everything in out/, and give it these settings. `stet doc DEPLOY BACKUPS` has the rest.
 - HOST=0.0.0.0 serves other machines, and PORT is 8080 by default. HOSTS lists the names that people call it by, separated by commas, such as guide.example.com or a router's nas.lan or nas.fritz.box. The server refuses any other, apart from an address or a local name such as localhost.
 - STET_BEHIND_PROXY=https says that a proxy in front of it handles TLS. With no proxy, as on a local network, set it to `none`. Passwords and cookies then travel unencrypted.
-- DATA is the folder that it saves in, which has to be on a disk that lasts. After the first start, set DATA_THERE=1, so that it won't start empty if that disk is missing. Back it up with `out/backup --from FOLDER --to NEW_FOLDER`, and never with cp.
+- DATA is the folder that it saves in, which has to be on a disk that lasts. After the first start, set DATA_THERE=1, so that it won't start empty if that disk is missing. Back it up with `out/backup --from FOLDER --to NEW_FOLDER`, and never with cp. Going back to a release from before there were weeks and closures takes a backup from then.
 - ADMIN_EMAIL and ADMIN_PASSWORD add an admin. Use an address that's yours, since its mail can reset the password. If no admin can sign in, a new address adds another.
 - SMTP is the mail relay's HOST:PORT, and SMTP_LOGIN is user:password@HOST if it needs a login. MAIL_FROM is the sender's address, and SITE_URL is where a mail's links lead.
