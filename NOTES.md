@@ -1,7 +1,7 @@
 # Notes
 
 ## Open questions
-- **Should staff also be told of a junction that a closure keeps cut off for longer?** Another closure that overlaps counts as closed throughout. So if one cuts off the cinema from 14:00 to 16:00, a second that does so from 15:00 to 22:00 names no junction. That's the rule as it was given. Visitors are still warned.
+- **Should a sign from her last route be shown once it's too late to follow it?** The ticket has her go on to the end with no signal, but no route may use a passage that closes before she's through. That rule wins, so the sign is taken down, and she waits for a signal.
 
 ## Rules that always hold
 Who may see and do what:
@@ -15,7 +15,7 @@ Routes:
 - A step-free route never includes stairs, even after replanning.
 - No route uses a passage that's shut by hand, outside its hours or under a closure, at any moment from when she sets off until she's through it.
 - She gets the quickest route that keeps those rules, and is told there's none only if there's none.
-- She is shown one sign at a time, and it's the one seen from the end where she stands.
+- She is shown one sign at a time, and it's the one seen from the end where she stands, with or without a signal.
 - If she sets off before the time that she's given, and keeps her pace, she's through every passage before it closes.
 - With "no route", she's told her first route that comes before this time next week, by the mall's clocks.
 - The times that she's told, to set off by, to leave before and of the next route, are exact.
@@ -46,8 +46,11 @@ The map:
 
 ## Other rules that a user would notice
 - The route is planned again at each junction, and every few seconds while she waits. If her sign changes, she's told, and can still say that she followed any earlier one from that junction. Those are forgotten if she reloads, changes her needs or says that she's lost.
+- If no answer has come within three seconds of her reaching a junction, she's shown its sign on her **last route,** or "You've arrived", with "No signal. These are your last directions." That goes for Back, "I've found my sign after all" and a storefront that she picks too. Anywhere else she reads "You need a signal for new directions."
+- Fresh directions replace those with no tap, and the notice goes. When answers come promptly, she never sees it.
+- Her last route is the last that she was sent on this walk, from the junction where she then stood. It serves only the needs that it was planned for. A new walk or a reload forgets it, and so does an answer of "no route".
 - If her phone loses the connection, a sign is taken off the screen by the time it's too late to follow it. That may be a few seconds early, since an answer is taken to be as old as it could be. Until then it stays up, even if staff shut its passage, and the page says that it's out of date, which can take 40 seconds.
-- The warning about getting out names her destination, and is above the button that takes her on, with every sign and on "You've arrived". With no signal it stays up for as long as they do.
+- The warning about getting out names her destination, and is above the button that takes her on, with every sign and on "You've arrived". With no signal it stays up for as long as they do. On her last route it goes by when she'd now arrive, so she's warned even if she has fallen behind.
 - The exit that she's offered with "no route" is never a station, though a station counts as a way out.
 - She has to be through a passage before it closes, and not just as it does.
 - Every passage on a route is open when it's planned, so she never waits at a shutter.
@@ -57,7 +60,7 @@ The map:
 - Staff have a list of current and coming closures, earliest start first, and can edit or cancel any.
 - A closure's end has to read later than its start, even in an hour that the clocks repeat.
 - The staff's map and table tell apart a passage that's shut by hand, under a closure, or outside its hours. If it's more than one, they show the first of those. Its panel shows its week and its closures.
-- Before saving a closure, staff see which junctions it would newly leave with no way to any exit or station, and which others with no step-free one. They can still save it, once that has been shown. This ignores hours, and counts as closed the passages that are shut by hand or in any other closure that overlaps it in time. A closure that has ended doesn't count, and "newly" compares with not having this one at all, even when it's being edited.
+- Before saving a closure, staff see each junction that, at some moment of it from now on, has a way to an exit or a station without it and none with it. They also see which others that's true of for a step-free way. They can still save it, once that has been shown. This ignores hours, and counts as closed the passages that are shut by hand, and those of another closure while it lasts. "Without it" means not having it at all, even when it's being edited.
 - Staff may rename any storefront, since a wrong name misleads visitors, and exits and toilets have no shopkeeper.
 - Her choices of step-free and extra time stay on, on her device and in the walk's address, until she turns them off. Going Back to an address that has one turns it on again.
 - "Extra time" allows half as long again for each passage, rounded up to a whole minute.
