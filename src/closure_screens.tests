@@ -83,6 +83,20 @@ test "a closure can't be saved until staff have been shown what it would cut off
   })
 }
 
+test "staff are told of a closure that would keep a junction cut off for longer" {
+  play(() => {
+    staff = open_sample()
+    _ = plan(staff, [gallery], "14:00", "16:00")
+    tab = staff.open_tab("/closures")
+    tab.click("Plan a closure")
+    choose(tab, "clock hall east gallery")
+    set_times(tab, "15:00", "22:00")
+    expect review(tab) == ["This would leave no step-free way out from: East Gallery."]
+    set_times(tab, "14:30", "15:30")
+    expect review(tab) == [all_clear]
+  })
+}
+
 test "the list has the earliest start first, and a closure leaves it as it ends" {
   play(() => {
     staff = open_sample()

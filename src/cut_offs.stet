@@ -19,54 +19,121 @@ export query by_closure(
   ends: DateAndMinute,
 ) -> CutOff {
   clock = mall.clock(db, now)
-  before = closed_by_others(db, closure_id, clock.span(starts, ends), clock)
-  after = before.union(Set.of(passage_ids))
-  no_way_out = newly_cut_off(db, before, after, is_step_free: false)
-  no_step_free = newly_cut_off(db, before, after, is_step_free: true)
-  CutOff { no_way_out, no_step_free_way_out: no_step_free.filter(it => not no_way_out.has(it)) }
+  Span { from, until } = clock.span(starts, ends)
+  cut_off_during(db, closure_id, passage_ids, Span { from: max(from, now), until }, clock)
 }
 
-// The passages of the other closures that overlap this span. One that has ended can't, since a
-// closure whose start has passed only applies from when it's saved.
-fn closed_by_others(db: State, own_id: Str?, span: Span, clock: MallClock) -> Set<Text> {
-  var closed = Set<Text>()
-  for (id, other) in db.closures.all().to_list() {
-    Span { from, until } = clock.span(other.starts, other.ends)
-    overlaps = max(clock.now, max(from, span.from)) < min(until, span.until)
-    if overlaps and id != own_id { closed.extend(other.passage_ids) }
+fn cut_off_during(
+  db: State,
+  own_id: Str?,
+  passage_ids: [Text],
+  span: Span,
+  clock: MallClock,
+) -> CutOff {
+  network = Network(db)
+  own = network.links_of(passage_ids)
+  others = db.closures.all().to_list().filter(((id, _)) => id != own_id).map(((_, it)) => Other {
+    span: clock.span(it.starts, it.ends),
+    links: network.links_of(it.passage_ids),
+  })
+
+  // Nothing changes in between these moments.
+  changes = others.flat_map(it => [it.span.from, it.span.until]) + [span.from]
+  var no_way = Set<Size>(), no_step_free = Set<Size>()
+  for moment in Set.of(changes.filter(it => span.from <= it < span.until)) {
+    var before = List.filled(network.links.size, false)
+    for other in others {
+      if other.span.from <= moment < other.span.until { close(edit before, other.links) }
+    }
+
+    var after = copy before
+    close(edit after, own)
+    no_way.extend(network.newly_cut_off(before, after, is_step_free: false))
+    no_step_free.extend(network.newly_cut_off(before, after, is_step_free: true))
   }
 
-  closed
+  CutOff {
+    no_way_out: network.names_where(it => no_way.has(it)),
+    no_step_free_way_out: network.names_where(it => no_step_free.has(it) and not no_way.has(it)),
+  }
 }
 
-fn newly_cut_off(db: State, before: Set<Text>, after: Set<Text>, is_step_free: Bool) -> List<Text> {
-  still = with_way_out(db, after, is_step_free)
-  with_way_out(db, before, is_step_free).into_list().filter(name => not still.has(name))
+data Other { span: Span, links: List<Size> }
+
+fn close(edit is_closed: List<Bool>, links: [Size]) {
+  for link in links { is_closed[link] = true }
 }
 
-// The names of the junctions that lead to an exit or a station, whatever the hours, by the
-// passages that are neither shut nor among `closed`.
-fn with_way_out(db: State, closed: Set<Text>, is_step_free: Bool) -> Set<Text> {
+// The junctions in order of name, and the passages that aren't shut, whatever their hours. Both go
+// by their positions, since this is searched again each time that another closure starts or ends.
+type Network {
+  names: List<Text>,
+  doors: List<Size>,
+  links: List<Link>,
+  link_positions: Map<Text, Size>,
+}
+
+data Link { first: Size, second: Size, has_stairs: Bool }
+
+fn Network.new(db: State) -> Network {
   rows = db.junctions.all_by(it => it.name).to_list()
   var positions = Map<Text, Size>()
   for i, (id, _) in rows { positions[id] = i }
 
-  // The outside counts as one more junction, which is joined to each that has a way to it.
-  outside = rows.size
-  var groups = graph.UnionFind.new()
-  for storefront in db.storefronts.all().values() {
-    if storefront.kind.leads_out() { _ = groups.union(outside, positions[storefront.junction_id]) }
-  }
-
+  var links = List<Link>(), link_positions = Map<Text, Size>()
   for (id, passage) in db.passages.all().to_list() {
-    if passage.is_shut or closed.has(id) or (is_step_free and passage.has_stairs) { continue }
-    _ = groups.union(positions[passage.first.junction_id], positions[passage.second.junction_id])
+    if passage.is_shut { continue }
+    link_positions[id] = links.size
+    links.push(Link {
+      first: positions[passage.first.junction_id],
+      second: positions[passage.second.junction_id],
+      has_stairs: passage.has_stairs,
+    })
   }
 
-  var names = Set<Text>()
-  for i, (_, junction) in rows {
-    if groups.find(i) == groups.find(outside) { _ = names.add(junction.name) }
+  ways_out = db.storefronts.all().values().filter(it => it.kind.leads_out())
+  Network {
+    names: rows.map(((_, junction)) => junction.name),
+    doors: ways_out.map(it => positions[it.junction_id]),
+    links,
+    link_positions,
+  }
+}
+
+fn Network.links_of(self, passage_ids: [Text]) -> List<Size> {
+  passage_ids.filter_map(id => @link_positions.get(id))
+}
+
+fn Network.names_where(self, is_wanted: fn(Size) -> Bool) -> List<Text> {
+  var found = List<Text>()
+  for i, name in @names {
+    if is_wanted(i) { found.push(name) }
   }
 
-  names
+  found
+}
+
+// `before` and `after` say whether each link is closed.
+fn Network.newly_cut_off(self, before: [Bool], after: [Bool], is_step_free: Bool) -> List<Size> {
+  still = @has_way_out(after, is_step_free)
+  var found = List<Size>()
+  for junction, had in @has_way_out(before, is_step_free) {
+    if had and not still[junction] { found.push(junction) }
+  }
+
+  found
+}
+
+// Whether each junction leads to an exit or a station.
+fn Network.has_way_out(self, is_closed: [Bool], is_step_free: Bool) -> List<Bool> {
+  // The outside counts as one more junction, which is joined to each that has a way to it.
+  outside = @names.size
+  var groups = graph.UnionFind.new()
+  for door in @doors { _ = groups.union(outside, door) }
+  for i, link in @links {
+    if is_closed[i] or (is_step_free and link.has_stairs) { continue }
+    _ = groups.union(link.first, link.second)
+  }
+
+  List.filled_by(outside, junction => groups.find(junction) == groups.find(outside))
 }

@@ -2,8 +2,9 @@
 import server/scenarios { TestClient, anonymous }
 import ./account { joined }
 import ./closures { gallery, garden, lift, plan, wall }
-import ./guide { passage_signed, shut, wait_for }
+import ./guide { drawn_mall, moment_at, passage_signed, shut, wait_for }
 import ./main { play }
+import ./routing { Drawn, Soon, Spot }
 import ./sample { open_sample }
 
 with scenarios
@@ -38,7 +39,45 @@ test "a closure that's being edited isn't counted against itself" {
     saved = plan(staff, [lift, garden], "14:00", "16:00")
     expect cut_off_by(staff, [lift, garden], "14:00", "17:00", id: saved.id) == lower_floor
     expect cut_off_by(staff, [garden], "14:00", "16:00", id: saved.id) == nothing
-    expect cut_off_by(staff, [lift, garden], "14:00", "17:00") == nothing
+    expect cut_off_by(staff, [lift, garden], "14:00", "16:00", id: saved.id) == lower_floor
+    expect cut_off_by(staff, [lift, garden], "14:00", "16:00") == nothing
+    expect cut_off_by(staff, [lift, garden], "14:00", "17:00") == lower_floor
+  })
+}
+
+test "a junction is named if it would be cut off for longer, or sooner" {
+  play(() => {
+    staff = open_sample()
+    stairs_only = CutOff { ..nothing, no_step_free_way_out: ["East Gallery"] }
+    _ = plan(staff, [gallery], "14:00", "16:00")
+    expect cut_off_by(staff, [gallery], "15:00", "22:00") == stairs_only
+    expect cut_off_by(staff, [gallery], "14:30", "15:30") == nothing
+    expect cut_off_by(staff, [gallery], "13:59", "15:30") == stairs_only
+
+    // The part of it that has passed doesn't count.
+    wait_for("03-01T14:00")
+    expect cut_off_by(staff, [gallery], "13:59", "15:30") == nothing
+  })
+}
+
+test "two other closures count together only while both last" {
+  (lift_ends, no_way_out) =
+    each<(Str, List<Text>)>(("15:00", []), ("15:01", ["Cinema Foyer", "Sunken Garden"]))
+  play(() => {
+    staff = open_sample()
+    _ = plan(staff, [lift], "14:00", lift_ends)
+    _ = plan(staff, [garden], "15:00", "16:00")
+    expect cut_off_by(staff, ["Garden Steps to B2"], "14:00", "16:00")
+      == CutOff { ..nothing, no_way_out }
+  })
+}
+
+test "a junction that would have no way out for part of the time is named only for that" {
+  play(() => {
+    staff = open_sample()
+    _ = plan(staff, ["Down to Atrium"], "15:00", "15:30")
+    expect cut_off_by(staff, [gallery], "14:00", "16:00")
+      == CutOff { ..nothing, no_way_out: ["East Gallery"] }
   })
 }
 
@@ -72,4 +111,55 @@ test "only staff can ask" {
     expect joined("ann").post_call(asking).status() == 403
     expect anonymous().post_call(asking).status() == 401
   })
+}
+
+// ## Against a plain model, which looks for a way out of each junction at each minute
+
+fn gets_out(open: [Drawn], path: [Int], exit: Int) -> Bool {
+  here = path[path.size - 1]
+  here == exit or open.any(it => {
+    there = it.ends.0 + it.ends.1 - here
+    (it.ends.0 == here or it.ends.1 == here)
+      and not path.has(there)
+      and gets_out(open, path + [there], exit)
+  })
+}
+
+test "the junctions that are named are those that the model loses at some minute" (
+  passages: [(Drawn, Bool); 8],
+  exit: Spot,
+  times: [Soon; 2],
+) {
+  drawn = passages.filter(((it, _)) => it.ends.0 != it.ends.1)
+  (from, until) = (min(times[0], times[1]), max(times[0], times[1]))
+  var ids = List<Text>(), lost = Set<(Int, Bool)>()
+  for i, (_, is_chosen) in drawn {
+    if is_chosen { ids.push("{i}") }
+  }
+
+  for minute in from..until {
+    for is_step_free in [false, true] {
+      open = drawn.filter(((it, _)) => {
+        not (it.is_shut or (is_step_free and it.has_stairs))
+          and not it.closures().any(((starts, ends)) => starts <= minute < ends)
+      })
+
+      (without, with_it) = (open.map(it => it.0), open.filter(it => not it.1).map(it => it.0))
+      for spot in 0..=4 {
+        if gets_out(without, [spot], exit) and not gets_out(with_it, [spot], exit) {
+          _ = lost.add((spot, is_step_free))
+        }
+      }
+    }
+  }
+
+  spots = [0, 1, 2, 3, 4]
+  no_way = spots.filter(it => lost.has((it, false)))
+  no_step_free = spots.filter(it => lost.has((it, true)) and not no_way.has(it))
+  db = drawn_mall(drawn.map(it => it.0), [exit])
+  span = Span { from: moment_at(from), until: moment_at(until) }
+  expect cut_off_during(db, none, ids, span, mall.clock(db, span.from)) == CutOff {
+    no_way_out: no_way.map(it => "Junction {it}"),
+    no_step_free_way_out: no_step_free.map(it => "Junction {it}"),
+  }
 }

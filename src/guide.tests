@@ -193,12 +193,12 @@ fn first_minute(left: Int, days: Int, is_wanted: fn(Int) -> Bool) -> Int? {
 }
 
 // The drawn minutes count from 23:50 by the mall's clocks, which are nine hours ahead of UTC.
-fn moment_at(minute: Int) -> Moment { utc("2027-03-01T14:50") + 1m * minute }
+pub fn moment_at(minute: Int) -> Moment { utc("2027-03-01T14:50") + 1m * minute }
 fn shown_at(minute: Int) -> TimeOfDay { clock("23:50").plus(1m * minute) }
 fn date_at(minute: Int) -> Date { time.date(utc("2027-03-01T23:50") + 1m * minute) }
 
 // Each junction has one storefront, with the same id.
-fn drawn_mall(drawn: [Drawn], exits: [Spot], station: Spot? = none) -> State {
+pub fn drawn_mall(drawn: [Drawn], exits: [Spot], station: Spot? = none) -> State {
   var db = routing.saved(drawn, utc("2027-03-01T23:50"))
   db.mall.time_zone = "Asia/Tokyo"
   for spot in 0..=4 {

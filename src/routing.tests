@@ -135,7 +135,7 @@ fn Drawn.day(self, weekday: Int) -> DrawnDay {
 }
 
 // The minutes at which each of its closures starts and ends.
-fn Drawn.closures(self) -> List<(Int, Int)> {
+pub fn Drawn.closures(self) -> List<(Int, Int)> {
   var found = List<(Int, Int)>()
   if @closure is some((starts, ends)) { found.push((starts, ends)) }
   if @long_closure is some([starts, ends]) {

@@ -1,6 +1,6 @@
 #!/usr/bin/env node
-// Signs and "no route" have to come promptly with 900 junctions and 100 closures. This mall is slow
-// to search, since some passage opens at every minute of the week.
+// Signs, "no route" and the check of a closure have to come promptly with 900 junctions and 100
+// closures. This mall is slow to search, since some passage opens at every minute of the week.
 import assert from "node:assert/strict";
 import { addGrid, addJunction, addPassage, addStorefront, call, setZone, timed, withServer } from "./server.mjs";
 
@@ -61,4 +61,8 @@ await withServer(async () => {
   assert.equal((await ask("no route, by doors that take turns", turns)).no_route.opening ?? null, null);
   const { date, at } = (await ask("no route, through 100 closures", works)).no_route.opening;
   assert.equal(`${date}T${at}`, `${wallAt(9995)}:00`);
+
+  const week = { closure_id: null, passage_ids: [works.doors[0]], starts: wallAt(0), ends: wallAt(10_000) };
+  const cutOff = await timed("checking a closure that overlaps 100", () => call("cut_offs/by_closure", week));
+  assert.deepEqual(cutOff.no_way_out.filter((name) => name.startsWith("Works")), ["Works 0", "Works 1"]);
 });
