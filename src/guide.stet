@@ -7,10 +7,10 @@ import ../share/needs { Needs }
 import ./junctions
 import ./mall
 import ./mall_clock { MallClock }
-import ./planner { Route, length_of }
+import ./planner { Leg, Route, length_of }
 import ./right_directions {
   are_least_minutes, begins, exit_at, has_all_junctions, is_mall_clock, is_nearest_exit, is_right,
-  is_door, is_true_warning, points_along,
+  goes_on, is_door, is_true_warning, points_along,
 }
 import ./routing
 import ./safe_walks { Outset }
@@ -59,8 +59,9 @@ pub type Directions =
   | unknown_start  // Staff have removed the junction where she was.
   | unknown_destination
 
-// The next sign, and a summary of the rest of the route.
+// The sign to follow from the junction `from_id`, and a summary of the rest of the route.
 pub data Step {
+  from_id: Text,
   passage_id: Text,
   sign: Text,
   minutes: Int,
@@ -72,6 +73,9 @@ pub data Step {
   has_stairs_later: Bool,
   deadline: Deadline?,
   warning: Warning?,
+
+  // Her next step comes with all those after it, in case she loses her signal. Theirs are empty.
+  later: List<Step> = [],
 }
 
 // When it will be too late to set off. The page counts `seconds_left` down by itself, since the
@@ -125,14 +129,11 @@ fn directions_at(
 
   claim if has_all_junctions(db) { succeeds }
 
-  // The sign that she's sent is over a passage that's safe for her, at the end where she stands.
+  // Each sign that she's sent is over a passage that's safe for her, at the end where she'll stand.
   claim if succeeds and result is :follow(step) {
-    db.passages.row(step.passage_id) is some(passage)
-      and not (needs.is_step_free and passage.has_stairs)
-      and safe_walks.stays_open(db, step.passage_id, clock, step.minutes)
-      and step.minutes >= passage.minutes
-      and (points_along(step, here, passage.first, passage.second)
-        or points_along(step, here, passage.second, passage.first))
+    step.from_id == here
+      and is_harmless(step, db, needs, clock)
+      and every later in step.later { is_harmless(later, db, needs, clock) }
   }
 
   destination = db.storefronts.get(destination_id) else return :unknown_destination
@@ -145,7 +146,7 @@ fn directions_at(
   if routes.get(goal) is some(route) {
     arrival = MallClock { ..clock, now: clock.now + 1m * route.minutes }
     warning = warning_at(db, goal, needs, arrival)
-    return :follow(first_step(db, route, clock, warning, proof_only(outset)))
+    return :follow(steps_along(db, route.legs, clock, warning, proof_only(outset)))
   }
 
   with_stairs = Needs { ..needs, is_step_free: false }
@@ -160,6 +161,15 @@ fn directions_at(
     nearest_exit_id: nearest_exit(db, routes, proof_only(outset)),
     is_shut_in: not doors.is_empty() and not doors.any(door => routes.has(door)),
   })
+}
+
+spec fn is_harmless(step: Step, db: State, needs: Needs, clock: MallClock) -> Bool {
+  db.passages.row(step.passage_id) is some(passage)
+    and not (needs.is_step_free and passage.has_stairs)
+    and safe_walks.stays_open(db, step.passage_id, clock, step.minutes)
+    and step.minutes >= passage.minutes
+    and (points_along(step, step.from_id, passage.first, passage.second)
+      or points_along(step, step.from_id, passage.second, passage.first))
 }
 
 fn warning_at(db: State, goal: Str, needs: Needs, arrival: MallClock) -> Warning? {
@@ -179,35 +189,57 @@ fn doors_of(db: State) -> List<Text> {
   db.storefronts.all().values().filter(it => it.kind.leads_out()).map(it => it.junction_id)
 }
 
-fn first_step(
+// The walk's first step, with the others as its `later`.
+fn steps_along(
   db: State,
-  route: Route,
+  walk: [Leg],
   clock: MallClock,
   warning: Warning?,
   outset: ProofOnly<Outset>,
 ) -> Step {
   proved require identical(outset.db, db) and identical(outset.clock, clock)
-  proved require outset.is_safe(route.legs) and route.minutes == length_of(route.legs)
-  proved require every leg in route.legs { routing.is_timed(leg, db, clock) }
+  proved require outset.is_safe(walk) and every leg in walk { routing.is_timed(leg, db, clock) }
   claim if has_all_junctions(db) { succeeds }
   claim if succeeds {
-    begins(result, route.legs, outset) and result.warning == warning
+    begins(result, walk, outset) and goes_on(result, walk, outset) and result.warning == warning
   }
 
-  spare = routing.time_to_spare(route, clock.now)
-  proof routing.least_slack_is_deadline(spare, route.legs, outset)
-  leg = route.legs[0]
+  var first = first_step(db, walk, clock, warning, outset)
+  for i in 1..walk.size {
+    spec there = Outset { ..outset, start: walk[i].from }
+    first.later.push(first_step(db, walk[i..], clock, warning, proof_only(there)))
+  }
+
+  first
+}
+
+fn first_step(
+  db: State,
+  walk: [Leg],
+  clock: MallClock,
+  warning: Warning?,
+  outset: ProofOnly<Outset>,
+) -> Step {
+  proved require identical(outset.db, db) and identical(outset.clock, clock)
+  proved require outset.is_safe(walk) and every leg in walk { routing.is_timed(leg, db, clock) }
+  claim if has_all_junctions(db) { succeeds }
+  claim if succeeds { begins(result, walk, outset) and result.warning == warning }
+
+  spare = routing.time_to_spare(walk, clock.now)
+  proof routing.least_slack_is_deadline(spare, walk, outset)
+  leg = walk[0]
   passage = db.passages.get(leg.passage_id) else panic("a leg is made from a passage")
   Step {
+    from_id: leg.from,
     passage_id: leg.passage_id,
     sign: sign_from(leg.from, passage),
     minutes: leg.minutes,
     has_stairs: leg.has_stairs,
     next_id: leg.to,
     next_name: junctions.find(db, leg.to).name,
-    signs_left: route.legs.size,
-    minutes_left: route.minutes,
-    has_stairs_later: route.legs[1..].any(later => later.has_stairs),
+    signs_left: walk.size,
+    minutes_left: walk.sum(it => Int(it.minutes)),
+    has_stairs_later: walk[1..].any(later => later.has_stairs),
     deadline: spare.map(it => Deadline {
       at: clock.time_at(clock.now + it),
       seconds_left: it.ms() / 1000,

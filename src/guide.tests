@@ -70,6 +70,20 @@ test "each sign is the one seen from her end, there and back, and after a restar
   })
 }
 
+test "she's sent her later signs too, each with its own time to set off by" {
+  play(() => {
+    _ = open_sample()
+    :follow(step) = ask("Starlight Cinema", "Mole Books", step_free) else panic("there's a way")
+    expect (step.sign, step.deadline?.at) == ("Lift to B1", some(clock("21:54")))
+    expect step.later.map(it => (it.sign, it.minutes_left, it.deadline?.at)) == [
+      ("Atrium", 8, some(clock("21:56"))),
+      ("Fountain Plaza", 6, some(clock("21:58"))),
+      ("Clock Hall & Trains", 4, none),
+      ("West Arcade", 2, none),
+    ]
+  })
+}
+
 test "a step-free route takes the lift, then the ramp if that's shut, and never the stairs" {
   play(() => {
     staff = open_sample()
@@ -228,14 +242,29 @@ fn warning_for(drawn: [Drawn], doors: [Spot], goal: Int, needs: Needs, arrival: 
   if shut_in - arrival <= 60 { :leave_before(shown_at(shut_in)) } else { none }
 }
 
-// The step that would begin this way, from junction 0.
-fn Way.step(self, drawn: [Drawn], left: Int, warning: Warning?) -> Step {
+// The step that would begin this way from junction 0, with one for each junction after that.
+fn Way.steps(self, drawn: [Drawn], left: Int, warning: Warning?) -> Step {
+  var steps = List<Step>(), rest = copy self, here = 0
+  while rest.passages.first() is some((first, minutes)) {
+    steps.push(rest.step(drawn, here, left, warning))
+    here = drawn[first].ends.0 + drawn[first].ends.1 - here
+    rest = Way {
+      passages: rest.passages[1..].map(((i, through)) => (i, through - minutes)),
+      minutes: rest.minutes - minutes,
+    }
+  }
+
+  Step { ..steps[0], later: steps[1..] }
+}
+
+fn Way.step(self, drawn: [Drawn], here: Int, left: Int, warning: Warning?) -> Step {
   (first, minutes) = @passages[0]
-  next = drawn[first].ends.0 + drawn[first].ends.1
+  next = drawn[first].ends.0 + drawn[first].ends.1 - here
   too_late = first_minute(left, 9, minute => not @is_open(drawn, minute))
   Step {
+    from_id: "{here}",
     passage_id: "{first}",
-    sign: "{first} from 0",
+    sign: "{first} from {here}",
     minutes,
     has_stairs: drawn[first].has_stairs,
     next_id: "{next}",
@@ -268,7 +297,7 @@ test "all that she's told is what the model says" (
     if least_minutes(drawn, goal, needs, left) is some(least) {
       quickest = all_ways.filter(it => it.minutes == least and it.is_open(drawn, left))
       warning = warning_for(drawn, doors, goal, needs, left + least)
-      expect told is :follow(step) and quickest.map(it => it.step(drawn, left, warning)).has(step)
+      expect told is :follow(step) and quickest.map(it => it.steps(drawn, left, warning)).has(step)
       continue
     }
 

@@ -19,7 +19,9 @@ pub spec fn is_right(directions: Directions, outset: Outset, destination_id: Str
 
   match directions {
     :follow(step) => outset.takes_at_least(step.minutes_left, goal)
-      and any walk: List<Leg> { outset.is_way_to(goal, walk) and begins(step, walk, outset) }
+      and (any walk: List<Leg> {
+        outset.is_way_to(goal, walk) and begins(step, walk, outset) and goes_on(step, walk, outset)
+      })
       and is_true_warning(step.warning, outset.arriving(goal, step.minutes_left))
     :no_route(why) => not outset.can_reach(goal)
       and is_true_opening(why.opening, outset, goal)
@@ -34,7 +36,8 @@ pub spec fn is_right(directions: Directions, outset: Outset, destination_id: Str
 pub spec fn begins(step: Step, walk: [Leg], outset: Outset) -> Bool {
   leg = walk.first() else return false
   passage = outset.db.passages.row(leg.passage_id) else return false
-  step.passage_id == leg.passage_id
+  step.from_id == outset.start
+    and step.passage_id == leg.passage_id
     and (points_along(step, outset.start, passage.first, passage.second)
       or points_along(step, outset.start, passage.second, passage.first))
     and outset.db.junctions.row(step.next_id)?.name == step.next_name
@@ -44,6 +47,14 @@ pub spec fn begins(step: Step, walk: [Leg], outset: Outset) -> Bool {
     and step.minutes_left == length_of(walk)
     and step.has_stairs_later == (any later in walk[1..] { later.has_stairs })
     and is_true_deadline(step.deadline, walk, outset)
+}
+
+// Whether the later steps are the rest of this walk, each as true as if she stood at its junction.
+pub spec fn goes_on(step: Step, walk: [Leg], outset: Outset) -> Bool {
+  step.later.size == walk.size - 1 and every i, later in step.later {
+    begins(later, walk[i + 1..], Outset { ..outset, start: walk[i].to })
+      and later.warning == step.warning
+  }
 }
 
 pub spec fn points_along(step: Step, here: Str, near: End, far: End) -> Bool {

@@ -120,26 +120,25 @@ fn at_her_pace(minutes: Minutes, needs: Needs) -> LegMinutes {
 }
 
 // How long she can wait before she sets off, and still be through each passage before it closes.
-// It's none if nothing on the route closes.
-pub fn time_to_spare(route: Route, now: Moment) -> Duration? {
-  proved require every i, leg in route.legs {
-    leg.closes_at is not some(closing) or slack(route.legs, i, now, closing) > 0
+// It's none if nothing on the walk closes.
+pub fn time_to_spare(walk: [Leg], now: Moment) -> Duration? {
+  proved require every i, leg in walk {
+    leg.closes_at is not some(closing) or slack(walk, i, now, closing) > 0
   }
 
-  claim is_least_slack(result, route.legs, now)
+  claim is_least_slack(result, walk, now)
 
   var through_at = now, spare = List<Duration>()
-  for i, leg in route.legs {
-    invariant through_at.micros()
-      == min(1 << 59, now.micros() + 60_000_000 * length_of(route.legs[..i]))
-    invariant every j, done in route.legs[..i] {
+  for i, leg in walk {
+    invariant through_at.micros() == min(1 << 59, now.micros() + 60_000_000 * length_of(walk[..i]))
+    invariant every j, done in walk[..i] {
       done.closes_at is not some(closing)
-        or any it in spare { it.micros() == slack(route.legs, j, now, closing) }
+        or any it in spare { it.micros() == slack(walk, j, now, closing) }
     }
 
     invariant every it in spare {
-      any j, done in route.legs {
-        done.closes_at is some(closing) and it.micros() == slack(route.legs, j, now, closing)
+      any j, done in walk {
+        done.closes_at is some(closing) and it.micros() == slack(walk, j, now, closing)
       }
     }
 

@@ -52,9 +52,9 @@ test "extra time is half as long again, and counts toward closing times" {
 test "the time to spare is that of the tightest passage" {
   clock = clock_at("21:40")
   routes = routes_from(corridor(), "a", no_needs, clock)
-  expect time_to_spare(routes["c"], clock.now) == 12m
-  expect time_to_spare(routes["b"], clock.now) == 77m
-  expect time_to_spare(routes["a"], clock.now) is none
+  expect time_to_spare(routes["c"].legs, clock.now) == 12m
+  expect time_to_spare(routes["b"].legs, clock.now) == 77m
+  expect time_to_spare(routes["a"].legs, clock.now) is none
 }
 
 test "the next chance is when the whole route is open" {
