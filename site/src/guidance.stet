@@ -3,19 +3,65 @@ import icons { Icon }
 import time
 import ../../share/hours { clock_text, date_text }
 import ../../share/needs { Needs }
-import ../../src/guide { NoRoute, Opening, Place, Step, Warning }
-import ./instruction { Instruction }
+import ../../src/guide { Directions, NoRoute, Opening, Place, Step, Warning }
+import ./instruction { Instruction, has_run_out }
+import ./last_route { LastRoute }
 import ./place_picker { PlaceLabel }
 import ./route_needs { walk_address }
 import ./shut_in { ShutInHere, ShutInWarning }
 
-pub view Guidance(places: [Place], destination: Place, here: Str, needs: Needs) {
+// She waits for an answer for three seconds, less the time that it takes to draw a sign.
+const patience = 3s - 50ms
+
+// They were worked out no earlier than `planned_after`, by the phone's clock.
+data Answer { directions: Directions, planned_after: Moment }
+
+pub view Guidance(
+  places: [Place],
+  destination: Place,
+  here: Str,
+  needs: Needs,
+  edit last_route: LastRoute?,
+) {
   // This isn't awaited, so that an answer for other needs is never left on the screen.
-  live directions = Server.guide.directions(here, destination.id, needs)
-  live step = if @directions is some(:follow(next)) { some(next) } else { none }
-  var first_asked_at = Clock.now()
+  live sent = Server.guide.directions(here, destination.id, needs)
+  var asked_at = Clock.now()
+  var answer: Answer? = none
+  var has_no_signal = false
+  live step = if @answer?.directions is some(:follow(next)) { some(next) } else { none }
   var shown: List<Step> = []
   live replaced = @shown.filter(it => it.passage_id != @step?.passage_id)
+
+  task take_answer {
+    restart on @sent
+
+    directions = @sent else return
+
+    // An answer may be long on its way, so its seconds count from when the one before it came.
+    planned_after = @asked_at
+    @asked_at = Clock.now()
+    @answer = Answer { directions, planned_after }
+    @has_no_signal = false
+    match directions {
+      :follow(first) => @last_route = LastRoute { first, needs, planned_after }
+      :arrived(_) => {}
+      else => @last_route = none  // The way that it took may have been shut.
+    }
+  }
+
+  task go_on_without {
+    run while @sent is none
+
+    @answer = none
+    await sleep(patience)
+    loop {
+      now = Clock.now()
+      @has_no_signal = @sent.failure?.kind is none | some(:unreachable)
+      kept = if @has_no_signal { @last_route?.directions(here, destination, needs, now) } else { none }
+      @answer = kept.map(directions => Answer { directions, planned_after: now })
+      await sleep(1s)
+    }
+  }
 
   // She may be halfway along a passage when her sign changes, and it may change again before she's
   // through, so each one that she's shown here is kept.
@@ -23,6 +69,7 @@ pub view Guidance(places: [Place], destination: Place, here: Str, needs: Needs) 
     restart on @step
 
     latest = @step else return
+    if has_run_out(latest) { return }
     @shown.retain(it => it.passage_id != latest.passage_id)
     @shown.push(latest)
   }
@@ -40,25 +87,34 @@ pub view Guidance(places: [Place], destination: Place, here: Str, needs: Needs) 
     </div>
   }
   <div class="stack" aria-live="polite">
-    match @directions {
-      some(:follow(next)) => {
-        <Instruction
-          step={next}
-          first_asked_at={@first_asked_at}
-          places={places}
-          destination={destination}
-          needs={needs}
-        />
+    if @answer is some(answer) {
+      if @has_no_signal and not (@step is some(step) and has_run_out(step)) {
+        <p class="alert">
+          <Icon name={icons.wifi_off}/>
+          "No signal. These are your last directions."
+        </p>
       }
-      some(:arrived(warning)) => {
-        <Arrival destination={destination} warning={warning} needs={needs}/>
+      match answer.directions {
+        :follow(next) => {
+          <Instruction
+            step={next}
+            planned_after={answer.planned_after}
+            places={places}
+            destination={destination}
+            needs={needs}
+          />
+        }
+        :arrived(warning) => <Arrival destination={destination} warning={warning} needs={needs}/>
+        :no_route(why) => <NoWay why={why} places={places} here={here} needs={needs}/>
+        :unknown_start | :unknown_destination => {
+          <h1>"The map has changed"</h1>
+          <p>"Tell us what you can see, and we'll find you again."</p>
+        }
       }
-      some(:no_route(why)) => <NoWay why={why} places={places} here={here} needs={needs}/>
-      some(:unknown_start | :unknown_destination) => {
-        <h1>"The map has changed"</h1>
-        <p>"Tell us what you can see, and we'll find you again."</p>
-      }
-      none => <p class="waiting">{@directions.failure?.message else "Finding your next sign…"}</p>
+    } else if @has_no_signal {
+      <p class="waiting">"You need a signal for new directions."</p>
+    } else {
+      <p class="waiting">{@sent.failure?.message else "Finding your next sign…"}</p>
     }
   </div>
   <a class="button big" href={walk_address(destination.id, here, needs, is_lost: true)}>

@@ -11,28 +11,25 @@ const most_landmarks = 2
 const most_dots = 12
 const warn_within_seconds = 1800
 
-// `step` was planned no earlier than `first_asked_at`, by the phone's clock.
+pub fn has_run_out(step: Step) -> Bool { step.deadline is some(it) and it.seconds_left <= 0 }
+
+// `step` was planned no earlier than `planned_after`, by the phone's clock.
 pub view Instruction(
   step: Step,
-  first_asked_at: Moment,
+  planned_after: Moment,
   places: [Place],
   destination: Place,
   needs: Needs,
 ) {
-  var is_expired = false
-  var asked_at = first_asked_at
+  var is_expired = has_run_out(step)
 
   // A new answer comes every few seconds, and restarts this. So it only runs out if they stop.
   task expire {
-    restart on step
-
-    // An answer may be long on its way, so its seconds count from when the one before it came.
-    counted_from = @asked_at
-    @asked_at = Clock.now()
+    restart on step.deadline, planned_after
 
     @is_expired = false
     deadline = step.deadline else return
-    expiry = counted_from + 1s * deadline.seconds_left
+    expiry = planned_after + 1s * deadline.seconds_left
     while Clock.now() < expiry { await sleep(min(1s, expiry - Clock.now())) }
     @is_expired = true
   }

@@ -1,8 +1,9 @@
-// The walk itself. Its whole state is in the address, so a reload keeps her place and Back returns
-// to the last sign.
+// The walk itself. Where she is and what she needs are in the address, so a reload keeps her place
+// and Back returns to the last sign.
 import router
 import ../../src/guide
 import ./guidance { Guidance }
+import ./last_route { LastRoute }
 import ./place_picker { PlacePicker }
 import ./route_needs { NeedsSwitches, walk_address }
 import ./visitor_layout { VisitorLayout }
@@ -16,6 +17,7 @@ view WalkScreen(
 ) at "/to/{destination_id}" in VisitorLayout {
   live places = await Server.guide.places()
   live needs = route_needs.current(@step_free, @extra_time)
+  var last_route: LastRoute? = none
 
   found = @places.first_where(place => place.id == destination_id)
 
@@ -48,6 +50,7 @@ view WalkScreen(
       destination={destination}
       here={here}
       needs={@needs}
+      last_route={edit @last_route}
     />
     <NeedsSwitches step_free={edit @step_free} extra_time={edit @extra_time}/>
   }

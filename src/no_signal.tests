@@ -1,0 +1,337 @@
+// A visitor in the sample mall loses her signal. Each figure was worked out by hand from
+// sample.stet.
+import calls { Edit, Seen }
+import sim { always }
+import test_tabs { BrowserTab, css }
+import server/scenarios { becomes_true, wait }
+import ./guide { passage_signed, place, shut, wait_until }
+import ./main { play }
+import ./passages { PassageDetails }
+import ./sample { open_sample }
+import ./storefronts { StorefrontDetails }
+import ./visitor { pick }
+import ./walk { progress, set_off, signs }
+
+with scenarios, test_tabs
+
+const notice = "No signal. These are your last directions."
+const needs_signal = "You need a signal for new directions."
+
+// Her signal drops once her first sign is up.
+fn cinema_walk(is_step_free: Bool = true) -> BrowserTab {
+  tab = set_off("Mole Books", "Starlight Cinema", is_step_free: is_step_free)
+  tab.set_network(:offline)
+  tab
+}
+
+fn tap(tab: BrowserTab, label: Str) {
+  tab.click(label)
+  wait(3s)
+}
+
+fn reach(tab: BrowserTab, junction: Str, minutes: Int = 2) {
+  wait(1m * minutes)
+  tap(tab, "I've reached {junction}")
+}
+
+fn at_fountain() -> BrowserTab {
+  tab = cinema_walk()
+  for junction in ["Clock Hall", "Fountain Plaza"] { reach(tab, junction) }
+  tab
+}
+
+fn lost_by(tab: BrowserTab, name: Str) {
+  tab.click("I'm lost")
+  pick(tab, name)
+  wait(3s)
+}
+
+fn has_kept(tab: BrowserTab, sign: Str) -> Bool {
+  signs(tab) == [sign] and tab.is_visible(notice) and tab.count(css(".changed")) == 0
+}
+
+fn is_told_to_wait(tab: BrowserTab) -> Bool {
+  signs(tab).is_empty() and tab.is_visible(needs_signal) and not tab.is_visible(notice)
+}
+
+test "she goes on sign by sign until she has arrived, even if the line dies with no warning" {
+  play(() => {
+    _ = open_sample()
+    tab = set_off("Mole Books", "Starlight Cinema", is_step_free: true)
+    if each(false, true) {
+      tab.set_network(:lost_request(100_000), only: "/_calls/")
+    } else {
+      tab.set_network(:offline)
+    }
+
+    expect signs(tab) == ["Clock Hall & Trains"] and progress(tab) == ["5 signs to go · 10 min"]
+    onward = [
+      ("Clock Hall", "Fountain · Exits 2–4", "4 signs to go · 8 min"),
+      ("Fountain Plaza", "Atrium & Lifts", "3 signs to go · 6 min"),
+      ("Atrium", "Lifts · Exit 3", "2 signs to go · 4 min"),
+      ("Lift Lobby", "Lift to B2 Cinema", "1 sign to go · 2 min"),
+    ]
+    for (junction, sign, to_go) in onward {
+      reach(tab, junction)
+      expect has_kept(tab, sign) and progress(tab) == [to_go]
+    }
+
+    reach(tab, "Cinema Foyer")
+    expect tab.is_visible("You've arrived") and tab.is_visible(notice) and signs(tab).is_empty()
+  })
+}
+
+test "on the way back each sign is the one at her end, and the minutes have her extra time" {
+  play(() => {
+    _ = open_sample()
+    tab = set_off("Starlight Cinema", "Mole Books", is_step_free: true)
+    tab.click("Extra time")
+    tab.set_network(:offline)
+    way = [
+      ("Lift to B1", "5 signs to go · 15 min", "Lift Lobby"),
+      ("Atrium", "4 signs to go · 12 min", "Atrium"),
+      ("Fountain Plaza", "3 signs to go · 9 min", "Fountain Plaza"),
+      ("Clock Hall & Trains", "2 signs to go · 6 min", "Clock Hall"),
+      ("West Arcade", "1 sign to go · 3 min", "West Arcade"),
+    ]
+    for (sign, to_go, junction) in way {
+      expect signs(tab) == [sign] and progress(tab) == [to_go]
+      reach(tab, junction, minutes: 3)
+    }
+
+    expect tab.is_visible("You've arrived")
+  })
+}
+
+test "she's still told of stairs and landmarks" {
+  play(() => {
+    _ = open_sample()
+    tab = cinema_walk(is_step_free: false)
+    reach(tab, "Clock Hall")
+    expect progress(tab) == ["3 signs to go · 5 min · stairs later"]
+      and not tab.is_visible("Stairs")
+    reach(tab, "Fountain Plaza")
+    expect has_kept(tab, "Garden Steps to B2") and tab.is_visible("Stairs")
+    expect tab.texts(css(".next .place strong")) == ["Fern Tea Room"]
+  })
+}
+
+test "when her signal returns the notice goes, and she's told of no change" {
+  play(() => {
+    _ = open_sample()
+    tab = at_fountain()
+    always(
+      () => signs(tab) == ["Atrium & Lifts"] and tab.count(css(".changed")) == 0,
+      () => {
+        tab.set_network(:ok)
+        expect becomes_true(10s, () => not tab.is_visible(notice))
+        wait(5s)
+      },
+    )
+  })
+}
+
+test "if her sign has changed when her signal returns, she can say that she'd followed the old one" {
+  play(() => {
+    staff = open_sample()
+    tab = at_fountain()
+    steps = passage_signed(staff, "Garden Steps to B2")
+    ramp = PassageDetails { ..steps.details, has_stairs: false }
+    _ = staff.send(Server.passages.update(steps.id, Edit.of(steps.details, ramp)))
+    tab.set_network(:ok)
+    expect becomes_true(10s, () => signs(tab) == ["Garden Steps to B2"])
+    expect progress(tab) == ["2 signs to go · 3 min"] and not tab.is_visible(notice)
+    expect tab.is_visible("Your directions have changed.")
+    expect tab.has_text(css(".changed"), "Had you already followed “Atrium & Lifts”?")
+
+    wait(1s)
+    tab.click("Yes, and I've reached Atrium")
+    expect signs(tab) == ["Lifts · Exit 3"]
+  })
+}
+
+test "Back and “I'm lost” work on her route, and off it she waits for a signal" {
+  play(() => {
+    _ = open_sample()
+    tab = at_fountain()
+    tab.back()
+    wait(3s)
+    expect has_kept(tab, "Fountain · Exits 2–4")
+    tab.click("I'm lost")
+    tap(tab, "I've found my sign after all")
+    expect has_kept(tab, "Fountain · Exits 2–4")
+    lost_by(tab, "Toy Burrow")
+    expect has_kept(tab, "Lifts · Exit 3")
+    lost_by(tab, "Crumb Bakery")
+    expect is_told_to_wait(tab)
+    lost_by(tab, "Mole Books")
+    expect has_kept(tab, "Clock Hall & Trains")
+
+    lost_by(tab, "Crumb Bakery")
+    wait(1m)
+    expect is_told_to_wait(tab)
+    tab.set_network(:ok)
+    expect becomes_true(10s, () => signs(tab) == ["Fountain Plaza"])
+    expect progress(tab) == ["4 signs to go · 8 min"] and not tab.is_visible(needs_signal)
+  })
+}
+
+test "if an answer takes ten seconds, she has her sign within three" {
+  play(() => {
+    _ = open_sample()
+    tab = set_off("Mole Books", "Starlight Cinema", is_step_free: true)
+    wait(2m)
+    tapped_at = Clock.now()
+    tab.set_network(:late_reply(10s), only: "directions")
+    tab.click("I've reached Clock Hall")
+    while Clock.now() < tapped_at + 9s {
+      // The page asks again meanwhile, and each of those answers has to be as slow.
+      tab.set_network(:late_reply(10s), only: "directions", optional: true)
+      wait(100ms)
+      expect Clock.now() < tapped_at + 3s or has_kept(tab, "Fountain · Exits 2–4")
+    }
+
+    expect becomes_true(2s, () => not tab.is_visible(notice))
+    expect signs(tab) == ["Fountain · Exits 2–4"] and tab.count(css(".changed")) == 0
+  })
+}
+
+test "with a good signal she never sees the notice" {
+  play(() => {
+    _ = open_sample()
+    tab = set_off("Mole Books", "Starlight Cinema", is_step_free: true)
+    always(
+      () => not tab.is_visible(notice) and not tab.is_visible(needs_signal),
+      () => {
+        for junction in ["Clock Hall", "Fountain Plaza", "Atrium", "Lift Lobby", "Cinema Foyer"] {
+          reach(tab, junction)
+        }
+      },
+    )
+    expect tab.is_visible("You've arrived")
+  })
+}
+
+// ## What her last route mustn't do
+
+// The gallery closes at 21:00 and takes 3 minutes.
+test "each sign is taken down by its own time to set off, and Back doesn't bring it back" {
+  play(() => {
+    _ = open_sample()
+    wait_until("20:20")
+    tab = set_off("Platform News", "Thread & Needle")
+    tab.set_network(:offline)
+    reach(tab, "Clock Hall", minutes: 3)
+    expect has_kept(tab, "East Gallery") and tab.count(css(".deadline")) == 0
+    wait_until("20:56:55")
+    expect has_kept(tab, "East Gallery")
+    expect tab.is_visible("Set off before 20:57. A passage on this route closes soon.")
+
+    wait_until("20:57")
+    always(
+      () => signs(tab).is_empty(),
+      () => {
+        expect tab.is_visible("Checking the way…") and not tab.is_visible(notice)
+        tab.click("I'm lost")
+        tap(tab, "I've found my sign after all")
+        for _ in 0..3 {
+          expect tab.address().contains("lost=true") or tab.is_visible("Checking the way…")
+          tab.back()
+          wait(3s)
+        }
+      },
+    )
+  })
+}
+
+test "a sign isn't shown if she reaches it too late, and she isn't asked if she followed it" {
+  play(() => {
+    _ = open_sample()
+    wait_until("20:53")
+    tab = set_off("Platform News", "Thread & Needle")
+    tab.set_network(:offline)
+    tab.click("I'm lost")
+    wait_until("20:57")
+    pick(tab, "Information Desk")
+    always(() => signs(tab).is_empty(), () => wait(10s))
+    tab.set_network(:ok)
+    expect becomes_true(10s, () => signs(tab) == ["Fountain · Exits 2–4"])
+    expect tab.count(css(".changed")) == 0
+  })
+}
+
+test "she can go on after a passage that's behind her has closed" {
+  play(() => {
+    _ = open_sample()
+    wait_until("20:56")
+    tab = set_off("Thread & Needle", "Central Station")
+    tab.set_network(:offline)
+    tab.click("I've reached Clock Hall")
+    wait_until("21:30")
+    expect has_kept(tab, "Trains")
+  })
+}
+
+test "her last route serves only the needs that it was planned for" {
+  play(() => {
+    need = each("Step-free", "Extra time")
+    _ = open_sample()
+    tab = cinema_walk(is_step_free: false)
+    for junction in ["Clock Hall", "Fountain Plaza"] { reach(tab, junction) }
+    tab.click(need)
+    always(() => signs(tab).is_empty(), () => wait(10s))
+    expect is_told_to_wait(tab)
+    tap(tab, need)
+    expect has_kept(tab, "Garden Steps to B2")
+  })
+}
+
+test "she goes on by the last route that she was sent, and by none after “no route”" {
+  play(() => {
+    staff = open_sample()
+    tab = set_off("Petal & Stem", "Starlight Cinema", is_step_free: true)
+    shut(staff, "Lift to B2 Cinema")
+    expect becomes_true(3s, () => signs(tab) == ["Food Market"])
+    tab.set_network(:offline)
+    reach(tab, "Market Corner")
+    expect has_kept(tab, "Ramp to Exit 4")
+    lost_by(tab, "Toy Burrow")
+    expect is_told_to_wait(tab)
+
+    shut(staff, "Ramp to Exit 4")
+    tab.set_network(:ok)
+    expect becomes_true(10s, () => tab.is_visible("No step-free route right now"))
+    tab.set_network(:offline)
+    lost_by(tab, "Crumb Bakery")
+    expect is_told_to_wait(tab)
+  })
+}
+
+test "she isn't told that she has arrived where her destination used to be" {
+  play(() => {
+    staff = open_sample()
+    tab = set_off("Petal & Stem", "Toy Burrow")
+    tab.click("I'm lost")
+    toys = staff.send(Server.storefronts.list()).last() else panic("the sample has some")
+    moved = StorefrontDetails { ..toys.details, junction_id: place("Mole Books").junction_id }
+    _ = staff.send(Server.storefronts.update(toys.id, Edit.of(toys.details, moved)))
+    wait(3s)
+    tab.set_network(:offline)
+    pick(tab, "Green Cross Pharmacy")
+    wait(3s)
+    expect is_told_to_wait(tab)
+  })
+}
+
+test "a new walk needs a signal, even to the same place" {
+  play(() => {
+    _ = open_sample()
+    tab = set_off("Mole Books", "Starlight Cinema")
+    tab.click("Central Underground")
+    pick(tab, "Minute Hand Coffee")
+    tab.set_network(:lost_request(100_000), only: "directions")
+    pick(tab, "Starlight Cinema")
+    wait(3s)
+    expect is_told_to_wait(tab)
+  })
+}
