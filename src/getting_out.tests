@@ -28,7 +28,7 @@ pub const no_way_out =
   "You have no way out from here. There's no step-free route to any exit or station. "
     + "Please ask the mall's staff for help."
 
-const cant_get_out = "You won't be able to get out from Thread & Needle."
+pub const cant_get_out = "You won't be able to get out from Thread & Needle."
 
 pub fn leave_before(of_day: Str, name: Str = "Thread & Needle") -> Text {
   "Leave {name} before {of_day}, or you'll be shut in."

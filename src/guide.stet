@@ -2,6 +2,7 @@
 // and what she needs with each question, and each answer is planned afresh from there and then.
 import time { Date, TimeOfDay }
 import server/backend { Now }
+import ../share/getting_out { warn_within }
 import ../share/kinds { Kind }
 import ../share/needs { Needs }
 import ./junctions
@@ -10,7 +11,7 @@ import ./mall_clock { MallClock }
 import ./planner { Leg, Route, length_of }
 import ./right_directions {
   are_least_minutes, begins, exit_at, has_all_junctions, is_mall_clock, is_nearest_exit, is_right,
-  goes_on, is_door, is_true_warning, points_along,
+  goes_on, is_door, is_first_shut_in, is_true_warning, points_along,
 }
 import ./routing
 import ./safe_walks { Outset }
@@ -74,8 +75,10 @@ pub data Step {
   deadline: Deadline?,
   warning: Warning?,
 
-  // Her next step comes with all those after it, in case she loses her signal. Theirs are empty.
+  // Only her next step has these, which are for if she loses her signal. They're the steps after
+  // it, and when she'd first be shut in at her destination, since she may then arrive late.
   later: List<Step> = [],
+  shut_in: Deadline? = none,
 }
 
 // When it will be too late to set off. The page counts `seconds_left` down by itself, since the
@@ -85,7 +88,9 @@ pub data Deadline { at: TimeOfDay, seconds_left: Int }
 // Her destination will have no way out when she arrives, or from some time soon after.
 pub type Warning = no_way_out | leave_before(TimeOfDay)
 
-const warn_within = 1h
+// `Step.shut_in` is exact for this long after her arrival. Beyond that it may be too early, since
+// looking further would slow every sign.
+const foresight = 2h
 
 // When she'll next have a route. `today` is the mall's date, which her phone's may not be.
 pub data Opening { date: Date, at: TimeOfDay, today: Date }
@@ -139,14 +144,17 @@ fn directions_at(
   destination = db.storefronts.get(destination_id) else return :unknown_destination
   if not db.junctions.has(here) { return :unknown_start }
   goal = destination.junction_id
-  if here == goal { return :arrived(warning_at(db, goal, needs, clock)) }
+  if here == goal {
+    return :arrived(warning_of(shut_in_at(db, goal, needs, clock, warn_within), clock))
+  }
 
   spec outset = Outset { db, start: here, needs, clock }
   routes = routing.routes_from(db, here, needs, clock)
   if routes.get(goal) is some(route) {
     arrival = MallClock { ..clock, now: clock.now + 1m * route.minutes }
-    warning = warning_at(db, goal, needs, arrival)
-    return :follow(steps_along(db, route.legs, clock, warning, proof_only(outset)))
+    shut_in = shut_in_at(db, goal, needs, arrival, foresight)
+    step = steps_along(db, route.legs, clock, warning_of(shut_in, arrival), proof_only(outset))
+    return :follow(Step { ..step, shut_in: shut_in.map(it => deadline_at(it, clock)) })
   }
 
   with_stairs = Needs { ..needs, is_step_free: false }
@@ -172,13 +180,22 @@ spec fn is_harmless(step: Step, db: State, needs: Needs, clock: MallClock) -> Bo
       or points_along(step, step.from_id, passage.second, passage.first))
 }
 
-fn warning_at(db: State, goal: Str, needs: Needs, arrival: MallClock) -> Warning? {
-  claim is_true_warning(result, Outset { db, start: goal, needs, clock: arrival })
+fn shut_in_at(db: State, goal: Str, needs: Needs, arrival: MallClock, within: Duration) -> Moment? {
+  claim is_first_shut_in(result, Outset { db, start: goal, needs, clock: arrival }, within)
 
   doors = doors_of(db)
   if doors.is_empty() { return none }
-  cut_off = try routing.first_cut_off(db, goal, doors, needs, arrival, arrival.now + warn_within)
-  if cut_off == arrival.now { :no_way_out } else { :leave_before(arrival.time_at(cut_off)) }
+  routing.first_cut_off(db, goal, doors, needs, arrival, arrival.now + within)
+}
+
+fn warning_of(shut_in: Moment?, arrival: MallClock) -> Warning? {
+  first = try shut_in
+  if first > arrival.now + warn_within { return none }
+  if first == arrival.now { :no_way_out } else { :leave_before(arrival.time_at(first)) }
+}
+
+fn deadline_at(moment: Moment, clock: MallClock) -> Deadline {
+  Deadline { at: clock.time_at(moment), seconds_left: (moment - clock.now).ms() / 1000 }
 }
 
 // The junctions that have an exit or a station.
@@ -240,10 +257,7 @@ fn first_step(
     signs_left: walk.size,
     minutes_left: walk.sum(it => Int(it.minutes)),
     has_stairs_later: walk[1..].any(later => later.has_stairs),
-    deadline: spare.map(it => Deadline {
-      at: clock.time_at(clock.now + it),
-      seconds_left: it.ms() / 1000,
-    }),
+    deadline: spare.map(it => deadline_at(clock.now + it, clock)),
     warning,
   }
 }

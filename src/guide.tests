@@ -234,12 +234,19 @@ pub fn drawn_mall(drawn: [Drawn], exits: [Spot], station: Spot? = none) -> State
 }
 
 // What she'd find by asking for each of the doors at each minute, from her arrival at `goal`.
-fn warning_for(drawn: [Drawn], doors: [Spot], goal: Int, needs: Needs, arrival: Int) -> Warning? {
+fn shut_in_for(drawn: [Drawn], doors: [Spot], goal: Int, needs: Needs, arrival: Int) -> Int? {
   ways_out = doors.flat_map(door => ways(drawn, [goal], door, needs))
-  shut_in =
-    try first_minute(arrival, 1, minute => not ways_out.any(it => it.is_open(drawn, minute)))
+  first_minute(arrival, 1, minute => not ways_out.any(it => it.is_open(drawn, minute)))
+}
+
+fn warning_for(drawn: [Drawn], doors: [Spot], goal: Int, needs: Needs, arrival: Int) -> Warning? {
+  shut_in = try shut_in_for(drawn, doors, goal, needs, arrival)
   if shut_in == arrival { return :no_way_out }
   if shut_in - arrival <= 60 { :leave_before(shown_at(shut_in)) } else { none }
+}
+
+fn deadline_for(minute: Int, left: Int) -> Deadline {
+  Deadline { at: shown_at(minute), seconds_left: 60 * (minute - left) }
 }
 
 // The step that would begin this way from junction 0, with one for each junction after that.
@@ -272,7 +279,7 @@ fn Way.step(self, drawn: [Drawn], here: Int, left: Int, warning: Warning?) -> St
     signs_left: @passages.size,
     minutes_left: @minutes,
     has_stairs_later: @passages[1..].any(((i, _)) => drawn[i].has_stairs),
-    deadline: too_late.map(it => Deadline { at: shown_at(it), seconds_left: 60 * (it - left) }),
+    deadline: too_late.map(it => deadline_for(it, left)),
     warning,
   }
 }
@@ -297,7 +304,20 @@ test "all that she's told is what the model says" (
     if least_minutes(drawn, goal, needs, left) is some(least) {
       quickest = all_ways.filter(it => it.minutes == least and it.is_open(drawn, left))
       warning = warning_for(drawn, doors, goal, needs, left + least)
-      expect told is :follow(step) and quickest.map(it => it.steps(drawn, left, warning)).has(step)
+      :follow(step) = told else panic("the model has a route")
+      expect quickest.map(it => it.steps(drawn, left, warning)).has(Step { ..step, shut_in: none })
+
+      // It's exact for two hours, and is never too late.
+      shut_in =
+        shut_in_for(drawn, doors, goal, needs, left + least).map(it => deadline_for(it, left))
+      two_hours_on = 60 * (least + 120)
+      if shut_in is some(due) {
+        expect step.shut_in == due
+          or (step.shut_in is some(it) and two_hours_on < it.seconds_left < due.seconds_left)
+      } else {
+        expect step.shut_in is not some(it) or it.seconds_left > two_hours_on
+      }
+
       continue
     }
 

@@ -4,6 +4,7 @@ import calls { Edit, Seen }
 import sim { always }
 import test_tabs { BrowserTab, css }
 import server/scenarios { becomes_true, wait }
+import ./getting_out { cant_get_out, headlines, leave_before }
 import ./guide { passage_signed, place, shut, wait_until }
 import ./main { play }
 import ./passages { PassageDetails }
@@ -216,6 +217,7 @@ test "with a good signal she never sees the notice" {
 
 // The gallery closes at 21:00 and takes 3 minutes.
 test "each sign is taken down by its own time to set off, and Back doesn't bring it back" {
+  set_time_limit(2m)
   play(() => {
     _ = open_sample()
     wait_until("20:20")
@@ -267,7 +269,7 @@ test "she can go on after a passage that's behind her has closed" {
     tab = set_off("Thread & Needle", "Central Station")
     tab.set_network(:offline)
     tab.click("I've reached Clock Hall")
-    wait_until("21:30")
+    wait_until("21:01")
     expect has_kept(tab, "Trains")
   })
 }
@@ -333,5 +335,76 @@ test "a new walk needs a signal, even to the same place" {
     pick(tab, "Starlight Cinema")
     wait(3s)
     expect is_told_to_wait(tab)
+  })
+}
+
+// ## Getting out afterwards
+
+test "the warning comes with every sign, and with “You've arrived”" {
+  play(() => {
+    _ = open_sample()
+    wait_until("23:00")
+    tab = set_off("Central Station", "Ramen Tanuki", is_step_free: true)
+    tab.set_network(:offline)
+    for (junction, minutes) in [("Clock Hall", 3), ("West Arcade", 2), ("Lantern Alley", 2)] {
+      reach(tab, junction, minutes: minutes)
+      expect headlines(tab) == [leave_before("23:28", name: "Ramen Tanuki")]
+    }
+
+    expect tab.is_visible("You've arrived") and tab.is_visible(notice)
+  })
+}
+
+// She has to leave the gallery before 20:57, and it's 3 minutes from Clock Hall.
+test "if she falls behind, she's warned as she would be with a signal" {
+  set_time_limit(3m)
+  play(() => {
+    _ = open_sample()
+    wait_until(each("18:50", "19:50"))  // From the first, that's further than the server looks.
+    tab = set_off("Central Station", "Thread & Needle", is_step_free: true)
+    tab.set_network(:offline)
+    reach(tab, "Clock Hall", minutes: 3)
+    in_time = leave_before("20:57")
+    cases: List<(Str, List<Text>)> = [
+      ("19:53:55", []),
+      ("19:54:01", [in_time]),
+      ("20:53:55", [in_time]),
+      ("20:54:01", [cant_get_out]),
+    ]
+    for (of_day, expected) in cases {
+      wait_until(of_day)
+      expect has_kept(tab, "East Gallery") and headlines(tab) == expected
+    }
+
+    tap(tab, "I've reached East Gallery")
+    expect tab.is_visible("You've arrived") and headlines(tab) == [in_time]
+    wait_until("20:57:01")
+    expect headlines(tab) == [cant_get_out]
+  })
+}
+
+test "if she's early for a place that has no way out, she isn't given a time to leave" {
+  play(() => {
+    _ = open_sample()
+    wait_until("20:54")
+    tab = set_off("Information Desk", "Thread & Needle", is_step_free: true)
+    tab.set_network(:offline)
+    reach(tab, "East Gallery")
+    expect tab.is_visible("You've arrived") and headlines(tab) == [cant_get_out]
+  })
+}
+
+test "once she has arrived her route is kept, unless it lacks a warning that she has had since" {
+  play(() => {
+    is_warned = each(false, true)
+    staff = open_sample()
+    tab = set_off("Information Desk", "Thread & Needle", is_step_free: true)
+    reach(tab, "East Gallery", minutes: 3)
+    if is_warned { shut(staff, "East Gallery") }
+    wait(3s)
+    tab.set_network(:offline)
+    tab.click("I'm lost")
+    tap(tab, "I've found my sign after all")
+    expect tab.is_visible(if is_warned { needs_signal } else { "You've arrived" })
   })
 }

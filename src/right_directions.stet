@@ -23,6 +23,7 @@ pub spec fn is_right(directions: Directions, outset: Outset, destination_id: Str
         outset.is_way_to(goal, walk) and begins(step, walk, outset) and goes_on(step, walk, outset)
       })
       and is_true_warning(step.warning, outset.arriving(goal, step.minutes_left))
+      and is_true_shut_in(step.shut_in, outset, outset.arriving(goal, step.minutes_left))
     :no_route(why) => not outset.can_reach(goal)
       and is_true_opening(why.opening, outset, goal)
       and why.is_open_with_stairs == outset.with_stairs().can_reach(goal)
@@ -61,14 +62,15 @@ pub spec fn points_along(step: Step, here: Str, near: End, far: End) -> Bool {
   near.junction_id == here and near.sign == step.sign and far.junction_id == step.next_id
 }
 
-// The seconds are rounded down, so the page's count never outlasts the deadline.
 spec fn is_true_deadline(told: Deadline?, walk: [Leg], outset: Outset) -> Bool {
   deadline = told else return outset.is_deadline(none, walk)
-  any moment: Moment {
-    outset.is_deadline(moment, walk)
-      and mall_clock.shows(outset.clock.time_zone, moment, deadline.at)
-      and deadline.seconds_left == (moment.micros() - outset.clock.now.micros()) / 1_000_000
-  }
+  any moment: Moment { outset.is_deadline(moment, walk) and tells(deadline, moment, outset.clock) }
+}
+
+// The seconds are rounded down, so the page's count never outlasts the deadline.
+spec fn tells(deadline: Deadline, moment: Moment, clock: MallClock) -> Bool {
+  mall_clock.shows(clock.time_zone, moment, deadline.at)
+    and deadline.seconds_left == (moment.micros() - clock.now.micros()) / 1_000_000
 }
 
 spec fn is_true_opening(told: Opening?, outset: Outset, goal: Str) -> Bool {
@@ -141,6 +143,26 @@ pub spec fn is_true_warning(told: Warning?, arrival: Outset) -> Bool {
 
 spec fn is_within_an_hour(moment: Moment, arrival: Outset) -> Bool {
   0 <= moment.micros() - arrival.clock.now.micros() <= 3_600_000_000
+}
+
+spec fn is_true_shut_in(told: Deadline?, outset: Outset, arrival: Outset) -> Bool {
+  deadline = told else return is_first_shut_in(none, arrival, 2h)
+  any first: Moment { is_first_shut_in(first, arrival, 2h) and tells(deadline, first, outset.clock) }
+}
+
+// Whether she has a way out from her arrival until that moment, and none then if it's within that
+// long of her arrival. With no moment, she'll never be shut in.
+pub spec fn is_first_shut_in(found: Moment?, arrival: Outset, within: Duration) -> Bool {
+  first = found else return every moment: Moment {
+    if moment >= arrival.clock.now { not is_shut_in(arrival.at(moment)) }
+  }
+
+  first >= arrival.clock.now
+    and (first.micros() - arrival.clock.now.micros() > within.micros()
+      or is_shut_in(arrival.at(first)))
+    and every moment: Moment {
+      if arrival.clock.now <= moment < first { has_way_out(arrival.at(moment)) }
+    }
 }
 
 // Whether the clock is the mall's own, and shows this moment.

@@ -197,7 +197,8 @@ fn gates_of(db: State, planned: Calendar, needs: Needs, clock: MallClock) -> Lis
   gates
 }
 
-// The first moment from now to `until` at which she'd get a route to none of the goals.
+// The first moment at which she'd get a route to none of the goals, if there will ever be one. It
+// stops looking at `until`, so an answer that's later than that may be too early.
 pub fn first_cut_off(
   db: State,
   start: Str,
@@ -208,11 +209,11 @@ pub fn first_cut_off(
 ) -> Moment? {
   spec outset = Outset { db, start, needs, clock }
   claim if result is some(first) {
-    clock.now <= first <= until and not outset.at(first).can_reach_any(goals)
+    first >= clock.now and (first > until or not outset.at(first).can_reach_any(goals))
   }
 
   claim every moment: Moment {
-    if clock.now <= moment <= until and (result is not some(first) or moment < first) {
+    if moment >= clock.now and (result is not some(first) or moment < first) {
       outset.at(moment).can_reach_any(goals)
     }
   }
@@ -235,7 +236,7 @@ pub fn first_cut_off(
     later.now = too_late
   }
 
-  none
+  later.now
 }
 
 pub fn has_route(db: State, start: Str, goal: Str, needs: Needs, clock: MallClock) -> Bool {

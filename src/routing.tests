@@ -87,11 +87,11 @@ test "the next chance may be nearly a week away, though the clocks change meanwh
 }
 
 test "she isn't cut off if another way opens by the moment that the first stops serving" {
-  (opens, cut_off) = each(("22:57", none), ("22:57:01", some(clock_at("22:57").now)))
+  (opens, cut_off) = each(("22:57", "2027-03-02T03:51"), ("22:57:01", "2027-03-01T22:57"))
   var db = corridor()
   _ = join(edit db, "a", "b", 9, hours: daily(opens, "04:00"))
   expect first_cut_off(db, "a", ["b"], no_needs, clock_at("22:30"), clock_at("23:30").now)
-    == cut_off
+    == utc(cut_off)
 }
 
 test "she's cut off by a closing time that the clocks skip" {
@@ -263,14 +263,13 @@ test "she's cut off at the first minute when the model has no walk to any goal" 
       goals.all(goal => earliest(mall, [start], goal, needs, minute, minute) is none)
     })
 
-    expect first_cut_off(
-      db,
-      "{start}",
-      goals.map(it => "{it}"),
-      needs,
-      clock,
-      clock.now + 1m * patience,
-    ) == expected.map(minute => base + 1m * minute)
+    until = clock.now + 1m * patience
+    found = first_cut_off(db, "{start}", goals.map(it => "{it}"), needs, clock, until)
+    if expected is some(minute) {
+      expect found == base + 1m * minute
+    } else {
+      expect found is not some(first) or first > until
+    }
   }
 }
 

@@ -44,8 +44,8 @@ pub view Guidance(
     @has_no_signal = false
     match directions {
       :follow(first) => @last_route = LastRoute { first, needs, planned_after }
-      :arrived(_) => {}
-      else => @last_route = none  // The way that it took may have been shut.
+      :arrived(warning) if @last_route?.warning(@asked_at, 0) == warning => {}
+      else => @last_route = none  // It no longer agrees with the map.
     }
   }
 
