@@ -256,9 +256,29 @@ test "a sign isn't shown if she reaches it too late, and she isn't asked if she 
     wait_until("20:57")
     pick(tab, "Information Desk")
     always(() => signs(tab).is_empty(), () => wait(10s))
+    expect tab.is_visible("Checking the way…") and not tab.is_visible("Had you already set off?")
     tab.set_network(:ok)
     expect becomes_true(10s, () => signs(tab) == ["Fountain · Exits 2–4"])
     expect tab.count(css(".changed")) == 0
+  })
+}
+
+test "if she sets off in time, she can go on though each sign is taken down as she walks" {
+  play(() => {
+    _ = open_sample()
+    wait_until("20:53")
+    tab = set_off("Platform News", "Thread & Needle", is_step_free: true)
+    tab.set_network(:offline)
+    for (sign, junction) in [
+      ("Shops & Clock Hall", "Clock Hall"), ("East Gallery", "East Gallery"),
+    ] {
+      expect signs(tab) == [sign]
+      wait(3m)
+      expect signs(tab).is_empty() and tab.is_visible("Had you already set off?")
+      tap(tab, "Yes, and I've reached {junction}")
+    }
+
+    expect tab.is_visible("You've arrived")
   })
 }
 

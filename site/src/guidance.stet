@@ -99,6 +99,7 @@ pub view Guidance(
           <Instruction
             step={next}
             planned_after={answer.planned_after}
+            was_shown={@shown.any(it => it.passage_id == next.passage_id)}
             places={places}
             destination={destination}
             needs={needs}

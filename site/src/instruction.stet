@@ -17,6 +17,7 @@ pub fn has_run_out(step: Step) -> Bool { step.deadline is some(it) and it.second
 pub view Instruction(
   step: Step,
   planned_after: Moment,
+  was_shown: Bool,
   places: [Place],
   destination: Place,
   needs: Needs,
@@ -41,6 +42,14 @@ pub view Instruction(
         "A passage on your route is about to close. New directions will show once you have a signal."
       </p>
     </div>
+
+    // She may have set off in time, and still be walking.
+    if was_shown {
+      <p>"Had you already set off?"</p>
+      <a class="button big" href={walk_address(destination.id, step.next_id, needs)}>
+        "Yes, and I've reached {step.next_name}"
+      </a>
+    }
     return
   }
 
