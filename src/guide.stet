@@ -11,7 +11,7 @@ import ./mall_clock { MallClock }
 import ./planner { Leg, Route, length_of }
 import ./right_directions {
   are_least_minutes, begins, exit_at, has_all_junctions, is_mall_clock, is_nearest_exit, is_right,
-  goes_on, is_door, is_first_shut_in, is_true_warning, points_along,
+  goes_on, is_door, is_first_shut_in, points_along,
 }
 import ./routing
 import ./safe_walks { Outset }
@@ -221,13 +221,18 @@ fn steps_along(
     begins(result, walk, outset) and goes_on(result, walk, outset) and result.warning == warning
   }
 
-  var first = first_step(db, walk, clock, warning, outset)
+  var later = List<Step>()
   for i in 1..walk.size {
-    spec there = Outset { ..outset, start: walk[i].from }
-    first.later.push(first_step(db, walk[i..], clock, warning, proof_only(there)))
+    invariant later.size == i - 1 and every j, step in later {
+      begins(step, walk[j + 1..], Outset { ..outset, start: walk[j].to })
+        and step.warning == warning
+    }
+
+    spec there = Outset { ..outset, start: walk[i - 1].to }
+    later.push(first_step(db, walk[i..], clock, warning, proof_only(there)))
   }
 
-  first
+  Step { ..first_step(db, walk, clock, warning, outset), later }
 }
 
 fn first_step(

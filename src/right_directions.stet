@@ -64,7 +64,9 @@ pub spec fn points_along(step: Step, here: Str, near: End, far: End) -> Bool {
 
 spec fn is_true_deadline(told: Deadline?, walk: [Leg], outset: Outset) -> Bool {
   deadline = told else return outset.is_deadline(none, walk)
-  any moment: Moment { outset.is_deadline(moment, walk) and tells(deadline, moment, outset.clock) }
+  any moment: Moment {
+    outset.is_deadline(moment, walk) and tells(deadline, moment, outset.clock)
+  }
 }
 
 // The seconds are rounded down, so the page's count never outlasts the deadline.
@@ -147,7 +149,9 @@ spec fn is_within_an_hour(moment: Moment, arrival: Outset) -> Bool {
 
 spec fn is_true_shut_in(told: Deadline?, outset: Outset, arrival: Outset) -> Bool {
   deadline = told else return is_first_shut_in(none, arrival, 2h)
-  any first: Moment { is_first_shut_in(first, arrival, 2h) and tells(deadline, first, outset.clock) }
+  any first: Moment {
+    is_first_shut_in(first, arrival, 2h) and tells(deadline, first, outset.clock)
+  }
 }
 
 // Whether she has a way out from her arrival until that moment, and none then if it's within that

@@ -57,7 +57,12 @@ pub view Guidance(
     loop {
       now = Clock.now()
       @has_no_signal = @sent.failure?.kind is none | some(:unreachable)
-      kept = if @has_no_signal { @last_route?.directions(here, destination, needs, now) } else { none }
+      kept = if @has_no_signal {
+        @last_route?.directions(here, destination, needs, now)
+      } else {
+        none
+      }
+
       @answer = kept.map(directions => Answer { directions, planned_after: now })
       await sleep(1s)
     }

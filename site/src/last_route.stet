@@ -14,6 +14,15 @@ pub fn LastRoute.directions(
   needs: Needs,
   now: Moment,
 ) -> Directions? {
+  claim result is none or needs == @needs
+  claim if result is some(:arrived(_)) { here == destination.junction_id }
+
+  // It's a sign that she was sent for this junction, and its time to set off is never put off.
+  claim if result is some(:follow(step)) {
+    step.from_id == here
+      and (@is_copy(step, @first, now) or any later in @first.later { @is_copy(step, later, now) })
+  }
+
   // Staff may have moved her destination since.
   end = @first.later.last()?.next_id else @first.next_id
   if needs != @needs or end != destination.junction_id { return none }
@@ -45,4 +54,13 @@ fn LastRoute.counted_down(self, deadline: Deadline, now: Moment) -> Deadline {
 
 fn LastRoute.later_from(self, here: Str) -> Step? {
   @first.later.first_where(it => it.from_id == here)
+}
+
+spec fn LastRoute.is_copy(self, step: Step, sent: Step, now: Moment) -> Bool {
+  identical(step, Step { ..sent, deadline: step.deadline, warning: step.warning })
+    and (sent.deadline is not some(due)
+      or (step.deadline is some(it)
+        and it.at == due.at
+        and now.micros() + 1_000_000 * it.seconds_left
+          <= @planned_after.micros() + 1_000_000 * due.seconds_left))
 }
