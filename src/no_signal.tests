@@ -177,6 +177,20 @@ test "Back and “I'm lost” work on her route, and off it she waits for a sign
   })
 }
 
+test "her route outlasts a long sleep of her phone, for Back too" {
+  play(() => {
+    _ = open_sample()
+    tab = at_fountain()
+    tab.hide()
+    wait(6m)
+    tab.show()
+    expect has_kept(tab, "Atrium & Lifts")
+    tab.back()
+    wait(3s)
+    expect has_kept(tab, "Fountain · Exits 2–4")
+  })
+}
+
 test "if an answer takes ten seconds, she has her sign within three" {
   play(() => {
     _ = open_sample()
