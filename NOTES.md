@@ -1,7 +1,8 @@
 # Notes
 
 ## Open questions
-- **Should a sign from her last route be shown once it's too late to follow it?** The ticket has her go on to the end with no signal, but no route may use a passage that closes before she's through. That rule wins, so the sign is taken down, and she waits for a signal.
+- **Should a sign from her last route be shown once it's too late to follow it?** The ticket has her go on to the end with no signal, but no route may use a passage that closes before she's through. That rule wins, so the sign is taken down. Unless she had already set off, she waits for a signal.
+- **Is the warning about getting out exact enough with no signal?** Her phone knows only the first time that she'd be shut in after her planned arrival. If she's late, it may warn her though a way out has since opened. If she's early, it doesn't tell her of a wait that ends by her planned arrival. Knowing more would slow every sign.
 
 ## Rules that always hold
 Who may see and do what:
@@ -48,9 +49,9 @@ The map:
 - The route is planned again at each junction, and every few seconds while she waits. If her sign changes, she's told, and can still say that she followed any earlier one from that junction. Those are forgotten if she reloads, changes her needs or says that she's lost.
 - If no answer has come within three seconds of her reaching a junction, she's shown its sign on her **last route,** or "You've arrived", with "No signal. These are your last directions." That goes for Back, "I've found my sign after all" and a storefront that she picks too. Anywhere else she reads "You need a signal for new directions."
 - Fresh directions replace those with no tap, and the notice goes. When answers come promptly, she never sees it.
-- Her last route is the last that she was sent on this walk, from the junction where she then stood. It serves only the needs that it was planned for. A new walk or a reload forgets it, and so does an answer of "no route".
+- Her last route is the last that she was sent on this walk, from the junction where she then stood. It serves only the needs that it was planned for. A new walk or a reload forgets it, and so does an answer that shows it to be out of date, such as "no route".
 - If her phone loses the connection, a sign is taken off the screen by the time it's too late to follow it. That may be a few seconds early, since an answer is taken to be as old as it could be. If she'd seen it, she can still say that she had set off, and go on from the next junction. Until then it stays up, even if staff shut its passage, and the page says that it's out of date, which can take 40 seconds.
-- The warning about getting out names her destination, and is above the button that takes her on, with every sign and on "You've arrived". With no signal it stays up for as long as they do. On her last route it goes by when she'd now arrive, so she's warned even if she has fallen behind. It may then be needless, if a way out has opened that her phone wasn't told of.
+- The warning about getting out names her destination, and is above the button that takes her on, with every sign and on "You've arrived". With no signal it stays up for as long as they do. On her last route it goes by when she'd now arrive, so she's warned even if she has fallen behind.
 - The exit that she's offered with "no route" is never a station, though a station counts as a way out.
 - She has to be through a passage before it closes, and not just as it does.
 - Every passage on a route is open when it's planned, so she never waits at a shutter.

@@ -1,10 +1,11 @@
 # Sign by Sign Underground
 
-A walking guide for an underground mall. A visitor picks a storefront that she can see and a destination, and follows one sign at a time. If she gets lost, she picks another storefront and goes on from there. She needs no account, and can ask for a step-free route or for extra time. If she'd have no way out of her destination, on arrival or within the hour after, she's warned before she sets off.
+A walking guide for an underground mall. A visitor picks a storefront that she can see and a destination, and follows one sign at a time. If she gets lost, she picks another storefront and goes on from there. She needs no account, and can ask for a step-free route or for extra time. If she'd have no way out of her destination, on arrival or within the hour after, she's warned before she sets off. If she loses her signal, she goes on by the last route that she was sent.
 
 Staff draw the junctions and passages on a map, give each passage its hours for each weekday, plan closures for holidays and works, and shut a passage that can't be used. They're warned of places that are cut off or need stairs, and of those that a closure would leave with no way out. Shopkeepers keep their own storefronts' names up to date. NOTES.md has the rules.
 
-Staff should know of two limits:
+Staff should know of three limits:
+- **A visitor with no signal can't hear of staff's changes.** She goes on by her last route, even through a passage that has since been shut, and hears of it once her signal returns. She also needs a signal for a new walk, a reload, a change of her needs, or directions from off that route.
 - **An exit or a station has no stairs or hours of its own.** Any stairs or shutter before it must be drawn as a passage. Otherwise it counts as step-free and always open.
 - **Staff don't approve names.** One that's in use or shows nothing is refused, but a shop can still call itself "Exit 5", or copy another's name in look-alike letters. Staff can rename it.
 
@@ -28,20 +29,23 @@ For every mutation (src/state.stet):
 
 For every map, time zone, starting point and moment, of what the server sends a visitor (src/guide.stet):
 - **Her sign** is the one at her end of the first passage of a safe walk to her destination, and no safe walk over the saved passages is quicker. The minutes, the count of signs and the warnings of stairs are that walk's. Replanning is the same call, so this covers it.
+- **Her later signs,** which are sent with it, are the rest of that same walk. Each is the one at the end where she'll stand, with the minutes, signs and stairs that are left from there, and its own exact time to set off by.
 - **A safe walk** (src/safe_walks.stet) is unbroken, has no stairs if she asked for step-free, and has no passage that's shut. Each passage is open from when she sets off until she's through it, at her pace, which includes any extra time.
 - **A passage is open** (src/calendar.stet) while it's within its hours and under no closure.
   - Its hours (share/hours.stet, src/mall_clock.stet) go by the weekday and the time that the mall's clocks show, even on a night when they change. Those that run past midnight belong to the day on which they open, and those that touch or overlap run together. If the clocks skip or repeat its closing time, it closes at the earlier moment.
   - A closure lasts from the earlier moment that its start could mean until the later one that its end could.
 - **The time to set off by** is exact. The walk is safe at every moment before it and not at that one, and the seconds that she's sent never run past it. If she's sent none, the walk is safe whenever she leaves.
 - **She's never stranded on the way, or sent in circles** (src/right_directions.stet). If she sets off in time and keeps her pace, and neither the map nor her needs change, her next answer is "arrived" or a sign with fewer minutes to go.
-- **She's warned if she'd be shut in** (src/right_directions.stet). A way out is a safe walk to an exit or a station. Each sign, and "arrived", has a warning just if her destination has none when she arrives, or at some moment up to an hour later. A time to leave before is exact: she has a way out at every moment from her arrival until then, and none at that one. Warned or not, she gets the quickest walk. A map with no exit and no station gives no warnings.
+- **She's warned if she'd be shut in** (src/right_directions.stet). A way out is a safe walk to an exit or a station. Each sign, and "arrived", has a warning just if her destination has none when she arrives, or at some moment up to an hour later. A time to leave before is exact: she has a way out at every moment from her arrival until then, and none at that one. Warned or not, she gets the quickest walk. A map with no exit and no station gives no warnings. In case she falls behind, a sign also comes with when she'd first be shut in after her planned arrival. That's exact for two hours, and beyond them may be early but is never late.
 - **"Arrived"** is said only at her destination's junction, and **"no route"** only if no safe walk leads there. She's then told the first date and time at which there'll be one, if that's before the clocks first show this time next week. She's also told whether there's one with stairs, and the exit whose junction she can reach soonest. Each is left out only if there's none. She's told that she has no way out just if that's so, on a map that has an exit or a station.
 - **The minutes to each junction,** which are shown beside the destinations, are those of the quickest safe walk.
 - She isn't refused an answer, so long as every passage's junctions exist, which is the rule above.
 
+With no signal (site/src/last_route.stet), a sign that's picked from her last route is one that she was sent for that junction and those needs, with no more time to set off than it had. "Arrived" is picked only at her destination's junction. It's only tested that she's given a sign at every junction of the route.
+
 A person's saved name can be read only for them or for staff, and a closure's saved reason only by a call that's for staff (src/access.stet).
 
-The proofs stop at the server's answer, and cover the calls that return: that planning always ends, and never panics, is only tested. They take the word of Stet's store for how it keeps rows, and of its libraries for each zone's changes of the clocks. That list is built in, so the app has to be rebuilt if the mall's country changes its rules.
+Apart from that choice of a sign, the proofs stop at the server's answer. They cover the calls that return: that planning always ends, and never panics, is only tested. They take the word of Stet's store for how it keeps rows, and of its libraries for each zone's changes of the clocks. That list is built in, so the app has to be rebuilt if the mall's country changes its rules.
 
 ## What's checked on every change
 - Only staff can set someone else's name (src/state.stet).
@@ -52,6 +56,7 @@ The proofs stop at the server's answer, and cover the calls that return: that pl
 - That the storefront she picks is turned into the right junction. The proofs begin at a junction.
 - Everything on the page, including that it shows what it was sent, that it says "tomorrow" or a date when it should, and that step-free stays on through "I'm lost", a reload, Back and a shared link.
 - That with no signal a sign is taken down in time, even if it came slowly, and doesn't return on Back or when the phone wakes. None is shown before the page's script has come to take it down (test/first_screens.mjs).
+- That her last route takes over within three seconds, gives way when the signal returns, and is forgotten when it should be. So is its warning about getting out, which the page works out again as time passes.
 - That a person's name has to show something too, and that a storefront which was saved with a blank name can be renamed.
 - The warnings on the staff's map, and that staff's and shopkeepers' valid changes are saved as they were entered.
 - Which junctions a closure would cut off, which weeks and times are refused, and the staff's list of closures.
@@ -59,12 +64,12 @@ The proofs stop at the server's answer, and cover the calls that return: that pl
 - That only staff can see email addresses, closures, or who keeps a storefront, and that only an admin can empty the map.
 - Stale screens, people acting at once, lost replies and restarts.
 
-A claim can be wrong too, so whole directions are also compared with a slow model that tries every walk, on generated malls with weeks and closures. Closing times are compared with another around each of 2027's changes of the clocks, in every zone.
+A claim can be wrong too, so whole directions are also compared with a slow model that tries every walk, on generated malls with weeks and closures. So are the junctions that a closure would cut off. Closing times are compared with another around each of 2027's changes of the clocks, in every zone.
 
-Planning is repeated every two seconds for each visitor whose screen is on. In a mall of 900 junctions and 100 closures, where some passage opens at every minute of the week, a sign took under 10 ms and "no route" about 20 ms. That was about 100 ms if all the closures blocked her in turn (test/large_calendar.mjs), or 200 ms if each also had every passage. A sign takes about 55 ms if each minute of the hour has a different way out (test/large_mall.mjs). Before there were warnings or a calendar, on four cores, the server kept up with 200 simulated visitors in a mall of that size, and with 800 from one address in the sample mall. A visitor needs a connection to get each next sign, and to hear that staff have shut a passage.
+Planning is repeated every two seconds for each visitor whose screen is on. In a mall of 900 junctions and 100 closures, where some passage opens at every minute of the week, a sign took under 10 ms and "no route" about 20 ms. That was about 100 ms if all the closures blocked her in turn (test/large_calendar.mjs), or 200 ms if each also had every passage. A sign takes about 55 ms if each minute of the hour has a different way out (test/large_mall.mjs), and 200 ms if each minute of the day has. Each answer has her whole route, at about 330 bytes a sign. Before there were warnings or a calendar, on four cores, the server kept up with 200 simulated visitors in a mall of that size, and with 800 from one address in the sample mall.
 
 ## Where things are
-- src/ is the server. Start with state.stet, for the data and its rules, and then guide.stet, routing.stet, calendar.stet, planner.stet, first_chance.stet and last_chance.stet. safe_walks.stet and right_directions.stet define what their claims mean. visitor.tests, walk.tests, getting_out.tests, weeks.tests, calendar.tests, map.tests, closure_screens.tests and office.tests use the page as each kind of person would.
+- src/ is the server. Start with state.stet, for the data and its rules, and then guide.stet, routing.stet, calendar.stet, planner.stet, first_chance.stet and last_chance.stet. safe_walks.stet and right_directions.stet define what their claims mean. visitor.tests, walk.tests, no_signal.tests, getting_out.tests, weeks.tests, calendar.tests, map.tests, closure_screens.tests and office.tests use the page as each kind of person would.
 - site/src/ is the page, which starts in app.stet. share/ has what both sides use.
 
 The page uses Stet's look, data_table, zoomable, combobox, dialog, toasts and icons. It leaves out extra/panes, since the panel beside the map has to go under it on a phone and gains nothing from resizing. Junctions and shopkeepers are chosen in plain selects and not combobox.SelectField, since those lists are short enough for a phone's own picker.
