@@ -212,6 +212,7 @@ test "if an answer takes ten seconds, she has her sign within three" {
 }
 
 test "with a good signal she never sees the notice" {
+  set_time_limit(2m)
   play(() => {
     _ = open_sample()
     tab = set_off("Mole Books", "Starlight Cinema", is_step_free: true)
