@@ -21,31 +21,39 @@ Open http://127.0.0.1:8081/office and sign in. Choose the time zone in Settings 
     stet accept            # records the saved types, after they change
 
 ## What's proved
-For every mutation (src/state.stet):
+Of every change that's saved (src/state.stet):
 - Only staff can change passages and their hours, closures, junctions and the mall's settings.
 - Anyone else can change only the name and looks of a storefront that they keep.
-- A passage or a storefront is only ever put at junctions that exist, and a junction that's in use isn't removed.
+- A passage or a storefront is only ever put at junctions that exist. A junction isn't removed if any is found at it. Finding them is only tested.
 - No storefront, junction, sign or mall is newly given a name that shows nothing. Which characters show nothing is only tested.
 
-For every map, time zone, starting point and moment, of what the server sends a visitor (src/guide.stet):
-- **Her sign** is the one at her end of the first passage of a safe walk to her destination, and no safe walk over the saved passages is quicker. The minutes, the count of signs and the warnings of stairs are that walk's. Replanning is the same call, so this covers it.
-- **Her later signs,** which are sent with it, are the rest of that same walk. Each is the one at the end where she'll stand, with the minutes, signs and stairs that are left from there, and its own exact time to set off by.
-- **A safe walk** (src/safe_walks.stet) is unbroken, has no stairs if she asked for step-free, and has no passage that's shut. Each passage is open from when she sets off until she's through it, at her pace, which includes any extra time.
-- **A passage is open** (src/calendar.stet) while it's within its hours and under no closure.
-  - Its hours (share/hours.stet, src/mall_clock.stet) go by the weekday and the time that the mall's clocks show, even on a night when they change. Those that run past midnight belong to the day on which they open, and those that touch or overlap run together. If the clocks skip or repeat its closing time, it closes at the earlier moment.
-  - A closure lasts from the earlier moment that its start could mean until the later one that its end could.
-- **The time to set off by** is exact. The walk is safe at every moment before it and not at that one, and the seconds that she's sent never run past it. If she's sent none, the walk is safe whenever she leaves.
-- **She's never stranded on the way, or sent in circles** (src/right_directions.stet). If she sets off in time and keeps her pace, and neither the map nor her needs change, her next answer is "arrived" or a sign with fewer minutes to go.
-- **She's warned if she'd be shut in** (src/right_directions.stet). A way out is a safe walk to an exit or a station. Each sign, and "arrived", has a warning just if her destination has none when she arrives, or at some moment up to an hour later. A time to leave before is exact: she has a way out at every moment from her arrival until then, and none at that one. Warned or not, she gets the quickest walk. A map with no exit and no station gives no warnings. In case she falls behind, a sign also comes with when she'd first be shut in after her planned arrival. That's exact for two hours, and beyond them may be early but is never late.
-- **"Arrived"** is said only at her destination's junction, and **"no route"** only if no safe walk leads there. She's then told the first date and time at which there'll be one, if that's before the clocks first show this time next week. She's also told whether there's one with stairs, and the exit whose junction she can reach soonest. Each is left out only if there's none. She's told that she has no way out just if that's so, on a map that has an exit or a station.
-- **The minutes to each junction,** which are shown beside the destinations, are those of the quickest safe walk.
-- She isn't refused an answer, so long as every passage's junctions exist, which is the rule above.
+Of who can read what (src/access.stet):
+- A person's saved name can be read only for them or for staff, and a closure's saved reason only by a call that's for staff.
 
-With no signal (site/src/last_route.stet), a sign that's picked from her last route is one that she was sent for that junction and those needs, with no more time to set off than it had. "Arrived" is picked only at her destination's junction. It's only tested that she's given a sign at every junction of the route.
+The rules for directions use these words (src/safe_walks.stet, src/calendar.stet, src/right_directions.stet):
+- A **safe walk** is unbroken, has no stairs if she asked for step-free, and has no passage that's shut. Each passage is open from when she sets off until she's through it, at her pace, which includes any extra time.
+- A passage is **open** while it's within its hours and under no closure, by the mall's clocks. NOTES.md says how those count past midnight and when the clocks change, and the proofs cover both.
+- A **way out** is a safe walk to an exit or a station. A map that has neither gives no warnings about getting out.
 
-A person's saved name can be read only for them or for staff, and a closure's saved reason only by a call that's for staff (src/access.stet).
+Of each answer that the server sends a visitor, for every map, time zone, junction and moment (src/guide.stet):
+- **Her sign** starts the quickest safe walk to her destination, and is the one seen from her end. The minutes, the count of signs and the warnings of stairs are that walk's. This holds after replanning too.
+- **Her later signs,** which are sent with it, are the rest of that walk. Each is the one seen from where she'll stand, with what's left from there.
+- **Each sign's time to set off by** is exact: the walk is safe at every moment before it, and not at that one. If a sign has none, she can leave whenever she likes.
+- **Each new answer gets her closer.** If she sets off in time and keeps her pace, and neither the map nor her needs change, the next is "arrived" or a sign with fewer minutes to go.
+- **She's warned if she'd be shut in,** and only then. That's if her destination has no way out when she arrives, or at some moment in the hour after, supposing that she sets off at once and keeps her pace. A time to leave before is exact. Warned or not, she gets the quickest walk.
+- **In case she falls behind,** her phone is also sent when she'd first be shut in. That's exact for two hours after her planned arrival. Beyond them it may be early, but is never late.
+- **"Arrived"** is said only at her destination's junction.
+- **"No route"** is said only if no safe walk leads there. She's then rightly told when there'll first be one in the coming week, whether there's one with stairs, which exit she can reach soonest, and whether she has no way out.
+- **The minutes beside each destination** are those of the quickest safe walk.
+- She isn't refused an answer, so long as every passage's junctions exist.
 
-Apart from that choice of a sign, the proofs stop at the server's answer. They cover the calls that return: that planning always ends, and never panics, is only tested. They take the word of Stet's store for how it keeps rows, and of its libraries for each zone's changes of the clocks. That list is built in, so the app has to be rebuilt if the mall's country changes its rules.
+Of a sign that her phone picks from her last route, when she has no signal (site/src/last_route.stet):
+- It's one of that route's signs, for the junction where she stands and the same needs, and its time to set off by is no later.
+- "Arrived" is picked only at her destination's junction.
+
+**The rest of walking with no signal isn't proved.** It's only tested that her phone keeps the right route, that this still leads to her destination, that she gets a sign at each junction, and that the time left and the warning about getting out stay right as she waits. REVIEWS.md has cases in which a sign comes down too early, or a warning is missing or false.
+
+Nothing else on the page is proved. The proofs cover the calls that return: that planning always ends, and never panics, is only tested. They take the word of Stet's libraries for who is signed in and with what role, for how rows are kept, and for each zone's changes of the clocks. That list is built in, so the app has to be rebuilt if the mall's country changes its rules.
 
 ## What's checked on every change
 - Only staff can set someone else's name (src/state.stet).
