@@ -1,8 +1,7 @@
 # Notes
 
 ## Open questions
-- **Should a sign from her last route be shown once it's too late to follow it?** The ticket has her go on to the end with no signal, but no route may use a passage that closes before she's through. That rule wins, so the sign is taken down. Unless she had already set off, she waits for a signal.
-- **Is the warning about getting out exact enough with no signal?** Her phone knows only the first time that she'd be shut in after her planned arrival. If she's late, it may warn her though a way out has since opened. If she's early, it doesn't tell her of a wait that ends by her planned arrival. Knowing more would slow every sign.
+None.
 
 ## Rules that always hold
 Who may see and do what:
@@ -17,6 +16,7 @@ Routes:
 - No route uses a passage that's shut by hand, outside its hours or under a closure, at any moment from when she sets off until she's through it.
 - She gets the quickest route that keeps those rules, and is told there's none only if there's none.
 - She is shown one sign at a time, and it's the one seen from the end where she stands, with or without a signal.
+- A sign is never up once it's too late to follow it. With no signal, that outranks leading her on to the end.
 - If she sets off before the time that she's given, and keeps her pace, she's through every passage before it closes.
 - With "no route", she's told her first route that comes before this time next week, by the mall's clocks.
 - The times that she's told, to set off by, to leave before and of the next route, are exact.
@@ -35,6 +35,7 @@ Getting out again:
 - Her **arrival** is now plus her route's minutes, or now if she's there.
 - Directions to a place where she'd have no way out, on arrival or up to an hour after, always carry a warning, and no others do. It says that she won't be able to get out, or else the time to leave before.
 - That time is exact. She has a way out at every moment from her arrival until then, and none at that one.
+- With no signal the warning has a limit, since her phone knows only the first time that she'd be shut in after her planned arrival. If she's late, it may warn her though a way out has since opened. If she's early, it doesn't tell her of a wait that ends by her planned arrival.
 - A warning never changes which route she gets, since she may work there.
 - If she's told "no route" and has no way out from where she stands, she's told that too, and to ask the mall's staff for help, even when a later route is given.
 - A map with no exit and no station gives none of these warnings.
