@@ -25,7 +25,7 @@ fn cinema_walk(is_step_free: Bool = true) -> BrowserTab {
   tab
 }
 
-fn tap(tab: BrowserTab, label: Str) {
+pub fn tap(tab: BrowserTab, label: Str) {
   tab.click(label)
   wait(3s)
 }
