@@ -71,3 +71,59 @@ test "a closure that staff save on her route doesn't take her signs down early" 
     expect signs(tab) == ["Cinema"] and deadlines(tab) == [set_off_before("09:18")]
   })
 }
+
+type Seconds = Int where 5 <= it <= 40
+type Spell = good | asleep | offline | dead_line | slow_replies | slow_requests
+
+fn go_through(tab: BrowserTab, spell: Spell, length: Duration, reloads: Bool) {
+  until = Clock.now() + length
+  var must_reload = reloads and spell is :good | :slow_replies | :slow_requests
+  while Clock.now() < until {
+    match spell {
+      :good => {}
+      :asleep => tab.hide()
+      :offline => tab.set_network(:offline)
+      :dead_line => tab.set_network(:lost_request(100_000), only: "/_calls/", optional: true)
+      :slow_replies => tab.set_network(:late_reply(length / 2), only: "/_calls/", optional: true)
+      :slow_requests => tab.set_network(:late_request(length / 2), only: "/_calls/", optional: true)
+    }
+
+    if replace(edit must_reload, false) { tab.reload() }
+    wait(500ms)
+  }
+}
+
+// Her route has no time to set off by until staff's closure gives it one, which is 09:04.
+test "whatever her signal does, a sign is never late, and after a prompt answer it's barely early" (
+  spells: [(Spell, Seconds, Bool); 3],
+  ends_well: Bool,
+) {
+  set_time_limit(3m)
+  play(() => {
+    staff = open_sample()
+    tab = set_off("Exit 4 · Riverside", "Starlight Cinema", is_step_free: true)
+    wait(20s)
+    _ = plan(staff, ["Sunken Garden"], "09:09", "10:00")
+    expect becomes_true(3s, () => deadlines(tab) == [set_off_before("09:04")])
+    for (spell, seconds, reloads) in spells {
+      tab.set_network(:ok)
+      tab.show()
+      go_through(tab, spell, 1s * seconds, reloads)
+    }
+
+    // Showing the tab has it ask at once.
+    if ends_well {
+      tab.hide()
+      tab.set_network(:ok)
+      tab.show()
+      wait(1s)
+    }
+
+    tab.set_network(:offline)
+    tab.show()
+    wait_until("09:03:56")
+    if ends_well { expect signs(tab) == ["Garden & Cinema"] }
+    wait_until("09:04")
+    expect signs(tab).is_empty()
+  })
+}
