@@ -51,7 +51,7 @@ The map:
 - If no answer has come within three seconds of her reaching a junction, she's shown its sign on her **last route,** or "You've arrived", with "No signal. These are your last directions." That goes for Back, "I've found my sign after all" and a storefront that she picks too. Anywhere else she reads "You need a signal for new directions."
 - Fresh directions replace those with no tap, and the notice goes. When answers come promptly, she never sees it.
 - Her last route is the last that she was sent on this walk, from the junction where she then stood. It serves only the needs that it was planned for. A new walk or a reload forgets it, and so does an answer that shows it to be out of date, such as "no route".
-- If her phone loses the connection, a sign is taken off the screen by the time it's too late to follow it. That may be a few seconds early, since an answer is taken to be as old as it could be. If she'd seen it, she can still say that she had set off, and go on from the next junction. Until then it stays up, even if staff shut its passage, and the page says that it's out of date, which can take 40 seconds.
+- If her phone loses the connection, a sign is taken off the screen by the time it's too late to follow it. Her times go by the server's clock. They're never late, however slow an answer, and after a prompt one they're early by a few seconds at most. If she'd seen it, she can still say that she had set off, and go on from the next junction. Until then it stays up, even if staff shut its passage, and the page says that it's out of date, which can take 40 seconds.
 - The warning about getting out names her destination, and is above the button that takes her on, with every sign and on "You've arrived". With no signal it stays up for as long as they do. On her last route it goes by when she'd now arrive, so she's warned even if she has fallen behind.
 - The exit that she's offered with "no route" is never a station, though a station counts as a way out.
 - She has to be through a passage before it closes, and not just as it does.

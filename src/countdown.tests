@@ -93,6 +93,27 @@ fn go_through(tab: BrowserTab, spell: Spell, length: Duration, reloads: Bool) {
   }
 }
 
+// Showing the tab has it ask at once.
+fn wake_for_a_second(tab: BrowserTab) {
+  tab.hide()
+  tab.set_network(:ok)
+  tab.show()
+  wait(1s)
+  tab.set_network(:offline)
+}
+
+test "a prompt answer makes up for a page that loaded slowly" {
+  play(() => {
+    _ = open_sample()
+    wait_until("20:56")
+    tab = set_off("Information Desk", "Thread & Needle", is_step_free: true)
+    go_through(tab, :slow_requests, 7s, true)
+    wake_for_a_second(tab)
+    wait_until("20:56:56")
+    expect signs(tab) == ["East Gallery"]
+  })
+}
+
 // Her route has no time to set off by until staff's closure gives it one, which is 09:04.
 test "whatever her signal does, a sign is never late, and after a prompt answer it's barely early" (
   spells: [(Spell, Seconds, Bool); 3],
@@ -111,14 +132,7 @@ test "whatever her signal does, a sign is never late, and after a prompt answer 
       go_through(tab, spell, 1s * seconds, reloads)
     }
 
-    // Showing the tab has it ask at once.
-    if ends_well {
-      tab.hide()
-      tab.set_network(:ok)
-      tab.show()
-      wait(1s)
-    }
-
+    if ends_well { wake_for_a_second(tab) }
     tab.set_network(:offline)
     tab.show()
     wait_until("09:03:56")

@@ -27,6 +27,14 @@ export query places(db: State) -> List<Place> by anyone {
   })
 }
 
+// The server's clock, read no earlier than when her phone's showed `asked_at`.
+pub data Reading { asked_at: Moment, server_time: Moment }
+
+// Her page tells the time by this.
+export query read_clock(now: Now, asked_at: Moment) -> Reading by anyone {
+  Reading { asked_at, server_time: now }
+}
+
 // How many minutes it takes to reach each junction that she can, by its id.
 export query minutes_from(
   db: State,
@@ -81,9 +89,8 @@ pub data Step {
   shut_in: Deadline? = none,
 }
 
-// When it will be too late to set off. The page counts `seconds_left` down by itself, since the
-// phone's clock may be wrong and its connection may drop.
-pub data Deadline { at: TimeOfDay, seconds_left: Int }
+// When it will be too late. The mall's clocks then show `at`, and the server's shows `moment`.
+pub data Deadline { at: TimeOfDay, moment: Moment }
 
 // Her destination will have no way out when she arrives, or from some time soon after.
 pub type Warning = no_way_out | leave_before(TimeOfDay)
@@ -195,7 +202,7 @@ fn warning_of(shut_in: Moment?, arrival: MallClock) -> Warning? {
 }
 
 fn deadline_at(moment: Moment, clock: MallClock) -> Deadline {
-  Deadline { at: clock.time_at(moment), seconds_left: (moment - clock.now).ms() / 1000 }
+  Deadline { at: clock.time_at(moment), moment }
 }
 
 // The junctions that have an exit or a station.

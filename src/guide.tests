@@ -112,7 +112,7 @@ test "a passage is left out once she couldn't be through it by closing time" {
     wait_until("20:53:30")
     :follow(step) = ask("Platform News", "Thread & Needle", any_way) else panic("there's a way")
     expect (step.signs_left, step.minutes_left, step.has_stairs_later) == (2, 6, false)
-    expect step.deadline is some(it) and it.at == clock("20:54") and 28 <= it.seconds_left <= 30
+    expect step.deadline == Deadline { at: clock("20:54"), moment: utc("2027-03-01T20:54") }
 
     wait_until("20:54")
     :follow(detour) = ask("Platform News", "Thread & Needle", any_way) else panic("there's a way")
@@ -245,8 +245,8 @@ fn warning_for(drawn: [Drawn], doors: [Spot], goal: Int, needs: Needs, arrival: 
   if shut_in - arrival <= 60 { :leave_before(shown_at(shut_in)) } else { none }
 }
 
-fn deadline_for(minute: Int, left: Int) -> Deadline {
-  Deadline { at: shown_at(minute), seconds_left: 60 * (minute - left) }
+fn deadline_for(minute: Int) -> Deadline {
+  Deadline { at: shown_at(minute), moment: moment_at(minute) }
 }
 
 // The step that would begin this way from junction 0, with one for each junction after that.
@@ -279,7 +279,7 @@ fn Way.step(self, drawn: [Drawn], here: Int, left: Int, warning: Warning?) -> St
     signs_left: @passages.size,
     minutes_left: @minutes,
     has_stairs_later: @passages[1..].any(((i, _)) => drawn[i].has_stairs),
-    deadline: too_late.map(it => deadline_for(it, left)),
+    deadline: too_late.map(it => deadline_for(it)),
     warning,
   }
 }
@@ -308,14 +308,13 @@ test "all that she's told is what the model says" (
       expect quickest.map(it => it.steps(drawn, left, warning)).has(Step { ..step, shut_in: none })
 
       // It's exact for two hours, and is never too late.
-      shut_in =
-        shut_in_for(drawn, doors, goal, needs, left + least).map(it => deadline_for(it, left))
-      two_hours_on = 60 * (least + 120)
+      shut_in = shut_in_for(drawn, doors, goal, needs, left + least).map(it => deadline_for(it))
+      two_hours_on = moment_at(left + least + 120)
       if shut_in is some(due) {
         expect step.shut_in == due
-          or (step.shut_in is some(it) and two_hours_on < it.seconds_left < due.seconds_left)
+          or (step.shut_in is some(it) and two_hours_on < it.moment < due.moment)
       } else {
-        expect step.shut_in is not some(it) or it.seconds_left > two_hours_on
+        expect step.shut_in is not some(it) or it.moment > two_hours_on
       }
 
       continue

@@ -23,7 +23,7 @@ pub spec fn is_right(directions: Directions, outset: Outset, destination_id: Str
         outset.is_way_to(goal, walk) and begins(step, walk, outset) and goes_on(step, walk, outset)
       })
       and is_true_warning(step.warning, outset.arriving(goal, step.minutes_left))
-      and is_true_shut_in(step.shut_in, outset, outset.arriving(goal, step.minutes_left))
+      and is_true_shut_in(step.shut_in, outset.arriving(goal, step.minutes_left))
     :no_route(why) => not outset.can_reach(goal)
       and is_true_opening(why.opening, outset, goal)
       and why.is_open_with_stairs == outset.with_stairs().can_reach(goal)
@@ -64,15 +64,11 @@ pub spec fn points_along(step: Step, here: Str, near: End, far: End) -> Bool {
 
 spec fn is_true_deadline(told: Deadline?, walk: [Leg], outset: Outset) -> Bool {
   deadline = told else return outset.is_deadline(none, walk)
-  any moment: Moment {
-    outset.is_deadline(moment, walk) and tells(deadline, moment, outset.clock)
-  }
+  outset.is_deadline(deadline.moment, walk) and is_shown_rightly(deadline, outset.clock)
 }
 
-// The seconds are rounded down, so the page's count never outlasts the deadline.
-spec fn tells(deadline: Deadline, moment: Moment, clock: MallClock) -> Bool {
-  mall_clock.shows(clock.time_zone, moment, deadline.at)
-    and deadline.seconds_left == (moment.micros() - clock.now.micros()) / 1_000_000
+spec fn is_shown_rightly(deadline: Deadline, clock: MallClock) -> Bool {
+  mall_clock.shows(clock.time_zone, deadline.moment, deadline.at)
 }
 
 spec fn is_true_opening(told: Opening?, outset: Outset, goal: Str) -> Bool {
@@ -147,11 +143,9 @@ spec fn is_within_an_hour(moment: Moment, arrival: Outset) -> Bool {
   0 <= moment.micros() - arrival.clock.now.micros() <= 3_600_000_000
 }
 
-spec fn is_true_shut_in(told: Deadline?, outset: Outset, arrival: Outset) -> Bool {
+spec fn is_true_shut_in(told: Deadline?, arrival: Outset) -> Bool {
   deadline = told else return is_first_shut_in(none, arrival, 2h)
-  any first: Moment {
-    is_first_shut_in(first, arrival, 2h) and tells(deadline, first, outset.clock)
-  }
+  is_first_shut_in(deadline.moment, arrival, 2h) and is_shown_rightly(deadline, arrival.clock)
 }
 
 // Whether she has a way out from her arrival until that moment, and none then if it's within that
@@ -196,7 +190,7 @@ pub spec fn has_all_junctions(db: State) -> Bool {
 // ## What right directions mean for her
 
 // She's never stranded on the way, or sent round in circles. Say that she follows a sign at once,
-// or while its seconds last, and is no slower than it allows. Unless staff change the map, her next
+// or before its deadline, and is no slower than it allows. Unless staff change the map, her next
 // answer is then that she has arrived, or a sign that leaves her less far to go.
 pub proof fn each_sign_gets_her_closer(
   outset: Outset,
@@ -211,9 +205,7 @@ pub proof fn each_sign_gets_her_closer(
 
   require is_right(:follow(step), outset, destination_id) and is_right(next, there, destination_id)
   require waited >= 0
-  require waited == 0
-    or step.deadline is not some(deadline)
-    or waited < 1_000_000 * deadline.seconds_left
+  require waited == 0 or step.deadline is not some(deadline) or sets_off < deadline.moment
   require 0 <= arrives.micros() - sets_off.micros() <= 60_000_000 * step.minutes
 
   claim step.minutes >= 1

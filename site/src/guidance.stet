@@ -6,15 +6,13 @@ import ../../share/needs { Needs }
 import ../../src/guide { Directions, NoRoute, Opening, Place, Step, Warning }
 import ./instruction { Instruction, has_run_out }
 import ./last_route { LastRoute }
+import ./mall_time
 import ./place_picker { PlaceLabel }
 import ./route_needs { walk_address }
 import ./shut_in { ShutInHere, ShutInWarning }
 
 // She waits for an answer for three seconds, less the time that it takes to draw a sign.
 const patience = 3s - 50ms
-
-// They were worked out no earlier than `planned_after`, by the phone's clock.
-data Answer { directions: Directions, planned_after: Moment }
 
 pub view Guidance(
   places: [Place],
@@ -25,47 +23,35 @@ pub view Guidance(
 ) {
   // This isn't awaited, so that an answer for other needs is never left on the screen.
   live sent = Server.guide.directions(here, destination.id, needs)
-  var asked_at = Clock.now()
-  var answer: Answer? = none
-  var has_no_signal = false
-  live step = if @answer?.directions is some(:follow(next)) { some(next) } else { none }
+  var has_waited = false
+  live is_answered = @sent is not none and mall_time.now is not none
+  live has_no_signal =
+    @has_waited and not @is_answered and @sent.failure?.kind is none | some(:unreachable)
+  live directions: Directions? = match mall_time.now {
+    none => none
+    some(now) if @has_no_signal => @last_route?.directions(here, destination, needs, now)
+    some(_) => @sent
+  }
+
+  live step = if @directions is some(:follow(next)) { some(next) } else { none }
+  live is_too_late = @step is some(it) and mall_time.now is some(now) and has_run_out(it, now)
   var shown: List<Step> = []
   live replaced = @shown.filter(it => it.passage_id != @step?.passage_id)
 
   task take_answer {
     restart on @sent
 
-    directions = @sent else return
-
-    // An answer may be long on its way, so its seconds count from when the one before it came.
-    planned_after = @asked_at
-    @asked_at = Clock.now()
-    @answer = Answer { directions, planned_after }
-    @has_no_signal = false
-    match directions {
-      :follow(first) => @last_route = LastRoute { first, needs, planned_after }
-      :arrived(warning) if @last_route?.warning(@asked_at, 0) == warning => {}
+    match @sent else return {
+      :follow(first) => @last_route = LastRoute { first, needs }
+      :arrived(warning)
+        if mall_time.now is some(now) and @last_route?.warning(now, 0) == warning => {}
       else => @last_route = none  // It no longer agrees with the map.
     }
   }
 
-  task go_on_without {
-    run while @sent is none
-
-    @answer = none
+  task wait_for_answer {
     await sleep(patience)
-    loop {
-      now = Clock.now()
-      @has_no_signal = @sent.failure?.kind is none | some(:unreachable)
-      kept = if @has_no_signal {
-        @last_route?.directions(here, destination, needs, now)
-      } else {
-        none
-      }
-
-      @answer = kept.map(directions => Answer { directions, planned_after: now })
-      await sleep(1s)
-    }
+    @has_waited = true
   }
 
   // She may be halfway along a passage when her sign changes, and it may change again before she's
@@ -74,7 +60,7 @@ pub view Guidance(
     restart on @step
 
     latest = @step else return
-    if has_run_out(latest) { return }
+    if @is_too_late { return }
     @shown.retain(it => it.passage_id != latest.passage_id)
     @shown.push(latest)
   }
@@ -92,18 +78,18 @@ pub view Guidance(
     </div>
   }
   <div class="stack" aria-live="polite">
-    if @answer is some(answer) {
-      if @has_no_signal and not (@step is some(step) and has_run_out(step)) {
+    if @directions is some(directions) and mall_time.now is some(now) {
+      if @has_no_signal and not @is_too_late {
         <p class="alert">
           <Icon name={icons.wifi_off}/>
           "No signal. These are your last directions."
         </p>
       }
-      match answer.directions {
+      match directions {
         :follow(next) => {
           <Instruction
             step={next}
-            planned_after={answer.planned_after}
+            now={now}
             was_shown={@shown.any(it => it.passage_id == next.passage_id)}
             places={places}
             destination={destination}

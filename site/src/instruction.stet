@@ -9,33 +9,21 @@ import ./shut_in { ShutInWarning }
 
 const most_landmarks = 2
 const most_dots = 12
-const warn_within_seconds = 1800
+const closes_soon = 30m
 
-pub fn has_run_out(step: Step) -> Bool { step.deadline is some(it) and it.seconds_left <= 0 }
+pub fn has_run_out(step: Step, now: Moment) -> Bool {
+  step.deadline is some(it) and it.moment <= now
+}
 
-// `step` was planned no earlier than `planned_after`, by the phone's clock.
 pub view Instruction(
   step: Step,
-  planned_after: Moment,
+  now: Moment,
   was_shown: Bool,
   places: [Place],
   destination: Place,
   needs: Needs,
 ) {
-  var is_expired = has_run_out(step)
-
-  // A new answer comes every few seconds, and restarts this. So it only runs out if they stop.
-  task expire {
-    restart on step.deadline, planned_after
-
-    @is_expired = false
-    deadline = step.deadline else return
-    expiry = planned_after + 1s * deadline.seconds_left
-    while Clock.now() < expiry { await sleep(min(1s, expiry - Clock.now())) }
-    @is_expired = true
-  }
-
-  if @is_expired {
+  if has_run_out(step, now) {
     <div class="card stack expired">
       <h1>"Checking the way…"</h1>
       <p>
@@ -61,7 +49,7 @@ pub view Instruction(
     <span>{step.sign}</span>
   </h1>
   <ShutInWarning warning={step.warning} destination={destination} needs={needs}/>
-  if step.deadline is some(deadline) and deadline.seconds_left <= warn_within_seconds {
+  if step.deadline is some(deadline) and deadline.moment - now <= closes_soon {
     <p class="alert warning deadline">
       "Set off before {clock_text(deadline.at)}. A passage on this route closes soon."
     </p>

@@ -1,10 +1,9 @@
 // The last route that she was sent, which answers in the server's place while she has no signal.
 import ../../share/getting_out { warn_within }
 import ../../share/needs { Needs }
-import ../../src/guide { Deadline, Directions, Place, Step, Warning }
+import ../../src/guide { Directions, Place, Step, Warning }
 
-// It was planned no earlier than `planned_after`, by the phone's clock.
-pub data LastRoute { first: Step, needs: Needs, planned_after: Moment }
+pub data LastRoute { first: Step, needs: Needs }
 
 // Its directions at `here` as they stand `now`, or none if it has none for her there.
 pub fn LastRoute.directions(
@@ -17,10 +16,10 @@ pub fn LastRoute.directions(
   claim result is none or needs == @needs
   claim if result is some(:arrived(_)) { here == destination.junction_id }
 
-  // It's a sign that she was sent for this junction, and its time to set off is never put off.
+  // It's a sign that she was sent for this junction, with the same time to set off by.
   claim if result is some(:follow(step)) {
     step.from_id == here
-      and (@is_copy(step, @first, now) or any later in @first.later { @is_copy(step, later, now) })
+      and (is_copy(step, @first) or any later in @first.later { is_copy(step, later) })
   }
 
   // Staff may have moved her destination since.
@@ -29,11 +28,7 @@ pub fn LastRoute.directions(
   if here == end { return :arrived(@warning(now, 0)) }
 
   step = if here == @first.from_id { @first } else { try @later_from(here) }
-  :follow(Step {
-    ..step,
-    deadline: step.deadline.map(it => @counted_down(it, now)),
-    warning: @warning(now, step.minutes_left),
-  })
+  :follow(Step { ..step, warning: @warning(now, step.minutes_left) })
 }
 
 // She may have fallen behind since it was planned, so this goes by when she'd now arrive.
@@ -41,26 +36,16 @@ pub fn LastRoute.warning(self, now: Moment, minutes_left: Int) -> Warning? {
   // It isn't known how much earlier she'd have to be to have a way out.
   if @first.warning is some(:no_way_out) { return :no_way_out }
 
-  shut_in = @counted_down(try @first.shut_in, now)
-  after_arrival = 1s * shut_in.seconds_left - 1m * minutes_left
+  shut_in = try @first.shut_in
+  after_arrival = shut_in.moment - (now + 1m * minutes_left)
   if after_arrival > warn_within { return none }
   if after_arrival > 0s { :leave_before(shut_in.at) } else { :no_way_out }
-}
-
-fn LastRoute.counted_down(self, deadline: Deadline, now: Moment) -> Deadline {
-  seconds_gone = (now - @planned_after).micros().ceil_div(1_000_000)
-  Deadline { ..deadline, seconds_left: deadline.seconds_left - seconds_gone }
 }
 
 fn LastRoute.later_from(self, here: Str) -> Step? {
   @first.later.first_where(it => it.from_id == here)
 }
 
-spec fn LastRoute.is_copy(self, step: Step, sent: Step, now: Moment) -> Bool {
-  identical(step, Step { ..sent, deadline: step.deadline, warning: step.warning })
-    and (sent.deadline is not some(due)
-      or (step.deadline is some(it)
-        and it.at == due.at
-        and now.micros() + 1_000_000 * it.seconds_left
-          <= @planned_after.micros() + 1_000_000 * due.seconds_left))
+spec fn is_copy(step: Step, sent: Step) -> Bool {
+  identical(step, Step { ..sent, warning: step.warning })
 }

@@ -2,10 +2,12 @@
 import icons { Icon }
 import ../../src/mall
 import ./layout { Layout }
+import ./mall_time { KeepTime }
 
 pub view VisitorLayout(children: view()) in Layout {
   live mall_name = await Server.mall.name()
 
+  <KeepTime/>
   <div class="visitor">
     <header>
       <a href="/"><span class="logo"><Icon name={icons.signpost}/></span>{@mall_name}</a>
