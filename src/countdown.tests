@@ -3,7 +3,7 @@ import sim { always }
 import test_tabs { BrowserTab, css }
 import server/scenarios { becomes_true, wait }
 import ./closures { plan }
-import ./getting_out { headlines, leave_before }
+import ./getting_out { cant_get_out, headlines, leave_before }
 import ./guide { wait_until }
 import ./main { play }
 import ./no_signal { tap }
@@ -16,6 +16,35 @@ fn deadlines(tab: BrowserTab) -> List<Text> { tab.texts(css(".deadline")) }
 
 fn set_off_before(of_day: Str) -> Text {
   "Set off before {of_day}. A passage on this route closes soon."
+}
+
+// ## Whichever sign is up
+
+// The gallery closes at 21:00 and takes 3 minutes, and the only other way out has stairs.
+test "the sign that's up when her signal drops gains its warning and its time to set off" {
+  set_time_limit(3m)
+  asks_at = each("19:50", "20:50")
+  play(() => {
+    _ = open_sample()
+    wait_until(asks_at)
+    tab = set_off("Information Desk", "Thread & Needle", is_step_free: true)
+    tab.set_network(:offline)
+    (in_time, closes_soon) = (leave_before("20:57"), set_off_before("20:57"))
+    cases: List<(Str, List<Text>, List<Text>)> = [
+      ("19:51", [], []),
+      ("19:55", [in_time], []),
+      ("20:30", [in_time], [closes_soon]),
+      ("20:55", [cant_get_out], [closes_soon]),
+    ]
+    for (of_day, warned, told) in cases {
+      if of_day < asks_at { continue }
+      wait_until(of_day)
+      expect signs(tab) == ["East Gallery"] and (headlines(tab), deadlines(tab)) == (warned, told)
+    }
+
+    wait_until("20:57")
+    expect signs(tab).is_empty()
+  })
 }
 
 // ## Neither early nor late
