@@ -1,10 +1,11 @@
 // The times on a visitor's screen, as they pass. Each was worked out by hand from sample.stet.
 import sim { always }
 import test_tabs { BrowserTab, css }
-import server/scenarios { becomes_true, wait }
+import server/scenarios { anonymous, becomes_true, wait }
+import ../share/hours { clock_text }
 import ./closures { plan }
 import ./getting_out { cant_get_out, headlines, leave_before }
-import ./guide { wait_until }
+import ./guide { place, step_free, wait_until }
 import ./main { play }
 import ./no_signal { tap }
 import ./sample { open_sample }
@@ -46,6 +47,60 @@ test "the sign that's up when her signal drops gains its warning and its time to
     expect signs(tab).is_empty()
   })
 }
+
+// The signs, warnings and times to set off that the server's answer would put on her screen now.
+fn with_a_signal(by: Str, destination: Str) -> (List<Text>, List<Text>, List<Text>) {
+  asking = Server.guide.directions(place(by).junction_id, place(destination).id, step_free)
+  match anonymous().send(asking) {
+    :follow(step) => {
+      soon = if step.deadline is some(it) and it.moment - Clock.now() <= 30m {
+        [set_off_before(clock_text(it.at))]
+      } else {
+        List<Text>()
+      }
+
+      ([step.sign], in_words(step.warning), soon)
+    }
+    :arrived(warning) => ([], in_words(warning), [])
+    else => ([], [], [])
+  }
+}
+
+fn in_words(warning: guide.Warning?) -> List<Text> {
+  match warning {
+    none => []
+    some(:no_way_out) => [cant_get_out]
+    some(:leave_before(at)) => [leave_before(clock_text(at))]
+  }
+}
+
+type Stop = Int where 0 <= it <= 2
+
+// Each start is shortly before something on her screen should change. She may ask at any of the
+// three junctions, lose her signal at any from there, and stay at any from there.
+test "wherever she stays with no signal, she's told each minute what she would be with one" (
+  start: Stop,
+  stops: [Stop; 3],
+) {
+  set_time_limit(3m)
+  [asks, drops, stays] = stops.sorted() else panic("there are three")
+  way: [Str] = ["Platform News", "Information Desk", "Bright Eyes Opticians"]
+  play(() => {
+    _ = open_sample()
+    wait_until(["19:50:30", "20:20:30", "20:50:30"][start])
+    tab = set_off(way[asks], "Thread & Needle", is_step_free: true)
+    for _ in asks..drops { tap_on(tab) }
+    tab.set_network(:offline)
+    for _ in drops..stays { tap_on(tab) }
+    for _ in 0..7 {
+      wait(1m)
+      expect (signs(tab), headlines(tab), deadlines(tab))
+        == with_a_signal(way[stays], "Thread & Needle")
+    }
+  })
+}
+
+fn tap_on(tab: BrowserTab) { tap(tab, css("a.primary")) }
 
 // ## Neither early nor late
 
