@@ -34,7 +34,8 @@ Getting out again:
 - She has a **way out** of a junction at a given moment if, asking then with her needs, she'd get a route to some exit or station. One at that same junction counts, and so does a passage that will have opened by then.
 - Her **arrival** is now plus her route's minutes, or now if she's there.
 - Directions to a place where she'd have no way out, on arrival or up to an hour after, always carry a warning, and no others do. It says that she won't be able to get out, or else the time to leave before.
-- That time is exact. She has a way out at every moment from her arrival until then, and none at that one.
+- With or without a signal, she's warned before she sets off for such a place.
+- The time to leave is exact. She has a way out at every moment from her arrival until then, and none at that one.
 - With no signal the warning has a limit, since her phone knows only the first time that she'd be shut in after her planned arrival. If she's late, it may warn her though a way out has since opened. If she's early, it doesn't tell her of a wait that ends by her planned arrival.
 - A warning never changes which route she gets, since she may work there.
 - If she's told "no route" and has no way out from where she stands, she's told that too, and to ask the mall's staff for help, even when a later route is given.
@@ -52,7 +53,7 @@ The map:
 - Fresh directions replace those with no tap, and the notice goes. When answers come promptly, she never sees it.
 - Her last route is the last that she was sent on this walk, from the junction where she then stood. It serves only the needs that it was planned for. A new walk or a reload forgets it, and so does an answer that shows it to be out of date, such as "no route".
 - If her phone loses the connection, a sign is taken off the screen by the time it's too late to follow it. Her times go by the server's clock. They're never late, however slow an answer, and after a prompt one they're early by a few seconds at most. If she'd seen it, she can still say that she had set off, and go on from the next junction. Until then it stays up, even if staff shut its passage, and the page says that it's out of date, which can take 40 seconds.
-- The warning about getting out names her destination, and is above the button that takes her on, with every sign and on "You've arrived". With no signal it stays up for as long as they do. On her last route it goes by when she'd now arrive, so she's warned even if she has fallen behind.
+- The warning about getting out names her destination, and is above the button that takes her on, with every sign and on "You've arrived". It goes by when she'd now arrive. So it appears and changes as time passes, with or without a signal, as does her time to set off.
 - The exit that she's offered with "no route" is never a station, though a station counts as a way out.
 - She has to be through a passage before it closes, and not just as it does.
 - Every passage on a route is open when it's planned, so she never waits at a shutter.

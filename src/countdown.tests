@@ -61,7 +61,7 @@ fn with_a_signal(by: Str, destination: Str) -> (List<Text>, List<Text>, List<Tex
 
       ([step.sign], in_words(step.warning), soon)
     }
-    :arrived(warning) => ([], in_words(warning), [])
+    :arrived(stay) => ([], in_words(stay.warning), [])
     else => ([], [], [])
   }
 }
@@ -74,20 +74,17 @@ fn in_words(warning: guide.Warning?) -> List<Text> {
   }
 }
 
-type Stop = Int where 0 <= it <= 2
-
 // Each start is shortly before something on her screen should change. She may ask at any of the
 // three junctions, lose her signal at any from there, and stay at any from there.
-test "wherever she stays with no signal, she's told each minute what she would be with one" (
-  start: Stop,
-  stops: [Stop; 3],
-) {
+test "wherever she stays with no signal, she's told each minute what she would be with one" {
   set_time_limit(3m)
-  [asks, drops, stays] = stops.sorted() else panic("there are three")
+  (start, asks) = (each("19:50:30", "20:20:30", "20:50:30"), each(0..=2))
+  drops = each(asks..=2)
+  stays = each(drops..=2)
   way: [Str] = ["Platform News", "Information Desk", "Bright Eyes Opticians"]
   play(() => {
     _ = open_sample()
-    wait_until(["19:50:30", "20:20:30", "20:50:30"][start])
+    wait_until(start)
     tab = set_off(way[asks], "Thread & Needle", is_step_free: true)
     for _ in asks..drops { tap_on(tab) }
     tab.set_network(:offline)

@@ -139,10 +139,11 @@ test "with no signal, the warning stays up with her sign, or with “You've arri
   play(() => {
     _ = open_sample()
     tab = set_off_for_gallery("20:50")
-    if each(false, true) { tab.click("I've reached East Gallery") }
+    has_arrived = each(false, true)
+    if has_arrived { tab.click("I've reached East Gallery") }
     tab.set_network(:offline)
     wait_until("20:56:30")
-    expect headlines(tab) == [leave_before("20:57")]
+    expect headlines(tab) == [if has_arrived { leave_before("20:57") } else { cant_get_out }]
   })
 }
 

@@ -11,7 +11,7 @@ import ./mall_clock { MallClock }
 import ./planner { Leg, Route, length_of }
 import ./right_directions {
   are_least_minutes, begins, exit_at, has_all_junctions, is_mall_clock, is_nearest_exit, is_right,
-  goes_on, is_door, is_first_shut_in, points_along,
+  goes_on, is_door, is_first_shut_in, is_true_shut_in, is_true_warning, points_along,
 }
 import ./routing
 import ./safe_walks { Outset }
@@ -63,7 +63,7 @@ fn minutes_at(db: State, clock: MallClock, here: Str, needs: Needs) -> Map<Text,
 
 pub type Directions =
   | follow(Step)
-  | arrived(Warning?)
+  | arrived(Stay)
   | no_route(NoRoute)
   | unknown_start  // Staff have removed the junction where she was.
   | unknown_destination
@@ -89,13 +89,16 @@ pub data Step {
   shut_in: Deadline? = none,
 }
 
+// What she's told at her destination. These mean what they do in a Step.
+pub data Stay { warning: Warning?, shut_in: Deadline? }
+
 // When it will be too late. The mall's clocks then show `at`, and the server's shows `moment`.
 pub data Deadline { at: TimeOfDay, moment: Moment }
 
 // Her destination will have no way out when she arrives, or from some time soon after.
 pub type Warning = no_way_out | leave_before(TimeOfDay)
 
-// `Step.shut_in` is exact for this long after her arrival. Beyond that it may be too early, since
+// `shut_in` is exact for this long after her arrival. Beyond that it may be too early, since
 // looking further would slow every sign.
 const foresight = 2h
 
@@ -151,17 +154,15 @@ fn directions_at(
   destination = db.storefronts.get(destination_id) else return :unknown_destination
   if not db.junctions.has(here) { return :unknown_start }
   goal = destination.junction_id
-  if here == goal {
-    return :arrived(warning_of(shut_in_at(db, goal, needs, clock, warn_within), clock))
-  }
+  if here == goal { return :arrived(stay_at(db, goal, needs, clock)) }
 
   spec outset = Outset { db, start: here, needs, clock }
   routes = routing.routes_from(db, here, needs, clock)
   if routes.get(goal) is some(route) {
     arrival = MallClock { ..clock, now: clock.now + 1m * route.minutes }
-    shut_in = shut_in_at(db, goal, needs, arrival, foresight)
-    step = steps_along(db, route.legs, clock, warning_of(shut_in, arrival), proof_only(outset))
-    return :follow(Step { ..step, shut_in: shut_in.map(it => deadline_at(it, clock)) })
+    Stay { warning, shut_in } = stay_at(db, goal, needs, arrival)
+    step = steps_along(db, route.legs, clock, warning, proof_only(outset))
+    return :follow(Step { ..step, shut_in })
   }
 
   with_stairs = Needs { ..needs, is_step_free: false }
@@ -187,12 +188,23 @@ spec fn is_harmless(step: Step, db: State, needs: Needs, clock: MallClock) -> Bo
       or points_along(step, step.from_id, passage.second, passage.first))
 }
 
-fn shut_in_at(db: State, goal: Str, needs: Needs, arrival: MallClock, within: Duration) -> Moment? {
-  claim is_first_shut_in(result, Outset { db, start: goal, needs, clock: arrival }, within)
+fn stay_at(db: State, goal: Str, needs: Needs, arrival: MallClock) -> Stay {
+  spec there = Outset { db, start: goal, needs, clock: arrival }
+  claim is_true_warning(result.warning, there) and is_true_shut_in(result.shut_in, there)
+
+  shut_in = shut_in_at(db, goal, needs, arrival)
+  Stay {
+    warning: warning_of(shut_in, arrival),
+    shut_in: shut_in.map(it => deadline_at(it, arrival)),
+  }
+}
+
+fn shut_in_at(db: State, goal: Str, needs: Needs, arrival: MallClock) -> Moment? {
+  claim is_first_shut_in(result, Outset { db, start: goal, needs, clock: arrival }, foresight)
 
   doors = doors_of(db)
   if doors.is_empty() { return none }
-  routing.first_cut_off(db, goal, doors, needs, arrival, arrival.now + within)
+  routing.first_cut_off(db, goal, doors, needs, arrival, arrival.now + foresight)
 }
 
 fn warning_of(shut_in: Moment?, arrival: MallClock) -> Warning? {

@@ -66,7 +66,8 @@ test "each sign is the one seen from her end, there and back, and after a restar
     start([])
     expect signs("Starlight Cinema", "Platform News", any_way)
       == ["Sunken Garden", "Up to Fountain Plaza", "Clock Hall & Trains", "Trains"]
-    expect ask("Crumb Bakery", "Daily Mart", any_way) == :arrived(none)
+    expect ask("Crumb Bakery", "Daily Mart", any_way)
+      == :arrived(Stay { warning: none, shut_in: none })
   })
 }
 
@@ -284,6 +285,16 @@ fn Way.step(self, drawn: [Drawn], here: Int, left: Int, warning: Warning?) -> St
   }
 }
 
+// It's exact for two hours, and is never too late.
+fn check_shut_in(told: Deadline?, minute: Int?, arrival: Int) {
+  two_hours_on = moment_at(arrival + 120)
+  if minute.map(it => deadline_for(it)) is some(due) {
+    expect told == due or (told is some(it) and two_hours_on < it.moment < due.moment)
+  } else {
+    expect told is not some(it) or it.moment > two_hours_on
+  }
+}
+
 test "all that she's told is what the model says" (
   passages: [Drawn; 10],
   exits: [Spot; 2],
@@ -296,8 +307,10 @@ test "all that she's told is what the model says" (
   db = drawn_mall(drawn, exits, station: station)
   var doors: List<Spot> = [exits[0], exits[1]]
   if station is some(gate) { doors.push(gate) }
-  expect directions_at(db, mall.clock(db, moment_at(left)), "0", "0", needs)
-    == :arrived(warning_for(drawn, doors, 0, needs, left))
+  :arrived(stay) =
+    directions_at(db, mall.clock(db, moment_at(left)), "0", "0", needs) else panic("she's there")
+  expect stay.warning == warning_for(drawn, doors, 0, needs, left)
+  check_shut_in(stay.shut_in, shut_in_for(drawn, doors, 0, needs, left), left)
   for goal in 1..=4 {
     all_ways = ways(drawn, [0], goal, needs)
     told = directions_at(db, mall.clock(db, moment_at(left)), "0", "{goal}", needs)
@@ -306,17 +319,11 @@ test "all that she's told is what the model says" (
       warning = warning_for(drawn, doors, goal, needs, left + least)
       :follow(step) = told else panic("the model has a route")
       expect quickest.map(it => it.steps(drawn, left, warning)).has(Step { ..step, shut_in: none })
-
-      // It's exact for two hours, and is never too late.
-      shut_in = shut_in_for(drawn, doors, goal, needs, left + least).map(it => deadline_for(it))
-      two_hours_on = moment_at(left + least + 120)
-      if shut_in is some(due) {
-        expect step.shut_in == due
-          or (step.shut_in is some(it) and two_hours_on < it.moment < due.moment)
-      } else {
-        expect step.shut_in is not some(it) or it.moment > two_hours_on
-      }
-
+      check_shut_in(
+        step.shut_in,
+        shut_in_for(drawn, doors, goal, needs, left + least),
+        left + least,
+      )
       continue
     }
 
@@ -380,5 +387,6 @@ test "exactly an hour after her arrival counts as within the hour" {
   db = drawn_mall([gate], [1])
   (sooner, warning) = each<(Duration, Warning?)>((0s, :leave_before(shown_at(0))), (1us, none))
   now = moment_at(-60) - sooner
-  expect directions_at(db, mall.clock(db, now), "0", "0", any_way) == :arrived(warning)
+  expect directions_at(db, mall.clock(db, now), "0", "0", any_way) is :arrived(stay)
+    and stay.warning == warning
 }

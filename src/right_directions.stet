@@ -14,7 +14,9 @@ pub spec fn is_right(directions: Directions, outset: Outset, destination_id: Str
   if outset.db.junctions.row(outset.start) is none { return directions is :unknown_start }
   goal = destination.junction_id
   if outset.start == goal {
-    return directions is :arrived(warning) and is_true_warning(warning, outset)
+    return directions is :arrived(stay)
+      and is_true_warning(stay.warning, outset)
+      and is_true_shut_in(stay.shut_in, outset)
   }
 
   match directions {
@@ -143,7 +145,7 @@ spec fn is_within_an_hour(moment: Moment, arrival: Outset) -> Bool {
   0 <= moment.micros() - arrival.clock.now.micros() <= 3_600_000_000
 }
 
-spec fn is_true_shut_in(told: Deadline?, arrival: Outset) -> Bool {
+pub spec fn is_true_shut_in(told: Deadline?, arrival: Outset) -> Bool {
   deadline = told else return is_first_shut_in(none, arrival, 2h)
   is_first_shut_in(deadline.moment, arrival, 2h) and is_shown_rightly(deadline, arrival.clock)
 }

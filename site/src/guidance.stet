@@ -3,8 +3,9 @@ import icons { Icon }
 import time
 import ../../share/hours { clock_text, date_text }
 import ../../share/needs { Needs }
-import ../../src/guide { Directions, NoRoute, Opening, Place, Step, Warning }
-import ./instruction { Instruction, has_run_out }
+import ../../src/guide { Directions, NoRoute, Opening, Place, Stay, Step, Warning }
+import ./as_of { as_of, has_run_out, warning_for }
+import ./instruction { Instruction }
 import ./last_route { LastRoute }
 import ./mall_time
 import ./place_picker { PlaceLabel }
@@ -27,10 +28,12 @@ pub view Guidance(
   live is_answered = @sent is not none and mall_time.now is not none
   live has_no_signal =
     @has_waited and not @is_answered and @sent.failure?.kind is none | some(:unreachable)
-  live directions: Directions? = match mall_time.now {
-    none => none
-    some(now) if @has_no_signal => @last_route?.directions(here, destination, needs, now)
-    some(_) => @sent
+  live kept = @last_route?.directions(here, destination, needs)
+  live latest = if @has_no_signal { @kept } else { @sent }
+  live directions = if @latest is some(it) and mall_time.now is some(now) {
+    some(as_of(it, now))
+  } else {
+    none
   }
 
   live step = if @directions is some(:follow(next)) { some(next) } else { none }
@@ -43,8 +46,7 @@ pub view Guidance(
 
     match @sent else return {
       :follow(first) => @last_route = LastRoute { first, needs }
-      :arrived(warning)
-        if mall_time.now is some(now) and @last_route?.warning(now, 0) == warning => {}
+      :arrived(stay) if @kept is some(:arrived(expected)) and warn_alike(expected, stay) => {}
       else => @last_route = none  // It no longer agrees with the map.
     }
   }
@@ -59,10 +61,10 @@ pub view Guidance(
   task keep_sign {
     restart on @step
 
-    latest = @step else return
+    current = @step else return
     if @is_too_late { return }
-    @shown.retain(it => it.passage_id != latest.passage_id)
-    @shown.push(latest)
+    @shown.retain(it => it.passage_id != current.passage_id)
+    @shown.push(current)
   }
 
   <p class="heading-for">"To " <strong>{destination.name}</strong></p>
@@ -96,7 +98,7 @@ pub view Guidance(
             needs={needs}
           />
         }
-        :arrived(warning) => <Arrival destination={destination} warning={warning} needs={needs}/>
+        :arrived(stay) => <Arrival destination={destination} warning={stay.warning} needs={needs}/>
         :no_route(why) => <NoWay why={why} places={places} here={here} needs={needs}/>
         :unknown_start | :unknown_destination => {
           <h1>"The map has changed"</h1>
@@ -113,6 +115,11 @@ pub view Guidance(
     <Icon name={icons.compass}/>
     "I'm lost"
   </a>
+}
+
+fn warn_alike(first: Stay, second: Stay) -> Bool {
+  now = mall_time.now else return false
+  warning_for(now, first) == warning_for(now, second)
 }
 
 view Arrival(destination: Place, warning: Warning?, needs: Needs) {

@@ -3,6 +3,7 @@ import icons { Icon }
 import ../../share/hours { clock_text }
 import ../../share/needs { Needs }
 import ../../src/guide { Place, Step }
+import ./as_of { has_run_out }
 import ./place_picker { PlaceLabel }
 import ./route_needs { walk_address }
 import ./shut_in { ShutInWarning }
@@ -10,10 +11,6 @@ import ./shut_in { ShutInWarning }
 const most_landmarks = 2
 const most_dots = 12
 const closes_soon = 30m
-
-pub fn has_run_out(step: Step, now: Moment) -> Bool {
-  step.deadline is some(it) and it.moment <= now
-}
 
 pub view Instruction(
   step: Step,
