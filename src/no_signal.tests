@@ -47,11 +47,11 @@ fn lost_by(tab: BrowserTab, name: Str) {
   wait(3s)
 }
 
-fn has_kept(tab: BrowserTab, sign: Str) -> Bool {
+pub fn has_kept(tab: BrowserTab, sign: Str) -> Bool {
   signs(tab) == [sign] and tab.is_visible(notice) and tab.count(css(".changed")) == 0
 }
 
-fn is_told_to_wait(tab: BrowserTab) -> Bool {
+pub fn is_told_to_wait(tab: BrowserTab) -> Bool {
   signs(tab).is_empty() and tab.is_visible(needs_signal) and not tab.is_visible(notice)
 }
 
