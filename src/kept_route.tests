@@ -2,14 +2,18 @@
 // hand from sample.stet.
 import calls { Edit, Seen }
 import test_tabs { BrowserTab, css }
-import server/scenarios { TestClient, becomes_true, wait }
-import ./guide { passage_signed, shut }
+import server/scenarios { TestClient, anonymous, becomes_true, wait }
+import ../share/hours { daily }
+import ./closures { plan }
+import ./getting_out { headlines, leave_before }
+import ./guide { passage_signed, place, shut, step_free, wait_until }
 import ./main { play }
-import ./no_signal { has_kept, is_told_to_wait }
+import ./no_signal { has_kept, is_told_to_wait, lost_by, tap }
 import ./passages { PassageDetails }
 import ./sample { open_sample }
 import ./visitor { pick }
 import ./walk { progress, set_off, signs }
+import ./weeks { set_week }
 
 with scenarios, test_tabs
 
@@ -48,5 +52,93 @@ test "she isn't sent by a passage that staff ruled out while she was lost and ha
     tab.set_network(:ok)
     expect becomes_true(10s, () => signs(tab) == ["Food Market"])
     expect progress(tab) == ["4 signs to go · 11 min"]
+  })
+}
+
+test "she's warned if staff shut her way out while she was lost and had a signal" {
+  play(() => {
+    staff = open_sample()
+    wait_until("22:30")
+    tab = set_off("Exit 3 · Museum", "Starlight Cinema", is_step_free: true)
+    tab.click("I'm lost")
+    shut(staff, "Garden & Cinema")
+    wait(10s)
+    tab.set_network(:offline)
+    tap(tab, "I've found my sign after all")
+    expect has_kept(tab, "Lift to B2 Cinema")
+    expect headlines(tab) == [leave_before("22:58", name: "Starlight Cinema")]
+  })
+}
+
+// The cinema walk: a storefront at each junction, and the passage on from it by its first sign.
+const way: [(Str, Str)] = [
+  ("Mole Books", "West Arcade"),
+  ("Information Desk", "Fountain · Exits 2–4"),
+  ("Petal & Stem", atrium),
+  ("Toy Burrow", "Lifts · Exit 3"),
+  ("Exit 3 · Museum", "Lift to B2 Cinema"),
+]
+
+type Stop = Int where 0 <= it <= 4
+type Change = stairs | shut | closure | hours | removal
+type Page = sign | lost | home | where_to | arrived | office
+
+fn rule_out(staff: TestClient, sign: Str, change: Change) {
+  match change {
+    :stairs => add_stairs(staff, sign)
+    :shut => shut(staff, sign)
+    :closure => _ = plan(staff, [sign], "09:01", "10:00")
+    :hours => set_week(staff, sign, daily("10:00", "22:00"))
+    :removal => staff.send(Server.passages.remove(Seen.of(passage_signed(staff, sign))))
+  }
+}
+
+fn go_to(tab: BrowserTab, page: Page) {
+  match page {
+    :sign => {}
+    :lost => tab.click("I'm lost")
+    :home => tab.click("Central Underground")
+    :where_to => {
+      tab.click("Central Underground")
+      pick(tab, "Crumb Bakery")
+    }
+    :arrived => while not tab.is_visible("You've arrived") { tap(tab, css("a.primary")) }
+    :office => tab.click("Staff and shopkeepers")
+  }
+}
+
+// With `is_stuck`, the request by which her page follows changes has died with no warning.
+test "on whichever page she has ten seconds of signal, she then gets no sign that's out of date" (
+  walked: Stop,
+  page: Page,
+  change: Change,
+  passage: Stop,
+  is_stuck: Bool,
+) {
+  set_time_limit(3m)
+  play(() => {
+    staff = open_sample()
+    tab = cinema_walk()
+    for _ in 0..walked { tap(tab, css("a.primary")) }
+    go_to(tab, page)
+    if is_stuck {
+      tab.set_network(:late_reply(1m), only: "/_calls/live", optional: true)
+    }
+
+    wait(3s)
+    rule_out(staff, way[passage].1, change)
+    wait(10s)
+    tab.set_network(:offline)
+
+    while not tab.address().starts_with("/to/") { tab.back() }
+    if page is :lost { tab.back() }
+    for (name, _) in way {
+      lost_by(tab, name)
+      if is_told_to_wait(tab) { continue }
+      asking =
+        Server.guide.directions(place(name).junction_id, place("Starlight Cinema").id, step_free)
+      :follow(step) = anonymous().send(asking) else panic("she has a sign, but there's no route")
+      expect has_kept(tab, step.sign) and progress(tab)[0].ends_with("· {step.minutes_left} min")
+    }
   })
 }

@@ -41,7 +41,7 @@ fn at_fountain() -> BrowserTab {
   tab
 }
 
-fn lost_by(tab: BrowserTab, name: Str) {
+pub fn lost_by(tab: BrowserTab, name: Str) {
   tab.click("I'm lost")
   pick(tab, name)
   wait(3s)
