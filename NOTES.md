@@ -12,7 +12,8 @@ Who may see and do what:
 - Only staff can see a closure's reason, who keeps a storefront, or another person's name or email address.
 
 Routes:
-- A step-free route never includes stairs, even after replanning.
+- A step-free route never includes stairs, even after replanning. With no signal, that goes for all the stairs that her phone had the chance to hear of.
+- Once the guide has been on her screen, on any of its pages, with a good signal for ten seconds after staff's change, she's never sent by a route that the change rules out.
 - No route uses a passage that's shut by hand, outside its hours or under a closure, at any moment from when she sets off until she's through it.
 - She gets the quickest route that keeps those rules, and is told there's none only if there's none.
 - She is shown one sign at a time, and it's the one seen from the end where she stands, with or without a signal.
@@ -52,6 +53,7 @@ The map:
 - If no answer has come within three seconds of her reaching a junction, she's shown its sign on her **last route,** or "You've arrived", with "No signal. These are your last directions." That goes for Back, "I've found my sign after all" and a storefront that she picks too. Anywhere else she reads "You need a signal for new directions."
 - Fresh directions replace those with no tap, and the notice goes. When answers come promptly, she never sees it.
 - Her last route is the last that she was sent on this walk, from the junction where she then stood. It serves only the needs that it was planned for. A new walk or a reload forgets it, and so does an answer that shows it to be out of date, such as "no route".
+- While she has a signal but no sign, as when she's lost or has arrived, staff's changes still reach her last route. It becomes the one that she'd have been sent had they been made first, or is forgotten if there's none. Time passing doesn't change it.
 - If her phone loses the connection, a sign is taken off the screen by the time it's too late to follow it. Her times go by the server's clock. They're never late, however slow an answer, and after a prompt one they're early by a few seconds at most. If she'd seen it, she can still say that she had set off, and go on from the next junction. Until then it stays up, even if staff shut its passage, and the page says that it's out of date, which can take 40 seconds.
 - The warning about getting out names her destination, and is above the button that takes her on, with every sign and on "You've arrived". It goes by when she'd now arrive. So it appears and changes as time passes, with or without a signal, as does her time to set off.
 - The exit that she's offered with "no route" is never a station, though a station counts as a way out.

@@ -75,6 +75,7 @@ test "only staff can tell the reason for a closure" with scenarios {
     for outsider in [bo, anonymous()] {
       _ = outsider.send(Server.guide.minutes_from(here, step_free))
       _ = outsider.send(Server.guide.directions(here, cinema, step_free))
+      _ = outsider.send(Server.guide.recheck(Clock.now(), here, cinema, step_free))
       try_staff_edits(outsider)
     }
   })

@@ -70,6 +70,7 @@ pub type Directions =
 
 // The sign to follow from the junction `from_id`, and a summary of the rest of the route.
 pub data Step {
+  planned_at: Moment,
   from_id: Text,
   passage_id: Text,
   sign: Text,
@@ -129,6 +130,28 @@ export query directions(
   }
 
   directions_at(db, mall.clock(db, now), here, destination_id, needs)
+}
+
+// What she'd have been told at `planned_at`, on the map as it now is. So it's the same route unless
+// staff have changed something. A moment that's still to come counts as now, or anyone could look
+// up the closures that are planned.
+export query recheck(
+  db: State,
+  now: Now,
+  planned_at: Moment,
+  here: Text,
+  destination_id: Text,
+  needs: Needs,
+) -> Directions by anyone {
+  claim if has_all_junctions(db) { succeeds }
+  claim if succeeds {
+    any clock: MallClock {
+      is_mall_clock(clock, db, min(planned_at, now))
+        and is_right(result, Outset { db, start: here, needs, clock }, destination_id)
+    }
+  }
+
+  directions_at(db, mall.clock(db, min(planned_at, now)), here, destination_id, needs)
 }
 
 fn directions_at(
@@ -271,6 +294,7 @@ fn first_step(
   leg = walk[0]
   passage = db.passages.get(leg.passage_id) else panic("a leg is made from a passage")
   Step {
+    planned_at: clock.now,
     from_id: leg.from,
     passage_id: leg.passage_id,
     sign: sign_from(leg.from, passage),

@@ -153,6 +153,23 @@ test "she's warned if there's no way out when she arrives, or won't be within th
   })
 }
 
+test "a route is rechecked as of when it was planned, and never as of a time to come" {
+  play(() => {
+    staff = open_sample()
+    (desk, shop) = (place("Information Desk").junction_id, place("Thread & Needle").id)
+    wait_until("20:56")
+    :follow(step) =
+      ask("Information Desk", "Thread & Needle", step_free) else panic("there's a way")
+    recheck = Server.guide.recheck(step.planned_at, desk, shop, step_free)
+    wait_until("20:58")
+    expect anonymous().send(recheck) == :follow(step)
+    expect anonymous().send(Server.guide.recheck(utc("2027-03-02T12:00"), desk, shop, step_free))
+      is :no_route(_)
+    shut(staff, "East Gallery")
+    expect anonymous().send(recheck) is :no_route(_)
+  })
+}
+
 test "a visitor is told if her place or her destination isn't on the map" {
   play(() => {
     _ = open_sample()
@@ -270,6 +287,7 @@ fn Way.step(self, drawn: [Drawn], here: Int, left: Int, warning: Warning?) -> St
   next = drawn[first].ends.0 + drawn[first].ends.1 - here
   too_late = first_minute(left, 9, minute => not @is_open(drawn, minute))
   Step {
+    planned_at: moment_at(left),
     from_id: "{here}",
     passage_id: "{first}",
     sign: "{first} from {here}",

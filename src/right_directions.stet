@@ -39,7 +39,8 @@ pub spec fn is_right(directions: Directions, outset: Outset, destination_id: Str
 pub spec fn begins(step: Step, walk: [Leg], outset: Outset) -> Bool {
   leg = walk.first() else return false
   passage = outset.db.passages.row(leg.passage_id) else return false
-  step.from_id == outset.start
+  step.planned_at == outset.clock.now
+    and step.from_id == outset.start
     and step.passage_id == leg.passage_id
     and (points_along(step, outset.start, passage.first, passage.second)
       or points_along(step, outset.start, passage.second, passage.first))

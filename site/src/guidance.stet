@@ -44,11 +44,9 @@ pub view Guidance(
   task take_answer {
     restart on @sent
 
-    match @sent else return {
-      :follow(first) => @last_route = LastRoute { first, needs }
-      :arrived(stay) if @kept is some(:arrived(expected)) and warn_alike(expected, stay) => {}
-      else => @last_route = none  // It no longer agrees with the map.
-    }
+    answer = @sent else return
+    if answer is :arrived(stay) and @kept is some(:arrived(it)) and warn_alike(it, stay) { return }
+    @last_route = LastRoute.of(answer, destination.id, needs)
   }
 
   task wait_for_answer {

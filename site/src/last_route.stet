@@ -2,7 +2,13 @@
 import ../../share/needs { Needs }
 import ../../src/guide { Directions, Place, Stay, Step }
 
-pub data LastRoute { first: Step, needs: Needs }
+pub data LastRoute { first: Step, destination_id: Text, needs: Needs }
+
+// Any answer but a sign has no route in it, and shows that an earlier one is out of date.
+pub fn LastRoute.of(sent: Directions, destination_id: Str, needs: Needs) -> LastRoute? {
+  :follow(first) = sent else return none
+  LastRoute { first, destination_id, needs }
+}
 
 // Its directions at `here`, or none if it has none for her there.
 pub fn LastRoute.directions(self, here: Str, destination: Place, needs: Needs) -> Directions? {

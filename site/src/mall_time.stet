@@ -8,6 +8,9 @@ const tick = 1s
 // A prompt answer takes less than this.
 const prompt = 2s
 
+// Readings come every two seconds, so after this long with none the connection may have died.
+const silence = 4s
+
 // The server's clock is no further ahead of the phone's than this.
 var lead: Duration? = none
 var next_tick = Clock.now()
@@ -36,7 +39,18 @@ pub view KeepTime() {
     @asked_at = Clock.now()
   }
 
-  // A reading comes every two seconds. If one seems old, either it came slowly or `lead` is too
+  // It would take the page much longer to notice, and she'd miss staff's changes meanwhile.
+  task break_silence {
+    run while tab.visible
+    restart on @told
+
+    loop {
+      await sleep(silence)
+      Server.refresh()
+    }
+  }
+
+  // If a reading seems old, either it came slowly or `lead` is too
   // great, and asking afresh tells which.
   task take_reading {
     restart on @told

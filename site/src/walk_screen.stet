@@ -3,6 +3,7 @@
 import router
 import ../../src/guide
 import ./guidance { Guidance }
+import ./kept_route { KeepRouteTrue }
 import ./last_route { LastRoute }
 import ./place_picker { PlacePicker }
 import ./route_needs { NeedsSwitches, walk_address }
@@ -18,6 +19,8 @@ view WalkScreen(
   live places = await Server.guide.places()
   live needs = route_needs.current(@step_free, @extra_time)
   var last_route: LastRoute? = none
+
+  <KeepRouteTrue route={edit @last_route}/>
 
   found = @places.first_where(place => place.id == destination_id)
 
