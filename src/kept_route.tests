@@ -1,6 +1,7 @@
 // What becomes of her last route while she's away from its signs. Each figure was worked out by
 // hand from sample.stet.
 import calls { Edit, Seen }
+import sim { always }
 import test_tabs { BrowserTab, css }
 import server/scenarios { TestClient, anonymous, becomes_true, wait }
 import ../share/hours { daily }
@@ -8,7 +9,7 @@ import ./closures { plan }
 import ./getting_out { headlines, leave_before }
 import ./guide { passage_signed, place, shut, step_free, wait_until }
 import ./main { play }
-import ./no_signal { has_kept, is_told_to_wait, lost_by, tap }
+import ./no_signal { has_kept, is_told_to_wait, lost_by, reach, tap }
 import ./passages { PassageDetails }
 import ./sample { open_sample }
 import ./visitor { pick }
@@ -27,6 +28,49 @@ fn add_stairs(staff: TestClient, sign: Str) {
   passage = passage_signed(staff, sign)
   with_stairs = PassageDetails { ..passage.details, has_stairs: true }
   _ = staff.send(Server.passages.update(passage.id, Edit.of(passage.details, with_stairs)))
+}
+
+// ## Leaving the walk's screen
+
+test "with no signal, a tap on the mall's name or one Back too many doesn't lose her route" {
+  play(() => {
+    _ = open_sample()
+    tab = cinema_walk()
+    tab.set_network(:offline)
+    reach(tab, "Clock Hall")
+    taps_name = each(true, false)
+    if taps_name {
+      tab.click("Central Underground")
+      tab.back()
+    } else {
+      for _ in 0..2 { tab.back() }
+      expect tab.is_visible("Where to?")
+      tab.forward()
+    }
+
+    wait(3s)
+    expect has_kept(tab, if taps_name { "Fountain · Exits 2–4" } else { "Clock Hall & Trains" })
+  })
+}
+
+test "Back doesn't show a sign that staff ruled out while she was on the first screen" {
+  play(() => {
+    staff = open_sample()
+    tab = cinema_walk()
+    for junction in ["Clock Hall", "Fountain Plaza"] { reach(tab, junction) }
+    tab.click("Central Underground")
+    add_stairs(staff, atrium)
+    wait(1m)
+    tab.set_network(:offline)
+    always(
+      () => signs(tab) != [atrium],
+      () => {
+        tab.back()
+        wait(3s)
+      },
+    )
+    expect has_kept(tab, "Food Market")
+  })
 }
 
 // ## Staff's changes

@@ -30,7 +30,7 @@ pub fn tap(tab: BrowserTab, label: Str) {
   wait(3s)
 }
 
-fn reach(tab: BrowserTab, junction: Str, minutes: Int = 2) {
+pub fn reach(tab: BrowserTab, junction: Str, minutes: Int = 2) {
   wait(1m * minutes)
   tap(tab, "I've reached {junction}")
 }
