@@ -73,6 +73,68 @@ test "Back doesn't show a sign that staff ruled out while she was on the first s
   })
 }
 
+type Wander = go_on | get_lost | go_home | go_to_office | pick_start | back | forward | stand
+
+// She never picks a destination or reloads. `history` is her browser's, with the sign that each
+// step of it should show, if any.
+test "wherever she wanders with no signal, each junction of her walk still has its sign" (
+  moves: [Wander; 10],
+) {
+  set_time_limit(3m)
+  onward = [
+    "Clock Hall & Trains",
+    "Fountain · Exits 2–4",
+    atrium,
+    "Lifts · Exit 3",
+    "Lift to B2 Cinema",
+  ]
+  play(() => {
+    _ = open_sample()
+    tab = cinema_walk()
+    tab.set_network(:offline)
+    var history: List<Int?> = [none, none, 0], at = 2
+    for move in moves {
+      (address, stop) = (tab.address(), copy history[at])
+      match move {
+        :go_on => if stop is some(it) and it < 4 { tab.click(css("a.primary")) }
+        :get_lost => if stop is not none { tab.click("I'm lost") }
+        :go_home => if address.starts_with("/to/") { tab.click("Central Underground") }
+        :go_to_office => if address.starts_with("/to/") { tab.click("Staff and shopkeepers") }
+        :pick_start => if address == "/" { pick(tab, "Crumb Bakery") }
+        :back => if at > 0 {
+          tab.back()
+          at -= 1
+        }
+        :forward => if at + 1 < history.size {
+          tab.forward()
+          at += 1
+        }
+        :stand => wait(6m)  // The browser keeps a screen's results for five minutes.
+      }
+
+      wait(3s)
+      if move is not :back | :forward and tab.address() != address {
+        at += 1
+        history.truncate(at)
+        history.push(if move is :go_on { stop.map(it => it + 1) } else { none })
+      }
+
+      if history[at] is some(it) { expect has_kept(tab, onward[it]) }
+    }
+  })
+}
+
+test "a reload forgets her route" {
+  play(() => {
+    _ = open_sample()
+    tab = cinema_walk()
+    tab.set_network(:lost_request(100_000), only: "directions")
+    tab.reload()
+    wait(3s)
+    expect is_told_to_wait(tab)
+  })
+}
+
 // ## Staff's changes
 
 test "she isn't sent by a passage that staff ruled out while she was lost and had a signal" {
