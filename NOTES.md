@@ -52,7 +52,7 @@ The map:
 - The route is planned again at each junction, and every few seconds while she waits. If her sign changes, she's told, and can still say that she followed any earlier one from that junction. Those are forgotten if she reloads, changes her needs or says that she's lost.
 - If no answer has come within three seconds of her reaching a junction, she's shown its sign on her **last route,** or "You've arrived", with "No signal. These are your last directions." That goes for Back, "I've found my sign after all" and a storefront that she picks too. Anywhere else she reads "You need a signal for new directions."
 - Fresh directions replace those with no tap, and the notice goes. When answers come promptly, she never sees it.
-- Her last route is the last that she was sent on this walk, from the junction where she then stood. It serves only the needs that it was planned for. A new walk or a reload forgets it, and so does an answer that shows it to be out of date, such as "no route".
+- Her last route is the last that she was sent on this walk, from the junction where she then stood. It serves only the needs that it was planned for. Leaving the walk's screen keeps it. Picking a destination or a reload forgets it, and so does an answer that shows it to be out of date, such as "no route".
 - While she has a signal but no sign, as when she's lost or has arrived, staff's changes still reach her last route. It becomes the one that she'd have been sent had they been made first, or is forgotten if there's none. Time passing doesn't change it.
 - If her phone loses the connection, a sign is taken off the screen by the time it's too late to follow it. Her times go by the server's clock. They're never late, however slow an answer, and after a prompt one they're early by a few seconds at most. If she'd seen it, she can still say that she had set off, and go on from the next junction. Until then it stays up, even if staff shut its passage, and the page says that it's out of date, which can take 40 seconds.
 - The warning about getting out names her destination, and is above the button that takes her on, with every sign and on "You've arrived". It goes by when she'd now arrive. So it appears and changes as time passes, with or without a signal, as does her time to set off.

@@ -92,7 +92,7 @@ test "wherever she wanders with no signal, each junction of her walk still has i
     _ = open_sample()
     tab = cinema_walk()
     tab.set_network(:offline)
-    var history: List<Int?> = [none, none, 0], at = 2
+    var history: List<Int?> = [none, none, 0], at = 2, has_stood = false
     for move in moves {
       (address, stop) = (tab.address(), copy history[at])
       match move {
@@ -100,7 +100,9 @@ test "wherever she wanders with no signal, each junction of her walk still has i
         :get_lost => if stop is not none { tab.click("I'm lost") }
         :go_home => if address.starts_with("/to/") { tab.click("Central Underground") }
         :go_to_office => if address.starts_with("/to/") { tab.click("Staff and shopkeepers") }
-        :pick_start => if address == "/" { pick(tab, "Crumb Bakery") }
+        :pick_start => if address == "/" and tab.is_visible("What can you see?") {
+          pick(tab, "Crumb Bakery")
+        }
         :back => if at > 0 {
           tab.back()
           at -= 1
@@ -109,7 +111,8 @@ test "wherever she wanders with no signal, each junction of her walk still has i
           tab.forward()
           at += 1
         }
-        :stand => wait(6m)  // The browser keeps a screen's results for five minutes.
+        // The page keeps a screen's results for five minutes. One wait that long is enough.
+        :stand => wait(if replace(edit has_stood, true) { 10s } else { 6m })
       }
 
       wait(3s)
@@ -119,7 +122,7 @@ test "wherever she wanders with no signal, each junction of her walk still has i
         history.push(if move is :go_on { stop.map(it => it + 1) } else { none })
       }
 
-      if history[at] is some(it) { expect has_kept(tab, onward[it]) }
+      if history[at] is some(it) { expect signs(tab) == [onward[it]] }
     }
   })
 }

@@ -6,7 +6,7 @@ import ../../share/needs { Needs }
 import ../../src/guide { Directions, NoRoute, Opening, Place, Stay, Step, Warning }
 import ./as_of { as_of, has_run_out, warning_for }
 import ./instruction { Instruction }
-import ./last_route { LastRoute }
+import ./kept_route
 import ./mall_time
 import ./place_picker { PlaceLabel }
 import ./route_needs { walk_address }
@@ -15,20 +15,14 @@ import ./shut_in { ShutInHere, ShutInWarning }
 // She waits for an answer for three seconds, less the time that it takes to draw a sign.
 const patience = 3s - 50ms
 
-pub view Guidance(
-  places: [Place],
-  destination: Place,
-  here: Str,
-  needs: Needs,
-  edit last_route: LastRoute?,
-) {
+pub view Guidance(places: [Place], destination: Place, here: Str, needs: Needs) {
   // This isn't awaited, so that an answer for other needs is never left on the screen.
   live sent = Server.guide.directions(here, destination.id, needs)
   var has_waited = false
   live is_answered = @sent is not none and mall_time.now is not none
   live has_no_signal =
     @has_waited and not @is_answered and @sent.failure?.kind is none | some(:unreachable)
-  live kept = @last_route?.directions(here, destination, needs)
+  live kept = kept_route.last?.directions(here, destination, needs)
   live latest = if @has_no_signal { @kept } else { @sent }
   live directions = if @latest is some(it) and mall_time.now is some(now) {
     some(as_of(it, now))
@@ -46,7 +40,7 @@ pub view Guidance(
 
     answer = @sent else return
     if answer is :arrived(stay) and @kept is some(:arrived(it)) and warn_alike(it, stay) { return }
-    @last_route = LastRoute.of(answer, destination.id, needs)
+    kept_route.keep(answer, destination.id, needs)
   }
 
   task wait_for_answer {

@@ -1,13 +1,23 @@
-// Keeps her last route true to the map, for as long as she has a signal.
-import ../../src/guide
+// Keeps her last route on every screen, and true to the map for as long as she has a signal.
+import ../../share/needs { Needs }
+import ../../src/guide { Directions }
 import ./last_route { LastRoute }
 
 // While she has a sign and a signal, a new route comes sooner than this.
 const recheck_after = 3s
 
-pub view KeepRouteTrue(edit route: LastRoute?) {
+pub var last: LastRoute? = none
+
+// Any answer but a sign shows that her route no longer agrees with the map.
+pub fn keep(sent: Directions, destination_id: Str, needs: Needs) {
+  @last = if sent is :follow(first) { LastRoute { first, destination_id, needs } } else { none }
+}
+
+pub fn forget() { @last = none }
+
+pub view KeepRouteTrue() {
   var is_due = false
-  live planned_at = @route?.first.planned_at
+  live planned_at = @last?.first.planned_at
 
   task wait_until_due {
     restart on @planned_at
@@ -17,17 +27,17 @@ pub view KeepRouteTrue(edit route: LastRoute?) {
     @is_due = true
   }
 
-  if @is_due and @route is some(kept) { <Recheck kept={kept} on.answer={@route = value}/> }
+  if @is_due and @last is some(route) { <Recheck route={route}/> }
 }
 
-view Recheck(kept: LastRoute, on.answer: LastRoute?) {
-  live sent =
-    Server.guide.recheck(kept.first.planned_at, kept.first.from_id, kept.destination_id, kept.needs)
+view Recheck(route: LastRoute) {
+  live sent = Server.guide.recheck(
+    route.first.planned_at, route.first.from_id, route.destination_id, route.needs,
+  )
 
   task take_answer {
     restart on @sent
 
-    directions = @sent else return
-    on.answer(LastRoute.of(directions, kept.destination_id, kept.needs))
+    if @sent is some(directions) { keep(directions, route.destination_id, route.needs) }
   }
 }

@@ -4,15 +4,9 @@ import ../../src/guide { Directions, Place, Stay, Step }
 
 pub data LastRoute { first: Step, destination_id: Text, needs: Needs }
 
-// Any answer but a sign has no route in it, and shows that an earlier one is out of date.
-pub fn LastRoute.of(sent: Directions, destination_id: Str, needs: Needs) -> LastRoute? {
-  :follow(first) = sent else return none
-  LastRoute { first, destination_id, needs }
-}
-
 // Its directions at `here`, or none if it has none for her there.
 pub fn LastRoute.directions(self, here: Str, destination: Place, needs: Needs) -> Directions? {
-  claim result is none or needs == @needs
+  claim result is none or (destination.id == @destination_id and needs == @needs)
   claim if result is some(:arrived(stay)) {
     here == destination.junction_id and stay.shut_in == @first.shut_in
   }
@@ -24,9 +18,11 @@ pub fn LastRoute.directions(self, here: Str, destination: Place, needs: Needs) -
         or any later in @first.later { identical(step, Step { ..later, shut_in: @first.shut_in }) })
   }
 
+  if destination.id != @destination_id or needs != @needs { return none }
+
   // Staff may have moved her destination since.
   end = @first.later.last()?.next_id else @first.next_id
-  if needs != @needs or end != destination.junction_id { return none }
+  if end != destination.junction_id { return none }
   if here == end {
     return :arrived(Stay { warning: @first.warning, shut_in: @first.shut_in })
   }

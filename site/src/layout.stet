@@ -1,6 +1,7 @@
 // What all the screens share.
 import widgets/dialog
 import widgets/toasts
+import ./kept_route { KeepRouteTrue }
 import ./sign_in { SignInAgain }
 
 pub view Layout(children: view()) {
@@ -12,6 +13,7 @@ pub view Layout(children: view()) {
 
   // An invisible screen keeps its typing and its scroll position.
   <div class.signed-out={Server.session_ended}>children()</div>
+  <KeepRouteTrue/>
   <dialog.ConfirmDialog/>
   <toasts.ToastList/>
 

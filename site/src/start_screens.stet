@@ -1,6 +1,7 @@
 // A visitor says what she can see, and then where she wants to go.
 import router
 import ../../src/guide
+import ./kept_route
 import ./place_picker { PlaceLabel, PlacePicker }
 import ./route_needs { NeedsSwitches, walk_address }
 import ./visitor_layout { VisitorLayout }
@@ -48,7 +49,10 @@ view DestinationScreen(
       label="Destination"
       places={@places.filter(place => place.id != start_id)}
       minutes={@minutes}
-      on.pick={router.push(walk_address(value.id, @here, @needs))}
+      on.pick={
+        kept_route.forget()
+        router.push(walk_address(value.id, @here, @needs))
+      }
     />
   } else {
     <h1>"That storefront is no longer on the map"</h1>

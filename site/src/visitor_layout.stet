@@ -1,16 +1,16 @@
 // The frame round the visitor's screens, which are laid out for a phone in one hand.
 import icons { Icon }
-import ../../src/mall
+import ./known_mall { known_mall }
 import ./layout { Layout }
 import ./mall_time { KeepTime }
 
 pub view VisitorLayout(children: view()) in Layout {
-  live mall_name = await Server.mall.name()
+  live mall = known_mall()
 
   <KeepTime/>
   <div class="visitor">
     <header>
-      <a href="/"><span class="logo"><Icon name={icons.signpost}/></span>{@mall_name}</a>
+      <a href="/"><span class="logo"><Icon name={icons.signpost}/></span>{@mall.name}</a>
     </header>
     // The second half of a double tap would land on the next screen, and could skip a sign or turn
     // off step-free.

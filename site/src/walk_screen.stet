@@ -1,10 +1,8 @@
 // The walk itself. Where she is and what she needs are in the address, so a reload keeps her place
 // and Back returns to the last sign.
 import router
-import ../../src/guide
 import ./guidance { Guidance }
-import ./kept_route { KeepRouteTrue }
-import ./last_route { LastRoute }
+import ./known_mall { known_mall }
 import ./place_picker { PlacePicker }
 import ./route_needs { NeedsSwitches, walk_address }
 import ./visitor_layout { VisitorLayout }
@@ -16,13 +14,15 @@ view WalkScreen(
   edit step_free: Bool = false,
   edit extra_time: Bool = false,
 ) at "/to/{destination_id}" in VisitorLayout {
-  live places = await Server.guide.places()
+  live mall = known_mall()
   live needs = route_needs.current(@step_free, @extra_time)
-  var last_route: LastRoute? = none
 
-  <KeepRouteTrue route={edit @last_route}/>
+  if @mall.places is none {
+    <p class="muted">{@mall.failure?.message else "Finding your way…"}</p>
+  }
 
-  found = @places.first_where(place => place.id == destination_id)
+  places = @mall.places else return
+  found = places.first_where(place => place.id == destination_id)
 
   if found is none {
     <h1>"That storefront is no longer on the map"</h1>
@@ -43,17 +43,16 @@ view WalkScreen(
     }
     <PlacePicker
       label="Storefront near you"
-      places={@places}
+      places={places}
       on.pick={router.push(walk_address(destination_id, value.junction_id, @needs))}
     />
   } else {
     <Guidance
       key="{here} {@needs.is_step_free} {@needs.has_extra_time}"
-      places={@places}
+      places={places}
       destination={destination}
       here={here}
       needs={@needs}
-      last_route={edit @last_route}
     />
     <NeedsSwitches step_free={edit @step_free} extra_time={edit @extra_time}/>
   }
