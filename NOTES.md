@@ -54,7 +54,8 @@ The map:
 - Fresh directions replace those with no tap, and the notice goes. When answers come promptly, she never sees it.
 - Her last route is the last that she was sent on this walk, from the junction where she then stood. It serves only the needs that it was planned for. Leaving the walk's screen keeps it. Picking a destination or a reload forgets it, and so does an answer that shows it to be out of date, such as "no route".
 - While she has a signal but no sign, as when she's lost or has arrived, staff's changes still reach her last route. It becomes the one that she'd have been sent had they been made first, or is forgotten if there's none. Time passing doesn't change it.
-- If her phone loses the connection, a sign is taken off the screen by the time it's too late to follow it. Her times go by the server's clock. They're never late, however slow an answer, and after a prompt one they're early by a few seconds at most. If she'd seen it, she can still say that she had set off, and go on from the next junction. Until then it stays up, even if staff shut its passage, and the page says that it's out of date, which can take 40 seconds.
+- If her phone loses the connection, a sign is taken off the screen by the time it's too late to follow it. Her times go by the server's clock. They're never late, however slow an answer, and after a prompt one they're early by a few seconds at most. If she'd seen it, she can still say that she had set off, and go on from the next junction. Until then it stays up, even if staff shut its passage.
+- After eight seconds with no word from the server, each of her screens says "No signal" beside the mall's name, and the directions that are up are marked as her last. No notice ever lies over her sign, her warning or her buttons.
 - The warning about getting out names her destination, and is above the button that takes her on, with every sign and on "You've arrived". It goes by when she'd now arrive. So it appears and changes as time passes, with or without a signal, as does her time to set off.
 - The exit that she's offered with "no route" is never a station, though a station counts as a way out.
 - She has to be through a passage before it closes, and not just as it does.

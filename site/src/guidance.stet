@@ -19,11 +19,13 @@ pub view Guidance(places: [Place], destination: Place, here: Str, needs: Needs) 
   // This isn't awaited, so that an answer for other needs is never left on the screen.
   live sent = Server.guide.directions(here, destination.id, needs)
   var has_waited = false
-  live is_answered = @sent is not none and mall_time.now is not none
+  live is_answered = @sent is not none and mall_time.now is not none and not mall_time.is_silent
   live has_no_signal =
     @has_waited and not @is_answered and @sent.failure?.kind is none | some(:unreachable)
   live kept = kept_route.last?.directions(here, destination, needs)
-  live latest = if @has_no_signal { @kept } else { @sent }
+
+  // A sign that she was sent is in her last route, which may have been rechecked since.
+  live latest = if @has_no_signal and @sent is none | some(:follow(_)) { @kept } else { @sent }
   live directions = if @latest is some(it) and mall_time.now is some(now) {
     some(as_of(it, now))
   } else {
@@ -44,6 +46,9 @@ pub view Guidance(places: [Place], destination: Place, here: Str, needs: Needs) 
   }
 
   task wait_for_answer {
+    restart on @sent
+
+    @has_waited = false
     await sleep(patience)
     @has_waited = true
   }

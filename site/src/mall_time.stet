@@ -18,6 +18,9 @@ var next_tick = Clock.now()
 // It's never behind the server's clock, even between ticks. It's none until that has been read.
 pub live now: Moment? = @lead.map(it => @next_tick + it)
 
+// Whether the readings have stopped, and asking again hasn't helped.
+pub var is_silent = false
+
 // Keeps `now` going for as long as it's drawn.
 pub view KeepTime() {
   var asked_at = Clock.now()
@@ -44,9 +47,11 @@ pub view KeepTime() {
     run while tab.visible
     restart on @told
 
+    await sleep(silence)
     loop {
-      await sleep(silence)
       Server.refresh()
+      await sleep(silence)
+      @is_silent = true
     }
   }
 
@@ -58,7 +63,7 @@ pub view KeepTime() {
     reading = @told else return
     came_at = Clock.now()
     closer = closer_lead(@lead, reading, came_at)
-    @lead = closer
+    (@lead, @is_silent) = (closer, false)
     if came_at + closer - reading.server_time >= prompt { @asked_at = came_at }
   }
 }

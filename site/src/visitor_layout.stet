@@ -1,5 +1,6 @@
 // The frame round the visitor's screens, which are laid out for a phone in one hand.
 import icons { Icon }
+import notices { Notices }
 import ./known_mall { known_mall }
 import ./layout { Layout }
 import ./mall_time { KeepTime }
@@ -11,6 +12,9 @@ pub view VisitorLayout(children: view()) in Layout {
   <div class="visitor">
     <header>
       <a href="/"><span class="logo"><Icon name={icons.signpost}/></span>{@mall.name}</a>
+      if mall_time.is_silent {
+        <span class="no-signal"><Icon name={icons.wifi_off}/>"No signal"</span>
+      }
     </header>
     // The second half of a double tap would land on the next screen, and could skip a sign or turn
     // off step-free.
@@ -18,6 +22,10 @@ pub view VisitorLayout(children: view()) in Layout {
       <div role="presentation" on.click={if event.click_count > 1 { event.prevent_default() }}>
         children()
       </div>
+
+      // Left to themselves, these would float over her sign or her buttons.
+      <Notices class="notices"/>
+      <Notices status class="notices"/>
     </main>
     <footer><a href="/office">"Staff and shopkeepers"</a></footer>
   </div>
