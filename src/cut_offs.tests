@@ -1,11 +1,14 @@
 // Each answer was worked out by hand from sample.stet.
+import time
 import server/scenarios { TestClient, anonymous }
+import ../share/hours { day, week_of }
 import ./account { joined }
 import ./closures { gallery, garden, lift, plan, wall }
 import ./guide { drawn_mall, moment_at, passage_signed, shut, wait_for }
 import ./main { play }
 import ./routing { Drawn, Soon, Spot }
 import ./sample { open_sample }
+import ./weeks { set_week }
 
 with scenarios
 
@@ -92,6 +95,36 @@ test "hours are ignored, a shut passage is closed, and only what's newly cut off
     shut(staff, gallery)
     expect cut_off_by(staff, [gallery, lift], "14:00", "16:00") == nothing
     expect cut_off_by(staff, ["Down to Atrium"], "14:00", "16:00") == no_way
+  })
+}
+
+const stairs = "Down to Atrium"
+const gallery_shut_in = CutOff { ..nothing, no_way_out: ["East Gallery"] }
+
+// The gallery's other passage is open from 07:00 until 21:00.
+test "a passage is closed while it's outside its hours, with the closure and without it" {
+  play(() => {
+    staff = open_sample()
+    expect cut_off_by(staff, [stairs], "21:00", "23:00") == gallery_shut_in
+    expect cut_off_by(staff, [stairs], "19:00", "21:01") == gallery_shut_in
+    expect cut_off_by(staff, [stairs], "19:00", "21:00") == nothing
+    expect cut_off_by(staff, [gallery], "21:00", "23:00") == nothing
+
+    var a_year_on = wall("10:00")
+    a_year_on.date = time.Date.of(2028, 3, 1) else panic("it's valid")
+    ids = [passage_signed(staff, stairs).id]
+    expect staff.send(Server.cut_offs.by_closure(none, ids, wall("10:00"), a_year_on))
+      == gallery_shut_in
+  })
+}
+
+test "each day of a closure goes by that weekday's hours" {
+  play(() => {
+    staff = open_sample()
+    usual = day("07:00", "21:00")
+    set_week(staff, gallery, week_of(usual, usual, :closed))
+    expect cut_off_by(staff, [stairs], "03-06T10:00", "03-06T12:00") == nothing
+    expect cut_off_by(staff, [stairs], "03-07T10:00", "03-07T12:00") == gallery_shut_in
   })
 }
 
