@@ -6,7 +6,7 @@ import ./account { joined }
 import ./closures { gallery, garden, lift, plan, wall }
 import ./guide { drawn_mall, moment_at, passage_signed, shut, wait_for }
 import ./main { play }
-import ./routing { Drawn, Soon, Spot }
+import ./routing { Drawn, Soon, Spot, is_open_throughout, whole_day }
 import ./sample { open_sample }
 import ./weeks { set_week }
 
@@ -158,26 +158,23 @@ fn gets_out(open: [Drawn], path: [Int], exit: Int) -> Bool {
   })
 }
 
-test "the junctions that are named are those that the model loses at some minute" (
-  passages: [(Drawn, Bool); 8],
+// The passages with `true` are the closure's. `is_open` says if one is at that minute, without it.
+fn lost_at(
+  drawn: [(Drawn, Bool)],
   exit: Spot,
-  times: [Soon; 2],
-) {
-  drawn = passages.filter(((it, _)) => it.ends.0 != it.ends.1)
-  (from, until) = (min(times[0], times[1]), max(times[0], times[1]))
-  var ids = List<Text>(), lost = Set<(Int, Bool)>()
-  for i, (_, is_chosen) in drawn {
-    if is_chosen { ids.push("{i}") }
-  }
-
-  for minute in from..until {
+  minutes: [Int],
+  is_open: fn(Size, Int) -> Bool,
+) -> CutOff {
+  var lost = Set<(Int, Bool)>()
+  for minute in minutes {
     for is_step_free in [false, true] {
-      open = drawn.filter(((it, _)) => {
-        not (it.is_shut or (is_step_free and it.has_stairs))
-          and not it.closures().any(((starts, ends)) => starts <= minute < ends)
-      })
+      var without = List<Drawn>(), with_it = List<Drawn>()
+      for i, (it, is_chosen) in drawn {
+        if it.is_shut or (is_step_free and it.has_stairs) or not is_open(i, minute) { continue }
+        without.push(it)
+        if not is_chosen { with_it.push(it) }
+      }
 
-      (without, with_it) = (open.map(it => it.0), open.filter(it => not it.1).map(it => it.0))
       for spot in 0..=4 {
         if gets_out(without, [spot], exit) and not gets_out(with_it, [spot], exit) {
           _ = lost.add((spot, is_step_free))
@@ -189,10 +186,42 @@ test "the junctions that are named are those that the model loses at some minute
   spots = [0, 1, 2, 3, 4]
   no_way = spots.filter(it => lost.has((it, false)))
   no_step_free = spots.filter(it => lost.has((it, true)) and not no_way.has(it))
-  db = drawn_mall(drawn.map(it => it.0), [exit])
-  span = Span { from: moment_at(from), until: moment_at(until) }
-  expect cut_off_during(db, none, ids, span, mall.clock(db, span.from)) == CutOff {
+  CutOff {
     no_way_out: no_way.map(it => "Junction {it}"),
     no_step_free_way_out: no_step_free.map(it => "Junction {it}"),
   }
+}
+
+fn chosen_ids(drawn: [(Drawn, Bool)]) -> List<Text> {
+  var ids = List<Text>()
+  for i, (_, is_chosen) in drawn {
+    if is_chosen { ids.push("{i}") }
+  }
+
+  ids
+}
+
+fn minutes_where(from: Int, until: Int, is_wanted: fn(Int) -> Bool) -> List<Int> {
+  List.filled_by(max(0, until - from), i => from + i).filter(it => is_wanted(it))
+}
+
+type Days = Int where 0 <= it <= 20
+
+test "the junctions that are named are those that the model loses at some minute" (
+  passages: [(Drawn, Bool); 8],
+  exit: Spot,
+  times: [Soon; 2],
+  days: Days?,
+) {
+  set_time_limit(2m)
+  drawn = passages.filter(((it, _)) => it.ends.0 != it.ends.1)
+  from = min(times[0], times[1])
+  until = max(times[0], times[1]) + whole_day * (days else 0)
+
+  // Nothing opens or closes in the daytime.
+  minutes = minutes_where(from, until, it => it % whole_day <= 30)
+  db = drawn_mall(drawn.map(it => it.0), [exit])
+  span = Span { from: moment_at(from), until: moment_at(until) }
+  expect cut_off_during(db, none, chosen_ids(drawn), span, mall.clock(db, span.from))
+    == lost_at(drawn, exit, minutes, (i, minute) => is_open_throughout(drawn[i].0, minute, minute))
 }
