@@ -66,7 +66,7 @@ The map:
 - Staff have a list of current and coming closures, earliest start first, and can edit or cancel any.
 - A closure's end has to read later than its start, even in an hour that the clocks repeat.
 - The staff's map and table tell apart a passage that's shut by hand, under a closure, or outside its hours. If it's more than one, they show the first of those. Its panel shows its week and its closures.
-- Before saving a closure, staff see each junction that, at some moment of it from now on, has a way to an exit or a station without it and none with it. They also see which others that's true of for a step-free way. They can still save it, once that has been shown. This ignores hours, and counts as closed the passages that are shut by hand, and those of another closure while it lasts. "Without it" means not having it at all, even when it's being edited.
+- Before saving a closure, staff see each junction that, at some moment of it from now on, has a way to an exit or a station without it and none with it. They also see which others that's true of for a step-free way. They can still save it, once that has been shown. At each moment, with it and without it, this counts as closed the passages that are shut by hand, outside their hours or under another closure. Walking minutes don't count. "Without it" means not having it at all, even when it's being edited.
 - Staff may rename any storefront, since a wrong name misleads visitors, and exits and toilets have no shopkeeper.
 - Her choices of step-free and extra time stay on, on her device and in the walk's address, until she turns them off. Going Back to an address that has one turns it on again.
 - "Extra time" allows half as long again for each passage, rounded up to a whole minute.

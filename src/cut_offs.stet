@@ -1,6 +1,6 @@
 // Tells staff, before they save a closure, which junctions it would leave with no way out.
-import graph
 import server/backend { Now, Staff }
+import ../share/hours { Week }
 import ./mall
 import ./mall_clock { MallClock, Span }
 import ./state { DateAndMinute, State }
@@ -37,19 +37,26 @@ fn cut_off_during(
     links: network.links_of(it.passage_ids),
   })
 
-  // Nothing changes in between these moments.
-  changes = others.flat_map(it => [it.span.from, it.span.until]) + [span.from]
-  var no_way = Set<Size>(), no_step_free = Set<Size>()
-  for moment in Set.of(changes.filter(it => span.from <= it < span.until)) {
-    var before = List.filled(network.links.size, false)
-    for other in others {
-      if other.span.from <= moment < other.span.until { close(edit before, other.links) }
-    }
+  // No other closure starts or ends in between these moments.
+  changes = others.flat_map(it => [it.span.from, it.span.until]) + [span.from, span.until]
+  var edges = changes.filter(it => span.from <= it <= span.until).sorted()
+  edges.dedup()
 
-    var after = copy before
-    close(edit after, own)
-    no_way.extend(network.newly_cut_off(before, after, is_step_free: false))
-    no_step_free.extend(network.newly_cut_off(before, after, is_step_free: true))
+  var no_way = Set<Size>(), no_step_free = Set<Size>()
+  for i in 1..edges.size {
+    stretch = Span { from: edges[i - 1], until: edges[i] }
+    closed =
+      others.filter(it => it.span.from <= stretch.from < it.span.until).flat_map(it => it.links)
+    for part in clock.typical_parts(stretch) {
+      for in_hours in batches_of(network.weeks, part, clock) {
+        var before = network.links.map(it => in_hours[it.week])
+        close(edit before, closed)
+        var after = copy before
+        close(edit after, own)
+        no_way.extend(network.newly_cut_off(before, after, is_step_free: false))
+        no_step_free.extend(network.newly_cut_off(before, after, is_step_free: true))
+      }
+    }
   }
 
   CutOff {
@@ -60,35 +67,77 @@ fn cut_off_during(
 
 data Other { span: Span, links: List<Size> }
 
-fn close(edit is_closed: List<Bool>, links: [Size]) {
-  for link in links { is_closed[link] = true }
+// A passage may open or close at every minute, so moments are tried in batches, with a bit for
+// each.
+type Moments = u64
+
+const batch_size = 64
+
+fn close(edit open: List<Moments>, links: [Size]) {
+  for link in links { open[link] = 0 }
 }
 
-// The junctions in order of name, and the passages that aren't shut, whatever their hours. Both go
-// by their positions, since this is searched again each time that another closure starts or ends.
+// The span's start, and each moment of it at which some hours begin or end. A batch has those of
+// its moments at which each of the weeks is open.
+fn batches_of(weeks: [Week], span: Span, clock: MallClock) -> List<List<Moments>> {
+  all_open = weeks.map(week => clock.open_spans(week, span))
+  var changes = Set.of([span.from])
+  for open in all_open {
+    for it in open { changes.extend([it.from, it.until]) }
+  }
+
+  moments = changes.keys().filter(it => it < span.until).sorted()
+  var batches = List<List<Moments>>()
+  for batch in moments.chunks(batch_size) {
+    batches.push(all_open.map(open => moments_within(batch, open)))
+  }
+
+  batches
+}
+
+fn moments_within(batch: [Moment], spans: [Span]) -> Moments {
+  var found: Moments = 0
+  for span in spans {
+    found |= moments_before(batch, span.until) & ~moments_before(batch, span.from)
+  }
+
+  found
+}
+
+fn moments_before(batch: [Moment], end: Moment) -> Moments {
+  count = batch.partition_point(it => it < end)
+  if count == batch_size { u64.max_value() } else { (u64(1) << count) - 1 }
+}
+
+// The junctions in order of name, the passages that aren't shut, and the different weeks that they
+// have. All go by their positions, since this is searched many times.
 type Network {
   names: List<Text>,
   doors: List<Size>,
   links: List<Link>,
   link_positions: Map<Text, Size>,
+  weeks: List<Week>,
+  ways_on: List<List<WayOn>>,  // by junction
 }
 
-data Link { first: Size, second: Size, has_stairs: Bool }
+data Link { week: Size, has_stairs: Bool }
+data WayOn { link: Size, to: Size }
 
 fn Network.new(db: State) -> Network {
   rows = db.junctions.all_by(it => it.name).to_list()
   var positions = Map<Text, Size>()
   for i, (id, _) in rows { positions[id] = i }
 
-  var links = List<Link>(), link_positions = Map<Text, Size>()
+  var links = List<Link>(), link_positions = Map<Text, Size>(), weeks = Map<Week, Size>()
+  var ways_on = List.filled(rows.size, List<WayOn>())
   for (id, passage) in db.passages.all().to_list() {
     if passage.is_shut { continue }
+    (first, second) = (positions[passage.first.junction_id], positions[passage.second.junction_id])
+    ways_on[first].push(WayOn { link: links.size, to: second })
+    ways_on[second].push(WayOn { link: links.size, to: first })
     link_positions[id] = links.size
-    links.push(Link {
-      first: positions[passage.first.junction_id],
-      second: positions[passage.second.junction_id],
-      has_stairs: passage.has_stairs,
-    })
+    week = weeks.get_or_insert(passage.hours, weeks.size)
+    links.push(Link { week, has_stairs: passage.has_stairs })
   }
 
   ways_out = db.storefronts.all().values().filter(it => it.kind.leads_out())
@@ -97,6 +146,8 @@ fn Network.new(db: State) -> Network {
     doors: ways_out.map(it => positions[it.junction_id]),
     links,
     link_positions,
+    weeks: weeks.keys(),
+    ways_on,
   }
 }
 
@@ -113,27 +164,39 @@ fn Network.names_where(self, is_wanted: fn(Size) -> Bool) -> List<Text> {
   found
 }
 
-// `before` and `after` say whether each link is closed.
-fn Network.newly_cut_off(self, before: [Bool], after: [Bool], is_step_free: Bool) -> List<Size> {
+// `before` and `after` say when each link is open.
+fn Network.newly_cut_off(
+  self,
+  before: [Moments],
+  after: [Moments],
+  is_step_free: Bool,
+) -> List<Size> {
   still = @has_way_out(after, is_step_free)
   var found = List<Size>()
   for junction, had in @has_way_out(before, is_step_free) {
-    if had and not still[junction] { found.push(junction) }
+    if had != still[junction] { found.push(junction) }
   }
 
   found
 }
 
-// Whether each junction leads to an exit or a station.
-fn Network.has_way_out(self, is_closed: [Bool], is_step_free: Bool) -> List<Bool> {
-  // The outside counts as one more junction, which is joined to each that has a way to it.
-  outside = @names.size
-  var groups = graph.UnionFind.new()
-  for door in @doors { _ = groups.union(outside, door) }
-  for i, link in @links {
-    if is_closed[i] or (is_step_free and link.has_stairs) { continue }
-    _ = groups.union(link.first, link.second)
+// When each junction leads to an exit or a station.
+fn Network.has_way_out(self, open: [Moments], is_step_free: Bool) -> List<Moments> {
+  var found = List.filled(@names.size, Moments(0)), to_visit = Deque<Size>()
+  for door in @doors {
+    found[door] = u64.max_value()
+    to_visit.push_back(door)
   }
 
-  List.filled_by(outside, junction => groups.find(junction) == groups.find(outside))
+  while to_visit.pop_front() is some(junction) {
+    for way in @ways_on[junction] {
+      if is_step_free and @links[way.link].has_stairs { continue }
+      gained = found[junction] & open[way.link] & ~found[way.to]
+      if gained == 0 { continue }
+      found[way.to] |= gained
+      to_visit.push_back(way.to)
+    }
+  }
+
+  found
 }

@@ -1,11 +1,12 @@
 // Each answer was worked out by hand from sample.stet.
 import time
 import server/scenarios { TestClient, anonymous }
-import ../share/hours { day, week_of }
+import ../share/hours { daily, day, week_of }
 import ./account { joined }
 import ./closures { gallery, garden, lift, plan, wall }
 import ./guide { drawn_mall, moment_at, passage_signed, shut, wait_for }
 import ./main { play }
+import ./mall { set_zone }
 import ./routing { Drawn, Soon, Spot, is_open_throughout, whole_day }
 import ./sample { open_sample }
 import ./weeks { set_week }
@@ -84,12 +85,9 @@ test "a junction that would have no way out for part of the time is named only f
   })
 }
 
-test "hours are ignored, a shut passage is closed, and only what's newly cut off is named" {
+test "a shut passage is closed, and only what's newly cut off is named" {
   play(() => {
     staff = open_sample()
-    stairs_only = CutOff { ..nothing, no_step_free_way_out: ["East Gallery"] }
-    expect cut_off_by(staff, [gallery], "22:00", "23:00") == stairs_only
-
     no_way = CutOff { ..nothing, no_way_out: ["East Gallery"] }
     expect cut_off_by(staff, [gallery, "Down to Atrium"], "14:00", "16:00") == no_way
     shut(staff, gallery)
@@ -125,6 +123,30 @@ test "each day of a closure goes by that weekday's hours" {
     set_week(staff, gallery, week_of(usual, usual, :closed))
     expect cut_off_by(staff, [stairs], "03-06T10:00", "03-06T12:00") == nothing
     expect cut_off_by(staff, [stairs], "03-07T10:00", "03-07T12:00") == gallery_shut_in
+  })
+}
+
+// In Toronto 02:30 is skipped on 14 March, so the gallery's hours end at 01:30 on that night alone.
+test "a closure names a junction that it cuts off only on the night that the clocks change" {
+  (ends, expected) = each(("03-14T01:30", nothing), ("04-30T00:00", gallery_shut_in))
+  play(() => {
+    staff = open_sample()
+    set_zone(staff, "America/Toronto")
+    set_week(staff, gallery, daily("07:00", "02:30"))
+    set_week(staff, stairs, daily("07:00", "01:45"))
+    expect cut_off_by(staff, [stairs], "03-01T10:00", ends) == expected
+  })
+}
+
+test "a closure may last until the last date that there is, or be on it" {
+  play(() => {
+    staff = open_sample()
+    set_zone(staff, each("America/Toronto", "Pacific/Kiritimati"))
+    var starts = wall("00:00"), ends = wall("23:59")
+    ends.date = time.Date.of(9999, 12, 31) else panic("it's valid")
+    if each(false, true) { starts.date = ends.date }
+    ids = [passage_signed(staff, stairs).id]
+    expect staff.send(Server.cut_offs.by_closure(none, ids, starts, ends)) == gallery_shut_in
   })
 }
 

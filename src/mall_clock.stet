@@ -165,8 +165,13 @@ fn MallClock.closing_by_clocks_at(self, from: Moment, week: Week) -> Moment? {
   closes = try week.next_closing(shown)
   if closes == shown { return from }
 
+  by_clocks = Moment.from_ms(from.ms() + closes - shown)
+
+  // It has no date, so it isn't skipped or repeated.
+  if closes > time.max_millis { return by_clocks }
+
   (earliest, _) = @moments_of(wall_at(closes))
-  max(from, min(earliest, Moment.from_ms(from.ms() + closes - shown)))
+  max(from, min(earliest, by_clocks))
 }
 
 fn wall_at(ms_shown: Int) -> LocalTime {
@@ -190,4 +195,53 @@ pub fn MallClock.opening(self, week: Week) -> Moment {
 // Whether the clocks will show this time next week by then.
 pub fn MallClock.is_a_week_before(self, moment: Moment) -> Bool {
   @ms_shown(moment) - @ms_shown(@now) >= ms_in_a_week
+}
+
+// The parts of `span` in which a passage with these hours is open.
+pub fn MallClock.open_spans(self, week: Week, span: Span) -> List<Span> {
+  claim every moment: Moment {
+    if span.from <= moment < span.until {
+      result.any(it => it.from <= moment < it.until) == is_open_at(week, @time_zone, moment)
+    }
+  }
+
+  var found = List<Span>(), from = span.from
+  while from < span.until {
+    invariant every it in found { it.until <= from }
+    invariant every moment: Moment {
+      if span.from <= moment < from {
+        found.any(it => it.from <= moment < it.until) == is_open_at(week, @time_zone, moment)
+      }
+    }
+
+    then = MallClock { ..self, now: from }
+    until = then.closing(week) else span.until
+    if until > from { found.push(Span { from, until }) }
+    from = if until > from { until } else { then.opening(week) }
+  }
+
+  found
+}
+
+// Hours repeat each week, other than within a day of a change of the clocks. So whichever passages
+// are within their hours together at some moment of `span`, they are in one of these parts of it.
+// There are few, even if it lasts for centuries.
+pub fn MallClock.typical_parts(self, span: Span) -> List<Span> {
+  (a_day, a_week) = (24h, 168h)
+  var parts = Map<(Int, Duration, List<Int>), Span>(), from = span.from
+  while from < span.until {
+    until = min(@time_zone.next_change(from) else span.until, span.until)
+    middle = min(from + a_day + a_week, until)
+    for part in [Span { from, until: middle }, Span { from: max(middle, until - a_day), until }] {
+      // Two parts are alike if the clocks show the same times of the week, and change alike.
+      offsets =
+        [part.from - 1ms, part.from, part.until].map(it => Int(@time_zone.offset_at(it).seconds))
+      key = (@ms_shown(part.from).floor_mod(ms_in_a_week), part.until - part.from, offsets)
+      if part.from < part.until { _ = parts.get_or_insert(key, part) }
+    }
+
+    from = until
+  }
+
+  parts.values()
 }

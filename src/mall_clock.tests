@@ -116,3 +116,45 @@ fn check_closing(change: Change, opens: Int, closes: Int) {
     expect clock.closing(open) == change.at + 1m * closed_at
   }
 }
+
+// ## The parts of a span that stand for it
+
+// Each way in which these are open and closed together, at some moment of the spans.
+fn combinations(clock: MallClock, weeks: [Week], spans: [Span]) -> List<List<Bool>> {
+  var found = Set<List<Bool>>()
+  for span in spans {
+    var now = span.from
+    while now < span.until {
+      _ = found.add(weeks.map(week => MallClock { ..clock, now }.closing(week) != now))
+      now += 15m
+    }
+  }
+
+  found.keys().sorted()
+}
+
+type Quarter = Int where 0 <= it <= 16  // of an hour after midnight, when the clocks may change
+type QuartersOn = Int where 0 <= it <= 50_000
+
+fn night_hours(opens: Quarter, closes: Quarter, is_on_sundays_only: Bool) -> Week {
+  midnight = time.time_of_day(Moment.epoch())
+  hours = Hours { opens: midnight.plus(15m * opens), closes: midnight.plus(15m * closes) }
+  if is_on_sundays_only { week_of(:all_day, :all_day, :open(hours)) } else { :every_day(hours) }
+}
+
+test "whatever is open together in a span is so in its typical parts, as the clocks change too" (
+  drawn: [(Quarter, Quarter, Bool); 4],
+  ends: [QuartersOn; 2],
+  zone_index: u8,
+) {
+  set_time_limit(2m)
+  zones = ["UTC", "America/Toronto", "Australia/Lord_Howe", "Antarctica/Troll", "Africa/Casablanca"]
+  clock = MallClock(zones[zone_index % zones.size], utc("2027-03-01T00:00"))
+  weeks = drawn.map(((opens, closes, on_sundays)) => night_hours(opens, closes, on_sundays))
+  span = Span {
+    from: clock.now + 15m * min(ends[0], ends[1]),
+    until: clock.now + 15m * max(ends[0], ends[1]),
+  }
+
+  expect combinations(clock, weeks, clock.typical_parts(span)) == combinations(clock, weeks, [span])
+}
