@@ -1,5 +1,6 @@
 // What a visitor asks, without signing in. Nothing is saved about her. Her page says where she is
 // and what she needs with each question, and each answer is planned afresh from there and then.
+import calls
 import time { Date, TimeOfDay }
 import server/backend { Now }
 import ../share/getting_out { warn_within }
@@ -143,7 +144,7 @@ export query recheck(
   destination_id: Text,
   needs: Needs,
 ) -> Directions by anyone {
-  claim if has_all_junctions(db) { succeeds }
+  claim if has_all_junctions(db) and planned_at >= Moment.epoch() { succeeds }
   claim if succeeds {
     any clock: MallClock {
       is_mall_clock(clock, db, min(planned_at, now))
@@ -151,6 +152,7 @@ export query recheck(
     }
   }
 
+  if planned_at < Moment.epoch() { fail calls.invalid("No route was planned that long ago.") }
   directions_at(db, mall.clock(db, min(planned_at, now)), here, destination_id, needs)
 }
 

@@ -167,6 +167,9 @@ test "a route is rechecked as of when it was planned, and never as of a time to 
       is :no_route(_)
     shut(staff, "East Gallery")
     expect anonymous().send(recheck) is :no_route(_)
+
+    earliest = Server.guide.recheck(utc("0000-01-01T00:00"), desk, shop, step_free)
+    expect anonymous().send(earliest) fails e and e.kind is :invalid
   })
 }
 
