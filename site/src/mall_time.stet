@@ -21,7 +21,7 @@ pub live now: Moment? = @lead.map(it => @next_tick + it)
 // Whether the readings have stopped, and asking again hasn't helped.
 pub var is_silent = false
 
-// Keeps `now` going for as long as it's drawn.
+// Keeps `now` and `is_silent` going for as long as it's drawn.
 pub view KeepTime() {
   var asked_at = Clock.now()
   live told = Server.guide.read_clock(@asked_at)
@@ -42,7 +42,7 @@ pub view KeepTime() {
     @asked_at = Clock.now()
   }
 
-  // It would take the page much longer to notice, and she'd miss staff's changes meanwhile.
+  // The page is slow to notice a dead connection, and she'd miss staff's changes meanwhile.
   task break_silence {
     run while tab.visible
     restart on @told
@@ -55,8 +55,7 @@ pub view KeepTime() {
     }
   }
 
-  // If a reading seems old, either it came slowly or `lead` is too
-  // great, and asking afresh tells which.
+  // If a reading seems old, either it came slowly or `lead` is too great. Asking again tells which.
   task take_reading {
     restart on @told
 
