@@ -4,16 +4,17 @@ import server/scenarios { TestClient, anonymous }
 import server/two_worlds
 import ../share/hours { daily, day, week_of }
 import ./account { joined, signed_in }
-import ./closures { ClosureDetails, closing, lift, plan }
+import ./closures { ClosureDetails, closing, plan }
 import ./cut_offs
-import ./guide { place, step_free }
+import ./guide { step_free }
+import ./helpers/sample_mall { lift, open_sample, place }
 import ./junctions { add_junction, named }
 import ./main { play }
 import ./mall { Settings, set_zone }
 import ./passages { PassageDetails, between }
 import ./people { invited }
 import ./storefronts { StorefrontDetails, add_shop }
-import ./sample { open_sample }
+import ./sample
 
 // This fails if a user can see or change what's another's, or use what's only for staff. It finds
 // each export by itself. What's meant for everyone is listed as `:shared`.

@@ -5,13 +5,12 @@ import server/backend { fake_user }
 import server/saved_state
 import server/scenarios
 import ./account { signed_in }
-import ./guide { passage_signed, place }
+import ./helpers/sample_mall { open_sample, passage_signed, place }
 import ./junctions { add_junction, named }
 import ./main { play }
 import ./mall { Settings }
 import ./passages { between }
 import ./people { invited }
-import ./sample { open_sample }
 import ./state { State }
 import ./storefronts { Front, StorefrontDetails, add_shop, renaming }
 

@@ -3,14 +3,15 @@ import calls { Seen }
 import test_tabs { BrowserTab, css }
 import time
 import server/scenarios { anonymous, becomes_true, kill, start }
-import ./closures { gallery, garden, lift, plan }
+import ./closures { plan }
 import ./getting_out { headlines, leave_before, no_way_out, warnings }
-import ./guide { passage_signed, place, shut, step_free, wait_until }
+import ./guide { shut, step_free }
+import ./helpers/sample_mall { gallery, garden, lift, open_sample, passage_signed, place }
+import ./helpers/times { wait_until_time, wall }
 import ./main { play }
 import ./mall { set_zone }
 import ./mall_clock { utc }
 import ./routing
-import ./sample { open_sample }
 import ./walk { progress, signs }
 import ./weeks { ask_at, gallery_walk_at, has_route_next, must_set_off_before }
 import ./passages
@@ -50,9 +51,9 @@ test "with no signal, her sign is taken down before a closure" {
     _ = plan(open_sample(), [lift], "14:00", "16:00")
     cinema_walk_at("13:50", tab => {
       tab.set_network(:offline)
-      wait_until("13:57:50")
+      wait_until_time("13:57:50")
       expect signs(tab) == [lift]
-      wait_until("13:58")
+      wait_until_time("13:58")
       expect signs(tab).is_empty()
     })
   })
@@ -189,7 +190,7 @@ test "if the clocks repeat or skip a closure's times, it lasts as long as it cou
     ("03-14T02:15", "03-14T02:45", "2027-03-14T06:15", "2027-03-14T07:45"),
   )
   var db = State {}
-  routing.close(edit db, ["arcade"], closures.wall(starts), closures.wall(ends))
+  routing.close(edit db, ["arcade"], wall(starts), wall(ends))
   before = MallClock("America/Toronto", utc(from) - 1h)
   planned = Calendar(db, before)
   expect planned.closing("arcade", :always_open, before) == utc(from)

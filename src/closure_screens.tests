@@ -2,11 +2,11 @@
 import calls { Seen }
 import test_tabs { BrowserTab, css }
 import server/scenarios { becomes_true }
-import ./closures { ClosureDetails, closing, gallery, garden, lift, plan }
-import ./guide { passage_signed, wait_for }
+import ./closures { ClosureDetails, closing, plan }
+import ./helpers/sample_mall { gallery, garden, lift, open_sample, passage_signed }
+import ./helpers/times { wait_until_date }
 import ./main { play }
 import ./passages
-import ./sample { open_sample }
 
 with scenarios, test_tabs
 
@@ -102,11 +102,11 @@ test "the list has the earliest start first, and a closure leaves it as it ends"
     staff = open_sample()
     _ = plan(staff, [gallery], "03-05T22:00", "03-08T07:00")
     _ = plan(staff, [lift], "14:00", "16:00")
-    wait_for("03-01T15:59")
+    wait_until_date("03-01T15:59")
     tab = staff.open_tab("/closures")
     weekend = "Friday 5 March 2027, 22:00 until Monday 8 March 2027, 07:00"
     expect periods(tab) == ["Monday 1 March 2027, 14:00–16:00", weekend]
-    wait_for("03-01T16:00")
+    wait_until_date("03-01T16:00")
     expect becomes_true(3s, () => periods(tab) == [weekend])
   })
 }

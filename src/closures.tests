@@ -1,27 +1,15 @@
 // These call the server as the staff's page would. A scene starts on 1 March 2027, at 09:00.
 import tasks
-import zone { LocalTime }
 import server/scenarios { TestClient, anonymous, kill, start }
 import ./account { joined, signed_in }
-import ./guide { passage_signed, wait_for }
+import ./helpers/sample_mall { gallery, garden, lift, open_sample, passage_signed }
+import ./helpers/times { wait_until_date, wall }
 import ./junctions { add_junction }
 import ./main { play }
 import ./mall { set_zone }
 import ./passages { between }
-import ./sample { open_sample }
 
 with scenarios
-
-// The sample's passages, by their first signs.
-pub const lift = "Lift to B2 Cinema"
-pub const garden = "Garden & Cinema"
-pub const gallery = "East Gallery"
-
-// Reads "14:00" as on 1 March 2027, and also "03-08T12:00".
-pub fn wall(text: Str) -> DateAndMinute {
-  full = if text.has('T') { "2027-{text}" } else { "2027-03-01T{text}" }
-  DateAndMinute.of(LocalTime.read(full) else panic("not a time")) else panic("not a whole minute")
-}
 
 pub fn closing(passage_ids: List<Text>, starts: Str, ends: Str) -> ClosureDetails {
   ClosureDetails {
@@ -52,9 +40,9 @@ test "closures are listed earliest start first, through an edit and a restart, u
     staff.send(Server.closures.cancel(Seen.of(next_week)))
     kill()
     start([])
-    wait_for("03-01T15:59")
+    wait_until_date("03-01T15:59")
     expect listed(staff) == [Closure { ..today, details }, begun]
-    wait_for("03-01T16:00")
+    wait_until_date("03-01T16:00")
     expect listed(staff) == [begun]
   })
 }
@@ -63,7 +51,7 @@ test "a closure reads the same in another time zone, even if it had ended in the
   play(() => {
     staff = open_sample()
     today = plan(staff, [lift], "14:00", "16:00")
-    wait_for("03-01T17:00")
+    wait_until_date("03-01T17:00")
     tomorrow = plan(staff, [lift], "03-02T14:00", "03-02T16:00")
     expect listed(staff) == [tomorrow]
     set_zone(staff, "America/Toronto")

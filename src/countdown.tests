@@ -5,10 +5,11 @@ import server/scenarios { anonymous, becomes_true, wait }
 import ../share/hours { clock_text }
 import ./closures { plan }
 import ./getting_out { cant_get_out, headlines, leave_before }
-import ./guide { place, step_free, wait_until }
+import ./guide { step_free }
+import ./helpers/sample_mall { open_sample, place }
+import ./helpers/times { wait_until_time }
 import ./main { play }
 import ./no_signal { tap }
-import ./sample { open_sample }
 import ./walk { set_off, signs }
 
 with scenarios, test_tabs
@@ -27,7 +28,7 @@ test "the sign that's up when her signal drops gains its warning and its time to
   asks_at = each("19:50", "20:50")
   play(() => {
     _ = open_sample()
-    wait_until(asks_at)
+    wait_until_time(asks_at)
     tab = set_off("Information Desk", "Thread & Needle", is_step_free: true)
     tab.set_network(:offline)
     (in_time, closes_soon) = (leave_before("20:57"), set_off_before("20:57"))
@@ -39,11 +40,11 @@ test "the sign that's up when her signal drops gains its warning and its time to
     ]
     for (of_day, warned, told) in cases {
       if of_day < asks_at { continue }
-      wait_until(of_day)
+      wait_until_time(of_day)
       expect signs(tab) == ["East Gallery"] and (headlines(tab), deadlines(tab)) == (warned, told)
     }
 
-    wait_until("20:57")
+    wait_until_time("20:57")
     expect signs(tab).is_empty()
   })
 }
@@ -84,7 +85,7 @@ test "wherever she stays with no signal, she's told each minute what she would b
   way: [Str] = ["Platform News", "Information Desk", "Bright Eyes Opticians"]
   play(() => {
     _ = open_sample()
-    wait_until(start)
+    wait_until_time(start)
     tab = set_off(way[asks], "Thread & Needle", is_step_free: true)
     for _ in asks..drops { tap_on(tab) }
     tab.set_network(:offline)
@@ -106,10 +107,10 @@ test "a moment of signal after a sleep or an outage doesn't take her signs down 
   is_asleep = each(true, false)
   play(() => {
     _ = open_sample()
-    wait_until("20:25")
+    wait_until_time("20:25")
     tab = set_off("Platform News", "Thread & Needle", is_step_free: true)
     if is_asleep { tab.hide() } else { tab.set_network(:offline) }
-    wait_until("20:42")
+    wait_until_time("20:42")
     always(
       () => signs(tab) == ["Shops & Clock Hall"],
       () => {
@@ -120,13 +121,13 @@ test "a moment of signal after a sleep or an outage doesn't take her signs down 
       },
     )
 
-    wait_until("20:45")
+    wait_until_time("20:45")
     tap(tab, "I've reached Clock Hall")
     expect signs(tab) == ["East Gallery"] and deadlines(tab) == [set_off_before("20:57")]
     expect headlines(tab) == [leave_before("20:57")]
-    wait_until("20:56:50")
+    wait_until_time("20:56:50")
     expect signs(tab) == ["East Gallery"]
-    wait_until("20:57")
+    wait_until_time("20:57")
     expect signs(tab).is_empty()
   })
 }
@@ -136,7 +137,7 @@ test "a closure that staff save on her route doesn't take her signs down early" 
   play(() => {
     staff = open_sample()
     tab = set_off("Exit 4 · Riverside", "Starlight Cinema", is_step_free: true)
-    wait_until("09:10")
+    wait_until_time("09:10")
     always(
       () => signs(tab) == ["Garden & Cinema"],
       () => {
@@ -147,7 +148,7 @@ test "a closure that staff save on her route doesn't take her signs down early" 
       },
     )
 
-    wait_until("09:13")
+    wait_until_time("09:13")
     tap(tab, "I've reached Sunken Garden")
     expect signs(tab) == ["Cinema"] and deadlines(tab) == [set_off_before("09:18")]
   })
@@ -186,11 +187,11 @@ fn wake_for_a_second(tab: BrowserTab) {
 test "a prompt answer makes up for a page that loaded slowly" {
   play(() => {
     _ = open_sample()
-    wait_until("20:56")
+    wait_until_time("20:56")
     tab = set_off("Information Desk", "Thread & Needle", is_step_free: true)
     go_through(tab, :slow_requests, 7s, true)
     wake_for_a_second(tab)
-    wait_until("20:56:56")
+    wait_until_time("20:56:56")
     expect signs(tab) == ["East Gallery"]
   })
 }
@@ -216,9 +217,9 @@ test "whatever her signal does, a sign is never late, and after a prompt answer 
     if ends_well { wake_for_a_second(tab) }
     tab.set_network(:offline)
     tab.show()
-    wait_until("09:03:56")
+    wait_until_time("09:03:56")
     if ends_well { expect signs(tab) == ["Garden & Cinema"] }
-    wait_until("09:04")
+    wait_until_time("09:04")
     expect signs(tab).is_empty()
   })
 }

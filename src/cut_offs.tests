@@ -3,12 +3,13 @@ import time
 import server/scenarios { TestClient, anonymous }
 import ../share/hours { daily, day, week_of }
 import ./account { joined }
-import ./closures { gallery, garden, lift, plan, wall }
-import ./guide { drawn_mall, moment_at, passage_signed, shut, wait_for }
+import ./closures { plan }
+import ./guide { drawn_mall, moment_at, shut }
+import ./helpers/sample_mall { gallery, garden, lift, open_sample, passage_signed }
+import ./helpers/times { wait_until_date, wall }
 import ./main { play }
 import ./mall { set_zone }
 import ./routing { Drawn, Soon, Spot, is_open_throughout, whole_day }
-import ./sample { open_sample }
 import ./weeks { set_week }
 
 with scenarios
@@ -31,7 +32,7 @@ test "another closure counts only if it overlaps, and hasn't ended" {
     expect cut_off_by(staff, [garden], "16:00", "17:00") == nothing
     expect cut_off_by(staff, [garden], "13:00", "14:00") == nothing
 
-    wait_for("03-01T16:00")
+    wait_until_date("03-01T16:00")
     expect cut_off_by(staff, [garden], "15:00", "17:00") == nothing
     expect cut_off_by(staff, [lift, garden], "15:00", "17:00") == lower_floor
   })
@@ -59,7 +60,7 @@ test "a junction is named if it would be cut off for longer, or sooner" {
     expect cut_off_by(staff, [gallery], "13:59", "15:30") == stairs_only
 
     // The part of it that has passed doesn't count.
-    wait_for("03-01T14:00")
+    wait_until_date("03-01T14:00")
     expect cut_off_by(staff, [gallery], "13:59", "15:30") == nothing
   })
 }

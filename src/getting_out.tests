@@ -4,10 +4,11 @@ import test_tabs { BrowserTab, css }
 import server/scenarios { TestClient, becomes_true, wait }
 import ../share/hours { daily }
 import ../share/kinds { Kind }
-import ./guide { place, shut, wait_until }
+import ./guide { shut }
+import ./helpers/sample_mall { open_sample, place }
+import ./helpers/times { wait_until_time }
 import ./main { play }
 import ./passages { PassageDetails, between }
-import ./sample { open_sample }
 import ./storefronts
 import ./visitor { pick }
 import ./walk { set_off, signs }
@@ -38,7 +39,7 @@ pub fn headlines(tab: BrowserTab) -> List<Text> { tab.texts(css(".shut-in strong
 
 // The gallery closes at 21:00 and takes 3 minutes, and the only other way out has stairs.
 fn set_off_for_gallery(of_day: Str) -> BrowserTab {
-  wait_until(of_day)
+  wait_until_time(of_day)
   set_off("Information Desk", "Thread & Needle", is_step_free: true)
 }
 
@@ -60,17 +61,17 @@ test "the warning follows the clock, and she keeps her sign even if she couldn't
     _ = open_sample()
     tab = set_off_for_gallery("19:53")
     expect signs(tab) == ["East Gallery"] and warnings(tab).is_empty()
-    wait_until("19:54:03")
+    wait_until_time("19:54:03")
     expect headlines(tab) == [leave_before("20:57")]
 
     tab.hide()
-    wait_until("20:53")
+    wait_until_time("20:53")
     tab.show()
     wait(3s)
     expect headlines(tab) == [leave_before("20:57")]
-    wait_until("20:54:03")
+    wait_until_time("20:54:03")
     expect headlines(tab) == [cant_get_out]
-    wait_until("20:55")
+    wait_until_time("20:55")
     expect signs(tab) == ["East Gallery"] and headlines(tab) == [cant_get_out]
     expect tab.is_visible("Set off before 20:57. A passage on this route closes soon.")
   })
@@ -80,11 +81,11 @@ test "she's still warned once she has arrived, and is told when it's too late" {
   play(() => {
     _ = open_sample()
     tab = set_off_for_gallery("20:30")
-    wait_until("20:33")
+    wait_until_time("20:33")
     tab.click("I've reached East Gallery")
     expect tab.is_visible("You've arrived") and headlines(tab) == [leave_before("20:57")]
     expect tab.texts(css(".shut-in ~ a.primary")) == ["Go somewhere else from here"]
-    wait_until("20:58")
+    wait_until_time("20:58")
     expect tab.is_visible("You've arrived") and headlines(tab) == [cant_get_out]
   })
 }
@@ -92,7 +93,7 @@ test "she's still warned once she has arrived, and is told when it's too late" {
 test "the warning comes with every sign of the walk" {
   play(() => {
     _ = open_sample()
-    wait_until("23:00")
+    wait_until_time("23:00")
     tab = set_off("Central Station", "Ramen Tanuki", is_step_free: true)
     for junction in ["Clock Hall", "West Arcade", "Lantern Alley"] {
       expect headlines(tab) == [leave_before("23:28", name: "Ramen Tanuki")]
@@ -104,7 +105,7 @@ test "the warning comes with every sign of the walk" {
 test "a station is a way out of its own junction, though its passage closes" {
   play(() => {
     _ = open_sample()
-    wait_until("00:10")
+    wait_until_time("00:10")
     tab = set_off("Information Desk", "Central Station", is_step_free: true)
     expect signs(tab) == ["Trains"] and warnings(tab).is_empty()
   })
@@ -113,7 +114,7 @@ test "a station is a way out of its own junction, though its passage closes" {
 test "she's warned when staff shut her other way out, and her sign stays the same" {
   play(() => {
     staff = open_sample()
-    wait_until("22:30")
+    wait_until_time("22:30")
     tab = set_off("Exit 3 · Museum", "Starlight Cinema", is_step_free: true)
     expect signs(tab) == ["Lift to B2 Cinema"] and warnings(tab).is_empty()
     shut(staff, "Garden & Cinema")
@@ -142,7 +143,7 @@ test "with no signal, the warning stays up with her sign, or with “You've arri
     has_arrived = each(false, true)
     if has_arrived { tab.click("I've reached East Gallery") }
     tab.set_network(:offline)
-    wait_until("20:56:30")
+    wait_until_time("20:56:30")
     expect headlines(tab) == [if has_arrived { leave_before("20:57") } else { cant_get_out }]
   })
 }
@@ -150,7 +151,7 @@ test "with no signal, the warning stays up with her sign, or with “You've arri
 test "with no route and no way out, she's told to ask for help, even if there's a route later" {
   play(() => {
     staff = open_sample()
-    wait_until("21:02")
+    wait_until_time("21:02")
     tab = set_off("Thread & Needle", "Central Station", is_step_free: true)
     expect tab.is_visible("No step-free route right now")
     expect tab.has_text(css(".reason"), "There'll be a route for you tomorrow at 07:00.")
@@ -179,7 +180,7 @@ test "a map with no exit and no station gives no warnings" {
     tab.click("I've reached East Gallery")
     expect tab.is_visible("You've arrived") and warnings(tab).is_empty()
 
-    wait_until("21:02")
+    wait_until_time("21:02")
     tab.click("Go somewhere else from here")
     pick(tab, "Information Desk")
     expect tab.is_visible("No step-free route right now") and warnings(tab).is_empty()

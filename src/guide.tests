@@ -3,39 +3,18 @@
 import calls { Seen }
 import server/scenarios { TestClient, anonymous, kill, start, wait }
 import ../share/hours { clock, ms_between }
+import ./helpers/sample_mall { open_sample, passage_signed, place }
+import ./helpers/times { wait_until_time }
 import ./main { play }
 import ./mall { set_zone }
 import ./mall_clock { utc }
 import ./passages
 import ./routing { Drawn, Soon, Spot, is_open_throughout, whole_day }
-import ./sample { open_sample }
 
 with scenarios
 
 pub const any_way = Needs { is_step_free: false, has_extra_time: false }
 pub const step_free = Needs { is_step_free: true, has_extra_time: false }
-
-pub fn place(name: Str) -> Place {
-  all_places = anonymous().send(Server.guide.places())
-  all_places.first_where(it => it.name == name) else panic("no storefront has that name")
-}
-
-// Waits until the clocks in a mall that's on UTC next show this time.
-pub fn wait_until(of_day: Str) {
-  wait(Duration.from_ms(ms_between(time.time_of_day(Clock.now()), clock(of_day))))
-}
-
-// Waits until a moment of 2027 such as "03-06T17:30", unless the scene is already in that minute.
-pub fn wait_for(date_and_time: Str) {
-  moment = utc("2027-{date_and_time}")
-  expect Clock.now() < moment + 1m
-  if Clock.now() < moment { wait(moment - Clock.now()) }
-}
-
-pub fn passage_signed(staff: TestClient, sign: Str) -> passages.Passage {
-  all_passages = staff.send(Server.passages.list())
-  all_passages.first_where(it => it.details.first.sign == sign) else panic("no such sign")
-}
 
 pub fn shut(staff: TestClient, sign: Str) {
   staff.send(Server.passages.set_shut(Seen.of(passage_signed(staff, sign)), true))
@@ -110,12 +89,12 @@ test "a passage is left out once she couldn't be through it by closing time" {
     _ = open_sample()
 
     // The gallery closes at 21:00. It's 3 minutes long, and 3 minutes from the station.
-    wait_until("20:53:30")
+    wait_until_time("20:53:30")
     :follow(step) = ask("Platform News", "Thread & Needle", any_way) else panic("there's a way")
     expect (step.signs_left, step.minutes_left, step.has_stairs_later) == (2, 6, false)
     expect step.deadline == Deadline { at: clock("20:54"), moment: utc("2027-03-01T20:54") }
 
-    wait_until("20:54")
+    wait_until_time("20:54")
     :follow(detour) = ask("Platform News", "Thread & Needle", any_way) else panic("there's a way")
     expect (detour.signs_left, detour.minutes_left, detour.has_stairs_later) == (4, 8, true)
     expect ask("Platform News", "Thread & Needle", step_free) is :no_route(why)
@@ -146,7 +125,7 @@ test "she's warned if there's no way out when she arrives, or won't be within th
       ("20:55", :no_way_out),
     ]
     for (of_day, warning) in cases {
-      wait_until(of_day)
+      wait_until_time(of_day)
       expect ask("Information Desk", "Thread & Needle", step_free) is :follow(step)
         and (step.sign, step.warning) == ("East Gallery", warning)
     }
@@ -157,11 +136,11 @@ test "a route is rechecked as of when it was planned, and never as of a time to 
   play(() => {
     staff = open_sample()
     (desk, shop) = (place("Information Desk").junction_id, place("Thread & Needle").id)
-    wait_until("20:56")
+    wait_until_time("20:56")
     :follow(step) =
       ask("Information Desk", "Thread & Needle", step_free) else panic("there's a way")
     recheck = Server.guide.recheck(step.planned_at, desk, shop, step_free)
-    wait_until("20:58")
+    wait_until_time("20:58")
     expect anonymous().send(recheck) == :follow(step)
     expect anonymous().send(Server.guide.recheck(utc("2027-03-02T12:00"), desk, shop, step_free))
       is :no_route(_)

@@ -7,11 +7,12 @@ import server/scenarios { TestClient, anonymous, becomes_true, wait }
 import ../share/hours { daily }
 import ./closures { plan }
 import ./getting_out { headlines, leave_before }
-import ./guide { passage_signed, place, shut, step_free, wait_until }
+import ./guide { shut, step_free }
+import ./helpers/sample_mall { open_sample, passage_signed, place }
+import ./helpers/times { wait_until_time }
 import ./main { play }
 import ./no_signal { has_kept, is_told_to_wait, lost_by, reach, tap }
 import ./passages { PassageDetails }
-import ./sample { open_sample }
 import ./visitor { pick }
 import ./walk { progress, set_off, signs }
 import ./weeks { set_week }
@@ -167,7 +168,7 @@ test "she isn't sent by a passage that staff ruled out while she was lost and ha
 test "she's warned if staff shut her way out while she was lost and had a signal" {
   play(() => {
     staff = open_sample()
-    wait_until("22:30")
+    wait_until_time("22:30")
     tab = set_off("Exit 3 · Museum", "Starlight Cinema", is_step_free: true)
     tab.click("I'm lost")
     shut(staff, "Garden & Cinema")

@@ -1,7 +1,7 @@
 // Scenes run the real main on a simulated network, disk and clock.
 import server/scenarios
-import ./account { joined, signed_in }  // so that stet eval has them
-import ./sample { open_sample }         // and this
+import ./account { joined, signed_in }        // so that stet eval has them
+import ./helpers/sample_mall { open_sample }  // and this
 
 // Starts the server and runs a scene.
 pub fn play(scene: fn()) {

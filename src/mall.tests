@@ -1,9 +1,9 @@
 import test_tabs { css }
 import server/scenarios { TestClient, anonymous }
 import ./account { joined, signed_in }
+import ./helpers/sample_mall { open_sample }
 import ./main { play }
 import ./people { invited }
-import ./sample { open_sample }
 import ./guide
 
 with scenarios

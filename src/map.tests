@@ -3,11 +3,11 @@ import calls { Edit, Seen }
 import test_tabs { BrowserTab, css, in_row }
 import server/scenarios { becomes_true, wait }
 import ../share/hours { daily }
+import ./helpers/sample_mall { open_sample, passage_signed, place }
 import ./passages { PassageDetails }
 import ./account { joined, signed_in }
-import ./guide { passage_signed, place, shut }
+import ./guide { shut }
 import ./main { play }
-import ./sample { open_sample }
 import ./storefronts
 
 with scenarios, test_tabs

@@ -5,10 +5,11 @@ import sim { always }
 import test_tabs { BrowserTab, css }
 import server/scenarios { becomes_true, wait }
 import ./getting_out { cant_get_out, headlines, leave_before }
-import ./guide { passage_signed, place, shut, wait_until }
+import ./guide { shut }
+import ./helpers/sample_mall { open_sample, passage_signed, place }
+import ./helpers/times { wait_until_time }
 import ./main { play }
 import ./passages { PassageDetails }
-import ./sample { open_sample }
 import ./storefronts { StorefrontDetails }
 import ./visitor { pick }
 import ./walk { progress, set_off, signs }
@@ -235,16 +236,16 @@ test "each sign is taken down by its own time to set off, and Back doesn't bring
   set_time_limit(2m)
   play(() => {
     _ = open_sample()
-    wait_until("20:20")
+    wait_until_time("20:20")
     tab = set_off("Platform News", "Thread & Needle")
     tab.set_network(:offline)
     reach(tab, "Clock Hall", minutes: 3)
     expect has_kept(tab, "East Gallery") and tab.count(css(".deadline")) == 0
-    wait_until("20:56:55")
+    wait_until_time("20:56:55")
     expect has_kept(tab, "East Gallery")
     expect tab.is_visible("Set off before 20:57. A passage on this route closes soon.")
 
-    wait_until("20:57")
+    wait_until_time("20:57")
     always(
       () => signs(tab).is_empty(),
       () => {
@@ -264,11 +265,11 @@ test "each sign is taken down by its own time to set off, and Back doesn't bring
 test "a sign isn't shown if she reaches it too late, and she isn't asked if she followed it" {
   play(() => {
     _ = open_sample()
-    wait_until("20:53")
+    wait_until_time("20:53")
     tab = set_off("Platform News", "Thread & Needle")
     tab.set_network(:offline)
     tab.click("I'm lost")
-    wait_until("20:57")
+    wait_until_time("20:57")
     pick(tab, "Information Desk")
     always(() => signs(tab).is_empty(), () => wait(10s))
     expect tab.is_visible("Checking the way…") and not tab.is_visible("Had you already set off?")
@@ -281,7 +282,7 @@ test "a sign isn't shown if she reaches it too late, and she isn't asked if she 
 test "if she sets off in time, she can go on though each sign is taken down as she walks" {
   play(() => {
     _ = open_sample()
-    wait_until("20:53")
+    wait_until_time("20:53")
     tab = set_off("Platform News", "Thread & Needle", is_step_free: true)
     tab.set_network(:offline)
     for (sign, junction) in [
@@ -300,11 +301,11 @@ test "if she sets off in time, she can go on though each sign is taken down as s
 test "she can go on after a passage that's behind her has closed" {
   play(() => {
     _ = open_sample()
-    wait_until("20:56")
+    wait_until_time("20:56")
     tab = set_off("Thread & Needle", "Central Station")
     tab.set_network(:offline)
     tab.click("I've reached Clock Hall")
-    wait_until("21:01")
+    wait_until_time("21:01")
     expect has_kept(tab, "Trains")
   })
 }
@@ -378,7 +379,7 @@ test "a new walk needs a signal, even to the same place" {
 test "the warning comes with every sign, and with “You've arrived”" {
   play(() => {
     _ = open_sample()
-    wait_until("23:00")
+    wait_until_time("23:00")
     tab = set_off("Central Station", "Ramen Tanuki", is_step_free: true)
     tab.set_network(:offline)
     for (junction, minutes) in [("Clock Hall", 3), ("West Arcade", 2), ("Lantern Alley", 2)] {
@@ -395,7 +396,9 @@ test "if she falls behind, she's warned as she would be with a signal" {
   set_time_limit(3m)
   play(() => {
     _ = open_sample()
-    wait_until(each("18:50", "19:50"))  // From the first, that's further than the server looks.
+
+    // From the first, that's further than the server looks.
+    wait_until_time(each("18:50", "19:50"))
     tab = set_off("Central Station", "Thread & Needle", is_step_free: true)
     tab.set_network(:offline)
     reach(tab, "Clock Hall", minutes: 3)
@@ -407,13 +410,13 @@ test "if she falls behind, she's warned as she would be with a signal" {
       ("20:54:01", [cant_get_out]),
     ]
     for (of_day, expected) in cases {
-      wait_until(of_day)
+      wait_until_time(of_day)
       expect has_kept(tab, "East Gallery") and headlines(tab) == expected
     }
 
     tap(tab, "I've reached East Gallery")
     expect tab.is_visible("You've arrived") and headlines(tab) == [in_time]
-    wait_until("20:57:01")
+    wait_until_time("20:57:01")
     expect headlines(tab) == [cant_get_out]
   })
 }
@@ -421,7 +424,7 @@ test "if she falls behind, she's warned as she would be with a signal" {
 test "if she's early for a place that has no way out, she isn't given a time to leave" {
   play(() => {
     _ = open_sample()
-    wait_until("20:54")
+    wait_until_time("20:54")
     tab = set_off("Information Desk", "Thread & Needle", is_step_free: true)
     tab.set_network(:offline)
     reach(tab, "East Gallery")

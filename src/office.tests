@@ -3,10 +3,9 @@ import calls { Edit }
 import test_tabs { css, open_tab }
 import server/scenarios { becomes_true, wait }
 import ./account { sign_in_by_form }
-import ./guide { place }
+import ./helpers/sample_mall { open_sample, place }
 import ./main { play }
 import ./people { invited }
-import ./sample { open_sample }
 import ./storefronts { StorefrontDetails, add_shop }
 
 with scenarios, test_tabs

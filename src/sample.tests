@@ -1,18 +1,12 @@
 import server/scenarios { TestClient }
 import ./account { joined, signed_in }
+import ./helpers/sample_mall { open_sample }
 import ./main { play }
 import ./junctions
 import ./passages
 import ./storefronts
 
 with scenarios
-
-// Loads the sample, with its clocks on UTC, and returns the admin. A scene starts at 09:00.
-pub fn open_sample() -> TestClient {
-  staff = signed_in("admin")
-  staff.send(Server.sample.load("UTC"))
-  staff
-}
 
 test "only staff can load the sample, and only into an empty map" {
   play(() => {

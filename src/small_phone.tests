@@ -2,10 +2,10 @@
 import test_tabs { BrowserTab, css }
 import server/scenarios { becomes_true, wait }
 import ./getting_out { warnings }
-import ./guide { wait_until }
+import ./helpers/sample_mall { open_sample }
+import ./helpers/times { wait_until_time }
 import ./main { play }
 import ./no_signal { has_kept, reach }
-import ./sample { open_sample }
 import ./walk { set_off }
 
 with scenarios, test_tabs
@@ -36,7 +36,7 @@ test "on each of her screens she's told that she has no signal, and nothing is c
     each(none, some("I've reached East Gallery"), some("I'm lost"), some("Central Underground"))
   play(() => {
     _ = open_sample()
-    wait_until("20:30")
+    wait_until_time("20:30")
     tab = set_off("Information Desk", "Thread & Needle", is_step_free: true)
     tab.resize(360, 640)
     if link is some(label) { tab.click(label) }

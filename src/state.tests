@@ -1,7 +1,7 @@
 // These tests break each rule on purpose. The mutations never do, so nothing else would notice if a
 // rule were weakened or removed.
 import ../share/hours { daily, open_between }
-import ./closures { wall }
+import ./helpers/times { wall }
 
 fn junction(name: Name) -> Junction { Junction { name, across: 0, down: 0 } }
 

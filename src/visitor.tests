@@ -1,8 +1,8 @@
 // A visitor uses the page in the sample mall. Each figure was worked out by hand from sample.stet.
 import test_tabs { BrowserTab, css, open_tab }
 import server/scenarios
+import ./helpers/sample_mall { open_sample }
 import ./main { play }
-import ./sample { open_sample }
 
 with scenarios, test_tabs
 

@@ -2,10 +2,11 @@
 import calls { Edit, Seen }
 import test_tabs { BrowserTab, css, open_tab }
 import server/scenarios { becomes_true, wait }
-import ./guide { passage_signed, place, shut, wait_until }
+import ./guide { shut }
+import ./helpers/sample_mall { open_sample, passage_signed, place }
+import ./helpers/times { wait_until_time }
 import ./main { play }
 import ./passages { PassageDetails }
-import ./sample { open_sample }
 import ./storefronts { Front }
 import ./visitor { pick }
 
@@ -216,7 +217,7 @@ test "whichever sign she followed of those that she was shown, she can say where
 test "if she waits too long, she's sent round a passage that's about to close" {
   play(() => {
     _ = open_sample()
-    wait_until("20:56")
+    wait_until_time("20:56")
     tab = set_off("Minute Hand Coffee", "Thread & Needle")
     expect signs(tab) == ["East Gallery"]
     expect tab.is_visible("Set off before 20:57. A passage on this route closes soon.")
@@ -229,7 +230,7 @@ test "if she waits too long, she's sent round a passage that's about to close" {
 test "with no signal, a sign is taken down once it's too late to follow it" {
   play(() => {
     _ = open_sample()
-    wait_until("20:55")
+    wait_until_time("20:55")
     tab = set_off("Minute Hand Coffee", "Thread & Needle")
     tab.set_network(:offline)
     wait(110s)
@@ -244,15 +245,15 @@ test "with no signal, a sign is taken down once it's too late to follow it" {
 test "a sign that came slowly is still taken down in time" {
   play(() => {
     _ = open_sample()
-    wait_until("20:56")
+    wait_until_time("20:56")
     tab = open_tab("/")
     pick(tab, "Minute Hand Coffee")
     tab.set_network(:late_reply(8s), only: "directions")
     pick(tab, "Thread & Needle")
     tab.set_network(:offline)
-    wait_until("20:56:55")
+    wait_until_time("20:56:55")
     expect signs(tab) == ["East Gallery"]
-    wait_until("20:57")
+    wait_until_time("20:57")
     expect signs(tab).is_empty()
   })
 }
@@ -260,15 +261,15 @@ test "a sign that came slowly is still taken down in time" {
 test "a slow update to her sign doesn't put off taking it down" {
   play(() => {
     _ = open_sample()
-    wait_until("20:56")
+    wait_until_time("20:56")
     tab = set_off("Minute Hand Coffee", "Thread & Needle")
     wait(4s)
     tab.set_network(:late_reply(5s), only: "/_calls/live")
     wait(2s)
     tab.set_network(:lost_request(1000), only: "/_calls/")  // The line dies with no warning.
-    wait_until("20:56:55")
+    wait_until_time("20:56:55")
     expect signs(tab) == ["East Gallery"]
-    wait_until("20:57")
+    wait_until_time("20:57")
     expect signs(tab).is_empty()
   })
 }
@@ -276,12 +277,12 @@ test "a slow update to her sign doesn't put off taking it down" {
 test "with no signal, neither Back nor waking her phone brings back a sign that has run out" {
   play(() => {
     _ = open_sample()
-    wait_until("20:56")
+    wait_until_time("20:56")
     tab = set_off("Minute Hand Coffee", "Thread & Needle")
     link = each(some("I'm lost"), some("I've reached East Gallery"), none)
     if link is some(label) { tab.click(label) } else { tab.hide() }
     tab.set_network(:offline)
-    wait_until("20:57")
+    wait_until_time("20:57")
     if link is none { tab.show() } else { tab.back() }
     expect tab.is_visible("I'm lost") and signs(tab).is_empty()
   })
@@ -290,10 +291,10 @@ test "with no signal, neither Back nor waking her phone brings back a sign that 
 test "with a signal, her sign is back within seconds of waking her phone" {
   play(() => {
     _ = open_sample()
-    wait_until("20:50")
+    wait_until_time("20:50")
     tab = set_off("Minute Hand Coffee", "Thread & Needle")
     tab.hide()
-    wait_until("20:56")
+    wait_until_time("20:56")
     tab.show()
     expect becomes_true(3s, () => signs(tab) == ["East Gallery"])
   })
@@ -347,7 +348,7 @@ test "the longest names and signs fit a small phone" {
 
     // She's then warned about getting out, which repeats the name.
     shut(staff, "Down to Atrium")
-    wait_until("20:30")
+    wait_until_time("20:30")
 
     tab = open_tab("/")
     tab.resize(320, 640)

@@ -5,11 +5,11 @@ import test_tabs { BrowserTab, css, open_tab }
 import server/scenarios { TestClient }
 import ../share/hours { Week, daily, day, week_of }
 import ./getting_out { headlines, leave_before }
-import ./guide { passage_signed, place, wait_for }
+import ./helpers/sample_mall { open_sample, passage_signed, place }
+import ./helpers/times { wait_until_date }
 import ./main { play }
 import ./mall { set_zone }
 import ./passages { PassageDetails }
-import ./sample { open_sample }
 import ./walk { signs }
 
 with scenarios, test_tabs
@@ -68,7 +68,7 @@ test "the staff's map goes by the weekday" {
     staff = open_sample()
     set_week(staff, "East Gallery", week_of(:closed, gallery_hours, gallery_hours))
     for (when, status) in [("03-01T09:00", "Closed now"), ("03-06T09:00", "Open")] {
-      wait_for(when)
+      wait_until_date(when)
       tab = open_panel(staff, "East Gallery")
       expect tab.texts(css("aside .status")) == [status]
       tab.close()
@@ -78,7 +78,7 @@ test "the staff's map goes by the weekday" {
 
 // Opens her page at that time, and closes it afterwards so that it isn't kept up to date for days.
 pub fn ask_at(date_and_time: Str, seen: Str, destination: Str, look: fn(BrowserTab)) {
-  wait_for(date_and_time)
+  wait_until_date(date_and_time)
   address = "/to/{place(destination).id}?here={place(seen).junction_id}&step_free=true"
   tab = open_tab(address, browser: "visitor's")
   look(tab)
