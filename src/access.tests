@@ -4,17 +4,18 @@ import server/scenarios { TestClient, anonymous }
 import server/two_worlds
 import ../share/hours { daily, day, week_of }
 import ./account { joined, signed_in }
-import ./closures { ClosureDetails, closing, plan }
+import ./closures { ClosureDetails }
 import ./cut_offs
 import ./guide { step_free }
+import ./helpers/as_staff { add_junction, add_shop, between, closing, named, plan, set_zone }
 import ./helpers/sample_mall { lift, open_sample, place }
-import ./junctions { add_junction, named }
 import ./main { play }
-import ./mall { Settings, set_zone }
-import ./passages { PassageDetails, between }
+import ./mall { Settings }
+import ./passages { PassageDetails }
 import ./people { invited }
-import ./storefronts { StorefrontDetails, add_shop }
+import ./storefronts { StorefrontDetails }
 import ./sample
+import ./junctions
 
 // This fails if a user can see or change what's another's, or use what's only for staff. It finds
 // each export by itself. What's meant for everyone is listed as `:shared`.

@@ -5,14 +5,15 @@ import server/backend { fake_user }
 import server/saved_state
 import server/scenarios
 import ./account { signed_in }
+import ./helpers/as_staff { add_junction, add_shop, between, named, renaming }
 import ./helpers/sample_mall { open_sample, passage_signed, place }
-import ./junctions { add_junction, named }
 import ./main { play }
 import ./mall { Settings }
-import ./passages { between }
 import ./people { invited }
 import ./state { State }
-import ./storefronts { Front, StorefrontDetails, add_shop, renaming }
+import ./storefronts { Front, StorefrontDetails }
+import ./junctions
+import ./passages
 
 with scenarios
 

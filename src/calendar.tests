@@ -3,18 +3,17 @@ import calls { Seen }
 import test_tabs { BrowserTab, css }
 import time
 import server/scenarios { anonymous, becomes_true, kill, start }
-import ./closures { plan }
 import ./getting_out { headlines, leave_before, no_way_out, warnings }
-import ./guide { shut, step_free }
+import ./guide { step_free }
+import ./helpers/as_staff { closing, plan, reopen, set_week, set_zone, shut }
 import ./helpers/sample_mall { gallery, garden, lift, open_sample, passage_signed, place }
 import ./helpers/times { wait_until_time, wall }
 import ./main { play }
-import ./mall { set_zone }
 import ./mall_clock { utc }
 import ./routing
 import ./walk { progress, signs }
 import ./weeks { ask_at, gallery_walk_at, has_route_next, must_set_off_before }
-import ./passages
+import ./closures
 
 with scenarios, test_tabs
 
@@ -100,7 +99,7 @@ test "a gap between closures has to be long enough, and they're apart from shutt
 
       shut(staff, gallery)
       expect becomes_true(3s, () => not has_route_next(tab, "at 16:00"))
-      staff.send(Server.passages.set_shut(Seen.of(passage_signed(staff, gallery)), false))
+      reopen(staff, gallery)
       expect becomes_true(3s, () => has_route_next(tab, "at 16:00"))
       shut(staff, gallery)
     })
@@ -133,13 +132,13 @@ test "a closure may have the earliest and the latest dates that there are" {
   play(() => {
     staff = open_sample()
     for (sign, first_day) in [(lift, (9999, 12, 31)), (gallery, (0, 1, 1))] {
-      var details = closures.closing([passage_signed(staff, sign).id], "00:00", "23:59")
+      var details = closing([passage_signed(staff, sign).id], "00:00", "23:59")
       details.starts.date = time.Date.of(first_day.0, first_day.1, first_day.2) else panic("valid")
       details.ends.date = time.Date.of(9999, 12, 31) else panic("valid")
       _ = staff.send(Server.closures.add(details))
     }
 
-    weeks.set_week(staff, lift, :always_open)
+    set_week(staff, lift, :always_open)
     cinema_walk_at("09:00", tab => expect signs(tab) == [lift] and tab.count(css(".deadline")) == 0)
     gallery_walk_at(
       "03-01T09:00",

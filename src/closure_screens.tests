@@ -2,7 +2,8 @@
 import calls { Seen }
 import test_tabs { BrowserTab, css }
 import server/scenarios { becomes_true }
-import ./closures { ClosureDetails, closing, plan }
+import ./closures { ClosureDetails }
+import ./helpers/as_staff { closing, plan }
 import ./helpers/sample_mall { gallery, garden, lift, open_sample, passage_signed }
 import ./helpers/times { wait_until_date }
 import ./main { play }

@@ -2,28 +2,13 @@
 import tasks
 import server/scenarios { TestClient, anonymous, kill, start }
 import ./account { joined, signed_in }
+import ./helpers/as_staff { add_junction, between, closing, plan, set_zone }
 import ./helpers/sample_mall { gallery, garden, lift, open_sample, passage_signed }
 import ./helpers/times { wait_until_date, wall }
-import ./junctions { add_junction }
 import ./main { play }
-import ./mall { set_zone }
-import ./passages { between }
+import ./passages
 
 with scenarios
-
-pub fn closing(passage_ids: List<Text>, starts: Str, ends: Str) -> ClosureDetails {
-  ClosureDetails {
-    passage_ids: PassageIds.of(passage_ids) else panic("it needs a passage"),
-    starts: wall(starts),
-    ends: wall(ends),
-    reason: "Lift inspection",
-  }
-}
-
-pub fn plan(staff: TestClient, signs: [Str], starts: Str, ends: Str) -> Closure {
-  details = closing(signs.map(sign => passage_signed(staff, sign).id), starts, ends)
-  Closure { id: staff.send(Server.closures.add(details)), details }
-}
 
 fn listed(staff: TestClient) -> List<Closure> { staff.send(Server.closures.list()) }
 

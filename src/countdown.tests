@@ -3,9 +3,9 @@ import sim { always }
 import test_tabs { BrowserTab, css }
 import server/scenarios { anonymous, becomes_true, wait }
 import ../share/hours { clock_text }
-import ./closures { plan }
 import ./getting_out { cant_get_out, headlines, leave_before }
 import ./guide { step_free }
+import ./helpers/as_staff { plan }
 import ./helpers/sample_mall { open_sample, place }
 import ./helpers/times { wait_until_time }
 import ./main { play }

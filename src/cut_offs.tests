@@ -3,14 +3,12 @@ import time
 import server/scenarios { TestClient, anonymous }
 import ../share/hours { daily, day, week_of }
 import ./account { joined }
-import ./closures { plan }
-import ./guide { drawn_mall, moment_at, shut }
+import ./guide { drawn_mall, moment_at }
+import ./helpers/as_staff { plan, set_week, set_zone, shut }
 import ./helpers/sample_mall { gallery, garden, lift, open_sample, passage_signed }
 import ./helpers/times { wait_until_date, wall }
 import ./main { play }
-import ./mall { set_zone }
 import ./routing { Drawn, Soon, Spot, is_open_throughout, whole_day }
-import ./weeks { set_week }
 
 with scenarios
 

@@ -4,11 +4,11 @@ import test_tabs { BrowserTab, css }
 import server/scenarios { TestClient, becomes_true, wait }
 import ../share/hours { daily }
 import ../share/kinds { Kind }
-import ./guide { shut }
+import ./helpers/as_staff { between, shut }
 import ./helpers/sample_mall { open_sample, place }
 import ./helpers/times { wait_until_time }
 import ./main { play }
-import ./passages { PassageDetails, between }
+import ./passages { PassageDetails }
 import ./storefronts
 import ./visitor { pick }
 import ./walk { set_off, signs }

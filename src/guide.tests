@@ -3,22 +3,17 @@
 import calls { Seen }
 import server/scenarios { TestClient, anonymous, kill, start, wait }
 import ../share/hours { clock, ms_between }
+import ./helpers/as_staff { set_zone, shut }
 import ./helpers/sample_mall { open_sample, passage_signed, place }
 import ./helpers/times { wait_until_time }
 import ./main { play }
-import ./mall { set_zone }
 import ./mall_clock { utc }
-import ./passages
 import ./routing { Drawn, Soon, Spot, is_open_throughout, whole_day }
 
 with scenarios
 
 pub const any_way = Needs { is_step_free: false, has_extra_time: false }
 pub const step_free = Needs { is_step_free: true, has_extra_time: false }
-
-pub fn shut(staff: TestClient, sign: Str) {
-  staff.send(Server.passages.set_shut(Seen.of(passage_signed(staff, sign)), true))
-}
 
 fn ask(seen: Str, destination: Str, needs: Needs) -> Directions {
   anonymous().send(Server.guide.directions(place(seen).junction_id, place(destination).id, needs))

@@ -1,14 +1,9 @@
 import server/scenarios { TestClient, anonymous }
 import ./account { joined, signed_in }
+import ./helpers/as_staff { add_junction, named }
 import ./main { play }
 
 with scenarios
-
-pub fn add_junction(staff: TestClient, name: Name) -> Text {
-  staff.send(Server.junctions.add(named(name)))
-}
-
-pub fn named(name: Name) -> JunctionDetails { JunctionDetails { name, across: 10, down: 10 } }
 
 test "staff add, rename and remove junctions, which are listed by name" {
   play(() => {

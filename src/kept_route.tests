@@ -5,9 +5,9 @@ import sim { always }
 import test_tabs { BrowserTab, css }
 import server/scenarios { TestClient, anonymous, becomes_true, wait }
 import ../share/hours { daily }
-import ./closures { plan }
 import ./getting_out { headlines, leave_before }
-import ./guide { shut, step_free }
+import ./guide { step_free }
+import ./helpers/as_staff { add_stairs, plan, set_week, shut }
 import ./helpers/sample_mall { open_sample, passage_signed, place }
 import ./helpers/times { wait_until_time }
 import ./main { play }
@@ -15,7 +15,6 @@ import ./no_signal { has_kept, is_told_to_wait, lost_by, reach, tap }
 import ./passages { PassageDetails }
 import ./visitor { pick }
 import ./walk { progress, set_off, signs }
-import ./weeks { set_week }
 
 with scenarios, test_tabs
 
@@ -23,12 +22,6 @@ const atrium = "Atrium & Lifts"
 
 fn cinema_walk() -> BrowserTab {
   set_off("Mole Books", "Starlight Cinema", is_step_free: true)
-}
-
-fn add_stairs(staff: TestClient, sign: Str) {
-  passage = passage_signed(staff, sign)
-  with_stairs = PassageDetails { ..passage.details, has_stairs: true }
-  _ = staff.send(Server.passages.update(passage.id, Edit.of(passage.details, with_stairs)))
 }
 
 // ## Leaving the walk's screen

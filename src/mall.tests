@@ -1,17 +1,13 @@
 import test_tabs { css }
 import server/scenarios { TestClient, anonymous }
 import ./account { joined, signed_in }
+import ./helpers/as_staff { set_zone }
 import ./helpers/sample_mall { open_sample }
 import ./main { play }
 import ./people { invited }
 import ./guide
 
 with scenarios
-
-pub fn set_zone(staff: TestClient, time_zone: Text?) {
-  saved = staff.send(Server.mall.settings())
-  _ = staff.send(Server.mall.update(Edit.of(saved, Settings { ..saved, time_zone })))
-}
 
 test "staff name the mall and choose its time zone" with test_tabs {
   play(() => {

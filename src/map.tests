@@ -3,10 +3,10 @@ import calls { Edit, Seen }
 import test_tabs { BrowserTab, css, in_row }
 import server/scenarios { becomes_true, wait }
 import ../share/hours { daily }
+import ./helpers/as_staff { add_stairs, shut }
 import ./helpers/sample_mall { open_sample, passage_signed, place }
 import ./passages { PassageDetails }
 import ./account { joined, signed_in }
-import ./guide { shut }
 import ./main { play }
 import ./storefronts
 
@@ -114,13 +114,12 @@ test "a form that was already open doesn't erase the stairs that a colleague has
     lift = passage_signed(staff, "Lift to B2 Cinema")
     tab = staff.open_tab("/map/passages/{lift.id}")
     tab.type("Walking minutes", "5")
-    with_stairs = PassageDetails { ..lift.details, has_stairs: true }
-    _ = staff.send(Server.passages.update(lift.id, Edit.of(lift.details, with_stairs)))
+    add_stairs(staff, "Lift to B2 Cinema")
     wait(2s)
     tab.click("Save")  // This press is stopped, to show the colleague's change.
     tab.click("Save")
     expect passage_signed(staff, "Lift to B2 Cinema").details
-      == PassageDetails { ..with_stairs, minutes: 5 }
+      == PassageDetails { ..lift.details, has_stairs: true, minutes: 5 }
   })
 }
 

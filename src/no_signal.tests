@@ -5,7 +5,7 @@ import sim { always }
 import test_tabs { BrowserTab, css }
 import server/scenarios { becomes_true, wait }
 import ./getting_out { cant_get_out, headlines, leave_before }
-import ./guide { shut }
+import ./helpers/as_staff { edit_passage, shut }
 import ./helpers/sample_mall { open_sample, passage_signed, place }
 import ./helpers/times { wait_until_time }
 import ./main { play }
@@ -137,9 +137,7 @@ test "if her sign has changed when her signal returns, she can say that she'd fo
   play(() => {
     staff = open_sample()
     tab = at_fountain()
-    steps = passage_signed(staff, "Garden Steps to B2")
-    ramp = PassageDetails { ..steps.details, has_stairs: false }
-    _ = staff.send(Server.passages.update(steps.id, Edit.of(steps.details, ramp)))
+    edit_passage(staff, "Garden Steps to B2", it => PassageDetails { ..it, has_stairs: false })
     tab.set_network(:ok)
     expect becomes_true(10s, () => signs(tab) == ["Garden Steps to B2"])
     expect progress(tab) == ["2 signs to go · 3 min"] and not tab.is_visible(notice)

@@ -3,10 +3,11 @@ import calls { Edit }
 import test_tabs { css, open_tab }
 import server/scenarios { becomes_true, wait }
 import ./account { sign_in_by_form }
+import ./helpers/as_staff { add_shop }
 import ./helpers/sample_mall { open_sample, place }
 import ./main { play }
 import ./people { invited }
-import ./storefronts { StorefrontDetails, add_shop }
+import ./storefronts { StorefrontDetails }
 
 with scenarios, test_tabs
 

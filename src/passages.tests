@@ -2,21 +2,11 @@ import tasks
 import server/scenarios { TestClient, anonymous, kill, start }
 import ../share/hours { daily }
 import ./account { joined, signed_in }
-import ./junctions { add_junction }
+import ./helpers/as_staff { add_junction, between, set_zone }
 import ./main { play }
-import ./mall { set_zone }
+import ./junctions
 
 with scenarios
-
-pub fn between(first_id: Str, second_id: Str) -> PassageDetails {
-  PassageDetails {
-    first: EndDetails { junction_id: first_id, sign: "East" },
-    second: EndDetails { junction_id: second_id, sign: "West" },
-    minutes: 3,
-    has_stairs: false,
-    hours: :always_open,
-  }
-}
 
 // Returns the admin, and a passage between two new junctions that's ready to add.
 fn set_up() -> (TestClient, PassageDetails) {

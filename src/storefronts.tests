@@ -1,23 +1,11 @@
 import tasks
 import server/scenarios { TestClient, anonymous }
 import ./account { signed_in }
-import ./junctions { add_junction }
+import ./helpers/as_staff { add_junction, add_shop, renaming }
 import ./main { play }
 import ./people { invited }
 
 with scenarios
-
-// Adds a shop at a junction of its own, and returns the shop's id.
-pub fn add_shop(staff: TestClient, name: Name, keeper_id: Text?) -> Text {
-  junction_id = add_junction(staff, "{name} Corner")
-  details = StorefrontDetails { name, looks: "", kind: :shop, junction_id, keeper_id }
-  staff.send(Server.storefronts.add(details))
-}
-
-pub fn renaming(id: Str, old_name: Name, new_name: Name) -> calls.ExportCall<Front> {
-  change = Edit.of(Front { name: old_name, looks: "" }, Front { name: new_name, looks: "" })
-  Server.storefronts.update_front(id, change)
-}
 
 fn own_names(keeper: TestClient) -> List<Text> {
   keeper.send(Server.storefronts.mine()).map(it => Text(it.front.name))

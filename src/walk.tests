@@ -2,7 +2,7 @@
 import calls { Edit, Seen }
 import test_tabs { BrowserTab, css, open_tab }
 import server/scenarios { becomes_true, wait }
-import ./guide { shut }
+import ./helpers/as_staff { add_stairs, shut }
 import ./helpers/sample_mall { open_sample, passage_signed, place }
 import ./helpers/times { wait_until_time }
 import ./main { play }
@@ -163,9 +163,7 @@ test "her sign changes when staff find stairs on her route, and she can say that
   play(() => {
     staff = open_sample()
     tab = set_off("Petal & Stem", "Starlight Cinema", is_step_free: true)
-    lift = passage_signed(staff, "Lift to B2 Cinema")
-    with_stairs = PassageDetails { ..lift.details, has_stairs: true }
-    _ = staff.send(Server.passages.update(lift.id, Edit.of(lift.details, with_stairs)))
+    add_stairs(staff, "Lift to B2 Cinema")
     expect becomes_true(3s, () => signs(tab) == ["Food Market"])
     expect tab.has_text(css(".changed"), "Had you already followed “Atrium & Lifts”?")
 

@@ -1,24 +1,16 @@
 // Staff give passages in the sample mall different hours on each day, and a visitor is guided by
 // them. Each time was worked out by hand. A scene starts on Monday 1 March 2027.
-import calls { Edit }
 import test_tabs { BrowserTab, css, open_tab }
 import server/scenarios { TestClient }
 import ../share/hours { Week, daily, day, week_of }
 import ./getting_out { headlines, leave_before }
+import ./helpers/as_staff { set_week, set_zone }
 import ./helpers/sample_mall { open_sample, passage_signed, place }
 import ./helpers/times { wait_until_date }
 import ./main { play }
-import ./mall { set_zone }
-import ./passages { PassageDetails }
 import ./walk { signs }
 
 with scenarios, test_tabs
-
-pub fn set_week(staff: TestClient, sign: Str, hours: Week) {
-  passage = passage_signed(staff, sign)
-  edited = PassageDetails { ..passage.details, hours }
-  _ = staff.send(Server.passages.update(passage.id, Edit.of(passage.details, edited)))
-}
 
 fn open_panel(staff: TestClient, sign: Str) -> BrowserTab {
   staff.open_tab("/map/passages/{passage_signed(staff, sign).id}")
