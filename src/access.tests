@@ -6,8 +6,8 @@ import ../share/hours { daily, day, week_of }
 import ./account { joined, signed_in }
 import ./closures { ClosureDetails }
 import ./cut_offs
-import ./guide { step_free }
 import ./helpers/as_staff { add_junction, add_shop, between, closing, named, plan, set_zone }
+import ./helpers/as_visitor { step_free }
 import ./helpers/sample_mall { lift, open_sample, place }
 import ./main { play }
 import ./mall { Settings }
@@ -16,6 +16,7 @@ import ./people { invited }
 import ./storefronts { StorefrontDetails }
 import ./sample
 import ./junctions
+import ./guide
 
 // This fails if a user can see or change what's another's, or use what's only for staff. It finds
 // each export by itself. What's meant for everyone is listed as `:shared`.

@@ -3,17 +3,18 @@ import calls { Seen }
 import test_tabs { BrowserTab, css }
 import time
 import server/scenarios { anonymous, becomes_true, kill, start }
-import ./getting_out { headlines, leave_before, no_way_out, warnings }
-import ./guide { step_free }
 import ./helpers/as_staff { closing, plan, reopen, set_week, set_zone, shut }
+import ./helpers/as_visitor { ask_at, gallery_walk_at, step_free }
+import ./helpers/her_screen {
+  has_route_next, headlines, leave_before, no_way_out, progress, set_off_before, signs, warnings,
+}
 import ./helpers/sample_mall { gallery, garden, lift, open_sample, passage_signed, place }
 import ./helpers/times { wait_until_time, wall }
 import ./main { play }
 import ./mall_clock { utc }
 import ./routing
-import ./walk { progress, signs }
-import ./weeks { ask_at, gallery_walk_at, has_route_next, must_set_off_before }
 import ./closures
+import ./guide
 
 with scenarios, test_tabs
 
@@ -27,11 +28,16 @@ fn cinema_walk_at(of_day: Str, look: fn(BrowserTab)) {
 test "she takes the lift until she couldn't be through it before its closure, and again after" {
   play(() => {
     _ = plan(open_sample(), [lift], "14:00", "16:00")
-    ask_at("03-01T13:50", "Toy Burrow", cinema, tab => expect must_set_off_before(tab, "13:56"))
+    ask_at(
+      "03-01T13:50",
+      "Toy Burrow",
+      cinema,
+      tab => expect tab.is_visible(set_off_before("13:56")),
+    )
     cinema_walk_at("13:50", tab => {
-      expect signs(tab) == [lift] and must_set_off_before(tab, "13:58")
+      expect signs(tab) == [lift] and tab.is_visible(set_off_before("13:58"))
       tab.click("Extra time")
-      expect signs(tab) == [lift] and must_set_off_before(tab, "13:57")
+      expect signs(tab) == [lift] and tab.is_visible(set_off_before("13:57"))
       tab.click("Extra time")
     })
 

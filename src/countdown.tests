@@ -3,22 +3,17 @@ import sim { always }
 import test_tabs { BrowserTab, css }
 import server/scenarios { anonymous, becomes_true, wait }
 import ../share/hours { clock_text }
-import ./getting_out { cant_get_out, headlines, leave_before }
-import ./guide { step_free }
 import ./helpers/as_staff { plan }
+import ./helpers/as_visitor { set_off, step_free, tap, tap_on }
+import ./helpers/her_screen {
+  cant_get_out, deadlines, headlines, leave_before, set_off_before, signs,
+}
 import ./helpers/sample_mall { open_sample, place }
 import ./helpers/times { wait_until_time }
 import ./main { play }
-import ./no_signal { tap }
-import ./walk { set_off, signs }
+import ./guide
 
 with scenarios, test_tabs
-
-fn deadlines(tab: BrowserTab) -> List<Text> { tab.texts(css(".deadline")) }
-
-fn set_off_before(of_day: Str) -> Text {
-  "Set off before {of_day}. A passage on this route closes soon."
-}
 
 // ## Whichever sign is up
 
@@ -97,8 +92,6 @@ test "wherever she stays with no signal, she's told each minute what she would b
     }
   })
 }
-
-fn tap_on(tab: BrowserTab) { tap(tab, css("a.primary")) }
 
 // ## Neither early nor late
 

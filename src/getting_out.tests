@@ -5,17 +5,17 @@ import server/scenarios { TestClient, becomes_true, wait }
 import ../share/hours { daily }
 import ../share/kinds { Kind }
 import ./helpers/as_staff { between, shut }
+import ./helpers/as_visitor { pick, set_off }
+import ./helpers/her_screen {
+  cant_get_out, headlines, leave_before, no_way_out, set_off_before, signs, warnings,
+}
 import ./helpers/sample_mall { open_sample, place }
 import ./helpers/times { wait_until_time }
 import ./main { play }
 import ./passages { PassageDetails }
 import ./storefronts
-import ./visitor { pick }
-import ./walk { set_off, signs }
 
 with scenarios, test_tabs
-
-pub fn warnings(tab: BrowserTab) -> List<Text> { tab.texts(css(".shut-in")) }
 
 fn remove_all(staff: TestClient, kinds: [Kind]) {
   for storefront in staff.send(Server.storefronts.list()) {
@@ -24,18 +24,6 @@ fn remove_all(staff: TestClient, kinds: [Kind]) {
     }
   }
 }
-
-pub const no_way_out =
-  "You have no way out from here. There's no step-free route to any exit or station. "
-    + "Please ask the mall's staff for help."
-
-pub const cant_get_out = "You won't be able to get out from Thread & Needle."
-
-pub fn leave_before(of_day: Str, name: Str = "Thread & Needle") -> Text {
-  "Leave {name} before {of_day}, or you'll be shut in."
-}
-
-pub fn headlines(tab: BrowserTab) -> List<Text> { tab.texts(css(".shut-in strong")) }
 
 // The gallery closes at 21:00 and takes 3 minutes, and the only other way out has stairs.
 fn set_off_for_gallery(of_day: Str) -> BrowserTab {
@@ -73,7 +61,7 @@ test "the warning follows the clock, and she keeps her sign even if she couldn't
     expect headlines(tab) == [cant_get_out]
     wait_until_time("20:55")
     expect signs(tab) == ["East Gallery"] and headlines(tab) == [cant_get_out]
-    expect tab.is_visible("Set off before 20:57. A passage on this route closes soon.")
+    expect tab.is_visible(set_off_before("20:57"))
   })
 }
 

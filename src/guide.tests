@@ -4,6 +4,7 @@ import calls { Seen }
 import server/scenarios { TestClient, anonymous, kill, start, wait }
 import ../share/hours { clock, ms_between }
 import ./helpers/as_staff { set_zone, shut }
+import ./helpers/as_visitor { any_way, step_free }
 import ./helpers/sample_mall { open_sample, passage_signed, place }
 import ./helpers/times { wait_until_time }
 import ./main { play }
@@ -12,15 +13,12 @@ import ./routing { Drawn, Soon, Spot, is_open_throughout, whole_day }
 
 with scenarios
 
-pub const any_way = Needs { is_step_free: false, has_extra_time: false }
-pub const step_free = Needs { is_step_free: true, has_extra_time: false }
-
 fn ask(seen: Str, destination: Str, needs: Needs) -> Directions {
   anonymous().send(Server.guide.directions(place(seen).junction_id, place(destination).id, needs))
 }
 
 // Follows the directions to their end without any time passing, and returns the signs.
-fn signs(seen: Str, destination: Str, needs: Needs) -> List<Text> {
+fn signs_followed(seen: Str, destination: Str, needs: Needs) -> List<Text> {
   var here = place(seen).junction_id, followed = List<Text>()
   goal = place(destination).id
   while anonymous().send(Server.guide.directions(here, goal, needs)) is :follow(step) {
@@ -34,11 +32,11 @@ fn signs(seen: Str, destination: Str, needs: Needs) -> List<Text> {
 test "each sign is the one seen from her end, there and back, and after a restart" {
   play(() => {
     _ = open_sample()
-    expect signs("Platform News", "Starlight Cinema", any_way)
+    expect signs_followed("Platform News", "Starlight Cinema", any_way)
       == ["Shops & Clock Hall", "Fountain · Exits 2–4", "Garden Steps to B2", "Cinema"]
     kill()
     start([])
-    expect signs("Starlight Cinema", "Platform News", any_way)
+    expect signs_followed("Starlight Cinema", "Platform News", any_way)
       == ["Sunken Garden", "Up to Fountain Plaza", "Clock Hall & Trains", "Trains"]
     expect ask("Crumb Bakery", "Daily Mart", any_way)
       == :arrived(Stay { warning: none, shut_in: none })
@@ -62,10 +60,10 @@ test "she's sent her later signs too, each with its own time to set off by" {
 test "a step-free route takes the lift, then the ramp if that's shut, and never the stairs" {
   play(() => {
     staff = open_sample()
-    expect signs("Petal & Stem", "Starlight Cinema", step_free)
+    expect signs_followed("Petal & Stem", "Starlight Cinema", step_free)
       == ["Atrium & Lifts", "Lifts · Exit 3", "Lift to B2 Cinema"]
     shut(staff, "Lift to B2 Cinema")
-    expect signs("Petal & Stem", "Starlight Cinema", step_free)
+    expect signs_followed("Petal & Stem", "Starlight Cinema", step_free)
       == ["Food Market", "Ramp to Exit 4", "Garden & Cinema", "Cinema"]
 
     shut(staff, "Ramp to Exit 4")
@@ -102,7 +100,7 @@ test "closing times go by the mall's clocks, and not the server's" {
     staff = open_sample()
     expect ask("Mole Books", "Ramen Tanuki", step_free) is :no_route(_)  // It opens at 11:00.
     set_zone(staff, "Asia/Tokyo")
-    expect signs("Mole Books", "Ramen Tanuki", step_free) == ["Lantern Alley Eats"]
+    expect signs_followed("Mole Books", "Ramen Tanuki", step_free) == ["Lantern Alley Eats"]
   })
 }
 

@@ -5,24 +5,18 @@ import sim { always }
 import test_tabs { BrowserTab, css }
 import server/scenarios { TestClient, anonymous, becomes_true, wait }
 import ../share/hours { daily }
-import ./getting_out { headlines, leave_before }
-import ./guide { step_free }
 import ./helpers/as_staff { add_stairs, plan, set_week, shut }
+import ./helpers/as_visitor { cinema_walk, lost_by, pick, reach, set_off, step_free, tap, tap_on }
+import ./helpers/her_screen { has_kept, headlines, is_told_to_wait, leave_before, progress, signs }
 import ./helpers/sample_mall { open_sample, passage_signed, place }
 import ./helpers/times { wait_until_time }
 import ./main { play }
-import ./no_signal { has_kept, is_told_to_wait, lost_by, reach, tap }
 import ./passages { PassageDetails }
-import ./visitor { pick }
-import ./walk { progress, set_off, signs }
+import ./guide
 
 with scenarios, test_tabs
 
 const atrium = "Atrium & Lifts"
-
-fn cinema_walk() -> BrowserTab {
-  set_off("Mole Books", "Starlight Cinema", is_step_free: true)
-}
 
 // ## Leaving the walk's screen
 
@@ -205,7 +199,7 @@ fn go_to(tab: BrowserTab, page: Page) {
       tab.click("Central Underground")
       pick(tab, "Crumb Bakery")
     }
-    :arrived => while not tab.is_visible("You've arrived") { tap(tab, css("a.primary")) }
+    :arrived => while not tab.is_visible("You've arrived") { tap_on(tab) }
     :office => tab.click("Staff and shopkeepers")
   }
 }
@@ -222,7 +216,7 @@ test "on whichever page she has ten seconds of signal, she then gets no sign tha
   play(() => {
     staff = open_sample()
     tab = cinema_walk()
-    for _ in 0..walked { tap(tab, css("a.primary")) }
+    for _ in 0..walked { tap_on(tab) }
     go_to(tab, page)
     if is_stuck {
       tab.set_network(:late_reply(1m), only: "/_calls/live", optional: true)

@@ -4,62 +4,31 @@ import calls { Edit, Seen }
 import sim { always }
 import test_tabs { BrowserTab, css }
 import server/scenarios { becomes_true, wait }
-import ./getting_out { cant_get_out, headlines, leave_before }
 import ./helpers/as_staff { edit_passage, shut }
+import ./helpers/as_visitor { cinema_walk, lost_by, pick, reach, set_off, tap }
+import ./helpers/her_screen {
+  cant_get_out, has_kept, headlines, is_told_to_wait, last_directions, leave_before, needs_signal,
+  progress, set_off_before, signs,
+}
 import ./helpers/sample_mall { open_sample, passage_signed, place }
 import ./helpers/times { wait_until_time }
 import ./main { play }
 import ./passages { PassageDetails }
 import ./storefronts { StorefrontDetails }
-import ./visitor { pick }
-import ./walk { progress, set_off, signs }
 
 with scenarios, test_tabs
 
-const notice = "No signal. These are your last directions."
-const needs_signal = "You need a signal for new directions."
-
-// Her signal drops once her first sign is up.
-fn cinema_walk(is_step_free: Bool = true) -> BrowserTab {
-  tab = set_off("Mole Books", "Starlight Cinema", is_step_free: is_step_free)
-  tab.set_network(:offline)
-  tab
-}
-
-pub fn tap(tab: BrowserTab, label: Str) {
-  tab.click(label)
-  wait(3s)
-}
-
-pub fn reach(tab: BrowserTab, junction: Str, minutes: Int = 2) {
-  wait(1m * minutes)
-  tap(tab, "I've reached {junction}")
-}
-
 fn at_fountain() -> BrowserTab {
   tab = cinema_walk()
+  tab.set_network(:offline)
   for junction in ["Clock Hall", "Fountain Plaza"] { reach(tab, junction) }
   tab
-}
-
-pub fn lost_by(tab: BrowserTab, name: Str) {
-  tab.click("I'm lost")
-  pick(tab, name)
-  wait(3s)
-}
-
-pub fn has_kept(tab: BrowserTab, sign: Str) -> Bool {
-  signs(tab) == [sign] and tab.is_visible(notice) and tab.count(css(".changed")) == 0
-}
-
-pub fn is_told_to_wait(tab: BrowserTab) -> Bool {
-  signs(tab).is_empty() and tab.is_visible(needs_signal) and not tab.is_visible(notice)
 }
 
 test "she goes on sign by sign until she has arrived, even if the line dies with no warning" {
   play(() => {
     _ = open_sample()
-    tab = set_off("Mole Books", "Starlight Cinema", is_step_free: true)
+    tab = cinema_walk()
     if each(false, true) {
       tab.set_network(:lost_request(100_000), only: "/_calls/")
     } else {
@@ -79,7 +48,9 @@ test "she goes on sign by sign until she has arrived, even if the line dies with
     }
 
     reach(tab, "Cinema Foyer")
-    expect tab.is_visible("You've arrived") and tab.is_visible(notice) and signs(tab).is_empty()
+    expect tab.is_visible("You've arrived")
+      and tab.is_visible(last_directions)
+      and signs(tab).is_empty()
   })
 }
 
@@ -109,6 +80,7 @@ test "she's still told of stairs and landmarks" {
   play(() => {
     _ = open_sample()
     tab = cinema_walk(is_step_free: false)
+    tab.set_network(:offline)
     reach(tab, "Clock Hall")
     expect progress(tab) == ["3 signs to go · 5 min · stairs later"]
       and not tab.is_visible("Stairs")
@@ -126,7 +98,7 @@ test "when her signal returns the notice goes, and she's told of no change" {
       () => signs(tab) == ["Atrium & Lifts"] and tab.count(css(".changed")) == 0,
       () => {
         tab.set_network(:ok)
-        expect becomes_true(10s, () => not tab.is_visible(notice))
+        expect becomes_true(10s, () => not tab.is_visible(last_directions))
         wait(5s)
       },
     )
@@ -140,7 +112,7 @@ test "if her sign has changed when her signal returns, she can say that she'd fo
     edit_passage(staff, "Garden Steps to B2", it => PassageDetails { ..it, has_stairs: false })
     tab.set_network(:ok)
     expect becomes_true(10s, () => signs(tab) == ["Garden Steps to B2"])
-    expect progress(tab) == ["2 signs to go · 3 min"] and not tab.is_visible(notice)
+    expect progress(tab) == ["2 signs to go · 3 min"] and not tab.is_visible(last_directions)
     expect tab.is_visible("Your directions have changed.")
     expect tab.has_text(css(".changed"), "Had you already followed “Atrium & Lifts”?")
 
@@ -193,7 +165,7 @@ test "her route outlasts a long sleep of her phone, for Back too" {
 test "if an answer takes ten seconds, she has her sign within three" {
   play(() => {
     _ = open_sample()
-    tab = set_off("Mole Books", "Starlight Cinema", is_step_free: true)
+    tab = cinema_walk()
     wait(2m)
     tapped_at = Clock.now()
     tab.set_network(:late_reply(10s), only: "directions")
@@ -205,7 +177,7 @@ test "if an answer takes ten seconds, she has her sign within three" {
       expect Clock.now() < tapped_at + 3s or has_kept(tab, "Fountain · Exits 2–4")
     }
 
-    expect becomes_true(2s, () => not tab.is_visible(notice))
+    expect becomes_true(2s, () => not tab.is_visible(last_directions))
     expect signs(tab) == ["Fountain · Exits 2–4"] and tab.count(css(".changed")) == 0
   })
 }
@@ -214,9 +186,9 @@ test "with a good signal she never sees the notice" {
   set_time_limit(2m)
   play(() => {
     _ = open_sample()
-    tab = set_off("Mole Books", "Starlight Cinema", is_step_free: true)
+    tab = cinema_walk()
     always(
-      () => not tab.is_visible(notice) and not tab.is_visible(needs_signal),
+      () => not tab.is_visible(last_directions) and not tab.is_visible(needs_signal),
       () => {
         for junction in ["Clock Hall", "Fountain Plaza", "Atrium", "Lift Lobby", "Cinema Foyer"] {
           reach(tab, junction)
@@ -241,13 +213,13 @@ test "each sign is taken down by its own time to set off, and Back doesn't bring
     expect has_kept(tab, "East Gallery") and tab.count(css(".deadline")) == 0
     wait_until_time("20:56:55")
     expect has_kept(tab, "East Gallery")
-    expect tab.is_visible("Set off before 20:57. A passage on this route closes soon.")
+    expect tab.is_visible(set_off_before("20:57"))
 
     wait_until_time("20:57")
     always(
       () => signs(tab).is_empty(),
       () => {
-        expect tab.is_visible("Checking the way…") and not tab.is_visible(notice)
+        expect tab.is_visible("Checking the way…") and not tab.is_visible(last_directions)
         tab.click("I'm lost")
         tap(tab, "I've found my sign after all")
         for _ in 0..3 {
@@ -313,6 +285,7 @@ test "her last route serves only the needs that it was planned for" {
     need = each("Step-free", "Extra time")
     _ = open_sample()
     tab = cinema_walk(is_step_free: false)
+    tab.set_network(:offline)
     for junction in ["Clock Hall", "Fountain Plaza"] { reach(tab, junction) }
     tab.click(need)
     always(() => signs(tab).is_empty(), () => wait(10s))
@@ -385,7 +358,7 @@ test "the warning comes with every sign, and with “You've arrived”" {
       expect headlines(tab) == [leave_before("23:28", name: "Ramen Tanuki")]
     }
 
-    expect tab.is_visible("You've arrived") and tab.is_visible(notice)
+    expect tab.is_visible("You've arrived") and tab.is_visible(last_directions)
   })
 }
 

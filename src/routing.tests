@@ -2,10 +2,9 @@ import time { TimeOfDay }
 import zone { LocalTime }
 import server/private_rows { Private }
 import ../share/hours { Day, Days, Hours, Week, daily, day, week_of }
+import ./helpers/as_visitor { any_way }
 import ./mall_clock { utc }
 import ./state { Closure, DateAndMinute, End, PassageIds }
-
-const no_needs = Needs { is_step_free: false, has_extra_time: false }
 
 fn join(
   edit db: State,
@@ -43,24 +42,24 @@ fn corridor() -> State {
 }
 
 test "extra time is half as long again, and counts toward closing times" {
-  slow = Needs { ..no_needs, has_extra_time: true }
+  slow = Needs { ..any_way, has_extra_time: true }
   expect routes_from(corridor(), "a", slow, clock_at("21:46"))["c"].minutes == 5 + 8
   expect not routes_from(corridor(), "a", slow, clock_at("21:47")).has("c")
-  expect routes_from(corridor(), "a", no_needs, clock_at("21:47"))["c"].minutes == 8
+  expect routes_from(corridor(), "a", any_way, clock_at("21:47"))["c"].minutes == 8
 }
 
 test "the time to spare is that of the tightest passage" {
   clock = clock_at("21:40")
-  routes = routes_from(corridor(), "a", no_needs, clock)
+  routes = routes_from(corridor(), "a", any_way, clock)
   expect time_to_spare(routes["c"].legs, clock.now) == 12m
   expect time_to_spare(routes["b"].legs, clock.now) == 77m
   expect time_to_spare(routes["a"].legs, clock.now) is none
 }
 
 test "the next chance is when the whole route is open" {
-  expect next_chance(corridor(), "a", "c", no_needs, clock_at("23:30")) == utc("2027-03-02T07:30")
-  expect next_chance(corridor(), "a", "b", no_needs, clock_at("04:00")) == utc("2027-03-01T05:00")
-  expect next_chance(corridor(), "a", "island", no_needs, clock_at("04:00")) is none
+  expect next_chance(corridor(), "a", "c", any_way, clock_at("23:30")) == utc("2027-03-02T07:30")
+  expect next_chance(corridor(), "a", "b", any_way, clock_at("04:00")) == utc("2027-03-01T05:00")
+  expect next_chance(corridor(), "a", "island", any_way, clock_at("04:00")) is none
 }
 
 test "the next chance is right on the nights that the clocks change" {
@@ -70,11 +69,11 @@ test "the next chance is right on the nights that the clocks change" {
 
   // It's 01:50 in Toronto, and in ten minutes it will be 03:00.
   spring = MallClock("America/Toronto", utc("2027-03-14T06:50"))
-  expect next_chance(db, "a", "b", no_needs, spring) == utc("2027-03-14T07:00")
+  expect next_chance(db, "a", "b", any_way, spring) == utc("2027-03-14T07:00")
 
   // It's 07:08, and there are nearly 25 hours until the clocks next show 07:00.
   autumn = MallClock("America/Toronto", utc("2027-11-06T11:08"))
-  expect next_chance(db, "a", "c", no_needs, autumn) == utc("2027-11-07T12:00")
+  expect next_chance(db, "a", "c", any_way, autumn) == utc("2027-11-07T12:00")
 }
 
 test "the next chance may be nearly a week away, though the clocks change meanwhile" {
@@ -83,14 +82,14 @@ test "the next chance may be nearly a week away, though the clocks change meanwh
 
   // It's 07:08 on Saturday in Toronto, and there are over 168 hours until it's 07:00 on the next.
   autumn = MallClock("America/Toronto", utc("2027-11-06T11:08"))
-  expect next_chance(db, "a", "b", no_needs, autumn) == utc("2027-11-13T12:00")
+  expect next_chance(db, "a", "b", any_way, autumn) == utc("2027-11-13T12:00")
 }
 
 test "she isn't cut off if another way opens by the moment that the first stops serving" {
   (opens, cut_off) = each(("22:57", "2027-03-02T03:51"), ("22:57:01", "2027-03-01T22:57"))
   var db = corridor()
   _ = join(edit db, "a", "b", 9, hours: daily(opens, "04:00"))
-  expect first_cut_off(db, "a", ["b"], no_needs, clock_at("22:30"), clock_at("23:30").now)
+  expect first_cut_off(db, "a", ["b"], any_way, clock_at("22:30"), clock_at("23:30").now)
     == utc(cut_off)
 }
 
@@ -101,8 +100,8 @@ test "she's cut off by a closing time that the clocks skip" {
 
   // It's 01:30 in Toronto, and in half an hour it will be 03:00.
   spring = MallClock("America/Toronto", utc("2027-03-14T06:30"))
-  expect first_cut_off(db, "a", ["b"], no_needs, spring, spring.now + 1h) == spring.now + 12m
-  expect first_cut_off(db, "a", ["c"], no_needs, spring, spring.now + 1h) == spring.now + 37m
+  expect first_cut_off(db, "a", ["b"], any_way, spring, spring.now + 1h) == spring.now + 12m
+  expect first_cut_off(db, "a", ["c"], any_way, spring, spring.now + 1h) == spring.now + 37m
 }
 
 // ## Against a plain model, which tries every walk and looks at the clock each minute
@@ -283,5 +282,5 @@ test "a mall of 900 junctions is crossed from either corner" {
   }
 
   (start, goal) = each(("0,0", "29,29"), ("29,29", "0,0"))
-  expect routes_from(db, start, no_needs, clock_at("12:00"))[goal].minutes == 87
+  expect routes_from(db, start, any_way, clock_at("12:00"))[goal].minutes == 87
 }

@@ -1,12 +1,11 @@
 // What a visitor with no signal sees on a small phone.
 import test_tabs { BrowserTab, css }
 import server/scenarios { becomes_true, wait }
-import ./getting_out { warnings }
+import ./helpers/as_visitor { cinema_walk, reach, set_off }
+import ./helpers/her_screen { has_kept, warnings }
 import ./helpers/sample_mall { open_sample }
 import ./helpers/times { wait_until_time }
 import ./main { play }
-import ./no_signal { has_kept, reach }
-import ./walk { set_off }
 
 with scenarios, test_tabs
 
@@ -20,7 +19,7 @@ test "the page's own notice doesn't cover her buttons" {
   (width, height) = each((360, 640), (375, 667))
   play(() => {
     _ = open_sample()
-    tab = set_off("Mole Books", "Starlight Cinema", is_step_free: true)
+    tab = cinema_walk()
     tab.resize(width, height)
     tab.set_network(:offline)
     reach(tab, "Clock Hall")

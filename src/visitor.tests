@@ -1,12 +1,11 @@
 // A visitor uses the page in the sample mall. Each figure was worked out by hand from sample.stet.
 import test_tabs { BrowserTab, css, open_tab }
 import server/scenarios
+import ./helpers/as_visitor { pick }
 import ./helpers/sample_mall { open_sample }
 import ./main { play }
 
 with scenarios, test_tabs
-
-pub fn pick(tab: BrowserTab, name: Str) { tab.click(css("[role=option] strong", text: name)) }
 
 fn offered(tab: BrowserTab) -> List<Text> { tab.texts(css("[role=option] strong")) }
 

@@ -3,27 +3,15 @@ import calls { Edit, Seen }
 import test_tabs { BrowserTab, css, open_tab }
 import server/scenarios { becomes_true, wait }
 import ./helpers/as_staff { add_stairs, shut }
+import ./helpers/as_visitor { cinema_walk, pick, set_off }
+import ./helpers/her_screen { progress, set_off_before, signs }
 import ./helpers/sample_mall { open_sample, passage_signed, place }
 import ./helpers/times { wait_until_time }
 import ./main { play }
 import ./passages { PassageDetails }
 import ./storefronts { Front }
-import ./visitor { pick }
 
 with scenarios, test_tabs
-
-pub fn set_off(seen: Str, destination: Str, is_step_free: Bool = false) -> BrowserTab {
-  tab = open_tab("/")
-  pick(tab, seen)
-  if is_step_free { tab.click("Step-free") }
-  pick(tab, destination)
-  tab
-}
-
-// All the signs on the screen, of which there should never be more than one.
-pub fn signs(tab: BrowserTab) -> List<Text> { tab.texts(css(".sign span")) }
-
-pub fn progress(tab: BrowserTab) -> List<Text> { tab.texts(css(".progress p")) }
 
 test "she follows one sign at a time until she arrives" {
   play(() => {
@@ -48,7 +36,7 @@ test "she follows one sign at a time until she arrives" {
 test "her route is still step-free after she gets lost, reloads, or sends it to another phone" {
   play(() => {
     _ = open_sample()
-    tab = set_off("Mole Books", "Starlight Cinema", is_step_free: true)
+    tab = cinema_walk()
     tab.click("I'm lost")
     pick(tab, "Petal & Stem")
     expect signs(tab) == ["Atrium & Lifts"] and progress(tab) == ["3 signs to go · 6 min"]
@@ -218,7 +206,7 @@ test "if she waits too long, she's sent round a passage that's about to close" {
     wait_until_time("20:56")
     tab = set_off("Minute Hand Coffee", "Thread & Needle")
     expect signs(tab) == ["East Gallery"]
-    expect tab.is_visible("Set off before 20:57. A passage on this route closes soon.")
+    expect tab.is_visible(set_off_before("20:57"))
     wait(63s)
     expect signs(tab) == ["Fountain · Exits 2–4"]
     expect tab.count(css(".deadline")) == 0

@@ -3,12 +3,12 @@
 import test_tabs { BrowserTab, css, open_tab }
 import server/scenarios { TestClient }
 import ../share/hours { Week, daily, day, week_of }
-import ./getting_out { headlines, leave_before }
 import ./helpers/as_staff { set_week, set_zone }
+import ./helpers/as_visitor { ask_at, gallery_walk_at }
+import ./helpers/her_screen { has_route_next, headlines, leave_before, set_off_before, signs }
 import ./helpers/sample_mall { open_sample, passage_signed, place }
 import ./helpers/times { wait_until_date }
 import ./main { play }
-import ./walk { signs }
 
 with scenarios, test_tabs
 
@@ -68,29 +68,8 @@ test "the staff's map goes by the weekday" {
   })
 }
 
-// Opens her page at that time, and closes it afterwards so that it isn't kept up to date for days.
-pub fn ask_at(date_and_time: Str, seen: Str, destination: Str, look: fn(BrowserTab)) {
-  wait_until_date(date_and_time)
-  address = "/to/{place(destination).id}?here={place(seen).junction_id}&step_free=true"
-  tab = open_tab(address, browser: "visitor's")
-  look(tab)
-  tab.close()
-}
-
-pub fn gallery_walk_at(date_and_time: Str, look: fn(BrowserTab)) {
-  ask_at(date_and_time, "Information Desk", "Thread & Needle", look)
-}
-
 fn station_walk_at(date_and_time: Str, look: fn(BrowserTab)) {
   ask_at(date_and_time, "Information Desk", "Central Station", look)
-}
-
-pub fn must_set_off_before(tab: BrowserTab, of_day: Str) -> Bool {
-  tab.is_visible("Set off before {of_day}. A passage on this route closes soon.")
-}
-
-pub fn has_route_next(tab: BrowserTab, when: Str) -> Bool {
-  tab.has_text(css(".reason"), "There'll be a route for you {when}.")
 }
 
 test "she's warned of an early closing on Sunday, and not on Saturday" {
@@ -134,7 +113,7 @@ test "Saturday's hours run into a Sunday that's closed, and Sunday has none to r
   play(() => {
     set_week(open_sample(), "Shops & Clock Hall", week_of(station_hours, station_hours, :closed))
     station_walk_at("03-07T00:10", tab => {
-      expect signs(tab) == ["Trains"] and must_set_off_before(tab, "00:27")
+      expect signs(tab) == ["Trains"] and tab.is_visible(set_off_before("00:27"))
     })
 
     station_walk_at("03-08T00:10", tab => expect has_route_next(tab, "at 05:00"))
@@ -152,7 +131,7 @@ test "she's led through hours that touch or overlap, with no closing between" {
     }
 
     station_walk_at("03-07T01:30", tab => {
-      expect signs(tab) == ["Trains"] and must_set_off_before(tab, "01:57")
+      expect signs(tab) == ["Trains"] and tab.is_visible(set_off_before("01:57"))
     })
   })
 }
