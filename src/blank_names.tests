@@ -1,5 +1,5 @@
 // Nobody can save a name or a sign that shows nothing.
-import calls { CallError, Edit }
+import calls { Edit }
 import test_tabs { css }
 import server/backend { fake_user }
 import server/saved_state

@@ -5,6 +5,7 @@ import time
 import server/scenarios { anonymous, becomes_true, kill, start }
 import ./helpers/as_staff { closing, plan, reopen, set_week, set_zone, shut }
 import ./helpers/as_visitor { ask_at, gallery_walk_at, step_free }
+import ./helpers/drawn_mall { close }
 import ./helpers/her_screen {
   has_route_next, headlines, leave_before, no_way_out, progress, set_off_before, signs, warnings,
 }
@@ -12,7 +13,6 @@ import ./helpers/sample_mall { gallery, garden, lift, open_sample, passage_signe
 import ./helpers/times { wait_until_time, wall }
 import ./main { play }
 import ./mall_clock { utc }
-import ./routing
 import ./closures
 import ./guide
 
@@ -195,7 +195,7 @@ test "if the clocks repeat or skip a closure's times, it lasts as long as it cou
     ("03-14T02:15", "03-14T02:45", "2027-03-14T06:15", "2027-03-14T07:45"),
   )
   var db = State {}
-  routing.close(edit db, ["arcade"], wall(starts), wall(ends))
+  close(edit db, ["arcade"], wall(starts), wall(ends))
   before = MallClock("America/Toronto", utc(from) - 1h)
   planned = Calendar(db, before)
   expect planned.closing("arcade", :always_open, before) == utc(from)

@@ -1,6 +1,6 @@
 // The times on a visitor's screen, as they pass. Each was worked out by hand from sample.stet.
 import sim { always }
-import test_tabs { BrowserTab, css }
+import test_tabs { BrowserTab }
 import server/scenarios { anonymous, becomes_true, wait }
 import ../share/hours { clock_text }
 import ./helpers/as_staff { plan }

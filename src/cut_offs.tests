@@ -3,12 +3,13 @@ import time
 import server/scenarios { TestClient, anonymous }
 import ../share/hours { daily, day, week_of }
 import ./account { joined }
-import ./guide { drawn_mall, moment_at }
 import ./helpers/as_staff { plan, set_week, set_zone, shut }
+import ./helpers/drawn_mall {
+  Drawn, Soon, Spot, drawn_mall, is_open_throughout, moment_at, whole_day,
+}
 import ./helpers/sample_mall { gallery, garden, lift, open_sample, passage_signed }
 import ./helpers/times { wait_until_date, wall }
 import ./main { play }
-import ./routing { Drawn, Soon, Spot, is_open_throughout, whole_day }
 
 with scenarios
 

@@ -1,15 +1,17 @@
 // These ask the server as a visitor's page would, in the sample mall. Each answer was worked out by
 // hand from sample.stet.
-import calls { Seen }
-import server/scenarios { TestClient, anonymous, kill, start, wait }
-import ../share/hours { clock, ms_between }
+import calls
+import server/scenarios { anonymous, kill, start }
+import ../share/hours { clock }
 import ./helpers/as_staff { set_zone, shut }
 import ./helpers/as_visitor { any_way, step_free }
-import ./helpers/sample_mall { open_sample, passage_signed, place }
+import ./helpers/drawn_mall {
+  Drawn, Soon, Spot, date_at, drawn_mall, is_open_throughout, moment_at, shown_at, whole_day,
+}
+import ./helpers/sample_mall { open_sample, place }
 import ./helpers/times { wait_until_time }
 import ./main { play }
 import ./mall_clock { utc }
-import ./routing { Drawn, Soon, Spot, is_open_throughout, whole_day }
 
 with scenarios
 
@@ -197,33 +199,6 @@ fn first_minute(left: Int, days: Int, is_wanted: fn(Int) -> Bool) -> Int? {
   }
 
   none
-}
-
-// The drawn minutes count from 23:50 by the mall's clocks, which are nine hours ahead of UTC.
-pub fn moment_at(minute: Int) -> Moment { utc("2027-03-01T14:50") + 1m * minute }
-fn shown_at(minute: Int) -> TimeOfDay { clock("23:50").plus(1m * minute) }
-fn date_at(minute: Int) -> Date { time.date(utc("2027-03-01T23:50") + 1m * minute) }
-
-// Each junction has one storefront, with the same id.
-pub fn drawn_mall(drawn: [Drawn], exits: [Spot], station: Spot? = none) -> State {
-  var db = routing.saved(drawn, utc("2027-03-01T23:50"))
-  db.mall.time_zone = "Asia/Tokyo"
-  for spot in 0..=4 {
-    id = "{spot}"
-    db.junctions.insert(id, state.Junction { name: "Junction {id}", across: 0, down: 0 })
-    kind: Kind = if exits.any(it => it == spot) {
-      :exit
-    } else if station == spot {
-      :station
-    } else {
-      :shop
-    }
-
-    storefront = state.Storefront { name: id, looks: "", kind, junction_id: id, keeper_id: none }
-    db.storefronts.insert(id, storefront)
-  }
-
-  db
 }
 
 // What she'd find by asking for each of the doors at each minute, from her arrival at `goal`.

@@ -1,6 +1,6 @@
 // What becomes of her last route while she's away from its signs. Each figure was worked out by
 // hand from sample.stet.
-import calls { Edit, Seen }
+import calls { Seen }
 import sim { always }
 import test_tabs { BrowserTab, css }
 import server/scenarios { TestClient, anonymous, becomes_true, wait }
@@ -11,7 +11,7 @@ import ./helpers/her_screen { has_kept, headlines, is_told_to_wait, leave_before
 import ./helpers/sample_mall { open_sample, passage_signed, place }
 import ./helpers/times { wait_until_time }
 import ./main { play }
-import ./passages { PassageDetails }
+import ./passages
 import ./guide
 
 with scenarios, test_tabs

@@ -1,6 +1,6 @@
 // Staff use the map.
-import calls { Edit, Seen }
-import test_tabs { BrowserTab, css, in_row }
+import calls { Seen }
+import test_tabs { BrowserTab, css }
 import server/scenarios { becomes_true, wait }
 import ../share/hours { daily }
 import ./helpers/as_staff { add_stairs, shut }

@@ -1,6 +1,6 @@
 // A visitor in the sample mall loses her signal. Each figure was worked out by hand from
 // sample.stet.
-import calls { Edit, Seen }
+import calls { Edit }
 import sim { always }
 import test_tabs { BrowserTab, css }
 import server/scenarios { becomes_true, wait }
@@ -10,7 +10,7 @@ import ./helpers/her_screen {
   cant_get_out, has_kept, headlines, is_told_to_wait, last_directions, leave_before, needs_signal,
   progress, set_off_before, signs,
 }
-import ./helpers/sample_mall { open_sample, passage_signed, place }
+import ./helpers/sample_mall { open_sample, place }
 import ./helpers/times { wait_until_time }
 import ./main { play }
 import ./passages { PassageDetails }

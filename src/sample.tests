@@ -1,5 +1,5 @@
-import server/scenarios { TestClient }
-import ./account { joined, signed_in }
+import server/scenarios
+import ./account { joined }
 import ./helpers/sample_mall { open_sample }
 import ./main { play }
 import ./junctions

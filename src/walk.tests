@@ -8,7 +8,7 @@ import ./helpers/her_screen { progress, set_off_before, signs }
 import ./helpers/sample_mall { open_sample, passage_signed, place }
 import ./helpers/times { wait_until_time }
 import ./main { play }
-import ./passages { PassageDetails }
+import ./passages
 import ./storefronts { Front }
 
 with scenarios, test_tabs

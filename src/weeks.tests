@@ -1,12 +1,12 @@
 // Staff give passages in the sample mall different hours on each day, and a visitor is guided by
 // them. Each time was worked out by hand. A scene starts on Monday 1 March 2027.
-import test_tabs { BrowserTab, css, open_tab }
+import test_tabs { BrowserTab, css }
 import server/scenarios { TestClient }
-import ../share/hours { Week, daily, day, week_of }
+import ../share/hours { daily, day, week_of }
 import ./helpers/as_staff { set_week, set_zone }
 import ./helpers/as_visitor { ask_at, gallery_walk_at }
 import ./helpers/her_screen { has_route_next, headlines, leave_before, set_off_before, signs }
-import ./helpers/sample_mall { open_sample, passage_signed, place }
+import ./helpers/sample_mall { open_sample, passage_signed }
 import ./helpers/times { wait_until_date }
 import ./main { play }
 
