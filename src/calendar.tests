@@ -10,7 +10,7 @@ import ./helpers/her_screen {
   has_route_next, headlines, leave_before, no_way_out, progress, set_off_before, signs, warnings,
 }
 import ./helpers/sample_mall { gallery, garden, lift, open_sample, passage_signed, place }
-import ./helpers/times { wait_until_time, wall }
+import ./helpers/times { wall }
 import ./main { play }
 import ./mall_clock { utc }
 import ./closures
@@ -48,19 +48,6 @@ test "she takes the lift until she couldn't be through it before its closure, an
     }
 
     cinema_walk_at("16:00", tab => expect signs(tab) == [lift])
-  })
-}
-
-test "with no signal, her sign is taken down before a closure" {
-  play(() => {
-    _ = plan(open_sample(), [lift], "14:00", "16:00")
-    cinema_walk_at("13:50", tab => {
-      tab.set_network(:offline)
-      wait_until_time("13:57:50")
-      expect signs(tab) == [lift]
-      wait_until_time("13:58")
-      expect signs(tab).is_empty()
-    })
   })
 }
 

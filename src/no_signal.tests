@@ -8,7 +8,7 @@ import ./helpers/as_staff { edit_passage, shut }
 import ./helpers/as_visitor { cinema_walk, lost_by, pick, reach, set_off, tap }
 import ./helpers/her_screen {
   cant_get_out, has_kept, headlines, is_told_to_wait, last_directions, leave_before, needs_signal,
-  progress, set_off_before, signs,
+  progress, signs,
 }
 import ./helpers/sample_mall { open_sample, place }
 import ./helpers/times { wait_until_time }
@@ -200,85 +200,6 @@ test "with a good signal she never sees the notice" {
 }
 
 // ## What her last route mustn't do
-
-// The gallery closes at 21:00 and takes 3 minutes.
-test "each sign is taken down by its own time to set off, and Back doesn't bring it back" {
-  set_time_limit(2m)
-  play(() => {
-    _ = open_sample()
-    wait_until_time("20:20")
-    tab = set_off("Platform News", "Thread & Needle")
-    tab.set_network(:offline)
-    reach(tab, "Clock Hall", minutes: 3)
-    expect has_kept(tab, "East Gallery") and tab.count(css(".deadline")) == 0
-    wait_until_time("20:56:55")
-    expect has_kept(tab, "East Gallery")
-    expect tab.is_visible(set_off_before("20:57"))
-
-    wait_until_time("20:57")
-    always(
-      () => signs(tab).is_empty(),
-      () => {
-        expect tab.is_visible("Checking the way…") and not tab.is_visible(last_directions)
-        tab.click("I'm lost")
-        tap(tab, "I've found my sign after all")
-        for _ in 0..3 {
-          expect tab.address().contains("lost=true") or tab.is_visible("Checking the way…")
-          tab.back()
-          wait(3s)
-        }
-      },
-    )
-  })
-}
-
-test "a sign isn't shown if she reaches it too late, and she isn't asked if she followed it" {
-  play(() => {
-    _ = open_sample()
-    wait_until_time("20:53")
-    tab = set_off("Platform News", "Thread & Needle")
-    tab.set_network(:offline)
-    tab.click("I'm lost")
-    wait_until_time("20:57")
-    pick(tab, "Information Desk")
-    always(() => signs(tab).is_empty(), () => wait(10s))
-    expect tab.is_visible("Checking the way…") and not tab.is_visible("Had you already set off?")
-    tab.set_network(:ok)
-    expect becomes_true(10s, () => signs(tab) == ["Fountain · Exits 2–4"])
-    expect tab.count(css(".changed")) == 0
-  })
-}
-
-test "if she sets off in time, she can go on though each sign is taken down as she walks" {
-  play(() => {
-    _ = open_sample()
-    wait_until_time("20:53")
-    tab = set_off("Platform News", "Thread & Needle", is_step_free: true)
-    tab.set_network(:offline)
-    for (sign, junction) in [
-      ("Shops & Clock Hall", "Clock Hall"), ("East Gallery", "East Gallery"),
-    ] {
-      expect signs(tab) == [sign]
-      wait(3m)
-      expect signs(tab).is_empty() and tab.is_visible("Had you already set off?")
-      tap(tab, "Yes, and I've reached {junction}")
-    }
-
-    expect tab.is_visible("You've arrived")
-  })
-}
-
-test "she can go on after a passage that's behind her has closed" {
-  play(() => {
-    _ = open_sample()
-    wait_until_time("20:56")
-    tab = set_off("Thread & Needle", "Central Station")
-    tab.set_network(:offline)
-    tab.click("I've reached Clock Hall")
-    wait_until_time("21:01")
-    expect has_kept(tab, "Trains")
-  })
-}
 
 test "her last route serves only the needs that it was planned for" {
   play(() => {

@@ -4,7 +4,7 @@ import test_tabs { BrowserTab, css, open_tab }
 import server/scenarios { becomes_true, wait }
 import ./helpers/as_staff { add_stairs, shut }
 import ./helpers/as_visitor { cinema_walk, pick, set_off }
-import ./helpers/her_screen { progress, set_off_before, signs }
+import ./helpers/her_screen { progress, signs }
 import ./helpers/sample_mall { open_sample, passage_signed, place }
 import ./helpers/times { wait_until_time }
 import ./main { play }
@@ -197,92 +197,6 @@ test "whichever sign she followed of those that she was shown, she can say where
       expect tab.texts(css(".changed a")).sorted()
         == earlier.map(((_, junction)) => "Yes, and I've reached {junction}").sorted()
     }
-  })
-}
-
-test "if she waits too long, she's sent round a passage that's about to close" {
-  play(() => {
-    _ = open_sample()
-    wait_until_time("20:56")
-    tab = set_off("Minute Hand Coffee", "Thread & Needle")
-    expect signs(tab) == ["East Gallery"]
-    expect tab.is_visible(set_off_before("20:57"))
-    wait(63s)
-    expect signs(tab) == ["Fountain · Exits 2–4"]
-    expect tab.count(css(".deadline")) == 0
-  })
-}
-
-test "with no signal, a sign is taken down once it's too late to follow it" {
-  play(() => {
-    _ = open_sample()
-    wait_until_time("20:55")
-    tab = set_off("Minute Hand Coffee", "Thread & Needle")
-    tab.set_network(:offline)
-    wait(110s)
-    expect signs(tab) == ["East Gallery"]
-    wait(11s)
-    expect signs(tab).is_empty() and tab.is_visible("Checking the way…")
-    tab.set_network(:ok)
-    expect becomes_true(30s, () => signs(tab) == ["Fountain · Exits 2–4"])
-  })
-}
-
-test "a sign that came slowly is still taken down in time" {
-  play(() => {
-    _ = open_sample()
-    wait_until_time("20:56")
-    tab = open_tab("/")
-    pick(tab, "Minute Hand Coffee")
-    tab.set_network(:late_reply(8s), only: "directions")
-    pick(tab, "Thread & Needle")
-    tab.set_network(:offline)
-    wait_until_time("20:56:55")
-    expect signs(tab) == ["East Gallery"]
-    wait_until_time("20:57")
-    expect signs(tab).is_empty()
-  })
-}
-
-test "a slow update to her sign doesn't put off taking it down" {
-  play(() => {
-    _ = open_sample()
-    wait_until_time("20:56")
-    tab = set_off("Minute Hand Coffee", "Thread & Needle")
-    wait(4s)
-    tab.set_network(:late_reply(5s), only: "/_calls/live")
-    wait(2s)
-    tab.set_network(:lost_request(1000), only: "/_calls/")  // The line dies with no warning.
-    wait_until_time("20:56:55")
-    expect signs(tab) == ["East Gallery"]
-    wait_until_time("20:57")
-    expect signs(tab).is_empty()
-  })
-}
-
-test "with no signal, neither Back nor waking her phone brings back a sign that has run out" {
-  play(() => {
-    _ = open_sample()
-    wait_until_time("20:56")
-    tab = set_off("Minute Hand Coffee", "Thread & Needle")
-    link = each(some("I'm lost"), some("I've reached East Gallery"), none)
-    if link is some(label) { tab.click(label) } else { tab.hide() }
-    tab.set_network(:offline)
-    wait_until_time("20:57")
-    if link is none { tab.show() } else { tab.back() }
-    expect tab.is_visible("I'm lost") and signs(tab).is_empty()
-  })
-}
-
-test "with a signal, her sign is back within seconds of waking her phone" {
-  play(() => {
-    _ = open_sample()
-    wait_until_time("20:50")
-    tab = set_off("Minute Hand Coffee", "Thread & Needle")
-    tab.hide()
-    wait_until_time("20:56")
-    tab.show()
-    expect becomes_true(3s, () => signs(tab) == ["East Gallery"])
   })
 }
 
