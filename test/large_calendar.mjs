@@ -3,11 +3,9 @@
 // closures. This mall is slow to search, since some passage opens at every minute of the week.
 import assert from "node:assert/strict";
 import { addGrid, addJunction, addPassage, addStorefront, call, setZone, timed, withServer } from "./server.mjs";
+import { clockIn, wallIn } from "./times.mjs";
 
-const began = Date.now();
-const wallAt = (minute) => new Date(began + 60_000 * minute).toISOString().slice(0, 16);
-const clockAt = (minute) => `${wallAt(minute).slice(11)}:00`;
-const hoursFrom = (opens, length) => ({ opens: clockAt(opens), closes: clockAt(opens + length) });
+const hoursFrom = (opens, length) => ({ opens: clockIn(opens), closes: clockIn(opens + length) });
 const weekdays = ["monday", "tuesday", "wednesday", "thursday", "friday", "saturday", "sunday"];
 
 // Each is closed for about two hours a day, from a minute of its own.
@@ -19,7 +17,7 @@ function nextWeek() {
 }
 
 function addClosure(passage_ids, starts, ends) {
-  const details = { passage_ids, starts: wallAt(starts), ends: wallAt(ends), reason: "Works" };
+  const details = { passage_ids, starts: wallIn(starts), ends: wallIn(ends), reason: "Works" };
   return call("closures/add", { details });
 }
 
@@ -64,9 +62,9 @@ await withServer(async () => {
   assert.equal((await ask("no route, to a door that's too far", tooFar)).no_route.opening ?? null, null);
   assert.equal((await ask("no route, by doors that take turns", turns)).no_route.opening ?? null, null);
   const { date, at } = (await ask("no route, through 100 closures", works)).no_route.opening;
-  assert.equal(`${date}T${at}`, `${wallAt(9995)}:00`);
+  assert.equal(`${date}T${at}`, `${wallIn(9995)}:00`);
 
-  const week = { closure_id: null, passage_ids: [works.doors[0]], starts: wallAt(0), ends: wallAt(10_000) };
+  const week = { closure_id: null, passage_ids: [works.doors[0]], starts: wallIn(0), ends: wallIn(10_000) };
   const cutOff = await timed("checking a closure that overlaps 100", () => call("cut_offs/by_closure", week));
   assert.deepEqual(cutOff.no_way_out.filter((name) => name.startsWith("Works")), ["Works 0", "Works 1"]);
 });

@@ -3,10 +3,7 @@
 // hours. Nearly every passage here has hours of its own, in a zone whose clocks change.
 import assert from "node:assert/strict";
 import { addGrid, addJunction, addPassage, addStorefront, call, setZone, timed, withServer } from "./server.mjs";
-
-const began = Date.now();
-const wallAt = (day) => new Date(began + 86_400_000 * day).toISOString().slice(0, 16);
-const clockAt = (minute) => new Date(60_000 * minute).toISOString().slice(11, 19);
+import { clockAt, wallIn } from "./times.mjs";
 
 // They open from 05:00 to 10:00, and close from 20:00 to 00:00.
 let count = 0;
@@ -26,11 +23,11 @@ await withServer(async () => {
   await addPassage(annex, grid[0][0], nextHours());
 
   async function check(what, ends) {
-    const closure = { closure_id: null, passage_ids: [door], starts: wallAt(0), ends };
+    const closure = { closure_id: null, passage_ids: [door], starts: wallIn(0), ends };
     const cutOff = await timed(what, () => call("cut_offs/by_closure", closure));
     assert(cutOff.no_way_out.includes("Annex"));
   }
 
-  await check("checking a closure of a year", wallAt(365));
+  await check("checking a closure of a year", wallIn(365 * 24 * 60));
   await check("checking one until the year 9999", "9999-12-31T23:59");
 });

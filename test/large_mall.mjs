@@ -3,10 +3,9 @@
 // search, since each minute has a different way out, at the mall's far corner.
 import assert from "node:assert/strict";
 import { addGrid, addJunction, addPassage, addStorefront, call, setZone, timed, withServer } from "./server.mjs";
+import { clockIn } from "./times.mjs";
 
-const began = Date.now();
-const clockAt = (minute) => `${new Date(began + 60_000 * minute).toISOString().slice(11, 16)}:00`;
-const daily = (opens, closes) => ({ every_day: { opens: clockAt(opens), closes: clockAt(closes) } });
+const daily = (opens, closes) => ({ every_day: { opens: clockIn(opens), closes: clockIn(closes) } });
 
 await withServer(async () => {
   await setZone("UTC");
@@ -23,6 +22,6 @@ await withServer(async () => {
   const needs = { is_step_free: true, has_extra_time: false };
   await timed("a sign", async () => {
     const told = await call("guide/directions", { here: grid[0][1], destination_id, needs });
-    assert.deepEqual(told.follow.warning, { leave_before: clockAt(60) });
+    assert.deepEqual(told.follow.warning, { leave_before: clockIn(60) });
   });
 });
