@@ -42,6 +42,32 @@ test "the sign that's up when her signal drops gains its warning and its time to
   })
 }
 
+// With extra time, the gallery takes 5 minutes.
+test "her warning and her time to set off allow for her extra time" {
+  set_time_limit(3m)
+  play(() => {
+    _ = open_sample()
+    wait_until_time("19:45")
+    tab = set_off("Information Desk", "Thread & Needle", is_step_free: true)
+    tab.click("Extra time")
+    tab.set_network(:offline)
+    (in_time, closes_soon) = (leave_before("20:55"), set_off_before("20:55"))
+    cases: List<(Str, List<Text>, List<Text>)> = [
+      ("19:49", [], []),
+      ("19:51", [in_time], []),
+      ("20:26", [in_time], [closes_soon]),
+      ("20:51", [cant_get_out], [closes_soon]),
+    ]
+    for (of_day, warned, told) in cases {
+      wait_until_time(of_day)
+      expect signs(tab) == ["East Gallery"] and (headlines(tab), deadlines(tab)) == (warned, told)
+    }
+
+    wait_until_time("20:55")
+    expect signs(tab).is_empty()
+  })
+}
+
 // The signs, warnings and times to set off that the server's answer would put on her screen now.
 fn with_a_signal(by: Str, destination: Str) -> (List<Text>, List<Text>, List<Text>) {
   asking = Server.guide.directions(place(by).junction_id, place(destination).id, step_free)

@@ -116,6 +116,26 @@ test "a passage is closed while it's outside its hours, with the closure and wit
   })
 }
 
+// The alley's other passage is open from 11:00 until 23:30.
+test "a closure gets the all-clear up to the very minutes at which the other way opens and closes" {
+  play(() => {
+    staff = open_sample()
+    alley_shut_in = CutOff { ..nothing, no_way_out: ["Lantern Alley"] }
+    expect cut_off_by(staff, ["Down to Market"], "11:00", "23:30") == nothing
+    expect cut_off_by(staff, ["Down to Market"], "10:59", "12:00") == alley_shut_in
+    expect cut_off_by(staff, ["Down to Market"], "11:00", "23:31") == alley_shut_in
+  })
+}
+
+// The lift closes at 23:00, which leaves only the garden's steps.
+test "hours count for a step-free way out too" {
+  play(() => {
+    staff = open_sample()
+    expect cut_off_by(staff, [garden], "22:00", "23:00") == nothing
+    expect cut_off_by(staff, [garden], "22:00", "23:01") == lower_floor
+  })
+}
+
 test "each day of a closure goes by that weekday's hours" {
   play(() => {
     staff = open_sample()

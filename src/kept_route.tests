@@ -5,14 +5,18 @@ import sim { always }
 import test_tabs { BrowserTab, css }
 import server/scenarios { TestClient, anonymous, becomes_true, wait }
 import ../share/hours { daily }
-import ./helpers/as_staff { add_stairs, plan, set_week, shut }
+import ./helpers/as_staff { add_stairs, edit_storefront, plan, reopen, set_week, shut }
 import ./helpers/as_visitor { cinema_walk, lost_by, pick, reach, set_off, step_free, tap, tap_on }
-import ./helpers/her_screen { has_kept, headlines, is_told_to_wait, leave_before, progress, signs }
+import ./helpers/her_screen {
+  deadlines, has_kept, headlines, is_told_to_wait, leave_before, progress, set_off_before, signs,
+}
 import ./helpers/sample_mall { open_sample, passage_signed, place }
 import ./helpers/times { wait_until_time }
 import ./main { play }
 import ./passages
 import ./guide
+import ./storefronts { StorefrontDetails }
+import ./closures
 
 with scenarios, test_tabs
 
@@ -164,6 +168,76 @@ test "she's warned if staff shut her way out while she was lost and had a signal
     tap(tab, "I've found my sign after all")
     expect has_kept(tab, "Lift to B2 Cinema")
     expect headlines(tab) == [leave_before("22:58", name: "Starlight Cinema")]
+  })
+}
+
+test "her route takes a passage that staff reopened while she was lost and had a signal" {
+  play(() => {
+    staff = open_sample()
+    shut(staff, atrium)
+    tab = cinema_walk()
+    expect signs(tab) == ["Food Market"] and progress(tab) == ["4 signs to go · 12 min"]
+    tab.click("I'm lost")
+    reopen(staff, atrium)
+    wait(1m)
+    tab.set_network(:offline)
+    pick(tab, "Petal & Stem")
+    wait(3s)
+    expect has_kept(tab, atrium) and progress(tab) == ["3 signs to go · 6 min"]
+    lost_by(tab, "Crumb Bakery")
+    expect is_told_to_wait(tab)
+  })
+}
+
+test "her sign loses its time to set off if staff canceled the closure while she was lost" {
+  play(() => {
+    staff = open_sample()
+    closure = plan(staff, ["Sunken Garden"], "09:20", "10:00")
+    tab = set_off("Exit 4 · Riverside", "Starlight Cinema", is_step_free: true)
+    expect signs(tab) == ["Garden & Cinema"] and deadlines(tab) == [set_off_before("09:15")]
+    tab.click("I'm lost")
+    staff.send(Server.closures.cancel(Seen.of(closure)))
+    wait(1m)
+    tab.set_network(:offline)
+    tap(tab, "I've found my sign after all")
+    wait_until_time("09:16")
+    expect has_kept(tab, "Garden & Cinema") and deadlines(tab).is_empty()
+  })
+}
+
+test "renaming her destination changes its name, and neither her directions nor her route" {
+  play(() => {
+    staff = open_sample()
+    wait_until_time("20:30")
+    tab = set_off("Platform News", "Thread & Needle", is_step_free: true)
+    edit_storefront(staff, "Thread & Needle", it => StorefrontDetails {
+      ..it,
+      name: "Pins & Needles",
+    })
+
+    always(() => tab.count(css(".changed")) == 0, () => wait(1m))
+    tab.set_network(:offline)
+    reach(tab, "Clock Hall")
+    expect tab.texts(css(".heading-for")) == ["To Pins & Needles"] and has_kept(tab, "East Gallery")
+    expect headlines(tab) == [leave_before("20:57", name: "Pins & Needles")]
+    expect deadlines(tab) == [set_off_before("20:57")]
+  })
+}
+
+test "her route follows a destination that staff moved while she was lost and had a signal" {
+  play(() => {
+    staff = open_sample()
+    tab = set_off("Petal & Stem", "Toy Burrow", is_step_free: true)
+    tab.click("I'm lost")
+    junction_id = place("Mole Books").junction_id
+    edit_storefront(staff, "Toy Burrow", it => StorefrontDetails { ..it, junction_id })
+    wait(1m)
+    tab.set_network(:offline)
+    pick(tab, "Information Desk")
+    wait(3s)
+    expect has_kept(tab, "West Arcade") and progress(tab) == ["1 sign to go · 2 min"]
+    reach(tab, "West Arcade")
+    expect tab.is_visible("You've arrived")
   })
 }
 

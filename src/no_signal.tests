@@ -1,10 +1,9 @@
 // A visitor in the sample mall loses her signal. Each figure was worked out by hand from
 // sample.stet.
-import calls { Edit }
 import sim { always }
 import test_tabs { BrowserTab, css }
 import server/scenarios { becomes_true, wait }
-import ./helpers/as_staff { edit_passage, shut }
+import ./helpers/as_staff { edit_passage, edit_storefront, shut }
 import ./helpers/as_visitor { cinema_walk, lost_by, pick, reach, set_off, tap }
 import ./helpers/her_screen {
   cant_get_out, has_kept, headlines, is_told_to_wait, last_directions, leave_before, needs_signal,
@@ -242,9 +241,8 @@ test "she isn't told that she has arrived where her destination used to be" {
     staff = open_sample()
     tab = set_off("Petal & Stem", "Toy Burrow")
     tab.click("I'm lost")
-    toys = staff.send(Server.storefronts.list()).last() else panic("the sample has some")
-    moved = StorefrontDetails { ..toys.details, junction_id: place("Mole Books").junction_id }
-    _ = staff.send(Server.storefronts.update(toys.id, Edit.of(toys.details, moved)))
+    junction_id = place("Mole Books").junction_id
+    edit_storefront(staff, "Toy Burrow", it => StorefrontDetails { ..it, junction_id })
     wait(3s)
     tab.set_network(:offline)
     pick(tab, "Green Cross Pharmacy")

@@ -2,13 +2,13 @@
 import calls { Edit, Seen }
 import test_tabs { BrowserTab, css, open_tab }
 import server/scenarios { becomes_true, wait }
-import ./helpers/as_staff { add_stairs, shut }
-import ./helpers/as_visitor { cinema_walk, pick, set_off }
+import ./helpers/as_staff { add_stairs, edit_passage, shut }
+import ./helpers/as_visitor { cinema_walk, lost_by, pick, set_off }
 import ./helpers/her_screen { progress, signs }
 import ./helpers/sample_mall { open_sample, passage_signed, place }
 import ./helpers/times { wait_until_time }
 import ./main { play }
-import ./passages
+import ./passages { EndDetails, PassageDetails }
 import ./storefronts { Front }
 
 with scenarios, test_tabs
@@ -161,6 +161,20 @@ test "her sign changes when staff find stairs on her route, and she can say that
   })
 }
 
+test "a sign that's reworded on the same passage isn't announced" {
+  play(() => {
+    staff = open_sample()
+    tab = set_off("Petal & Stem", "Toy Burrow")
+    edit_passage(staff, "Atrium & Lifts", it => PassageDetails {
+      ..it,
+      first: EndDetails { ..it.first, sign: "Atrium" },
+    })
+
+    expect becomes_true(3s, () => signs(tab) == ["Atrium"])
+    expect tab.count(css(".changed")) == 0
+  })
+}
+
 test "if her sign changes twice while she walks, she can still say that she followed the first" {
   play(() => {
     staff = open_sample()
@@ -222,6 +236,16 @@ test "she's told if her destination is removed while she walks" {
     toys = staff.send(Server.storefronts.list()).last() else panic("the sample has some")
     staff.send(Server.storefronts.remove(Seen.of(toys)))
     expect becomes_true(3s, () => tab.is_visible("That storefront is no longer on the map"))
+  })
+}
+
+test "from a junction that isn't on the map, she can say what she sees and go on" {
+  play(() => {
+    _ = open_sample()
+    tab = open_tab("/to/{place("Starlight Cinema").id}?here=gone&step_free=true")
+    expect tab.is_visible("The map has changed")
+    lost_by(tab, "Petal & Stem")
+    expect signs(tab) == ["Atrium & Lifts"] and progress(tab) == ["3 signs to go · 6 min"]
   })
 }
 

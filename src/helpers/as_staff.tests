@@ -37,6 +37,16 @@ pub fn renaming(id: Str, old_name: Name, new_name: Name) -> calls.ExportCall<Fro
   Server.storefronts.update_front(id, change)
 }
 
+pub fn edit_storefront(
+  staff: TestClient,
+  name: Str,
+  change: fn(StorefrontDetails) -> StorefrontDetails,
+) {
+  listed = staff.send(Server.storefronts.list())
+  saved = listed.first_where(it => it.details.name == name) else panic("no such storefront")
+  _ = staff.send(Server.storefronts.update(saved.id, Edit.of(saved.details, change(saved.details))))
+}
+
 // ## Passages, each found by its first sign
 
 pub fn between(first_id: Str, second_id: Str) -> PassageDetails {
