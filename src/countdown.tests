@@ -72,14 +72,15 @@ test "her warning and her time to set off allow for her extra time" {
 fn with_a_signal(by: Str, destination: Str) -> (List<Text>, List<Text>, List<Text>) {
   asking = Server.guide.directions(place(by).junction_id, place(destination).id, step_free)
   match anonymous().send(asking) {
-    :follow(step) => {
+    :follow(itinerary) => {
+      step = itinerary.steps[0]
       soon = if step.deadline is some(it) and it.moment - Clock.now() <= 30m {
         [set_off_before(clock_text(it.at))]
       } else {
         List<Text>()
       }
 
-      ([step.sign], in_words(step.warning), soon)
+      ([step.sign], in_words(itinerary.stay.warning), soon)
     }
     :arrived(stay) => ([], in_words(stay.warning), [])
     else => ([], [], [])

@@ -11,8 +11,8 @@ import ./mall
 import ./mall_clock { MallClock }
 import ./planner { Leg, Route, length_of }
 import ./right_directions {
-  are_least_minutes, begins, exit_at, has_all_junctions, is_mall_clock, is_nearest_exit, is_right,
-  goes_on, is_door, is_first_shut_in, is_true_shut_in, is_true_warning, points_along,
+  are_least_minutes, are_steps_of, begins, exit_at, has_all_junctions, is_door, is_first_shut_in,
+  is_mall_clock, is_nearest_exit, is_right, is_true_stay, points_along,
 }
 import ./routing
 import ./safe_walks { Outset }
@@ -63,15 +63,19 @@ fn minutes_at(db: State, clock: MallClock, here: Str, needs: Needs) -> Map<Text,
 }
 
 pub type Directions =
-  | follow(Step)
+  | follow(Itinerary)
   | arrived(Stay)
   | no_route(NoRoute)
   | unknown_start  // Staff have removed the junction where she was.
   | unknown_destination
 
-// The sign to follow from the junction `from_id`, and a summary of the rest of the route.
+// Her whole route. She's shown only its first step, and the others are for if she loses her signal.
+pub data Itinerary { planned_at: Moment, steps: Steps, stay: Stay }
+
+pub type Steps = List<Step> where not it.is_empty()
+
+// The sign to follow from the junction `from_id`, and a summary of what's left from there.
 pub data Step {
-  planned_at: Moment,
   from_id: Text,
   passage_id: Text,
   sign: Text,
@@ -83,19 +87,17 @@ pub data Step {
   minutes_left: Int,
   has_stairs_later: Bool,
   deadline: Deadline?,
-  warning: Warning?,
-
-  // Only her next step has these, which are for if she loses her signal. They're the steps after
-  // it, and when she'd first be shut in at her destination, since she may then arrive late.
-  later: List<Step> = [],
-  shut_in: Deadline? = none,
 }
 
-// What she's told at her destination. These mean what they do in a Step.
-pub data Stay { warning: Warning?, shut_in: Deadline? }
-
-// When it will be too late. The mall's clocks then show `at`, and the server's shows `moment`.
+// When it will be too late to set off. The mall's clocks then show `at`, and the server's `moment`.
 pub data Deadline { at: TimeOfDay, moment: Moment }
+
+// What she's told about getting out of her destination. The warning is for if she arrives as
+// planned, and her phone works out another from `shut_in` if she's later.
+pub data Stay { warning: Warning?, shut_in: ShutIn? }
+
+// When she'd first have no way out. The mall's clocks then show `at`, and the server's `moment`.
+pub data ShutIn { at: TimeOfDay, moment: Moment }
 
 // Her destination will have no way out when she arrives, or from some time soon after.
 pub type Warning = no_way_out | leave_before(TimeOfDay)
@@ -170,10 +172,9 @@ fn directions_at(
   claim if has_all_junctions(db) { succeeds }
 
   // Each sign that she's sent is over a passage that's safe for her, at the end where she'll stand.
-  claim if succeeds and result is :follow(step) {
-    step.from_id == here
-      and is_harmless(step, db, needs, clock)
-      and every later in step.later { is_harmless(later, db, needs, clock) }
+  claim if succeeds and result is :follow(itinerary) {
+    itinerary.steps[0].from_id == here
+      and every step in itinerary.steps { is_harmless(step, db, needs, clock) }
   }
 
   destination = db.storefronts.get(destination_id) else return :unknown_destination
@@ -185,9 +186,11 @@ fn directions_at(
   routes = routing.routes_from(db, here, needs, clock)
   if routes.get(goal) is some(route) {
     arrival = MallClock { ..clock, now: clock.now + 1m * route.minutes }
-    Stay { warning, shut_in } = stay_at(db, goal, needs, arrival)
-    step = steps_along(db, route.legs, clock, warning, proof_only(outset))
-    return :follow(Step { ..step, shut_in })
+    return :follow(Itinerary {
+      planned_at: clock.now,
+      steps: steps_along(db, route.legs, clock, proof_only(outset)),
+      stay: stay_at(db, goal, needs, arrival),
+    })
   }
 
   with_stairs = Needs { ..needs, is_step_free: false }
@@ -214,13 +217,12 @@ spec fn is_harmless(step: Step, db: State, needs: Needs, clock: MallClock) -> Bo
 }
 
 fn stay_at(db: State, goal: Str, needs: Needs, arrival: MallClock) -> Stay {
-  spec there = Outset { db, start: goal, needs, clock: arrival }
-  claim is_true_warning(result.warning, there) and is_true_shut_in(result.shut_in, there)
+  claim is_true_stay(result, Outset { db, start: goal, needs, clock: arrival })
 
   shut_in = shut_in_at(db, goal, needs, arrival)
   Stay {
     warning: warning_of(shut_in, arrival),
-    shut_in: shut_in.map(it => deadline_at(it, arrival)),
+    shut_in: shut_in.map(it => ShutIn { at: arrival.time_at(it), moment: it }),
   }
 }
 
@@ -238,10 +240,6 @@ fn warning_of(shut_in: Moment?, arrival: MallClock) -> Warning? {
   if first == arrival.now { :no_way_out } else { :leave_before(arrival.time_at(first)) }
 }
 
-fn deadline_at(moment: Moment, clock: MallClock) -> Deadline {
-  Deadline { at: clock.time_at(moment), moment }
-}
-
 // The junctions that have an exit or a station.
 fn doors_of(db: State) -> List<Text> {
   claim every junction_id: Text { result.has(junction_id) == is_door(db, junction_id) }
@@ -250,53 +248,35 @@ fn doors_of(db: State) -> List<Text> {
   db.storefronts.all().values().filter(it => it.kind.leads_out()).map(it => it.junction_id)
 }
 
-// The walk's first step, with the others as its `later`.
-fn steps_along(
-  db: State,
-  walk: [Leg],
-  clock: MallClock,
-  warning: Warning?,
-  outset: ProofOnly<Outset>,
-) -> Step {
+fn steps_along(db: State, walk: [Leg], clock: MallClock, outset: ProofOnly<Outset>) -> Steps {
   proved require identical(outset.db, db) and identical(outset.clock, clock)
   proved require outset.is_safe(walk) and every leg in walk { routing.is_timed(leg, db, clock) }
   claim if has_all_junctions(db) { succeeds }
-  claim if succeeds {
-    begins(result, walk, outset) and goes_on(result, walk, outset) and result.warning == warning
+  claim if succeeds { are_steps_of(result, walk, outset) }
+
+  var steps = List<Step>()
+  for i in 0..walk.size {
+    invariant steps.size == i
+      and every j, step in steps { begins(step, walk[j..], outset.past(walk[..j])) }
+
+    steps.push(first_step(db, walk[i..], clock, proof_only(outset.past(walk[..i]))))
   }
 
-  var later = List<Step>()
-  for i in 1..walk.size {
-    invariant later.size == i - 1 and every j, step in later {
-      begins(step, walk[j + 1..], Outset { ..outset, start: walk[j].to })
-        and step.warning == warning
-    }
-
-    spec there = Outset { ..outset, start: walk[i - 1].to }
-    later.push(first_step(db, walk[i..], clock, warning, proof_only(there)))
-  }
-
-  Step { ..first_step(db, walk, clock, warning, outset), later }
+  steps
 }
 
-fn first_step(
-  db: State,
-  walk: [Leg],
-  clock: MallClock,
-  warning: Warning?,
-  outset: ProofOnly<Outset>,
-) -> Step {
+fn first_step(db: State, walk: [Leg], clock: MallClock, outset: ProofOnly<Outset>) -> Step {
   proved require identical(outset.db, db) and identical(outset.clock, clock)
   proved require outset.is_safe(walk) and every leg in walk { routing.is_timed(leg, db, clock) }
   claim if has_all_junctions(db) { succeeds }
-  claim if succeeds { begins(result, walk, outset) and result.warning == warning }
+  claim if succeeds { begins(result, walk, outset) }
 
   spare = routing.time_to_spare(walk, clock.now)
   proof routing.least_slack_is_deadline(spare, walk, outset)
+  too_late = spare.map(it => clock.now + it)
   leg = walk[0]
   passage = db.passages.get(leg.passage_id) else panic("a leg is made from a passage")
   Step {
-    planned_at: clock.now,
     from_id: leg.from,
     passage_id: leg.passage_id,
     sign: sign_from(leg.from, passage),
@@ -307,8 +287,7 @@ fn first_step(
     signs_left: walk.size,
     minutes_left: walk.sum(it => Int(it.minutes)),
     has_stairs_later: walk[1..].any(later => later.has_stairs),
-    deadline: spare.map(it => deadline_at(clock.now + it, clock)),
-    warning,
+    deadline: too_late.map(it => Deadline { at: clock.time_at(it), moment: it }),
   }
 }
 

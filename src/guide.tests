@@ -19,13 +19,18 @@ fn ask(seen: Str, destination: Str, needs: Needs) -> Directions {
   anonymous().send(Server.guide.directions(place(seen).junction_id, place(destination).id, needs))
 }
 
+fn itinerary(seen: Str, destination: Str, needs: Needs) -> Itinerary {
+  :follow(told) = ask(seen, destination, needs) else panic("there's a way")
+  told
+}
+
 // Follows the directions to their end without any time passing, and returns the signs.
 fn signs_followed(seen: Str, destination: Str, needs: Needs) -> List<Text> {
   var here = place(seen).junction_id, followed = List<Text>()
   goal = place(destination).id
-  while anonymous().send(Server.guide.directions(here, goal, needs)) is :follow(step) {
-    followed.push(step.sign)
-    here = step.next_id
+  while anonymous().send(Server.guide.directions(here, goal, needs)) is :follow(told) {
+    followed.push(told.steps[0].sign)
+    here = told.steps[0].next_id
   }
 
   followed
@@ -48,9 +53,9 @@ test "each sign is the one seen from her end, there and back, and after a restar
 test "she's sent her later signs too, each with its own time to set off by" {
   play(() => {
     _ = open_sample()
-    :follow(step) = ask("Starlight Cinema", "Mole Books", step_free) else panic("there's a way")
-    expect (step.sign, step.deadline?.at) == ("Lift to B1", some(clock("21:54")))
-    expect step.later.map(it => (it.sign, it.minutes_left, it.deadline?.at)) == [
+    steps = itinerary("Starlight Cinema", "Mole Books", step_free).steps
+    expect steps.map(it => (it.sign, it.minutes_left, it.deadline?.at)) == [
+      ("Lift to B1", 10, some(clock("21:54"))),
       ("Atrium", 8, some(clock("21:56"))),
       ("Fountain Plaza", 6, some(clock("21:58"))),
       ("Clock Hall & Trains", 4, none),
@@ -85,12 +90,12 @@ test "a passage is left out once she couldn't be through it by closing time" {
 
     // The gallery closes at 21:00. It's 3 minutes long, and 3 minutes from the station.
     wait_until_time("20:53:30")
-    :follow(step) = ask("Platform News", "Thread & Needle", any_way) else panic("there's a way")
+    step = copy itinerary("Platform News", "Thread & Needle", any_way).steps[0]
     expect (step.signs_left, step.minutes_left, step.has_stairs_later) == (2, 6, false)
     expect step.deadline == Deadline { at: clock("20:54"), moment: utc("2027-03-01T20:54") }
 
     wait_until_time("20:54")
-    :follow(detour) = ask("Platform News", "Thread & Needle", any_way) else panic("there's a way")
+    detour = copy itinerary("Platform News", "Thread & Needle", any_way).steps[0]
     expect (detour.signs_left, detour.minutes_left, detour.has_stairs_later) == (4, 8, true)
     expect ask("Platform News", "Thread & Needle", step_free) is :no_route(why)
       and why.opening?.at == clock("07:00")
@@ -121,8 +126,8 @@ test "she's warned if there's no way out when she arrives, or won't be within th
     ]
     for (of_day, warning) in cases {
       wait_until_time(of_day)
-      expect ask("Information Desk", "Thread & Needle", step_free) is :follow(step)
-        and (step.sign, step.warning) == ("East Gallery", warning)
+      told = itinerary("Information Desk", "Thread & Needle", step_free)
+      expect (told.steps[0].sign, told.stay.warning) == ("East Gallery", warning)
     }
   })
 }
@@ -132,11 +137,10 @@ test "a route is rechecked as of when it was planned, and never as of a time to 
     staff = open_sample()
     (desk, shop) = (place("Information Desk").junction_id, place("Thread & Needle").id)
     wait_until_time("20:56")
-    :follow(step) =
-      ask("Information Desk", "Thread & Needle", step_free) else panic("there's a way")
-    recheck = Server.guide.recheck(step.planned_at, desk, shop, step_free)
+    planned = itinerary("Information Desk", "Thread & Needle", step_free)
+    recheck = Server.guide.recheck(planned.planned_at, desk, shop, step_free)
     wait_until_time("20:58")
-    expect anonymous().send(recheck) == :follow(step)
+    expect anonymous().send(recheck) == :follow(planned)
     expect anonymous().send(Server.guide.recheck(utc("2027-03-02T12:00"), desk, shop, step_free))
       is :no_route(_)
     shut(staff, "East Gallery")
@@ -213,15 +217,11 @@ fn warning_for(drawn: [Drawn], doors: [Spot], goal: Int, needs: Needs, arrival: 
   if shut_in - arrival <= 60 { :leave_before(shown_at(shut_in)) } else { none }
 }
 
-fn deadline_for(minute: Int) -> Deadline {
-  Deadline { at: shown_at(minute), moment: moment_at(minute) }
-}
-
-// The step that would begin this way from junction 0, with one for each junction after that.
-fn Way.steps(self, drawn: [Drawn], left: Int, warning: Warning?) -> Step {
+// A step for each junction of this way, from junction 0.
+fn Way.steps(self, drawn: [Drawn], left: Int) -> List<Step> {
   var steps = List<Step>(), rest = copy self, here = 0
   while rest.passages.first() is some((first, minutes)) {
-    steps.push(rest.step(drawn, here, left, warning))
+    steps.push(rest.step(drawn, here, left))
     here = drawn[first].ends.0 + drawn[first].ends.1 - here
     rest = Way {
       passages: rest.passages[1..].map(((i, through)) => (i, through - minutes)),
@@ -229,15 +229,14 @@ fn Way.steps(self, drawn: [Drawn], left: Int, warning: Warning?) -> Step {
     }
   }
 
-  Step { ..steps[0], later: steps[1..] }
+  steps
 }
 
-fn Way.step(self, drawn: [Drawn], here: Int, left: Int, warning: Warning?) -> Step {
+fn Way.step(self, drawn: [Drawn], here: Int, left: Int) -> Step {
   (first, minutes) = @passages[0]
   next = drawn[first].ends.0 + drawn[first].ends.1 - here
   too_late = first_minute(left, 9, minute => not @is_open(drawn, minute))
   Step {
-    planned_at: moment_at(left),
     from_id: "{here}",
     passage_id: "{first}",
     sign: "{first} from {here}",
@@ -248,15 +247,17 @@ fn Way.step(self, drawn: [Drawn], here: Int, left: Int, warning: Warning?) -> St
     signs_left: @passages.size,
     minutes_left: @minutes,
     has_stairs_later: @passages[1..].any(((i, _)) => drawn[i].has_stairs),
-    deadline: too_late.map(it => deadline_for(it)),
-    warning,
+    deadline: too_late.map(it => Deadline { at: shown_at(it), moment: moment_at(it) }),
   }
 }
 
-// It's exact for two hours, and is never too late.
-fn check_shut_in(told: Deadline?, minute: Int?, arrival: Int) {
-  two_hours_on = moment_at(arrival + 120)
-  if minute.map(it => deadline_for(it)) is some(due) {
+// When she'd be shut in is exact for two hours, and is never too late.
+fn check_stay(stay: Stay, drawn: [Drawn], doors: [Spot], goal: Int, needs: Needs, arrival: Int) {
+  expect stay.warning == warning_for(drawn, doors, goal, needs, arrival)
+
+  (told, two_hours_on) = (stay.shut_in, moment_at(arrival + 120))
+  minute = shut_in_for(drawn, doors, goal, needs, arrival)
+  if minute.map(it => ShutIn { at: shown_at(it), moment: moment_at(it) }) is some(due) {
     expect told == due or (told is some(it) and two_hours_on < it.moment < due.moment)
   } else {
     expect told is not some(it) or it.moment > two_hours_on
@@ -277,21 +278,16 @@ test "all that she's told is what the model says" (
   if station is some(gate) { doors.push(gate) }
   :arrived(stay) =
     directions_at(db, mall.clock(db, moment_at(left)), "0", "0", needs) else panic("she's there")
-  expect stay.warning == warning_for(drawn, doors, 0, needs, left)
-  check_shut_in(stay.shut_in, shut_in_for(drawn, doors, 0, needs, left), left)
+  check_stay(stay, drawn, doors, 0, needs, left)
   for goal in 1..=4 {
     all_ways = ways(drawn, [0], goal, needs)
     told = directions_at(db, mall.clock(db, moment_at(left)), "0", "{goal}", needs)
     if least_minutes(drawn, goal, needs, left) is some(least) {
       quickest = all_ways.filter(it => it.minutes == least and it.is_open(drawn, left))
-      warning = warning_for(drawn, doors, goal, needs, left + least)
-      :follow(step) = told else panic("the model has a route")
-      expect quickest.map(it => it.steps(drawn, left, warning)).has(Step { ..step, shut_in: none })
-      check_shut_in(
-        step.shut_in,
-        shut_in_for(drawn, doors, goal, needs, left + least),
-        left + least,
-      )
+      :follow(Itinerary { planned_at, steps, stay: at_goal }) =
+        told else panic("the model has a route")
+      expect planned_at == moment_at(left) and quickest.any(it => it.steps(drawn, left) == steps)
+      check_stay(at_goal, drawn, doors, goal, needs, left + least)
       continue
     }
 
@@ -316,7 +312,8 @@ fn follow_signs(drawn: [Drawn], goal: Int, needs: Needs, left: Int) -> Int? {
   var here = 0, now = left, promised = Int.max_value()
   loop {
     told = directions_at(db, mall.clock(db, moment_at(now)), "{here}", "{goal}", needs)
-    :follow(step) = told else return if told is :arrived(_) { some(now) } else { none }
+    :follow(rest) = told else return if told is :arrived(_) { some(now) } else { none }
+    step = rest.steps[0]
     passage = drawn[step.passage_id.to_int() else panic("an id is a position")]
     expect is_open_throughout(passage, now, now + step.minutes)
     expect not passage.is_shut and not (needs.is_step_free and passage.has_stairs)

@@ -308,7 +308,8 @@ test "on whichever page she has ten seconds of signal, she then gets no sign tha
       if is_told_to_wait(tab) { continue }
       asking =
         Server.guide.directions(place(name).junction_id, place("Starlight Cinema").id, step_free)
-      :follow(step) = anonymous().send(asking) else panic("she has a sign, but there's no route")
+      :follow(fresh) = anonymous().send(asking) else panic("she has a sign, but there's no route")
+      step = fresh.steps[0]
       expect has_kept(tab, step.sign) and progress(tab)[0].ends_with("· {step.minutes_left} min")
     }
   })

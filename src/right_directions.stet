@@ -1,7 +1,7 @@
 // What it means for an answer to a visitor to be right. The claims in guide.stet go by these
 // definitions, which never run, and which call none of the code they judge.
 import tzdata
-import ./guide { Deadline, Directions, Opening, Step, Warning }
+import ./guide { Deadline, Directions, Itinerary, Opening, ShutIn, Stay, Step, Warning }
 import ./mall_clock { MallClock }
 import ./planner { Leg, length_of }
 import ./safe_walks { Outset }
@@ -14,18 +14,11 @@ pub spec fn is_right(directions: Directions, outset: Outset, destination_id: Str
   if outset.db.junctions.row(outset.start) is none { return directions is :unknown_start }
   goal = destination.junction_id
   if outset.start == goal {
-    return directions is :arrived(stay)
-      and is_true_warning(stay.warning, outset)
-      and is_true_shut_in(stay.shut_in, outset)
+    return directions is :arrived(stay) and is_true_stay(stay, outset)
   }
 
   match directions {
-    :follow(step) => outset.takes_at_least(step.minutes_left, goal)
-      and (any walk: List<Leg> {
-        outset.is_way_to(goal, walk) and begins(step, walk, outset) and goes_on(step, walk, outset)
-      })
-      and is_true_warning(step.warning, outset.arriving(goal, step.minutes_left))
-      and is_true_shut_in(step.shut_in, outset.arriving(goal, step.minutes_left))
+    :follow(itinerary) => is_quickest_way(itinerary, outset, goal)
     :no_route(why) => not outset.can_reach(goal)
       and is_true_opening(why.opening, outset, goal)
       and why.is_open_with_stairs == outset.with_stairs().can_reach(goal)
@@ -35,12 +28,27 @@ pub spec fn is_right(directions: Directions, outset: Outset, destination_id: Str
   }
 }
 
+spec fn is_quickest_way(itinerary: Itinerary, outset: Outset, goal: Str) -> Bool {
+  minutes = itinerary.steps[0].minutes_left
+  itinerary.planned_at == outset.clock.now
+    and outset.takes_at_least(minutes, goal)
+    and (any walk: List<Leg> {
+      outset.is_way_to(goal, walk) and are_steps_of(itinerary.steps, walk, outset)
+    })
+    and is_true_stay(itinerary.stay, outset.arriving(goal, minutes))
+}
+
+// Whether there's a step for each of the walk's legs, as true as if she stood at its junction.
+pub spec fn are_steps_of(steps: [Step], walk: [Leg], outset: Outset) -> Bool {
+  steps.size == walk.size
+    and every i, step in steps { begins(step, walk[i..], outset.past(walk[..i])) }
+}
+
 // Whether the step is this walk's first, and all that it says of the rest is true.
 pub spec fn begins(step: Step, walk: [Leg], outset: Outset) -> Bool {
   leg = walk.first() else return false
   passage = outset.db.passages.row(leg.passage_id) else return false
-  step.planned_at == outset.clock.now
-    and step.from_id == outset.start
+  step.from_id == outset.start
     and step.passage_id == leg.passage_id
     and (points_along(step, outset.start, passage.first, passage.second)
       or points_along(step, outset.start, passage.second, passage.first))
@@ -53,25 +61,14 @@ pub spec fn begins(step: Step, walk: [Leg], outset: Outset) -> Bool {
     and is_true_deadline(step.deadline, walk, outset)
 }
 
-// Whether the later steps are the rest of this walk, each as true as if she stood at its junction.
-pub spec fn goes_on(step: Step, walk: [Leg], outset: Outset) -> Bool {
-  step.later.size == walk.size - 1 and every i, later in step.later {
-    begins(later, walk[i + 1..], Outset { ..outset, start: walk[i].to })
-      and later.warning == step.warning
-  }
-}
-
 pub spec fn points_along(step: Step, here: Str, near: End, far: End) -> Bool {
   near.junction_id == here and near.sign == step.sign and far.junction_id == step.next_id
 }
 
 spec fn is_true_deadline(told: Deadline?, walk: [Leg], outset: Outset) -> Bool {
   deadline = told else return outset.is_deadline(none, walk)
-  outset.is_deadline(deadline.moment, walk) and is_shown_rightly(deadline, outset.clock)
-}
-
-spec fn is_shown_rightly(deadline: Deadline, clock: MallClock) -> Bool {
-  mall_clock.shows(clock.time_zone, deadline.moment, deadline.at)
+  outset.is_deadline(deadline.moment, walk)
+    and mall_clock.shows(outset.clock.time_zone, deadline.moment, deadline.at)
 }
 
 spec fn is_true_opening(told: Opening?, outset: Outset, goal: Str) -> Bool {
@@ -122,9 +119,13 @@ pub spec fn is_shut_in(outset: Outset) -> Bool {
   not has_way_out(outset) and any door: Text { is_door(outset.db, door) }
 }
 
+pub spec fn is_true_stay(stay: Stay, arrival: Outset) -> Bool {
+  is_true_warning(stay.warning, arrival) and is_true_shut_in(stay.shut_in, arrival)
+}
+
 // Whether she's warned just if she'd be shut in on arrival, or up to an hour after it, and is told
 // the first moment at which she would be.
-pub spec fn is_true_warning(told: Warning?, arrival: Outset) -> Bool {
+spec fn is_true_warning(told: Warning?, arrival: Outset) -> Bool {
   match told {
     none => every moment: Moment {
       if is_within_an_hour(moment, arrival) { not is_shut_in(arrival.at(moment)) }
@@ -146,9 +147,10 @@ spec fn is_within_an_hour(moment: Moment, arrival: Outset) -> Bool {
   0 <= moment.micros() - arrival.clock.now.micros() <= 3_600_000_000
 }
 
-pub spec fn is_true_shut_in(told: Deadline?, arrival: Outset) -> Bool {
-  deadline = told else return is_first_shut_in(none, arrival, 2h)
-  is_first_shut_in(deadline.moment, arrival, 2h) and is_shown_rightly(deadline, arrival.clock)
+spec fn is_true_shut_in(told: ShutIn?, arrival: Outset) -> Bool {
+  first = told else return is_first_shut_in(none, arrival, 2h)
+  is_first_shut_in(first.moment, arrival, 2h)
+    and mall_clock.shows(arrival.clock.time_zone, first.moment, first.at)
 }
 
 // Whether she has a way out from her arrival until that moment, and none then if it's within that
@@ -198,22 +200,24 @@ pub spec fn has_all_junctions(db: State) -> Bool {
 pub proof fn each_sign_gets_her_closer(
   outset: Outset,
   destination_id: Str,
-  step: Step,
+  itinerary: Itinerary,
   sets_off: Moment,
   arrives: Moment,
   next: Directions,
 ) {
+  spec step = itinerary.steps[0]
   spec waited = sets_off.micros() - outset.clock.now.micros()
   spec there = Outset { ..outset.at(arrives), start: step.next_id }
 
-  require is_right(:follow(step), outset, destination_id) and is_right(next, there, destination_id)
+  require is_right(:follow(itinerary), outset, destination_id)
+    and is_right(next, there, destination_id)
   require waited >= 0
   require waited == 0 or step.deadline is not some(deadline) or sets_off < deadline.moment
   require 0 <= arrives.micros() - sets_off.micros() <= 60_000_000 * step.minutes
 
   claim step.minutes >= 1
   claim next is :arrived(_)
-    or (next is :follow(then) and then.minutes_left <= step.minutes_left - step.minutes)
+    or (next is :follow(then) and then.steps[0].minutes_left <= step.minutes_left - step.minutes)
 
   spec goal = outset.db.storefronts.row(destination_id)?.junction_id else ""
   prove every walk: List<Leg> {
@@ -235,14 +239,14 @@ pub proof fn each_sign_gets_her_closer(
 pub proof fn no_warning_means_she_can_leave(
   outset: Outset,
   destination_id: Str,
-  step: Step,
+  itinerary: Itinerary,
   leaves: Moment,
 ) {
   spec goal = outset.db.storefronts.row(destination_id)?.junction_id else ""
-  spec arrives = outset.clock.now + 1m * step.minutes_left
+  spec arrives = outset.clock.now + 1m * itinerary.steps[0].minutes_left
   spec there = Outset { ..outset.at(leaves), start: goal }
 
-  require is_right(:follow(step), outset, destination_id) and step.warning is none
+  require is_right(:follow(itinerary), outset, destination_id) and itinerary.stay.warning is none
   require any id: Text {
     outset.db.storefronts.row(id)?.kind is some(:exit | :station)
   }

@@ -20,6 +20,11 @@ pub spec fn Outset.arriving(self, goal: Str, minutes: Int) -> Outset {
   Outset { ..@at(@clock.now + 1m * minutes), start: goal }
 }
 
+// The same visitor, if she already stood at the far end of these legs.
+pub spec fn Outset.past(self, legs: [Leg]) -> Outset {
+  Outset { ..self, start: stop_after(legs, @start) }
+}
+
 // The same visitor, if she didn't mind stairs.
 pub spec fn Outset.with_stairs(self) -> Outset {
   Outset { ..self, needs: Needs { ..@needs, is_step_free: false } }

@@ -55,8 +55,8 @@ await withServer(async () => {
   const needs = { is_step_free: true, has_extra_time: false };
   const ask = (what, shop) => timed(what, () => call("guide/directions", { here, destination_id: shop.id, needs }));
   const sign = await ask("a sign", open);
-  const { signs_left, later, planned_at } = sign.follow;
-  assert.deepEqual([signs_left, later.length], [55, 54]);
+  const { steps, planned_at } = sign.follow;
+  assert.deepEqual([steps[0].signs_left, steps.length], [55, 55]);
   const again = { planned_at, here, destination_id: open.id, needs };
   assert.deepEqual(await timed("rechecking its route", () => call("guide/recheck", again)), sign);
   assert.equal((await ask("no route, to a door that's too far", tooFar)).no_route.opening ?? null, null);

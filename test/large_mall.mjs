@@ -22,6 +22,6 @@ await withServer(async () => {
   const needs = { is_step_free: true, has_extra_time: false };
   await timed("a sign", async () => {
     const told = await call("guide/directions", { here: grid[0][1], destination_id, needs });
-    assert.deepEqual(told.follow.warning, { leave_before: clockIn(60) });
+    assert.deepEqual(told.follow.stay.warning, { leave_before: clockIn(60) });
   });
 });

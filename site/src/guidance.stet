@@ -4,7 +4,7 @@ import time
 import ../../share/hours { clock_text, date_text }
 import ../../share/needs { Needs }
 import ../../src/guide { Directions, NoRoute, Opening, Place, Stay, Step, Warning }
-import ./as_of { as_of, has_run_out, warning_for }
+import ./as_of { has_run_out, warning_as_of, warning_for }
 import ./instruction { Instruction }
 import ./kept_route
 import ./mall_time
@@ -26,13 +26,8 @@ pub view Guidance(places: [Place], destination: Place, here: Str, needs: Needs) 
 
   // A sign that she was sent is in her last route, which may have been rechecked since.
   live latest = if @has_no_signal and @sent is none | some(:follow(_)) { @kept } else { @sent }
-  live directions = if @latest is some(it) and mall_time.now is some(now) {
-    some(as_of(it, now))
-  } else {
-    none
-  }
-
-  live step = if @directions is some(:follow(next)) { some(next) } else { none }
+  live directions = if mall_time.now is none { none } else { @latest }
+  live step = if @directions is some(:follow(it)) { some(it.steps[0]) } else { none }
   live is_too_late = @step is some(it) and mall_time.now is some(now) and has_run_out(it, now)
   var shown: List<Step> = []
   live replaced = @shown.filter(it => it.passage_id != @step?.passage_id)
@@ -56,7 +51,7 @@ pub view Guidance(places: [Place], destination: Place, here: Str, needs: Needs) 
   // She may be halfway along a passage when her sign changes, and it may change again before she's
   // through, so each one that she's shown here is kept.
   task keep_sign {
-    restart on @step
+    restart on @step, @is_too_late
 
     current = @step else return
     if @is_too_late { return }
@@ -84,10 +79,13 @@ pub view Guidance(places: [Place], destination: Place, here: Str, needs: Needs) 
           "No signal. These are your last directions."
         </p>
       }
+      warning = warning_as_of(directions, now)
       match directions {
-        :follow(next) => {
+        :follow(itinerary) => {
+          next = itinerary.steps[0]
           <Instruction
             step={next}
+            warning={warning}
             now={now}
             was_shown={@shown.any(it => it.passage_id == next.passage_id)}
             places={places}
@@ -95,7 +93,7 @@ pub view Guidance(places: [Place], destination: Place, here: Str, needs: Needs) 
             needs={needs}
           />
         }
-        :arrived(stay) => <Arrival destination={destination} warning={stay.warning} needs={needs}/>
+        :arrived(_) => <Arrival destination={destination} warning={warning} needs={needs}/>
         :no_route(why) => <NoWay why={why} places={places} here={here} needs={needs}/>
         :unknown_start | :unknown_destination => {
           <h1>"The map has changed"</h1>

@@ -2,7 +2,7 @@
 import icons { Icon }
 import ../../share/hours { clock_text }
 import ../../share/needs { Needs }
-import ../../src/guide { Place, Step }
+import ../../src/guide { Place, Step, Warning }
 import ./as_of { has_run_out }
 import ./place_picker { PlaceLabel }
 import ./route_needs { walk_address }
@@ -14,6 +14,7 @@ const closes_soon = 30m
 
 pub view Instruction(
   step: Step,
+  warning: Warning?,
   now: Moment,
   was_shown: Bool,
   places: [Place],
@@ -45,7 +46,7 @@ pub view Instruction(
     <small>"Follow the sign"</small>
     <span>{step.sign}</span>
   </h1>
-  <ShutInWarning warning={step.warning} destination={destination} needs={needs}/>
+  <ShutInWarning warning={warning} destination={destination} needs={needs}/>
   if step.deadline is some(deadline) and deadline.moment - now <= closes_soon {
     <p class="alert warning deadline">
       "Set off before {clock_text(deadline.at)}. A passage on this route closes soon."

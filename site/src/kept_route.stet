@@ -10,14 +10,18 @@ pub var last: LastRoute? = none
 
 // Any answer but a sign shows that her route no longer agrees with the map.
 pub fn keep(sent: Directions, destination_id: Str, needs: Needs) {
-  @last = if sent is :follow(first) { LastRoute { first, destination_id, needs } } else { none }
+  @last = if sent is :follow(itinerary) {
+    LastRoute { itinerary, destination_id, needs }
+  } else {
+    none
+  }
 }
 
 pub fn forget() { @last = none }
 
 pub view KeepRouteTrue() {
   var is_due = false
-  live planned_at = @last?.first.planned_at
+  live planned_at = @last?.itinerary.planned_at
 
   task wait_until_due {
     restart on @planned_at
@@ -32,7 +36,10 @@ pub view KeepRouteTrue() {
 
 view Recheck(route: LastRoute) {
   live sent = Server.guide.recheck(
-    route.first.planned_at, route.first.from_id, route.destination_id, route.needs,
+    route.itinerary.planned_at,
+    route.itinerary.steps[0].from_id,
+    route.destination_id,
+    route.needs,
   )
 
   task take_answer {
