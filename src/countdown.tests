@@ -3,6 +3,7 @@
 import sim
 import test_tabs
 import server/scenarios { anonymous, wait }
+import ../share/getting_out { Warning }
 import ../share/hours { clock_text }
 import ./helpers/as_visitor { set_off, step_free, tap_on }
 import ./helpers/her_screen {
@@ -87,7 +88,7 @@ fn with_a_signal(by: Str, destination: Str) -> (List<Text>, List<Text>, List<Tex
   }
 }
 
-fn in_words(warning: guide.Warning?) -> List<Text> {
+fn in_words(warning: Warning?) -> List<Text> {
   match warning {
     none => []
     some(:no_way_out) => [cant_get_out]

@@ -3,7 +3,7 @@
 import calls
 import time { Date, TimeOfDay }
 import server/backend { Now }
-import ../share/getting_out { warn_within }
+import ../share/getting_out { ShutIn, Warning, warning_for }
 import ../share/kinds { Kind }
 import ../share/needs { Needs }
 import ./junctions
@@ -95,12 +95,6 @@ pub data Deadline { at: TimeOfDay, moment: Moment }
 // What she's told about getting out of her destination. The warning is for if she arrives as
 // planned, and her phone works out another from `shut_in` if she's later.
 pub data Stay { warning: Warning?, shut_in: ShutIn? }
-
-// When she'd first have no way out. The mall's clocks then show `at`, and the server's `moment`.
-pub data ShutIn { at: TimeOfDay, moment: Moment }
-
-// Her destination will have no way out when she arrives, or from some time soon after.
-pub type Warning = no_way_out | leave_before(TimeOfDay)
 
 // `shut_in` is exact for this long after her arrival. Beyond that it may be too early, since
 // looking further would slow every sign.
@@ -219,11 +213,9 @@ spec fn is_harmless(step: Step, db: State, needs: Needs, clock: MallClock) -> Bo
 fn stay_at(db: State, goal: Str, needs: Needs, arrival: MallClock) -> Stay {
   claim is_true_stay(result, Outset { db, start: goal, needs, clock: arrival })
 
-  shut_in = shut_in_at(db, goal, needs, arrival)
-  Stay {
-    warning: warning_of(shut_in, arrival),
-    shut_in: shut_in.map(it => ShutIn { at: arrival.time_at(it), moment: it }),
-  }
+  first = shut_in_at(db, goal, needs, arrival)
+  shut_in = first.map(it => ShutIn { at: arrival.time_at(it), moment: it })
+  Stay { warning: warning_for(arrival.now, shut_in), shut_in }
 }
 
 fn shut_in_at(db: State, goal: Str, needs: Needs, arrival: MallClock) -> Moment? {
@@ -232,12 +224,6 @@ fn shut_in_at(db: State, goal: Str, needs: Needs, arrival: MallClock) -> Moment?
   doors = doors_of(db)
   if doors.is_empty() { return none }
   routing.first_cut_off(db, goal, doors, needs, arrival, arrival.now + foresight)
-}
-
-fn warning_of(shut_in: Moment?, arrival: MallClock) -> Warning? {
-  first = try shut_in
-  if first > arrival.now + warn_within { return none }
-  if first == arrival.now { :no_way_out } else { :leave_before(arrival.time_at(first)) }
 }
 
 // The junctions that have an exit or a station.

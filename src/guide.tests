@@ -211,7 +211,13 @@ fn shut_in_for(drawn: [Drawn], doors: [Spot], goal: Int, needs: Needs, arrival: 
   first_minute(arrival, 1, minute => not ways_out.any(it => it.is_open(drawn, minute)))
 }
 
-fn warning_for(drawn: [Drawn], doors: [Spot], goal: Int, needs: Needs, arrival: Int) -> Warning? {
+fn modeled_warning(
+  drawn: [Drawn],
+  doors: [Spot],
+  goal: Int,
+  needs: Needs,
+  arrival: Int,
+) -> Warning? {
   shut_in = try shut_in_for(drawn, doors, goal, needs, arrival)
   if shut_in == arrival { return :no_way_out }
   if shut_in - arrival <= 60 { :leave_before(shown_at(shut_in)) } else { none }
@@ -253,7 +259,7 @@ fn Way.step(self, drawn: [Drawn], here: Int, left: Int) -> Step {
 
 // When she'd be shut in is exact for two hours, and is never too late.
 fn check_stay(stay: Stay, drawn: [Drawn], doors: [Spot], goal: Int, needs: Needs, arrival: Int) {
-  expect stay.warning == warning_for(drawn, doors, goal, needs, arrival)
+  expect stay.warning == modeled_warning(drawn, doors, goal, needs, arrival)
 
   (told, two_hours_on) = (stay.shut_in, moment_at(arrival + 120))
   minute = shut_in_for(drawn, doors, goal, needs, arrival)

@@ -1,7 +1,8 @@
 // What it means for an answer to a visitor to be right. The claims in guide.stet go by these
 // definitions, which never run, and which call none of the code they judge.
 import tzdata
-import ./guide { Deadline, Directions, Itinerary, Opening, ShutIn, Stay, Step, Warning }
+import ../share/getting_out { ShutIn, Warning }
+import ./guide { Deadline, Directions, Itinerary, Opening, Stay, Step }
 import ./mall_clock { MallClock }
 import ./planner { Leg, length_of }
 import ./safe_walks { Outset }

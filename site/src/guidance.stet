@@ -1,10 +1,11 @@
 // What a visitor at one junction should do next.
 import icons { Icon }
 import time
+import ../../share/getting_out { Warning }
 import ../../share/hours { clock_text, date_text }
 import ../../share/needs { Needs }
-import ../../src/guide { Directions, NoRoute, Opening, Place, Stay, Step, Warning }
-import ./as_of { has_run_out, warning_as_of, warning_for }
+import ../../src/guide { Directions, NoRoute, Opening, Place, Stay, Step }
+import ./as_of { has_run_out, warning_as_of }
 import ./instruction { Instruction }
 import ./kept_route
 import ./mall_time
@@ -114,7 +115,7 @@ pub view Guidance(places: [Place], destination: Place, here: Str, needs: Needs) 
 
 fn warn_alike(first: Stay, second: Stay) -> Bool {
   now = mall_time.now else return false
-  warning_for(now, first) == warning_for(now, second)
+  warning_as_of(:arrived(first), now) == warning_as_of(:arrived(second), now)
 }
 
 view Arrival(destination: Place, warning: Warning?, needs: Needs) {
