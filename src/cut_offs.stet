@@ -140,10 +140,9 @@ fn Network.new(db: State) -> Network {
     links.push(Link { week, has_stairs: passage.has_stairs })
   }
 
-  ways_out = db.storefronts.all().values().filter(it => it.kind.leads_out())
   Network {
     names: rows.map(((_, junction)) => junction.name),
-    doors: ways_out.map(it => positions[it.junction_id]),
+    doors: mall.doors(db).map(id => positions[id]),
     links,
     link_positions,
     weeks: weeks.keys(),
@@ -171,17 +170,17 @@ fn Network.newly_cut_off(
   after: [Moments],
   is_step_free: Bool,
 ) -> List<Size> {
-  still = @has_way_out(after, is_step_free)
+  still = @moments_with_way_out(after, is_step_free)
   var found = List<Size>()
-  for junction, had in @has_way_out(before, is_step_free) {
+  for junction, had in @moments_with_way_out(before, is_step_free) {
     if had != still[junction] { found.push(junction) }
   }
 
   found
 }
 
-// When each junction leads to an exit or a station.
-fn Network.has_way_out(self, open: [Moments], is_step_free: Bool) -> List<Moments> {
+// For each junction, the moments at which it leads to an exit or a station.
+fn Network.moments_with_way_out(self, open: [Moments], is_step_free: Bool) -> List<Moments> {
   var found = List.filled(@names.size, Moments(0)), to_visit = Deque<Size>()
   for door in @doors {
     found[door] = u64.max_value()

@@ -11,8 +11,8 @@ import ./mall
 import ./mall_clock { MallClock }
 import ./planner { Leg, Route, length_of }
 import ./right_directions {
-  are_least_minutes, are_steps_of, begins, exit_at, has_all_junctions, is_door, is_first_shut_in,
-  is_mall_clock, is_nearest_exit, is_right, is_true_stay, points_along,
+  are_least_minutes, are_steps_of, begins, exit_at, has_all_junctions, is_first_shut_in,
+  is_harmless, is_mall_clock, is_nearest_exit, is_right, is_true_stay,
 }
 import ./routing
 import ./safe_walks { Outset }
@@ -165,7 +165,8 @@ fn directions_at(
 
   claim if has_all_junctions(db) { succeeds }
 
-  // Each sign that she's sent is over a passage that's safe for her, at the end where she'll stand.
+  // is_right implies this. It's claimed as well since it states the harm of each sign directly, so
+  // it would catch a slip in what is_right means by a safe walk.
   claim if succeeds and result is :follow(itinerary) {
     itinerary.steps[0].from_id == here
       and every step in itinerary.steps { is_harmless(step, db, needs, clock) }
@@ -188,7 +189,7 @@ fn directions_at(
   }
 
   with_stairs = Needs { ..needs, is_step_free: false }
-  doors = doors_of(db)
+  doors = mall.doors(db)
   :no_route(NoRoute {
     opening: routing.next_chance(db, here, goal, needs, clock).map(it => Opening {
       date: clock.date_at(it),
@@ -199,15 +200,6 @@ fn directions_at(
     nearest_exit_id: nearest_exit(db, routes, proof_only(outset)),
     is_shut_in: not doors.is_empty() and not doors.any(door => routes.has(door)),
   })
-}
-
-spec fn is_harmless(step: Step, db: State, needs: Needs, clock: MallClock) -> Bool {
-  db.passages.row(step.passage_id) is some(passage)
-    and not (needs.is_step_free and passage.has_stairs)
-    and safe_walks.stays_open(db, step.passage_id, clock, step.minutes)
-    and step.minutes >= passage.minutes
-    and (points_along(step, step.from_id, passage.first, passage.second)
-      or points_along(step, step.from_id, passage.second, passage.first))
 }
 
 fn stay_at(db: State, goal: Str, needs: Needs, arrival: MallClock) -> Stay {
@@ -221,17 +213,9 @@ fn stay_at(db: State, goal: Str, needs: Needs, arrival: MallClock) -> Stay {
 fn shut_in_at(db: State, goal: Str, needs: Needs, arrival: MallClock) -> Moment? {
   claim is_first_shut_in(result, Outset { db, start: goal, needs, clock: arrival }, foresight)
 
-  doors = doors_of(db)
+  doors = mall.doors(db)
   if doors.is_empty() { return none }
   routing.first_cut_off(db, goal, doors, needs, arrival, arrival.now + foresight)
-}
-
-// The junctions that have an exit or a station.
-fn doors_of(db: State) -> List<Text> {
-  claim every junction_id: Text { result.has(junction_id) == is_door(db, junction_id) }
-  claim result.is_empty() or is_door(db, result[0])
-
-  db.storefronts.all().values().filter(it => it.kind.leads_out()).map(it => it.junction_id)
 }
 
 fn steps_along(db: State, walk: [Leg], clock: MallClock, outset: ProofOnly<Outset>) -> Steps {

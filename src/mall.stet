@@ -6,6 +6,7 @@ import server/backend { Now, Staff }
 import ../share/names { Name, key_of }
 import ./blank_names
 import ./mall_clock { MallClock }
+import ./right_directions { is_door }
 import ./roles
 import ./state { State }
 
@@ -43,6 +44,14 @@ export mutation empty_map(staff: Staff, edit db: State, mall_name: Text) {
 }
 
 pub fn clock(db: State, now: Moment) -> MallClock { MallClock(db.mall.time_zone, now) }
+
+// The junctions that have an exit or a station.
+pub fn doors(db: State) -> List<Text> {
+  claim every junction_id: Text { result.has(junction_id) == is_door(db, junction_id) }
+  claim result.is_empty() or is_door(db, result[0])
+
+  db.storefronts.all().values().filter(it => it.kind.leads_out()).map(it => it.junction_id)
+}
 
 pub fn known_zone(zone_name: Str) -> Text {
   if tzdata.load(zone_name) is none {

@@ -2,6 +2,7 @@
 // definitions, which never run, and which call none of the code they judge.
 import tzdata
 import ../share/getting_out { ShutIn, Warning }
+import ../share/needs { Needs }
 import ./guide { Deadline, Directions, Itinerary, Opening, Stay, Step }
 import ./mall_clock { MallClock }
 import ./planner { Leg, length_of }
@@ -62,7 +63,7 @@ pub spec fn begins(step: Step, walk: [Leg], outset: Outset) -> Bool {
     and is_true_deadline(step.deadline, walk, outset)
 }
 
-pub spec fn points_along(step: Step, here: Str, near: End, far: End) -> Bool {
+spec fn points_along(step: Step, here: Str, near: End, far: End) -> Bool {
   near.junction_id == here and near.sign == step.sign and far.junction_id == step.next_id
 }
 
@@ -194,6 +195,16 @@ pub spec fn has_all_junctions(db: State) -> Bool {
 }
 
 // ## What right directions mean for her
+
+// Whether the sign is over a passage that's safe for her, at the end where she'll stand.
+pub spec fn is_harmless(step: Step, db: State, needs: Needs, clock: MallClock) -> Bool {
+  db.passages.row(step.passage_id) is some(passage)
+    and not (needs.is_step_free and passage.has_stairs)
+    and safe_walks.stays_open(db, step.passage_id, clock, step.minutes)
+    and step.minutes >= passage.minutes
+    and (points_along(step, step.from_id, passage.first, passage.second)
+      or points_along(step, step.from_id, passage.second, passage.first))
+}
 
 // She's never stranded on the way, or sent round in circles. Say that she follows a sign at once,
 // or before its deadline, and is no slower than it allows. Unless staff change the map, her next
