@@ -21,7 +21,7 @@ pub fn warning_as_of(directions: Directions, now: Moment) -> Warning? {
   }
 }
 
-fn warning_on_arrival(arrival: Moment, stay: Stay) -> Warning? {
+pub fn warning_on_arrival(arrival: Moment, stay: Stay) -> Warning? {
   // It isn't known how much earlier she'd have to be to have a way out.
   if stay.warning is some(:no_way_out) { return :no_way_out }
 

@@ -4,10 +4,10 @@ import time
 import ../../share/getting_out { Warning }
 import ../../share/hours { clock_text, date_text }
 import ../../share/needs { Needs }
-import ../../src/guide { Directions, NoRoute, Opening, Place, Stay, Step }
+import ../../src/guide { NoRoute, Opening, Place, Step }
 import ./as_of { has_run_out, warning_as_of }
 import ./instruction { Instruction }
-import ./kept_route
+import ./last_route
 import ./mall_time
 import ./place_picker { PlaceLabel }
 import ./route_needs { walk_address }
@@ -23,7 +23,7 @@ pub view Guidance(places: [Place], destination: Place, here: Str, needs: Needs) 
   live is_answered = @sent is not none and mall_time.now is not none and not mall_time.is_silent
   live has_no_signal =
     @has_waited and not @is_answered and @sent.failure?.kind is none | some(:unreachable)
-  live kept = kept_route.last?.directions(here, destination, needs)
+  live kept = last_route.directions(here, destination, needs)
 
   // A sign that she was sent is in her last route, which may have been rechecked since.
   live latest = if @has_no_signal and @sent is none | some(:follow(_)) { @kept } else { @sent }
@@ -36,9 +36,7 @@ pub view Guidance(places: [Place], destination: Place, here: Str, needs: Needs) 
   task take_answer {
     restart on @sent
 
-    answer = @sent else return
-    if answer is :arrived(stay) and @kept is some(:arrived(it)) and warn_alike(it, stay) { return }
-    kept_route.keep(answer, destination.id, needs)
+    if @sent is some(answer) { last_route.take_answer(answer, here, destination, needs) }
   }
 
   task wait_for_answer {
@@ -111,11 +109,6 @@ pub view Guidance(places: [Place], destination: Place, here: Str, needs: Needs) 
     <Icon name={icons.compass}/>
     "I'm lost"
   </a>
-}
-
-fn warn_alike(first: Stay, second: Stay) -> Bool {
-  now = mall_time.now else return false
-  warning_as_of(:arrived(first), now) == warning_as_of(:arrived(second), now)
 }
 
 view Arrival(destination: Place, warning: Warning?, needs: Needs) {

@@ -1,7 +1,7 @@
 // What all the screens share.
 import widgets/dialog
 import widgets/toasts
-import ./kept_route { KeepRouteTrue }
+import ./last_route { KeepRouteTrue }
 import ./sign_in { SignInAgain }
 
 pub view Layout(children: view()) {

@@ -1,7 +1,7 @@
 // A visitor says what she can see, and then where she wants to go.
 import router
 import ../../src/guide
-import ./kept_route
+import ./last_route
 import ./place_picker { PlaceLabel, PlacePicker }
 import ./route_needs { NeedsSwitches, walk_address }
 import ./visitor_layout { VisitorLayout }
@@ -50,7 +50,7 @@ view DestinationScreen(
       places={@places.filter(place => place.id != start_id)}
       minutes={@minutes}
       on.pick={
-        kept_route.forget()
+        last_route.forget()
         router.push(walk_address(value.id, @here, @needs))
       }
     />
