@@ -8,10 +8,11 @@ import ../../src/guide { NoRoute, Opening, Place, Step }
 import ./as_of { has_run_out, warning_as_of }
 import ./instruction { Instruction }
 import ./last_route
-import ./mall_time
 import ./place_picker { PlaceLabel }
 import ./route_needs { walk_address }
+import ./server_time
 import ./shut_in { ShutInHere, ShutInWarning }
+import ./signal
 
 // She waits for an answer for three seconds, less the time that it takes to draw a sign.
 const patience = 3s - 50ms
@@ -20,16 +21,16 @@ pub view Guidance(places: [Place], destination: Place, here: Str, needs: Needs) 
   // This isn't awaited, so that an answer for other needs is never left on the screen.
   live sent = Server.guide.directions(here, destination.id, needs)
   var has_waited = false
-  live is_answered = @sent is not none and mall_time.now is not none and not mall_time.is_silent
+  live is_answered = @sent is not none and server_time.now is not none and not signal.is_silent
   live has_no_signal =
     @has_waited and not @is_answered and @sent.failure?.kind is none | some(:unreachable)
   live kept = last_route.directions(here, destination, needs)
 
   // A sign that she was sent is in her last route, which may have been rechecked since.
   live latest = if @has_no_signal and @sent is none | some(:follow(_)) { @kept } else { @sent }
-  live directions = if mall_time.now is none { none } else { @latest }
+  live directions = if server_time.now is none { none } else { @latest }
   live step = if @directions is some(:follow(it)) { some(it.steps[0]) } else { none }
-  live is_too_late = @step is some(it) and mall_time.now is some(now) and has_run_out(it, now)
+  live is_too_late = @step is some(it) and server_time.now is some(now) and has_run_out(it, now)
   var shown: List<Step> = []
   live replaced = @shown.filter(it => it.passage_id != @step?.passage_id)
 
@@ -71,7 +72,7 @@ pub view Guidance(places: [Place], destination: Place, here: Str, needs: Needs) 
     </div>
   }
   <div class="stack" aria-live="polite">
-    if @directions is some(directions) and mall_time.now is some(now) {
+    if @directions is some(directions) and server_time.now is some(now) {
       if @has_no_signal and not @is_too_late {
         <p class="alert">
           <Icon name={icons.wifi_off}/>

@@ -3,7 +3,7 @@
 import ../../share/needs { Needs }
 import ../../src/guide { Directions, Itinerary, Place, Stay }
 import ./as_of { warning_on_arrival }
-import ./mall_time
+import ./server_time
 
 data LastRoute { itinerary: Itinerary, destination_id: Text, needs: Needs }
 
@@ -55,7 +55,7 @@ pub fn take_answer(answer: Directions, here: Str, destination: Place, needs: Nee
 }
 
 fn warn_alike(first: Stay, second: Stay) -> Bool {
-  now = mall_time.now else return false
+  now = server_time.now else return false
   warning_on_arrival(now, first) == warning_on_arrival(now, second)
 }
 

@@ -3,16 +3,18 @@ import icons { Icon }
 import notices { Notices }
 import ./known_mall { known_mall }
 import ./layout { Layout }
-import ./mall_time { KeepTime }
+import ./server_time { KeepTime }
+import ./signal { KeepInTouch }
 
 pub view VisitorLayout(children: view()) in Layout {
   live mall = known_mall()
 
   <KeepTime/>
+  <KeepInTouch/>
   <div class="visitor">
     <header>
       <a href="/"><span class="logo"><Icon name={icons.signpost}/></span>{@mall.name}</a>
-      if mall_time.is_silent {
+      if signal.is_silent {
         <span class="no-signal"><Icon name={icons.wifi_off}/>"No signal"</span>
       }
     </header>
