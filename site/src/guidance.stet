@@ -1,4 +1,4 @@
-// What a visitor at one junction should do next.
+// Draws what a visitor at one junction should do next.
 import icons { Icon }
 import time
 import ../../share/getting_out { Warning }
@@ -6,88 +6,40 @@ import ../../share/hours { clock_text, date_text }
 import ../../share/needs { Needs }
 import ../../src/guide { NoRoute, Opening, Place, Step }
 import ./as_of { has_run_out, warning_as_of }
+import ./best_directions { best_directions }
 import ./instruction { Instruction }
-import ./last_route
 import ./place_picker { PlaceLabel }
 import ./route_needs { walk_address }
 import ./server_time
+import ./shown_signs { shown_signs }
 import ./shut_in { ShutInHere, ShutInWarning }
-import ./signal
-
-// She waits for an answer for three seconds, less the time that it takes to draw a sign.
-const patience = 3s - 50ms
 
 pub view Guidance(places: [Place], destination: Place, here: Str, needs: Needs) {
-  // This isn't awaited, so that an answer for other needs is never left on the screen.
-  live sent = Server.guide.directions(here, destination.id, needs)
-  var has_waited = false
-  live is_answered = @sent is not none and server_time.now is not none and not signal.is_silent
-  live has_no_signal =
-    @has_waited and not @is_answered and @sent.failure?.kind is none | some(:unreachable)
-  live kept = last_route.directions(here, destination, needs)
-
-  // A sign that she was sent is in her last route, which may have been rechecked since.
-  live latest = if @has_no_signal and @sent is none | some(:follow(_)) { @kept } else { @sent }
-  live directions = if server_time.now is none { none } else { @latest }
-  live step = if @directions is some(:follow(it)) { some(it.steps[0]) } else { none }
-  live is_too_late = @step is some(it) and server_time.now is some(now) and has_run_out(it, now)
-  var shown: List<Step> = []
-  live replaced = @shown.filter(it => it.passage_id != @step?.passage_id)
-
-  task take_answer {
-    restart on @sent
-
-    if @sent is some(answer) { last_route.take_answer(answer, here, destination, needs) }
-  }
-
-  task wait_for_answer {
-    restart on @sent
-
-    @has_waited = false
-    await sleep(patience)
-    @has_waited = true
-  }
-
-  // She may be halfway along a passage when her sign changes, and it may change again before she's
-  // through, so each one that she's shown here is kept.
-  task keep_sign {
-    restart on @step, @is_too_late
-
-    current = @step else return
-    if @is_too_late { return }
-    @shown.retain(it => it.passage_id != current.passage_id)
-    @shown.push(current)
-  }
+  live best = best_directions(here, destination, needs)
+  live step = if @best.directions is some(:follow(it)) { some(it.steps[0]) } else { none }
+  live signs = shown_signs(@step)
 
   <p class="heading-for">"To " <strong>{destination.name}</strong></p>
-  if not @replaced.is_empty() {
-    <div class="alert warning changed" role="alert">
-      <strong>"Your directions have changed."</strong>
-      for earlier in @replaced key earlier.passage_id {
-        <p>"Had you already followed “{earlier.sign}”?"</p>
-        <a href={walk_address(destination.id, earlier.next_id, needs)}>
-          "Yes, and I've reached {earlier.next_name}"
-        </a>
-      }
-    </div>
+  if not @signs.replaced.is_empty() {
+    <DirectionsChanged replaced={@signs.replaced} destination={destination} needs={needs}/>
   }
   <div class="stack" aria-live="polite">
-    if @directions is some(directions) and server_time.now is some(now) {
-      if @has_no_signal and not @is_too_late {
+    if @best.directions is some(directions) and server_time.now is some(now) {
+      is_too_late = @step is some(it) and has_run_out(it, now)
+      warning = warning_as_of(directions, now)
+      if @best.has_no_signal and not is_too_late {
         <p class="alert">
           <Icon name={icons.wifi_off}/>
           "No signal. These are your last directions."
         </p>
       }
-      warning = warning_as_of(directions, now)
       match directions {
         :follow(itinerary) => {
-          next = itinerary.steps[0]
           <Instruction
-            step={next}
+            step={itinerary.steps[0]}
             warning={warning}
             now={now}
-            was_shown={@shown.any(it => it.passage_id == next.passage_id)}
+            was_shown={@signs.was_shown}
             places={places}
             destination={destination}
             needs={needs}
@@ -100,16 +52,28 @@ pub view Guidance(places: [Place], destination: Place, here: Str, needs: Needs) 
           <p>"Tell us what you can see, and we'll find you again."</p>
         }
       }
-    } else if @has_no_signal {
+    } else if @best.has_no_signal {
       <p class="waiting">"You need a signal for new directions."</p>
     } else {
-      <p class="waiting">{@sent.failure?.message else "Finding your next sign…"}</p>
+      <p class="waiting">{@best.failure?.message else "Finding your next sign…"}</p>
     }
   </div>
   <a class="button big" href={walk_address(destination.id, here, needs, is_lost: true)}>
     <Icon name={icons.compass}/>
     "I'm lost"
   </a>
+}
+
+view DirectionsChanged(replaced: [Step], destination: Place, needs: Needs) {
+  <div class="alert warning changed" role="alert">
+    <strong>"Your directions have changed."</strong>
+    for earlier in replaced key earlier.passage_id {
+      <p>"Had you already followed “{earlier.sign}”?"</p>
+      <a href={walk_address(destination.id, earlier.next_id, needs)}>
+        "Yes, and I've reached {earlier.next_name}"
+      </a>
+    }
+  </div>
 }
 
 view Arrival(destination: Place, warning: Warning?, needs: Needs) {

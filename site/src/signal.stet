@@ -1,8 +1,11 @@
 // Judges whether she has a signal, by whether the server answers.
 import router
 import tab
+import ../../share/needs { Needs }
 import ../../src/guide
 import ./server_time
+
+// ## On any of her screens
 
 // Readings come every two seconds, so after this long with none the connection may have died.
 const silence = 4s
@@ -43,5 +46,31 @@ pub view KeepInTouch() {
     @is_silent = false
     server_time.set_by(reading, came_at)
     if server_time.seems_old(reading, came_at) { @asked_at = came_at }
+  }
+}
+
+// ## At a junction
+
+// She waits for an answer for three seconds, less the time that it takes to draw a sign.
+const patience = 3s - 50ms
+
+// Asks the server for her directions, and says when she should stop waiting for them.
+pub helper server_answer(here: Str, destination_id: Str, needs: Needs) {
+  // This isn't awaited, so that an answer for other needs is never left on the screen.
+  pub live sent = Server.guide.directions(here, destination_id, needs)
+  pub live failure = @sent.failure
+
+  var has_waited = false
+  live is_answered = @sent is not none and server_time.now is not none and not @is_silent
+
+  pub live has_no_signal =
+    @has_waited and not @is_answered and @failure?.kind is none | some(:unreachable)
+
+  task wait_for_answer {
+    restart on @sent
+
+    @has_waited = false
+    await sleep(patience)
+    @has_waited = true
   }
 }
