@@ -10,6 +10,9 @@ import ./mall
 import ./state { End, Junction, Minutes, Passage, State, Storefront }
 
 // `time_zone` is the staff's device's, which is used unless they've chosen one.
+//
+// The checks for blank names never fail here. They let State.rules be proved of this mutation too,
+// since the prover can't work out whether each constant below shows something.
 export mutation load(_: Staff, edit db: State, edit tx: Tx, time_zone: Text) {
   if db.junctions.size() > 0 {
     fail calls.invalid("The sample only goes into an empty map.")
