@@ -1,5 +1,6 @@
-// When a passage is open, as the mall's clocks show it.
-import time { Date, TimeOfDay }
+// A week of opening hours as the mall's clocks show them, and the arithmetic of when it next opens
+// or closes. src/calendar.stet adds closures, and time_text.stet has the wording.
+import time { TimeOfDay }
 
 pub const ms_in_a_day = 86_400_000
 pub const ms_in_a_week = 7 * ms_in_a_day
@@ -12,11 +13,6 @@ pub fn ms_between(earlier: TimeOfDay, later: TimeOfDay) -> Int {
   difference = later.ms_since_midnight() - earlier.ms_since_midnight()
   if difference < 0 { difference + ms_in_a_day } else { difference }
 }
-
-// Signs in the mall use the 24-hour clock, so the app does too.
-pub fn clock_text(at: TimeOfDay) -> Text { "{at.hour.zero_pad(2)}:{at.minute.zero_pad(2)}" }
-
-fn Hours.label(self) -> Text { "{clock_text(@opens)}–{clock_text(@closes)}" }
 
 // ## A week
 
@@ -33,10 +29,6 @@ pub data Days {
 }
 
 pub type Week = always_open | every_day(Hours) | by_day(Days)
-
-pub const weekday_names: [Str; 7] = [
-  "Monday", "Tuesday", "Wednesday", "Thursday", "Friday", "Saturday", "Sunday",
-]
 
 pub fn Days.all_alike(day: Day) -> Days {
   Days {
@@ -181,40 +173,6 @@ fn Week.on(self, weekday: Int) -> Day {
     :always_open => :all_day
     :every_day(hours) => :open(hours)
     :by_day(days) => days.in_order()[weekday]
-  }
-}
-
-// ## In words
-
-// Such as "Monday 8 March".
-pub fn date_text(date: Date) -> Text {
-  "{weekday_names[date.weekday() - 1]} {date.day} {time.month_names[date.month - 1]}"
-}
-
-// Days in a row that have the same hours are given together.
-pub fn Week.label(self) -> Text {
-  days = match self {
-    :always_open => return "Always open"
-    :every_day(hours) => return hours.label()
-    :by_day(each_day) => each_day.in_order()
-  }
-
-  var parts = List<Text>(), first = 0
-  for last, day in days {
-    if days.get(last + 1) == day { continue }
-    through = if first == last { "" } else { "–{weekday_names[last][..3]}" }
-    parts.push("{weekday_names[first][..3]}{through} {day.label()}")
-    first = last + 1
-  }
-
-  parts.join(", ")
-}
-
-fn Day.label(self) -> Text {
-  match self {
-    :closed => "closed"
-    :all_day => "all day"
-    :open(hours) => hours.label()
   }
 }
 

@@ -30,7 +30,6 @@ test "hours may run past midnight" {
   expect late.next_closing(each(march(1, "23:50"), march(2, "00:10"))) == march(2, "00:30")
   closed = march(2, each("00:30", "04:59"))
   expect late.next_closing(closed) == closed
-  expect late.label() == "05:00–00:30"
 }
 
 test "each weekday goes by its own hours" {
@@ -66,11 +65,4 @@ test "hours that touch or overlap run together" {
   unbroken = week_of(:all_day, day("00:00", "23:00"), :all_day)
   expect unbroken.next_closing(march(7, "00:00")) == march(13, "23:00")
   expect week_of(:all_day, :all_day, :all_day).next_closing(march(3, "12:00")) is none
-}
-
-test "days in a row that have the same hours are written together" {
-  expect week_of(day("07:00", "21:00"), day("07:00", "21:00"), :closed).label()
-    == "Mon–Sat 07:00–21:00, Sun closed"
-  expect week_of(:closed, :all_day, day("10:00", "01:00")).label()
-    == "Mon–Fri closed, Sat all day, Sun 10:00–01:00"
 }

@@ -4,7 +4,7 @@ import sim
 import test_tabs
 import server/scenarios { anonymous, wait }
 import ../share/getting_out { Warning }
-import ../share/hours { clock_text }
+import ../share/time_text { clock_text }
 import ./helpers/as_visitor { set_off, step_free, tap_on }
 import ./helpers/her_screen {
   cant_get_out, deadlines, headlines, leave_before, set_off_before, signs,

@@ -1,8 +1,9 @@
 // Staff enter the passages between junctions, and shut one that can't be used.
 import calls { Edit, Seen }
 import server/backend { Now, Staff, Tx }
-import ../share/hours { Hours, Week, weekday_names }
+import ../share/hours { Hours, Week }
 import ../share/names { Sign, key_of }
+import ../share/time_text { weekday_names }
 import ./blank_names
 import ./calendar { Calendar }
 import ./closures

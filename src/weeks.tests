@@ -3,6 +3,7 @@
 import test_tabs { BrowserTab, css }
 import server/scenarios { TestClient }
 import ../share/hours { daily, day, week_of }
+import ../share/time_text { weekday_names }
 import ./helpers/as_staff { set_week, set_zone }
 import ./helpers/as_visitor { ask_at, gallery_walk_at }
 import ./helpers/her_screen { has_route_next, headlines, leave_before, set_off_before, signs }
@@ -48,7 +49,7 @@ test "a week of seven closed days is refused" {
     staff = open_sample()
     tab = open_panel(staff, "East Gallery")
     tab.click("Different by day")
-    for name in hours.weekday_names { tab.type(name, "Closed") }
+    for name in weekday_names { tab.type(name, "Closed") }
     tab.click("Save")
     expect tab.texts(css(".field-error")) == ["Open it on at least one day, or shut it instead."]
     expect passage_signed(staff, "East Gallery").details.hours == daily("07:00", "21:00")

@@ -1,6 +1,6 @@
 // How closures and their passages are written on the staff's screens.
 import zone { LocalTime }
-import ../../share/hours { clock_text, date_text }
+import ../../share/time_text { clock_text, date_text }
 import ../../src/closures { ClosureDetails }
 import ../../src/junctions { Junction }
 import ../../src/passages { Passage }

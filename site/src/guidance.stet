@@ -2,8 +2,8 @@
 import icons { Icon }
 import time
 import ../../share/getting_out { Warning }
-import ../../share/hours { clock_text, date_text }
 import ../../share/needs { Needs }
+import ../../share/time_text { clock_text, date_text }
 import ../../src/guide { NoRoute, Opening, Place, Step }
 import ./as_of { has_run_out, warning_as_of }
 import ./best_directions { best_directions }

@@ -1,8 +1,8 @@
 // One instruction: the sign to follow, and what she'll see at the other end.
 import icons { Icon }
 import ../../share/getting_out { Warning }
-import ../../share/hours { clock_text }
 import ../../share/needs { Needs }
+import ../../share/time_text { clock_text }
 import ../../src/guide { Place, Step }
 import ./as_of { has_run_out }
 import ./place_picker { PlaceLabel }

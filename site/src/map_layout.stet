@@ -1,7 +1,7 @@
 // The staff's map, which stays in place while the panel beside it changes.
 import icons { Icon }
 import router
-import ../../share/hours { clock_text }
+import ../../share/time_text { clock_text }
 import ../../src/junctions
 import ../../src/mall
 import ../../src/passages

@@ -2,6 +2,7 @@
 import fields
 import icons { Icon }
 import extra/data_table { DataTable }
+import ../../share/time_text { week_text }
 import ../../src/junctions { Junction }
 import ../../src/passages { Closed, Passage }
 import ./junction_select { junction_name }
@@ -72,7 +73,7 @@ fn row_for(passage: Passage, all_junctions: [Junction], closed: Map<Text, Closed
     signs: "“{details.first.sign}”, and back “{details.second.sign}”",
     minutes: details.minutes,
     access: if details.has_stairs { "Stairs" } else { "Step-free" },
-    hours: details.hours.label(),
+    hours: week_text(details.hours),
     status: status_of(passage, closed).label,
   }
 }

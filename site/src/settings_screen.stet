@@ -1,10 +1,10 @@
-// Staff set the mall's name, and the time zone that its closing times go by.
+// Staff set the mall's name, and the time zone that its hours and closures go by.
 import editing { Draft }
 import router
 import text_search
 import widgets/combobox { Option }
 import widgets/toasts
-import ../../share/hours { clock_text }
+import ../../share/time_text { clock_text }
 import ../../src/account
 import ../../src/mall
 import ./layout { Field }

@@ -1,8 +1,8 @@
 // What a visitor is told when she has no way out, or won't have one from her destination.
 import icons { Icon }
 import ../../share/getting_out { Warning }
-import ../../share/hours { clock_text }
 import ../../share/needs { Needs }
+import ../../share/time_text { clock_text }
 import ../../src/guide { Place }
 
 // Each <bdi> keeps a name that's written from right to left from reordering the time after it.

@@ -12,7 +12,7 @@ pub table Problem | advice: Str {
 
 pub data Finding { junction: Junction, problem: Problem }
 
-// Passages that staff have shut are left out, but daily closing times aren't considered. The worst
+// Passages that staff have shut are left out, but hours and closures aren't considered. The worst
 // findings come first, and each junction has at most one.
 pub fn findings(
   all_junctions: [Junction],
