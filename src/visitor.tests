@@ -1,7 +1,9 @@
 // A visitor uses the page in the sample mall. Each figure was worked out by hand from sample.stet.
 import test_tabs { BrowserTab, css, open_tab }
-import server/scenarios
-import ./helpers/as_visitor { pick }
+import server/scenarios { becomes_true, wait }
+import ./account { sign_in_by_form }
+import ./helpers/as_visitor { pick, set_off }
+import ./helpers/her_screen { progress, signs }
 import ./helpers/sample_mall { open_sample }
 import ./main { play }
 
@@ -44,5 +46,22 @@ test "destinations of one kind are listed nearest first, with minutes that follo
     tab.click("Food")
     tab.type("Destination", "ramen")
     expect tab.texts(css(".distance")) == ["No route now"]
+  })
+}
+
+test "README.md's example gives the same first sign at any time of day" {
+  set_time_limit(2m)
+  hours_on = each(0, 12, 14, 18)  // By the last, at 03:00, every passage that has hours is closed.
+  play(() => {
+    wait(1h * hours_on)
+    office = open_tab("/office")
+    sign_in_by_form(office, "admin", "a-password")
+    office.click("Load a sample mall")
+    expect becomes_true(3s, () => office.is_visible("Junctions"))
+
+    tab = set_off("Petal & Stem", "Starlight Cinema")
+    expect signs(tab) == ["Garden Steps to B2"] and progress(tab) == ["2 signs to go · 3 min"]
+    tab.click("I've reached Sunken Garden")
+    expect signs(tab) == ["Cinema"]
   })
 }
