@@ -16,13 +16,13 @@ Routes:
 - No route uses a passage that's shut by hand, outside its hours or under a closure, at any moment from when she sets off until she's through it. So she never waits at a shutter, and it isn't enough to be through just as it closes.
 - She gets the quickest route that keeps those rules, and is told there's none only if there's none. She's then told exactly when her first route comes, if that's before this time next week by the mall's clocks.
 - She is shown one sign at a time, and it's the one seen from the end where she stands, with or without a signal.
-- A sign's time to set off is exact. If she sets off before it and keeps her pace, she's through every passage before it closes. The sign is never up after that time, even if that stops her with no signal.
+- A sign's **time to set off** is exact, and is shown as it draws near, with or without a signal. If she sets off before it and keeps her pace, she's through every passage before it closes. With no signal the sign stays up until then, even if staff shut its passage, and never longer, even if that leaves her with none. That goes by the server's clock, so it's never late, however slow an answer, and after a prompt one it's a few seconds early at most. If she'd seen the sign, she can still say that she had set off, and go on from the next junction.
 - Once the guide has been on her screen, on any of its pages, with a good signal for ten seconds after staff's change, she's never sent by a route that the change rules out.
 
 Getting out again:
 - She has a **way out** of a junction at a given moment if, asking then with her needs, she'd get a route to some exit or station. One at that same junction counts, and so does a passage that will have opened by then. A map with no exit and no station gives none of the warnings below.
 - Her **arrival** is now plus her route's minutes, or now if she's there.
-- Directions to a place where she'd have no way out, on arrival or up to an hour after, always carry a **warning,** and no others do. It says that she won't be able to get out, or else gives the first moment at which she'd have no way out as the time to leave before. It never changes which route she gets, since she may work there.
+- Directions to a place where she'd have no way out, on arrival or up to an hour after, always carry a **warning,** and no others do. It's above the button that takes her on, with every sign and on "You've arrived". It names her destination, and says that she won't be able to get out, or else gives the first moment at which she'd have no way out as the time to leave before. It never changes which route she gets, since she may work there.
 - The warning goes by when she'd now arrive, so it appears and changes as time passes, with or without a signal. But with none, her phone knows only the first time that she'd be shut in after her planned arrival. If she's late, it may warn her though a way out has since opened. If she's early, it doesn't tell her of a wait that ends by her planned arrival.
 - If she's told "no route" and has no way out from where she stands, she's told that too, and to ask the mall's staff for help, even when a later route is given.
 
@@ -46,14 +46,12 @@ For a visitor:
 - The route is planned again at each junction, and every few seconds while she waits. If she's then sent by another passage, she's told, and can still say that she followed any earlier sign from that junction. Those are forgotten if she reloads, changes her needs or says that she's lost. A sign that's reworded on the same passage isn't announced.
 - Each passage can be walked both ways, in the same time. "Extra time" allows half as long again for each, rounded up to a whole minute.
 - Her choices of step-free and extra time stay on, on her device and in the walk's address, until she turns them off. Going Back to an address that has one turns it on again.
-- The warning names her destination, and is above the button that takes her on, with every sign and on "You've arrived".
 - With "no route", her next one is "at 16:00" if it's today, "tomorrow at 07:00", or else "on Monday 8 March at 07:00", by the mall's date. The exit that she's offered is never a station.
 
 When she has no signal:
 - Her **last route** is the last that she was sent on this walk, from the junction where she then stood. It serves only the needs that it was planned for. Leaving the walk's screen keeps it. Picking a destination or a reload forgets it, and so does an answer that shows it to be out of date, such as "no route". While she has a signal but no sign, as when she's lost or has arrived, it becomes the route that she'd have been sent had staff's changes been made first, or is forgotten if there's none. Time passing doesn't change it.
 - If no answer has come within three seconds of her reaching a junction, she's shown its sign on her last route, or "You've arrived", with "No signal. These are your last directions." That goes for Back, "I've found my sign after all" and a storefront that she picks too. Anywhere else she reads "You need a signal for new directions." Fresh directions replace either with no tap, and with prompt answers she sees neither.
 - After eight seconds with no word from the server, each of her screens says "No signal" beside the mall's name, and the directions that are up are marked as her last. No notice ever lies over her sign, her warning or her buttons.
-- A sign gains its time to set off as that draws near, and stays up until then. That goes by the server's clock, so it's never late, however slow an answer, and after a prompt one it's a few seconds early at most. If she'd seen the sign, she can still say that she had set off, and go on from the next junction.
 
 For staff:
 - They have a list of current and coming closures, earliest start first, and can edit or cancel any.
