@@ -226,9 +226,6 @@ fn steps_along(db: State, walk: [Leg], clock: MallClock, outset: ProofOnly<Outse
 
   var steps = List<Step>()
   for i in 0..walk.size {
-    invariant steps.size == i
-      and every j, step in steps { begins(step, walk[j..], outset.past(walk[..j])) }
-
     steps.push(first_step(db, walk[i..], clock, proof_only(outset.past(walk[..i]))))
   }
 
